@@ -1,0 +1,63 @@
+// An airline's rules: how long each job should take, and which jobs may not overlap.
+import ./jobs { Job, PerJob, needs }
+
+pub type Length = Int where 1 <= it <= 180, "Give from 1 to 180 minutes."
+pub type Notice = Int where 0 <= it <= 60, "Give from 0 to 60 minutes."
+
+pub data Rules {
+  airline: Text,
+  minutes: PerJob<Length>,
+
+  // How long before a job is due to start its crew should be called.
+  notice: PerJob<Notice>,
+
+  // The pairs that are declared incompatible, in either order.
+  apart: List<(Job, Job)>,
+}
+
+pub fn Rules.forbids(self, a: Job, b: Job) -> Bool {
+  a != b and (@apart.has((a, b)) or @apart.has((b, a)))
+}
+
+// Whether one of the two has to wait for the other, by nature or by rule.
+pub fn Rules.links(self, a: Job, b: Job) -> Bool { needs(a, b) or needs(b, a) or @forbids(a, b) }
+
+pub fn Rules.set_forbidden(edit self, a: Job, b: Job, is_forbidden: Bool) {
+  @apart.retain(pair => pair != (a, b) and pair != (b, a))
+  if is_forbidden { @apart.push((a, b)) }
+}
+
+const usual_notice: PerJob<Notice> = PerJob([10, 8, 10, 6, 8, 0, 8, 0])
+
+// The page comes with three made-up airlines. This one has the commonest rule, which is no fueling
+// while passengers are on the stairs.
+pub const meltemi = Rules {
+  airline: "Meltemi Air",
+  minutes: PerJob([3, 7, 12, 12, 10, 15, 15, 3]),
+  notice: usual_notice,
+  apart: [(:fueling, :unloading), (:fueling, :boarding)],
+}
+
+// This one also keeps its cleaners out while fuel is flowing.
+pub const nordlys = Rules {
+  airline: "Nordlys",
+  minutes: PerJob([3, 8, 14, 8, 10, 16, 18, 3]),
+  notice: usual_notice,
+  apart: [(:fueling, :unloading), (:fueling, :cleaning), (:fueling, :boarding)],
+}
+
+// This one boards while it fuels.
+pub const hopper = Rules {
+  airline: "Hopper",
+  minutes: PerJob([3, 6, 10, 6, 12, 12, 14, 3]),
+  notice: usual_notice,
+  apart: [(:fueling, :unloading)],
+}
+
+test "a pair is forbidden and allowed in both orders" {
+  var rules = meltemi
+  expect rules.forbids(:boarding, :fueling) and not rules.forbids(:cleaning, :fueling)
+  rules.set_forbidden(:boarding, :fueling, false)
+  rules.set_forbidden(:cleaning, :fueling, true)
+  expect not rules.forbids(:fueling, :boarding) and rules.forbids(:fueling, :cleaning)
+}

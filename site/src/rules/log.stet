@@ -1,0 +1,112 @@
+// The times that have been ticked for one aircraft. A Log can only hold times that keep the rules.
+import ./airline { Rules }
+import ./jobs { Job, PerJob, job_count, needs }
+
+// A time, in whole minutes since 1970.
+pub type Minute = Int
+
+pub type Progress = waiting | running(start: Minute) | done(start: Minute, end: Minute)
+
+pub fn Progress.start(self) -> Minute? {
+  match self {
+    :waiting => none
+    :running(start) | :done(start, _) => start
+  }
+}
+
+pub fn Progress.end(self) -> Minute? {
+  if self is :done(_, end) { end } else { none }
+}
+
+pub fn Progress.is_done_by(self, time: Minute) -> Bool { self is :done(_, end) and end <= time }
+
+// Times that nothing has checked yet.
+pub data Times {
+  arrival: Minute? = none,
+  jobs: PerJob<Progress> = PerJob([Progress.waiting; job_count]),
+  departure: Minute? = none,
+}
+
+// What's wrong with some times.
+pub type Fault =
+  | before_arrival(Job)
+  | ends_before_start(Job)
+  | too_soon(job: Job, needed: Job)
+  | overlap(Job, Job)
+  | unfinished(Job)
+
+pub type Log { pub readonly rules: Rules, pub readonly times: Times }
+  claim is_lawful(@rules, @times)
+
+pub spec fn is_lawful(rules: Rules, times: Times) -> Bool {
+  every job: Job {
+    is_within_turn(times, job) and every other: Job { is_in_step(rules, times, job, other) }
+  }
+}
+
+// A job starts once the aircraft is in, and is done before it leaves.
+spec fn is_within_turn(times: Times, job: Job) -> Bool {
+  match times.jobs.of(job) {
+    :waiting => times.departure is none
+    :running(start) =>
+      times.arrival is some(arrival) and arrival <= start and times.departure is none
+    :done(start, end) =>
+      times.arrival is some(arrival) and arrival <= start <= end <= (times.departure else end)
+  }
+}
+
+// A job starts after those that it needs, and never overlaps one that's incompatible with it.
+spec fn is_in_step(rules: Rules, times: Times, job: Job, other: Job) -> Bool {
+  start = times.jobs.of(job).start() else return true
+  if times.jobs.of(other).is_done_by(start) { return true }
+  if needs(job, other) { return false }
+  other_start = times.jobs.of(other).start() else return true
+  not rules.forbids(job, other) or times.jobs.of(job).is_done_by(other_start)
+}
+
+pub fn Log.blank(take rules: Rules) -> Log { Log { rules, times: Times {} } }
+
+// Every tick and every correction goes through here. It fails with a Fault.
+pub fn Log.new(take rules: Rules, take times: Times) -> Log {
+  claim succeeds == is_lawful(rules, times)
+  claim if succeeds { result.rules == rules and result.times == times }
+
+  for job in Job.all {
+    check_job(times, job)
+    for other in Job.all { check_pair(rules, times, job, other) }
+  }
+
+  Log { rules, times }
+}
+
+fn check_job(times: Times, job: Job) {
+  claim succeeds == is_within_turn(times, job)
+
+  progress = times.jobs.of(job)
+  if times.departure is some(departure) and not progress.is_done_by(departure) {
+    fail Fault.unfinished(job)
+  }
+
+  start = progress.start() else return
+  if times.arrival is none or start < (times.arrival else start) { fail Fault.before_arrival(job) }
+  if progress.end() is some(end) and end < start { fail Fault.ends_before_start(job) }
+}
+
+fn check_pair(rules: Rules, times: Times, job: Job, other: Job) {
+  claim succeeds == is_in_step(rules, times, job, other)
+
+  (mine, theirs) = (times.jobs.of(job), times.jobs.of(other))
+  start = mine.start() else return
+  if needs(job, other) and not theirs.is_done_by(start) { fail Fault.too_soon(job, other) }
+  their_start = theirs.start() else return
+  are_apart = theirs.is_done_by(start) or mine.is_done_by(their_start)
+  if rules.forbids(job, other) and not are_apart { fail Fault.overlap(job, other) }
+}
+
+pub fn Log.progress(self, job: Job) -> Progress { @times.jobs.of(job) }
+
+// The harm that the airline's rules are there to prevent.
+pub proof fn incompatible_jobs_never_run_together(log: Log, a: Job, b: Job) {
+  require log.rules.forbids(a, b)
+  claim not (log.progress(a) is :running(_) and log.progress(b) is :running(_))
+}
