@@ -1,0 +1,128 @@
+// One aircraft's visit: its schedule, its log, and what the coordinator has been told about it.
+import ./airline { Rules }
+import ./jobs { Job }
+import ./log { Log, Minute, Progress, Times }
+
+pub table Reason | label: Str {
+  no_stairs      | "No stairs free"
+  no_bus         | "No bus free"
+  no_truck       | "No fuel truck"
+  no_crew        | "Crew busy elsewhere"
+  passengers     | "Missing passengers"
+  breakdown      | "Equipment fault"
+  other          | "Another reason"
+}
+
+// A time when a job couldn't start, or couldn't finish if it was running. While the hold is open,
+// `until` is an estimate.
+pub data Hold { job: Job, reason: Reason, since: Minute, until: Minute, is_open: Bool = true }
+
+// A time to leave that air traffic control has given in place of the scheduled one. `ready_then` is
+// when the aircraft was expected to be ready at the moment that the slot was given.
+pub data Slot { time: Minute, ready_then: Minute }
+
+pub data Flight {
+  key id: Int,
+  number: Text,
+  destination: Text,
+  due_in: Minute,
+  due_out: Minute,
+  expected_in: Minute,
+  log: Log,
+  holds: List<Hold> = [],
+  called: List<Job> = [],
+  slot: Slot? = none,
+}
+
+// Why a change was turned down, when the times themselves aren't at fault.
+pub type Refusal = already_ticked | rule_in_use(Job, Job)
+
+pub fn Flight.rules(self) -> read Rules { @log.rules }
+pub fn Flight.progress(self, job: Job) -> Progress { @log.progress(job) }
+pub fn Flight.planned(self, job: Job) -> Int { @log.rules.minutes.of(job) }
+pub fn Flight.arrival(self) -> Minute? { @log.times.arrival }
+pub fn Flight.departure(self) -> Minute? { @log.times.departure }
+
+// The time that the aircraft is cleared to leave at.
+pub fn Flight.slot_time(self) -> Minute { @slot?.time else @due_out }
+
+pub fn Flight.open_hold(self, job: Job) -> Hold? {
+  @holds.first_where(hold => hold.job == job and hold.is_open)
+}
+
+// How much longer than planned a finished job took.
+pub fn Flight.overrun(self, job: Job) -> Int {
+  :done(start, end) = @progress(job) else return 0
+  max(0, end - start - @planned(job))
+}
+
+pub fn Flight.arrive(edit self, now: Minute) {
+  if @arrival() is not none { fail Refusal.already_ticked }
+  @correct(Times { ..@log.times, arrival: now })
+}
+
+pub fn Flight.start(edit self, job: Job, now: Minute) {
+  if @progress(job) is not :waiting { fail Refusal.already_ticked }
+  @tick(job, :running(now))
+}
+
+pub fn Flight.finish(edit self, job: Job, now: Minute) {
+  :running(start) = @progress(job) else fail Refusal.already_ticked
+  @tick(job, :done(start, now))
+}
+
+pub fn Flight.depart(edit self, now: Minute) {
+  if @departure() is not none { fail Refusal.already_ticked }
+  @correct(Times { ..@log.times, departure: now })
+}
+
+fn Flight.tick(edit self, job: Job, progress: Progress) {
+  var times = copy @log.times
+  times.jobs.of(job) = progress
+  @correct(times)
+}
+
+// Replaces the logged times. A job that has moved on by this is no longer held.
+pub fn Flight.correct(edit self, times: Times) {
+  before = copy @log.times
+  @log = Log(@log.rules, times)
+  for job in Job.all {
+    (was, progress) = (before.jobs.of(job), times.jobs.of(job))
+    if was.start() is none and progress.start() is some(start) { @lift_hold(job, start) }
+    if progress.end() is some(end) { @lift_hold(job, end) }
+  }
+}
+
+pub fn Flight.call_crew(edit self, job: Job) {
+  if not @called.has(job) { @called.push(job) }
+}
+
+// Puts a job on hold, or revises the hold that it's on.
+pub fn Flight.hold(edit self, job: Job, reason: Reason, until: Minute, now: Minute) {
+  if @progress(job) is :done(_, _) { fail Refusal.already_ticked }
+  since = @open_hold(job)?.since else now
+  @holds.retain(hold => hold.job != job or not hold.is_open)
+  @holds.push(Hold { job, reason, since, until })
+}
+
+pub fn Flight.lift_hold(edit self, job: Job, now: Minute) {
+  for edit hold in @holds {
+    if hold.job == job and hold.is_open { hold = Hold { ..hold, until: now, is_open: false } }
+  }
+}
+
+// Once two jobs have both started, the rule between them is history, and the delay is traced by it.
+pub fn Flight.has_used_rule(self, a: Job, b: Job) -> Bool {
+  @progress(a) is not :waiting and @progress(b) is not :waiting
+}
+
+pub fn Flight.change_rules(edit self, rules: Rules) {
+  for a in Job.all {
+    for b in Job.all {
+      is_changed = rules.forbids(a, b) != @rules().forbids(a, b)
+      if is_changed and @has_used_rule(a, b) { fail Refusal.rule_in_use(a, b) }
+    }
+  }
+
+  @log = Log(rules, @log.times)
+}

@@ -1,0 +1,51 @@
+import ./airline { hopper, nordlys }
+import ./log { Fault }
+import ./samples { arrived, inbound }
+
+test "a second tick doesn't move the first" {
+  var flight = inbound()
+  flight.arrive(2)
+  flight.start(:stairs, 3)
+  expect flight.arrive(4) fails Refusal.already_ticked
+  expect flight.start(:stairs, 4) fails Refusal.already_ticked
+  flight.finish(:stairs, 8)
+  expect flight.finish(:stairs, 9) fails Refusal.already_ticked
+  expect flight.arrival() == 2 and flight.progress(:stairs) == :done(3, 8)
+  expect flight.overrun(:stairs) == 2
+}
+
+test "a tick that breaks a rule changes nothing" {
+  var flight = arrived(0, jobs: [(:stairs, 0, 3)])
+  flight.start(:unloading, 3)
+  flight.hold(:fueling, :no_truck, 20, 3)
+  before = copy flight
+  expect flight.start(:fueling, 5) fails Fault.overlap(:unloading, :fueling)
+  expect flight == before
+}
+
+test "a revised hold keeps its beginning, and ends when the job starts" {
+  var flight = arrived(0)
+  flight.hold(:stairs, :no_crew, 10, 1)
+  flight.hold(:stairs, :no_stairs, 15, 8)
+  flight.start(:stairs, 12)
+  expect flight.holds
+    == [Hold { job: :stairs, reason: :no_stairs, since: 1, until: 12, is_open: false }]
+}
+
+test "a hold on a running job lasts until it finishes" {
+  var flight = arrived(0)
+  flight.start(:stairs, 0)
+  flight.hold(:stairs, :breakdown, 10, 1)
+  flight.start(:bags_off, 2)
+  expect flight.open_hold(:stairs)?.until == 10
+  flight.finish(:stairs, 7)
+  expect flight.open_hold(:stairs) is none
+  expect flight.hold(:stairs, :breakdown, 10, 8) fails Refusal.already_ticked
+}
+
+test "a rule can change until both of its jobs have started" {
+  var flight = arrived(0, jobs: [(:stairs, 0, 3), (:unloading, 3, 10), (:cleaning, 10, 22)])
+  flight.change_rules(nordlys)
+  flight.start(:fueling, 22)
+  expect flight.change_rules(hopper) fails Refusal.rule_in_use(:cleaning, :fueling)
+}

@@ -1,0 +1,32 @@
+// Flights for the tests of the rules. Each is due in at minute 0.
+import ./airline { Rules, meltemi }
+import ./flight { Flight }
+import ./jobs { Job }
+import ./log { Log, Minute, Times }
+
+// By Meltemi's rules a turn takes 40 minutes: stairs 0-3, unloading 3-10, cleaning 10-22 beside
+// fueling 10-20, boarding 22-37 and closing 37-40. The bags come off 0-12 and go on 12-27.
+pub fn inbound(rules: Rules = meltemi, due_out: Minute = 40) -> Flight {
+  Flight {
+    id: 1,
+    number: "MT 1",
+    destination: "Athens",
+    due_in: 0,
+    due_out,
+    expected_in: 0,
+    log: Log.blank(rules),
+  }
+}
+
+// A flight that has arrived, and has the start and end of some jobs logged.
+pub fn arrived(
+  arrival: Minute,
+  jobs: [(Job, Minute, Minute)] = [],
+  rules: Rules = meltemi,
+  due_out: Minute = 40,
+) -> Flight {
+  var flight = inbound(rules: rules, due_out: due_out), times = Times { arrival }
+  for (job, start, end) in jobs { times.jobs.of(job) = :done(start, end) }
+  flight.correct(times)
+  flight
+}
