@@ -85,7 +85,7 @@ fn Flight.tick(edit self, job: Job, progress: Progress) {
 // Replaces the logged times. A job that has moved on by this is no longer held.
 pub fn Flight.correct(edit self, times: Times) {
   before = copy @log.times
-  @log = Log(@log.rules, times)
+  @log = Log(copy @log.rules, times)
   for job in Job.all {
     (was, progress) = (before.jobs.of(job), times.jobs.of(job))
     if was.start() is none and progress.start() is some(start) { @lift_hold(job, start) }

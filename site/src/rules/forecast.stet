@@ -1,0 +1,158 @@
+// When each job will start and end, if all goes to plan from now on, and what that depends on.
+import ./airline { Rules }
+import ./flight { Flight }
+import ./jobs { Job, PerJob, job_count, needs }
+import ./log { Log, Minute }
+
+pub data Span { start: Minute, end: Minute }
+
+pub fn Span.is_apart_from(self, other: Span) -> Bool { @end <= other.start or other.end <= @start }
+
+pub data Forecast {
+  now: Minute,
+  arrival: Minute,
+  spans: PerJob<Span>,
+
+  // The soonest that the aircraft could leave, and when its slot lets it.
+  ready: Minute,
+  departure: Minute,
+}
+
+pub fn Forecast.new(flight: Flight, now: Minute) -> Forecast {
+  claim every a: Job, b: Job {
+    if flight.rules().forbids(a, b) { result.spans.of(a).is_apart_from(result.spans.of(b)) }
+  }
+
+  arrival = flight.arrival() else max(flight.expected_in, now)
+  spans = fit_jobs(flight, max(arrival, now), now)
+  closed = spans.of(:closing).end
+  ready = if flight.departure() is none { max(closed, now) } else { closed }
+  departure = flight.departure() else max(ready, flight.slot_time())
+  Forecast { now, arrival, spans, ready, departure }
+}
+
+// The turn by the book, counted from an arrival at minute 0.
+pub fn standard_turn(rules: Rules) -> Forecast {
+  log = Log.blank(rules)
+  Forecast(
+    Flight { id: 0, number: "", destination: "", due_in: 0, due_out: 0, expected_in: 0, log },
+    0,
+  )
+}
+
+// What has been ticked stays as it is. The other jobs are fitted in down the checklist, each at the
+// first time that it can have, so a job goes ahead of its turn only if that makes nothing wait.
+fn fit_jobs(flight: Flight, earliest: Minute, now: Minute) -> PerJob<Span> {
+  claim every a: Job, b: Job {
+    if flight.rules().forbids(a, b) { result.of(a).is_apart_from(result.of(b)) }
+  }
+
+  var spans = PerJob([Span { start: now, end: now }; job_count])
+  for at, job in Job.all {
+    invariant every other: Job {
+      if Int(other) < at { spans.of(other) == ticked_span(flight, other, now) }
+    }
+
+    spans.of(job) = ticked_span(flight, job, now)
+  }
+
+  for at, job in Job.all {
+    invariant every a: Job, b: Job {
+      if flight.rules().forbids(a, b) and is_placed(flight, a, at) and is_placed(flight, b, at) {
+        spans.of(a).is_apart_from(spans.of(b))
+      }
+    }
+
+    if flight.progress(job) is :waiting { spans.of(job) = first_gap(flight, spans, job, earliest) }
+  }
+
+  spans
+}
+
+// Whether a job has its span once the first `count` on the checklist have been fitted in.
+fn is_placed(flight: Flight, job: Job, count: Int) -> Bool {
+  Int(job) < count or flight.progress(job) is not :waiting
+}
+
+// A job that's overdue is expected to end at any moment, unless its hold has a better estimate.
+fn ticked_span(flight: Flight, job: Job, now: Minute) -> Span {
+  match flight.progress(job) {
+    :waiting => Span { start: now, end: now }
+    :done(start, end) => Span { start, end }
+    :running(start) => {
+      expected = flight.open_hold(job)?.until else (start + flight.planned(job))
+      Span { start, end: max(start, max(expected, now)) }
+    }
+  }
+}
+
+// Whether `job` has to be fitted around `other`, which already has its span.
+fn gives_way(flight: Flight, job: Job, other: Job) -> Bool {
+  flight.rules().forbids(job, other) and is_placed(flight, other, Int(job))
+}
+
+fn first_gap(flight: Flight, spans: PerJob<Span>, job: Job, earliest: Minute) -> Span {
+  claim every other: Job {
+    if gives_way(flight, job, other) { result.is_apart_from(spans.of(other)) }
+  }
+
+  var start = max(earliest, flight.open_hold(job)?.until else earliest)
+  for other in Job.all {
+    if needs(job, other) { start = max(start, spans.of(other).end) }
+  }
+
+  loop {
+    span = Span { start, end: start + flight.planned(job) }
+    rival = Job.all.first_where(
+      other => gives_way(flight, job, other) and not span.is_apart_from(spans.of(other))
+    )
+    start = spans.of(rival else return span).end
+  }
+}
+
+// Whether `job` is due to start at the very minute that the unfinished job `other` lets it.
+fn Forecast.waits_for(self, flight: Flight, job: Job, other: Job) -> Bool {
+  are_pending = flight.progress(job) is :waiting and flight.progress(other).end() is none
+  are_pending and flight.rules().links(job, other) and @spans.of(other).end == @spans.of(job).start
+}
+
+pub fn Forecast.awaited_by(self, flight: Flight, job: Job) -> Job? {
+  Job.all.first_where(other => @waits_for(flight, job, other))
+}
+
+// The unfinished jobs that have no time to spare, from the last back to the one that they all wait
+// for.
+pub fn Forecast.critical_path(self, flight: Flight) -> List<Job> {
+  claim result.is_empty() == (flight.progress(:closing).end() is not none)
+  claim if not result.is_empty() { result[0] == :closing }
+  claim every job in result { flight.progress(job).end() is none }
+  claim every at in 1..result.size { @waits_for(flight, result[at - 1], result[at]) }
+  claim if result.last() is some(first) {
+    every job: Job { not @waits_for(flight, first, job) }
+  }
+
+  if flight.progress(:closing).end() is not none { return [] }
+  var job = Job.closing
+  var path: List<Job> = [job]
+  while @awaited_by(flight, job) is some(earlier) {
+    invariant path.last() == job and path[0] == :closing
+    invariant every each_job in path { flight.progress(each_job).end() is none }
+    invariant every at in 1..path.size { @waits_for(flight, path[at - 1], path[at]) }
+
+    job = earlier
+    path.push(job)
+  }
+
+  path
+}
+
+// The one job that's holding up departure. There's none before the aircraft is in, or once it's
+// closed up.
+pub fn Forecast.holdup(self, flight: Flight) -> Job? {
+  claim (result is none)
+    == (flight.arrival() is none or flight.progress(:closing).end() is not none)
+  claim if result is some(job) { flight.progress(job).end() is none }
+
+  if flight.arrival() is none { return none }
+  @critical_path(flight).last()
+}

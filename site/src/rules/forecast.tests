@@ -1,0 +1,57 @@
+import ./airline { hopper, meltemi, nordlys }
+import ./samples { arrived, inbound }
+
+fn Forecast.times(self, job: Job) -> (Minute, Minute) { (@spans.of(job).start, @spans.of(job).end) }
+
+test "the standard turn follows the airline's rules" {
+  turn = standard_turn(meltemi)
+  expect Job.all.map(job => turn.times(job))
+    == [(0, 3), (3, 10), (0, 12), (10, 22), (10, 20), (12, 27), (22, 37), (37, 40)]
+  expect standard_turn(nordlys).ready == 3 + 8 + 8 + 10 + 18 + 3
+  expect standard_turn(hopper).ready == 3 + 6 + 6 + 14 + 3
+}
+
+test "an aircraft that hasn't come moves the whole turn" {
+  flight = Flight { ..inbound(), expected_in: 10 }
+  expect Forecast(flight, -20).ready == 50 and Forecast(flight, 14).ready == 54
+  expect Forecast(flight, 14).holdup(flight) is none
+}
+
+test "an aircraft that's ready early waits for its time" {
+  forecast = Forecast(inbound(due_out: 50), 0)
+  expect forecast.ready == 40 and forecast.departure == 50
+}
+
+test "an overdue job becomes the holdup only when its spare time is gone" {
+  var flight = arrived(0, jobs: [(:stairs, 0, 3), (:unloading, 3, 10), (:bags_off, 0, 12)])
+  for job in [Job.cleaning, :fueling] { flight.start(job, 10) }
+  flight.start(:bags_on, 12)
+  expect Forecast(flight, 21).holdup(flight) == :cleaning
+  flight.finish(:cleaning, 22)
+  late = Forecast(flight, 25)
+  expect late.holdup(flight) == :fueling and late.ready == 43
+  expect late.critical_path(flight) == [:closing, :boarding, :fueling]
+}
+
+test "a job that's on hold is the holdup before it has started" {
+  var flight = arrived(0, jobs: [(:stairs, 0, 3), (:unloading, 3, 10), (:bags_off, 0, 12)])
+  flight.hold(:boarding, :no_bus, 35, 12)
+  forecast = Forecast(flight, 12)
+  expect forecast.holdup(flight) == :boarding and forecast.ready == 53
+}
+
+test "a running job's hold is its expected end" {
+  var flight = arrived(0)
+  flight.start(:stairs, 0)
+  flight.hold(:stairs, :breakdown, 9, 1)
+  expect Forecast(flight, 1).times(:unloading) == (9, 16)
+}
+
+test "fueling goes first if it fits into the wait for the stairs, and not otherwise" {
+  var flight = arrived(0)
+  flight.hold(:stairs, :no_stairs, 7, 0)
+  expect Forecast(flight, 0).times(:fueling) == (0, 10)
+  expect Forecast(flight, 0).times(:unloading) == (10, 17)
+  flight.hold(:stairs, :no_stairs, 6, 0)
+  expect Forecast(flight, 0).times(:fueling) == (16, 26)
+}
