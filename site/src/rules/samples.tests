@@ -30,3 +30,27 @@ pub fn arrived(
   flight.correct(times)
   flight
 }
+
+pub type Few = Int where 0 <= it <= 15
+
+// What a coordinator might do next, sensible or not.
+pub type Step = wait(Few) | start(Job) | finish(Job) | hold(Job, Few) | lift(Job) | call(Job)
+
+// Any set of rules at all.
+pub fn rules_from(lengths: [Few; 8], apart: List<(Job, Job)>) -> Rules {
+  var rules = Rules { ..meltemi, apart }
+  for at, job in Job.all { rules.minutes.of(job) = lengths[at] + 1 }
+  rules
+}
+
+// Tries each step, as a coordinator would, and goes on if it's turned down.
+pub fn take_step(edit flight: Flight, edit now: Minute, step: Step) {
+  match step {
+    :wait(minutes) => now += minutes
+    :start(job) => flight.start(job, now) catch _ {}
+    :finish(job) => flight.finish(job, now) catch _ {}
+    :hold(job, minutes) => flight.hold(job, :no_crew, now + minutes, now) catch _ {}
+    :lift(job) => flight.lift_hold(job, now)
+    :call(job) => flight.call_crew(job)
+  }
+}

@@ -1,0 +1,110 @@
+// What the coordinator should do now: which jobs to start, which crews to call, and whether to ask
+// for a later slot.
+import ./flight { Flight, Slot }
+import ./forecast { Forecast }
+import ./jobs { Job, needs }
+import ./log { Minute }
+
+// An aircraft may leave this many minutes after its slot. Slots are given out at round times.
+pub const slot_tolerance = 10
+const slot_step = 5
+
+pub type Move = start | call
+pub data Prompt { move: Move, job: Job }
+
+// Whether starting a job now would keep the rules, whether or not it's the best one to start.
+pub fn can_start(flight: Flight, job: Job, now: Minute) -> Bool {
+  arrival = flight.arrival() else return false
+  arrival <= now and flight.progress(job) is :waiting and Job.all.all(other => {
+    is_in_the_way = needs(job, other)
+      or (flight.rules().forbids(job, other) and flight.progress(other) is not :waiting)
+    not is_in_the_way or flight.progress(other).is_done_by(now)
+  })
+}
+
+// When a job's crew should be called, if that's still to do.
+pub fn call_time(flight: Flight, forecast: Forecast, job: Job) -> Minute? {
+  if job.crew is none or flight.called.has(job) or flight.progress(job) is not :waiting {
+    return none
+  }
+
+  forecast.spans.of(job).start - flight.rules().notice.of(job)
+}
+
+fn is_due_to_start(flight: Flight, forecast: Forecast, job: Job) -> Bool {
+  can_start(flight, job, forecast.now)
+    and flight.open_hold(job) is none
+    and forecast.spans.of(job).start <= forecast.now
+}
+
+fn is_due(flight: Flight, forecast: Forecast, prompt: Prompt) -> Bool {
+  match prompt.move {
+    :start => is_due_to_start(flight, forecast, prompt.job)
+    :call => call_time(flight, forecast, prompt.job) is some(time)
+      and time <= forecast.now
+      and flight.open_hold(prompt.job) is none
+  }
+}
+
+// Whether two prompts can't be shown together.
+fn clash(flight: Flight, a: Prompt, b: Prompt) -> Bool {
+  a.job == b.job or flight.rules().forbids(a.job, b.job)
+}
+
+// Everything that's due, with starts before calls. One that clashes with an earlier one is kept
+// back until that has been done.
+pub fn prompts(flight: Flight, forecast: Forecast) -> List<Prompt> {
+  claim every a in result {
+    every b in result { not flight.rules().forbids(a.job, b.job) }
+  }
+
+  // Nobody is told to start a job beside an incompatible one that's under way.
+  claim every prompt in result {
+    every other: Job {
+      if prompt.move == :start and flight.progress(other) is :running(_) {
+        not flight.rules().forbids(prompt.job, other)
+      }
+    }
+  }
+
+  // Just what's due is shown, unless something that clashes with it is.
+  claim every prompt in result { is_due(flight, forecast, prompt) }
+  claim every prompt in candidates() {
+    if is_due(flight, forecast, prompt) { result.any(other => clash(flight, other, prompt)) }
+  }
+
+  var shown = List<Prompt>()
+  for at, prompt in candidates() {
+    invariant every seen in candidates()[..at] {
+      if is_due(flight, forecast, seen) { shown.any(other => clash(flight, other, seen)) }
+    }
+
+    is_free = not shown.any(other => clash(flight, other, prompt))
+    if is_free and is_due(flight, forecast, prompt) { shown.push(prompt) }
+  }
+
+  shown
+}
+
+fn candidates() -> List<Prompt> {
+  Job.all.map(job => Prompt { move: :start, job }) + Job.all.map(job => Prompt { move: :call, job })
+}
+
+pub type SlotAdvice = keep(spare: Int) | request(time: Minute)
+
+pub fn slot_advice(flight: Flight, forecast: Forecast) -> SlotAdvice {
+  claim match result {
+    :keep(spare) => spare >= 0 and forecast.ready + spare == flight.slot_time() + slot_tolerance
+    :request(time) => forecast.ready > flight.slot_time() + slot_tolerance
+      and forecast.ready <= time < forecast.ready + slot_step
+  }
+
+  spare = flight.slot_time() + slot_tolerance - forecast.ready
+  if spare >= 0 { return :keep(spare) }
+  :request(forecast.ready + (-forecast.ready).floor_mod(slot_step))
+}
+
+pub fn take_slot(edit flight: Flight, time: Minute, now: Minute) {
+  ready_then = Forecast(flight, now).ready
+  flight.slot = Slot { time, ready_then }
+}

@@ -1,0 +1,87 @@
+import ./airline { nordlys }
+import ./samples { Few, Step, arrived, inbound, rules_from, take_step }
+
+fn said(flight: Flight, now: Minute) -> List<Text> {
+  prompts(flight, Forecast(flight, now)).map(prompt => "{prompt.move.name} {prompt.job.name}")
+}
+
+test "crews are called ahead by the airline's notice, once" {
+  var flight = inbound()
+  expect said(flight, -11).is_empty()
+  expect said(flight, -10) == ["call stairs", "call bags_off"]
+  flight.call_crew(:stairs)
+  expect said(flight, -5) == ["call unloading", "call bags_off"]
+}
+
+test "fueling isn't prompted on arrival, when it would keep the passengers on board" {
+  flight = arrived(0)
+  expect can_start(flight, :fueling, 0)
+  expect said(flight, 0) == ["start stairs", "start bags_off", "call unloading"]
+}
+
+test "of two incompatible jobs that are both ready, one is prompted" {
+  unloaded = [(Job.stairs, 0, 3), (:unloading, 3, 10), (:bags_off, 0, 10), (:bags_on, 10, 10)]
+  expect said(arrived(0, jobs: unloaded), 10) == ["start cleaning", "start fueling"]
+  var strict = arrived(0, jobs: unloaded, rules: nordlys)
+  expect said(strict, 10) == ["start cleaning"]
+  strict.hold(:cleaning, :no_crew, 25, 10)
+  expect said(strict, 10) == ["start fueling"]
+}
+
+test "a later slot is asked for once the old one can't be made" {
+  for (late, advice) in [
+    (0, SlotAdvice.keep(10)), (10, :keep(0)), (11, :request(55)), (15, :request(55)),
+    (16, :request(60)),
+  ] {
+    flight = arrived(late)
+    expect slot_advice(flight, Forecast(flight, late)) == advice
+  }
+
+  var flight = arrived(16)
+  take_slot(edit flight, 65, 16)
+  expect slot_advice(flight, Forecast(flight, 16)) == :keep(19)
+  expect Forecast(flight, 16).departure == 65
+}
+
+test "can_start agrees with the log" (
+  lengths: [Few; 8],
+  apart: List<(Job, Job)>,
+  steps: List<Step>,
+) {
+  var flight = arrived(0, rules: rules_from(lengths, apart)), now = 0
+  for step in steps {
+    take_step(edit flight, edit now, step)
+    for job in Job.all {
+      var tried = copy flight
+      take_step(edit tried, edit now, :start(job))
+      expect can_start(flight, job, now) == (tried != flight)
+    }
+  }
+}
+
+test "from any state, following the prompts closes the aircraft up when it was forecast" (
+  lengths: [Few; 8],
+  apart: List<(Job, Job)>,
+  steps: List<Step>,
+) {
+  var flight = arrived(0, rules: rules_from(lengths, apart)), now = 0
+  for step in steps { take_step(edit flight, edit now, step) }
+  first = Forecast(flight, now)
+  for minute in now..=first.ready {
+    for job in Job.all {
+      if flight.progress(job) is :running(_) and first.spans.of(job).end == minute {
+        flight.finish(job, minute)
+      }
+
+      if flight.open_hold(job) is some(hold) and hold.until <= minute {
+        flight.lift_hold(job, minute)
+      }
+    }
+
+    for prompt in prompts(flight, Forecast(flight, minute)) {
+      if prompt.move == :start { flight.start(prompt.job, minute) }
+    }
+  }
+
+  expect flight.progress(:closing).end() == first.spans.of(:closing).end
+}
