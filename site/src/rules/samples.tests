@@ -54,3 +54,17 @@ pub fn take_step(edit flight: Flight, edit now: Minute, step: Step) {
     :call(job) => flight.call_crew(job)
   }
 }
+
+// A whole turn, as a start and an end for each job down the checklist.
+pub fn departed(
+  arrival: Minute,
+  spans: [(Minute, Minute); 8],
+  departure: Minute,
+  rules: Rules = meltemi,
+  due_out: Minute = 40,
+) -> Flight {
+  jobs = Job.all.map(job => (job, spans[Int(job)].0, spans[Int(job)].1))
+  var flight = arrived(arrival, jobs: jobs, rules: rules, due_out: due_out)
+  flight.depart(departure)
+  flight
+}

@@ -1,0 +1,30 @@
+import ./samples { arrived, departed }
+
+fn history_of(spans: [(Minute, Minute); 8]) -> History {
+  History.of(departed(0, spans, spans[7].1)) else panic("it has left")
+}
+
+test "there's no history before departure" { expect History.of(arrived(0)) is none }
+
+test "by the book, the chain runs through the cabin" {
+  history = history_of([(0, 3), (3, 10), (0, 12), (10, 22), (10, 20), (12, 27), (22, 37), (37, 40)])
+  expect history.chain() == [:closing, :boarding, :cleaning, :unloading, :stairs]
+  expect history.fair_turn() == 40 and history.time_after(:bags_off) == 18
+}
+
+test "the chain follows the order in which incompatible jobs were really done" {
+  history = history_of([(0, 3), (3, 10), (0, 12), (10, 22), (37, 47), (12, 27), (22, 37), (47, 50)])
+  expect history.chain() == [:closing, :fueling, :boarding, :cleaning, :unloading, :stairs]
+  expect history.was_overtaken(:fueling, :boarding) and history.fair_turn() == 40
+}
+
+test "a job that fitted into another's wait isn't on the chain" {
+  history =
+    history_of([(7, 10), (10, 17), (0, 12), (17, 29), (0, 10), (12, 27), (29, 44), (44, 47)])
+  expect history.last_awaited(:unloading) == :stairs
+}
+
+test "jobs that were all ticked in one minute still have an order" {
+  history = history_of([(5, 5); 8])
+  expect history.chain() == [:closing, :stairs]
+}
