@@ -1,0 +1,105 @@
+import ./airline { nordlys }
+import ./flight { Slot }
+import ./samples { arrived, departed }
+
+// The spans in these tests are for stairs, unloading, bags off, cleaning, fueling, bags on,
+// boarding and closing up. This is the turn by the book, which is due out at 40.
+const by_the_book = [(0, 3), (3, 10), (0, 12), (10, 22), (10, 20), (12, 27), (22, 37), (37, 40)]
+
+fn by_the_book_from(arrival: Minute) -> [(Minute, Minute); 8] {
+  var spans = by_the_book
+  for edit span in spans { span = (span.0 + arrival, span.1 + arrival) }
+  spans
+}
+
+fn shares(flight: Flight) -> List<(Cause, Int)> {
+  divide_delay(flight).map((cause, minutes) => (cause, minutes))
+}
+
+fn Flight.was_held(take self, job: Job, since: Minute, until: Minute) -> Flight {
+  @holds.push(Hold { job, reason: :no_bus, since, until, is_open: false })
+  self
+}
+
+test "there's nothing to divide before departure, or after one that's on time or early" {
+  expect shares(arrived(30)).is_empty()
+  expect shares(departed(0, by_the_book, 40)).is_empty()
+  expect shares(departed(0, by_the_book, 41, due_out: 50)).is_empty()
+}
+
+test "a late arrival is inherited, less the schedule's spare time" {
+  expect shares(departed(20, by_the_book_from(20), 60)) == [(:late_arrival, 20)]
+  expect shares(departed(20, by_the_book_from(20), 60, due_out: 45)) == [(:late_arrival, 15)]
+}
+
+test "a schedule that's too short isn't the crews' fault, or the arrival's" {
+  expect shares(departed(3, by_the_book_from(3), 43, due_out: 35))
+    == [(:tight_schedule, 5), (:late_arrival, 3)]
+  expect shares(departed(-2, by_the_book_from(-2), 38, due_out: 35)) == [(:tight_schedule, 3)]
+}
+
+test "fueling that overruns in the shadow of a longer overrun gets no blame" {
+  spans = [(0, 3), (3, 10), (0, 12), (10, 30), (10, 29), (12, 27), (30, 45), (45, 48)]
+  expect shares(departed(0, spans, 48)) == [(:overrun(:cleaning), 8)]
+}
+
+test "an overrun is charged only for what's past its spare time" {
+  spans = [(0, 13), (13, 20), (0, 12), (20, 32), (20, 42), (12, 27), (42, 57), (57, 60)]
+  expect shares(departed(0, spans, 60)) == [(:overrun(:stairs), 10), (:overrun(:fueling), 10)]
+}
+
+test "slow bags don't take the blame for a late arrival" {
+  spans = [(20, 23), (23, 30), (20, 32), (30, 42), (30, 40), (32, 62), (42, 57), (62, 65)]
+  expect shares(departed(20, spans, 65)) == [(:late_arrival, 20), (:overrun(:bags_on), 5)]
+}
+
+test "time that's made up comes off the earliest causes" {
+  spans = [(6, 9), (9, 16), (6, 18), (16, 33), (16, 26), (18, 33), (33, 44), (44, 47)]
+  expect shares(departed(6, spans, 47)) == [(:late_arrival, 2), (:overrun(:cleaning), 5)]
+}
+
+test "a job that's ticked late, but ends on time, gets no blame" {
+  spans = [(9, 12), (12, 19), (9, 21), (19, 31), (19, 29), (21, 36), (46, 46), (46, 49)]
+  expect shares(departed(9, spans, 49)) == [(:late_arrival, 9)]
+}
+
+test "a wait is the hold's while there is one, and otherwise a late start" {
+  spans = [(0, 3), (3, 10), (0, 12), (10, 22), (10, 20), (12, 27), (35, 50), (50, 53)]
+  expect shares(departed(0, spans, 53)) == [(:late_start(:boarding), 13)]
+  expect shares(departed(0, spans, 53).was_held(:boarding, 23, 33))
+    == [(:late_start(:boarding), 3), (:held(:boarding, :no_bus), 10)]
+}
+
+test "cleaning that overruns while there's no bus anyway gets no blame" {
+  spans = [(0, 3), (3, 10), (0, 12), (10, 28), (10, 20), (12, 27), (35, 50), (50, 53)]
+  flight = departed(0, spans, 53)
+  expect shares(flight.was_held(:boarding, 15, 35)) == [(:held(:boarding, :no_bus), 13)]
+  expect shares(flight.was_held(:boarding, 24, 35))
+    == [(:overrun(:cleaning), 2), (:held(:boarding, :no_bus), 11)]
+  expect shares(flight.was_held(:boarding, 15, 20))
+    == [(:overrun(:cleaning), 6), (:late_start(:boarding), 7)]
+}
+
+test "a job that loses its turn is charged for the change of order, and not the one that went first" {
+  spans = [(0, 3), (3, 10), (0, 12), (10, 22), (41, 51), (12, 27), (24, 41), (51, 54)]
+  expect shares(departed(0, spans, 54)) == [(:lost_turn(:fueling), 12), (:overrun(:boarding), 2)]
+}
+
+test "the airline's rules decide whether an overrun held anything up" {
+  spans = [(0, 3), (3, 11), (0, 14), (11, 22), (22, 32), (14, 30), (32, 50), (50, 53)]
+  expect shares(departed(0, spans, 53, rules: nordlys, due_out: 50)) == [(:overrun(:cleaning), 3)]
+}
+
+test "what slips while the aircraft has to wait for its slot anyway gets no blame" {
+  spans = [(0, 3), (3, 10), (0, 12), (10, 34), (10, 20), (12, 27), (34, 52), (52, 55)]
+  flight = Flight { ..departed(0, spans, 62), slot: Slot { time: 60, ready_then: 52 } }
+  expect shares(flight) == [(:overrun(:cleaning), 12), (:slot, 8), (:late_push, 2)]
+
+  missed = Flight { ..flight, slot: Slot { time: 54, ready_then: 52 } }
+  expect shares(missed) == [(:overrun(:cleaning), 12), (:overrun(:boarding), 3), (:late_push, 7)]
+}
+
+test "when two overruns end together, the higher on the checklist is charged" {
+  spans = [(0, 3), (3, 10), (0, 12), (10, 26), (10, 26), (12, 27), (26, 41), (41, 44)]
+  expect shares(departed(0, spans, 44)) == [(:overrun(:cleaning), 4)]
+}
