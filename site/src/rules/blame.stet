@@ -4,145 +4,71 @@
 // each slip along the chain that departure waited for, in the order that they happened. Each is
 // charged with the minutes by which it makes the replay leave later. A slip that's off the chain is
 // never put back, and one that spare time soaks up moves nothing, so neither is charged.
-import ./flight { Flight, Hold, Reason }
+import ./flight { Flight }
 import ./history { History }
 import ./jobs { Job }
-import ./log { Minute }
-
-pub type Cause =
-  | tight_schedule
-  | late_arrival
-  | late_start(Job)
-  | held(Job, Reason)
-  | lost_turn(Job)
-  | overrun(Job)
-  | slot
-  | late_push
-
-pub fn Cause.job(self) -> Job? {
-  match self {
-    :late_start(job) | :held(job, _) | :lost_turn(job) | :overrun(job) => job
-    :tight_schedule | :late_arrival | :slot | :late_push => none
-  }
-}
-
-// The minutes that have been charged so far. They always add up to the distance from the scheduled
-// departure to `reached`, which never passes the real one.
-type Ledger { due: Minute, reached: Minute, limit: Minute, shares: Map<Cause, Int> = Map() }
-  claim @due <= @reached <= @limit and @shares.values().sum() == @reached - @due
-  claim every _, minutes in @shares { minutes > 0 }
-
-fn Ledger.charged(self, cause: Cause) -> Int { @shares.get(cause) else 0 }
-
-// Charges `cause` for moving the replay's departure to `time`.
-fn Ledger.charge(edit self, cause: Cause, time: Minute) {
-  claim @due == old @due and @limit == old @limit
-  claim @reached == max(old @reached, min(time, @limit))
-  claim @charged(cause) == old @charged(cause) + @reached - old @reached
-  claim every other: Cause {
-    if other != cause { @charged(other) == old @charged(other) }
-  }
-
-  minutes = min(time, @limit) - @reached
-  if minutes <= 0 { return }
-  @shares[cause] = @charged(cause) + minutes
-  @reached += minutes
-}
-
-// One job on the chain.
-data Link {
-  job: Job,
-
-  // The least time from its end to departure.
-  time_after: Int,
-
-  // It isn't charged for delay past this time, since a hold or the slot would have caused that
-  // anyway.
-  ceiling: Minute,
-
-  // The next job on the chain, if this one took its turn.
-  overtaken: Job? = none,
-}
-
-pub fn delay_of(flight: Flight) -> Int {
-  max(0, (flight.departure() else flight.due_out) - flight.due_out)
-}
+import ./ledger { Cause, Ledger }
+import ./replay { charge_chain }
 
 // Each cause with its minutes, in the order that they came about.
 pub fn divide_delay(flight: Flight) -> Map<Cause, Int> {
-  history = History.of(flight) else return Map()
-  var ledger = Ledger {
-    due: flight.due_out,
-    reached: flight.due_out,
-    limit: max(flight.due_out, history.departure),
+  // The minutes add up exactly to the delay, and none is a credit that hides another.
+  claim result.values().sum() == max(0, (flight.departure() else flight.due_out) - flight.due_out)
+  claim every _, minutes in result { minutes > 0 }
+
+  // A job that held nothing up gets no blame of any kind.
+  claim every cause, _ in result {
+    if cause.job() is some(job) { held_anything_up(flight, job) }
   }
 
+  // No overrun, late arrival or wait on the stand is charged with more minutes than it lasted.
+  claim every job: Job { (result.get(:overrun(job)) else 0) <= flight.overrun(job) }
+  claim if flight.arrival() is some(arrival) {
+    (result.get(:late_arrival) else 0) <= max(0, arrival - flight.due_in)
+  }
+
+  claim if flight.departure() is some(left) and flight.progress(:closing).end() is some(closed) {
+    (result.get(:late_push) else 0) <= left - closed
+  }
+
+  history = History.of(flight) else return Map()
+  var ledger = Ledger(flight.due_out, history.departure)
   turn = history.fair_turn()
   ledger.charge(:tight_schedule, min(history.arrival, flight.due_in) + turn)
   ledger.charge(:late_arrival, history.arrival + turn)
-  for link in reverse links(flight, history) { charge_link(edit ledger, flight, history, link) }
+  charge_chain(edit ledger, flight, history)
   if flight.slot is some(slot) { ledger.charge(:slot, slot.time) }
   ledger.charge(:late_push, history.departure)
+  proof the_chain_held_things_up(flight, history)
   ledger.shares
 }
 
-fn charge_link(edit ledger: Ledger, flight: Flight, history: History, link: Link) {
-  job = link.job
-  waiting = if link.overtaken is some(other) { Cause.lost_turn(other) } else { :late_start(job) }
-  for hold in flight.holds {
-    if hold.job != job or hold.since >= history.start(job) { continue }
-    ledger.charge(waiting, departure_if_started(history, link, hold.since))
-    ledger.charge(
-      :held(job, hold.reason),
-      departure_if_started(history, link, min(hold.until, history.start(job))),
-    )
-  }
-
-  ledger.charge(waiting, departure_if_started(history, link, history.start(job)))
-  ledger.charge(:overrun(job), min(link.ceiling, history.end(job) + link.time_after))
+// Whether, by the log, `job` had to wait for `earlier`.
+spec fn waited_for(flight: Flight, job: Job, earlier: Job) -> Bool {
+  (:done(start, end), :done(its_start, its_end)) =
+    (flight.progress(job), flight.progress(earlier)) else return false
+  flight.rules().links(job, earlier)
+    and its_end <= start
+    and (its_start < end or Int(earlier) < Int(job))
 }
 
-// When the replay leaves if a job starts at `start`, and nothing slips from then on.
-fn departure_if_started(history: History, link: Link, start: Minute) -> Minute {
-  end = min(start + history.fair_length(link.job), history.end(link.job))
-  min(link.ceiling, end + link.time_after)
+// A job held something up if it was closing up, or if another job was left waiting for it when
+// everything else that it had to wait for was done.
+spec fn held_anything_up(flight: Flight, job: Job) -> Bool {
+  job == :closing or any next: Job { held_up(flight, job, next) }
 }
 
-// The chain, from closing up back to its first job.
-fn links(flight: Flight, history: History) -> List<Link> {
-  var link = Link { job: :closing, time_after: 0, ceiling: slot_ceiling(flight, history) }
-  var found = List<Link>()
-  for at, job in history.chain() {
-    if at > 0 { link = link_before(flight, history, link, job) }
-    found.push(link)
-  }
-
-  found
-}
-
-// If the aircraft had to wait for its slot, what slipped after the slot was given cost nothing.
-fn slot_ceiling(flight: Flight, history: History) -> Minute {
-  if flight.slot is some(slot) and slot.time >= history.end(:closing) {
-    slot.ready_then
-  } else {
-    history.departure
+spec fn held_up(flight: Flight, job: Job, next: Job) -> Bool {
+  end = flight.progress(job).end() else return false
+  waited_for(flight, next, job) and every other: Job {
+    if waited_for(flight, next, other) { flight.progress(other).is_done_by(end) }
   }
 }
 
-fn link_before(flight: Flight, history: History, next: Link, job: Job) -> Link {
-  var link = Link { job, time_after: history.time_after(job), ceiling: next.ceiling }
-  if history.was_overtaken(next.job, job) {
-    link.overtaken = next.job
-    link.time_after = max(link.time_after, history.fair_length(next.job) + next.time_after)
-  }
+proof fn the_chain_held_things_up(flight: Flight, history: History) {
+  require history.is_true_of(flight)
+  claim every job in history.chain() { held_anything_up(flight, job) }
 
-  // From the moment that the next job went on a hold that outlasted this one, it wasn't waiting for
-  // this one.
-  for hold in flight.holds {
-    if hold.job == next.job and hold.since < history.end(job) <= hold.until {
-      link.ceiling = min(link.ceiling, departure_if_started(history, next, hold.since))
-    }
-  }
-
-  link
+  chain = history.chain()
+  prove every at in 1..chain.size { held_up(flight, chain[at], chain[at - 1]) }
 }

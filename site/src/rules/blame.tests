@@ -1,6 +1,9 @@
-import ./airline { nordlys }
-import ./flight { Slot }
-import ./samples { arrived, departed }
+import ./airline { Rules, nordlys }
+import ./flight { Hold, Slot }
+import ./forecast { standard_turn }
+import ./jobs { needs }
+import ./log { Minute }
+import ./samples { Few, arrived, departed, rules_from }
 
 // The spans in these tests are for stairs, unloading, bags off, cleaning, fueling, bags on,
 // boarding and closing up. This is the turn by the book, which is due out at 40.
@@ -102,4 +105,81 @@ test "what slips while the aircraft has to wait for its slot anyway gets no blam
 test "when two overruns end together, the higher on the checklist is charged" {
   spans = [(0, 3), (3, 10), (0, 12), (10, 26), (10, 26), (12, 27), (26, 41), (41, 44)]
   expect shares(departed(0, spans, 44)) == [(:overrun(:cleaning), 4)]
+}
+
+// A plain model of a turn. The jobs are done in `order`, and each starts `waits` minutes after the
+// last of those before it that it's linked to.
+fn play_out(
+  rules: Rules,
+  arrival: Minute,
+  order: [Job],
+  waits: [Int],
+  lengths: [Int],
+) -> [(Minute, Minute); 8] {
+  var spans = [(0, 0); 8]
+  for at, job in order {
+    ends = order[..at].filter(other => rules.links(job, other)).map(other => spans[Int(other)].1)
+    start = (ends.max() else arrival) + waits[Int(job)]
+    spans[Int(job)] = (start, start + lengths[Int(job)])
+  }
+
+  spans
+}
+
+// Any order in which the jobs can be done, picked by `choices`.
+fn order_from(choices: [Few; 8]) -> List<Job> {
+  var order = List<Job>()
+  for choice in choices {
+    ready = Job.all.filter(
+      job => not order.has(job) and Job.all.all(other => not needs(job, other) or order.has(other))
+    )
+    order.push(ready[choice % ready.size])
+  }
+
+  order
+}
+
+test "a job that could have run a minute longer at no cost gets no blame" (
+  planned: [Few; 8],
+  apart: List<(Job, Job)>,
+  choices: [Few; 8],
+  waits: [Few; 8],
+  taken: [Few; 8],
+  arrival: Few,
+) {
+  rules = rules_from(planned, apart)
+  (order, lengths) = (order_from(choices), taken.map(minutes => minutes + 1))
+  spans = play_out(rules, arrival, order, waits.map(minutes => Int(minutes)), lengths)
+  blamed = divide_delay(
+    departed(arrival, spans, spans[7].1, rules: rules, due_out: standard_turn(rules).ready)
+  )
+  expect not blamed.has(:tight_schedule) and not blamed.has(:late_push)
+  for cause, minutes in blamed {
+    job = cause.job() else continue
+    var longer = copy lengths
+    longer[Int(job)] += 1
+    expect play_out(rules, arrival, order, waits.map(wait => Int(wait)), longer)[7].1
+      == spans[7].1 + 1
+    if cause is :late_start(_) { expect minutes <= waits[Int(job)] }
+  }
+}
+
+test "a late arrival and one overrun are each charged just what they added" (
+  planned: [Few; 8],
+  apart: List<(Job, Job)>,
+  slow: Job,
+  extra: Few,
+  arrival: Few,
+  spare: Few,
+) {
+  rules = rules_from(planned, apart)
+  standard = standard_turn(rules)
+  order = Job.all.sorted_by(job => standard.spans.of(job).start)
+  lengths = Job.all.map(job => planned[Int(job)] + 1 + if job == slow { extra } else { 0 })
+  spans = play_out(rules, arrival, order, [0; 8], lengths)
+  due_out = standard.ready + spare
+  blamed = divide_delay(departed(arrival, spans, spans[7].1, rules: rules, due_out: due_out))
+  inherited = max(0, arrival - spare)
+  expect (blamed.get(:late_arrival) else 0) == inherited
+  expect (blamed.get(:overrun(slow)) else 0) == max(0, spans[7].1 - due_out) - inherited
 }

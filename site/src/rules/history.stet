@@ -6,15 +6,18 @@ import ./forecast { Span, standard_turn }
 import ./jobs { Job, PerJob, job_count }
 import ./log { Minute }
 
-pub data History {
-  rules: Rules,
-  arrival: Minute,
-  departure: Minute,
+pub type History {
+  pub readonly rules: Rules,
+  pub readonly arrival: Minute,
+  pub readonly departure: Minute,
   spans: PerJob<Span>,
 
   // The spans of the turn by the book, which show the order that was planned.
   standard: PerJob<Span>,
 }
+  claim every job: Job {
+    @arrival <= @spans.of(job).start <= @spans.of(job).end <= @departure
+  }
 
 // There's a history once the aircraft has left.
 pub fn History.of(flight: Flight) -> History? {
@@ -113,12 +116,18 @@ pub fn History.chain(self) -> List<Job> {
   claim result.first() == :closing
   claim every at in 1..result.size { @last_awaited(result[at - 1]) == result[at] }
   claim result.last() is some(first) and @last_awaited(first) is none
+  claim every a in 0..result.size {
+    every b in 0..a { result[a] != result[b] }
+  }
 
   var job = Job.closing
   var chain: List<Job> = [job]
   while @last_awaited(job) is some(earlier) {
     invariant chain.first() == :closing and chain.last() == job
     invariant every at in 1..chain.size { @last_awaited(chain[at - 1]) == chain[at] }
+    invariant every a in 0..chain.size {
+      every b in 0..a { @rank(chain[a]) < @rank(chain[b]) }
+    }
 
     job = earlier
     chain.push(job)
@@ -126,3 +135,6 @@ pub fn History.chain(self) -> List<Job> {
 
   chain
 }
+
+// Each job on the chain ranks below the one after it, which is why none comes up twice.
+spec fn History.rank(self, job: Job) -> (Int, Int, Int) { (@start(job), @end(job), Int(job)) }

@@ -1,0 +1,149 @@
+// Puts the slips along a turn's chain back into its replay, and charges each for what it costs.
+import ./flight { Flight }
+import ./history { History }
+import ./jobs { Job }
+import ./ledger { Cause, Ledger }
+import ./log { Minute }
+
+// One job on the chain.
+data Link {
+  job: Job,
+
+  // The least time from its end to departure.
+  time_after: Int,
+
+  // It isn't charged for delay past this time, since a hold or the slot would have caused that
+  // anyway.
+  ceiling: Minute,
+
+  // The next job on the chain, if this one took its turn.
+  overtaken: Job? = none,
+}
+
+spec fn Link.can_be_charged_for(self, cause: Cause) -> Bool {
+  if cause is :lost_turn(job) { @overtaken == job } else { cause.job() == @job }
+}
+
+pub fn charge_chain(edit ledger: Ledger, flight: Flight, history: History) {
+  proved require history.is_true_of(flight)
+  claim ledger.due == old ledger.due and ledger.limit == old ledger.limit
+  claim ledger.reached
+    >= min(ledger.limit, min(slot_ceiling(flight, history), history.end(:closing)))
+  claim every job: Job {
+    ledger.charged(:overrun(job)) <= old ledger.charged(:overrun(job)) + flight.overrun(job)
+  }
+
+  claim every cause: Cause {
+    cause.is_on(history.chain()) or ledger.charged(cause) == old ledger.charged(cause)
+  }
+
+  chain = links(flight, history)
+  for at, link in reverse chain {
+    invariant ledger.due == old ledger.due and ledger.limit == old ledger.limit
+    invariant every cause: Cause {
+      cause.is_on(history.chain()) or ledger.charged(cause) == old ledger.charged(cause)
+    }
+
+    invariant every job: Job {
+      ledger.charged(:overrun(job)) <= old ledger.charged(:overrun(job)) + flight.overrun(job)
+    }
+
+    invariant every later in 0..at {
+      ledger.charged(:overrun(chain[later].job)) == old ledger.charged(:overrun(chain[later].job))
+    }
+
+    invariant at > 0
+      or ledger.reached >= min(ledger.limit, min(chain[0].ceiling, history.end(:closing)))
+
+    charge_link(edit ledger, flight, history, link)
+  }
+}
+
+fn charge_link(edit ledger: Ledger, flight: Flight, history: History, link: Link) {
+  proved require history.is_true_of(flight)
+  claim ledger.due == old ledger.due and ledger.limit == old ledger.limit
+  claim ledger.reached
+    >= min(ledger.limit, min(link.ceiling, history.end(link.job) + link.time_after))
+  claim ledger.charged(:overrun(link.job))
+    <= old ledger.charged(:overrun(link.job)) + flight.overrun(link.job)
+  claim every cause: Cause {
+    link.can_be_charged_for(cause) or ledger.charged(cause) == old ledger.charged(cause)
+  }
+
+  job = link.job
+  waiting = if link.overtaken is some(other) { Cause.lost_turn(other) } else { :late_start(job) }
+  for hold in flight.holds {
+    if hold.job != job or hold.since >= history.start(job) { continue }
+    ledger.charge(waiting, departure_if_started(history, link, hold.since))
+    ledger.charge(
+      :held(job, hold.reason),
+      departure_if_started(history, link, min(hold.until, history.start(job))),
+    )
+  }
+
+  ledger.charge(waiting, departure_if_started(history, link, history.start(job)))
+  ledger.charge(:overrun(job), min(link.ceiling, history.end(job) + link.time_after))
+}
+
+// When the replay leaves if a job starts at `start`, and nothing slips from then on.
+fn departure_if_started(history: History, link: Link, start: Minute) -> Minute {
+  end = min(start + history.fair_length(link.job), history.end(link.job))
+  min(link.ceiling, end + link.time_after)
+}
+
+// The chain, from closing up back to its first job.
+fn links(flight: Flight, history: History) -> List<Link> {
+  claim result.size == history.chain().size
+  claim every at, link in result { link.job == history.chain()[at] }
+  claim every at, link in result {
+    if link.overtaken is some(job) { at > 0 and result[at - 1].job == job }
+  }
+
+  claim result[0].time_after == 0 and result[0].ceiling == slot_ceiling(flight, history)
+
+  var link = Link { job: :closing, time_after: 0, ceiling: slot_ceiling(flight, history) }
+  var found = List<Link>()
+  for at, job in history.chain() {
+    invariant found.size == at and (at == 0 or link == found[at - 1])
+    invariant (found.first() else link)
+      == Link { job: :closing, time_after: 0, ceiling: slot_ceiling(flight, history) }
+    invariant every i, each_link in found {
+      each_link.job == history.chain()[i]
+        and (each_link.overtaken is none or (i > 0 and each_link.overtaken == found[i - 1].job))
+    }
+
+    if at > 0 { link = link_before(flight, history, link, job) }
+    found.push(link)
+  }
+
+  found
+}
+
+// If the aircraft had to wait for its slot, what slipped after the slot was given cost nothing.
+pub fn slot_ceiling(flight: Flight, history: History) -> Minute {
+  if flight.slot is some(slot) and slot.time >= history.end(:closing) {
+    slot.ready_then
+  } else {
+    history.departure
+  }
+}
+
+fn link_before(flight: Flight, history: History, next: Link, job: Job) -> Link {
+  claim result.job == job and (result.overtaken is none or result.overtaken == next.job)
+
+  var link = Link { job, time_after: history.time_after(job), ceiling: next.ceiling }
+  if history.was_overtaken(next.job, job) {
+    link.overtaken = next.job
+    link.time_after = max(link.time_after, history.fair_length(next.job) + next.time_after)
+  }
+
+  // From the moment that the next job went on a hold that outlasted this one, it wasn't waiting for
+  // this one.
+  for hold in flight.holds {
+    if hold.job == next.job and hold.since < history.end(job) <= hold.until {
+      link.ceiling = min(link.ceiling, departure_if_started(history, next, hold.since))
+    }
+  }
+
+  link
+}
