@@ -1,0 +1,123 @@
+// A coordinator's shift: the flights, the airlines' rules, and the equipment that they share.
+import ./airline { Rules, hopper, meltemi, nordlys }
+import ./flight { Flight, Reason }
+import ./forecast { Forecast }
+import ./jobs { Job }
+import ./log { Log, Minute }
+
+pub type Stock = Int where 1 <= it <= 20, "Give from 1 to 20."
+
+pub data Shift {
+  flights: List<Flight> = [],
+  airlines: List<Rules> = [meltemi, nordlys, hopper],
+  stairs: Stock = 2,
+  buses: Stock = 1,
+  next_id: Int = 1,
+}
+
+// What a flight's form asks for.
+pub data Schedule {
+  number: Text,
+  destination: Text,
+  due_in: Minute,
+  due_out: Minute,
+  expected_in: Minute,
+}
+
+pub data NoSuchFlight {}
+
+pub fn Shift.flight(self, id: Int) -> edit Flight fails NoSuchFlight {
+  @flights[@flights.find_where(flight => flight.id == id) else fail NoSuchFlight {}]
+}
+
+pub fn Shift.add(edit self, take schedule: Schedule, take rules: Rules) -> ignorable Int {
+  Schedule { number, destination, due_in, due_out, expected_in } = take schedule
+  id = @next_id
+  @next_id += 1
+  @flights.push(Flight {
+    id,
+    number,
+    destination,
+    due_in,
+    due_out,
+    expected_in,
+    log: Log.blank(rules),
+  })
+
+  @flights.sort_by(flight => flight.due_in)
+  id
+}
+
+pub fn Shift.reschedule(edit self, id: Int, take schedule: Schedule) {
+  Schedule { number, destination, due_in, due_out, expected_in } = take schedule
+  edit changed = @flight(id)
+  changed = Flight { ..changed, number, destination, due_in, due_out, expected_in }
+  @flights.sort_by(flight => flight.due_in)
+}
+
+// Changes one flight's rules, and keeps them for the airline's flights that are still to come.
+pub fn Shift.change_rules(edit self, id: Int, rules: Rules) {
+  @flight(id).change_rules(rules)
+  for edit flight in @flights {
+    if flight.arrival() is none and flight.rules().airline == rules.airline {
+      flight.change_rules(rules)
+    }
+  }
+
+  match @airlines.find_where(known => known.airline == rules.airline) {
+    some(at) => @airlines[at] = rules
+    none => @airlines.push(rules)
+  }
+}
+
+// A bus here is as many as it takes to serve one aircraft.
+pub table Equipment | lack: Reason {
+  stairs            | :no_stairs
+  buses             | :no_bus
+}
+
+pub table equipment_for(job: Job) -> Equipment? {
+  :stairs                 => :stairs
+  :unloading or :boarding => :buses
+  else                    => none
+}
+
+pub fn Shift.stock(self, equipment: Equipment) -> Int {
+  match equipment {
+    :stairs => @stairs
+    :buses => @buses
+  }
+}
+
+// A flight that has some equipment, and when it's expected to let it go.
+pub data Loan { equipment: Equipment, number: Text, until: Minute }
+
+// Stairs stay at an aircraft until it's closed up. Buses stay while passengers are on the move.
+fn job_that_frees(flight: Flight, equipment: Equipment) -> Job? {
+  match equipment {
+    :stairs => if flight.progress(:stairs) is not :waiting
+        and flight.progress(:closing).end() is none {
+      Job.closing
+    } else {
+      none
+    }
+    :buses => [Job.unloading, :boarding].first_where(job => flight.progress(job) is :running(_))
+  }
+}
+
+// Who has this equipment now, with the first to give it back first.
+pub fn Shift.loans(self, equipment: Equipment, now: Minute) -> List<Loan> {
+  loans = @flights.filter_map(flight => {
+    job = try job_that_frees(flight, equipment)
+    Loan { equipment, number: flight.number, until: Forecast(flight, now).spans.of(job).end }
+  })
+
+  loans.sorted_by(loan => loan.until)
+}
+
+// If a job can't start for lack of equipment, the loan whose end will leave some free.
+pub fn Shift.shortage(self, job: Job, now: Minute) -> Loan? {
+  equipment = try equipment_for(job)
+  loans = @loans(equipment, now)
+  if loans.size < @stock(equipment) { none } else { loans[loans.size - @stock(equipment)] }
+}

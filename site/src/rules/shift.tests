@@ -1,0 +1,66 @@
+fn shift_of(arrivals: [Minute]) -> Shift {
+  var shift = Shift {}
+  for due_in in arrivals {
+    number = "MT {shift.next_id}"
+    shift.add(
+      Schedule { number, destination: "Athens", due_in, due_out: due_in + 45, expected_in: due_in },
+      meltemi,
+    )
+  }
+
+  shift
+}
+
+fn Shift.put_stairs_on(edit self, id: Int, now: Minute) {
+  @flight(id).arrive(now)
+  @flight(id).start(:stairs, now)
+  @flight(id).finish(:stairs, now + 3)
+}
+
+test "flights are listed by when they're due in" {
+  var shift = shift_of([30, 10, 20])
+  expect shift.flights.map(flight => flight.id) == [2, 3, 1]
+  shift.reschedule(1, Schedule {
+    number: "MT 9",
+    destination: "Rome",
+    due_in: 5,
+    due_out: 50,
+    expected_in: 5,
+  })
+
+  expect shift.flights.map(flight => flight.number) == ["MT 9", "MT 2", "MT 3"]
+  expect shift.flight(4) fails NoSuchFlight {}
+}
+
+test "new rules reach the airline's flights that haven't arrived, and no others" {
+  var shift = shift_of([0, 10, 20])
+  shift.flight(2).arrive(10)
+  relaxed = Rules { ..meltemi, apart: [] }
+  shift.change_rules(1, relaxed)
+  expect shift.flights.map(flight => flight.rules() == relaxed) == [true, false, true]
+  expect shift.airlines == [relaxed, nordlys, hopper]
+
+  shift.change_rules(1, Rules { ..meltemi, airline: "Zephyr" })
+  expect shift.airlines.size == 4 and shift.flight(3).rules() == relaxed
+}
+
+test "stairs are short when every set is out, until enough have come back" {
+  var shift = shift_of([0, 1, 2])
+  shift.put_stairs_on(1, 0)
+  expect shift.shortage(:stairs, 3) is none
+  shift.flight(1).hold(:boarding, :passengers, 40, 3)
+  shift.put_stairs_on(2, 1)
+  expect shift.shortage(:stairs, 4) == Loan { equipment: :stairs, number: "MT 2", until: 41 }
+  shift.stairs = 1
+  expect shift.shortage(:stairs, 4) == Loan { equipment: :stairs, number: "MT 1", until: 58 }
+}
+
+test "the buses are out only while passengers are on the move" {
+  var shift = shift_of([0])
+  shift.put_stairs_on(1, 0)
+  expect shift.shortage(:boarding, 3) is none
+  shift.flight(1).start(:unloading, 3)
+  expect shift.shortage(:boarding, 4)?.until == 10 and shift.shortage(:cleaning, 4) is none
+  shift.flight(1).finish(:unloading, 9)
+  expect shift.shortage(:boarding, 9) is none
+}
