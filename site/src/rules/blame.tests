@@ -86,6 +86,8 @@ test "cleaning that overruns while there's no bus anyway gets no blame" {
 test "a job that loses its turn is charged for the change of order, and not the one that went first" {
   spans = [(0, 3), (3, 10), (0, 12), (10, 22), (41, 51), (12, 27), (24, 41), (51, 54)]
   expect shares(departed(0, spans, 54)) == [(:lost_turn(:fueling), 12), (:overrun(:boarding), 2)]
+  expect shares(departed(0, spans, 54).was_held(:fueling, 10, 30))
+    == [(:held(:fueling, :no_bus), 12), (:overrun(:boarding), 2)]
 }
 
 test "the airline's rules decide whether an overrun held anything up" {

@@ -21,7 +21,7 @@ data Link {
 }
 
 spec fn Link.can_be_charged_for(self, cause: Cause) -> Bool {
-  if cause is :lost_turn(job) { @overtaken == job } else { cause.job() == @job }
+  cause.job() is some(job) and (job == @job or (job == @overtaken and cause is not :overrun(_)))
 }
 
 pub fn charge_chain(edit ledger: Ledger, flight: Flight, history: History) {
@@ -71,7 +71,7 @@ fn charge_link(edit ledger: Ledger, flight: Flight, history: History, link: Link
   }
 
   job = link.job
-  waiting = if link.overtaken is some(other) { Cause.lost_turn(other) } else { :late_start(job) }
+  waiting = cause_of_wait(flight, history, link)
   for hold in flight.holds {
     if hold.job != job or hold.since >= history.start(job) { continue }
     ledger.charge(waiting, departure_if_started(history, link, hold.since))
@@ -83,6 +83,18 @@ fn charge_link(edit ledger: Ledger, flight: Flight, history: History, link: Link
 
   ledger.charge(waiting, departure_if_started(history, link, history.start(job)))
   ledger.charge(:overrun(job), min(link.ceiling, history.end(job) + link.time_after))
+}
+
+// A job that went ahead of its turn wasn't late. The cost of the new order goes to the job that it
+// overtook, and to that job's hold if it was on one.
+fn cause_of_wait(flight: Flight, history: History, link: Link) -> Cause {
+  claim link.can_be_charged_for(result) and result is not :overrun(_)
+
+  other = link.overtaken else return :late_start(link.job)
+  hold = flight.holds.last_where(
+    it => it.job == other and it.since <= history.start(link.job) <= it.until
+  )
+  :held(other, hold?.reason else return :lost_turn(other))
 }
 
 // When the replay leaves if a job starts at `start`, and nothing slips from then on.
