@@ -1,0 +1,122 @@
+// A made-up Saturday to practice on, and a stand-in coordinator who does as the page says.
+import ./advice { prompts, slot_advice, take_slot }
+import ./airline { Rules, hopper, meltemi, nordlys }
+import ./flight { Flight }
+import ./forecast { Forecast }
+import ./jobs { Job }
+import ./log { Minute }
+import ./shift { Schedule, Shift }
+
+// Practice times count from that Saturday's midnight.
+fn at(hour: Int, minute: Int) -> Minute { hour * 60 + minute }
+
+pub data Practice { shift: Shift, now: Minute }
+
+// How many minutes longer than planned each job takes, by its flight's id.
+table extra_minutes(id: Int, job: Job) -> Int {
+  1 | :cleaning => 5
+  1 | :fueling  => 4
+  1 | :bags_off => 6
+  1 | :boarding => 2
+  2 | :cleaning => 6
+  2 | :bags_off => 5
+  2 | :boarding => -2
+  3 | :bags_on  => 18
+  3 | :fueling  => 3
+  4 | :fueling  => 9
+  4 | :cleaning => 3
+  5 | :bags_off => 7
+  5 | :cleaning => -1
+  _ | _         => 0
+}
+
+// The afternoon is already under way, with one flight gone and two on the ground.
+pub fn Practice.new() -> Practice {
+  var practice = Practice { shift: Shift {}, now: at(11, 40) }
+  practice.schedule("MT 412", "Athens", meltemi, at(11, 50), 45, late: 13)
+  practice.schedule("NL 287", "Oslo", nordlys, at(12, 30), 55, late: 8)
+  practice.schedule("HP 6031", "Bristol", hopper, at(12, 45), 40, late: 2)
+  practice.schedule("MT 418", "Thessaloniki", meltemi, at(13, 20), 45, late: 0)
+  practice.schedule("HP 7754", "Milan", hopper, at(14, 10), 40, late: -4)
+  while practice.now < at(13, 5) {
+    practice.advance(is_automatic: true) catch _ { panic("the stand-in broke a rule") }
+  }
+
+  practice
+}
+
+fn Practice.schedule(
+  edit self,
+  number: Str,
+  destination: Str,
+  rules: Rules,
+  due_in: Minute,
+  turn: Int,
+  late: Int = 0,
+) {
+  @shift.add(
+    Schedule { number, destination, due_in, due_out: due_in + turn, expected_in: due_in + late },
+    rules,
+  )
+}
+
+pub fn Practice.is_over(self) -> Bool {
+  @shift.flights.all(flight => flight.departure() is not none)
+}
+
+// Moves on by a minute. The stand-in follows the prompts as a minute ends, so that each can be
+// seen.
+pub fn Practice.advance(edit self, is_automatic: Bool = false) {
+  if is_automatic {
+    for id in @shift.flights.map(flight => flight.id) { follow_prompts(edit @shift, id, @now) }
+  }
+
+  @now += 1
+  if is_automatic {
+    for edit flight in @shift.flights { note_progress(edit flight, @now) }
+  }
+}
+
+fn note_progress(edit flight: Flight, now: Minute) {
+  if flight.arrival() is none and flight.expected_in <= now { flight.arrive(now) }
+  for job in Job.all {
+    :running(start) = flight.progress(job) else continue
+    usual_end = start + flight.planned(job) + extra_minutes(flight.id, job)
+    if (flight.open_hold(job)?.until else usual_end) <= now { flight.finish(job, now) }
+  }
+}
+
+fn follow_prompts(edit shift: Shift, id: Int, now: Minute) {
+  if shift.flight(id).departure() is not none { return }
+  review_holds(edit shift, id, now)
+  for prompt in prompts(shift.flight(id), Forecast(shift.flight(id), now)) {
+    match (prompt.move, shift.shortage(prompt.job, now)) {
+      (:call, _) => shift.flight(id).call_crew(prompt.job)
+      (:start, none) => shift.flight(id).start(prompt.job, now)
+      (:start, some(loan)) =>
+        shift.flight(id).hold(prompt.job, loan.equipment.lack, loan.until, now)
+    }
+  }
+
+  edit flight = shift.flight(id)
+  if slot_advice(flight, Forecast(flight, now)) is :request(time) {
+    take_slot(edit flight, time, now)
+  }
+
+  if flight.progress(:closing).is_done_by(now) and flight.slot_time() <= now { flight.depart(now) }
+}
+
+// A hold for equipment lasts as long as the shortage does, and any other until its estimate.
+fn review_holds(edit shift: Shift, id: Int, now: Minute) {
+  for job in Job.all {
+    if shift.flight(id).progress(job) is not :waiting { continue }
+    hold = shift.flight(id).open_hold(job) else continue
+    if hold.reason is not (:no_stairs | :no_bus) {
+      if hold.until <= now { shift.flight(id).lift_hold(job, now) }
+    } else if shift.shortage(job, now) is some(loan) {
+      shift.flight(id).hold(job, hold.reason, loan.until, now)
+    } else {
+      shift.flight(id).lift_hold(job, now)
+    }
+  }
+}

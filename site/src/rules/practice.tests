@@ -1,0 +1,20 @@
+import ./blame { divide_delay }
+
+test "the stand-in gets every flight away without using equipment that isn't there" {
+  var practice = Practice()
+  for _ in 0..180 {
+    practice.advance(is_automatic: true)
+    expect practice.shift.loans(:stairs, practice.now).size <= 2
+    expect practice.shift.loans(:buses, practice.now).size <= 1
+  }
+
+  expect practice.is_over()
+  expect practice.shift.flights.map(flight => divide_delay(flight).values().sum())
+    == [15, 15, 5, 16, 0]
+}
+
+test "without the stand-in, only the clock moves" {
+  var practice = Practice()
+  practice.advance()
+  expect practice == Practice { ..Practice(), now: at(13, 6) }
+}
