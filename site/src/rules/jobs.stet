@@ -33,7 +33,7 @@ claim every job: Job, earlier: Job {
 }
 
 // One value for each job.
-pub type PerJob<T> { values: [T; job_count] }
+pub data PerJob<T> { values: [T; job_count] }
 
 pub fn PerJob.new<T>(take values: [T; job_count]) -> PerJob<T> { PerJob { values } }
 

@@ -1,4 +1,5 @@
 // The times that have been ticked for one aircraft. A Log can only hold times that keep the rules.
+import json { Json }
 import ./airline { Rules }
 import ./jobs { Job, PerJob, job_count, needs }
 
@@ -37,6 +38,8 @@ pub type Fault =
 
 pub type Log { pub readonly rules: Rules, pub readonly times: Times }
   claim is_lawful(@rules, @times)
+
+pub Log is Json
 
 pub spec fn is_lawful(rules: Rules, times: Times) -> Bool {
   every job: Job {

@@ -1,4 +1,5 @@
 // A made-up Saturday to practice on, and a stand-in coordinator who does as the page says.
+import json { Json }
 import ./advice { prompts, slot_advice, take_slot }
 import ./airline { Rules, hopper, meltemi, nordlys }
 import ./flight { Flight }
@@ -11,6 +12,7 @@ import ./shift { Schedule, Shift }
 fn at(hour: Int, minute: Int) -> Minute { hour * 60 + minute }
 
 pub data Practice { shift: Shift, now: Minute }
+pub Practice is Json
 
 // How many minutes longer than planned each job takes, by its flight's id.
 table extra_minutes(id: Int, job: Job) -> Int {

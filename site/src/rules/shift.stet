@@ -1,4 +1,5 @@
 // A coordinator's shift: the flights, the airlines' rules, and the equipment that they share.
+import json { Json }
 import ./airline { Rules, hopper, meltemi, nordlys }
 import ./flight { Flight, Reason }
 import ./forecast { Forecast }
@@ -14,6 +15,8 @@ pub data Shift {
   buses: Stock = 1,
   next_id: Int = 1,
 }
+
+pub Shift is Json
 
 // What a flight's form asks for.
 pub data Schedule {

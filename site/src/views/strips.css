@@ -1,0 +1,18 @@
+.strip {
+  display: grid;
+  grid-template-columns: auto auto;
+  gap: 3px 12px;
+  align-items: center;
+  justify-content: space-between;
+  min-width: 146px;
+  text-align: start;
+}
+
+.strip > :nth-child(even) { justify-self: end }
+.strip small, .gone b { color: var(--muted-foreground) }
+
+.to-do {
+  color: var(--primary-text);
+  font-size: 0.78rem;
+  font-weight: 700;
+}

@@ -1,0 +1,57 @@
+// A strip for each flight, as on a controller's board.
+import widgets/tabs
+import ../desk
+import ../rules/advice { prompts, slot_advice }
+import ../rules/flight { Flight }
+import ../rules/forecast { Forecast }
+import ../rules/log { Minute }
+
+pub view Strips() {
+  live ids: List<Int?> = desk.shift.flights.map(flight => some(flight.id))
+
+  <tabs.Tabs
+    id="flights"
+    class="strips"
+    aria-label="Flights"
+    items={@ids}
+    selected={desk.flight?.id}
+    on.select={desk.pick(value)}
+  >
+    view label(id) {
+      if desk.shift.flights.first_where(it => it.id == id) is some(flight) {
+        <Strip flight={flight}/>
+      }
+    }
+  </tabs.Tabs>
+}
+
+view Strip(flight: Flight) {
+  live forecast = Forecast(flight, desk.now)
+  live to_do = prompts(flight, @forecast).size
+    + if slot_advice(flight, @forecast) is :request(_) and flight.departure() is none {
+      1
+    } else {
+      0
+    }
+
+  <span class="strip" class.gone={flight.departure() is not none}>
+    <b>{flight.number}</b>
+    <Lateness minutes={@forecast.departure - flight.due_out}/>
+    <small>{stage(flight, @forecast)}</small>
+    if @to_do > 0 { <span class="to-do">"{@to_do} to do"</span> }
+  </span>
+}
+
+fn stage(flight: Flight, forecast: Forecast) -> Text {
+  if flight.departure() is some(left) { return "Left {desk.clock.show(left)}" }
+  if flight.arrival() is none { return "Due in {desk.clock.show(forecast.arrival)}" }
+  forecast.holdup(flight)?.label else "Ready"
+}
+
+pub view Lateness(minutes: Int) {
+  if minutes > 0 {
+    <span class="badge danger">"+{minutes}"</span>
+  } else {
+    <span class="badge success">"On time"</span>
+  }
+}
