@@ -1,8 +1,10 @@
 // A ramp coordinator's checklist for turning an aircraft around.
 import widgets/tabs
+import widgets/toasts
 import ./desk
 import ./rules/flight { Flight }
 import ./rules/forecast { Forecast }
+import ./views/checklist { Checklist }
 import ./views/heading { Heading }
 import ./views/strips { Strips }
 import ./views/top_bar { TopBar }
@@ -16,6 +18,7 @@ view Page() {
         if desk.flight is some(flight) { <Turn key={flight.id} flight={flight}/> }
       </tabs.Panel>
     </main>
+    <toasts.ToastList/>
   </div>
 }
 
@@ -24,5 +27,6 @@ view Turn(flight: Flight) {
 
   <div class="turn">
     <Heading flight={flight} forecast={@forecast}/>
+    <Checklist flight={flight} forecast={@forecast}/>
   </div>
 }

@@ -1,10 +1,14 @@
 // The page's state: the live shift and the practice one, their clocks, and what's being looked at.
 import storage
+import extra/undo
+import widgets/toasts
 import ./rules/clock { WallClock }
-import ./rules/flight { Flight }
-import ./rules/log { Minute }
+import ./rules/flight { Flight, Refusal }
+import ./rules/jobs { Job }
+import ./rules/log { Fault, Minute }
 import ./rules/practice { Practice }
-import ./rules/shift { Shift }
+import ./rules/shift { NoSuchFlight, Shift }
+import ./wording { explain_fault, explain_refusal }
 
 pub table Mode | label: Str {
   practice     | "Practice"
@@ -13,8 +17,14 @@ pub table Mode | label: Str {
 
 const opening = Practice()
 
-live saved_shift = storage.slot("turnaround.shift", Shift {})
-live saved_practice = storage.slot("turnaround.practice", opening)
+// Undo would erase another tab's work, so it forgets everything when that tab saves.
+var history = undo.History<Shift>.new(max_steps: 100)
+
+live saved_shift =
+  storage.slot("turnaround.shift", Shift {}, on.outside_change: forget_steps(:real))
+
+live saved_practice =
+  storage.slot("turnaround.practice", opening, on.outside_change: forget_steps(:practice))
 
 // Each tab keeps to its own mode, so that practicing in one never takes another off the live shift.
 pub var mode = Mode.from_name(Storage.get(:local, "turnaround.mode") else "") else :practice
@@ -31,6 +41,7 @@ pub live clock = WallClock { offset: if @is_practice { 0 } else { @utc_offset } 
 var picked: Int? = most_urgent(@shift)
 
 pub live flight: Flight? = @shift.flights.first_where(it => it.id == @picked)
+pub live can_undo = @history.can_undo()
 
 fn minute_of(moment: Moment) -> Minute { moment.ms().floor_div(60_000) }
 
@@ -49,6 +60,65 @@ pub fn pick(id: Int?) { @picked = id }
 pub fn switch_to(mode: Mode) {
   if mode == @mode { return }
   @mode = mode
+  @history.clear()
   _ = Storage.set(:local, "turnaround.mode", mode.name)
   @picked = most_urgent(@shift)
+}
+
+// Why a change wasn't made, in words for the coordinator.
+pub data Problem { text: Text }
+
+// Changes the shift as one step of Undo, and saves it. It fails with a Problem.
+pub fn change(make_change: pure fn(edit Shift) fails Fault | Refusal | NoSuchFlight) {
+  before = copy @shift
+  save(make_change) catch e {
+    fail Problem {
+      text: match e {
+        Fault(fault) => explain_fault(fault)
+        Refusal(refusal) => explain_refusal(refusal)
+        NoSuchFlight(_) => "That flight has been removed."
+      },
+    }
+  }
+
+  if @shift != before { @history.record(before) }
+}
+
+fn save(make_change: pure fn(edit Shift) fails Fault | Refusal | NoSuchFlight) {
+  if @is_practice {
+    @saved_practice.change(it => make_change(edit it.shift))
+  } else {
+    @saved_shift.change(it => make_change(edit it))
+  }
+}
+
+// Something that's noted about a flight at one press, at the time on the clock.
+pub type Tick = arrive | start(Job) | finish(Job) | call(Job) | depart
+
+pub fn tick(id: Int, ticked: Tick) {
+  @real_now = minute_of(Clock.now())
+  time = @now
+  change(it => match ticked {
+    :arrive => it.flight(id).arrive(time)
+    :start(job) => it.flight(id).start(job, time)
+    :finish(job) => it.flight(id).finish(job, time)
+    :call(job) => it.flight(id).call_crew(job)
+    :depart => it.flight(id).depart(time)
+  }) catch problem {
+    toasts.show(problem.text, kind: :error)
+  }
+}
+
+pub fn undo_last() {
+  var earlier = copy @shift
+  if not @history.undo(edit earlier) { return }
+  if @is_practice {
+    @saved_practice.change(it => it.shift = copy earlier)
+  } else {
+    @saved_shift.set(earlier)
+  }
+}
+
+fn forget_steps(changed: Mode) {
+  if changed == @mode { @history.clear() }
 }

@@ -12,5 +12,13 @@ pub view TopBar() {
       }
     </div>
     <p class="wall-clock" aria-label="Time now">{desk.clock.show(desk.now)}</p>
+    <button
+      class="ghost"
+      aria-label="Undo"
+      disabled={not desk.can_undo}
+      on.click={desk.undo_last()}
+    >
+      <Icon name={icons.undo_2}/><span class="wide-only">"Undo"</span>
+    </button>
   </header>
 }
