@@ -9,6 +9,7 @@
   --surface: light-dark(#fff, #142131);
   --night: #0c2a4d;
   --sea: light-dark(#2b74c9, #5b9fec);
+  --wait: light-dark(#7b4fd0, #b197f0);
   --amber: #f5a31a;
   --amber-soft: light-dark(#fff3d6, #3a2c10);
   --amber-text: light-dark(#874d00, #ffc966);

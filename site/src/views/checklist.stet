@@ -8,15 +8,18 @@ import ../rules/forecast { Forecast }
 import ../rules/jobs { Job }
 import ../rules/log { Minute }
 import ./tick_button { TickButton }
+import ./timeline { Axis, JobTrack, Legend, MilestoneTrack, Scale, key_jobs }
 
 pub view Checklist(flight: Flight, forecast: Forecast) {
   live shown = prompts(flight, forecast)
+  live scale = Scale(flight, forecast)
 
   <section class="panel checklist" aria-label="Checklist">
     <div class="line titles" aria-hidden="true">
       <span class="eyebrow">"Task"</span>
       <span class="eyebrow">"Start"</span>
       <span class="eyebrow">"End"</span>
+      <Axis scale={@scale}/>
     </div>
     <ol>
       <li class="line milestone">
@@ -26,6 +29,13 @@ pub view Checklist(flight: Flight, forecast: Forecast) {
         } else {
           <Ticked time={forecast.arrival}/>
         }
+        <MilestoneTrack
+          flight={flight}
+          scale={@scale}
+          due={flight.due_in}
+          time={forecast.arrival}
+          is_past={flight.arrival() is not none}
+        />
       </li>
       for job in Job.all {
         <JobRow
@@ -44,8 +54,16 @@ pub view Checklist(flight: Flight, forecast: Forecast) {
         } else {
           <Expected time={forecast.departure}/>
         }
+        <MilestoneTrack
+          flight={flight}
+          scale={@scale}
+          due={flight.due_out}
+          time={forecast.departure}
+          is_past={flight.departure() is not none}
+        />
       </li>
     </ol>
+    <Legend/>
   </section>
 }
 
@@ -85,6 +103,13 @@ view JobRow(flight: Flight, forecast: Forecast, job: Job, is_prompted: Bool) {
       </TickButton>
       :done(_, end) => <Ticked time={end}/>
     }
+    <JobTrack
+      flight={flight}
+      forecast={forecast}
+      scale={Scale(flight, forecast)}
+      job={job}
+      is_key={key_jobs(flight, forecast).has(job)}
+    />
     if @progress.end() is none { <JobMenu flight={flight} job={job}/> }
   </li>
 }
