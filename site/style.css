@@ -15,7 +15,7 @@
   --amber-text: light-dark(#874d00, #ffc966);
 }
 
-body {
+html, body {
   background: var(--page);
   font-variant-numeric: tabular-nums;
 }
@@ -52,6 +52,20 @@ main {
   align-items: start;
 }
 
+.work, .aside {
+  display: grid;
+  grid-template-columns: minmax(0, 1fr);
+  gap: 12px;
+}
+
+/* These are pressed in a hurry and in bright sun, so each gets an edge. */
+:is(.line, .prompt) button:not(.primary, .ghost, [role="menuitem"]) {
+  border: 1px solid var(--input);
+  background: var(--surface);
+}
+
+.time-field { width: 6rem }
+
 /* The flights' strips are the tabs of widgets/tabs. */
 .strips[role="tablist"] {
   display: flex;
@@ -82,4 +96,8 @@ main {
 @media (max-width: 1020px) {
   main { padding: 10px 10px 40px }
   .turn { grid-template-columns: minmax(0, 1fr) }
+
+  /* In one column, what to do comes before the checklist. */
+  .work, .aside { display: contents }
+  .checklist { order: 1 }
 }

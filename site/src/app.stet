@@ -2,10 +2,13 @@
 import widgets/tabs
 import widgets/toasts
 import ./desk
+import ./forms/forms { OpenForm }
 import ./rules/flight { Flight }
 import ./rules/forecast { Forecast }
 import ./views/checklist { Checklist }
+import ./views/do_now { DoNow }
 import ./views/heading { Heading }
+import ./views/holdup { Holdup }
 import ./views/strips { Strips }
 import ./views/top_bar { TopBar }
 
@@ -18,6 +21,7 @@ view Page() {
         if desk.flight is some(flight) { <Turn key={flight.id} flight={flight}/> }
       </tabs.Panel>
     </main>
+    <OpenForm/>
     <toasts.ToastList/>
   </div>
 }
@@ -27,6 +31,12 @@ view Turn(flight: Flight) {
 
   <div class="turn">
     <Heading flight={flight} forecast={@forecast}/>
-    <Checklist flight={flight} forecast={@forecast}/>
+    <div class="work">
+      if flight.departure() is none { <Holdup flight={flight} forecast={@forecast}/> }
+      <Checklist flight={flight} forecast={@forecast}/>
+    </div>
+    <div class="aside">
+      if flight.departure() is none { <DoNow flight={flight} forecast={@forecast}/> }
+    </div>
   </div>
 }

@@ -7,7 +7,7 @@ import ../rules/history { History }
 import ../rules/jobs { Job }
 import ../rules/log { Minute }
 
-const most_labels = 7
+const most_labels = 8
 
 pub data Scale { from: Minute, to: Minute }
 
@@ -109,7 +109,7 @@ view Track(flight: Flight, scale: Scale, children: view()) {
 pub view Legend() {
   <p class="legend" aria-hidden="true">
     <span><i class="bar worked key"></i>"Departure waits on it"</span>
-    <span><i class="bar worked"></i>"Time to spare"</span>
+    <span><i class="bar worked"></i>"Other tasks"</span>
     <span><i class="bar over"></i>"Over plan"</span>
     <span><i class="bar held"></i>"On hold"</span>
     <span><i class="bar ahead"></i>"Forecast"</span>

@@ -13,7 +13,8 @@ fn measure(tab: BrowserTab, job: Str, part: Str) -> (F64, F64) {
 
 test "the bars are drawn at their times" {
   tab = open_tab("/")
-  expect tab.texts(css(".axis span")) == ["12:40", "13:00", "13:20"]
+  expect tab.texts(css(".axis span"))
+    == ["12:30", "12:40", "12:50", "13:00", "13:10", "13:20", "13:30"]
   expect measure(tab, "unloading", ".held") == (41.0, 47.0)
   expect measure(tab, "cleaning", ".worked") == (55.0, 63.0)
   expect measure(tab, "cleaning", ".over") == (63.0, 65.0)

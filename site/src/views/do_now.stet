@@ -1,0 +1,119 @@
+// What the coordinator should do at this minute, and what's coming next.
+import icons { Icon }
+import ../desk
+import ../forms/form
+import ../rules/advice { Prompt, call_time, prompts, slot_advice }
+import ../rules/flight { Flight }
+import ../rules/forecast { Forecast }
+import ../rules/jobs { Job }
+import ../wording { lower }
+import ./tick_button { TickButton }
+
+pub view DoNow(flight: Flight, forecast: Forecast) {
+  live advice = slot_advice(flight, forecast)
+
+  <section class="panel do-now">
+    <h3 class="eyebrow">"Do now"</h3>
+    <ul class="cards">
+      if @advice is :request(time) {
+        <Card
+          icon={icons.radio_tower}
+          title="Request a later slot"
+          is_urgent={true}
+          detail="It can't make {desk.clock.show(flight.slot_time())}. Ask for {desk.clock.show(time)}."
+        >
+          <button class="primary" on.click={form.open(:slot)}>"Enter slot"</button>
+        </Card>
+      }
+      if flight.arrival() is none and flight.expected_in <= forecast.now {
+        <Card
+          icon={icons.plane_landing}
+          title="Meet the aircraft"
+          detail="Tick it when it's on stand."
+        >
+          <TickButton class="primary" flight={flight} tick={:arrive}>"It's in"</TickButton>
+        </Card>
+      }
+      for prompt in prompts(flight, forecast) key (prompt.move, prompt.job) {
+        <PromptCard flight={flight} forecast={forecast} prompt={prompt}/>
+      }
+      if flight.progress(:closing).end() is not none and flight.slot_time() <= forecast.now {
+        <Card
+          icon={icons.plane_takeoff}
+          title="Send it off"
+          detail="Tick it as it leaves the stand."
+        >
+          <TickButton class="primary" flight={flight} tick={:depart}>"It's left"</TickButton>
+        </Card>
+      }
+    </ul>
+    <p class="idle muted">"Nothing to start or call just now."</p>
+    if next_call(flight, forecast) is some(text) {
+      <p class="coming next-call"><Icon name={icons.phone}/>{text}</p>
+    }
+    if @advice is :keep(spare) {
+      <p class="coming slot">
+        <Icon name={icons.radio_tower}/>
+        "The {desk.clock.show(flight.slot_time())} slot holds. Request a later one if {last_chance(flight, forecast, spare)}."
+      </p>
+    }
+  </section>
+}
+
+view PromptCard(flight: Flight, forecast: Forecast, prompt: Prompt) {
+  job = prompt.job
+  span = forecast.spans.of(job)
+
+  match prompt.move {
+    :start => <Card
+      icon={icons.play}
+      title="Start {lower(job)}"
+      detail="It should end at {desk.clock.show(span.end)}."
+    >
+      <TickButton
+        class="primary"
+        aria-label="Started {lower(job)}"
+        flight={flight}
+        tick={:start(job)}
+      >
+        "Started"
+      </TickButton>
+    </Card>
+    :call => <Card
+      icon={icons.phone}
+      title="Call {job.crew else "the crew"}"
+      detail="Needed at {desk.clock.show(span.start)}."
+    >
+      <TickButton aria-label="Called {job.crew else "the crew"}" flight={flight} tick={:call(job)}>
+        "Called"
+      </TickButton>
+    </Card>
+  }
+}
+
+view Card(icon: icons.Drawing, title: Str, detail: Str, is_urgent: Bool = false, children: view()) {
+  <li class="prompt" class.urgent={is_urgent}>
+    <Icon name={icon}/>
+    <div class="words"><b>{title}</b><small>{detail}</small></div>
+    <div class="answers">children()</div>
+  </li>
+}
+
+fn next_call(flight: Flight, forecast: Forecast) -> Text? {
+  calls = Job.all.filter_map(job => (try call_time(flight, forecast, job), try job.crew))
+  (time, crew) = try calls.filter(call => call.0 > forecast.now).min_by(call => call.0)
+  "Next, call {crew} at {desk.clock.show(time)}."
+}
+
+// What has to have happened, and by when, for the slot to be made.
+fn last_chance(flight: Flight, forecast: Forecast, spare: Int) -> Text {
+  (what, expected) = match forecast.holdup(flight) {
+    some(job) if flight.progress(job) is :waiting =>
+      ("{lower(job)} hasn't started", forecast.spans.of(job).start)
+    some(job) => ("{lower(job)} hasn't ended", forecast.spans.of(job).end)
+    none if flight.arrival() is none => ("the aircraft isn't in", forecast.arrival)
+    none => ("it hasn't left", forecast.ready)
+  }
+
+  "{what} by {desk.clock.show(expected + spare)}"
+}

@@ -1,0 +1,58 @@
+import test_tabs { css, open_tab, role }
+
+with test_tabs
+
+test "the banner follows the holdup, and says whether it's costing time" {
+  tab = open_tab("/")
+  expect tab.texts(css(".banner :is(p, h3)")) == [
+    "Holding up departure",
+    "Cleaning",
+    "It's 2 min over. Every minute lost here delays departure.",
+  ]
+  tab.click(css(".strip b", text: "MT 418"))
+  expect tab.texts(css(".banner :is(p, h3)"))
+    == ["Setting the pace", "The inbound aircraft", "Expected at 13:20. There's 5 min in hand."]
+}
+
+test "the page says when to call the next crew, and when the slot will be lost" {
+  tab = open_tab("/")
+  tab.click(css(".strip b", text: "MT 418"))
+  expect tab.is_visible("Nothing to start or call just now.")
+
+  // It's due out at 14:05, may be 10 minutes late and needs 40.
+  expect tab.texts(css(".coming")) == [
+    "Next, call the stairs at 13:10.",
+    "The 14:05 slot holds. Request a later one if the aircraft isn't in by 13:35.",
+  ]
+}
+
+test "a prompt goes once it's answered" {
+  tab = open_tab("/")
+  tab.click("End Cleaning")
+  expect tab.texts(css(".prompt b")) == ["Request a later slot", "Start fueling"]
+  expect not tab.is_visible("Nothing to start or call just now.")
+  tab.click("Started fueling")
+  expect tab.texts(css(".prompt b")) == ["Request a later slot"]
+}
+
+test "a later slot is requested, entered and then counted on" {
+  tab = open_tab("/")
+  expect tab.texts(css(".prompt small")) == ["It can't make 13:25. Ask for 13:40."]
+  tab.click("Enter slot")
+  expect tab.value("Cleared to leave at") == "13:40"
+  for (typed, problem) in [
+    ("soon", "Give the slot as a time, such as 14:35."),
+    ("1320", "The slot can't be before the flight is due out, at 13:25."),
+  ] {
+    tab.type("Cleared to leave at", typed)
+    tab.click("Save")
+    expect tab.texts(css("form .alert")) == [problem]
+  }
+
+  tab.type("Cleared to leave at", "1345")
+  tab.click("Save")
+  expect not tab.is_visible(role(:dialog))
+  expect tab.texts(css(".figures dd")) == ["12:38 +8", "13:25", "13:45 +20", "40 min"]
+  expect tab.texts(css(".slot"))
+    == ["The 13:45 slot holds. Request a later one if cleaning hasn't ended by 13:24."]
+}
