@@ -3,7 +3,7 @@ import storage
 import extra/undo
 import widgets/toasts
 import ./rules/clock { WallClock }
-import ./rules/flight { Flight, Refusal }
+import ./rules/flight { Flight, Reason, Refusal }
 import ./rules/jobs { Job }
 import ./rules/log { Fault, Minute }
 import ./rules/practice { Practice }
@@ -93,7 +93,14 @@ fn save(make_change: pure fn(edit Shift) fails Fault | Refusal | NoSuchFlight) {
 }
 
 // Something that's noted about a flight at one press, at the time on the clock.
-pub type Tick = arrive | start(Job) | finish(Job) | call(Job) | depart
+pub type Tick =
+  | arrive
+  | start(Job)
+  | finish(Job)
+  | call(Job)
+  | hold(Job, Reason, until: Minute)
+  | lift(Job)
+  | depart
 
 pub fn tick(id: Int, ticked: Tick) {
   @real_now = minute_of(Clock.now())
@@ -103,6 +110,8 @@ pub fn tick(id: Int, ticked: Tick) {
     :start(job) => it.flight(id).start(job, time)
     :finish(job) => it.flight(id).finish(job, time)
     :call(job) => it.flight(id).call_crew(job)
+    :hold(job, reason, until) => it.flight(id).hold(job, reason, until, time)
+    :lift(job) => it.flight(id).lift_hold(job, time)
     :depart => it.flight(id).depart(time)
   }) catch problem {
     toasts.show(problem.text, kind: :error)

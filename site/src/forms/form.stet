@@ -2,10 +2,11 @@
 import widgets/dialog
 import ../desk
 import ../rules/flight { Refusal }
+import ../rules/jobs { Job }
 import ../rules/log { Fault }
 import ../rules/shift { NoSuchFlight, Shift }
 
-pub type Form = slot
+pub type Form = slot | hold(Job)
 
 pub var shown: Form? = none
 var problem = ""

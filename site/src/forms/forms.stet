@@ -1,5 +1,6 @@
 import ../desk
 import ./form
+import ./hold_form { HoldForm }
 import ./slot_form { SlotForm }
 
 pub view OpenForm() {
@@ -7,6 +8,7 @@ pub view OpenForm() {
   shown = form.shown else return
 
   match shown {
+    :hold(job) => <HoldForm key={flight.id} flight={flight} job={job}/>
     :slot => <SlotForm key={flight.id} flight={flight}/>
   }
 }

@@ -2,6 +2,7 @@
 import icons { Icon }
 import widgets/menus
 import ../desk { Tick }
+import ../forms/form
 import ../rules/advice { Prompt, call_time, can_start, prompts }
 import ../rules/flight { Flight }
 import ../rules/forecast { Forecast }
@@ -133,6 +134,9 @@ view JobMenu(flight: Flight, job: Job) {
           </menus.MenuItem>
         }
       }
+      <menus.MenuItem on.click={form.open(:hold(job))}>
+        if flight.progress(job) is :waiting { "It can't start yet…" } else { "It's running late…" }
+      </menus.MenuItem>
     </menus.Menu>
   </div>
 }

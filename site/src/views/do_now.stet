@@ -3,9 +3,10 @@ import icons { Icon }
 import ../desk
 import ../forms/form
 import ../rules/advice { Prompt, call_time, prompts, slot_advice }
-import ../rules/flight { Flight }
+import ../rules/flight { Flight, Hold }
 import ../rules/forecast { Forecast }
 import ../rules/jobs { Job }
+import ../rules/shift { Loan }
 import ../wording { lower }
 import ./tick_button { TickButton }
 
@@ -37,6 +38,9 @@ pub view DoNow(flight: Flight, forecast: Forecast) {
       for prompt in prompts(flight, forecast) key (prompt.move, prompt.job) {
         <PromptCard flight={flight} forecast={forecast} prompt={prompt}/>
       }
+      for hold in flight.holds.filter(it => it.is_open) key hold.job {
+        <HoldCard flight={flight} hold={hold}/>
+      }
       if flight.progress(:closing).end() is not none and flight.slot_time() <= forecast.now {
         <Card
           icon={icons.plane_takeoff}
@@ -64,6 +68,11 @@ view PromptCard(flight: Flight, forecast: Forecast, prompt: Prompt) {
   job = prompt.job
   span = forecast.spans.of(job)
 
+  if prompt.move == :start and desk.shift.shortage(job, forecast.now) is some(loan) {
+    <ShortageCard flight={flight} job={job} loan={loan}/>
+    return
+  }
+
   match prompt.move {
     :start => <Card
       icon={icons.play}
@@ -89,6 +98,47 @@ view PromptCard(flight: Flight, forecast: Forecast, prompt: Prompt) {
       </TickButton>
     </Card>
   }
+}
+
+view ShortageCard(flight: Flight, job: Job, loan: Loan) {
+  <Card
+    icon={icons.triangle_alert}
+    title={loan.equipment.lack.label}
+    detail="It's time for {lower(job)}, but {loan.number} won't free any until about {desk.clock.show(loan.until)}."
+    is_urgent={true}
+  >
+    <TickButton flight={flight} tick={:start(job)}>"Started anyway"</TickButton>
+    <TickButton class="primary" flight={flight} tick={:hold(job, loan.equipment.lack, loan.until)}>
+      "Put on hold"
+    </TickButton>
+  </Card>
+}
+
+view HoldCard(flight: Flight, hold: Hold) {
+  live job = hold.job
+  live until = desk.clock.show(hold.until)
+  live is_running = flight.progress(@job) is :running(_)
+
+  <Card
+    icon={icons.hourglass}
+    title="{@job.label} is {if @is_running { "running late" } else { "on hold" }}"
+    detail={
+      if hold.until > desk.now {
+        "{hold.reason.label}, until about {@until}."
+      } else {
+        "{hold.reason.label}. Is it over? It was to be by {@until}."
+      }
+    }
+  >
+    <button aria-label="Revise the hold on {lower(@job)}" on.click={form.open(:hold(@job))}>
+      "Revise"
+    </button>
+    if not @is_running {
+      <TickButton aria-label="Lift the hold on {lower(@job)}" flight={flight} tick={:lift(@job)}>
+        "Lift hold"
+      </TickButton>
+    }
+  </Card>
 }
 
 view Card(icon: icons.Drawing, title: Str, detail: Str, is_urgent: Bool = false, children: view()) {

@@ -1,0 +1,54 @@
+import test_tabs { css, open_tab }
+
+with test_tabs
+
+test "a hold moves the forecast and the holdup, until it's lifted" {
+  tab = open_tab("/")
+  tab.click("More for Boarding")
+  tab.click("It can't start yet…")
+  expect tab.value("Expected to start at") == "13:25"
+  tab.type("Expected to start at", "13:00")
+  tab.click("Save")
+  expect tab.is_visible("That time has passed. It's now 13:05.")
+
+  tab.type("Expected to start at", "13:30")
+  tab.click("Save")
+  expect tab.texts(css(".banner h3, .holdup b")) == ["Boarding", "Boarding"]
+  expect tab.is_visible("No bus free, until about 13:30.")
+    and tab.is_visible("It can't make 13:25. Ask for 13:55.")
+
+  tab.click("Lift the hold on boarding")
+  expect tab.texts(css(".banner h3")) == ["Cleaning"]
+}
+
+test "a running job can be given a later end" {
+  tab = open_tab("/")
+  tab.click("More for Bags on")
+  tab.click("It's running late…")
+  tab.type("Why", "Equipment fault")
+  tab.type("Expected to end at", "13:40")
+  tab.click("Save")
+  expect tab.texts(css(".holdup :is(b, small)")) == ["Bags on", "Equipment fault"]
+  expect tab.texts(css(".figures dd"))[2] == "13:43 +18"
+}
+
+test "a canceled form changes nothing" {
+  tab = open_tab("/")
+  tab.click("More for Boarding")
+  tab.click("It can't start yet…")
+  tab.press("escape")
+  expect tab.is_disabled("Undo") and tab.count(css("form")) == 0
+}
+
+test "when the stairs are all out, the prompt says who has them and offers a hold" {
+  tab = open_tab("/")
+  tab.click(css(".strip b", text: "MT 418"))
+  tab.click("Arrived")
+  expect tab.texts(css(".urgent :is(b, small)"))
+    == ["No stairs free", "It's time for stairs, but HP 6031 won't free any until about 13:24."]
+  tab.click("Put on hold")
+  expect tab.is_visible("No stairs free, until about 13:24.")
+
+  // Fueling now fits in before the passengers can get off.
+  expect tab.is_visible("Start Fueling") and not tab.is_visible("Start Stairs")
+}
