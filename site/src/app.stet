@@ -1,4 +1,5 @@
 // A ramp coordinator's checklist for turning an aircraft around.
+import widgets/dialog
 import widgets/tabs
 import widgets/toasts
 import ./desk
@@ -9,12 +10,14 @@ import ./views/checklist { Checklist }
 import ./views/do_now { DoNow }
 import ./views/heading { Heading }
 import ./views/holdup { Holdup }
+import ./views/practice_bar { PracticeBar }
 import ./views/strips { Strips }
 import ./views/top_bar { TopBar }
 
 view Page() {
   <div class="app">
     <TopBar/>
+    if desk.is_practice { <PracticeBar/> }
     <main>
       <Strips/>
       <tabs.Panel id="flights">
@@ -22,6 +25,7 @@ view Page() {
       </tabs.Panel>
     </main>
     <OpenForm/>
+    <dialog.ConfirmDialog/>
     <toasts.ToastList/>
   </div>
 }

@@ -131,3 +131,19 @@ pub fn undo_last() {
 fn forget_steps(changed: Mode) {
   if changed == @mode { @history.clear() }
 }
+
+pub live is_practice_over = @saved_practice.value.is_over()
+
+// With the stand-in at work, Undo would take back its ticks along with the coordinator's.
+pub fn advance_practice(is_automatic: Bool) {
+  if is_automatic { @history.clear() }
+  @saved_practice.change(it => it.advance(is_automatic: is_automatic)) catch _ {
+    panic("the stand-in broke a rule")
+  }
+}
+
+pub fn restart_practice() {
+  @saved_practice.set(opening)
+  @history.clear()
+  @picked = most_urgent(@shift)
+}
