@@ -64,6 +64,11 @@ main {
   background: var(--surface);
 }
 
+[data-family="inherited"] { --family: #5d7089 }
+[data-family="waiting"] { --family: #7b4fd0 }
+[data-family="overrun"] { --family: #cf3d24 }
+[data-family="leaving"] { --family: #0d7f86 }
+
 .time-field { width: 6rem }
 
 /* The flights' strips are the tabs of widgets/tabs. */

@@ -11,6 +11,7 @@ import ./views/do_now { DoNow }
 import ./views/heading { Heading }
 import ./views/holdup { Holdup }
 import ./views/practice_bar { PracticeBar }
+import ./views/report { Pardons, Report }
 import ./views/strips { Strips }
 import ./views/top_bar { TopBar }
 
@@ -36,11 +37,19 @@ view Turn(flight: Flight) {
   <div class="turn">
     <Heading flight={flight} forecast={@forecast}/>
     <div class="work">
-      if flight.departure() is none { <Holdup flight={flight} forecast={@forecast}/> }
+      if flight.departure() is none {
+        <Holdup flight={flight} forecast={@forecast}/>
+      } else {
+        <Report flight={flight}/>
+      }
       <Checklist flight={flight} forecast={@forecast}/>
     </div>
     <div class="aside">
-      if flight.departure() is none { <DoNow flight={flight} forecast={@forecast}/> }
+      if flight.departure() is none {
+        <DoNow flight={flight} forecast={@forecast}/>
+      } else {
+        <Pardons flight={flight}/>
+      }
     </div>
   </div>
 }

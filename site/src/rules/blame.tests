@@ -100,8 +100,8 @@ test "what slips while the aircraft has to wait for its slot anyway gets no blam
   flight = Flight { ..departed(0, spans, 62), slot: Slot { time: 60, ready_then: 52 } }
   expect shares(flight) == [(:overrun(:cleaning), 12), (:slot, 8), (:late_push, 2)]
 
-  missed = Flight { ..flight, slot: Slot { time: 54, ready_then: 52 } }
-  expect shares(missed) == [(:overrun(:cleaning), 12), (:overrun(:boarding), 3), (:late_push, 7)]
+  just_made = Flight { ..flight, slot: Slot { time: 55, ready_then: 52 } }
+  expect shares(just_made) == [(:overrun(:cleaning), 12), (:overrun(:boarding), 3), (:late_push, 7)]
 }
 
 test "when two overruns end together, the higher on the checklist is charged" {

@@ -133,7 +133,7 @@ fn links(flight: Flight, history: History) -> List<Link> {
 
 // If the aircraft had to wait for its slot, what slipped after the slot was given cost nothing.
 pub fn slot_ceiling(flight: Flight, history: History) -> Minute {
-  if flight.slot is some(slot) and slot.time >= history.end(:closing) {
+  if flight.slot is some(slot) and slot.time > history.end(:closing) {
     slot.ready_then
   } else {
     history.departure

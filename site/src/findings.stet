@@ -1,0 +1,113 @@
+// A departure's delay, put into words.
+import ./rules/blame { divide_delay }
+import ./rules/clock { WallClock }
+import ./rules/flight { Flight }
+import ./rules/forecast { standard_turn }
+import ./rules/history { History }
+import ./rules/jobs { Job }
+import ./rules/ledger { Cause }
+
+pub data Finding { key cause: Cause, minutes: Int, detail: Text }
+
+// The kinds of cause, which each have a color.
+pub type Family = inherited | waiting | overrun | leaving
+
+pub fn family_of(cause: Cause) -> Family {
+  match cause {
+    :tight_schedule | :late_arrival => :inherited
+    :late_start(_) | :held(_, _) | :lost_turn(_) => :waiting
+    :overrun(_) => :overrun
+    :slot | :late_push => :leaving
+  }
+}
+
+pub fn title_of(cause: Cause) -> Text {
+  match cause {
+    :tight_schedule => "Schedule too tight"
+    :late_arrival => "Late arrival"
+    :late_start(job) => "{job.label} started late"
+    :held(_, reason) => reason.label
+    :lost_turn(job) => "{job.label} lost its turn"
+    :overrun(job) => "{job.label} overran"
+    :slot => "Waiting for the new slot"
+    :late_push => "Slow to leave the stand"
+  }
+}
+
+pub fn findings(flight: Flight, clock: WallClock) -> List<Finding> {
+  history = History.of(flight) else return []
+  divide_delay(flight).map((cause, minutes) => Finding {
+    cause,
+    minutes,
+    detail: detail_of(flight, history, clock, cause, minutes),
+  })
+}
+
+fn detail_of(
+  flight: Flight,
+  history: History,
+  clock: WallClock,
+  cause: Cause,
+  minutes: Int,
+) -> Text {
+  match cause {
+    :tight_schedule => "It allows {flight.due_out - flight.due_in} min for a turn of {standard_turn(flight.rules()).ready}."
+    :late_arrival => {
+      late = history.arrival - flight.due_in
+      "It came in {late} min late{forgiven(late, minutes)}."
+    }
+    :late_start(job) => "It was free to start at {clock.show(history.free_at(job))}, and did at {clock.show(history.start(job))}."
+    :held(job, _) => "{job.label} had to wait, and started at {clock.show(history.start(job))}."
+    :lost_turn(_) => "A task that it may not overlap went first."
+    :overrun(job) => "It ran {flight.overrun(job)} min over{forgiven(flight.overrun(job), minutes)}.{snag(flight, history, job)}"
+    :slot => {
+      possible = min(flight.slot_time(), history.departure) - minutes
+      "It could have left at {clock.show(possible)}, but was cleared for {clock.show(flight.slot_time())}."
+    }
+    :late_push => "It was closed up at {clock.show(history.end(:closing))}, and left at {clock.show(history.departure)}."
+  }
+}
+
+fn forgiven(slip: Int, charged: Int) -> Text {
+  if slip > charged { ", of which {slip - charged} cost nothing" } else { "" }
+}
+
+// The reason that was given while a job was running, if any was.
+fn snag(flight: Flight, history: History, job: Job) -> Text {
+  hold =
+    flight.holds.last_where(it => it.job == job and it.until > history.start(job)) else return ""
+  " {hold.reason.label}."
+}
+
+// A job that overran, and is charged with none of that.
+pub data Pardon { key job: Job, minutes: Int, why: Text }
+
+pub fn pardons(flight: Flight) -> List<Pardon> {
+  history = History.of(flight) else return []
+  (shares, chain) = (divide_delay(flight), history.chain())
+  Job.all
+    .filter(job => flight.overrun(job) > 0 and not shares.has(:overrun(job)))
+    .map(job => Pardon {
+      job,
+      minutes: flight.overrun(job),
+      why: if chain.has(job) {
+        "There was time to spare."
+      } else {
+        "Departure was waiting for something else."
+      },
+    })
+}
+
+pub fn verdict(flight: Flight) -> Text {
+  late = (flight.departure() else flight.due_out) - flight.due_out
+  if late > 0 { "Left {late} min late" } else { "Left on time" }
+}
+
+// The report as plain text, for a message to the airline.
+pub fn report_text(flight: Flight, clock: WallClock) -> Text {
+  head = "{flight.number}, due out {clock.show(flight.due_out)}. {verdict(flight)}."
+  causes = findings(flight, clock).map(it => "{it.minutes} min: {title_of(it.cause)}. {it.detail}")
+  cleared =
+    pardons(flight).map(it => "No blame: {it.job.label} ran {it.minutes} min over. {it.why}")
+  ([head] + causes + cleared).join("\n")
+}

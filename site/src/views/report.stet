@@ -1,0 +1,67 @@
+// After departure: where each minute of the delay went, and who isn't to blame.
+import icons { Icon }
+import widgets/toasts
+import ../desk
+import ../findings { family_of, findings, pardons, report_text, title_of, verdict }
+import ../rules/flight { Flight }
+
+pub view Report(flight: Flight) {
+  live found = findings(flight, desk.clock)
+
+  action copy_report() {
+    skip if running
+
+    is_copied = await Clipboard.write(report_text(flight, desk.clock))
+    toasts.show(if is_copied { "The report is copied." } else { "This browser wouldn't copy it." })
+  }
+
+  <section class="panel report">
+    <header>
+      <h3>{verdict(flight)}</h3>
+      <button class="ghost small" on.click={copy_report()}>
+        <Icon name={icons.copy_icon}/>"Copy report"
+      </button>
+    </header>
+    if @found.is_empty() {
+      <p class="muted">"There's no delay to divide."</p>
+    } else {
+      <div class="minutes" aria-hidden="true">
+        for finding in @found {
+          <span
+            data-family={family_of(finding.cause).name}
+            style.flex-grow={finding.minutes}
+            style.background-size="{100.0 / F64(finding.minutes)}% 100%"
+          ></span>
+        }
+      </div>
+      <ol class="causes">
+        for finding in @found {
+          <li data-family={family_of(finding.cause).name}>
+            <span class="share">"{finding.minutes} min"</span>
+            <b>{title_of(finding.cause)}</b>
+            <span class="muted">{finding.detail}</span>
+          </li>
+        }
+      </ol>
+    }
+  </section>
+}
+
+pub view Pardons(flight: Flight) {
+  live cleared = pardons(flight)
+
+  if @cleared.is_empty() { return }
+  <section class="panel pardons">
+    <h3 class="eyebrow">"Overran, but not to blame"</h3>
+    <ul>
+      for pardon in @cleared {
+        <li>
+          <Icon name={icons.circle_check}/>
+          <div>
+            <b>"{pardon.job.label}, {pardon.minutes} min over"</b><small>{pardon.why}</small>
+          </div>
+        </li>
+      }
+    </ul>
+  </section>
+}

@@ -1,0 +1,45 @@
+import test_tabs { BrowserTab, css, open_tab, wait }
+
+with test_tabs
+
+fn causes(tab: BrowserTab) -> List<Text> { tab.texts(css(".causes :is(.share, b)")) }
+
+test "a departed flight shows its causes, and the overruns that aren't among them" {
+  tab = open_tab("/")
+  tab.click(css(".strip b", text: "MT 412"))
+
+  // It came in 13 late with 5 to spare. Fueling overran beside cleaning, but ended first.
+  expect tab.is_visible("Left 15 min late")
+  expect causes(tab)
+    == ["8 min", "Late arrival", "5 min", "Cleaning overran", "2 min", "Boarding overran"]
+  expect tab.texts(css(".pardons b")) == ["Bags off, 6 min over", "Fueling, 4 min over"]
+
+  tiles = tab.bounding_boxes(css(".minutes span"))
+  whole = tab.bounding_box(css(".minutes")).width
+  expect tiles.map(box => (box.width / whole * 15.0).round()) == [8.0, 5.0, 2.0]
+}
+
+test "the report can be copied" {
+  tab = open_tab("/")
+  tab.click(css(".strip b", text: "MT 412"))
+  tab.click("Copy report")
+  expect (tab.copied() else "").lines() == [
+    "MT 412, due out 12:35. Left 15 min late.",
+    "8 min: Late arrival. It came in 13 min late, of which 5 cost nothing.",
+    "5 min: Cleaning overran. It ran 5 min over.",
+    "2 min: Boarding overran. It ran 2 min over.",
+    "No blame: Bags off ran 6 min over. Departure was waiting for something else.",
+    "No blame: Fueling ran 4 min over. Departure was waiting for something else.",
+  ]
+}
+
+test "waits for stairs and buses are charged to them, and a flight on time has nothing to divide" {
+  tab = open_tab("/")
+  tab.click("Play")
+  wait(3m)
+  tab.click(css(".strip b", text: "MT 418"))
+  expect causes(tab)
+    == ["5 min", "No stairs free", "4 min", "No bus free", "7 min", "Fueling overran"]
+  tab.click(css(".strip b", text: "HP 7754"))
+  expect causes(tab).is_empty() and tab.is_visible("Left on time")
+}
