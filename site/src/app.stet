@@ -6,6 +6,7 @@ import ./desk
 import ./forms/forms { OpenForm }
 import ./rules/flight { Flight }
 import ./rules/forecast { Forecast }
+import ./views/apron { Apron }
 import ./views/checklist { Checklist }
 import ./views/do_now { DoNow }
 import ./views/heading { Heading }
@@ -50,6 +51,7 @@ view Turn(flight: Flight) {
       } else {
         <Pardons flight={flight}/>
       }
+      <Apron flight={flight} forecast={@forecast}/>
     </div>
   </div>
 }

@@ -1,0 +1,17 @@
+import test_tabs { BrowserTab, css, open_tab }
+
+fn vehicles(tab: BrowserTab, state: Str) -> List<Text> {
+  all: List<Text> = ["stairs", "bus", "carts", "van", "tanker"]
+  all.filter(name => tab.count(css(".apron .{name}.{state}")) == 1)
+}
+
+test "the stand shows the vehicles of the jobs that are running" with test_tabs {
+  tab = open_tab("/")
+  expect tab.attribute(css(".apron"), "aria-label") == "Under way: cleaning, bags on."
+  expect vehicles(tab, "here") == ["stairs", "carts", "van"] and vehicles(tab, "awaited") == ["van"]
+  tab.click("End Cleaning")
+  tab.click("Start Fueling")
+  expect vehicles(tab, "here") == ["stairs", "carts", "tanker"]
+  tab.click(css(".strip b", text: "MT 412"))
+  expect vehicles(tab, "here").is_empty()
+}
