@@ -71,6 +71,14 @@ main {
 
 .time-field { width: 6rem }
 
+.fields {
+  display: flex;
+  gap: 12px;
+
+  > * { min-width: 0 }
+  input { max-width: 100% }
+}
+
 /* The flights' strips are the tabs of widgets/tabs. */
 .strips[role="tablist"] {
   display: flex;

@@ -1,8 +1,10 @@
 // A ramp coordinator's checklist for turning an aircraft around.
+import icons { Icon }
 import widgets/dialog
 import widgets/tabs
 import widgets/toasts
 import ./desk
+import ./forms/form
 import ./forms/forms { OpenForm }
 import ./rules/flight { Flight }
 import ./rules/forecast { Forecast }
@@ -21,15 +23,28 @@ view Page() {
     <TopBar/>
     if desk.is_practice { <PracticeBar/> }
     <main>
-      <Strips/>
-      <tabs.Panel id="flights">
-        if desk.flight is some(flight) { <Turn key={flight.id} flight={flight}/> }
-      </tabs.Panel>
+      if desk.shift.flights.is_empty() {
+        <NoFlights/>
+      } else {
+        <Strips/>
+        <tabs.Panel id="flights">
+          if desk.flight is some(flight) { <Turn key={flight.id} flight={flight}/> }
+        </tabs.Panel>
+      }
     </main>
     <OpenForm/>
     <dialog.ConfirmDialog/>
     <toasts.ToastList/>
   </div>
+}
+
+view NoFlights() {
+  <section class="panel empty">
+    <Icon name={icons.plane_landing}/>
+    <h2>"No flights on this shift yet"</h2>
+    <p>"Add the first one, and tick its tasks as they happen. Everything stays in this browser."</p>
+    <button class="primary" on.click={form.open(:new_flight)}>"Add flight"</button>
+  </section>
 }
 
 view Turn(flight: Flight) {

@@ -1,6 +1,7 @@
 // The page's state: the live shift and the practice one, their clocks, and what's being looked at.
 import storage
 import extra/undo
+import widgets/dialog
 import widgets/toasts
 import ./rules/clock { WallClock }
 import ./rules/flight { Flight, Reason, Refusal }
@@ -116,6 +117,18 @@ pub fn tick(id: Int, ticked: Tick) {
   }) catch problem {
     toasts.show(problem.text, kind: :error)
   }
+}
+
+pub action remove(ids: List<Int>) {
+  skip if running
+
+  question = "Remove {ids.size.with_noun("flight", "flights")} from the shift?"
+  if not await dialog.confirm(question, accept: "Remove", is_destructive: true) { return }
+  change(it => it.flights.retain(flight => not ids.has(flight.id))) catch problem {
+    toasts.show(problem.text, kind: :error)
+  }
+
+  @picked = most_urgent(@shift)
 }
 
 pub fn undo_last() {

@@ -6,7 +6,7 @@ import ../rules/jobs { Job }
 import ../rules/log { Fault }
 import ../rules/shift { NoSuchFlight, Shift }
 
-pub type Form = slot | hold(Job)
+pub type Form = new_flight | flight | slot | hold(Job)
 
 pub var shown: Form? = none
 var problem = ""
@@ -23,9 +23,16 @@ pub fn close() { @shown = none }
 pub fn complain(text: Str) { @problem = text }
 
 // Makes the change and closes the form, or else says why not and leaves what was typed.
-pub fn save(make_change: pure fn(edit Shift) fails Fault | Refusal | NoSuchFlight) {
-  desk.change(make_change) catch refused { return complain(refused.text) }
+pub fn save(
+  make_change: pure fn(edit Shift) fails Fault | Refusal | NoSuchFlight,
+) -> ignorable Bool {
+  desk.change(make_change) catch refused {
+    complain(refused.text)
+    return false
+  }
+
   close()
+  true
 }
 
 pub view FormDialog(title: Str, on.save, children: view()) {

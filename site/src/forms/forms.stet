@@ -1,13 +1,19 @@
 import ../desk
+import ./flight_form { FlightForm }
 import ./form
 import ./hold_form { HoldForm }
 import ./slot_form { SlotForm }
 
 pub view OpenForm() {
-  flight = desk.flight else return
   shown = form.shown else return
 
+  if shown == :new_flight { <FlightForm key="new" existing={none}/> }
+
+  flight = desk.flight else return
+
   match shown {
+    :new_flight => {}
+    :flight => <FlightForm key={flight.id} existing={flight}/>
     :hold(job) => <HoldForm key={flight.id} flight={flight} job={job}/>
     :slot => <SlotForm key={flight.id} flight={flight}/>
   }

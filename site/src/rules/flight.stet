@@ -44,7 +44,7 @@ pub fn Flight.arrival(self) -> Minute? { @log.times.arrival }
 pub fn Flight.departure(self) -> Minute? { @log.times.departure }
 
 // The time that the aircraft is cleared to leave at.
-pub fn Flight.slot_time(self) -> Minute { @slot?.time else @due_out }
+pub fn Flight.slot_time(self) -> Minute { max(@due_out, @slot?.time else @due_out) }
 
 pub fn Flight.open_hold(self, job: Job) -> Hold? {
   @holds.first_where(hold => hold.job == job and hold.is_open)

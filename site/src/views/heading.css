@@ -3,8 +3,7 @@
   flex-wrap: wrap;
   grid-column: 1 / -1;
   align-items: center;
-  justify-content: space-between;
-  gap: 8px 24px;
+  gap: 8px 18px;
   padding: 0 4px;
 }
 
@@ -20,7 +19,7 @@ h2 span { font-weight: 400 }
 .figures {
   display: flex;
   gap: clamp(14px, 3vw, 36px);
-  margin: 0;
+  margin: 0 0 0 auto;
 }
 
 dt {

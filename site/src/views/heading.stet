@@ -1,5 +1,8 @@
 // A flight's name, and the times that frame its turn.
+import icons { Icon }
+import widgets/menus
 import ../desk
+import ../forms/form
 import ../rules/flight { Flight }
 import ../rules/forecast { Forecast }
 import ../rules/log { Minute }
@@ -14,6 +17,7 @@ pub view Heading(flight: Flight, forecast: Forecast) {
       </h2>
       <p>{flight.rules().airline}</p>
     </hgroup>
+    <FlightMenu flight={flight}/>
     <dl class="figures">
       <Figure
         label={if flight.arrival() is none { "Expected in" } else { "Arrived" }}
@@ -33,6 +37,16 @@ pub view Heading(flight: Flight, forecast: Forecast) {
       }
     </dl>
   </header>
+}
+
+view FlightMenu(flight: Flight) {
+  <menus.Menu class="small" aria-label="Change this flight">
+    view label() { <Icon name={icons.pencil}/> "Change" }
+
+    <menus.MenuItem on.click={form.open(:flight)}>"Flight and schedule…"</menus.MenuItem>
+    <menus.MenuItem on.click={form.open(:slot)}>"Slot…"</menus.MenuItem>
+    <menus.MenuItem on.click={desk.remove([flight.id])}>"Remove flight"</menus.MenuItem>
+  </menus.Menu>
 }
 
 view Figure(label: Str, time: Minute, due: Minute) {

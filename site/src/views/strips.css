@@ -1,3 +1,11 @@
+.board {
+  display: grid;
+  grid-template-columns: minmax(0, max-content) auto;
+  gap: 8px;
+  align-items: center;
+  justify-content: space-between;
+}
+
 .strip {
   display: grid;
   grid-template-columns: auto auto;

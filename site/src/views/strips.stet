@@ -1,6 +1,8 @@
 // A strip for each flight, as on a controller's board.
+import icons { Icon }
 import widgets/tabs
 import ../desk
+import ../forms/form
 import ../rules/advice { prompts, slot_advice }
 import ../rules/flight { Flight }
 import ../rules/forecast { Forecast }
@@ -9,20 +11,25 @@ import ../rules/log { Minute }
 pub view Strips() {
   live ids: List<Int?> = desk.shift.flights.map(flight => some(flight.id))
 
-  <tabs.Tabs
-    id="flights"
-    class="strips"
-    aria-label="Flights"
-    items={@ids}
-    selected={desk.flight?.id}
-    on.select={desk.pick(value)}
-  >
-    view label(id) {
-      if desk.shift.flights.first_where(it => it.id == id) is some(flight) {
-        <Strip flight={flight}/>
+  <div class="board">
+    <tabs.Tabs
+      id="flights"
+      class="strips"
+      aria-label="Flights"
+      items={@ids}
+      selected={desk.flight?.id}
+      on.select={desk.pick(value)}
+    >
+      view label(id) {
+        if desk.shift.flights.first_where(it => it.id == id) is some(flight) {
+          <Strip flight={flight}/>
+        }
       }
-    }
-  </tabs.Tabs>
+    </tabs.Tabs>
+    <button aria-label="Add flight" on.click={form.open(:new_flight)}>
+      <Icon name={icons.plus}/><span class="wide-only">"Add flight"</span>
+    </button>
+  </div>
 }
 
 view Strip(flight: Flight) {

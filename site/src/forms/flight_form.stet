@@ -1,0 +1,113 @@
+// Adds a flight to the shift, or changes one.
+import unicode
+import ../desk { Problem }
+import ../rules/airline { Rules }
+import ../rules/flight { Flight }
+import ../rules/log { Minute }
+import ../rules/shift { Schedule }
+import ./form { FormDialog, TimeField }
+
+// A new flight may have been due in up to this long ago. An earlier time means tomorrow.
+const longest_ago = 6 * 60
+const longest_stay = 12 * 60
+
+data Draft {
+  number: Text = "",
+  destination: Text = "",
+  airline: Text,
+  due_in: Text = "",
+  due_out: Text = "",
+  expected_in: Text = "",
+}
+
+fn draft_of(existing: Flight?) -> Draft {
+  flight = existing else return Draft { airline: desk.shift.airlines.first()?.airline else "" }
+  Draft {
+    number: flight.number,
+    destination: flight.destination,
+    airline: flight.rules().airline,
+    due_in: desk.clock.show(flight.due_in),
+    due_out: desk.clock.show(flight.due_out),
+    expected_in: if flight.expected_in == flight.due_in {
+      ""
+    } else {
+      desk.clock.show(flight.expected_in)
+    },
+  }
+}
+
+fn Draft.schedule(self, earliest: Minute) -> Schedule {
+  number = unicode.trim(@number).upper_ascii()
+  if number.is_empty() { fail Problem { text: "Give the flight's number." } }
+  due_in = desk.clock.read_from(@due_in, earliest) else fail not_a_time("Due in")
+  due_out = desk.clock.read_from(@due_out, due_in + 1) else fail not_a_time("Due out")
+  if due_out - due_in > longest_stay {
+    fail Problem { text: "It has to be due out after it's due in, and within 12 hours." }
+  }
+
+  expected_in = if @expected_in.is_blank() {
+    due_in
+  } else {
+    desk.clock.read_near(@expected_in, due_in) else fail not_a_time("Expected in")
+  }
+
+  Schedule { number, destination: unicode.trim(@destination), due_in, due_out, expected_in }
+}
+
+pub fn not_a_time(field: Str) -> Problem {
+  Problem { text: "“{field}” needs a time, such as 14:35." }
+}
+
+pub view FlightForm(existing: Flight?) {
+  var draft = draft_of(existing)
+
+  fn save() {
+    schedule = @draft.schedule((existing?.due_in else desk.now) - longest_ago) catch problem {
+      return form.complain(problem.text)
+    }
+
+    rules = desk.shift.airlines.first_where(it => it.airline == @draft.airline)
+      else return form.complain("Choose an airline.")
+    if existing is some(flight) { change(flight.id, schedule, rules) } else { add(schedule, rules) }
+  }
+
+  <FormDialog
+    title={if existing is some(flight) { "Edit {flight.number}" } else { "Add a flight" }}
+    on.save={save()}
+  >
+    <div class="fields">
+      <label>
+        "Flight number" <input maxlength="10" autocomplete="off" value={edit @draft.number}/>
+      </label>
+      <label>"Going to" <input maxlength="30" value={edit @draft.destination}/></label>
+    </div>
+    <label>
+      "Airline"
+      <select value={edit @draft.airline}>
+        for rules in desk.shift.airlines key rules.airline {
+          <option value={rules.airline}>{rules.airline}</option>
+        }
+      </select>
+    </label>
+    <div class="fields">
+      <label>"Due in" <TimeField typed={edit @draft.due_in}/></label>
+      <label>"Due out" <TimeField typed={edit @draft.due_out}/></label>
+      if existing?.arrival() is none {
+        <label>
+          "Expected in" <TimeField typed={edit @draft.expected_in} placeholder="on time"/>
+        </label>
+      }
+    </div>
+  </FormDialog>
+}
+
+fn add(schedule: Schedule, rules: Rules) {
+  if form.save(it => it.add(schedule, rules)) { desk.pick(desk.shift.next_id - 1) }
+}
+
+fn change(id: Int, schedule: Schedule, rules: Rules) {
+  form.save(it => {
+    if it.flight(id).rules().airline != rules.airline { it.flight(id).change_rules(rules) }
+    it.reschedule(id, schedule)
+  })
+}

@@ -1,0 +1,73 @@
+import test_tabs { BrowserTab, css, open_blank_tab, open_tab, wait }
+import ../rules/clock { WallClock }
+
+with test_tabs
+
+fn fill(tab: BrowserTab, fields: [(Str, Str)]) {
+  for (label, text) in fields { tab.type(label, text) }
+  tab.click("Save")
+}
+
+test "a half-filled form says what's missing, and keeps the rest" {
+  tab = open_tab("/")
+  tab.click("Add flight")
+  for (fields, problem) in [
+    (("Going to", "Rome"), "Give the flight's number."),
+    (("Flight number", " mt 9"), "“Due in” needs a time, such as 14:35."),
+    (("Due in", "1300"), "“Due out” needs a time, such as 14:35."),
+    (("Due out", "1250"), "It has to be due out after it's due in, and within 12 hours."),
+  ] {
+    fill(tab, [fields])
+    expect tab.texts(css("form .alert")) == [problem]
+  }
+
+  fill(tab, [("Due out", "1340"), ("Expected in", "1312"), ("Airline", "Hopper")])
+  expect tab.texts(css("h2")) == ["MT 9 to Rome"]
+  expect tab.texts(css(".strip b"))[3] == "MT 9"
+  expect tab.texts(css(".figures dd")) == ["13:12 +12", "13:40", "13:44 +4", "39 min"]
+}
+
+test "a flight's schedule can be changed, and the flight removed and put back" {
+  tab = open_tab("/")
+  tab.click("Change this flight")
+  tab.click("Flight and schedule…")
+  fill(tab, [("Due out", "13:40")])
+  expect tab.texts(css(".figures dd")) == ["12:38 +8", "13:40", "13:40", "35 min"]
+
+  tab.click("Change this flight")
+  tab.click("Remove flight")
+  tab.click("Remove")
+  expect tab.texts(css("h2")) == ["HP 6031 to Bristol"]
+  tab.click("Undo")
+  expect tab.texts(css(".strip b"))[1] == "NL 287"
+}
+
+test "a live turn follows the real clock, in the device's time zone" {
+  tab = open_blank_tab()
+  tab.set_time_zone("Asia/Kolkata")
+  tab.visit("/")
+  tab.click("Live")
+  (clock, now) = (WallClock { offset: 330 }, Clock.now().ms() / 60_000)
+  expect tab.texts(css(".wall-clock")) == [clock.show(now)]
+  tab.click("Add flight")
+  fill(tab, [
+    ("Flight number", "MT 1"),
+    ("Due in", clock.show(now - 4)),
+    ("Due out", clock.show(now + 36)),
+  ])
+  tab.click("It's in")
+  for (job, minutes) in [
+    ("Bags off", 0), ("Stairs", 3), ("Unloading", 7), ("Fueling", 0), ("Cleaning", 17),
+    ("Bags on", 0), ("Boarding", 15), ("Closing up", 3),
+  ] {
+    tab.click("Start {job}")
+    wait(1m * minutes)
+    tab.click("End {job}")
+  }
+
+  tab.click("It's left")
+  tab.reload()
+  tab.click(css(".strip b", text: "MT 1"))
+  expect tab.texts(css(".causes :is(.share, b)"))
+    == ["4 min", "Late arrival", "5 min", "Cleaning overran"]
+}
