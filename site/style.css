@@ -71,6 +71,16 @@ main {
 
 .time-field { width: 6rem }
 
+/* A name and two fields on each line. */
+.form-grid {
+  display: grid;
+  grid-template-columns: 1fr 5.5rem 5.5rem;
+  gap: 4px 8px;
+  align-items: center;
+
+  input { width: 100% }
+}
+
 .fields {
   display: flex;
   gap: 12px;

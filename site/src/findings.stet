@@ -74,8 +74,8 @@ fn forgiven(slip: Int, charged: Int) -> Text {
 
 // The reason that was given while a job was running, if any was.
 fn snag(flight: Flight, history: History, job: Job) -> Text {
-  hold =
-    flight.holds.last_where(it => it.job == job and it.until > history.start(job)) else return ""
+  hold = flight.holds.last_where(it => it.job == job and history.start(job) <= it.since < it.until)
+    else return ""
   " {hold.reason.label}."
 }
 

@@ -5,7 +5,7 @@ import ../rules/airline { Rules }
 import ../rules/flight { Flight }
 import ../rules/log { Minute }
 import ../rules/shift { Schedule }
-import ./form { FormDialog, TimeField }
+import ./form { FormDialog, TimeField, not_a_time }
 
 // A new flight may have been due in up to this long ago. An earlier time means tomorrow.
 const longest_ago = 6 * 60
@@ -52,10 +52,6 @@ fn Draft.schedule(self, earliest: Minute) -> Schedule {
   }
 
   Schedule { number, destination: unicode.trim(@destination), due_in, due_out, expected_in }
-}
-
-pub fn not_a_time(field: Str) -> Problem {
-  Problem { text: "“{field}” needs a time, such as 14:35." }
 }
 
 pub view FlightForm(existing: Flight?) {

@@ -1,12 +1,12 @@
 // What the page's forms share: which one is open, what's wrong with it, and the dialog round it.
 import widgets/dialog
-import ../desk
+import ../desk { Problem }
 import ../rules/flight { Refusal }
 import ../rules/jobs { Job }
 import ../rules/log { Fault }
 import ../rules/shift { NoSuchFlight, Shift }
 
-pub type Form = new_flight | flight | slot | hold(Job)
+pub type Form = new_flight | flight | slot | hold(Job) | times
 
 pub var shown: Form? = none
 var problem = ""
@@ -21,6 +21,10 @@ task close_with_flight {
 pub fn open(form: Form) { (@shown, @problem) = (form, "") }
 pub fn close() { @shown = none }
 pub fn complain(text: Str) { @problem = text }
+
+pub fn not_a_time(field: Str) -> Problem {
+  Problem { text: "“{field}” needs a time, such as 14:35." }
+}
 
 // Makes the change and closes the form, or else says why not and leaves what was typed.
 pub fn save(

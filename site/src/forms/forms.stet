@@ -3,6 +3,7 @@ import ./flight_form { FlightForm }
 import ./form
 import ./hold_form { HoldForm }
 import ./slot_form { SlotForm }
+import ./times_form { TimesForm }
 
 pub view OpenForm() {
   shown = form.shown else return
@@ -15,6 +16,7 @@ pub view OpenForm() {
     :new_flight => {}
     :flight => <FlightForm key={flight.id} existing={flight}/>
     :hold(job) => <HoldForm key={flight.id} flight={flight} job={job}/>
+    :times => <TimesForm key={flight.id} flight={flight}/>
     :slot => <SlotForm key={flight.id} flight={flight}/>
   }
 }

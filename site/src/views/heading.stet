@@ -43,6 +43,7 @@ view FlightMenu(flight: Flight) {
   <menus.Menu class="small" aria-label="Change this flight">
     view label() { <Icon name={icons.pencil}/> "Change" }
 
+    <menus.MenuItem on.click={form.open(:times)}>"Correct the times…"</menus.MenuItem>
     <menus.MenuItem on.click={form.open(:flight)}>"Flight and schedule…"</menus.MenuItem>
     <menus.MenuItem on.click={form.open(:slot)}>"Slot…"</menus.MenuItem>
     <menus.MenuItem on.click={desk.remove([flight.id])}>"Remove flight"</menus.MenuItem>

@@ -1,0 +1,59 @@
+import test_tabs { BrowserTab, css, open_tab }
+
+with test_tabs
+
+fn open_times(tab: BrowserTab) {
+  tab.click("Change this flight")
+  tab.click("Correct the times…")
+}
+
+test "a correction that breaks a rule is turned down, with the reason" {
+  for (field, typed, problem) in [
+    ("Fueling start", "13:00", "The airline doesn't let cleaning overlap fueling."),
+    ("Cleaning start", "12:54", "Cleaning can't start before the end of unloading."),
+    ("Cleaning end", "12:50", "Cleaning can't end before it starts."),
+    ("Cleaning end", "13:06", "“Cleaning end” can't be in the future. It's now 13:05."),
+    ("Boarding end", "13:00", "There's an end for boarding, but no start."),
+    ("On stand", "", "Stairs can't start before the aircraft is in."),
+    ("Off stand", "13:05", "The aircraft can't leave before the end of cleaning."),
+    ("Stairs end", "x", "“Stairs end” needs a time, such as 14:35."),
+  ] {
+    tab = open_tab("/")
+    open_times(tab)
+    tab.type(field, typed)
+    tab.click("Save")
+    expect tab.texts(css("form .alert")) == [problem] and tab.is_disabled("Undo")
+    tab.close()
+  }
+}
+
+test "a correction after departure moves the blame" {
+  tab = open_tab("/")
+  tab.click(css(".strip b", text: "MT 412"))
+  open_times(tab)
+  tab.type("Cleaning end", "12:27")
+  tab.type("Fueling end", "12:30")
+  tab.click("Save")
+  expect tab.texts(css(".causes :is(.share, b)"))
+    == ["8 min", "Late arrival", "5 min", "Fueling overran", "2 min", "Boarding overran"]
+  expect tab.texts(css(".pardons b")) == ["Bags off, 6 min over", "Cleaning, 2 min over"]
+}
+
+test "saving doesn't erase what another tab ticked while the form was open" {
+  (first, second) = (open_tab("/"), open_tab("/"))
+  open_times(first)
+  second.click("End Cleaning")
+  first.type("Stairs end", "12:42")
+  first.click("Save")
+  expect second.is_visible("Took 4 of 3 min") and second.is_visible("Took 10 of 8 min")
+}
+
+test "a form closes if another tab removes its flight" {
+  (first, second) = (open_tab("/"), open_tab("/"))
+  open_times(first)
+  second.click("Change this flight")
+  second.click("Remove flight")
+  second.click("Remove")
+  first.click(css(".strip b", text: "MT 412"))
+  expect first.count(css("form")) == 0
+}
