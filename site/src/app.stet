@@ -13,6 +13,7 @@ import ./views/checklist { Checklist }
 import ./views/do_now { DoNow }
 import ./views/heading { Heading }
 import ./views/holdup { Holdup }
+import ./views/limits { Limits }
 import ./views/practice_bar { PracticeBar }
 import ./views/report { Pardons, Report }
 import ./views/strips { Strips }
@@ -67,6 +68,7 @@ view Turn(flight: Flight) {
         <Pardons flight={flight}/>
       }
       <Apron flight={flight} forecast={@forecast}/>
+      <Limits rules={flight.rules()}/>
     </div>
   </div>
 }

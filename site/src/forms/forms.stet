@@ -1,7 +1,9 @@
 import ../desk
+import ./equipment_form { EquipmentForm }
 import ./flight_form { FlightForm }
 import ./form
 import ./hold_form { HoldForm }
+import ./rules_form { RulesForm }
 import ./slot_form { SlotForm }
 import ./times_form { TimesForm }
 
@@ -17,6 +19,8 @@ pub view OpenForm() {
     :flight => <FlightForm key={flight.id} existing={flight}/>
     :hold(job) => <HoldForm key={flight.id} flight={flight} job={job}/>
     :times => <TimesForm key={flight.id} flight={flight}/>
+    :rules => <RulesForm key={flight.id} flight={flight}/>
+    :equipment => <EquipmentForm/>
     :slot => <SlotForm key={flight.id} flight={flight}/>
   }
 }
