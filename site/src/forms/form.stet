@@ -6,7 +6,7 @@ import ../rules/jobs { Job }
 import ../rules/log { Fault }
 import ../rules/shift { NoSuchFlight, Shift }
 
-pub type Form = new_flight | flight | slot | hold(Job) | times | rules | equipment
+pub type Form = new_flight | flight | slot | hold(Job) | times | rules | equipment | wait(Job)
 
 pub var shown: Form? = none
 var problem = ""

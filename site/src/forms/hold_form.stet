@@ -1,6 +1,7 @@
 import ../desk
 import ../rules/flight { Flight, Reason }
 import ../rules/forecast { Forecast }
+import ../rules/history { History }
 import ../rules/jobs { Job }
 import ../wording { lower }
 import ./form { FormDialog, TimeField }
@@ -47,7 +48,34 @@ pub view HoldForm(flight: Flight, job: Job) {
   </FormDialog>
 }
 
-pub view ReasonField(edit reason: Reason) {
+// Gives a reason for a late start once the aircraft has left, when there's time for it.
+pub view WaitForm(flight: Flight, job: Job) {
+  var reason = likeliest_reason(job)
+  var typed = desk.clock.show(History.of(flight)?.free_at(job) else desk.now)
+
+  fn save() {
+    (id, held, why) = (flight.id, job, @reason)
+    start = flight.progress(job).start() else return form.close()
+    since =
+      desk.clock.read_near(@typed, start) else return form.complain("Give a time, such as 14:35.")
+    if since >= start {
+      return form.complain("That has to be before it started, at {desk.clock.show(start)}.")
+    }
+
+    form.save(it => it.flight(id).explain_wait(held, why, since))
+  }
+
+  <FormDialog title="Why did {lower(job)} start late?" on.save={save()}>
+    <ReasonField reason={edit @reason}/>
+    <label>
+      "Since"
+      <TimeField typed={edit @typed} aria-label="Since"/>
+      <small>"If it began earlier, say so. Tasks that overran after that held nothing up."</small>
+    </label>
+  </FormDialog>
+}
+
+view ReasonField(edit reason: Reason) {
   <label>
     "Why"
     <select value={edit @reason}>

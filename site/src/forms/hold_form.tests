@@ -52,3 +52,24 @@ test "when the stairs are all out, the prompt says who has them and offers a hol
   // Fueling now fits in before the passengers can get off.
   expect tab.is_visible("Start Fueling") and not tab.is_visible("Start Stairs")
 }
+
+test "a reason for a late start, given after departure, can clear the overrun before it" {
+  tab = open_tab("/")
+  tab.click(css(".strip b", text: "MT 412"))
+  tab.click("Change this flight")
+  tab.click("Correct the times…")
+  tab.type("Cleaning end", "12:28")
+  tab.click("Save")
+  expect tab.texts(css(".causes :is(.share, b)"))[2..6]
+    == ["3 min", "Cleaning overran", "2 min", "Boarding started late"]
+
+  tab.click("Say why boarding started late")
+  expect tab.value("Since") == "12:28"
+  tab.type("Since", "12:30")
+  tab.click("Save")
+  expect tab.is_visible("That has to be before it started, at 12:30.")
+  tab.type("Since", "12:20")
+  tab.click("Save")
+  expect tab.texts(css(".causes :is(.share, b)"))[2..4] == ["5 min", "No bus free"]
+  expect tab.texts(css(".pardons b")).has("Cleaning, 3 min over")
+}

@@ -83,6 +83,13 @@ test "cleaning that overruns while there's no bus anyway gets no blame" {
     == [(:overrun(:cleaning), 6), (:late_start(:boarding), 7)]
 }
 
+test "a reason that's given afterward fills the gaps between a job's holds" {
+  spans = [(0, 3), (3, 10), (0, 12), (10, 28), (10, 20), (12, 27), (35, 50), (50, 53)]
+  var flight = departed(0, spans, 53).was_held(:boarding, 26, 33)
+  flight.explain_wait(:boarding, :passengers, 20)
+  expect shares(flight) == [(:held(:boarding, :passengers), 6), (:held(:boarding, :no_bus), 7)]
+}
+
 test "a job that loses its turn is charged for the change of order, and not the one that went first" {
   spans = [(0, 3), (3, 10), (0, 12), (10, 22), (41, 51), (12, 27), (24, 41), (51, 54)]
   expect shares(departed(0, spans, 54)) == [(:lost_turn(:fueling), 12), (:overrun(:boarding), 2)]

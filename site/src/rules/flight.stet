@@ -29,6 +29,8 @@ pub data Flight {
   due_out: Minute,
   expected_in: Minute,
   log: Log,
+
+  // Each job's holds are in the order that they began.
   holds: List<Hold> = [],
   called: List<Job> = [],
   slot: Slot? = none,
@@ -108,6 +110,26 @@ pub fn Flight.hold(edit self, job: Job, reason: Reason, until: Minute, now: Minu
 pub fn Flight.lift_hold(edit self, job: Job, now: Minute) {
   for edit hold in @holds {
     if hold.job == job and hold.is_open { hold = Hold { ..hold, until: now, is_open: false } }
+  }
+}
+
+// Gives a reason, after the fact, for a job's wait from `since` until it started. Any part of that
+// which already has a hold keeps it.
+pub fn Flight.explain_wait(edit self, job: Job, reason: Reason, since: Minute) {
+  start = @progress(job).start() else return
+  var from = since
+  for hold in @holds.filter(it => it.job == job and it.since < start) {
+    @add_past_hold(job, reason, from, hold.since)
+    from = max(from, hold.until)
+  }
+
+  @add_past_hold(job, reason, from, start)
+  @holds.sort_by(hold => hold.since)
+}
+
+fn Flight.add_past_hold(edit self, job: Job, reason: Reason, since: Minute, until: Minute) {
+  if since < until {
+    @holds.push(Hold { job, reason, since, until, is_open: false })
   }
 }
 

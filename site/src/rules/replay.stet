@@ -149,13 +149,22 @@ fn link_before(flight: Flight, history: History, next: Link, job: Job) -> Link {
     link.time_after = max(link.time_after, history.fair_length(next.job) + next.time_after)
   }
 
-  // From the moment that the next job went on a hold that outlasted this one, it wasn't waiting for
-  // this one.
-  for hold in flight.holds {
-    if hold.job == next.job and hold.since < history.end(job) <= hold.until {
-      link.ceiling = min(link.ceiling, departure_if_started(history, next, hold.since))
-    }
+  // If the next job was on hold when this one ended, it hadn't been waiting for this one since
+  // then.
+  held_since = start_of_holds(flight, next.job, history.end(job))
+  if held_since < history.end(job) {
+    link.ceiling = min(link.ceiling, departure_if_started(history, next, held_since))
   }
 
   link
+}
+
+// The start of the unbroken run of holds that a job was on at `time`, or else that time itself.
+fn start_of_holds(flight: Flight, job: Job, time: Minute) -> Minute {
+  var since = time
+  for hold in reverse flight.holds {
+    if hold.job == job and hold.since < since <= hold.until { since = hold.since }
+  }
+
+  since
 }

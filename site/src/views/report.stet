@@ -3,7 +3,9 @@ import icons { Icon }
 import widgets/toasts
 import ../desk
 import ../findings { family_of, findings, pardons, report_text, title_of, verdict }
+import ../forms/form
 import ../rules/flight { Flight }
+import ../wording { lower }
 
 pub view Report(flight: Flight) {
   live found = findings(flight, desk.clock)
@@ -40,6 +42,15 @@ pub view Report(flight: Flight) {
             <span class="share">"{finding.minutes} min"</span>
             <b>{title_of(finding.cause)}</b>
             <span class="muted">{finding.detail}</span>
+            if finding.cause is :late_start(job) {
+              <button
+                class="link small"
+                aria-label="Say why {lower(job)} started late"
+                on.click={form.open(:wait(job))}
+              >
+                "Say why"
+              </button>
+            }
           </li>
         }
       </ol>
