@@ -17,6 +17,7 @@ import ./views/limits { Limits }
 import ./views/practice_bar { PracticeBar }
 import ./views/report { Pardons, Report }
 import ./views/strips { Strips }
+import ./views/summary { Summary }
 import ./views/top_bar { TopBar }
 
 view Page() {
@@ -29,7 +30,11 @@ view Page() {
       } else {
         <Strips/>
         <tabs.Panel id="flights">
-          if desk.flight is some(flight) { <Turn key={flight.id} flight={flight}/> }
+          if desk.flight is some(flight) {
+            <Turn key={flight.id} flight={flight}/>
+          } else {
+            <Summary/>
+          }
         </tabs.Panel>
       }
     </main>

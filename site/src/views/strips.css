@@ -24,3 +24,9 @@
   font-size: 0.78rem;
   font-weight: 700;
 }
+
+.totals-tab {
+  display: grid;
+  justify-items: center;
+  gap: 4px;
+}

@@ -9,7 +9,7 @@ import ../rules/forecast { Forecast }
 import ../rules/log { Minute }
 
 pub view Strips() {
-  live ids: List<Int?> = desk.shift.flights.map(flight => some(flight.id))
+  live ids: List<Int?> = desk.shift.flights.map(flight => some(flight.id)) + [none]
 
   <div class="board">
     <tabs.Tabs
@@ -23,6 +23,10 @@ pub view Strips() {
       view label(id) {
         if desk.shift.flights.first_where(it => it.id == id) is some(flight) {
           <Strip flight={flight}/>
+        } else {
+          <span class="totals-tab">
+            <Icon name={icons.chart_bar_decreasing}/><b>"Day's delays"</b>
+          </span>
         }
       }
     </tabs.Tabs>
@@ -55,7 +59,7 @@ fn stage(flight: Flight, forecast: Forecast) -> Text {
   forecast.holdup(flight)?.label else "Ready"
 }
 
-pub view Lateness(minutes: Int) {
+view Lateness(minutes: Int) {
   if minutes > 0 {
     <span class="badge danger">"+{minutes}"</span>
   } else {

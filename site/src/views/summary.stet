@@ -1,0 +1,106 @@
+// The shift's departures so far, and what their delays come to.
+import fields
+import extra/data_table
+import ../desk
+import ../findings { Family, family_of, title_of }
+import ../rules/blame { divide_delay }
+import ../rules/flight { Flight }
+
+data Total { key title: Text, family: Family, minutes: Int }
+
+// Causes that read the same are added together, so every wait for a bus is one line.
+fn totals(flights: [Flight]) -> List<Total> {
+  var by_title = Map<Text, Total>()
+  for flight in flights {
+    for cause, minutes in divide_delay(flight) {
+      title = title_of(cause)
+      by_title.get_or_insert(title, Total {
+        title,
+        family: family_of(cause),
+        minutes: 0,
+      }).minutes += minutes
+    }
+  }
+
+  by_title.values().sorted_by(total => -total.minutes)
+}
+
+data Departure { id: Int, number: Text, due: Text, left: Text, delay: Int, main_cause: Text }
+Departure is fields.Fields
+
+fn departure_of(flight: Flight) -> Departure? {
+  causes = totals([flight])
+  Departure {
+    id: flight.id,
+    number: flight.number,
+    due: desk.clock.show(flight.due_out),
+    left: desk.clock.show(try flight.departure()),
+    delay: causes.sum(total => total.minutes),
+    main_cause: causes.first()?.title else "None",
+  }
+}
+
+pub view Summary() {
+  live departures = desk.shift.flights.filter_map(flight => departure_of(flight))
+  live causes = totals(desk.shift.flights)
+
+  if @departures.is_empty() {
+    <p class="panel empty">"Nothing has left yet. Each departure's delay will be added up here."</p>
+    return
+  }
+
+  <div class="summary">
+    <header>
+      <hgroup>
+        <h2>"{@causes.sum(total => total.minutes)} min of delay"</h2>
+        <p>
+          "{@departures.count(it => it.delay == 0)} of {@departures.size.with_noun("departure", "departures")} left on time."
+        </p>
+      </hgroup>
+      <button class="small" on.click={desk.remove(@departures.map(it => it.id))}>
+        "Clear departed flights"
+      </button>
+    </header>
+    <Totals causes={@causes}/>
+    <Departures departures={@departures}/>
+  </div>
+}
+
+view Totals(causes: List<Total>) {
+  <section class="panel">
+    <h3 class="eyebrow">"Where the minutes went"</h3>
+    if causes.is_empty() { <p class="muted">"None were lost."</p> }
+    <ol class="totals">
+      for total in causes {
+        <li data-family={total.family.name}>
+          <span>{total.title}</span>
+          <i style.width="{100 * total.minutes / causes[0].minutes}%"></i>
+          <b>"{total.minutes} min"</b>
+        </li>
+      }
+    </ol>
+  </section>
+}
+
+view Departures(departures: List<Departure>) {
+  live columns = [
+    data_table.column("number", "Flight"),
+    data_table.column("due", "Due out"),
+    data_table.column("left", "Left"),
+    data_table.column("delay", "Minutes late", numeric: true),
+    data_table.column("main_cause", "Main cause"),
+  ]
+  live table = data_table.table(departures, it => "{it.id}", @columns, is_paged: false)
+
+  <section class="panel">
+    <data_table.Table table={@table} label="Departures">
+      view cell(departure, field) {
+        if field == "number" {
+          <button class="link" on.click={desk.pick(departure.id)}>{departure.number}</button>
+        } else {
+          "{@table.cell_text(departure, field)}"
+        }
+      }
+    </data_table.Table>
+  </section>
+}

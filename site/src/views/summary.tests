@@ -1,0 +1,29 @@
+import test_tabs { css, open_tab, wait }
+
+with test_tabs
+
+test "the day's delays add up by cause, with the largest first" {
+  tab = open_tab("/")
+  tab.click("Play")
+  wait(3m)
+  tab.click("Day's delays")
+  expect tab.texts(css(".summary hgroup > *"))
+    == ["51 min of delay", "1 of 5 departures left on time."]
+  expect tab.texts(css(".totals li > span")) == [
+    "Late arrival", "Cleaning overran", "No bus free", "Fueling overran", "Bags on overran",
+    "No stairs free", "Boarding overran",
+  ]
+  expect tab.texts(css(".totals b"))
+    == ["11 min", "11 min", "10 min", "7 min", "5 min", "5 min", "2 min"]
+  expect tab.texts(css("tbody td"))[15..20] == ["MT 418", "14:05", "14:21", "16", "Fueling overran"]
+}
+
+test "clearing the departed flights keeps the others" {
+  tab = open_tab("/")
+  tab.click("Day's delays")
+  tab.click("Clear departed flights")
+  tab.click("Remove")
+  expect tab.texts(css(".strip b")) == ["NL 287", "HP 6031", "MT 418", "HP 7754"]
+  tab.click("Day's delays")
+  expect tab.is_visible("Nothing has left yet. Each departure's delay will be added up here.")
+}
