@@ -36,6 +36,8 @@ main {
   background: var(--surface);
 }
 
+.panel.empty { padding-block: 72px }
+
 .eyebrow {
   margin: 0;
   color: var(--muted-foreground);

@@ -37,3 +37,14 @@ dd {
 
 dd small { font-size: 0.6em }
 .countdown dd { color: var(--primary-text) }
+
+@media (max-width: 680px) {
+  hgroup { flex: 1 }
+  h2 { font-size: 1.35rem }
+
+  .figures {
+    flex-basis: 100%;
+    justify-content: space-between;
+    gap: 8px;
+  }
+}

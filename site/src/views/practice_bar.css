@@ -14,3 +14,16 @@
 
 p, label { margin: 0 }
 .play { min-width: 5.2rem }
+
+@media (max-width: 680px) {
+  .practice-bar { padding-inline: 12px }
+
+  .controls {
+    flex: 1;
+    gap: 4px;
+  }
+
+  .controls button { padding-inline: 8px }
+  .play { min-width: 4.6rem }
+  label { font-size: inherit }
+}

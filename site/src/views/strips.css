@@ -14,6 +14,7 @@
   justify-content: space-between;
   min-width: 146px;
   text-align: start;
+  scroll-margin: 80px 20px 0;
 }
 
 .strip > :nth-child(even) { justify-self: end }

@@ -11,6 +11,13 @@ import ../rules/log { Minute }
 pub view Strips() {
   live ids: List<Int?> = desk.shift.flights.map(flight => some(flight.id)) + [none]
 
+  task keep_in_sight {
+    restart on desk.flight?.id
+
+    await next_draw()
+    if desk.flight is some(flight) { Window.scroll_into_view("strip-{flight.id}") }
+  }
+
   <div class="board">
     <tabs.Tabs
       id="flights"
@@ -45,7 +52,7 @@ view Strip(flight: Flight) {
       0
     }
 
-  <span class="strip" class.gone={flight.departure() is not none}>
+  <span id="strip-{flight.id}" class="strip" class.gone={flight.departure() is not none}>
     <b>{flight.number}</b>
     <Lateness minutes={@forecast.departure - flight.due_out}/>
     <small>{stage(flight, @forecast)}</small>

@@ -1,4 +1,5 @@
 .summary {
+  --background: var(--surface);
   display: grid;
   grid-template-columns: repeat(auto-fit, minmax(min(100%, 480px), 1fr));
   gap: 14px 18px;

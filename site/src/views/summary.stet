@@ -84,10 +84,10 @@ view Totals(causes: List<Total>) {
 
 view Departures(departures: List<Departure>) {
   live columns = [
-    data_table.column("number", "Flight"),
-    data_table.column("due", "Due out"),
-    data_table.column("left", "Left"),
-    data_table.column("delay", "Minutes late", numeric: true),
+    data_table.column("number", "Flight", width: 96),
+    data_table.column("due", "Due out", width: 96),
+    data_table.column("left", "Left", width: 80),
+    data_table.column("delay", "Delay", width: 84, numeric: true),
     data_table.column("main_cause", "Main cause"),
   ]
   live table = data_table.table(departures, it => "{it.id}", @columns, is_paged: false)

@@ -28,3 +28,14 @@ h1 :global(svg) { color: #ffc24b }
   font-weight: 700;
   line-height: 1.2;
 }
+
+@media (max-width: 680px) {
+  .top-bar {
+    gap: 6px 10px;
+    padding-inline: 12px 6px;
+  }
+
+  /* The name stays for a screen reader, and the bar keeps to one row. */
+  h1 { gap: 0 }
+  h1 span { font-size: 0 }
+}
