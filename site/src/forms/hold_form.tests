@@ -46,6 +46,7 @@ test "when the stairs are all out, the prompt says who has them and offers a hol
   tab.click("Arrived")
   expect tab.texts(css(".urgent :is(b, small)"))
     == ["No stairs free", "It's time for stairs, but HP 6031 won't free any until about 13:24."]
+  expect tab.texts(css(".situation")) == ["No stairs free. There's 20 min in hand."]
   tab.click("Put on hold")
   expect tab.is_visible("No stairs free, until about 13:24.")
 

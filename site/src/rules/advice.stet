@@ -40,9 +40,7 @@ fn is_due_to_start(flight: Flight, forecast: Forecast, job: Job) -> Bool {
 fn is_due(flight: Flight, forecast: Forecast, prompt: Prompt) -> Bool {
   match prompt.move {
     :start => is_due_to_start(flight, forecast, prompt.job)
-    :call => call_time(flight, forecast, prompt.job) is some(time)
-      and time <= forecast.now
-      and flight.open_hold(prompt.job) is none
+    :call => call_time(flight, forecast, prompt.job) is some(time) and time <= forecast.now
   }
 }
 
@@ -102,6 +100,29 @@ pub fn slot_advice(flight: Flight, forecast: Forecast) -> SlotAdvice {
   spare = flight.slot_time() + slot_tolerance - forecast.ready
   if spare >= 0 { return :keep(spare) }
   :request(forecast.ready + (-forecast.ready).floor_mod(slot_step))
+}
+
+pub fn is_due_in(flight: Flight, now: Minute) -> Bool {
+  flight.arrival() is none and flight.expected_in <= now
+}
+
+pub fn is_due_out(flight: Flight, now: Minute) -> Bool {
+  flight.departure() is none
+    and flight.progress(:closing).is_done_by(now)
+    and flight.slot_time() <= now
+}
+
+// How many things about a flight are waiting for the coordinator.
+pub fn count_to_do(flight: Flight, forecast: Forecast) -> Int {
+  if flight.departure() is not none { return 0 }
+  now = forecast.now
+  others = [
+    is_due_in(flight, now),
+    is_due_out(flight, now),
+    slot_advice(flight, forecast) is :request(_),
+  ]
+  lapsed_holds = flight.holds.count(hold => hold.is_open and hold.until <= now)
+  prompts(flight, forecast).size + lapsed_holds + others.count(is_true => is_true)
 }
 
 pub fn take_slot(edit flight: Flight, time: Minute, now: Minute) {

@@ -28,6 +28,19 @@ test "of two incompatible jobs that are both ready, one is prompted" {
   expect said(strict, 10) == ["start fueling"]
 }
 
+test "the crew of a job that's on hold is still called in time" {
+  var flight = arrived(0)
+  flight.hold(:bags_off, :breakdown, 15, 0)
+  expect not said(flight, 4).has("call bags_off") and said(flight, 5).has("call bags_off")
+}
+
+test "an arrival, a lapsed hold and a lost slot are all things to do" {
+  var flight = inbound()
+  flight.called = Job.all
+  flight.hold(:stairs, :no_stairs, 5, -10)
+  expect [-1, 0, 5, 11].map(now => count_to_do(flight, Forecast(flight, now))) == [0, 1, 2, 3]
+}
+
 test "a later slot is asked for once the old one can't be made" {
   for (late, advice) in [
     (0, SlotAdvice.keep(10)), (10, :keep(0)), (11, :request(55)), (15, :request(55)),

@@ -1,6 +1,6 @@
 // A made-up Saturday to practice on, and a stand-in coordinator who does as the page says.
 import json { Json }
-import ./advice { prompts, slot_advice, take_slot }
+import ./advice { is_due_in, is_due_out, prompts, slot_advice, take_slot }
 import ./airline { Rules, hopper, meltemi, nordlys }
 import ./flight { Flight }
 import ./forecast { Forecast }
@@ -80,7 +80,7 @@ pub fn Practice.advance(edit self, is_automatic: Bool = false) {
 }
 
 fn note_progress(edit flight: Flight, now: Minute) {
-  if flight.arrival() is none and flight.expected_in <= now { flight.arrive(now) }
+  if is_due_in(flight, now) { flight.arrive(now) }
   for job in Job.all {
     :running(start) = flight.progress(job) else continue
     usual_end = start + flight.planned(job) + extra_minutes(flight.id, job)
@@ -105,7 +105,7 @@ fn follow_prompts(edit shift: Shift, id: Int, now: Minute) {
     take_slot(edit flight, time, now)
   }
 
-  if flight.progress(:closing).is_done_by(now) and flight.slot_time() <= now { flight.depart(now) }
+  if is_due_out(flight, now) { flight.depart(now) }
 }
 
 // A hold for equipment lasts as long as the shortage does, and any other until its estimate.

@@ -2,7 +2,7 @@
 import icons { Icon }
 import ../desk
 import ../forms/form
-import ../rules/advice { Prompt, call_time, prompts, slot_advice }
+import ../rules/advice { Prompt, call_time, is_due_in, is_due_out, prompts, slot_advice }
 import ../rules/flight { Flight, Hold }
 import ../rules/forecast { Forecast }
 import ../rules/jobs { Job }
@@ -26,7 +26,7 @@ pub view DoNow(flight: Flight, forecast: Forecast) {
           <button class="primary" on.click={form.open(:slot)}>"Enter slot"</button>
         </Card>
       }
-      if flight.arrival() is none and flight.expected_in <= forecast.now {
+      if is_due_in(flight, forecast.now) {
         <Card
           icon={icons.plane_landing}
           title="Meet the aircraft"
@@ -41,7 +41,7 @@ pub view DoNow(flight: Flight, forecast: Forecast) {
       for hold in flight.holds.filter(it => it.is_open) key hold.job {
         <HoldCard flight={flight} hold={hold}/>
       }
-      if flight.progress(:closing).end() is not none and flight.slot_time() <= forecast.now {
+      if is_due_out(flight, forecast.now) {
         <Card
           icon={icons.plane_takeoff}
           title="Send it off"
@@ -155,15 +155,15 @@ fn next_call(flight: Flight, forecast: Forecast) -> Text? {
   "Next, call {crew} at {desk.clock.show(time)}."
 }
 
-// What has to have happened, and by when, for the slot to be made.
+// What would lose the slot, and when.
 fn last_chance(flight: Flight, forecast: Forecast, spare: Int) -> Text {
   (what, expected) = match forecast.holdup(flight) {
     some(job) if flight.progress(job) is :waiting =>
-      ("{lower(job)} hasn't started", forecast.spans.of(job).start)
-    some(job) => ("{lower(job)} hasn't ended", forecast.spans.of(job).end)
-    none if flight.arrival() is none => ("the aircraft isn't in", forecast.arrival)
-    none => ("it hasn't left", forecast.ready)
+      ("the start of {lower(job)}", forecast.spans.of(job).start)
+    some(job) => ("the end of {lower(job)}", forecast.spans.of(job).end)
+    none if flight.arrival() is none => ("the arrival", forecast.arrival)
+    none => ("the departure", forecast.ready)
   }
 
-  "{what} by {desk.clock.show(expected + spare)}"
+  "{what} slips past {desk.clock.show(expected + spare)}"
 }

@@ -22,7 +22,7 @@ test "the page says when to call the next crew, and when the slot will be lost" 
   // It's due out at 14:05, may be 10 minutes late and needs 40.
   expect tab.texts(css(".coming")) == [
     "Next, call the stairs at 13:10.",
-    "The 14:05 slot holds. Request a later one if the aircraft isn't in by 13:35.",
+    "The 14:05 slot holds. Request a later one if the arrival slips past 13:35.",
   ]
 }
 
@@ -54,5 +54,5 @@ test "a later slot is requested, entered and then counted on" {
   expect not tab.is_visible(role(:dialog))
   expect tab.texts(css(".figures dd")) == ["12:38 +8", "13:25", "13:45 +20", "40 min"]
   expect tab.texts(css(".slot"))
-    == ["The 13:45 slot holds. Request a later one if cleaning hasn't ended by 13:24."]
+    == ["The 13:45 slot holds. Request a later one if the end of cleaning slips past 13:24."]
 }

@@ -56,7 +56,11 @@ fn situation(flight: Flight, forecast: Forecast, job: Job) -> Text {
     return "{hold.reason.label}, until about {time}."
   }
 
-  start = flight.progress(job).start() else return "It can start now."
+  start = flight.progress(job).start() else {
+    loan = desk.shift.shortage(job, forecast.now) else return "It can start now."
+    return "{loan.equipment.lack.label}."
+  }
+
   end = start + flight.planned(job)
   if end < forecast.now {
     "It's {forecast.now - end} min over."

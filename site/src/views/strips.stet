@@ -3,10 +3,9 @@ import icons { Icon }
 import widgets/tabs
 import ../desk
 import ../forms/form
-import ../rules/advice { prompts, slot_advice }
+import ../rules/advice { count_to_do }
 import ../rules/flight { Flight }
 import ../rules/forecast { Forecast }
-import ../rules/log { Minute }
 
 pub view Strips() {
   live ids: List<Int?> = desk.shift.flights.map(flight => some(flight.id)) + [none]
@@ -45,12 +44,7 @@ pub view Strips() {
 
 view Strip(flight: Flight) {
   live forecast = Forecast(flight, desk.now)
-  live to_do = prompts(flight, @forecast).size
-    + if slot_advice(flight, @forecast) is :request(_) and flight.departure() is none {
-      1
-    } else {
-      0
-    }
+  live to_do = count_to_do(flight, @forecast)
 
   <span id="strip-{flight.id}" class="strip" class.gone={flight.departure() is not none}>
     <b>{flight.number}</b>
