@@ -23,3 +23,33 @@ test "the live shift starts empty, and the page comes back to it" {
   tab.click("Practice")
   expect tab.count(css(".strip")) == 5
 }
+
+test "a saved log that breaks the rules isn't shown as a turn" {
+  tab = open_tab("/")
+  tab.click("End Cleaning")
+  tab.click("Start Fueling")
+  saved = tab.stored(:local, "turnaround.practice") else panic("a tick is saved")
+  expect saved.contains(`{"running":785}`)
+  tab.store(:local, "turnaround.practice", saved.replace(`{"running":785}`, `{"running":780}`))
+  tab.reload()
+  expect tab.is_visible("End Cleaning") and not tab.is_visible("End Fueling")
+}
+
+test "every screen fits a phone" {
+  tab = open_tab("/")
+  tab.resize(360, 740)
+  for target in [
+    css(".strip b", text: "MT 412"),
+    css(".strip b", text: "NL 287"),
+    "Day's delays",
+    "Live",
+  ] {
+    tab.click(target)
+    expect not tab.overflows_horizontally(css("html"))
+  }
+}
+
+test "pressing things at random never breaks the page" {
+  set_time_limit(2m)
+  open_tab("/").run_random_steps(150)
+}

@@ -82,6 +82,7 @@ pub view TimesForm(flight: Flight) {
           aria-label="{job.label} start"
           typed={edit @draft.starts.values[Int(job)].typed}
         />
+        // allow(old-index): A job's place never changes.
         <TimeField aria-label="{job.label} end" typed={edit @draft.ends.values[Int(job)].typed}/>
       }
       <span>"Off stand"</span>

@@ -1,5 +1,4 @@
 // The times that have been ticked for one aircraft. A Log can only hold times that keep the rules.
-import json { Json }
 import ./airline { Rules }
 import ./jobs { Job, PerJob, job_count, needs }
 
@@ -39,7 +38,16 @@ pub type Fault =
 pub type Log { pub readonly rules: Rules, pub readonly times: Times }
   claim is_lawful(@rules, @times)
 
-pub Log is Json
+// Loading goes through `Log.new`, so saved times that break the rules aren't read.
+pub data SavedLog { rules: Rules, times: Times }
+
+pub Log is StandIn {
+  fn stand_in(self) -> SavedLog { SavedLog { rules: @rules, times: @times } }
+
+  fn from_stand_in(take saved: SavedLog) -> Log? {
+    Log(saved.rules, saved.times) catch _ { return none }
+  }
+}
 
 pub spec fn is_lawful(rules: Rules, times: Times) -> Bool {
   every job: Job {

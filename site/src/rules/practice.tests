@@ -1,4 +1,5 @@
 import ./blame { divide_delay }
+import ./samples { Step, take_step }
 
 test "the stand-in gets every flight away without using equipment that isn't there" {
   var practice = Practice()
@@ -17,4 +18,17 @@ test "without the stand-in, only the clock moves" {
   var practice = Practice()
   practice.advance()
   expect practice == Practice { ..Practice(), now: at(13, 6) }
+}
+
+test "the stand-in can take over from anyone" (steps: List<(Bool, Step)>) {
+  var practice = Practice()
+  for (is_oslo, step) in steps {
+    take_step(edit practice.shift.flights[if is_oslo { 1 } else { 2 }], edit practice.now, step)
+  }
+
+  for _ in 0..300 {
+    if not practice.is_over() { practice.advance(is_automatic: true) }
+  }
+
+  expect practice.is_over()
 }
