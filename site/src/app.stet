@@ -25,6 +25,11 @@ view Page() {
     <TopBar/>
     if desk.is_practice { <PracticeBar/> }
     <main>
+      if desk.is_unreadable {
+        <p class="alert warning" role="alert">
+          "What this browser had saved couldn't be read, so the shift has started afresh."
+        </p>
+      }
       if desk.shift.flights.is_empty() {
         <NoFlights/>
       } else {

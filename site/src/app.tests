@@ -33,6 +33,7 @@ test "a saved log that breaks the rules isn't shown as a turn" {
   tab.store(:local, "turnaround.practice", saved.replace(`{"running":785}`, `{"running":780}`))
   tab.reload()
   expect tab.is_visible("End Cleaning") and not tab.is_visible("End Fueling")
+  expect tab.has_text(css("main .alert"), "couldn't be read")
 }
 
 test "every screen fits a phone" {

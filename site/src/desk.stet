@@ -16,8 +16,6 @@ pub table Mode | label: Str {
   real         | "Live"
 }
 
-const opening = Practice()
-
 // Undo would erase another tab's work, so it forgets everything when that tab saves.
 var history = undo.History<Shift>.new(max_steps: 100)
 
@@ -25,7 +23,7 @@ live saved_shift =
   storage.slot("turnaround.shift", Shift {}, on.outside_change: forget_steps(:real))
 
 live saved_practice =
-  storage.slot("turnaround.practice", opening, on.outside_change: forget_steps(:practice))
+  storage.slot("turnaround.practice", Practice(), on.outside_change: forget_steps(:practice))
 
 // Each tab keeps to its own mode, so that practicing in one never takes another off the live shift.
 pub var mode = Mode.from_name(Storage.get(:local, "turnaround.mode") else "") else :practice
@@ -39,9 +37,16 @@ pub live now: Minute = if @is_practice { @saved_practice.value.now } else { @rea
 pub live clock = WallClock { offset: if @is_practice { 0 } else { @utc_offset } }
 
 // The flight that was picked. There's none while the whole day is shown.
-var picked: Int? = most_urgent(@shift)
+var picked: Int? = first_still_to_leave(@shift)
 
 pub live flight: Flight? = @shift.flights.first_where(it => it.id == @picked)
+
+pub live is_unreadable = if @is_practice {
+  @saved_practice.is_unreadable
+} else {
+  @saved_shift.is_unreadable
+}
+
 pub live can_undo = @history.can_undo()
 
 fn minute_of(moment: Moment) -> Minute { moment.ms().floor_div(60_000) }
@@ -54,7 +59,9 @@ task follow_real_time {
   }
 }
 
-fn most_urgent(shift: Shift) -> Int? { shift.flights.first_where(it => it.departure() is none)?.id }
+fn first_still_to_leave(shift: Shift) -> Int? {
+  shift.flights.first_where(it => it.departure() is none)?.id
+}
 
 pub fn pick(id: Int?) { @picked = id }
 
@@ -63,7 +70,7 @@ pub fn switch_to(mode: Mode) {
   @mode = mode
   @history.clear()
   _ = Storage.set(:local, "turnaround.mode", mode.name)
-  @picked = most_urgent(@shift)
+  @picked = first_still_to_leave(@shift)
 }
 
 // Why a change wasn't made, in words for the coordinator.
@@ -128,7 +135,7 @@ pub action remove(ids: List<Int>) {
     toasts.show(problem.text, kind: :error)
   }
 
-  @picked = most_urgent(@shift)
+  @picked = first_still_to_leave(@shift)
 }
 
 pub fn undo_last() {
@@ -156,7 +163,7 @@ pub fn advance_practice(is_automatic: Bool) {
 }
 
 pub fn restart_practice() {
-  @saved_practice.set(opening)
+  @saved_practice.set(Practice())
   @history.clear()
-  @picked = most_urgent(@shift)
+  @picked = first_still_to_leave(@shift)
 }

@@ -78,6 +78,7 @@ pub view TimesForm(flight: Flight) {
       <span></span>
       for job in Job.all {
         <span>{job.label}</span>
+        // allow(old-index): A job's place never changes.
         <TimeField
           aria-label="{job.label} start"
           typed={edit @draft.starts.values[Int(job)].typed}
