@@ -64,7 +64,7 @@ pub view Checklist(flight: Flight, forecast: Forecast) {
         />
       </li>
     </ol>
-    <Legend/>
+    <Legend has_left={flight.departure() is not none}/>
   </section>
 }
 

@@ -25,9 +25,13 @@ ol, ul {
   margin-bottom: 4px;
 }
 
+/* Neighbors can be of one family, so every second cause is a shade darker. */
+:is(.minutes span, .causes li) { --shade: var(--family) }
+:is(.minutes span, .causes li):nth-child(even) { --shade: color-mix(in srgb, var(--family) 76%, #000) }
+
 .minutes span {
   flex-basis: 0;
-  background-image: linear-gradient(90deg, var(--family) calc(100% - min(3px, 20%)), transparent 0);
+  background-image: linear-gradient(90deg, var(--shade) calc(100% - min(3px, 20%)), transparent 0);
 }
 
 .causes li {
@@ -41,7 +45,7 @@ ol, ul {
   min-width: 4.2rem;
   padding: 1px 8px;
   border-radius: 5px;
-  background: var(--family);
+  background: var(--shade);
   color: #fff;
   font-weight: 700;
   text-align: end;

@@ -1,5 +1,5 @@
 .summary {
-  --background: var(--surface);
+  --row-background: var(--surface);
   display: grid;
   grid-template-columns: repeat(auto-fit, minmax(min(100%, 480px), 1fr));
   gap: 14px 18px;

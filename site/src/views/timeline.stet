@@ -106,15 +106,20 @@ view Track(flight: Flight, scale: Scale, children: view()) {
   </div>
 }
 
-pub view Legend() {
+pub view Legend(has_left: Bool) {
   <p class="legend" aria-hidden="true">
-    <span><i class="bar worked key"></i>"Departure waits on it"</span>
+    <span>
+      <i class="bar worked key"></i>
+      if has_left { "Departure waited on it" } else { "Departure waits on it" }
+    </span>
     <span><i class="bar worked"></i>"Other tasks"</span>
     <span><i class="bar over"></i>"Over plan"</span>
     <span><i class="bar held"></i>"On hold"</span>
-    <span><i class="bar ahead"></i>"Forecast"</span>
-    <span><i class="call"></i>"Call crew"</span>
-    <span><i class="rule now"></i>"Now"</span>
+    if not has_left {
+      <span><i class="bar ahead"></i>"Forecast"</span>
+      <span><i class="call"></i>"Call crew"</span>
+      <span><i class="rule now"></i>"Now"</span>
+    }
     <span><i class="rule due"></i>"Due out"</span>
   </p>
 }
