@@ -23,6 +23,10 @@ pub fn Rules.forbids(self, a: Job, b: Job) -> Bool {
 pub fn Rules.links(self, a: Job, b: Job) -> Bool { needs(a, b) or needs(b, a) or @forbids(a, b) }
 
 pub fn Rules.set_forbidden(edit self, a: Job, b: Job, is_forbidden: Bool) {
+  claim if a != b {
+    @forbids(a, b) == is_forbidden and @forbids(b, a) == is_forbidden
+  }
+
   @apart.retain(pair => pair != (a, b) and pair != (b, a))
   if is_forbidden { @apart.push((a, b)) }
 }

@@ -54,6 +54,10 @@ pub fn Flight.open_hold(self, job: Job) -> Hold? {
 
 // How much longer than planned a finished job took.
 pub fn Flight.overrun(self, job: Job) -> Int {
+  claim if @progress(job) is :done(start, end) and result > 0 {
+    start + @planned(job) + result == end
+  }
+
   :done(start, end) = @progress(job) else return 0
   max(0, end - start - @planned(job))
 }

@@ -151,7 +151,9 @@ pub fn Forecast.critical_path(self, flight: Flight) -> List<Job> {
 pub fn Forecast.holdup(self, flight: Flight) -> Job? {
   claim (result is none)
     == (flight.arrival() is none or flight.progress(:closing).end() is not none)
-  claim if result is some(job) { flight.progress(job).end() is none }
+  claim if result is some(job) {
+    flight.progress(job).end() is none and job == @critical_path(flight).last()
+  }
 
   if flight.arrival() is none { return none }
   @critical_path(flight).last()
