@@ -73,4 +73,5 @@ test "a reason for a late start, given after departure, can clear the overrun be
   tab.click("Save")
   expect tab.texts(css(".causes :is(.share, b)"))[2..4] == ["5 min", "No bus free"]
   expect tab.texts(css(".pardons b")).has("Cleaning, 3 min over")
+  expect tab.is_visible("There was time to spare.")
 }

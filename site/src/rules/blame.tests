@@ -83,6 +83,12 @@ test "cleaning that overruns while there's no bus anyway gets no blame" {
     == [(:overrun(:cleaning), 6), (:late_start(:boarding), 7)]
 }
 
+test "a hold that a correction has left running past the start isn't charged for the overrun" {
+  spans = [(0, 3), (3, 10), (0, 12), (10, 22), (10, 20), (12, 27), (26, 45), (45, 48)]
+  expect shares(departed(0, spans, 48).was_held(:boarding, 22, 30))
+    == [(:held(:boarding, :no_bus), 4), (:overrun(:boarding), 4)]
+}
+
 test "a reason that's given afterward fills the gaps between a job's holds" {
   spans = [(0, 3), (3, 10), (0, 12), (10, 28), (10, 20), (12, 27), (35, 50), (50, 53)]
   var flight = departed(0, spans, 53).was_held(:boarding, 26, 33)

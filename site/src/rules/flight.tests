@@ -49,3 +49,8 @@ test "a rule can change until both of its jobs have started" {
   flight.start(:fueling, 22)
   expect flight.change_rules(hopper) fails Refusal.rule_in_use(:cleaning, :fueling)
 }
+
+test "a slot that a new schedule has passed no longer counts" {
+  flight = Flight { ..inbound(due_out: 70), slot: Slot { time: 55, ready_then: 52 } }
+  expect flight.slot_time() == 70
+}

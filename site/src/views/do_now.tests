@@ -1,4 +1,4 @@
-import test_tabs { css, open_tab, role }
+import test_tabs { css, open_tab, role, wait }
 
 with test_tabs
 
@@ -55,4 +55,30 @@ test "a later slot is requested, entered and then counted on" {
   expect tab.texts(css(".figures dd")) == ["12:38 +8", "13:25", "13:45 +20", "40 min"]
   expect tab.texts(css(".slot"))
     == ["The 13:45 slot holds. Request a later one if the end of cleaning slips past 13:24."]
+}
+
+test "a call comes up at its time, is counted on the strip, and is ticked off" {
+  tab = open_tab("/")
+  tab.click("Tick for me")
+  tab.click("End Cleaning")
+  tab.click("Start Fueling")
+  tab.click("+1 min")
+  expect tab.texts(css("#strip-2 .to-do")) == ["1 to do"]
+  tab.click("+1 min")
+  expect tab.texts(css("#strip-2 .to-do")) == ["2 to do"] and tab.is_visible("Needed at 13:15.")
+  tab.click("Called the boarding buses")
+  expect tab.texts(css(".prompt b")) == ["Request a later slot"]
+    and tab.is_visible("18 min, crew called")
+}
+
+test "an aircraft that's ready early isn't sent off until its time" {
+  tab = open_tab("/")
+  tab.click(css(".strip b", text: "HP 7754"))
+  tab.click("Play")
+  wait(102500ms)
+  expect tab.texts(css(".banner :is(h3, .situation)"))
+    == ["Ready to leave", "It's cleared for 14:50."]
+  expect tab.count(css(".prompt")) == 0
+  wait(3s)
+  expect tab.texts(css(".prompt b")) == ["Send it off"]
 }

@@ -15,6 +15,9 @@ test "the day's delays add up by cause, with the largest first" {
   ]
   expect tab.texts(css(".totals b"))
     == ["11 min", "11 min", "10 min", "7 min", "5 min", "5 min", "2 min"]
+  bars = tab.bounding_boxes(css(".totals i"))
+  expect bars.map(bar => (bar.width / bars[0].width * 11.0).round())
+    == [11.0, 11.0, 10.0, 7.0, 5.0, 5.0, 2.0]
   expect tab.texts(css("tbody td"))[15..20] == ["MT 418", "14:05", "14:21", "16", "Fueling overran"]
 }
 

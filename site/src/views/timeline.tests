@@ -21,6 +21,8 @@ test "the bars are drawn at their times" {
   expect measure(tab, "bags_on", ".worked") == (57.0, 65.0)
   expect measure(tab, "bags_on", ".ahead") == (65.0, 73.0)
   expect measure(tab, "boarding", ".ahead") == (75.0, 93.0)
+  (left, right) = measure(tab, "boarding", ".call")
+  expect (left + right) / 2.0 == 67.0
   expect measure(tab, "boarding", ".now").0 == 65.0 and measure(tab, "boarding", ".due").0 == 85.0
 }
 
