@@ -53,7 +53,8 @@ pub fn charge_chain(edit ledger: Ledger, flight: Flight, history: History) {
     }
 
     invariant at > 0
-      or ledger.reached >= min(ledger.limit, min(chain[0].ceiling, history.end(:closing)))
+      or ledger.reached
+        >= min(ledger.limit, min(slot_ceiling(flight, history), history.end(:closing)))
 
     charge_link(edit ledger, flight, history, link)
   }
@@ -105,7 +106,7 @@ fn departure_if_started(history: History, link: Link, start: Minute) -> Minute {
 
 // The chain, from closing up back to its first job.
 fn links(flight: Flight, history: History) -> List<Link> {
-  claim result.size == history.chain().size
+  claim result.size == history.chain().size > 0
   claim every at, link in result { link.job == history.chain()[at] }
   claim every at, link in result {
     if link.overtaken is some(job) { at > 0 and result[at - 1].job == job }
