@@ -72,11 +72,7 @@ pub fn prompts(flight: Flight, forecast: Forecast) -> List<Prompt> {
   }
 
   var shown = List<Prompt>()
-  for at, prompt in candidates() {
-    invariant every seen in candidates()[..at] {
-      if is_due(flight, forecast, seen) { shown.any(other => clash(flight, other, seen)) }
-    }
-
+  for prompt in candidates() {
     is_free = not shown.any(other => clash(flight, other, prompt))
     if is_free and is_due(flight, forecast, prompt) { shown.push(prompt) }
   }

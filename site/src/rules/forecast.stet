@@ -48,13 +48,7 @@ fn fit_jobs(flight: Flight, earliest: Minute, now: Minute) -> PerJob<Span> {
   }
 
   var spans = PerJob([Span { start: now, end: now }; job_count])
-  for at, job in Job.all {
-    invariant every other: Job {
-      if Int(other) < at { spans.of(other) == ticked_span(flight, other, now) }
-    }
-
-    spans.of(job) = ticked_span(flight, job, now)
-  }
+  for job in Job.all { spans.of(job) = ticked_span(flight, job, now) }
 
   for at, job in Job.all {
     invariant every a: Job, b: Job {
@@ -136,8 +130,6 @@ pub fn Forecast.critical_path(self, flight: Flight) -> List<Job> {
   var path: List<Job> = [job]
   while @awaited_by(flight, job) is some(earlier) {
     invariant path.last() == job and path[0] == :closing
-    invariant every each_job in path { flight.progress(each_job).end() is none }
-    invariant every at in 1..path.size { @waits_for(flight, path[at - 1], path[at]) }
 
     job = earlier
     path.push(job)

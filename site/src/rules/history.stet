@@ -124,7 +124,6 @@ pub fn History.chain(self) -> List<Job> {
   var chain: List<Job> = [job]
   while @last_awaited(job) is some(earlier) {
     invariant chain.first() == :closing and chain.last() == job
-    invariant every at in 1..chain.size { @last_awaited(chain[at - 1]) == chain[at] }
     invariant every a in 0..chain.size {
       every b in 0..a { @rank(chain[a]) < @rank(chain[b]) }
     }

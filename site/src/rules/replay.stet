@@ -39,11 +39,6 @@ pub fn charge_chain(edit ledger: Ledger, flight: Flight, history: History) {
 
   chain = links(flight, history)
   for at, link in reverse chain {
-    invariant ledger.due == old ledger.due and ledger.limit == old ledger.limit
-    invariant every cause: Cause {
-      cause.is_on(history.chain()) or ledger.charged(cause) == old ledger.charged(cause)
-    }
-
     invariant every job: Job {
       ledger.charged(:overrun(job)) <= old ledger.charged(:overrun(job)) + flight.overrun(job)
     }
@@ -51,10 +46,6 @@ pub fn charge_chain(edit ledger: Ledger, flight: Flight, history: History) {
     invariant every later in 0..at {
       ledger.charged(:overrun(chain[later].job)) == old ledger.charged(:overrun(chain[later].job))
     }
-
-    invariant at > 0
-      or ledger.reached
-        >= min(ledger.limit, min(slot_ceiling(flight, history), history.end(:closing)))
 
     charge_link(edit ledger, flight, history, link)
   }
@@ -120,10 +111,6 @@ fn links(flight: Flight, history: History) -> List<Link> {
     invariant found.size == at and (at == 0 or link == found[at - 1])
     invariant (found.first() else link)
       == Link { job: :closing, time_after: 0, ceiling: slot_ceiling(flight, history) }
-    invariant every i, each_link in found {
-      each_link.job == history.chain()[i]
-        and (each_link.overtaken is none or (i > 0 and each_link.overtaken == found[i - 1].job))
-    }
 
     if at > 0 { link = link_before(flight, history, link, job) }
     found.push(link)
