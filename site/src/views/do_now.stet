@@ -121,7 +121,7 @@ view HoldCard(flight: Flight, hold: Hold) {
 
   <Card
     icon={icons.hourglass}
-    title="{@job.label} is {if @is_running { "running late" } else { "on hold" }}"
+    title="{if @is_running { "Running late" } else { "On hold" }}: {lower(@job)}"
     detail={
       if hold.until > desk.now {
         "{hold.reason.label}, until about {@until}."

@@ -27,7 +27,11 @@ h3 {
   line-height: 1.2;
 }
 
-.situation { margin: 0 0 0 auto }
+.situation {
+  flex: 1 1 240px;
+  margin: 0;
+  text-align: end;
+}
 
 .clear {
   --amber: #4cc38a;
@@ -36,5 +40,8 @@ h3 {
 }
 
 @media (max-width: 680px) {
-  .situation { flex-basis: 100% }
+  .situation {
+    flex-basis: 100%;
+    text-align: start;
+  }
 }
