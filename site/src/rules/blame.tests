@@ -1,9 +1,10 @@
+import ./advice { take_slot }
 import ./airline { Rules, nordlys }
 import ./flight { Hold, Slot }
 import ./forecast { standard_turn }
 import ./jobs { needs }
 import ./log { Minute }
-import ./samples { Few, arrived, departed, rules_from }
+import ./samples { Few, arrived, departed, inbound, rules_from }
 
 // The spans in these tests are for stairs, unloading, bags off, cleaning, fueling, bags on,
 // boarding and closing up. This is the turn by the book, which is due out at 40.
@@ -21,6 +22,14 @@ fn shares(flight: Flight) -> List<(Cause, Int)> {
 
 fn Flight.was_held(take self, job: Job, since: Minute, until: Minute) -> Flight {
   @holds.push(Hold { job, reason: :no_bus, since, until, is_open: false })
+  self
+}
+
+// The slot is entered half an hour before the aircraft is due in.
+fn Flight.was_given_slot(take self, time: Minute, expected_in: Minute = 0) -> Flight {
+  var then = Flight { ..inbound(due_out: @due_out), expected_in }
+  take_slot(edit then, time, -30)
+  @slot = then.slot
   self
 }
 
@@ -115,6 +124,53 @@ test "what slips while the aircraft has to wait for its slot anyway gets no blam
 
   just_made = Flight { ..flight, slot: Slot { time: 55, ready_then: 52 } }
   expect shares(just_made) == [(:overrun(:cleaning), 12), (:overrun(:boarding), 3), (:late_push, 7)]
+}
+
+test "an overrun inside the slot's minutes gets no blame, though it closes up on the slot" {
+  spans = [(0, 3), (3, 10), (0, 12), (10, 42), (10, 20), (12, 27), (42, 57), (57, 60)]
+  expect shares(departed(0, spans, 60).was_given_slot(60)) == [(:slot, 20)]
+}
+
+test "boarding that's held back for a slot is charged only for what's past it" {
+  for (closed, expected) in [
+    (99, [(Cause.slot, 60)][..]),
+    (100, [(Cause.slot, 60)][..]),
+    (102, [(Cause.slot, 60), (:overrun(:boarding), 2)][..]),
+  ] {
+    var spans = by_the_book
+    spans[6] = (82, closed - 3)
+    spans[7] = (closed - 3, closed)
+    expect shares(departed(0, spans, max(closed, 100)).was_given_slot(100)) == expected
+  }
+}
+
+test "a late arrival is charged only if it was expected when the slot was given" {
+  flight = departed(20, by_the_book_from(20), 100)
+  expect shares(flight.was_given_slot(100)) == [(:slot, 60)]
+  expect shares(flight.was_given_slot(100, expected_in: 20)) == [(:late_arrival, 20), (:slot, 40)]
+}
+
+test "a tight schedule isn't charged for the slot's minutes" {
+  flight = departed(0, by_the_book, 40, due_out: 30)
+  expect shares(Flight { ..flight, slot: Slot { time: 37, ready_then: 33 } })
+    == [(:tight_schedule, 6), (:slot, 4)]
+}
+
+test "the slot's minutes end when the aircraft leaves" {
+  expect shares(departed(20, by_the_book_from(20), 65).was_given_slot(100)) == [(:slot, 25)]
+}
+
+test "a slot that's no later than the forecast takes only the minutes spent waiting for it" {
+  flight = departed(20, by_the_book_from(20), 65)
+  expect shares(flight.was_given_slot(55, expected_in: 20))
+    == [(:late_arrival, 20), (:late_push, 5)]
+  expect shares(flight.was_given_slot(63, expected_in: 30))
+    == [(:late_arrival, 20), (:slot, 3), (:late_push, 2)]
+}
+
+test "a new slot replaces the old one" {
+  flight = departed(20, by_the_book_from(20), 70).was_given_slot(100)
+  expect shares(flight.was_given_slot(70, expected_in: 15)) == [(:late_arrival, 15), (:slot, 15)]
 }
 
 test "when two overruns end together, the higher on the checklist is charged" {

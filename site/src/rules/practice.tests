@@ -1,4 +1,5 @@
 import ./blame { divide_delay }
+import ./flight { Slot }
 import ./samples { Step, take_step }
 
 test "the stand-in gets every flight away without using equipment that isn't there" {
@@ -12,6 +13,13 @@ test "the stand-in gets every flight away without using equipment that isn't the
   expect practice.is_over()
   expect practice.shift.flights.map(flight => divide_delay(flight).values().sum())
     == [15, 15, 5, 16, 0]
+}
+
+test "MT 412's last four minutes are its slot's" {
+  flight = Practice().shift.flights[0]
+  expect flight.slot == Slot { time: at(12, 50), ready_then: at(12, 46) }
+  expect divide_delay(flight).map((cause, minutes) => (cause, minutes))
+    == [(:late_arrival, 8), (:overrun(:cleaning), 3), (:slot, 4)]
 }
 
 test "without the stand-in, only the clock moves" {
