@@ -31,6 +31,16 @@ pub fn divide_delay(flight: Flight) -> Map<Cause, Int> {
     (result.get(:late_push) else 0) <= left - closed
   }
 
+  // The slot gets just its own minutes, so the other causes share only the rest.
+  claim (result.get(:slot) else 0) == slot_minutes(flight)
+
+  // Nobody is to blame if the aircraft was forecast to be on time, and then left by its slot.
+  claim if flight.slot is some(slot) and flight.departure() is some(left) {
+    if slot.ready_then <= flight.due_out and left <= slot.time {
+      every cause, _ in result { cause == :slot }
+    }
+  }
+
   history = History.of(flight) else return Map()
   var ledger = Ledger(flight.due_out, history.departure)
   turn = history.fair_turn()
@@ -41,6 +51,13 @@ pub fn divide_delay(flight: Flight) -> Map<Cause, Int> {
   ledger.charge(:late_push, history.departure)
   proof the_chain_held_things_up(flight, history)
   ledger.shares
+}
+
+// The minutes of delay before the slot in which the aircraft was ready, or had been forecast to be.
+spec fn slot_minutes(flight: Flight) -> Int {
+  (some(slot), some(closed), some(left)) =
+    (flight.slot, flight.progress(:closing).end(), flight.departure()) else return 0
+  max(0, min(slot.time, left) - max(flight.due_out, min(slot.ready_then, closed)))
 }
 
 // Whether, by the log, `job` had to wait for `earlier`.

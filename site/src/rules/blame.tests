@@ -254,3 +254,45 @@ test "a late arrival and one overrun are each charged just what they added" (
   expect (blamed.get(:late_arrival) else 0) == inherited
   expect (blamed.get(:overrun(slow)) else 0) == max(0, spans[7].1 - due_out) - inherited
 }
+
+// Any finished turn, by any rules and in any order.
+data Turn {
+  planned: [Few; 8],
+  apart: List<(Job, Job)>,
+  choices: [Few; 8],
+  waits: [Few; 8],
+  taken: [Few; 8],
+  arrival: Few,
+  allowed: Few,
+  push: Few,
+}
+
+fn Turn.flight(self) -> Flight {
+  rules = rules_from(@planned, @apart)
+  (waits, lengths) = (@waits.map(minutes => Int(minutes)), @taken.map(minutes => Int(minutes)))
+  spans = play_out(rules, @arrival, order_from(@choices), waits, lengths)
+  due_out = standard_turn(rules).ready + @allowed - 5
+  departed(@arrival, spans, spans[7].1 + @push, rules: rules, due_out: due_out)
+}
+
+test "a slot takes its own minutes, and each other minute keeps the cause it has with no slot" (
+  turn: Turn,
+  forecast: Few,
+  given: Few,
+) {
+  flight = turn.flight()
+  slot = Slot { time: flight.due_out + given * 5, ready_then: flight.due_out - 5 + forecast * 3 }
+  closed = flight.progress(:closing).end() else panic("it has left")
+
+  // With no holds, each cause has one stretch of the delay, and they're listed in order.
+  var expected = Map<Cause, Int>(), minute = flight.due_out
+  for cause, minutes in divide_delay(flight) {
+    for _ in 0..minutes {
+      is_slots = minute < slot.time and (minute >= slot.ready_then or minute >= closed)
+      expected.get_or_insert(if is_slots { :slot } else { cause }, 0) += 1
+      minute += 1
+    }
+  }
+
+  expect shares(Flight { ..flight, slot }) == expected.map((cause, minutes) => (cause, minutes))
+}
