@@ -29,7 +29,7 @@ pub fn title_of(cause: Cause) -> Text {
     :held(_, reason) => reason.label
     :lost_turn(job) => "{job.label} lost its turn"
     :overrun(job) => "{job.label} overran"
-    :slot => "Waiting for the new slot"
+    :slot => "New slot"
     :late_push => "Slow to leave the stand"
   }
 }
@@ -60,10 +60,7 @@ fn detail_of(
     :held(job, _) => "{job.label} had to wait, and started at {clock.show(history.start(job))}."
     :lost_turn(_) => "A task that it may not overlap went first."
     :overrun(job) => "It ran {flight.overrun(job)} min over{forgiven(flight.overrun(job), minutes)}.{snag(flight, history, job)}"
-    :slot => {
-      possible = min(flight.slot_time(), history.departure) - minutes
-      "It could have left at {clock.show(possible)}, but was cleared for {clock.show(flight.slot_time())}."
-    }
+    :slot => "It was given a slot of {clock.show(flight.slot_time())}."
     :late_push => "It was closed up at {clock.show(history.end(:closing))}, and left at {clock.show(history.departure)}."
   }
 }

@@ -13,7 +13,7 @@ test "each kind of cause is explained with its own times" {
     "2 min: Stairs started late. It was free to start at 10:02, and did at 10:04.",
     "2 min: Stairs overran. It ran 2 min over. Equipment fault.",
     "10 min: Fueling lost its turn. A task that it may not overlap went first.",
-    "1 min: Waiting for the new slot. It could have left at 10:56, but was cleared for 10:57.",
+    "1 min: New slot. It was given a slot of 10:57.",
     "1 min: Slow to leave the stand. It was closed up at 10:56, and left at 10:58.",
   ]
 }

@@ -59,19 +59,19 @@ test "a reason for a late start, given after departure, can clear the overrun be
   tab.click(css(".strip b", text: "MT 412"))
   tab.click("Change this flight")
   tab.click("Correct the times…")
-  tab.type("Cleaning end", "12:28")
+  tab.type("Cleaning end", "12:27")
   tab.click("Save")
   expect tab.texts(css(".causes :is(.share, b)"))[2..6]
-    == ["3 min", "Cleaning overran", "2 min", "Boarding started late"]
+    == ["2 min", "Cleaning overran", "1 min", "Boarding started late"]
 
   tab.click("Say why boarding started late")
-  expect tab.value("Since") == "12:28"
+  expect tab.value("Since") == "12:27"
   tab.type("Since", "12:30")
   tab.click("Save")
   expect tab.is_visible("That has to be before it started, at 12:30.")
   tab.type("Since", "12:20")
   tab.click("Save")
-  expect tab.texts(css(".causes :is(.share, b)"))[2..4] == ["5 min", "No bus free"]
-  expect tab.texts(css(".pardons b")).has("Cleaning, 3 min over")
+  expect tab.texts(css(".causes :is(.share, b)"))[2..4] == ["3 min", "No bus free"]
+  expect tab.texts(css(".pardons b")).has("Cleaning, 2 min over")
   expect tab.is_visible("There was time to spare.")
 }

@@ -35,8 +35,9 @@ test "a correction after departure moves the blame" {
   tab.type("Fueling end", "12:30")
   tab.click("Save")
   expect tab.texts(css(".causes :is(.share, b)"))
-    == ["8 min", "Late arrival", "5 min", "Fueling overran", "2 min", "Boarding overran"]
-  expect tab.texts(css(".pardons b")) == ["Bags off, 6 min over", "Cleaning, 2 min over"]
+    == ["8 min", "Late arrival", "3 min", "Fueling overran", "4 min", "New slot"]
+  expect tab.texts(css(".pardons b"))
+    == ["Bags off, 6 min over", "Cleaning, 2 min over", "Boarding, 2 min over"]
 }
 
 test "saving doesn't erase what another tab ticked while the form was open" {

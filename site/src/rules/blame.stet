@@ -4,7 +4,9 @@
 // each slip along the chain that departure waited for, in the order that they happened. Each is
 // charged with the minutes by which it makes the replay leave later. A slip that's off the chain is
 // never put back, and one that spare time soaks up moves nothing, so neither is charged.
+// Whatever moves the replay through the slot's minutes, those are the slot's.
 import ./flight { Flight }
+import ./forecast { Span }
 import ./history { History }
 import ./jobs { Job }
 import ./ledger { Cause, Ledger }
@@ -42,15 +44,21 @@ pub fn divide_delay(flight: Flight) -> Map<Cause, Int> {
   }
 
   history = History.of(flight) else return Map()
-  var ledger = Ledger(flight.due_out, history.departure)
+  var ledger = Ledger(flight.due_out, history.departure, slot_span(flight, history))
   turn = history.fair_turn()
   ledger.charge(:tight_schedule, min(history.arrival, flight.due_in) + turn)
   ledger.charge(:late_arrival, history.arrival + turn)
   charge_chain(edit ledger, flight, history)
-  if flight.slot is some(slot) { ledger.charge(:slot, slot.time) }
   ledger.charge(:late_push, history.departure)
   proof the_chain_held_things_up(flight, history)
   ledger.shares
+}
+
+// The slot's minutes run up to it from when the aircraft was forecast to be ready, or from when it
+// was closed up and waiting, if that was sooner.
+fn slot_span(flight: Flight, history: History) -> Span {
+  slot = flight.slot else return Span { start: flight.due_out, end: flight.due_out }
+  Span { start: min(slot.time, min(slot.ready_then, history.end(:closing))), end: slot.time }
 }
 
 // The minutes of delay before the slot in which the aircraft was ready, or had been forecast to be.

@@ -123,7 +123,7 @@ test "what slips while the aircraft has to wait for its slot anyway gets no blam
   expect shares(flight) == [(:overrun(:cleaning), 12), (:slot, 8), (:late_push, 2)]
 
   just_made = Flight { ..flight, slot: Slot { time: 55, ready_then: 52 } }
-  expect shares(just_made) == [(:overrun(:cleaning), 12), (:overrun(:boarding), 3), (:late_push, 7)]
+  expect shares(just_made) == [(:overrun(:cleaning), 12), (:slot, 3), (:late_push, 7)]
 }
 
 test "an overrun inside the slot's minutes gets no blame, though it closes up on the slot" {

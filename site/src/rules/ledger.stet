@@ -1,5 +1,6 @@
 // The causes of delay, and a running account of the minutes that are charged to them.
 import ./flight { Reason }
+import ./forecast { Span }
 import ./jobs { Job }
 import ./log { Minute }
 
@@ -28,28 +29,47 @@ pub type Ledger {
   pub readonly due: Minute,
   pub readonly reached: Minute,
   pub readonly limit: Minute,
+
+  // The minutes that are the slot's, whatever else was going on in them.
+  pub readonly slot: Span,
   pub readonly shares: Map<Cause, Int> = Map(),
 }
   claim @due <= @reached <= @limit and @shares.values().sum() == @reached - @due
   claim every _, minutes in @shares { minutes > 0 }
+  claim @slot.start <= @slot.end
+  claim (@shares.get(:slot) else 0) == max(0, min(@reached, @slot.end) - max(@due, @slot.start))
 
-pub fn Ledger.new(due: Minute, departure: Minute) -> Ledger {
-  Ledger { due, reached: due, limit: max(due, departure) }
+pub fn Ledger.new(due: Minute, departure: Minute, slot: Span) -> Ledger {
+  proved require slot.start <= slot.end
+
+  Ledger { due, reached: due, limit: max(due, departure), slot }
 }
 
 pub fn Ledger.charged(self, cause: Cause) -> Int { @shares.get(cause) else 0 }
 
-// Charges `cause` for moving the replay's departure to `time`.
+pub spec fn Ledger.continues(self, earlier: Ledger) -> Bool {
+  @due == earlier.due and @limit == earlier.limit and @slot == earlier.slot
+}
+
+// Charges `cause` for moving the replay's departure to `time`, apart from the slot's minutes.
 pub fn Ledger.charge(edit self, cause: Cause, time: Minute) {
-  claim @due == old @due and @limit == old @limit
+  proved require cause != :slot
+  claim @continues(old self)
   claim @reached == max(old @reached, min(time, @limit))
-  claim @charged(cause) == old @charged(cause) + @reached - old @reached
+  claim @charged(:slot) >= old @charged(:slot)
+  claim @charged(cause) + @charged(:slot)
+    == old @charged(cause) + old @charged(:slot) + @reached - old @reached
   claim every other: Cause {
-    if other != cause { @charged(other) == old @charged(other) }
+    if other != cause and other != :slot { @charged(other) == old @charged(other) }
   }
 
-  minutes = min(time, @limit) - @reached
-  if minutes <= 0 { return }
-  @shares[cause] = @charged(cause) + minutes
-  @reached += minutes
+  (from, to) = (@reached, max(@reached, min(time, @limit)))
+  add_share(edit @shares, cause, min(to, @slot.start) - from)
+  add_share(edit @shares, :slot, min(to, @slot.end) - max(from, @slot.start))
+  add_share(edit @shares, cause, to - max(from, @slot.end))
+  @reached = to
+}
+
+fn add_share(edit shares: Map<Cause, Int>, cause: Cause, minutes: Int) {
+  if minutes > 0 { shares.get_or_insert(cause, 0) += minutes }
 }

@@ -12,8 +12,7 @@ data Link {
   // The least time from its end to departure.
   time_after: Int,
 
-  // It isn't charged for delay past this time, since a hold or the slot would have caused that
-  // anyway.
+  // It isn't charged for delay past this time, since a hold would have caused that anyway.
   ceiling: Minute,
 
   // The next job on the chain, if this one took its turn.
@@ -26,15 +25,16 @@ spec fn Link.can_be_charged_for(self, cause: Cause) -> Bool {
 
 pub fn charge_chain(edit ledger: Ledger, flight: Flight, history: History) {
   proved require history.is_true_of(flight)
-  claim ledger.due == old ledger.due and ledger.limit == old ledger.limit
-  claim ledger.reached
-    >= min(ledger.limit, min(slot_ceiling(flight, history), history.end(:closing)))
+  claim ledger.continues(old ledger)
+  claim ledger.reached >= min(ledger.limit, history.end(:closing))
   claim every job: Job {
     ledger.charged(:overrun(job)) <= old ledger.charged(:overrun(job)) + flight.overrun(job)
   }
 
   claim every cause: Cause {
-    cause.is_on(history.chain()) or ledger.charged(cause) == old ledger.charged(cause)
+    cause == :slot
+      or cause.is_on(history.chain())
+      or ledger.charged(cause) == old ledger.charged(cause)
   }
 
   chain = links(flight, history)
@@ -53,13 +53,15 @@ pub fn charge_chain(edit ledger: Ledger, flight: Flight, history: History) {
 
 fn charge_link(edit ledger: Ledger, flight: Flight, history: History, link: Link) {
   proved require history.is_true_of(flight)
-  claim ledger.due == old ledger.due and ledger.limit == old ledger.limit
+  claim ledger.continues(old ledger)
   claim ledger.reached
     >= min(ledger.limit, min(link.ceiling, history.end(link.job) + link.time_after))
   claim ledger.charged(:overrun(link.job))
     <= old ledger.charged(:overrun(link.job)) + flight.overrun(link.job)
   claim every cause: Cause {
-    link.can_be_charged_for(cause) or ledger.charged(cause) == old ledger.charged(cause)
+    cause == :slot
+      or link.can_be_charged_for(cause)
+      or ledger.charged(cause) == old ledger.charged(cause)
   }
 
   job = link.job
@@ -103,29 +105,20 @@ fn links(flight: Flight, history: History) -> List<Link> {
     if link.overtaken is some(job) { at > 0 and result[at - 1].job == job }
   }
 
-  claim result[0].time_after == 0 and result[0].ceiling == slot_ceiling(flight, history)
+  claim result[0].time_after == 0 and result[0].ceiling == history.departure
 
-  var link = Link { job: :closing, time_after: 0, ceiling: slot_ceiling(flight, history) }
+  var link = Link { job: :closing, time_after: 0, ceiling: history.departure }
   var found = List<Link>()
   for at, job in history.chain() {
     invariant found.size == at and (at == 0 or link == found[at - 1])
     invariant (found.first() else link)
-      == Link { job: :closing, time_after: 0, ceiling: slot_ceiling(flight, history) }
+      == Link { job: :closing, time_after: 0, ceiling: history.departure }
 
     if at > 0 { link = link_before(flight, history, link, job) }
     found.push(link)
   }
 
   found
-}
-
-// If the aircraft had to wait for its slot, what slipped after the slot was given cost nothing.
-pub fn slot_ceiling(flight: Flight, history: History) -> Minute {
-  if flight.slot is some(slot) and slot.time > history.end(:closing) {
-    slot.ready_then
-  } else {
-    history.departure
-  }
 }
 
 fn link_before(flight: Flight, history: History, next: Link, job: Job) -> Link {

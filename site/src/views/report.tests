@@ -8,15 +8,16 @@ test "a departed flight shows its causes, and the overruns that aren't among the
   tab = open_tab("/")
   tab.click(css(".strip b", text: "MT 412"))
 
-  // It came in 13 late with 5 to spare. Fueling overran beside cleaning, but ended first.
+  // It came in 13 late with 5 to spare. Fueling overran beside cleaning, but ended first. It was
+  // forecast to be ready at 12:46 when it was given 12:50.
   expect tab.is_visible("Left 15 min late")
-  expect causes(tab)
-    == ["8 min", "Late arrival", "5 min", "Cleaning overran", "2 min", "Boarding overran"]
-  expect tab.texts(css(".pardons b")) == ["Bags off, 6 min over", "Fueling, 4 min over"]
+  expect causes(tab) == ["8 min", "Late arrival", "3 min", "Cleaning overran", "4 min", "New slot"]
+  expect tab.texts(css(".pardons b"))
+    == ["Bags off, 6 min over", "Fueling, 4 min over", "Boarding, 2 min over"]
 
   tiles = tab.bounding_boxes(css(".minutes span"))
   whole = tab.bounding_box(css(".minutes")).width
-  expect tiles.map(box => (box.width / whole * 15.0).round()) == [8.0, 5.0, 2.0]
+  expect tiles.map(box => (box.width / whole * 15.0).round()) == [8.0, 3.0, 4.0]
 }
 
 test "the report can be copied" {
@@ -26,10 +27,11 @@ test "the report can be copied" {
   expect (tab.copied() else "").lines() == [
     "MT 412, due out 12:35. Left 15 min late.",
     "8 min: Late arrival. It came in 13 min late, of which 5 cost nothing.",
-    "5 min: Cleaning overran. It ran 5 min over.",
-    "2 min: Boarding overran. It ran 2 min over.",
+    "3 min: Cleaning overran. It ran 5 min over, of which 2 cost nothing.",
+    "4 min: New slot. It was given a slot of 12:50.",
     "No blame: Bags off ran 6 min over. Departure was waiting for something else.",
     "No blame: Fueling ran 4 min over. Departure was waiting for something else.",
+    "No blame: Boarding ran 2 min over. There was time to spare.",
   ]
 }
 
@@ -38,8 +40,10 @@ test "waits for stairs and buses are charged to them, and a flight on time has n
   tab.click("Play")
   wait(3m)
   tab.click(css(".strip b", text: "MT 418"))
-  expect causes(tab)
-    == ["5 min", "No stairs free", "4 min", "No bus free", "7 min", "Fueling overran"]
+  expect causes(tab) == [
+    "5 min", "No stairs free", "4 min", "No bus free", "3 min", "Fueling overran", "4 min",
+    "New slot",
+  ]
   tab.click(css(".strip b", text: "HP 7754"))
   expect causes(tab).is_empty() and tab.is_visible("Left on time")
 }

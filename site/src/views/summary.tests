@@ -10,15 +10,15 @@ test "the day's delays add up by cause, with the largest first" {
   expect tab.texts(css(".summary hgroup > *"))
     == ["51 min of delay", "1 of 5 departures left on time."]
   expect tab.texts(css(".totals li > span")) == [
-    "Late arrival", "Cleaning overran", "No bus free", "Fueling overran", "Bags on overran",
-    "No stairs free", "Boarding overran",
+    "New slot", "Late arrival", "No bus free", "Cleaning overran", "Bags on overran",
+    "No stairs free", "Fueling overran",
   ]
   expect tab.texts(css(".totals b"))
-    == ["11 min", "11 min", "10 min", "7 min", "5 min", "5 min", "2 min"]
+    == ["12 min", "11 min", "10 min", "5 min", "5 min", "5 min", "3 min"]
   bars = tab.bounding_boxes(css(".totals i"))
-  expect bars.map(bar => (bar.width / bars[0].width * 11.0).round())
-    == [11.0, 11.0, 10.0, 7.0, 5.0, 5.0, 2.0]
-  expect tab.texts(css("tbody td"))[15..20] == ["MT 418", "14:05", "14:21", "16", "Fueling overran"]
+  expect bars.map(bar => (bar.width / bars[0].width * 12.0).round())
+    == [12.0, 11.0, 10.0, 5.0, 5.0, 5.0, 3.0]
+  expect tab.texts(css("tbody td"))[15..20] == ["MT 418", "14:05", "14:21", "16", "No stairs free"]
 }
 
 test "clearing the departed flights keeps the others" {
