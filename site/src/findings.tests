@@ -17,3 +17,34 @@ test "each kind of cause is explained with its own times" {
     "1 min: Slow to leave the stand. It was closed up at 10:56, and left at 10:58.",
   ]
 }
+
+fn reasons(flight: Flight) -> List<(Job, Int, Text)> {
+  pardons(flight).map(pardon => (pardon.job, pardon.minutes, pardon.why))
+}
+
+test "an overrun that the slot cleared had no time to spare" {
+  spans = [(0, 3), (3, 10), (0, 12), (10, 42), (10, 20), (12, 27), (42, 57), (57, 60)]
+  flight = Flight { ..departed(0, spans, 60), slot: Slot { time: 60, ready_then: 40 } }
+  expect reasons(flight) == [(:cleaning, 20, "Departure was waiting for something else.")]
+}
+
+test "an overrun during a hold had time to spare only if the schedule had room for all of it" {
+  spans = [(0, 3), (3, 10), (0, 12), (10, 28), (10, 20), (12, 27), (35, 50), (50, 53)]
+  for (due_out, why) in [
+    (40, "Departure was waiting for something else."),
+    (45, "Departure was waiting for something else."),
+    (46, "There was time to spare."),
+  ] {
+    var flight = departed(0, spans, 53, due_out: due_out)
+    flight.holds.push(Hold {
+      job: :boarding,
+      reason: :no_bus,
+      since: 15,
+      until: 35,
+      is_open: false,
+    })
+
+    expect divide_delay(flight).get(:held(:boarding, :no_bus)) == 53 - due_out
+    expect reasons(flight) == [(:cleaning, 6, why)]
+  }
+}

@@ -73,5 +73,5 @@ test "a reason for a late start, given after departure, can clear the overrun be
   tab.click("Save")
   expect tab.texts(css(".causes :is(.share, b)"))[2..4] == ["3 min", "No bus free"]
   expect tab.texts(css(".pardons b")).has("Cleaning, 2 min over")
-  expect tab.is_visible("There was time to spare.")
+  expect tab.texts(css(".pardons small")) == ["Departure was waiting for something else."; 4]
 }

@@ -31,7 +31,7 @@ test "the report can be copied" {
     "4 min: New slot. It was given a slot of 12:50.",
     "No blame: Bags off ran 6 min over. Departure was waiting for something else.",
     "No blame: Fueling ran 4 min over. Departure was waiting for something else.",
-    "No blame: Boarding ran 2 min over. There was time to spare.",
+    "No blame: Boarding ran 2 min over. Departure was waiting for something else.",
   ]
 }
 
