@@ -1,5 +1,5 @@
 import ./rules/flight { Hold, Slot }
-import ./rules/samples { departed }
+import ./rules/samples { Few, departed, play_out, rules_from }
 
 test "each kind of cause is explained with its own times" {
   spans = [(4, 9), (9, 16), (2, 14), (16, 28), (43, 53), (14, 29), (28, 43), (53, 56)]
@@ -46,5 +46,32 @@ test "an overrun during a hold had time to spare only if the schedule had room f
 
     expect divide_delay(flight).get(:held(:boarding, :no_bus)) == 53 - due_out
     expect reasons(flight) == [(:cleaning, 6, why)]
+  }
+}
+
+test "there was time to spare only if that overrun alone would have left the aircraft on time" (
+  planned: [Few; 8],
+  apart: List<(Job, Job)>,
+  slow: Job,
+  extra: Few,
+  spare: Few,
+  waits: [Few; 8],
+  is_held: [Bool; 8],
+  slot: Few?,
+) {
+  rules = rules_from(planned, apart)
+  standard = standard_turn(rules)
+  order = Job.all.sorted_by(job => standard.spans.of(job).start)
+  lengths = Job.all.map(job => planned[Int(job)] + 1 + if job == slow { extra } else { 0 })
+  spans = play_out(rules, 0, order, waits.map(wait => Int(wait)), lengths)
+  due_out = standard.ready + spare
+  var flight = departed(0, spans, spans[7].1, rules: rules, due_out: due_out)
+  flight.slot = slot.map(minutes => Slot { time: due_out + minutes * 5, ready_then: due_out })
+  for job in Job.all {
+    if is_held[Int(job)] { flight.explain_wait(job, :no_crew, 0) }
+  }
+
+  if pardons(flight).any(pardon => pardon.why == "There was time to spare.") {
+    expect play_out(rules, 0, order, [0; 8], lengths)[7].1 <= due_out
   }
 }

@@ -1,10 +1,10 @@
 import ./advice { take_slot }
-import ./airline { Rules, nordlys }
+import ./airline { nordlys }
 import ./flight { Hold, Slot }
 import ./forecast { standard_turn }
 import ./jobs { needs }
 import ./log { Minute }
-import ./samples { Few, arrived, departed, inbound, rules_from }
+import ./samples { Few, arrived, departed, inbound, play_out, rules_from }
 
 // The spans in these tests are for stairs, unloading, bags off, cleaning, fueling, bags on,
 // boarding and closing up. This is the turn by the book, which is due out at 40.
@@ -176,25 +176,6 @@ test "a new slot replaces the old one" {
 test "when two overruns end together, the higher on the checklist is charged" {
   spans = [(0, 3), (3, 10), (0, 12), (10, 26), (10, 26), (12, 27), (26, 41), (41, 44)]
   expect shares(departed(0, spans, 44)) == [(:overrun(:cleaning), 4)]
-}
-
-// A plain model of a turn. The jobs are done in `order`, and each starts `waits` minutes after the
-// last of those before it that it's linked to.
-fn play_out(
-  rules: Rules,
-  arrival: Minute,
-  order: [Job],
-  waits: [Int],
-  lengths: [Int],
-) -> [(Minute, Minute); 8] {
-  var spans = [(0, 0); 8]
-  for at, job in order {
-    ends = order[..at].filter(other => rules.links(job, other)).map(other => spans[Int(other)].1)
-    start = (ends.max() else arrival) + waits[Int(job)]
-    spans[Int(job)] = (start, start + lengths[Int(job)])
-  }
-
-  spans
 }
 
 // Any order in which the jobs can be done, picked by `choices`.

@@ -68,3 +68,22 @@ pub fn departed(
   flight.depart(departure)
   flight
 }
+
+// A plain model of a turn. The jobs are done in `order`, and each starts `waits` minutes after the
+// last of those before it that it's linked to.
+pub fn play_out(
+  rules: Rules,
+  arrival: Minute,
+  order: [Job],
+  waits: [Int],
+  lengths: [Int],
+) -> [(Minute, Minute); 8] {
+  var spans = [(0, 0); 8]
+  for at, job in order {
+    ends = order[..at].filter(other => rules.links(job, other)).map(other => spans[Int(other)].1)
+    start = (ends.max() else arrival) + waits[Int(job)]
+    spans[Int(job)] = (start, start + lengths[Int(job)])
+  }
+
+  spans
+}
