@@ -82,12 +82,15 @@ pub data Pardon { key job: Job, minutes: Int, why: Text }
 pub fn pardons(flight: Flight) -> List<Pardon> {
   history = History.of(flight) else return []
   (shares, chain) = (divide_delay(flight), history.chain())
+
+  // An overrun that would be charged but for a hold or the slot had no time to spare.
+  otherwise = divide_delay(Flight { ..flight, holds: [], slot: none })
   Job.all
     .filter(job => flight.overrun(job) > 0 and not shares.has(:overrun(job)))
     .map(job => Pardon {
       job,
       minutes: flight.overrun(job),
-      why: if chain.has(job) {
+      why: if chain.has(job) and not otherwise.has(:overrun(job)) {
         "There was time to spare."
       } else {
         "Departure was waiting for something else."
