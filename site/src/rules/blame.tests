@@ -1,6 +1,6 @@
 import ./advice { take_slot }
-import ./airline { nordlys }
-import ./flight { Hold, Slot }
+import ./airline { meltemi, nordlys }
+import ./flight { Hold, Reason, Slot }
 import ./forecast { standard_turn }
 import ./jobs { needs }
 import ./log { Minute }
@@ -20,8 +20,14 @@ fn shares(flight: Flight) -> List<(Cause, Int)> {
   divide_delay(flight).map((cause, minutes) => (cause, minutes))
 }
 
-fn Flight.was_held(take self, job: Job, since: Minute, until: Minute) -> Flight {
-  @holds.push(Hold { job, reason: :no_bus, since, until, is_open: false })
+fn Flight.was_held(
+  take self,
+  job: Job,
+  since: Minute,
+  until: Minute,
+  reason: Reason = :no_bus,
+) -> Flight {
+  @holds.push(Hold { job, reason, since, until, is_open: false })
   self
 }
 
@@ -110,6 +116,57 @@ test "a job that loses its turn is charged for the change of order, and not the 
   expect shares(departed(0, spans, 54)) == [(:lost_turn(:fueling), 12), (:overrun(:boarding), 2)]
   expect shares(departed(0, spans, 54).was_held(:fueling, 10, 30))
     == [(:held(:fueling, :no_bus), 12), (:overrun(:boarding), 2)]
+}
+
+test "late stairs are charged before the fueling that went ahead of unloading" {
+  spans = [(10, 13), (14, 21), (0, 12), (21, 33), (0, 14), (12, 27), (33, 48), (48, 51)]
+  flight = departed(0, spans, 51)
+  expect shares(flight) == [(:late_start(:stairs), 10), (:overrun(:fueling), 1)]
+  expect shares(flight.was_held(:stairs, 0, 10, reason: :no_stairs))
+    == [(:held(:stairs, :no_stairs), 10), (:overrun(:fueling), 1)]
+}
+
+test "stairs that overran aren't cleared by fueling during a wait for a bus" {
+  spans = [(0, 11), (22, 29), (0, 12), (29, 41), (11, 21), (12, 27), (41, 56), (56, 59)]
+  expect shares(departed(0, spans, 59).was_held(:unloading, 11, 22))
+    == [(:overrun(:stairs), 8), (:held(:unloading, :no_bus), 11)]
+}
+
+test "nor is a wait for stairs" {
+  spans = [(5, 8), (20, 27), (0, 12), (27, 39), (8, 18), (12, 27), (39, 54), (54, 57)]
+  flight = departed(0, spans, 57).was_held(:stairs, 0, 5, reason: :no_stairs)
+  expect shares(flight.was_held(:unloading, 8, 20))
+    == [(:held(:stairs, :no_stairs), 5), (:held(:unloading, :no_bus), 12)]
+}
+
+test "slow bags are charged when boarding goes ahead of loading them" {
+  var rules = meltemi
+  rules.set_forbidden(:bags_on, :boarding, true)
+  spans = [(0, 3), (3, 10), (0, 16), (10, 22), (10, 20), (37, 52), (22, 37), (52, 55)]
+  expect shares(departed(0, spans, 55, rules: rules, due_out: 45))
+    == [(:overrun(:bags_off), 4), (:lost_turn(:bags_on), 6)]
+}
+
+// By Nordlys's rules, unloading, cleaning, fueling and boarding go one by one, and it's out at 50.
+test "a change of order that costs nothing doesn't take the blame for what came before it" {
+  spans = [(0, 3), (3, 16), (0, 14), (26, 34), (16, 26), (14, 30), (34, 52), (52, 55)]
+  expect shares(departed(0, spans, 55, rules: nordlys, due_out: 50)) == [(:overrun(:unloading), 5)]
+
+  late = [(5, 8), (8, 16), (5, 19), (26, 34), (16, 26), (19, 35), (34, 52), (52, 55)]
+  expect shares(departed(5, late, 55, rules: nordlys, due_out: 50)) == [(:late_arrival, 5)]
+}
+
+test "time that's made up by going ahead comes off the earliest cause" {
+  spans = [(20, 23), (24, 32), (0, 14), (32, 40), (10, 24), (14, 30), (40, 58), (58, 61)]
+  expect shares(departed(0, spans, 61, rules: nordlys, due_out: 50))
+    == [(:late_start(:stairs), 10), (:overrun(:fueling), 1)]
+}
+
+test "a hold on the overtaken job clears what it needs, as if nothing had gone ahead" {
+  spans = [(0, 3), (3, 21), (0, 14), (31, 39), (21, 31), (14, 30), (39, 57), (57, 60)]
+  flight = departed(0, spans, 60, rules: nordlys, due_out: 50)
+  expect shares(flight.was_held(:cleaning, 14, 25, reason: :no_crew))
+    == [(:overrun(:unloading), 3), (:held(:cleaning, :no_crew), 7)]
 }
 
 test "the airline's rules decide whether an overrun held anything up" {
