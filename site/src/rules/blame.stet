@@ -8,7 +8,7 @@
 import ./flight { Flight }
 import ./forecast { Span }
 import ./history { History }
-import ./jobs { Job }
+import ./jobs { Job, needs }
 import ./ledger { Cause, Ledger }
 import ./replay { charge_chain }
 
@@ -21,6 +21,14 @@ pub fn divide_delay(flight: Flight) -> Map<Cause, Int> {
   // A job that held nothing up gets no blame of any kind.
   claim every cause, _ in result {
     if cause.job() is some(job) { held_anything_up(flight, job) }
+  }
+
+  // Unless it was on hold itself, a job isn't charged for its wait for one that it needs.
+  claim every job: Job, needed: Job {
+    if needs(job, needed) and not flight.holds.any(hold => hold.job == job) {
+      (result.get(:late_start(job)) else 0) + (result.get(:lost_turn(job)) else 0)
+        <= minutes_between(flight, needed, job)
+    }
   }
 
   // No overrun, late arrival or wait on the stand is charged with more minutes than it lasted.
@@ -66,6 +74,11 @@ spec fn slot_minutes(flight: Flight) -> Int {
   (some(slot), some(closed), some(left)) =
     (flight.slot, flight.progress(:closing).end(), flight.departure()) else return 0
   max(0, min(slot.time, left) - max(flight.due_out, min(slot.ready_then, closed)))
+}
+
+spec fn minutes_between(flight: Flight, earlier: Job, job: Job) -> Int {
+  (:done(_, end), :done(start, _)) = (flight.progress(earlier), flight.progress(job)) else return 0
+  start - end
 }
 
 // Whether, by the log, `job` had to wait for `earlier`.

@@ -1,5 +1,5 @@
 import ./advice { take_slot }
-import ./airline { meltemi, nordlys }
+import ./airline { Rules, hopper, meltemi, nordlys }
 import ./flight { Hold, Reason, Slot }
 import ./forecast { standard_turn }
 import ./jobs { needs }
@@ -9,6 +9,9 @@ import ./samples { Few, arrived, departed, inbound, play_out, rules_from }
 // The spans in these tests are for stairs, unloading, bags off, cleaning, fueling, bags on,
 // boarding and closing up. This is the turn by the book, which is due out at 40.
 const by_the_book = [(0, 3), (3, 10), (0, 12), (10, 22), (10, 20), (12, 27), (22, 37), (37, 40)]
+
+// An airline that also wants the bags on before it boards, which takes 45 minutes.
+const bags_first = Rules { ..meltemi, apart: meltemi.apart + [(:bags_on, :boarding)] }
 
 fn by_the_book_from(arrival: Minute) -> [(Minute, Minute); 8] {
   var spans = by_the_book
@@ -140,10 +143,8 @@ test "nor is a wait for stairs" {
 }
 
 test "slow bags are charged when boarding goes ahead of loading them" {
-  var rules = meltemi
-  rules.set_forbidden(:bags_on, :boarding, true)
   spans = [(0, 3), (3, 10), (0, 16), (10, 22), (10, 20), (37, 52), (22, 37), (52, 55)]
-  expect shares(departed(0, spans, 55, rules: rules, due_out: 45))
+  expect shares(departed(0, spans, 55, rules: bags_first, due_out: 45))
     == [(:overrun(:bags_off), 4), (:lost_turn(:bags_on), 6)]
 }
 
@@ -333,4 +334,65 @@ test "a slot takes its own minutes, and each other minute keeps the cause it has
   }
 
   expect shares(Flight { ..flight, slot }) == expected.map((cause, minutes) => (cause, minutes))
+}
+
+test "a job is charged for waiting only once what it needs is done, or while it's on hold" (
+  turn: Turn,
+  holds: [(Few, Few)?; 8],
+) {
+  var flight = turn.flight()
+  for at, job in Job.all {
+    (before, length) = holds[at] else continue
+    start = flight.progress(job).start() else panic("it has left")
+    flight = flight.was_held(job, start - before * 2, min(start, start - before * 2 + length))
+  }
+
+  blamed = divide_delay(flight)
+  for job in Job.all {
+    start = flight.progress(job).start() else panic("it has left")
+    ends = Job.all.filter(it => needs(job, it)).filter_map(it => flight.progress(it).end())
+    ready = ends.max() else continue
+    held =
+      flight.holds.filter(it => it.job == job).sum(it => max(0, min(it.until, ready) - it.since))
+    waits = [Cause.late_start(job), :lost_turn(job), :held(job, :no_bus)]
+    expect waits.sum(cause => blamed.get(cause) else 0) <= start - ready + held
+  }
+}
+
+test "what an overtaken job needs costs what it would in turn, less any time that was made up" (
+  waits: [Few; 8],
+  extras: [Few; 8],
+) {
+  for (rules, overtaken, ahead) in [
+    (meltemi, Job.unloading, Job.fueling),
+    (hopper, Job.unloading, Job.fueling),
+    (nordlys, Job.unloading, Job.fueling),
+    (nordlys, Job.cleaning, Job.fueling),
+    (bags_first, Job.bags_on, Job.boarding),
+  ] {
+    standard = standard_turn(rules)
+    in_turn = Job.all.sorted_by(job => standard.spans.of(job).start)
+    order = in_turn
+      .filter(job => job != ahead)
+      .flat_map(job => if job == overtaken { [ahead, job] } else { [job] })
+
+    // The needed jobs slip, the one that goes ahead starts when it likes, and then it overruns.
+    var late = [0; 8], lengths = Job.all.map(job => Int(rules.minutes.of(job)))
+    for at, job in Job.all {
+      if needs(overtaken, job) {
+        late[at] = waits[at]
+        lengths[at] += extras[at]
+      }
+    }
+
+    if_in_turn = play_out(rules, 0, in_turn, late, lengths)[7].1
+    late[Int(ahead)] = waits[Int(ahead)]
+    as_it_went = play_out(rules, 0, order, late, lengths)[7].1
+    lengths[Int(ahead)] += extras[Int(ahead)]
+    spans = play_out(rules, 0, order, late, lengths)
+
+    blamed = shares(departed(0, spans, spans[7].1, rules: rules, due_out: standard.ready))
+    needed = blamed.filter(((cause, _)) => cause.job() is some(job) and needs(overtaken, job))
+    expect needed.sum(share => share.1) == max(0, min(if_in_turn, as_it_went) - standard.ready)
+  }
 }
