@@ -40,6 +40,27 @@ test "a correction after departure moves the blame" {
     == ["Bags off, 6 min over", "Cleaning, 2 min over", "Boarding, 2 min over"]
 }
 
+test "slow stairs are charged, and drawn amber, when fueling went ahead of unloading" {
+  tab = open_tab("/")
+  tab.click(css(".strip b", text: "MT 412"))
+  open_times(tab)
+  for (field, typed) in [
+    ("Stairs end", "12:14"), ("Fueling start", "12:05"), ("Fueling end", "12:15"),
+    ("Unloading start", "12:15"), ("Unloading end", "12:22"), ("Cleaning start", "12:22"),
+  ] {
+    tab.type(field, typed)
+  }
+
+  tab.click("Save")
+
+  // In turn, fueling would have taken 10 minutes beside 8 of cleaning, and going ahead saved one
+  // more. So 3 come off the arrival's 8, and the slot has the minutes from 12:46.
+  expect tab.texts(css(".causes :is(.share, b)"))
+    == ["5 min", "Late arrival", "6 min", "Stairs overran", "4 min", "New slot"]
+  expect tab.texts(css(".job:has(.key) b"))
+    == ["Stairs", "Unloading", "Cleaning", "Fueling", "Boarding", "Closing up"]
+}
+
 test "saving doesn't erase what another tab ticked while the form was open" {
   (first, second) = (open_tab("/"), open_tab("/"))
   open_times(first)

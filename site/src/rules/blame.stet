@@ -6,11 +6,11 @@
 // never put back, and one that spare time soaks up moves nothing, so neither is charged.
 // Whatever moves the replay through the slot's minutes, those are the slot's.
 import ./flight { Flight }
-import ./forecast { Span }
+import ./forecast { Span, standard_turn }
 import ./history { History }
 import ./jobs { Job, needs }
 import ./ledger { Cause, Ledger }
-import ./replay { charge_chain }
+import ./replay { charge_chain, is_fair }
 
 // Each cause with its minutes, in the order that they came about.
 pub fn divide_delay(flight: Flight) -> Map<Cause, Int> {
@@ -59,6 +59,11 @@ pub fn divide_delay(flight: Flight) -> Map<Cause, Int> {
   charge_chain(edit ledger, flight, history)
   ledger.charge(:late_push, history.departure)
   proof the_chain_held_things_up(flight, history)
+  prove ledger.slot == slot_span(flight, history) and ledger.due == flight.due_out
+  prove ledger.reached == max(flight.due_out, history.departure)
+  prove ledger.charged(:slot) == slot_minutes(flight)
+  prove is_fair(ledger, flight, history, Job.all)
+  prove every cause, _ in ledger.shares { cause.job() is none or cause.is_on(history.chain()) }
   ledger.shares
 }
 
@@ -91,9 +96,13 @@ spec fn waited_for(flight: Flight, job: Job, earlier: Job) -> Bool {
 }
 
 // A job held something up if it was closing up, or if another job was left waiting for it when
-// everything else that it had to wait for was done.
+// everything else that it had to wait for was done, or would have been if it hadn't been overtaken.
 spec fn held_anything_up(flight: Flight, job: Job) -> Bool {
-  job == :closing or any next: Job { held_up(flight, job, next) }
+  opaque
+
+  job == :closing or any next: Job {
+    held_up(flight, job, next) or held_up_overtaken(flight, job, next)
+  }
 }
 
 spec fn held_up(flight: Flight, job: Job, next: Job) -> Bool {
@@ -103,10 +112,28 @@ spec fn held_up(flight: Flight, job: Job, next: Job) -> Bool {
   }
 }
 
+// `next` was held up by a job that the plan has after it, and `job` ended last of those it needs.
+spec fn held_up_overtaken(flight: Flight, job: Job, next: Job) -> Bool {
+  end = flight.progress(job).end() else return false
+  plan = standard_turn(flight.rules()).spans
+  needs(next, job)
+    and (every other: Job {
+      if needs(next, other) { flight.progress(other).is_done_by(end) }
+    })
+    and any ahead: Job {
+      held_up(flight, ahead, next) and plan.of(next).start < plan.of(ahead).start
+    }
+}
+
 proof fn the_chain_held_things_up(flight: Flight, history: History) {
   require history.is_true_of(flight)
   claim every job in history.chain() { held_anything_up(flight, job) }
 
-  chain = history.chain()
-  prove every at in 1..chain.size { held_up(flight, chain[at], chain[at - 1]) }
+  prove every next: Job, job: Job {
+    if history.last_awaited(next) == job { held_up(flight, job, next) }
+  }
+
+  prove every next: Job, job: Job {
+    if history.need_behind_overtaker(next) == job { held_up_overtaken(flight, job, next) }
+  }
 }

@@ -170,6 +170,16 @@ test "a hold on the overtaken job clears what it needs, as if nothing had gone a
     == [(:overrun(:unloading), 3), (:held(:cleaning, :no_crew), 7)]
 }
 
+test "a job that both overtook and was overtaken is charged no more than it waited" {
+  apart: List<(Job, Job)> = [
+    (:fueling, :stairs), (:bags_off, :cleaning), (:unloading, :fueling), (:cleaning, :fueling),
+  ]
+  spans = [(0, 0), (0, 0), (3, 4), (2, 3), (2, 2), (5, 5), (3, 3), (5, 5)]
+  flight = departed(0, spans, 5, rules: rules_from([0; 8], apart), due_out: 1)
+  blamed = shares(flight.was_held(:cleaning, 1, 2))
+  expect blamed.filter(share => share.0.job() == :cleaning) == [(:held(:cleaning, :no_bus), 2)]
+}
+
 test "the airline's rules decide whether an overrun held anything up" {
   spans = [(0, 3), (3, 11), (0, 14), (11, 22), (22, 32), (14, 30), (32, 50), (50, 53)]
   expect shares(departed(0, spans, 53, rules: nordlys, due_out: 50)) == [(:overrun(:cleaning), 3)]
@@ -249,7 +259,35 @@ fn order_from(choices: [Few; 8]) -> List<Job> {
   order
 }
 
-test "a job that could have run a minute longer at no cost gets no blame" (
+// Whether another minute of a job would have put off departure. Or else it would have put off the
+// end of what an overtaken job needs, where that job was left waiting and mattered in its turn.
+fn matters(
+  rules: Rules,
+  arrival: Minute,
+  order: [Job],
+  waits: [Int],
+  lengths: [Int],
+  job: Job,
+) -> Bool {
+  var longer = copy lengths
+  longer[Int(job)] += 1
+  spans = play_out(rules, arrival, order, waits, lengths)
+  later = play_out(rules, arrival, order, waits, longer)
+  plan = standard_turn(rules).spans
+  later[7].1 == spans[7].1 + 1 or Job.all.any(next => {
+    needed = Job.all.filter(other => needs(next, other))
+    is_put_off =
+      needed.map(it => later[Int(it)].1).max() != needed.map(it => spans[Int(it)].1).max()
+    was_overtaken = Job.all.any(
+      ahead => rules.forbids(next, ahead)
+        and plan.of(next).start < plan.of(ahead).start
+        and spans[Int(ahead)].1 + waits[Int(next)] == spans[Int(next)].0
+    )
+    is_put_off and was_overtaken and matters(rules, arrival, order, waits, lengths, next)
+  })
+}
+
+test "a job that could have run a minute longer and held nothing up gets no blame" (
   planned: [Few; 8],
   apart: List<(Job, Job)>,
   choices: [Few; 8],
@@ -266,10 +304,7 @@ test "a job that could have run a minute longer at no cost gets no blame" (
   expect not blamed.has(:tight_schedule) and not blamed.has(:late_push)
   for cause, minutes in blamed {
     job = cause.job() else continue
-    var longer = copy lengths
-    longer[Int(job)] += 1
-    expect play_out(rules, arrival, order, waits.map(wait => Int(wait)), longer)[7].1
-      == spans[7].1 + 1
+    expect matters(rules, arrival, order, waits.map(wait => Int(wait)), lengths, job)
     if cause is :late_start(_) { expect minutes <= waits[Int(job)] }
   }
 }

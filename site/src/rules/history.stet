@@ -3,7 +3,7 @@
 import ./airline { Rules }
 import ./flight { Flight }
 import ./forecast { Span, standard_turn }
-import ./jobs { Job, PerJob, job_count }
+import ./jobs { Job, PerJob, job_count, needs }
 import ./log { Minute }
 
 pub type History {
@@ -17,6 +17,9 @@ pub type History {
 }
   claim every job: Job {
     @arrival <= @spans.of(job).start <= @spans.of(job).end <= @departure
+  }
+  claim every job: Job, needed: Job {
+    if needs(job, needed) { @spans.of(needed).end <= @spans.of(job).start }
   }
 
 // There's a history once the aircraft has left.
@@ -43,6 +46,7 @@ pub fn History.of(flight: Flight) -> History? {
 
 pub spec fn History.is_true_of(self, flight: Flight) -> Bool {
   @rules == flight.rules()
+    and @standard == standard_turn(@rules).spans
     and flight.arrival() == @arrival
     and flight.departure() == @departure
     and every job: Job { flight.progress(job) == :done(@start(job), @end(job)) }
@@ -58,9 +62,13 @@ pub fn History.followed(self, job: Job, earlier: Job) -> Bool {
   @rules.links(job, earlier) and @end(earlier) <= @start(job) and is_in_order
 }
 
+fn History.is_planned_before(self, job: Job, other: Job) -> Bool {
+  @standard.of(job).start < @standard.of(other).start
+}
+
 // Whether the plan has these two the other way round.
 pub fn History.was_overtaken(self, job: Job, earlier: Job) -> Bool {
-  @standard.of(job).start < @standard.of(earlier).start
+  not needs(job, earlier) and @is_planned_before(job, earlier)
 }
 
 // The last to finish of the jobs that this one followed. In a tie it's one that the plan also has
@@ -69,6 +77,12 @@ pub fn History.last_awaited(self, job: Job) -> Job? {
   claim if result is some(last) { @followed(job, last) }
   claim every other: Job {
     if @followed(job, other) { result is some(last) and @end(other) <= @end(last) }
+  }
+
+  claim every other: Job {
+    if result is some(last) and @was_overtaken(job, last) and needs(job, other) {
+      @end(other) < @end(last)
+    }
   }
 
   var last: Job? = none
@@ -85,8 +99,36 @@ pub fn History.last_awaited(self, job: Job) -> Job? {
   last
 }
 
+// If a job was left waiting for one that overtook it, the last to end of those that it needs.
+pub fn History.need_behind_overtaker(self, job: Job) -> Job? {
+  claim if result is some(needed) {
+    needs(job, needed) and @last_awaited(job) is some(ahead) and @was_overtaken(job, ahead)
+  }
+
+  claim every other: Job {
+    if needs(job, other) and @last_awaited(job) is some(ahead) and @was_overtaken(job, ahead) {
+      result is some(needed) and @end(other) <= @end(needed)
+    }
+  }
+
+  if not @was_overtaken(job, try @last_awaited(job)) { return none }
+  Job.all.filter(other => needs(job, other)).max_by(other => (@end(other), -Int(other)))
+}
+
+// Whether `earlier` kept `job` waiting, or would have if nothing had overtaken that.
+pub fn History.was_held_up_by(self, job: Job, earlier: Job) -> Bool {
+  @last_awaited(job) == earlier or @need_behind_overtaker(job) == earlier
+}
+
 // When nothing stood in a job's way any more.
-pub fn History.free_at(self, job: Job) -> Minute { @end(@last_awaited(job) else return @arrival) }
+pub fn History.free_at(self, job: Job) -> Minute {
+  claim result <= @start(job)
+  claim every needed: Job {
+    if needs(job, needed) { @end(needed) <= result }
+  }
+
+  @end(@last_awaited(job) else return @arrival)
+}
 
 // The time that a job takes without fault: what was planned, or less if it was done sooner than
 // that after it became free to start.
@@ -94,46 +136,111 @@ pub fn History.fair_length(self, job: Job) -> Int {
   min(@rules.minutes.of(job), @end(job) - @free_at(job))
 }
 
+// The same for proofs, where it can't overflow.
+pub spec fn History.fair_minutes(self, job: Job) -> Int {
+  min(@rules.minutes.of(job), @end(job) - @free_at(job))
+}
+
+// When a job would have ended if it hadn't overrun.
+pub fn History.fair_end(self, job: Job) -> Minute {
+  min(@start(job) + @fair_length(job), @end(job))
+}
+
 // The least time from a job's end to departure, had no later job slipped or gone out of order.
 pub fn History.time_after(self, job: Job) -> Int {
+  claim result >= 0
+  claim every later: Job {
+    if @followed(later, job) and not @was_overtaken(later, job) {
+      result >= @fair_minutes(later) + @time_after(later)
+    }
+  }
+
   var longest = 0
   for later in Job.all {
     if @followed(later, job) and not @was_overtaken(later, job) {
-      longest = max(longest, @fair_length(later) + @time_after(later))
+      after = if needs(later, job) { @time_after_in_turn(later) } else { @time_after(later) }
+      longest = max(longest, @fair_length(later) + after)
     }
   }
 
   longest
 }
 
-// The same from arrival.
+// The time after a job if nothing had overtaken it, so that the one which did was still to come.
+// What that one got done while this one was waiting for what it needs is time made up, and doesn't
+// count.
+pub fn History.time_after_in_turn(self, job: Job) -> Int {
+  claim result >= @time_after(job)
+
+  least = @time_after(job)
+  (some(ahead), some(needed)) = (@last_awaited(job), @need_behind_overtaker(job)) else return least
+  max(least, min(least + @fair_end(ahead) - @end(needed), @time_after_as_planned(job)))
+}
+
+// The same if every job had been done in the planned order.
+fn History.time_after_as_planned(self, job: Job) -> Int {
+  var longest = 0
+  for later in Job.all {
+    if @rules.links(job, later) and @is_planned_before(job, later) {
+      longest = max(longest, @fair_length(later) + @time_after_as_planned(later))
+    }
+  }
+
+  longest
+}
+
+// The least time from arrival to departure.
 pub fn History.fair_turn(self) -> Int {
   Job.all.map(job => @fair_length(job) + @time_after(job)).max() else 0
 }
 
-// The jobs that departure really waited for, from closing up back to the first.
+// The jobs that departure really waited for, from closing up back. It forks at an overtaken job.
 pub fn History.chain(self) -> List<Job> {
+  claim terminates
+  claim never panics
   claim result.first() == :closing
-  claim every at in 1..result.size { @last_awaited(result[at - 1]) == result[at] }
-  claim result.last() is some(first) and @last_awaited(first) is none
+  claim every job in result {
+    job == :closing or any next in result { @was_held_up_by(next, job) }
+  }
+
+  claim every next in result {
+    every job: Job {
+      if @was_held_up_by(next, job) { result.has(job) }
+    }
+  }
+
   claim every a in 0..result.size {
     every b in 0..a { result[a] != result[b] }
   }
 
-  var job = Job.closing
-  var chain: List<Job> = [job]
-  while @last_awaited(job) is some(earlier) {
-    invariant chain.first() == :closing and chain.last() == job
-    invariant every a in 0..chain.size {
-      every b in 0..a { @rank(chain[a]) < @rank(chain[b]) }
+  var chain: List<Job> = [:closing], at = 0
+  while chain.get(at) is some(next) {
+    decreases job_count - at
+    invariant 0 <= at <= chain.size == Job.all.count(job => chain.has(job))
+    invariant every done in 0..at {
+      every job: Job {
+        if @was_held_up_by(chain[done], job) { chain.has(job) }
+      }
     }
 
-    job = earlier
-    chain.push(job)
+    spec before = chain
+    for index, job in Job.all {
+      invariant chain.size == Job.all.count(other => chain.has(other))
+      invariant chain.size >= before.size and every i in 0..before.size { chain[i] == before[i] }
+      invariant every other: Job {
+        if Int(other) < index and @was_held_up_by(next, other) { chain.has(other) }
+      }
+
+      if @was_held_up_by(next, job) and not chain.has(job) { chain.push(job) }
+    }
+
+    at += 1
   }
 
   chain
 }
 
-// Each job on the chain ranks below the one after it, which is why none comes up twice.
-spec fn History.rank(self, job: Job) -> (Int, Int, Int) { (@start(job), @end(job), Int(job)) }
+// A job comes before any that followed it, which is why the chain never loops back.
+pub spec fn History.comes_before(self, job: Job, later: Job) -> Bool {
+  @end(job) <= @start(later) and (@start(job) < @end(later) or Int(job) < Int(later))
+}

@@ -18,6 +18,12 @@ test "the chain follows the order in which incompatible jobs were really done" {
   expect history.was_overtaken(:fueling, :boarding) and history.fair_turn() == 40
 }
 
+test "the chain forks to what an overtaken job needs" {
+  history =
+    history_of([(10, 13), (14, 21), (0, 12), (21, 33), (0, 14), (12, 27), (33, 48), (48, 51)])
+  expect history.chain() == [:closing, :boarding, :cleaning, :unloading, :stairs, :fueling]
+}
+
 test "a job that fitted into another's wait isn't on the chain" {
   history =
     history_of([(7, 10), (10, 17), (0, 12), (17, 29), (0, 10), (12, 27), (29, 44), (44, 47)])

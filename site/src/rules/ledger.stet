@@ -38,6 +38,9 @@ pub type Ledger {
   claim every _, minutes in @shares { minutes > 0 }
   claim @slot.start <= @slot.end
   claim (@shares.get(:slot) else 0) == max(0, min(@reached, @slot.end) - max(@due, @slot.start))
+  claim every cause, minutes in @shares {
+    cause == :slot or minutes + (@shares.get(:slot) else 0) <= @reached - @due
+  }
 
 pub fn Ledger.new(due: Minute, departure: Minute, slot: Span) -> Ledger {
   proved require slot.start <= slot.end
@@ -47,8 +50,18 @@ pub fn Ledger.new(due: Minute, departure: Minute, slot: Span) -> Ledger {
 
 pub fn Ledger.charged(self, cause: Cause) -> Int { @shares.get(cause) else 0 }
 
+pub spec fn Ledger.has_reached(self, time: Int) -> Bool { @reached >= min(@limit, time) }
+
 pub spec fn Ledger.continues(self, earlier: Ledger) -> Bool {
-  @due == earlier.due and @limit == earlier.limit and @slot == earlier.slot
+  @due == earlier.due
+    and @limit == earlier.limit
+    and @slot == earlier.slot
+    and @reached >= earlier.reached
+}
+
+// The slot's share is left out, since the type's claim says just what that is.
+pub spec fn Ledger.agrees_on(self, cause: Cause, earlier: Ledger) -> Bool {
+  cause == :slot or @charged(cause) == earlier.charged(cause)
 }
 
 // Charges `cause` for moving the replay's departure to `time`, apart from the slot's minutes.
@@ -59,9 +72,7 @@ pub fn Ledger.charge(edit self, cause: Cause, time: Minute) {
   claim @charged(:slot) >= old @charged(:slot)
   claim @charged(cause) + @charged(:slot)
     == old @charged(cause) + old @charged(:slot) + @reached - old @reached
-  claim every other: Cause {
-    if other != cause and other != :slot { @charged(other) == old @charged(other) }
-  }
+  claim every other: Cause { other == cause or @agrees_on(other, old self) }
 
   (from, to) = (@reached, max(@reached, min(time, @limit)))
   add_share(edit @shares, cause, min(to, @slot.start) - from)
