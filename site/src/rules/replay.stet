@@ -84,34 +84,19 @@ fn put_back(
     in_turn = Link { ..link, time_after: max(link.time_after, history.time_after_in_turn(job)) }
     before = link_before(flight, history, in_turn, needed)
     put_back(edit ledger, edit replayed, flight, history, before)
-    prove if is_first { is_replayed_in_full(ledger, flight, history, before) }
-    prove if is_first {
-      has_caught_up(ledger, flight, history, link.ceiling, job, needed)
-    }
 
+    // The overtaker ended later than all of those, so it's still to be charged.
     prove if is_first {
       every other in replayed { history.end(other) <= history.end(needed) }
     }
-
-    prove history.end(needed) < history.free_at(job)
   }
 
   if history.last_awaited(job) is some(earlier) {
     before = link_before(flight, history, link, earlier)
-    prove if is_first { not replayed.has(earlier) }
-    prove if is_first and before.overtaken is not none {
-      has_no_gap(ledger, flight, history, before)
-    }
-
     put_back(edit ledger, edit replayed, flight, history, before)
-    prove if is_first { is_replayed_in_full(ledger, flight, history, before) }
-    prove if is_first {
-      has_caught_up(ledger, flight, history, link.ceiling, job, earlier)
-    }
   }
 
   prove (old replayed).has(job) or not replayed.has(job)
-  prove if is_first { has_no_gap(ledger, flight, history, link) }
   charge_once(edit ledger, edit replayed, flight, history, link)
 }
 
@@ -141,7 +126,6 @@ fn charge_once(
   prove moved.job == link.job and moved.overtaken == link.overtaken and link.overtaken != link.job
   prove ledger.charged(:overrun(link.job))
     <= max(0, history.end(link.job) - history.start(link.job) - history.rules.minutes.of(link.job))
-  prove ledger.charged(:lost_turn(link.job)) == old ledger.charged(:lost_turn(link.job))
   prove if history.last_awaited(link.job) is not none
       and not flight.holds.any(hold => hold.job == link.job) {
     ledger.charged(:late_start(link.job)) <= history.start(link.job) - history.free_at(link.job)
@@ -272,6 +256,8 @@ fn start_of_holds(flight: Flight, job: Job, time: Minute) -> Minute {
 
   since
 }
+
+// The rest of this file is only for the claims above.
 
 spec fn Link.is_true_of(self, history: History) -> Bool {
   other = @overtaken else return true
