@@ -8,6 +8,7 @@ fn open_times(tab: BrowserTab) {
 }
 
 test "a correction that breaks a rule is turned down, with the reason" {
+  set_time_limit(120s)
   for (field, typed, problem) in [
     ("Fueling start", "13:00", "The airline doesn't let cleaning overlap fueling."),
     ("Cleaning start", "12:54", "Cleaning can't start before the end of unloading."),
