@@ -1,7 +1,7 @@
 // A departure's delay, put into words.
 import ./rules/blame { divide_delay }
 import ./rules/clock { WallClock }
-import ./rules/flight { Flight }
+import ./rules/flight { Flight, delay_of }
 import ./rules/forecast { standard_turn }
 import ./rules/history { History }
 import ./rules/jobs { Job }
@@ -35,6 +35,8 @@ pub fn title_of(cause: Cause) -> Text {
 }
 
 pub fn findings(flight: Flight, clock: WallClock) -> List<Finding> {
+  claim result.sum(finding => finding.minutes) == delay_of(flight)
+
   history = History.of(flight) else return []
   divide_delay(flight).map((cause, minutes) => Finding {
     cause,
@@ -99,8 +101,7 @@ pub fn pardons(flight: Flight) -> List<Pardon> {
 }
 
 pub fn verdict(flight: Flight) -> Text {
-  late = (flight.departure() else flight.due_out) - flight.due_out
-  if late > 0 { "Left {late} min late" } else { "Left on time" }
+  if flight.delay() > 0 { "Left {flight.delay()} min late" } else { "Left on time" }
 }
 
 // The report as plain text, for a message to the airline.

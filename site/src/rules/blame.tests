@@ -4,7 +4,7 @@ import ./flight { Hold, Reason, Slot }
 import ./forecast { standard_turn }
 import ./jobs { needs }
 import ./log { Minute }
-import ./samples { Few, arrived, departed, inbound, play_out, rules_from }
+import ./samples { Few, Turn, arrived, departed, inbound, order_from, play_out, rules_from }
 
 // The spans in these tests are for stairs, unloading, bags off, cleaning, fueling, bags on,
 // boarding and closing up. This is the turn by the book, which is due out at 40.
@@ -246,19 +246,6 @@ test "when two overruns end together, the higher on the checklist is charged" {
   expect shares(departed(0, spans, 44)) == [(:overrun(:cleaning), 4)]
 }
 
-// Any order in which the jobs can be done, picked by `choices`.
-fn order_from(choices: [Few; 8]) -> List<Job> {
-  var order = List<Job>()
-  for choice in choices {
-    ready = Job.all.filter(
-      job => not order.has(job) and Job.all.all(other => not needs(job, other) or order.has(other))
-    )
-    order.push(ready[choice % ready.size])
-  }
-
-  order
-}
-
 // Whether another minute of a job would have put off departure. Or else it would have put off the
 // end of what an overtaken job needs, where that job was left waiting and mattered in its turn.
 fn matters(
@@ -327,26 +314,6 @@ test "a late arrival and one overrun are each charged just what they added" (
   inherited = max(0, arrival - spare)
   expect (blamed.get(:late_arrival) else 0) == inherited
   expect (blamed.get(:overrun(slow)) else 0) == max(0, spans[7].1 - due_out) - inherited
-}
-
-// Any finished turn, by any rules and in any order.
-data Turn {
-  planned: [Few; 8],
-  apart: List<(Job, Job)>,
-  choices: [Few; 8],
-  waits: [Few; 8],
-  taken: [Few; 8],
-  arrival: Few,
-  allowed: Few,
-  push: Few,
-}
-
-fn Turn.flight(self) -> Flight {
-  rules = rules_from(@planned, @apart)
-  (waits, lengths) = (@waits.map(minutes => Int(minutes)), @taken.map(minutes => Int(minutes)))
-  spans = play_out(rules, @arrival, order_from(@choices), waits, lengths)
-  due_out = standard_turn(rules).ready + @allowed - 5
-  departed(@arrival, spans, spans[7].1 + @push, rules: rules, due_out: due_out)
 }
 
 test "a slot takes its own minutes, and each other minute keeps the cause it has with no slot" (

@@ -45,6 +45,17 @@ pub fn Flight.planned(self, job: Job) -> Int { @log.rules.minutes.of(job) }
 pub fn Flight.arrival(self) -> Minute? { @log.times.arrival }
 pub fn Flight.departure(self) -> Minute? { @log.times.departure }
 
+// How late the aircraft left. It's 0 if it was on time or early, or is still here.
+pub fn Flight.delay(self) -> Int {
+  claim result == delay_of(self)
+
+  max(0, (@departure() else @due_out) - @due_out)
+}
+
+pub spec fn delay_of(flight: Flight) -> Int {
+  if flight.departure() is some(left) and left > flight.due_out { left - flight.due_out } else { 0 }
+}
+
 // The time that the aircraft is cleared to leave at.
 pub fn Flight.slot_time(self) -> Minute { max(@due_out, @slot?.time else @due_out) }
 

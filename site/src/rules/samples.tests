@@ -1,7 +1,8 @@
 // Flights for the tests of the rules. Each is due in at minute 0.
 import ./airline { Rules, meltemi }
 import ./flight { Flight }
-import ./jobs { Job }
+import ./forecast { standard_turn }
+import ./jobs { Job, needs }
 import ./log { Log, Minute, Times }
 
 // By Meltemi's rules a turn takes 40 minutes: stairs 0-3, unloading 3-10, cleaning 10-22 beside
@@ -86,4 +87,37 @@ pub fn play_out(
   }
 
   spans
+}
+
+// Any order in which the jobs can be done, picked by `choices`.
+pub fn order_from(choices: [Few; 8]) -> List<Job> {
+  var order = List<Job>()
+  for choice in choices {
+    ready = Job.all.filter(
+      job => not order.has(job) and Job.all.all(other => not needs(job, other) or order.has(other))
+    )
+    order.push(ready[choice % ready.size])
+  }
+
+  order
+}
+
+// Any finished turn, by any rules and in any order.
+pub data Turn {
+  planned: [Few; 8],
+  apart: List<(Job, Job)>,
+  choices: [Few; 8],
+  waits: [Few; 8],
+  taken: [Few; 8],
+  arrival: Few,
+  allowed: Few,
+  push: Few,
+}
+
+pub fn Turn.flight(self) -> Flight {
+  rules = rules_from(@planned, @apart)
+  (waits, lengths) = (@waits.map(minutes => Int(minutes)), @taken.map(minutes => Int(minutes)))
+  spans = play_out(rules, @arrival, order_from(@choices), waits, lengths)
+  due_out = standard_turn(rules).ready + @allowed - 5
+  departed(@arrival, spans, spans[7].1 + @push, rules: rules, due_out: due_out)
 }

@@ -1,42 +1,21 @@
 // The shift's departures so far, and what their delays come to.
 import fields
 import extra/data_table
+import ../day { Total, total_delay, totals }
 import ../desk
-import ../findings { Family, family_of, title_of }
-import ../rules/blame { divide_delay }
 import ../rules/flight { Flight }
-
-data Total { key title: Text, family: Family, minutes: Int }
-
-// Causes that read the same are added together, so every wait for a bus is one line.
-fn totals(flights: [Flight]) -> List<Total> {
-  var by_title = Map<Text, Total>()
-  for flight in flights {
-    for cause, minutes in divide_delay(flight) {
-      title = title_of(cause)
-      by_title.get_or_insert(title, Total {
-        title,
-        family: family_of(cause),
-        minutes: 0,
-      }).minutes += minutes
-    }
-  }
-
-  by_title.values().sorted_by(total => -total.minutes)
-}
 
 data Departure { id: Int, number: Text, due: Text, left: Text, delay: Int, main_cause: Text }
 Departure is fields.Fields
 
 fn departure_of(flight: Flight) -> Departure? {
-  causes = totals([flight])
   Departure {
     id: flight.id,
     number: flight.number,
     due: desk.clock.show(flight.due_out),
     left: desk.clock.show(try flight.departure()),
-    delay: causes.sum(total => total.minutes),
-    main_cause: causes.first()?.title else "None",
+    delay: flight.delay(),
+    main_cause: totals([flight]).first()?.title else "None",
   }
 }
 
@@ -52,7 +31,7 @@ pub view Summary() {
   <div class="summary">
     <header>
       <hgroup>
-        <h2>"{@causes.sum(total => total.minutes)} min of delay"</h2>
+        <h2>"{total_delay(desk.shift.flights)} min of delay"</h2>
         <p>
           "{@departures.count(it => it.delay == 0)} of {@departures.size.with_noun("departure", "departures")} left on time."
         </p>

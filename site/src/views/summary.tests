@@ -30,3 +30,24 @@ test "clearing the departed flights keeps the others" {
   tab.click("Day's delays")
   expect tab.is_visible("Nothing has left yet. Each departure's delay will be added up here.")
 }
+
+test "each row's delay is the gap between its times, and follows a change of schedule" {
+  tab = open_tab("/")
+  tab.click("Day's delays")
+  expect tab.texts(css("tbody td")) == ["MT 412", "12:35", "12:50", "15", "Late arrival"]
+  for (due_out, delay, main_cause, on_time) in [
+    ("12:48", "2", "New slot", 0),
+    ("12:55", "0", "None", 1),
+    ("12:10", "40", "Schedule too tight", 0),
+  ] {
+    tab.click(css(".strip b", text: "MT 412"))
+    tab.click("Change this flight")
+    tab.click("Flight and schedule…")
+    tab.type("Due out", due_out)
+    tab.click("Save")
+    tab.click("Day's delays")
+    expect tab.texts(css("tbody td")) == ["MT 412", due_out, "12:50", delay, main_cause]
+    expect tab.texts(css(".summary hgroup > *"))
+      == ["{delay} min of delay", "{on_time} of 1 departure left on time."]
+  }
+}
