@@ -4,7 +4,8 @@ import ./flight { Hold, Reason, Slot }
 import ./forecast { standard_turn }
 import ./jobs { needs }
 import ./log { Minute }
-import ./samples { Few, Turn, arrived, departed, inbound, order_from, play_out, rules_from }
+import ./plain_split { plain_split, tally }
+import ./samples { Few, Snags, Turn, arrived, departed, inbound, order_from, play_out, rules_from }
 
 // The spans in these tests are for stairs, unloading, bags off, cleaning, fueling, bags on,
 // boarding and closing up. This is the turn by the book, which is due out at 40.
@@ -397,4 +398,42 @@ test "what an overtaken job needs costs what it would in turn, less any time tha
     needed = blamed.filter(((cause, _)) => cause.job() is some(job) and needs(overtaken, job))
     expect needed.sum(share => share.1) == max(0, min(if_in_turn, as_it_went) - standard.ready)
   }
+}
+
+test "in the planned order, each minute goes where the plain model puts it, with any holds and slot" (
+  turn: Turn,
+  snags: Snags,
+) {
+  flight = snags.added_to(turn.in_planned_order())
+  expect shares(flight) == tally(plain_split(flight))
+}
+
+// What a cause is charged before `time`, which a slot that takes all the later minutes shows.
+fn charged_before(flight: Flight, time: Minute) -> Map<Cause, Int> {
+  divide_delay(Flight { ..flight, slot: Slot { time: time + 24 * 60, ready_then: time } })
+}
+
+test "in any order and with any holds, a slot only takes its own minutes from the other causes" (
+  turn: Turn,
+  snags: Snags,
+  forecast: Few,
+  length: Few,
+) {
+  flight = Flight { ..snags.added_to(turn.flight()), slot: none }
+  closed = flight.progress(:closing).end() else panic("it has left")
+  from = min(closed, flight.due_out + forecast * 3)
+  to = min(closed, from + length * 2)
+  (before, through) = (charged_before(flight, from), charged_before(flight, to))
+
+  var expected = divide_delay(flight)
+  for cause, minutes in through {
+    if cause == :slot { continue }
+    taken = minutes - (before.get(cause) else 0)
+    expect taken >= 0
+    expected.get_or_insert(cause, 0) -= taken
+    expected.get_or_insert(:slot, 0) += taken
+  }
+
+  expected.retain((_, minutes) => minutes != 0)
+  expect divide_delay(Flight { ..flight, slot: Slot { time: to, ready_then: from } }) == expected
 }

@@ -1,6 +1,6 @@
 // Flights for the tests of the rules. Each is due in at minute 0.
 import ./airline { Rules, meltemi }
-import ./flight { Flight }
+import ./flight { Flight, Hold, Reason, Slot }
 import ./forecast { standard_turn }
 import ./jobs { Job, needs }
 import ./log { Log, Minute, Times }
@@ -120,4 +120,47 @@ pub fn Turn.flight(self) -> Flight {
   spans = play_out(rules, @arrival, order_from(@choices), waits, lengths)
   due_out = standard_turn(rules).ready + @allowed - 5
   departed(@arrival, spans, spans[7].1 + @push, rules: rules, due_out: due_out)
+}
+
+// The same, with the jobs in the planned order and none done in no time.
+pub fn Turn.in_planned_order(self) -> Flight {
+  rules = rules_from(@planned, @apart)
+  standard = standard_turn(rules)
+  order = Job.all.sorted_by(job => standard.spans.of(job).start)
+  (waits, lengths) = (@waits.map(minutes => Int(minutes)), @taken.map(minutes => minutes + 1))
+  spans = play_out(rules, @arrival - 3, order, waits, lengths)
+  departed(
+    @arrival - 3,
+    spans,
+    spans[7].1 + @push,
+    rules: rules,
+    due_out: standard.ready + @allowed - 5,
+  )
+}
+
+// A hold, by how long before the job's next hold it ended. The last is counted from just after the
+// job's start, since a correction can leave it running.
+pub data Pause { gap: Few, length: Few, is_for_bus: Bool }
+
+// Holds and a slot for any turn.
+pub data Snags { pauses: [[Pause?; 2]; 8], slot: (Few, Few)? }
+
+pub fn Snags.added_to(self, take flight: Flight) -> Flight {
+  for at, job in Job.all {
+    var time = (flight.progress(job).start() else panic("it has left")) + 1
+    for pause in @pauses[at].filter_map(it => it) {
+      until = time - pause.gap
+      time = until - pause.length
+      reason = if pause.is_for_bus { Reason.no_bus } else { :no_crew }
+      flight.holds.insert(0, Hold { job, reason, since: time, until, is_open: false })
+    }
+  }
+
+  due_out = flight.due_out
+  flight.slot = @slot.map(((given, forecast)) => Slot {
+    time: due_out + given * 5,
+    ready_then: due_out - 5 + forecast * 3,
+  })
+
+  flight
 }
