@@ -122,6 +122,28 @@ test "a job that loses its turn is charged for the change of order, and not the 
     == [(:held(:fueling, :no_bus), 12), (:overrun(:boarding), 2)]
 }
 
+test "a hold that cost a job its turn is charged no more than it lasted" {
+  spans = [(0, 3), (3, 10), (0, 12), (10, 22), (37, 47), (12, 27), (22, 37), (47, 50)]
+  expect shares(departed(0, spans, 50).was_held(:fueling, 20, 23, reason: :no_truck))
+    == [(:held(:fueling, :no_truck), 3), (:lost_turn(:fueling), 7)]
+}
+
+test "nor is a hold charged for the wait before it, when another job goes ahead during it" {
+  spans = [(0, 3), (22, 29), (0, 12), (29, 41), (11, 21), (12, 27), (41, 56), (56, 59)]
+  expect shares(departed(0, spans, 59).was_held(:unloading, 11, 22))
+    == [(:lost_turn(:unloading), 8), (:held(:unloading, :no_bus), 11)]
+}
+
+test "a hold that was over before its job was free isn't charged because the job went ahead" {
+  spans = [(0, 3), (10, 17), (0, 12), (17, 29), (0, 10), (12, 27), (29, 44), (44, 47)]
+  expect shares(departed(0, spans, 47).was_held(:fueling, -9, 0, reason: :no_truck))
+    == [(:lost_turn(:unloading), 7)]
+
+  boarded = [(0, 3), (3, 10), (0, 12), (10, 22), (37, 47), (12, 27), (22, 37), (47, 50)]
+  expect shares(departed(0, boarded, 50).was_held(:boarding, 12, 15))
+    == [(:lost_turn(:fueling), 10)]
+}
+
 test "late stairs are charged before the fueling that went ahead of unloading" {
   spans = [(10, 13), (14, 21), (0, 12), (21, 33), (0, 14), (12, 27), (33, 48), (48, 51)]
   flight = departed(0, spans, 51)
@@ -178,7 +200,8 @@ test "a job that both overtook and was overtaken is charged no more than it wait
   spans = [(0, 0), (0, 0), (3, 4), (2, 3), (2, 2), (5, 5), (3, 3), (5, 5)]
   flight = departed(0, spans, 5, rules: rules_from([0; 8], apart), due_out: 1)
   blamed = shares(flight.was_held(:cleaning, 1, 2))
-  expect blamed.filter(share => share.0.job() == :cleaning) == [(:held(:cleaning, :no_bus), 2)]
+  expect blamed.filter(share => share.0.job() == :cleaning)
+    == [(:lost_turn(:cleaning), 1), (:held(:cleaning, :no_bus), 1)]
 }
 
 test "the airline's rules decide whether an overrun held anything up" {
@@ -436,4 +459,18 @@ test "in any order and with any holds, a slot only takes its own minutes from th
 
   expected.retain((_, minutes) => minutes != 0)
   expect divide_delay(Flight { ..flight, slot: Slot { time: to, ready_then: from } }) == expected
+}
+
+test "in any order, a job's holds are charged no more than they kept it from starting" (
+  turn: Turn,
+  snags: Snags,
+) {
+  flight = snags.added_to(turn.flight())
+  for cause, minutes in divide_delay(flight) {
+    :held(job, reason) = cause else continue
+    (some(arrival), some(start)) =
+      (flight.arrival(), flight.progress(job).start()) else panic("it has left")
+    holds = flight.holds.filter(hold => hold.job == job and hold.reason == reason)
+    expect minutes <= holds.sum(hold => max(0, min(hold.until, start) - max(hold.since, arrival)))
+  }
 }

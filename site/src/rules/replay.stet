@@ -176,35 +176,46 @@ fn charge_wait(edit ledger: Ledger, flight: Flight, history: History, link: Link
   }
 
   job = link.job
-  waiting = cause_of_wait(flight, history, link)
-  started = departure_if_started(history, link, history.start(job))
+  var wait = wait_of(flight, history, link)
+  (from, start) = (waiting_since(flight, history, job), history.start(job))
   for hold in flight.holds {
-    invariant old ledger.reached <= ledger.reached <= max(old ledger.reached, started)
-    invariant every cause: Cause {
-      ledger.charged(cause) - old ledger.charged(cause) <= ledger.reached - old ledger.reached
-    }
-
-    if hold.job != job or hold.since >= history.start(job) { continue }
-    ledger.charge(waiting, departure_if_started(history, link, hold.since))
-    ledger.charge(
-      :held(job, hold.reason),
-      departure_if_started(history, link, min(hold.until, history.start(job))),
-    )
+    if hold.job != job or hold.since >= start { continue }
+    wait.charge(edit ledger, departure_if_started(history, link, max(hold.since, from)))
+    ledger.charge(:held(job, hold.reason), departure_if_started(history, link, min(hold.until, start)))
   }
 
-  ledger.charge(waiting, started)
+  wait.charge(edit ledger, departure_if_started(history, link, start))
+}
+
+// Who is charged for a job's wait, outside its own holds. The first `excused` minutes go to `excuse`.
+data Wait { cause: Cause, excuse: Cause, excused: Int = 0 }
+
+fn Wait.charge(edit self, edit ledger: Ledger, time: Minute) {
+  from = ledger.reached
+  ledger.charge(@excuse, min(time, from + @excused))
+  @excused -= ledger.reached - from
+  ledger.charge(@cause, time)
 }
 
 // A job that went ahead of its turn wasn't late. The cost of the new order goes to the job that it
-// overtook, and to that job's hold if it was on one.
-fn cause_of_wait(flight: Flight, history: History, link: Link) -> Cause {
-  claim link.can_be_charged_for(result) and result is not :overrun(_)
-
-  other = link.overtaken else return :late_start(link.job)
+// overtook. If that was on hold, the hold takes as many minutes as it lasted, less those that are
+// kept for that job's own wait.
+fn wait_of(flight: Flight, history: History, link: Link) -> Wait {
+  other = link.overtaken else return Wait { cause: :late_start(link.job), excuse: :late_start(link.job) }
   hold = flight.holds.last_where(
     it => it.job == other and it.since <= history.start(link.job) <= it.until
-  )
-  :held(other, hold?.reason else return :lost_turn(other))
+  ) else return Wait { cause: :lost_turn(other), excuse: :lost_turn(other) }
+  until = min(hold.until, waiting_since(flight, history, other))
+  Wait {
+    cause: :lost_turn(other),
+    excuse: :held(other, hold.reason),
+    excused: max(0, until - max(hold.since, history.arrival)),
+  }
+}
+
+// When a job's own wait began. That's when it was free to start, or sooner if it was on hold then.
+fn waiting_since(flight: Flight, history: History, job: Job) -> Minute {
+  max(history.arrival, start_of_holds(flight, job, history.free_at(job)))
 }
 
 // When the replay leaves if a job starts at `start`, and nothing slips from then on.
