@@ -193,6 +193,15 @@ test "a hold on the overtaken job clears what it needs, as if nothing had gone a
     == [(:overrun(:unloading), 3), (:held(:cleaning, :no_crew), 7)]
 }
 
+test "a hold clears the overrun before it, though the job on hold then goes ahead of another" {
+  spans = [(0, 3), (3, 10), (0, 12), (10, 28), (50, 60), (12, 27), (35, 50), (60, 63)]
+  flight = departed(0, spans, 63)
+  expect shares(flight.was_held(:boarding, 15, 35))
+    == [(:lost_turn(:fueling), 3), (:held(:boarding, :no_bus), 20)]
+  expect shares(flight.was_held(:boarding, 24, 35))
+    == [(:overrun(:cleaning), 2), (:lost_turn(:fueling), 10), (:held(:boarding, :no_bus), 11)]
+}
+
 test "a job that both overtook and was overtaken is charged no more than it waited" {
   apart: List<(Job, Job)> = [
     (:fueling, :stairs), (:bags_off, :cleaning), (:unloading, :fueling), (:cleaning, :fueling),
@@ -202,6 +211,13 @@ test "a job that both overtook and was overtaken is charged no more than it wait
   blamed = shares(flight.was_held(:cleaning, 1, 2))
   expect blamed.filter(share => share.0.job() == :cleaning)
     == [(:lost_turn(:cleaning), 1), (:held(:cleaning, :no_bus), 1)]
+}
+
+test "a job that needs no other is charged no more for its lost turn than it waited" {
+  apart: List<(Job, Job)> = [(:bags_off, :fueling), (:bags_off, :stairs)]
+  spans = [(22, 25), (25, 32), (10, 22), (32, 44), (0, 10), (22, 37), (44, 59), (59, 62)]
+  expect shares(departed(0, spans, 62, rules: Rules { ..meltemi, apart }))
+    == [(:lost_turn(:bags_off), 10), (:lost_turn(:stairs), 12)]
 }
 
 test "the airline's rules decide whether an overrun held anything up" {
@@ -472,5 +488,25 @@ test "in any order, a job's holds are charged no more than they kept it from sta
       (flight.arrival(), flight.progress(job).start()) else panic("it has left")
     holds = flight.holds.filter(hold => hold.job == job and hold.reason == reason)
     expect minutes <= holds.sum(hold => max(0, min(hold.until, start) - max(hold.since, arrival)))
+  }
+}
+
+test "in any order, an overrun isn't charged for the time when all that waited for it was on hold" (
+  turn: Turn,
+  unheld: Few,
+) {
+  flight = turn.flight()
+  for slow in Job.all {
+    if slow == :closing or flight.overrun(slow) == 0 { continue }
+    end = flight.progress(slow).end() else panic("it has left")
+    minutes = unheld % flight.overrun(slow)
+    var held = copy flight
+    for job in Job.all {
+      if job != slow {
+        held.explain_wait(job, :passengers, end - flight.overrun(slow) + minutes)
+      }
+    }
+
+    expect (divide_delay(held).get(:overrun(slow)) else 0) <= minutes
   }
 }

@@ -150,11 +150,13 @@ fn without_gap(flight: Flight, history: History, link: Link, reached: Minute) ->
   other = link.overtaken else {
     earlier = history.last_awaited(job) else return link
     soonest_end = start_of_holds(flight, job, history.end(earlier)) + history.fair_length(job)
-    return Link { ..link, time_after: min(link.time_after, reached - soonest_end) }
+    gap = max(0, soonest_end + link.time_after - reached)
+    return Link { ..link, time_after: link.time_after - gap, ceiling: link.ceiling - gap }
   }
 
-  needed = history.need_behind_overtaker(other) else return link
-  soonest_end = min(history.fair_end(job), start_of_holds(flight, other, history.end(needed)))
+  needed = history.need_behind_overtaker(other)
+  ready = needed.map(it => start_of_holds(flight, other, history.end(it))) else history.arrival
+  soonest_end = min(history.fair_end(job), ready)
   time_after = min(link.time_after, reached - soonest_end)
   ceiling = min(link.ceiling, start_of_holds(flight, other, history.end(job)) + time_after)
   Link { ..link, time_after, ceiling }
@@ -250,7 +252,9 @@ fn link_before(flight: Flight, history: History, next: Link, job: Job) -> Link {
   // then.
   held_since = start_of_holds(flight, next.job, history.end(job))
   if held_since < history.end(job) {
-    link.ceiling = min(link.ceiling, departure_if_started(history, next, held_since))
+    // If the next job went ahead of another, what that cost isn't this one's to bear either.
+    cleared = min(departure_if_started(history, next, held_since), held_since + link.time_after)
+    link.ceiling = min(link.ceiling, cleared)
   }
 
   link
