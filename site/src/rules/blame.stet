@@ -5,12 +5,12 @@
 // charged with the minutes by which it makes the replay leave later. A slip that's off the chain is
 // never put back, and one that spare time soaks up moves nothing, so neither is charged.
 // Whatever moves the replay through the slot's minutes, those are the slot's.
-import ./flight { Flight }
+import ./flight { Flight, Reason, minutes_held }
 import ./forecast { Span, standard_turn }
 import ./history { History }
 import ./jobs { Job, needs }
 import ./ledger { Cause, Ledger }
-import ./replay { charge_chain, is_fair }
+import ./replay { charge_chain, is_fair, is_within_slips, fair_in_the_end }
 
 // Each cause with its minutes, in the order that they came about.
 pub fn divide_delay(flight: Flight) -> Map<Cause, Int> {
@@ -29,6 +29,26 @@ pub fn divide_delay(flight: Flight) -> Map<Cause, Int> {
       (result.get(:late_start(job)) else 0) + (result.get(:lost_turn(job)) else 0)
         <= minutes_between(flight, needed, job)
     }
+  }
+
+  // Nor is any job charged for the time before the aircraft was in, even if it needs no other.
+  claim every job: Job {
+    if not flight.holds.any(hold => hold.job == job) {
+      (result.get(:late_start(job)) else 0) + (result.get(:lost_turn(job)) else 0)
+        <= minutes_from_arrival(flight, job)
+    }
+  }
+
+  // Held or not, a job's start is only late from when nothing stood in its way.
+  claim every job: Job {
+    if flight.has_holds_in_order(job) {
+      is_within_wait(flight, job, result.get(:late_start(job)) else 0)
+    }
+  }
+
+  // A hold is charged with no more minutes than it kept its job from starting.
+  claim every job: Job, reason: Reason {
+    (result.get(:held(job, reason)) else 0) <= minutes_on_hold(flight, job, reason)
   }
 
   // No overrun, late arrival or wait on the stand is charged with more minutes than it lasted.
@@ -62,7 +82,7 @@ pub fn divide_delay(flight: Flight) -> Map<Cause, Int> {
   prove ledger.slot == slot_span(flight, history) and ledger.due == flight.due_out
   prove ledger.reached == max(flight.due_out, history.departure)
   prove ledger.charged(:slot) == slot_minutes(flight)
-  prove is_fair(ledger, flight, history, Job.all)
+  proof waits_are_true_to_the_log(ledger, flight, history)
   prove every cause, _ in ledger.shares { cause.job() is none or cause.is_on(history.chain()) }
   ledger.shares
 }
@@ -84,6 +104,23 @@ spec fn slot_minutes(flight: Flight) -> Int {
 spec fn minutes_between(flight: Flight, earlier: Job, job: Job) -> Int {
   (:done(_, end), :done(start, _)) = (flight.progress(earlier), flight.progress(job)) else return 0
   start - end
+}
+
+spec fn minutes_from_arrival(flight: Flight, job: Job) -> Int {
+  (some(arrival), :done(start, _)) = (flight.arrival(), flight.progress(job)) else return 0
+  start - arrival
+}
+
+spec fn is_within_wait(flight: Flight, job: Job, minutes: Int) -> Bool {
+  minutes <= minutes_from_arrival(flight, job) and every earlier: Job {
+    if waited_for(flight, job, earlier) { minutes <= minutes_between(flight, earlier, job) }
+  }
+}
+
+// How long a job was on hold for one reason, from the aircraft's arrival until it started.
+spec fn minutes_on_hold(flight: Flight, job: Job, reason: Reason) -> Int {
+  (some(arrival), :done(start, _)) = (flight.arrival(), flight.progress(job)) else return 0
+  minutes_held(flight.holds, job, reason, arrival, start)
 }
 
 // Whether, by the log, `job` had to wait for `earlier`.
@@ -135,5 +172,45 @@ proof fn the_chain_held_things_up(flight: Flight, history: History) {
 
   prove every next: Job, job: Job {
     if history.need_behind_overtaker(next) == job { held_up_overtaken(flight, job, next) }
+  }
+}
+
+proof fn waits_are_true_to_the_log(ledger: Ledger, flight: Flight, history: History) {
+  require history.is_true_of(flight) and is_fair(ledger, flight, history, Job.all)
+  claim every job: Job { ledger.charged(:overrun(job)) <= flight.overrun(job) }
+  claim every job: Job, needed: Job {
+    if needs(job, needed) and not flight.holds.any(hold => hold.job == job) {
+      ledger.charged(:late_start(job)) + ledger.charged(:lost_turn(job))
+        <= minutes_between(flight, needed, job)
+    }
+  }
+
+  claim every job: Job {
+    if not flight.holds.any(hold => hold.job == job) {
+      ledger.charged(:late_start(job)) + ledger.charged(:lost_turn(job))
+        <= minutes_from_arrival(flight, job)
+    }
+  }
+
+  claim every job: Job {
+    if flight.has_holds_in_order(job) {
+      is_within_wait(flight, job, ledger.charged(:late_start(job)))
+    }
+  }
+
+  claim every job: Job, reason: Reason {
+    ledger.charged(:held(job, reason)) <= minutes_on_hold(flight, job, reason)
+  }
+
+  prove every job: Job { is_within_slips(ledger, flight, history, job) } by {
+    fair_in_the_end(ledger, flight, history, job)
+  }
+
+  prove every job: Job {
+    if not flight.holds.any(hold => hold.job == job) { flight.has_holds_in_order(job) }
+  }
+
+  prove every job: Job, earlier: Job {
+    if waited_for(flight, job, earlier) { history.end(earlier) <= history.free_at(job) }
   }
 }

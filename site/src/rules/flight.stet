@@ -63,6 +63,34 @@ pub fn Flight.open_hold(self, job: Job) -> Hold? {
   @holds.first_where(hold => hold.job == job and hold.is_open)
 }
 
+pub spec fn Flight.has_holds_in_order(self, job: Job) -> Bool {
+  every later in 0..@holds.size {
+    every earlier in 0..later {
+      if @holds[earlier].job == @holds[later].job == job {
+        @holds[earlier].since <= @holds[later].since
+      }
+    }
+  }
+}
+
+// Whether one of a job's holds had begun before `since`, and lasted at least until `until`.
+pub spec fn Flight.was_on_hold(self, job: Job, since: Int, until: Int) -> Bool {
+  any hold in @holds {
+    hold.job == job and hold.since < since and until <= hold.until
+  }
+}
+
+// How long a job was on hold for one reason, between two times.
+pub spec fn minutes_held(holds: [Hold], job: Job, reason: Reason, from: Int, to: Int) -> Int {
+  claim result >= 0
+
+  holds.sum(hold => if hold.job == job and hold.reason == reason {
+    max(0, min(hold.until, to) - max(hold.since, from))
+  } else {
+    0
+  })
+}
+
 // How much longer than planned a finished job took.
 pub fn Flight.overrun(self, job: Job) -> Int {
   claim if @progress(job) is :done(start, end) and result > 0 {

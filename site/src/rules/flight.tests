@@ -1,6 +1,6 @@
 import ./airline { hopper, nordlys }
 import ./log { Fault }
-import ./samples { arrived, inbound }
+import ./samples { Few, Step, arrived, inbound, take_step }
 
 test "a second tick doesn't move the first" {
   var flight = inbound()
@@ -53,4 +53,25 @@ test "a rule can change until both of its jobs have started" {
 test "a slot that a new schedule has passed no longer counts" {
   flight = Flight { ..inbound(due_out: 70), slot: Slot { time: 55, ready_then: 52 } }
   expect flight.slot_time() == 70
+}
+
+test "a job's holds stay in the order that they began" (
+  steps: List<Step>,
+  reasons: List<(Job, Few)>,
+) {
+  var flight = arrived(0), now = 0
+  for step in steps { take_step(edit flight, edit now, step) }
+  for (job, minutes) in reasons {
+    expect are_in_order(flight.holds)
+    flight.explain_wait(job, :other, now - minutes)
+  }
+
+  expect are_in_order(flight.holds)
+}
+
+fn are_in_order(holds: [Hold]) -> Bool {
+  Job.all.all(job => {
+    times = holds.filter(hold => hold.job == job).map(hold => hold.since)
+    times == times.sorted()
+  })
 }

@@ -122,9 +122,13 @@ pub fn History.was_held_up_by(self, job: Job, earlier: Job) -> Bool {
 
 // When nothing stood in a job's way any more.
 pub fn History.free_at(self, job: Job) -> Minute {
-  claim result <= @start(job)
+  claim @arrival <= result <= @start(job)
   claim every needed: Job {
     if needs(job, needed) { @end(needed) <= result }
+  }
+
+  claim every earlier: Job {
+    if @followed(job, earlier) { @end(earlier) <= result }
   }
 
   @end(@last_awaited(job) else return @arrival)
@@ -191,6 +195,8 @@ fn History.time_after_as_planned(self, job: Job) -> Int {
 
 // The least time from arrival to departure.
 pub fn History.fair_turn(self) -> Int {
+  claim every job: Job { result >= @fair_minutes(job) + @time_after(job) }
+
   Job.all.map(job => @fair_length(job) + @time_after(job)).max() else 0
 }
 

@@ -50,6 +50,11 @@ pub fn Ledger.new(due: Minute, departure: Minute, slot: Span) -> Ledger {
 
 pub fn Ledger.charged(self, cause: Cause) -> Int { @shares.get(cause) else 0 }
 
+// How much more a cause is charged than it was `earlier`.
+pub spec fn Ledger.gain(self, cause: Cause, earlier: Ledger) -> Int {
+  @charged(cause) - earlier.charged(cause)
+}
+
 pub spec fn Ledger.has_reached(self, time: Int) -> Bool { @reached >= min(@limit, time) }
 
 pub spec fn Ledger.continues(self, earlier: Ledger) -> Bool {

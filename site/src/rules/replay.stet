@@ -1,5 +1,5 @@
 // Puts the slips along a turn's chain back into its replay, and charges each for what it costs.
-import ./flight { Flight }
+import ./flight { Flight, Hold, Reason, minutes_held }
 import ./history { History }
 import ./jobs { Job, needs }
 import ./ledger { Cause, Ledger }
@@ -120,26 +120,43 @@ fn charge_once(
   }
 
   if replayed.has(link.job) { return }
+  spec before = ledger
+  charge_job(edit ledger, flight, history, link)
+  proof stays_fair(before, ledger, flight, history, replayed, link)
+  replayed.push(link.job)
+}
+
+fn charge_job(edit ledger: Ledger, flight: Flight, history: History, link: Link) {
+  proved require link.is_true_of(history) and has_arrived(ledger, history)
+  claim ledger.continues(old ledger)
+  claim every cause: Cause {
+    link.can_be_charged_for(cause) or ledger.agrees_on(cause, old ledger)
+  }
+
+  claim if has_no_gap(old ledger, flight, history, link) {
+    is_replayed_in_full(ledger, flight, history, link)
+  }
+
+  claim is_fair_step(old ledger, ledger, flight, history, link)
+
   moved = without_gap(flight, history, link, ledger.reached)
+  spec job = link.job
+  prove moved.job == job and moved.overtaken == link.overtaken and link.overtaken != job
+  prove if link.overtaken is none {
+    ledger.has_reached(replay_time(history, moved, waiting_since(flight, history, job)))
+  }
+
   charge_wait(edit ledger, flight, history, moved)
   ledger.charge(:overrun(link.job), min(moved.ceiling, history.end(link.job) + moved.time_after))
-  prove moved.job == link.job and moved.overtaken == link.overtaken and link.overtaken != link.job
-  prove ledger.charged(:overrun(link.job))
-    <= max(0, history.end(link.job) - history.start(link.job) - history.rules.minutes.of(link.job))
-  prove if history.last_awaited(link.job) is not none
-      and not flight.holds.any(hold => hold.job == link.job) {
-    ledger.charged(:late_start(link.job)) <= history.start(link.job) - history.free_at(link.job)
+  prove ledger.gain(:overrun(job), old ledger)
+    <= max(0, history.end(job) - history.start(job) - history.rules.minutes.of(job))
+  prove if flight.has_holds_in_order(job) {
+    ledger.gain(:late_start(job), old ledger) <= history.start(job) - history.free_at(job)
   }
 
-  prove is_within_slips(ledger, flight, history, link.job)
-  prove if link.overtaken is some(other)
-      and history.need_behind_overtaker(other) is some(needed)
-      and not flight.holds.any(hold => hold.job == other) {
-    ledger.charged(:lost_turn(other)) <= history.end(link.job) - history.end(needed)
+  prove if link.overtaken is some(other) {
+    is_own_loss(flight, history, other, ledger.gain(:lost_turn(other), old ledger))
   }
-
-  prove is_within_slips(ledger, flight, history, link.overtaken else link.job)
-  replayed.push(link.job)
 }
 
 // Past a fork, the replay may not have reached the time at which a wait began, as when a hold
@@ -163,10 +180,11 @@ fn without_gap(flight: Flight, history: History, link: Link, reached: Minute) ->
 }
 
 fn charge_wait(edit ledger: Ledger, flight: Flight, history: History, link: Link) {
+  proved require link.overtaken != link.job
   claim ledger.continues(old ledger)
   claim ledger.reached == max(
     old ledger.reached,
-    min(ledger.limit, departure_if_started(history, link, history.start(link.job))),
+    min(ledger.limit, replay_time(history, link, history.start(link.job))),
   )
   claim every cause: Cause {
     ledger.charged(cause) - old ledger.charged(cause) <= ledger.reached - old ledger.reached
@@ -177,22 +195,108 @@ fn charge_wait(edit ledger: Ledger, flight: Flight, history: History, link: Link
       or ledger.agrees_on(cause, old ledger)
   }
 
+  claim every reason: Reason {
+    ledger.gain(:held(link.job, reason), old ledger)
+      <= held_while_waiting(flight, history, link.job, reason)
+  }
+
+  claim every reason: Reason {
+    if link.overtaken is some(other) {
+      ledger.gain(:held(other, reason), old ledger)
+        <= held_before_waiting(flight, history, other, reason)
+    }
+  }
+
+  spec is_caught_up = link.overtaken is none
+    and flight.has_holds_in_order(link.job)
+    and (old ledger).has_reached(
+      replay_time(history, link, waiting_since(flight, history, link.job))
+    )
+  claim if is_caught_up {
+    ledger.gain(:late_start(link.job), old ledger)
+      <= history.start(link.job) - history.free_at(link.job)
+  }
+
   job = link.job
   var wait = wait_of(flight, history, link)
+  spec first = wait
   (from, start) = (waiting_since(flight, history, job), history.start(job))
-  for hold in flight.holds {
+  spec started = replay_time(history, link, start)
+  spec free_at = history.free_at(job)
+  for at, hold in flight.holds {
+    invariant ledger.continues(old ledger) and ledger.reached <= max(old ledger.reached, started)
+    invariant wait.cause == first.cause and wait.excuse == first.excuse and wait.excused >= 0
+    invariant every cause: Cause {
+      ledger.gain(cause, old ledger) <= ledger.reached - old ledger.reached
+    }
+
+    invariant every cause: Cause {
+      cause == wait.cause
+        or cause == wait.excuse
+        or (cause is :held(held, _) and held == job)
+        or ledger.agrees_on(cause, old ledger)
+    }
+
+    invariant if wait.excuse != wait.cause {
+      ledger.gain(wait.excuse, old ledger) <= first.excused - wait.excused
+    }
+
+    invariant every reason: Reason {
+      ledger.gain(:held(job, reason), old ledger)
+        <= minutes_held(flight.holds[..at], job, reason, from, start)
+    }
+
+    invariant every done in 0..at {
+      if flight.holds[done].job == job and flight.holds[done].since < start {
+        ledger.has_reached(replay_time(history, link, min(flight.holds[done].until, start)))
+      }
+    }
+
+    invariant if is_caught_up {
+      ledger.gain(:late_start(job), old ledger)
+        <= max(0, ledger.reached - replay_time(history, link, free_at))
+    }
+
     if hold.job != job or hold.since >= start { continue }
+    prove if is_caught_up {
+      ledger.has_reached(replay_time(history, link, min(hold.since, free_at)))
+    } by {
+      holds_lead_up_to(ledger, flight, history, link, at, min(hold.since, free_at))
+    }
+
     wait.charge(edit ledger, departure_if_started(history, link, max(hold.since, from)))
-    ledger.charge(:held(job, hold.reason), departure_if_started(history, link, min(hold.until, start)))
+    ledger.charge(
+      :held(job, hold.reason),
+      departure_if_started(history, link, min(hold.until, start)),
+    )
+  }
+
+  prove if is_caught_up { ledger.has_reached(replay_time(history, link, free_at)) } by {
+    holds_lead_up_to(ledger, flight, history, link, flight.holds.size, free_at)
   }
 
   wait.charge(edit ledger, departure_if_started(history, link, start))
 }
 
-// Who is charged for a job's wait, outside its own holds. The first `excused` minutes go to `excuse`.
+// Who is charged for a job's wait, outside its own holds. The first `excused` minutes go to
+// `excuse`.
 data Wait { cause: Cause, excuse: Cause, excused: Int = 0 }
 
 fn Wait.charge(edit self, edit ledger: Ledger, time: Minute) {
+  proved require @cause != :slot and @excuse != :slot and @excused >= 0
+  claim @cause == old @cause and @excuse == old @excuse and 0 <= @excused <= old @excused
+  claim ledger.continues(old ledger)
+  claim ledger.reached == max(old ledger.reached, min(time, ledger.limit))
+  claim every cause: Cause {
+    ledger.gain(cause, old ledger) <= ledger.reached - old ledger.reached
+  }
+
+  claim every cause: Cause {
+    cause == @cause or cause == @excuse or ledger.agrees_on(cause, old ledger)
+  }
+
+  claim if @excuse != @cause { ledger.gain(@excuse, old ledger) <= old @excused - @excused }
+
   from = ledger.reached
   ledger.charge(@excuse, min(time, from + @excused))
   @excused -= ledger.reached - from
@@ -203,7 +307,16 @@ fn Wait.charge(edit self, edit ledger: Ledger, time: Minute) {
 // overtook. If that was on hold, the hold takes as many minutes as it lasted, less those that are
 // kept for that job's own wait.
 fn wait_of(flight: Flight, history: History, link: Link) -> Wait {
-  other = link.overtaken else return Wait { cause: :late_start(link.job), excuse: :late_start(link.job) }
+  claim result.excused >= 0
+  claim result.cause
+    == if link.overtaken is some(other) { Cause.lost_turn(other) } else { :late_start(link.job) }
+  claim result.excuse == result.cause
+    or (result.excuse is :held(job, reason)
+      and job == link.overtaken
+      and result.excused <= held_before_waiting(flight, history, job, reason))
+
+  other = link.overtaken
+    else return Wait { cause: :late_start(link.job), excuse: :late_start(link.job) }
   hold = flight.holds.last_where(
     it => it.job == other and it.since <= history.start(link.job) <= it.until
   ) else return Wait { cause: :lost_turn(other), excuse: :lost_turn(other) }
@@ -217,17 +330,22 @@ fn wait_of(flight: Flight, history: History, link: Link) -> Wait {
 
 // When a job's own wait began. That's when it was free to start, or sooner if it was on hold then.
 fn waiting_since(flight: Flight, history: History, job: Job) -> Minute {
+  claim history.arrival <= result <= history.free_at(job)
+
   max(history.arrival, start_of_holds(flight, job, history.free_at(job)))
 }
 
 // When the replay leaves if a job starts at `start`, and nothing slips from then on.
 fn departure_if_started(history: History, link: Link, start: Minute) -> Minute {
+  claim result == replay_time(history, link, start)
+
   end = min(start + history.fair_length(link.job), history.end(link.job))
   min(link.ceiling, end + link.time_after)
 }
 
 fn link_before(flight: Flight, history: History, next: Link, job: Job) -> Link {
   claim result.job == job and result.ceiling <= next.ceiling
+  claim result.time_after >= history.time_after(job)
   claim if history.was_overtaken(next.job, job) {
     result.overtaken == next.job
   } else {
@@ -263,6 +381,9 @@ fn link_before(flight: Flight, history: History, next: Link, job: Job) -> Link {
 // The start of the unbroken run of holds that a job was on at `time`, or else that time itself.
 fn start_of_holds(flight: Flight, job: Job, time: Minute) -> Minute {
   claim result <= time and (result == time or flight.holds.any(hold => hold.job == job))
+  claim every minute: Minute {
+    if result < minute <= time { flight.was_on_hold(job, minute, minute) }
+  }
 
   var since = time
   for hold in reverse flight.holds {
@@ -275,28 +396,131 @@ fn start_of_holds(flight: Flight, job: Job, time: Minute) -> Minute {
 // The rest of this file is only for the claims above.
 
 spec fn Link.is_true_of(self, history: History) -> Bool {
-  other = @overtaken else return true
-  history.last_awaited(other) == @job and history.was_overtaken(other, @job)
+  other = @overtaken else return @time_after == history.time_after(@job)
+  history.last_awaited(other) == @job
+    and history.was_overtaken(other, @job)
+    and @time_after >= time_through(history, other)
+    and @time_after >= history.time_after(@job)
+}
+
+// Whether the replay has got past the late arrival.
+spec fn has_arrived(ledger: Ledger, history: History) -> Bool {
+  every job: Job {
+    ledger.has_reached(history.arrival + time_through(history, job))
+  }
 }
 
 // Only what's been put back is charged, and no job for more than it slipped.
 pub spec fn is_fair(ledger: Ledger, flight: Flight, history: History, replayed: [Job]) -> Bool {
-  every job: Job {
-    is_within_slips(ledger, flight, history, job)
-      and (replayed.has(job)
-        or ledger.charged(:overrun(job)) == ledger.charged(:late_start(job)) == 0)
-      and (replayed.has(history.last_awaited(job) else job) or ledger.charged(:lost_turn(job)) == 0)
+  opaque
+
+  has_arrived(ledger, history) and every job: Job {
+    is_fair_to(
+      ledger,
+      flight,
+      history,
+      job,
+      replayed.has(job),
+      replayed.has(history.last_awaited(job) else job),
+    )
   }
 }
 
-spec fn is_within_slips(ledger: Ledger, flight: Flight, history: History, job: Job) -> Bool {
-  overrun = max(0, history.end(job) - history.start(job) - history.rules.minutes.of(job))
-  ledger.charged(:overrun(job)) <= overrun and every needed: Job {
-    if needs(job, needed) and not flight.holds.any(hold => hold.job == job) {
-      ledger.charged(:late_start(job)) <= history.start(job) - history.free_at(job)
-        and ledger.charged(:lost_turn(job)) <= history.free_at(job) - history.end(needed)
+// A job is charged when it's put back, and when the one that overtook it is.
+pub spec fn is_fair_to(
+  ledger: Ledger,
+  flight: Flight,
+  history: History,
+  job: Job,
+  is_back: Bool,
+  is_overtaker_back: Bool,
+) -> Bool {
+  (overrun, late, lost) = (
+    ledger.charged(:overrun(job)),
+    ledger.charged(:late_start(job)),
+    ledger.charged(:lost_turn(job)),
+  )
+  (if is_back { are_own_slips(flight, history, job, overrun, late) } else { overrun == late == 0 })
+    and (if is_overtaker_back { is_own_loss(flight, history, job, lost) } else { lost == 0 })
+    and every reason: Reason {
+      ledger.charged(:held(job, reason))
+        <= (if is_back { held_while_waiting(flight, history, job, reason) } else { 0 })
+          + (if is_overtaker_back { held_before_waiting(flight, history, job, reason) } else { 0 })
+    }
+}
+
+// What putting back one link may add.
+spec fn is_fair_step(
+  before: Ledger,
+  after: Ledger,
+  flight: Flight,
+  history: History,
+  link: Link,
+) -> Bool {
+  job = link.job
+  are_own_slips(
+    flight,
+    history,
+    job,
+    after.gain(:overrun(job), before),
+    after.gain(:late_start(job), before),
+  )
+    and (every reason: Reason {
+      after.gain(:held(job, reason), before) <= held_while_waiting(flight, history, job, reason)
+    })
+    and if link.overtaken is some(other) {
+      is_own_loss(flight, history, other, after.gain(:lost_turn(other), before))
+        and every reason: Reason {
+          after.gain(:held(other, reason), before)
+            <= held_before_waiting(flight, history, other, reason)
+        }
+    }
+}
+
+spec fn are_own_slips(flight: Flight, history: History, job: Job, overrun: Int, late: Int) -> Bool {
+  overrun <= max(0, history.end(job) - history.start(job) - history.rules.minutes.of(job))
+    and if flight.has_holds_in_order(job) { late <= history.start(job) - history.free_at(job) }
+}
+
+spec fn is_own_loss(flight: Flight, history: History, job: Job, lost: Int) -> Bool {
+  if not flight.holds.any(hold => hold.job == job) {
+    lost <= history.free_at(job) - history.arrival and every needed: Job {
+      if needs(job, needed) { lost <= history.free_at(job) - history.end(needed) }
     }
   }
+}
+
+spec fn held_before_waiting(flight: Flight, history: History, job: Job, reason: Reason) -> Int {
+  minutes_held(flight.holds, job, reason, history.arrival, waiting_since(flight, history, job))
+}
+
+spec fn held_while_waiting(flight: Flight, history: History, job: Job, reason: Reason) -> Int {
+  minutes_held(flight.holds, job, reason, waiting_since(flight, history, job), history.start(job))
+}
+
+proof fn stays_fair(
+  before: Ledger,
+  after: Ledger,
+  flight: Flight,
+  history: History,
+  replayed: [Job],
+  link: Link,
+) {
+  require is_fair(before, flight, history, replayed) and not replayed.has(link.job)
+  require link.is_true_of(history) and after.continues(before)
+  require is_fair_step(before, after, flight, history, link)
+  require every cause: Cause {
+    link.can_be_charged_for(cause) or after.agrees_on(cause, before)
+  }
+
+  claim is_fair(after, flight, history, replayed + [link.job])
+}
+
+spec fn replay_time(history: History, link: Link, start: Int) -> Int {
+  min(
+    link.ceiling,
+    min(start + history.fair_minutes(link.job), history.end(link.job)) + link.time_after,
+  )
 }
 
 // The least time from a job's start to departure.
@@ -336,5 +560,91 @@ spec fn is_replayed_in_full(ledger: Ledger, flight: Flight, history: History, li
     has_caught_up(ledger, flight, history, link.ceiling, other, link.job)
   } else {
     ledger.has_reached(min(link.ceiling, history.end(link.job) + link.time_after))
+  }
+}
+
+// Until a job is free to start, its holds leave no minute of its wait to be a late start.
+proof fn holds_lead_up_to(
+  ledger: Ledger,
+  flight: Flight,
+  history: History,
+  link: Link,
+  count: Int,
+  time: Minute,
+) {
+  require flight.has_holds_in_order(link.job) and time <= history.free_at(link.job)
+  require 0 <= count <= flight.holds.size
+  require if count < flight.holds.size {
+    flight.holds[count].job == link.job and time <= flight.holds[count].since
+  }
+
+  require ledger.has_reached(replay_time(history, link, waiting_since(flight, history, link.job)))
+  require every done in 0..count {
+    if flight.holds[done].job == link.job and flight.holds[done].since < history.start(link.job) {
+      ledger.has_reached(
+        replay_time(history, link, min(flight.holds[done].until, history.start(link.job)))
+      )
+    }
+  }
+
+  claim ledger.has_reached(replay_time(history, link, time))
+
+  if time > waiting_since(flight, history, link.job) {
+    prove flight.was_on_hold(link.job, time, time)
+  }
+}
+
+// What's known of a job once the whole chain has been put back.
+pub spec fn is_within_slips(ledger: Ledger, flight: Flight, history: History, job: Job) -> Bool {
+  are_own_slips(
+    flight,
+    history,
+    job,
+    ledger.charged(:overrun(job)),
+    ledger.charged(:late_start(job)),
+  )
+    and is_own_loss(flight, history, job, ledger.charged(:lost_turn(job)))
+    and every reason: Reason {
+      ledger.charged(:held(job, reason))
+        <= minutes_held(flight.holds, job, reason, history.arrival, history.start(job))
+    }
+}
+
+pub proof fn fair_in_the_end(ledger: Ledger, flight: Flight, history: History, job: Job) {
+  require is_fair(ledger, flight, history, Job.all)
+  claim is_within_slips(ledger, flight, history, job)
+
+  prove is_fair_to(ledger, flight, history, job, true, true)
+  prove every reason: Reason {
+    held_before_waiting(flight, history, job, reason)
+        + held_while_waiting(flight, history, job, reason)
+      == minutes_held(flight.holds, job, reason, history.arrival, history.start(job))
+  } by {
+    held_minutes_join(
+      flight.holds,
+      job,
+      reason,
+      history.arrival,
+      waiting_since(flight, history, job),
+      history.start(job),
+    )
+  }
+}
+
+proof fn held_minutes_join(
+  holds: [Hold],
+  job: Job,
+  reason: Reason,
+  from: Int,
+  middle: Int,
+  to: Int,
+) {
+  require from <= middle <= to
+  claim minutes_held(holds, job, reason, from, middle)
+      + minutes_held(holds, job, reason, middle, to)
+    == minutes_held(holds, job, reason, from, to)
+
+  if holds.size > 0 {
+    held_minutes_join(holds[..holds.size - 1], job, reason, from, middle, to)
   }
 }
