@@ -23,6 +23,19 @@ pub fn Forecast.new(flight: Flight, now: Minute) -> Forecast {
     if flight.rules().forbids(a, b) { result.spans.of(a).is_apart_from(result.spans.of(b)) }
   }
 
+  claim result.arrival == (flight.arrival() else max(flight.expected_in, now))
+  claim every job: Job {
+    if flight.progress(job) is :waiting {
+      is_fitted(flight, result.spans, job, max(result.arrival, now))
+    }
+  }
+
+  claim every job: Job {
+    if flight.progress(job) is :done(start, end) { result.spans.of(job) == Span { start, end } }
+  }
+
+  claim if flight.departure() is none { result.ready == max(now, result.spans.of(:closing).end) }
+
   arrival = flight.arrival() else max(flight.expected_in, now)
   spans = fit_jobs(flight, max(arrival, now), now)
   closed = spans.of(:closing).end
@@ -33,11 +46,55 @@ pub fn Forecast.new(flight: Flight, now: Minute) -> Forecast {
 
 // The turn by the book, counted from an arrival at minute 0.
 pub fn standard_turn(rules: Rules) -> Forecast {
+  claim is_plan(rules, result.spans) and result.ready == result.spans.of(:closing).end
+
   log = Log.blank(rules)
   Forecast(
     Flight { id: 0, number: "", destination: "", due_in: 0, due_out: 0, expected_in: 0, log },
     0,
   )
+}
+
+// Each job takes its planned time, keeps the rules, and starts at once or as one that it waits for
+// ends.
+pub spec fn is_plan(rules: Rules, plan: PerJob<Span>) -> Bool {
+  every job: Job {
+    span = plan.of(job)
+    0 <= span.start
+      and span.end == span.start + rules.minutes.of(job)
+      and (span.start == 0
+        or any other: Job { rules.links(job, other) and plan.of(other).end == span.start })
+      and every other: Job {
+        (if needs(job, other) { plan.of(other).end <= span.start })
+          and if rules.forbids(job, other) { span.is_apart_from(plan.of(other)) }
+      }
+  }
+}
+
+// A job that's still to start gets its planned time, after the jobs that it needs.
+spec fn is_fitted(flight: Flight, spans: PerJob<Span>, job: Job, earliest: Minute) -> Bool {
+  span = spans.of(job)
+  is_gap_for(flight, spans, job, earliest, span.start)
+    and span.end == span.start + flight.planned(job)
+    and every other: Job {
+      if needs(job, other) { spans.of(other).end <= span.start }
+    }
+}
+
+// It starts as soon as `earliest` and its hold allow, or later just as a job that it waits for
+// ends.
+spec fn is_gap_for(
+  flight: Flight,
+  spans: PerJob<Span>,
+  job: Job,
+  earliest: Minute,
+  start: Minute,
+) -> Bool {
+  soonest = max(earliest, flight.open_hold(job)?.until else earliest)
+  start == soonest
+    or (start > soonest and any other: Job {
+      (needs(job, other) or gives_way(flight, job, other)) and spans.of(other).end == start
+    })
 }
 
 // What has been ticked stays as it is. The other jobs are fitted in down the checklist, each at the
@@ -47,6 +104,14 @@ fn fit_jobs(flight: Flight, earliest: Minute, now: Minute) -> PerJob<Span> {
     if flight.rules().forbids(a, b) { result.of(a).is_apart_from(result.of(b)) }
   }
 
+  claim every job: Job {
+    if flight.progress(job) is :waiting {
+      is_fitted(flight, result, job, earliest)
+    } else {
+      result.of(job) == ticked_span(flight, job, now)
+    }
+  }
+
   var spans = PerJob([Span { start: now, end: now }; job_count])
   for job in Job.all { spans.of(job) = ticked_span(flight, job, now) }
 
@@ -54,6 +119,18 @@ fn fit_jobs(flight: Flight, earliest: Minute, now: Minute) -> PerJob<Span> {
     invariant every a: Job, b: Job {
       if flight.rules().forbids(a, b) and is_placed(flight, a, at) and is_placed(flight, b, at) {
         spans.of(a).is_apart_from(spans.of(b))
+      }
+    }
+
+    invariant every other: Job {
+      if flight.progress(other) is not :waiting {
+        spans.of(other) == ticked_span(flight, other, now)
+      }
+    }
+
+    invariant every other: Job {
+      if flight.progress(other) is :waiting and Int(other) < at {
+        is_fitted(flight, spans, other, earliest)
       }
     }
 
@@ -90,12 +167,25 @@ fn first_gap(flight: Flight, spans: PerJob<Span>, job: Job, earliest: Minute) ->
     if gives_way(flight, job, other) { result.is_apart_from(spans.of(other)) }
   }
 
+  claim is_gap_for(flight, spans, job, earliest, result.start)
+    and result.end == result.start + flight.planned(job)
+  claim every other: Job {
+    if needs(job, other) { spans.of(other).end <= result.start }
+  }
+
   var start = max(earliest, flight.open_hold(job)?.until else earliest)
   for other in Job.all {
+    invariant is_gap_for(flight, spans, job, earliest, start)
+
     if needs(job, other) { start = max(start, spans.of(other).end) }
   }
 
   loop {
+    invariant is_gap_for(flight, spans, job, earliest, start)
+    invariant every other: Job {
+      if needs(job, other) { spans.of(other).end <= start }
+    }
+
     span = Span { start, end: start + flight.planned(job) }
     rival = Job.all.first_where(
       other => gives_way(flight, job, other) and not span.is_apart_from(spans.of(other))
