@@ -5,6 +5,8 @@ import ./jobs { Job, needs }
 import ./ledger { Cause, Ledger }
 import ./log { Minute }
 
+part proofs/replay
+
 // One job on the chain.
 data Link {
   job: Job,
@@ -391,260 +393,4 @@ fn start_of_holds(flight: Flight, job: Job, time: Minute) -> Minute {
   }
 
   since
-}
-
-// The rest of this file is only for the claims above.
-
-spec fn Link.is_true_of(self, history: History) -> Bool {
-  other = @overtaken else return @time_after == history.time_after(@job)
-  history.last_awaited(other) == @job
-    and history.was_overtaken(other, @job)
-    and @time_after >= time_through(history, other)
-    and @time_after >= history.time_after(@job)
-}
-
-// Whether the replay has got past the late arrival.
-spec fn has_arrived(ledger: Ledger, history: History) -> Bool {
-  every job: Job {
-    ledger.has_reached(history.arrival + time_through(history, job))
-  }
-}
-
-// Only what's been put back is charged, and no job for more than it slipped.
-pub spec fn is_fair(ledger: Ledger, flight: Flight, history: History, replayed: [Job]) -> Bool {
-  opaque
-
-  has_arrived(ledger, history) and every job: Job {
-    is_fair_to(
-      ledger,
-      flight,
-      history,
-      job,
-      replayed.has(job),
-      replayed.has(history.last_awaited(job) else job),
-    )
-  }
-}
-
-// A job is charged when it's put back, and when the one that overtook it is.
-pub spec fn is_fair_to(
-  ledger: Ledger,
-  flight: Flight,
-  history: History,
-  job: Job,
-  is_back: Bool,
-  is_overtaker_back: Bool,
-) -> Bool {
-  (overrun, late, lost) = (
-    ledger.charged(:overrun(job)),
-    ledger.charged(:late_start(job)),
-    ledger.charged(:lost_turn(job)),
-  )
-  (if is_back { are_own_slips(flight, history, job, overrun, late) } else { overrun == late == 0 })
-    and (if is_overtaker_back { is_own_loss(flight, history, job, lost) } else { lost == 0 })
-    and every reason: Reason {
-      ledger.charged(:held(job, reason))
-        <= (if is_back { held_while_waiting(flight, history, job, reason) } else { 0 })
-          + (if is_overtaker_back { held_before_waiting(flight, history, job, reason) } else { 0 })
-    }
-}
-
-// What putting back one link may add.
-spec fn is_fair_step(
-  before: Ledger,
-  after: Ledger,
-  flight: Flight,
-  history: History,
-  link: Link,
-) -> Bool {
-  job = link.job
-  are_own_slips(
-    flight,
-    history,
-    job,
-    after.gain(:overrun(job), before),
-    after.gain(:late_start(job), before),
-  )
-    and (every reason: Reason {
-      after.gain(:held(job, reason), before) <= held_while_waiting(flight, history, job, reason)
-    })
-    and if link.overtaken is some(other) {
-      is_own_loss(flight, history, other, after.gain(:lost_turn(other), before))
-        and every reason: Reason {
-          after.gain(:held(other, reason), before)
-            <= held_before_waiting(flight, history, other, reason)
-        }
-    }
-}
-
-spec fn are_own_slips(flight: Flight, history: History, job: Job, overrun: Int, late: Int) -> Bool {
-  overrun <= max(0, history.end(job) - history.start(job) - history.rules.minutes.of(job))
-    and if flight.has_holds_in_order(job) { late <= history.start(job) - history.free_at(job) }
-}
-
-spec fn is_own_loss(flight: Flight, history: History, job: Job, lost: Int) -> Bool {
-  if not flight.holds.any(hold => hold.job == job) {
-    lost <= history.free_at(job) - history.arrival and every needed: Job {
-      if needs(job, needed) { lost <= history.free_at(job) - history.end(needed) }
-    }
-  }
-}
-
-spec fn held_before_waiting(flight: Flight, history: History, job: Job, reason: Reason) -> Int {
-  minutes_held(flight.holds, job, reason, history.arrival, waiting_since(flight, history, job))
-}
-
-spec fn held_while_waiting(flight: Flight, history: History, job: Job, reason: Reason) -> Int {
-  minutes_held(flight.holds, job, reason, waiting_since(flight, history, job), history.start(job))
-}
-
-proof fn stays_fair(
-  before: Ledger,
-  after: Ledger,
-  flight: Flight,
-  history: History,
-  replayed: [Job],
-  link: Link,
-) {
-  require is_fair(before, flight, history, replayed) and not replayed.has(link.job)
-  require link.is_true_of(history) and after.continues(before)
-  require is_fair_step(before, after, flight, history, link)
-  require every cause: Cause {
-    link.can_be_charged_for(cause) or after.agrees_on(cause, before)
-  }
-
-  claim is_fair(after, flight, history, replayed + [link.job])
-}
-
-spec fn replay_time(history: History, link: Link, start: Int) -> Int {
-  min(
-    link.ceiling,
-    min(start + history.fair_minutes(link.job), history.end(link.job)) + link.time_after,
-  )
-}
-
-// The least time from a job's start to departure.
-spec fn time_through(history: History, job: Job) -> Int {
-  history.fair_minutes(job) + history.time_after(job)
-}
-
-// Whether the replay has reached the time when `job` stopped waiting for `earlier`.
-spec fn has_caught_up(
-  ledger: Ledger,
-  flight: Flight,
-  history: History,
-  ceiling: Minute,
-  job: Job,
-  earlier: Job,
-) -> Bool {
-  since = start_of_holds(flight, job, history.end(earlier))
-  ledger.has_reached(min(ceiling, since + time_through(history, job)))
-}
-
-spec fn has_no_gap(ledger: Ledger, flight: Flight, history: History, link: Link) -> Bool {
-  if link.overtaken is some(other) {
-    link.time_after >= time_through(history, other)
-      and if history.need_behind_overtaker(other) is some(needed) {
-        has_caught_up(ledger, flight, history, link.ceiling, other, needed)
-      }
-  } else {
-    link.time_after == history.time_after(link.job)
-      and if history.last_awaited(link.job) is some(earlier) {
-        has_caught_up(ledger, flight, history, link.ceiling, link.job, earlier)
-      }
-  }
-}
-
-spec fn is_replayed_in_full(ledger: Ledger, flight: Flight, history: History, link: Link) -> Bool {
-  if link.overtaken is some(other) {
-    has_caught_up(ledger, flight, history, link.ceiling, other, link.job)
-  } else {
-    ledger.has_reached(min(link.ceiling, history.end(link.job) + link.time_after))
-  }
-}
-
-// Until a job is free to start, its holds leave no minute of its wait to be a late start.
-proof fn holds_lead_up_to(
-  ledger: Ledger,
-  flight: Flight,
-  history: History,
-  link: Link,
-  count: Int,
-  time: Minute,
-) {
-  require flight.has_holds_in_order(link.job) and time <= history.free_at(link.job)
-  require 0 <= count <= flight.holds.size
-  require if count < flight.holds.size {
-    flight.holds[count].job == link.job and time <= flight.holds[count].since
-  }
-
-  require ledger.has_reached(replay_time(history, link, waiting_since(flight, history, link.job)))
-  require every done in 0..count {
-    if flight.holds[done].job == link.job and flight.holds[done].since < history.start(link.job) {
-      ledger.has_reached(
-        replay_time(history, link, min(flight.holds[done].until, history.start(link.job)))
-      )
-    }
-  }
-
-  claim ledger.has_reached(replay_time(history, link, time))
-
-  if time > waiting_since(flight, history, link.job) {
-    prove flight.was_on_hold(link.job, time, time)
-  }
-}
-
-// What's known of a job once the whole chain has been put back.
-pub spec fn is_within_slips(ledger: Ledger, flight: Flight, history: History, job: Job) -> Bool {
-  are_own_slips(
-    flight,
-    history,
-    job,
-    ledger.charged(:overrun(job)),
-    ledger.charged(:late_start(job)),
-  )
-    and is_own_loss(flight, history, job, ledger.charged(:lost_turn(job)))
-    and every reason: Reason {
-      ledger.charged(:held(job, reason))
-        <= minutes_held(flight.holds, job, reason, history.arrival, history.start(job))
-    }
-}
-
-pub proof fn fair_in_the_end(ledger: Ledger, flight: Flight, history: History, job: Job) {
-  require is_fair(ledger, flight, history, Job.all)
-  claim is_within_slips(ledger, flight, history, job)
-
-  prove is_fair_to(ledger, flight, history, job, true, true)
-  prove every reason: Reason {
-    held_before_waiting(flight, history, job, reason)
-        + held_while_waiting(flight, history, job, reason)
-      == minutes_held(flight.holds, job, reason, history.arrival, history.start(job))
-  } by {
-    held_minutes_join(
-      flight.holds,
-      job,
-      reason,
-      history.arrival,
-      waiting_since(flight, history, job),
-      history.start(job),
-    )
-  }
-}
-
-proof fn held_minutes_join(
-  holds: [Hold],
-  job: Job,
-  reason: Reason,
-  from: Int,
-  middle: Int,
-  to: Int,
-) {
-  require from <= middle <= to
-  claim minutes_held(holds, job, reason, from, middle)
-      + minutes_held(holds, job, reason, middle, to)
-    == minutes_held(holds, job, reason, from, to)
-
-  if holds.size > 0 {
-    held_minutes_join(holds[..holds.size - 1], job, reason, from, middle, to)
-  }
 }

@@ -1,0 +1,73 @@
+// What the claims in blame.stet mean. It's all read from a flight's log and its airline's rules,
+// and none of it calls the code that divides a delay.
+import ./flight { Flight, Reason, minutes_held }
+import ./forecast { standard_turn }
+import ./jobs { Job, needs }
+
+// The minutes of delay before the slot in which the aircraft was ready, or had been forecast to be.
+pub spec fn slot_minutes(flight: Flight) -> Int {
+  (some(slot), some(closed), some(left)) =
+    (flight.slot, flight.progress(:closing).end(), flight.departure()) else return 0
+  max(0, min(slot.time, left) - max(flight.due_out, min(slot.ready_then, closed)))
+}
+
+pub spec fn minutes_between(flight: Flight, earlier: Job, job: Job) -> Int {
+  (:done(_, end), :done(start, _)) = (flight.progress(earlier), flight.progress(job)) else return 0
+  start - end
+}
+
+pub spec fn minutes_from_arrival(flight: Flight, job: Job) -> Int {
+  (some(arrival), :done(start, _)) = (flight.arrival(), flight.progress(job)) else return 0
+  start - arrival
+}
+
+pub spec fn is_within_wait(flight: Flight, job: Job, minutes: Int) -> Bool {
+  minutes <= minutes_from_arrival(flight, job) and every earlier: Job {
+    if waited_for(flight, job, earlier) { minutes <= minutes_between(flight, earlier, job) }
+  }
+}
+
+// How long a job was on hold for one reason, from the aircraft's arrival until it started.
+pub spec fn minutes_on_hold(flight: Flight, job: Job, reason: Reason) -> Int {
+  (some(arrival), :done(start, _)) = (flight.arrival(), flight.progress(job)) else return 0
+  minutes_held(flight.holds, job, reason, arrival, start)
+}
+
+// Whether, by the log, `job` had to wait for `earlier`.
+pub spec fn waited_for(flight: Flight, job: Job, earlier: Job) -> Bool {
+  (:done(start, end), :done(its_start, its_end)) =
+    (flight.progress(job), flight.progress(earlier)) else return false
+  flight.rules().links(job, earlier)
+    and its_end <= start
+    and (its_start < end or Int(earlier) < Int(job))
+}
+
+// A job held something up if it was closing up, or if another job was left waiting for it when
+// everything else that it had to wait for was done, or would have been if it hadn't been overtaken.
+pub spec fn held_anything_up(flight: Flight, job: Job) -> Bool {
+  opaque
+
+  job == :closing or any next: Job {
+    held_up(flight, job, next) or held_up_overtaken(flight, job, next)
+  }
+}
+
+pub spec fn held_up(flight: Flight, job: Job, next: Job) -> Bool {
+  end = flight.progress(job).end() else return false
+  waited_for(flight, next, job) and every other: Job {
+    if waited_for(flight, next, other) { flight.progress(other).is_done_by(end) }
+  }
+}
+
+// `next` was held up by a job that the plan has after it, and `job` ended last of those it needs.
+pub spec fn held_up_overtaken(flight: Flight, job: Job, next: Job) -> Bool {
+  end = flight.progress(job).end() else return false
+  plan = standard_turn(flight.rules()).spans
+  needs(next, job)
+    and (every other: Job {
+      if needs(next, other) { flight.progress(other).is_done_by(end) }
+    })
+    and any ahead: Job {
+      held_up(flight, ahead, next) and plan.of(next).start < plan.of(ahead).start
+    }
+}
