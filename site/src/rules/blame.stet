@@ -6,15 +6,17 @@
 // never put back, and one that spare time soaks up moves nothing, so neither is charged.
 // Whatever moves the replay through the slot's minutes, those are the slot's.
 import ./by_the_log {
-  held_anything_up, held_up, held_up_overtaken, is_within_wait, minutes_between,
-  minutes_from_arrival, minutes_on_hold, slot_minutes, waited_for,
+  brisk, minutes_made_up, quickest_in_any_order, delay_before, is_delay_with_no_slips,
+  is_planned_to_wait, kept_planned_order, quickest_turn, held_anything_up, held_up,
+  held_up_overtaken, is_within_wait, minutes_between, minutes_from_arrival, minutes_on_hold,
+  slot_minutes, waited_for,
 }
 import ./flight { Flight, Reason }
-import ./forecast { Span }
+import ./forecast { Span, standard_turn }
 import ./history { History }
-import ./jobs { Job, needs }
+import ./jobs { Job, PerJob, needs }
 import ./ledger { Cause, Ledger }
-import ./replay { charge_chain, is_fair, is_within_slips, fair_in_the_end }
+import ./replay { charge_chain, is_fair, is_within_slips, fair_in_the_end, starts_fair }
 
 part proofs/blame
 
@@ -67,6 +69,38 @@ pub fn divide_delay(flight: Flight) -> Map<Cause, Int> {
     (result.get(:late_push) else 0) <= left - closed
   }
 
+  // A tight schedule gets what the turn would have cost with the aircraft in on time. A late
+  // arrival gets all that it adds to that, and a slow departure all that comes after closing up.
+  claim if flight.arrival() is some(arrival) {
+    is_delay_with_no_slips(flight, min(arrival, flight.due_in), result.get(:tight_schedule) else 0)
+  }
+
+  claim if flight.arrival() is some(arrival) {
+    is_delay_with_no_slips(
+      flight,
+      arrival,
+      (result.get(:tight_schedule) else 0) + (result.get(:late_arrival) else 0),
+    )
+  }
+
+  claim if flight.departure() is some(left) and flight.progress(:closing).end() is some(closed) {
+    (result.get(:late_push) else 0) == delay_before(flight, left) - delay_before(flight, closed)
+  }
+
+  // So a schedule that has room for the turn is never blamed. And in the simplest case, the airline
+  // is told just how late its aircraft came in, less that schedule's spare time.
+  spec spare = flight.due_out - flight.due_in - standard_turn(flight.rules()).ready
+  claim if spare >= 0 { not result.has(:tight_schedule) }
+  claim if flight.arrival() is some(arrival) and flight.departure() is some(left) {
+    if spare >= 0
+        and flight.slot is none
+        and kept_planned_order(flight)
+        and minutes_made_up(flight) == 0 {
+      (result.get(:late_arrival) else 0)
+        == max(0, min(arrival - flight.due_in - spare, left - flight.due_out))
+    }
+  }
+
   // The slot gets just its own minutes, so the other causes share only the rest.
   claim (result.get(:slot) else 0) == slot_minutes(flight)
 
@@ -79,18 +113,57 @@ pub fn divide_delay(flight: Flight) -> Map<Cause, Int> {
 
   history = History.of(flight) else return Map()
   var ledger = Ledger(flight.due_out, history.departure, slot_span(flight, history))
-  turn = history.fair_turn()
-  ledger.charge(:tight_schedule, min(history.arrival, flight.due_in) + turn)
-  ledger.charge(:late_arrival, history.arrival + turn)
+  charge_inherited(edit ledger, flight, history)
   charge_chain(edit ledger, flight, history)
+  prove ledger.reached == max(flight.due_out, history.end(:closing))
+  prove ledger.charged(:late_push) == 0
+  proof counts_delay_before(ledger, flight, history, history.end(:closing))
+  spec closed = ledger
   ledger.charge(:late_push, history.departure)
+  proof counts_delay_before(ledger, flight, history, history.departure)
   proof the_chain_held_things_up(flight, history)
   prove ledger.slot == slot_span(flight, history) and ledger.due == flight.due_out
   prove ledger.reached == max(flight.due_out, history.departure)
   prove ledger.charged(:slot) == slot_minutes(flight)
-  proof waits_are_true_to_the_log(ledger, flight, history)
+  proof waits_are_true_to_the_log(closed, flight, history)
   prove every cause, _ in ledger.shares { cause.job() is none or cause.is_on(history.chain()) }
   ledger.shares
+}
+
+// Replays the turn with no slips, first from an arrival on time and then from the real one.
+fn charge_inherited(edit ledger: Ledger, flight: Flight, history: History) {
+  proved require history.is_true_of(flight) and is_ledger_of(ledger, flight, history)
+  proved require ledger.shares.is_empty() and ledger.reached == ledger.due
+  claim ledger.continues(old ledger) and is_fair(ledger, flight, history, [])
+  claim every cause: Cause {
+    cause is (:tight_schedule | :late_arrival | :slot) or ledger.charged(cause) == 0
+  }
+
+  claim ledger.charged(:late_arrival) <= max(0, history.arrival - flight.due_in)
+  claim is_delay_with_no_slips(
+    flight,
+    min(history.arrival, flight.due_in),
+    ledger.charged(:tight_schedule),
+  )
+  claim is_delay_with_no_slips(
+    flight,
+    history.arrival,
+    ledger.charged(:tight_schedule) + ledger.charged(:late_arrival),
+  )
+
+  turn = history.fair_turn()
+  proof fair_turn_is_no_quicker(flight, history, turn)
+  ledger.charge(:tight_schedule, min(history.arrival, flight.due_in) + turn)
+  proof counts_delay_with_no_slips(
+    ledger,
+    flight,
+    history,
+    min(history.arrival, flight.due_in),
+    turn,
+  )
+  ledger.charge(:late_arrival, history.arrival + turn)
+  proof counts_delay_with_no_slips(ledger, flight, history, history.arrival, turn)
+  proof starts_fair(ledger, flight, history)
 }
 
 // The slot's minutes run up to it from when the aircraft was forecast to be ready, or from when it

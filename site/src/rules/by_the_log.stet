@@ -1,5 +1,6 @@
 // What the claims in blame.stet mean. It's all read from a flight's log and its airline's rules,
 // and none of it calls the code that divides a delay.
+import ./airline { Rules }
 import ./flight { Flight, Reason, minutes_held }
 import ./forecast { standard_turn }
 import ./jobs { Job, needs }
@@ -70,4 +71,66 @@ pub spec fn held_up_overtaken(flight: Flight, job: Job, next: Job) -> Bool {
     and any ahead: Job {
       held_up(flight, ahead, next) and plan.of(next).start < plan.of(ahead).start
     }
+}
+
+// The minutes of delay before `time`, apart from the slot's.
+pub spec fn delay_before(flight: Flight, time: Int) -> Int {
+  (some(closed), some(left)) = (flight.progress(:closing).end(), flight.departure()) else return 0
+  until = min(time, left)
+  slot = flight.slot else return max(0, until - flight.due_out)
+  slots_own = min(slot.time, until) - max(flight.due_out, min(slot.ready_then, closed))
+  max(0, until - flight.due_out) - max(0, slots_own)
+}
+
+// Whether `minutes` is the delay that a turn from `start` would have with no slips. How long that
+// turn is depends on the time that the crews made up, so it's only exact if they made up none.
+pub spec fn is_delay_with_no_slips(flight: Flight, start: Int, minutes: Int) -> Bool {
+  delay_before(flight, start + quickest_turn(flight))
+    <= minutes
+    <= delay_before(flight, start + standard_turn(flight.rules()).ready)
+}
+
+// A job's planned minutes, or fewer if it took fewer.
+pub spec fn brisk(flight: Flight, job: Job) -> Int {
+  claim result <= flight.planned(job)
+
+  :done(start, end) = flight.progress(job) else return flight.planned(job)
+  min(flight.planned(job), end - start)
+}
+
+// The shortest that the turn can be said to be, given the time that the crews made up.
+pub spec fn quickest_turn(flight: Flight) -> Int {
+  opaque
+
+  claim if kept_planned_order(flight) {
+    result >= standard_turn(flight.rules()).ready - minutes_made_up(flight)
+  }
+
+  if not kept_planned_order(flight) { return quickest_in_any_order(flight) }
+  max(quickest_in_any_order(flight), standard_turn(flight.rules()).ready - minutes_made_up(flight))
+}
+
+// The cabin, the bags and the fuel each have to be seen to before closing up.
+pub spec fn quickest_in_any_order(flight: Flight) -> Int {
+  cabin = brisk(flight, :stairs)
+    + brisk(flight, :unloading)
+    + brisk(flight, :cleaning)
+    + brisk(flight, :boarding)
+  bags = brisk(flight, :bags_off) + brisk(flight, :bags_on)
+  max(cabin, max(bags, brisk(flight, :fueling))) + brisk(flight, :closing)
+}
+
+pub spec fn minutes_made_up(flight: Flight) -> Int {
+  Job.all.sum(job => flight.planned(job) - brisk(flight, job))
+}
+
+pub spec fn kept_planned_order(flight: Flight) -> Bool {
+  every job: Job, later: Job {
+    if is_planned_to_wait(flight.rules(), later, job) { waited_for(flight, later, job) }
+  }
+}
+
+pub spec fn is_planned_to_wait(rules: Rules, job: Job, earlier: Job) -> Bool {
+  plan = standard_turn(rules).spans
+  rules.links(job, earlier) and plan.of(earlier).end <= plan.of(job).start
 }

@@ -2,7 +2,7 @@
 // gone.
 import ./airline { Rules }
 import ./flight { Flight }
-import ./forecast { Span, standard_turn }
+import ./forecast { Span, is_plan, standard_turn }
 import ./jobs { Job, PerJob, job_count, needs }
 import ./log { Minute }
 
@@ -13,7 +13,7 @@ pub type History {
   spans: PerJob<Span>,
 
   // The spans of the turn by the book, which show the order that was planned.
-  standard: PerJob<Span>,
+  pub readonly standard: PerJob<Span>,
 }
   claim every job: Job {
     @arrival <= @spans.of(job).start <= @spans.of(job).end <= @departure
@@ -21,6 +21,7 @@ pub type History {
   claim every job: Job, needed: Job {
     if needs(job, needed) { @spans.of(needed).end <= @spans.of(job).start }
   }
+  claim is_plan(@rules, @standard)
 
 // There's a history once the aircraft has left.
 pub fn History.of(flight: Flight) -> History? {
@@ -46,7 +47,8 @@ pub fn History.of(flight: Flight) -> History? {
 
 pub spec fn History.is_true_of(self, flight: Flight) -> Bool {
   @rules == flight.rules()
-    and @standard == standard_turn(@rules).spans
+    and standard_turn(flight.rules()) returns _
+    and @standard == standard_turn(flight.rules()).spans
     and flight.arrival() == @arrival
     and flight.departure() == @departure
     and every job: Job { flight.progress(job) == :done(@start(job), @end(job)) }
@@ -153,6 +155,7 @@ pub fn History.fair_end(self, job: Job) -> Minute {
 // The least time from a job's end to departure, had no later job slipped or gone out of order.
 pub fn History.time_after(self, job: Job) -> Int {
   claim result >= 0
+  claim @end(job) + result <= @end(:closing) and result <= @planned_time_left(job)
   claim every later: Job {
     if @followed(later, job) and not @was_overtaken(later, job) {
       result >= @fair_minutes(later) + @time_after(later)
@@ -174,7 +177,10 @@ pub fn History.time_after(self, job: Job) -> Int {
 // What that one got done while this one was waiting for what it needs is time made up, and doesn't
 // count.
 pub fn History.time_after_in_turn(self, job: Job) -> Int {
-  claim result >= @time_after(job)
+  claim @time_after(job) <= result <= @planned_time_left(job)
+  claim every needed: Job {
+    if needs(job, needed) { @end(needed) + @fair_minutes(job) + result <= @end(:closing) }
+  }
 
   least = @time_after(job)
   (some(ahead), some(needed)) = (@last_awaited(job), @need_behind_overtaker(job)) else return least
@@ -183,6 +189,8 @@ pub fn History.time_after_in_turn(self, job: Job) -> Int {
 
 // The same if every job had been done in the planned order.
 fn History.time_after_as_planned(self, job: Job) -> Int {
+  claim result <= @planned_time_left(job)
+
   var longest = 0
   for later in Job.all {
     if @rules.links(job, later) and @is_planned_before(job, later) {
@@ -193,9 +201,21 @@ fn History.time_after_as_planned(self, job: Job) -> Int {
   longest
 }
 
+pub spec fn History.has_room_for_each_job(self, turn: Int) -> Bool {
+  every job: Job {
+    @time_after(job) returns _ and turn >= @fair_minutes(job) + @time_after(job)
+  }
+}
+
+// How long before departure the plan has a job end.
+pub spec fn History.planned_time_left(self, job: Job) -> Int {
+  @standard.of(:closing).end - @standard.of(job).end
+}
+
 // The least time from arrival to departure.
 pub fn History.fair_turn(self) -> Int {
-  claim every job: Job { result >= @fair_minutes(job) + @time_after(job) }
+  claim @has_room_for_each_job(result)
+  claim @arrival + result <= @end(:closing) and result <= @standard.of(:closing).end
 
   Job.all.map(job => @fair_length(job) + @time_after(job)).max() else 0
 }

@@ -34,6 +34,7 @@ spec fn Link.can_be_charged_for(self, cause: Cause) -> Bool {
 pub fn charge_chain(edit ledger: Ledger, flight: Flight, history: History) {
   proved require is_fair(ledger, flight, history, [])
   claim ledger.continues(old ledger) and ledger.has_reached(history.end(:closing))
+  claim ledger.reached <= max(ledger.due, history.end(:closing))
   claim is_fair(ledger, flight, history, Job.all)
   claim every cause: Cause {
     cause.is_on(history.chain()) or ledger.agrees_on(cause, old ledger)
@@ -348,6 +349,11 @@ fn departure_if_started(history: History, link: Link, start: Minute) -> Minute {
 fn link_before(flight: Flight, history: History, next: Link, job: Job) -> Link {
   claim result.job == job and result.ceiling <= next.ceiling
   claim result.time_after >= history.time_after(job)
+  claim if history.last_awaited(next.job) == job
+      and history.end(next.job) + next.time_after <= history.end(:closing) {
+    history.end(job) + result.time_after <= history.end(:closing)
+  }
+
   claim if history.was_overtaken(next.job, job) {
     result.overtaken == next.job
   } else {

@@ -53,3 +53,118 @@ proof fn waits_are_true_to_the_log(ledger: Ledger, flight: Flight, history: Hist
     if waited_for(flight, job, earlier) { history.end(earlier) <= history.free_at(job) }
   }
 }
+
+spec fn is_ledger_of(ledger: Ledger, flight: Flight, history: History) -> Bool {
+  ledger.due == flight.due_out
+    and ledger.limit == max(flight.due_out, history.departure)
+    and ledger.slot == slot_span(flight, history)
+}
+
+proof fn counts_delay_before(ledger: Ledger, flight: Flight, history: History, time: Int) {
+  require history.is_true_of(flight) and is_ledger_of(ledger, flight, history)
+  require ledger.reached == max(ledger.due, min(time, ledger.limit))
+  claim ledger.reached - ledger.due - ledger.charged(:slot) == delay_before(flight, time)
+}
+
+proof fn counts_delay_with_no_slips(
+  ledger: Ledger,
+  flight: Flight,
+  history: History,
+  start: Int,
+  turn: Int,
+) {
+  require history.is_true_of(flight) and is_ledger_of(ledger, flight, history)
+  require ledger.reached == max(ledger.due, min(start + turn, ledger.limit))
+  require quickest_turn(flight) <= turn <= history.standard.of(:closing).end
+  claim is_delay_with_no_slips(flight, start, ledger.reached - ledger.due - ledger.charged(:slot))
+
+  counts_delay_before(ledger, flight, history, start + turn)
+}
+
+proof fn fair_turn_is_no_quicker(flight: Flight, history: History, turn: Int) {
+  require history.is_true_of(flight)
+  require history.has_room_for_each_job(turn)
+  claim quickest_turn(flight) <= turn
+
+  needs_take_their_time(flight, history, turn)
+  if kept_planned_order(flight) {
+    plan_is_kept_up_to(flight, history, turn, :closing)
+    prove made_up_by(flight, history.standard, history.standard.of(:closing).end)
+      <= minutes_made_up(flight)
+    prove standard_turn(flight.rules()).ready - minutes_made_up(flight) <= turn
+  }
+}
+
+proof fn needs_take_their_time(flight: Flight, history: History, turn: Int) {
+  require history.is_true_of(flight)
+  require history.has_room_for_each_job(turn)
+  claim quickest_in_any_order(flight) <= turn
+
+  prove every job: Job { turn >= brisk(flight, job) + history.time_after(job) }
+  prove every job: Job, needed: Job {
+    if needs(job, needed) {
+      history.time_after(needed) >= brisk(flight, job) + history.time_after(job)
+    }
+  }
+
+  spec closing = brisk(flight, :closing)
+  prove history.time_after(:boarding) >= closing
+  prove history.time_after(:cleaning) >= brisk(flight, :boarding) + closing
+  prove history.time_after(:unloading)
+    >= brisk(flight, :cleaning) + brisk(flight, :boarding) + closing
+  prove history.time_after(:stairs)
+    >= brisk(flight, :unloading) + brisk(flight, :cleaning) + brisk(flight, :boarding) + closing
+  prove turn
+    >= brisk(flight, :stairs)
+      + brisk(flight, :unloading)
+      + brisk(flight, :cleaning)
+      + brisk(flight, :boarding)
+      + closing
+  prove history.time_after(:bags_on) >= closing
+  prove history.time_after(:bags_off) >= brisk(flight, :bags_on) + closing
+  prove turn >= brisk(flight, :bags_off) + brisk(flight, :bags_on) + closing
+  prove history.time_after(:fueling) >= closing
+  prove turn >= brisk(flight, :fueling) + closing
+}
+
+// The time made up by the jobs that are planned to be done by `time`.
+spec fn made_up_by(flight: Flight, plan: PerJob<Span>, time: Int) -> Int {
+  opaque
+
+  claim result >= 0
+
+  Job.all.sum(job => if plan.of(job).end <= time {
+    flight.planned(job) - brisk(flight, job)
+  } else {
+    0
+  })
+}
+
+// The plan has no gaps, so each job is at the end of a line of jobs that goes back to the arrival.
+proof fn plan_is_kept_up_to(flight: Flight, history: History, turn: Int, job: Job) {
+  require history.is_true_of(flight) and kept_planned_order(flight)
+  require history.has_room_for_each_job(turn)
+  decreases history.standard.of(job).start
+  claim turn
+    >= history.standard.of(job).end
+      - made_up_by(flight, history.standard, history.standard.of(job).end)
+      + history.time_after(job)
+
+  spec plan = history.standard
+  spec span = plan.of(job)
+  prove brisk(flight, job) <= history.fair_minutes(job)
+    and span.end == span.start + flight.planned(job)
+  prove made_up_by(flight, plan, span.end)
+    >= made_up_by(flight, plan, span.start) + flight.planned(job) - brisk(flight, job)
+  if Job.all.first_where(
+    other => flight.rules().links(job, other) and plan.of(other).end == span.start
+  ) is some(earlier) {
+    plan_is_kept_up_to(flight, history, turn, earlier)
+    prove is_planned_to_wait(flight.rules(), job, earlier)
+    prove history.followed(job, earlier) and not history.was_overtaken(job, earlier)
+    prove history.time_after(earlier) >= brisk(flight, job) + history.time_after(job)
+    prove turn >= span.start - made_up_by(flight, plan, span.start) + history.time_after(earlier)
+  } else {
+    prove span.start == 0
+  }
+}

@@ -2,6 +2,7 @@
 part of replay
 
 spec fn Link.is_true_of(self, history: History) -> Bool {
+  if history.end(@job) + @time_after > history.end(:closing) { return false }
   other = @overtaken else return @time_after == history.time_after(@job)
   history.last_awaited(other) == @job
     and history.was_overtaken(other, @job)
@@ -20,16 +21,18 @@ spec fn has_arrived(ledger: Ledger, history: History) -> Bool {
 pub spec fn is_fair(ledger: Ledger, flight: Flight, history: History, replayed: [Job]) -> Bool {
   opaque
 
-  has_arrived(ledger, history) and every job: Job {
-    is_fair_to(
-      ledger,
-      flight,
-      history,
-      job,
-      replayed.has(job),
-      replayed.has(history.last_awaited(job) else job),
-    )
-  }
+  has_arrived(ledger, history)
+    and ledger.reached <= max(ledger.due, history.end(:closing))
+    and every job: Job {
+      is_fair_to(
+        ledger,
+        flight,
+        history,
+        job,
+        replayed.has(job),
+        replayed.has(history.last_awaited(job) else job),
+      )
+    }
 }
 
 // A job is charged when it's put back, and when the one that overtook it is.
@@ -64,13 +67,14 @@ spec fn is_fair_step(
   link: Link,
 ) -> Bool {
   job = link.job
-  are_own_slips(
-    flight,
-    history,
-    job,
-    after.gain(:overrun(job), before),
-    after.gain(:late_start(job), before),
-  )
+  after.reached <= max(before.reached, history.end(:closing))
+    and are_own_slips(
+      flight,
+      history,
+      job,
+      after.gain(:overrun(job), before),
+      after.gain(:late_start(job), before),
+    )
     and (every reason: Reason {
       after.gain(:held(job, reason), before) <= held_while_waiting(flight, history, job, reason)
     })
@@ -253,4 +257,10 @@ proof fn held_minutes_join(
   if holds.size > 0 {
     held_minutes_join(holds[..holds.size - 1], job, reason, from, middle, to)
   }
+}
+
+pub proof fn starts_fair(ledger: Ledger, flight: Flight, history: History) {
+  require has_arrived(ledger, history) and ledger.reached <= max(ledger.due, history.end(:closing))
+  require every cause: Cause { cause.job() is none or ledger.charged(cause) == 0 }
+  claim is_fair(ledger, flight, history, [])
 }
