@@ -7,16 +7,18 @@
 // Whatever moves the replay through the slot's minutes, those are the slot's.
 import ./by_the_log {
   brisk, minutes_made_up, quickest_in_any_order, delay_before, is_delay_with_no_slips,
-  is_planned_to_wait, kept_planned_order, quickest_turn, held_anything_up, held_up,
-  held_up_overtaken, is_within_wait, minutes_between, minutes_from_arrival, minutes_on_hold,
-  slot_minutes, waited_for,
+  is_planned_to_wait, kept_planned_order, quickest_turn, held_up_departure, minutes_past_spare_time,
+  overran_while_awaited, kept_waiting, lead_to_closing, held_up, held_up_overtaken, is_within_wait,
+  minutes_between, minutes_from_arrival, minutes_on_hold, slot_minutes, waited_for,
 }
 import ./flight { Flight, Reason }
 import ./forecast { Span, standard_turn }
 import ./history { History }
 import ./jobs { Job, PerJob, needs }
 import ./ledger { Cause, Ledger }
-import ./replay { charge_chain, is_fair, is_within_slips, fair_in_the_end, starts_fair }
+import ./replay {
+  charge_chain, is_fair, is_within_slips, fair_in_the_end, starts_fair, awaited_until,
+}
 
 part proofs/blame
 
@@ -26,9 +28,20 @@ pub fn divide_delay(flight: Flight) -> Map<Cause, Int> {
   claim result.values().sum() == max(0, (flight.departure() else flight.due_out) - flight.due_out)
   claim every _, minutes in result { minutes > 0 }
 
-  // A job that held nothing up gets no blame of any kind.
+  // A job that departure never waited for gets no blame of any kind.
   claim every cause, _ in result {
-    if cause.job() is some(job) { held_anything_up(flight, job) }
+    if cause.job() is some(job) { held_up_departure(flight, job) }
+  }
+
+  // Nor is a job charged for a slip that spare time soaked up.
+  claim every job: Job {
+    (result.get(:late_start(job)) else 0) + (result.get(:overrun(job)) else 0)
+      <= minutes_past_spare_time(flight, job)
+  }
+
+  // Nor for the part of an overrun in which the job that it kept waiting was on hold anyway.
+  claim every job: Job {
+    if result.get(:overrun(job)) is some(minutes) { overran_while_awaited(flight, job, minutes) }
   }
 
   // Unless it was on hold itself, a job isn't charged for its wait for one that it needs.
@@ -126,6 +139,7 @@ pub fn divide_delay(flight: Flight) -> Map<Cause, Int> {
   prove ledger.reached == max(flight.due_out, history.departure)
   prove ledger.charged(:slot) == slot_minutes(flight)
   proof waits_are_true_to_the_log(closed, flight, history)
+  proof slips_held_things_up(closed, flight, history)
   prove every cause, _ in ledger.shares { cause.job() is none or cause.is_on(history.chain()) }
   ledger.shares
 }

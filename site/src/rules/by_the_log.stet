@@ -2,8 +2,8 @@
 // and none of it calls the code that divides a delay.
 import ./airline { Rules }
 import ./flight { Flight, Reason, minutes_held }
-import ./forecast { standard_turn }
-import ./jobs { Job, needs }
+import ./forecast { Span, standard_turn }
+import ./jobs { Job, PerJob, needs }
 
 // The minutes of delay before the slot in which the aircraft was ready, or had been forecast to be.
 pub spec fn slot_minutes(flight: Flight) -> Int {
@@ -43,14 +43,26 @@ pub spec fn waited_for(flight: Flight, job: Job, earlier: Job) -> Bool {
     and (its_start < end or Int(earlier) < Int(job))
 }
 
-// A job held something up if it was closing up, or if another job was left waiting for it when
-// everything else that it had to wait for was done, or would have been if it hadn't been overtaken.
-pub spec fn held_anything_up(flight: Flight, job: Job) -> Bool {
+// Whether a line of jobs leads from this one to closing up, in which each kept the next waiting.
+pub spec fn held_up_departure(flight: Flight, job: Job) -> Bool {
   opaque
 
-  job == :closing or any next: Job {
-    held_up(flight, job, next) or held_up_overtaken(flight, job, next)
+  any jobs: List<Job> { jobs.has(job) and lead_to_closing(flight, jobs) }
+}
+
+// Each of these is closing up, or kept one waiting that's listed before it.
+pub spec fn lead_to_closing(flight: Flight, jobs: [Job]) -> Bool {
+  every at in 0..jobs.size {
+    jobs[at] == :closing or any next in 0..at { kept_waiting(flight, jobs[at], jobs[next]) }
   }
+}
+
+// Whether `next` was left waiting for `job` when everything else that it had to wait for was done,
+// or would have been if it hadn't been overtaken.
+pub spec fn kept_waiting(flight: Flight, job: Job, next: Job) -> Bool {
+  opaque
+
+  held_up(flight, job, next) or held_up_overtaken(flight, job, next)
 }
 
 pub spec fn held_up(flight: Flight, job: Job, next: Job) -> Bool {
@@ -133,4 +145,73 @@ pub spec fn kept_planned_order(flight: Flight) -> Bool {
 pub spec fn is_planned_to_wait(rules: Rules, job: Job, earlier: Job) -> Bool {
   plan = standard_turn(rules).spans
   rules.links(job, earlier) and plan.of(earlier).end <= plan.of(job).start
+}
+
+// Whether a job ran over by `minutes` while a job on the way to departure was waiting for it, and
+// before that one was put on any hold that outlasted it.
+pub spec fn overran_while_awaited(flight: Flight, job: Job, minutes: Int) -> Bool {
+  opaque
+
+  :done(start, end) = flight.progress(job) else return false
+  job == :closing or any next: Job {
+    kept_waiting(flight, job, next)
+      and held_up_departure(flight, next)
+      and every hold in flight.holds {
+        if hold.job == next and hold.since < end <= hold.until {
+          start + flight.planned(job) + minutes <= hold.since
+        }
+      }
+  }
+}
+
+// By how much a job ended too late for the rest of the turn, at its planned pace, to leave on time
+// or as soon as the arrival allowed.
+pub spec fn minutes_past_spare_time(flight: Flight, job: Job) -> Int {
+  opaque
+
+  claim result >= 0
+
+  (some(arrival), some(end)) = (flight.arrival(), flight.progress(job).end()) else return 0
+  leaves = end + work_after(flight, standard_turn(flight.rules()).spans, job)
+  max(0, leaves - max(flight.due_out, arrival + quickest_turn(flight)))
+}
+
+// The planned minutes that were still to come when a job ended, counting any job that it overtook.
+pub spec fn work_after(flight: Flight, plan: PerJob<Span>, job: Job) -> Int {
+  decreases Job.all.count(other => plan.of(other).start < plan.of(job).start)
+  claim result >= planned_work_after(flight.rules(), plan, job)
+  claim every other: Job {
+    if waited_for(flight, other, job) and plan.of(other).start < plan.of(job).start {
+      result >= flight.planned(other) + work_after(flight, plan, other)
+    }
+  }
+
+  var longest = planned_work_after(flight.rules(), plan, job)
+  for other in Job.all {
+    if waited_for(flight, other, job) and plan.of(other).start < plan.of(job).start {
+      longest = max(longest, flight.planned(other) + work_after(flight, plan, other))
+    }
+  }
+
+  longest
+}
+
+// The longest line of jobs that the plan has waiting for this one, each for the one before.
+pub spec fn planned_work_after(rules: Rules, plan: PerJob<Span>, job: Job) -> Int {
+  decreases Job.all.count(other => plan.of(job).start < plan.of(other).start)
+  claim result >= 0
+  claim every later: Job {
+    if rules.links(job, later) and plan.of(job).start < plan.of(later).start {
+      result >= rules.minutes.of(later) + planned_work_after(rules, plan, later)
+    }
+  }
+
+  var longest = 0
+  for later in Job.all {
+    if rules.links(job, later) and plan.of(job).start < plan.of(later).start {
+      longest = max(longest, rules.minutes.of(later) + planned_work_after(rules, plan, later))
+    }
+  }
+
+  longest
 }

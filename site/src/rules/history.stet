@@ -1,6 +1,7 @@
 // A finished turn, seen with hindsight: which job waited for which, and how fast it could have
 // gone.
 import ./airline { Rules }
+import ./by_the_log { planned_work_after }
 import ./flight { Flight }
 import ./forecast { Span, is_plan, standard_turn }
 import ./jobs { Job, PerJob, job_count, needs }
@@ -156,6 +157,7 @@ pub fn History.fair_end(self, job: Job) -> Minute {
 pub fn History.time_after(self, job: Job) -> Int {
   claim result >= 0
   claim @end(job) + result <= @end(:closing) and result <= @planned_time_left(job)
+  claim result <= planned_work_after(@rules, @standard, job)
   claim every later: Job {
     if @followed(later, job) and not @was_overtaken(later, job) {
       result >= @fair_minutes(later) + @time_after(later)
@@ -178,6 +180,7 @@ pub fn History.time_after(self, job: Job) -> Int {
 // count.
 pub fn History.time_after_in_turn(self, job: Job) -> Int {
   claim @time_after(job) <= result <= @planned_time_left(job)
+  claim result <= planned_work_after(@rules, @standard, job)
   claim every needed: Job {
     if needs(job, needed) { @end(needed) + @fair_minutes(job) + result <= @end(:closing) }
   }
@@ -189,7 +192,7 @@ pub fn History.time_after_in_turn(self, job: Job) -> Int {
 
 // The same if every job had been done in the planned order.
 fn History.time_after_as_planned(self, job: Job) -> Int {
-  claim result <= @planned_time_left(job)
+  claim result <= @planned_time_left(job) and result <= planned_work_after(@rules, @standard, job)
 
   var longest = 0
   for later in Job.all {
@@ -225,8 +228,8 @@ pub fn History.chain(self) -> List<Job> {
   claim terminates
   claim never panics
   claim result.first() == :closing
-  claim every job in result {
-    job == :closing or any next in result { @was_held_up_by(next, job) }
+  claim every at in 1..result.size {
+    any next in 0..at { @was_held_up_by(result[next], result[at]) }
   }
 
   claim every next in result {

@@ -1,4 +1,7 @@
 // Puts the slips along a turn's chain back into its replay, and charges each for what it costs.
+import ./by_the_log {
+  minutes_past_spare_time, planned_work_after, quickest_turn, waited_for, work_after,
+}
 import ./flight { Flight, Hold, Reason, minutes_held }
 import ./history { History }
 import ./jobs { Job, needs }
@@ -32,7 +35,7 @@ spec fn Link.can_be_charged_for(self, cause: Cause) -> Bool {
 }
 
 pub fn charge_chain(edit ledger: Ledger, flight: Flight, history: History) {
-  proved require is_fair(ledger, flight, history, [])
+  proved require history.is_true_of(flight) and is_fair(ledger, flight, history, [])
   claim ledger.continues(old ledger) and ledger.has_reached(history.end(:closing))
   claim ledger.reached <= max(ledger.due, history.end(:closing))
   claim is_fair(ledger, flight, history, Job.all)
@@ -60,6 +63,8 @@ fn put_back(
   link: Link,
 ) {
   proved require link.is_true_of(history) and is_fair(ledger, flight, history, replayed)
+  proved require history.is_true_of(flight) and link.is_bounded(flight, history)
+  proved require history.chain().has(link.job)
   claim ledger.continues(old ledger) and is_fair(ledger, flight, history, replayed)
   claim if history.chain().has(link.job) and history.chain().has(link.overtaken else link.job) {
     every cause: Cause {
@@ -86,6 +91,7 @@ fn put_back(
   if history.need_behind_overtaker(job) is some(needed) {
     in_turn = Link { ..link, time_after: max(link.time_after, history.time_after_in_turn(job)) }
     before = link_before(flight, history, in_turn, needed)
+    proof stays_bounded(flight, history, in_turn, before)
     put_back(edit ledger, edit replayed, flight, history, before)
 
     // The overtaker ended later than all of those, so it's still to be charged.
@@ -96,6 +102,7 @@ fn put_back(
 
   if history.last_awaited(job) is some(earlier) {
     before = link_before(flight, history, link, earlier)
+    proof stays_bounded(flight, history, link, before)
     put_back(edit ledger, edit replayed, flight, history, before)
   }
 
@@ -112,6 +119,7 @@ fn charge_once(
   link: Link,
 ) {
   proved require link.is_true_of(history) and is_fair(ledger, flight, history, replayed)
+  proved require history.is_true_of(flight) and link.is_bounded(flight, history)
   claim ledger.continues(old ledger) and is_fair(ledger, flight, history, replayed)
   claim every job in replayed { (old replayed).has(job) or job == link.job }
   claim every cause: Cause {
@@ -130,7 +138,8 @@ fn charge_once(
 }
 
 fn charge_job(edit ledger: Ledger, flight: Flight, history: History, link: Link) {
-  proved require link.is_true_of(history) and has_arrived(ledger, history)
+  proved require link.is_true_of(history) and has_arrived(ledger, flight, history)
+  proved require history.is_true_of(flight) and link.is_bounded(flight, history)
   claim ledger.continues(old ledger)
   claim every cause: Cause {
     link.can_be_charged_for(cause) or ledger.agrees_on(cause, old ledger)
@@ -153,6 +162,15 @@ fn charge_job(edit ledger: Ledger, flight: Flight, history: History, link: Link)
   ledger.charge(:overrun(link.job), min(moved.ceiling, history.end(link.job) + moved.time_after))
   prove ledger.gain(:overrun(job), old ledger)
     <= max(0, history.end(job) - history.start(job) - history.rules.minutes.of(job))
+  prove min(moved.ceiling - moved.time_after, history.end(job))
+    <= awaited_until(flight, history, job)
+  prove ledger.gain(:overrun(job), old ledger) <= max(
+    0,
+    awaited_until(flight, history, job) - history.start(job) - history.rules.minutes.of(job),
+  )
+  prove ledger.gain(:overrun(job), old ledger) + ledger.gain(:late_start(job), old ledger)
+    <= ledger.reached - old ledger.reached
+  prove ledger.reached - old ledger.reached <= minutes_past_spare_time(flight, job)
   prove if flight.has_holds_in_order(job) {
     ledger.gain(:late_start(job), old ledger) <= history.start(job) - history.free_at(job)
   }
@@ -348,7 +366,7 @@ fn departure_if_started(history: History, link: Link, start: Minute) -> Minute {
 
 fn link_before(flight: Flight, history: History, next: Link, job: Job) -> Link {
   claim result.job == job and result.ceiling <= next.ceiling
-  claim result.time_after >= history.time_after(job)
+  claim result.time_after >= history.time_after(job) and is_before(flight, history, next, result)
   claim if history.last_awaited(next.job) == job
       and history.end(next.job) + next.time_after <= history.end(:closing) {
     history.end(job) + result.time_after <= history.end(:closing)
@@ -389,6 +407,10 @@ fn link_before(flight: Flight, history: History, next: Link, job: Job) -> Link {
 // The start of the unbroken run of holds that a job was on at `time`, or else that time itself.
 fn start_of_holds(flight: Flight, job: Job, time: Minute) -> Minute {
   claim result <= time and (result == time or flight.holds.any(hold => hold.job == job))
+  claim every hold in flight.holds {
+    if hold.job == job and hold.since < time <= hold.until { result <= hold.since }
+  }
+
   claim every minute: Minute {
     if result < minute <= time { flight.was_on_hold(job, minute, minute) }
   }

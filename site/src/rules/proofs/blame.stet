@@ -3,7 +3,10 @@ part of blame
 
 proof fn the_chain_held_things_up(flight: Flight, history: History) {
   require history.is_true_of(flight)
-  claim every job in history.chain() { held_anything_up(flight, job) }
+  claim every job in history.chain() { held_up_departure(flight, job) }
+  claim every next: Job, job: Job {
+    if history.was_held_up_by(next, job) { kept_waiting(flight, job, next) }
+  }
 
   prove every next: Job, job: Job {
     if history.last_awaited(next) == job { held_up(flight, job, next) }
@@ -12,6 +15,12 @@ proof fn the_chain_held_things_up(flight: Flight, history: History) {
   prove every next: Job, job: Job {
     if history.need_behind_overtaker(next) == job { held_up_overtaken(flight, job, next) }
   }
+
+  prove every next: Job, job: Job {
+    if history.was_held_up_by(next, job) { kept_waiting(flight, job, next) }
+  }
+
+  prove lead_to_closing(flight, history.chain())
 }
 
 proof fn waits_are_true_to_the_log(ledger: Ledger, flight: Flight, history: History) {
@@ -167,4 +176,39 @@ proof fn plan_is_kept_up_to(flight: Flight, history: History, turn: Int, job: Jo
   } else {
     prove span.start == 0
   }
+}
+
+proof fn slips_held_things_up(ledger: Ledger, flight: Flight, history: History) {
+  require history.is_true_of(flight) and is_fair(ledger, flight, history, Job.all)
+  claim every job: Job {
+    ledger.charged(:late_start(job)) + ledger.charged(:overrun(job))
+      <= minutes_past_spare_time(flight, job)
+  }
+
+  claim every job: Job {
+    if ledger.charged(:overrun(job)) > 0 {
+      overran_while_awaited(flight, job, ledger.charged(:overrun(job)))
+    }
+  }
+
+  prove every job: Job { is_within_slips(ledger, flight, history, job) } by {
+    fair_in_the_end(ledger, flight, history, job)
+  }
+
+  prove every job: Job {
+    if ledger.charged(:overrun(job)) > 0 {
+      overran_while_awaited(flight, job, ledger.charged(:overrun(job)))
+    }
+  } by {
+    overrun_was_awaited(flight, history, job, ledger.charged(:overrun(job)))
+  }
+}
+
+proof fn overrun_was_awaited(flight: Flight, history: History, job: Job, minutes: Int) {
+  require history.is_true_of(flight) and minutes > 0
+  require history.start(job) + history.rules.minutes.of(job) + minutes
+    <= awaited_until(flight, history, job)
+  claim overran_while_awaited(flight, job, minutes)
+
+  the_chain_held_things_up(flight, history)
 }

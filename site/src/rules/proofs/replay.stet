@@ -11,17 +11,19 @@ spec fn Link.is_true_of(self, history: History) -> Bool {
 }
 
 // Whether the replay has got past the late arrival.
-spec fn has_arrived(ledger: Ledger, history: History) -> Bool {
-  every job: Job {
-    ledger.has_reached(history.arrival + time_through(history, job))
-  }
+spec fn has_arrived(ledger: Ledger, flight: Flight, history: History) -> Bool {
+  ledger.due == flight.due_out
+    and ledger.has_reached(history.arrival + quickest_turn(flight))
+    and every job: Job {
+      ledger.has_reached(history.arrival + time_through(history, job))
+    }
 }
 
 // Only what's been put back is charged, and no job for more than it slipped.
 pub spec fn is_fair(ledger: Ledger, flight: Flight, history: History, replayed: [Job]) -> Bool {
   opaque
 
-  has_arrived(ledger, history)
+  has_arrived(ledger, flight, history)
     and ledger.reached <= max(ledger.due, history.end(:closing))
     and every job: Job {
       is_fair_to(
@@ -88,7 +90,10 @@ spec fn is_fair_step(
 }
 
 spec fn are_own_slips(flight: Flight, history: History, job: Job, overrun: Int, late: Int) -> Bool {
-  overrun <= max(0, history.end(job) - history.start(job) - history.rules.minutes.of(job))
+  due_to_end = history.start(job) + history.rules.minutes.of(job)
+  overrun <= max(0, history.end(job) - due_to_end)
+    and overrun <= max(0, awaited_until(flight, history, job) - due_to_end)
+    and overrun + late <= minutes_past_spare_time(flight, job)
     and if flight.has_holds_in_order(job) { late <= history.start(job) - history.free_at(job) }
 }
 
@@ -260,7 +265,74 @@ proof fn held_minutes_join(
 }
 
 pub proof fn starts_fair(ledger: Ledger, flight: Flight, history: History) {
-  require has_arrived(ledger, history) and ledger.reached <= max(ledger.due, history.end(:closing))
+  require has_arrived(ledger, flight, history)
+    and ledger.reached <= max(ledger.due, history.end(:closing))
   require every cause: Cause { cause.job() is none or ledger.charged(cause) == 0 }
   claim is_fair(ledger, flight, history, [])
+}
+
+// The latest time at which a job on the chain was waiting for this one, and wasn't on hold.
+pub spec fn awaited_until(flight: Flight, history: History, job: Job) -> Int {
+  opaque
+
+  claim if job == :closing { result == history.end(job) }
+  claim every next in history.chain() {
+    if job != :closing and history.was_held_up_by(next, job) {
+      start_of_holds(flight, next, history.end(job)) <= result
+    }
+  }
+
+  claim job == :closing or result <= history.arrival or any next in history.chain() {
+    history.was_held_up_by(next, job) and every hold in flight.holds {
+      if hold.job == next and hold.since < history.end(job) <= hold.until { result <= hold.since }
+    }
+  }
+
+  if job == :closing { return history.end(job) }
+  var latest = history.arrival
+  for next in history.chain() {
+    if history.was_held_up_by(next, job) {
+      latest = max(latest, start_of_holds(flight, next, history.end(job)))
+    }
+  }
+
+  latest
+}
+
+// Whether a link can't be charged for spare time, or for time when the next job was on hold.
+spec fn Link.is_bounded(self, flight: Flight, history: History) -> Bool {
+  until = awaited_until(flight, history, @job)
+  @time_after <= work_after(flight, history.standard, @job)
+    and if @overtaken is some(other) {
+      start_of_holds(flight, other, history.end(@job)) <= until
+    } else {
+      min(@ceiling - @time_after, history.end(@job)) <= until
+    }
+}
+
+proof fn stays_bounded(flight: Flight, history: History, next: Link, link: Link) {
+  require history.is_true_of(flight)
+    and history.chain().has(next.job)
+    and history.was_held_up_by(next.job, link.job)
+  require is_before(flight, history, next, link)
+  require if link.overtaken is not none { next.is_bounded(flight, history) }
+  claim link.is_bounded(flight, history) and history.chain().has(link.job)
+
+  prove link.job != :closing
+  prove if link.overtaken is not none { waited_for(flight, next.job, link.job) }
+}
+
+spec fn is_before(flight: Flight, history: History, next: Link, link: Link) -> Bool {
+  since = start_of_holds(flight, next.job, history.end(link.job))
+  if history.was_overtaken(next.job, link.job) {
+    link.overtaken == next.job
+      and link.time_after <= max(
+        planned_work_after(history.rules, history.standard, link.job),
+        history.rules.minutes.of(next.job) + next.time_after,
+      )
+  } else {
+    link.overtaken is none
+      and link.time_after <= planned_work_after(history.rules, history.standard, link.job)
+      and (since == history.end(link.job) or link.ceiling <= since + link.time_after)
+  }
 }
