@@ -4,7 +4,7 @@ import ./flight { Hold, Reason, Slot }
 import ./forecast { standard_turn }
 import ./jobs { needs }
 import ./log { Minute }
-import ./plain_split { plain_split, tally }
+import ./plain_split { is_the_slots, plain_split, tally }
 import ./samples { Few, Snags, Turn, arrived, departed, inbound, order_from, play_out, rules_from }
 
 // The spans in these tests are for stairs, unloading, bags off, cleaning, fueling, bags on,
@@ -509,4 +509,58 @@ test "in any order, an overrun isn't charged for the time when all that waited f
 
     expect (divide_delay(held).get(:overrun(slow)) else 0) <= minutes
   }
+}
+
+test "when fueling goes ahead of unloading, each minute goes where README.md says, with holds and a slot" (
+  is_hoppers: Bool,
+  waits: [Few; 3],
+  extras: [Few; 2],
+  hold: (Few, Few),
+  slot: (Few, Few)?,
+) {
+  rules = if is_hoppers { hopper } else { meltemi }
+  stairs = (waits[0], waits[0] + 3 + extras[0])
+  fueling_due = waits[1] + rules.minutes.of(:fueling)
+  fueled = fueling_due + extras[1]
+  free_at = max(stairs.1, fueled)
+  (since, until) = (hold.0 * 2, min(hold.0 * 2 + hold.1, free_at + waits[2]))
+
+  var lengths = Job.all.map(job => Int(rules.minutes.of(job)))
+  lengths[Int(Job.stairs)] += extras[0]
+  lengths[Int(Job.fueling)] += extras[1]
+  order = [Job.fueling] + Job.all.filter(job => job != :fueling)
+  spans = play_out(rules, 0, order, [waits[0], waits[2], 0, 0, waits[1], 0, 0, 0], lengths)
+  due_out = standard_turn(rules).ready
+  var flight = departed(0, spans, spans[7].1, rules: rules, due_out: due_out)
+    .was_held(:stairs, 0, stairs.0, reason: :no_stairs)
+    .was_held(:unloading, since, until)
+  flight.slot =
+    slot.map(((given, ready)) => Slot { time: due_out + given * 2, ready_then: due_out + ready })
+
+  // Each minute by which unloading started after minute 3 is one minute of the delay.
+  is_stairs_cleared = since < stairs.1 <= until
+  is_held_when_free = since < free_at <= until
+  var excused = if since <= waits[1] <= until and not is_held_when_free {
+    min(until, free_at) - since
+  } else {
+    0
+  }
+
+  var causes = List<Cause>()
+  for minute in 3..spans[1].0 {
+    cause: Cause = if minute < stairs.1 and not (is_stairs_cleared and minute >= since) {
+      if minute < stairs.0 + 3 { :held(:stairs, :no_stairs) } else { :overrun(:stairs) }
+    } else if minute >= free_at or (is_held_when_free and minute >= since) {
+      if since <= minute < until { :held(:unloading, :no_bus) } else { :late_start(:unloading) }
+    } else if minute >= fueling_due {
+      :overrun(:fueling)
+    } else {
+      excused -= 1
+      if excused >= 0 { :held(:unloading, :no_bus) } else { :lost_turn(:unloading) }
+    }
+
+    causes.push(if is_the_slots(flight, due_out + minute - 3) { :slot } else { cause })
+  }
+
+  expect shares(flight) == tally(causes)
 }

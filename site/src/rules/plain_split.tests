@@ -92,7 +92,7 @@ pub fn plain_split(flight: Flight) -> List<Cause> {
   causes
 }
 
-fn is_the_slots(flight: Flight, minute: Minute) -> Bool {
+pub fn is_the_slots(flight: Flight, minute: Minute) -> Bool {
   slot = flight.slot else return false
   minute < slot.time and (minute >= slot.ready_then or minute >= span_of(flight, :closing).1)
 }
