@@ -36,6 +36,7 @@ pub fn title_of(cause: Cause) -> Text {
 
 pub fn findings(flight: Flight, clock: WallClock) -> List<Finding> {
   claim result.sum(finding => finding.minutes) == delay_of(flight)
+  claim every finding in result { divide_delay(flight).get(finding.cause) == finding.minutes }
 
   history = History.of(flight) else return []
   divide_delay(flight).map((cause, minutes) => Finding {
@@ -82,22 +83,42 @@ fn snag(flight: Flight, history: History, job: Job) -> Text {
 pub data Pardon { key job: Job, minutes: Int, why: Text }
 
 pub fn pardons(flight: Flight) -> List<Pardon> {
+  // Once it has left, each overrun is either charged or listed here, and never both.
+  claim every pardon in result {
+    pardon.minutes == flight.overrun(pardon.job) > 0
+      and not divide_delay(flight).has(:overrun(pardon.job))
+  }
+
+  claim every job: Job {
+    if flight.departure() is not none and flight.overrun(job) > 0 {
+      divide_delay(flight).has(:overrun(job)) or any pardon in result { pardon.job == job }
+    }
+  }
+
   history = History.of(flight) else return []
   (shares, chain) = (divide_delay(flight), history.chain())
 
   // An overrun that would be charged but for a hold or the slot had no time to spare.
   otherwise = divide_delay(Flight { ..flight, holds: [], slot: none })
-  Job.all
-    .filter(job => flight.overrun(job) > 0 and not shares.has(:overrun(job)))
-    .map(job => Pardon {
-      job,
-      minutes: flight.overrun(job),
-      why: if chain.has(job) and not otherwise.has(:overrun(job)) {
-        "There was time to spare."
-      } else {
-        "Departure was waiting for something else."
-      },
-    })
+  var cleared = List<Pardon>()
+  for at, job in Job.all {
+    invariant every done: Job {
+      if Int(done) < at and flight.overrun(done) > 0 {
+        shares.has(:overrun(done)) or any pardon in cleared { pardon.job == done }
+      }
+    }
+
+    if flight.overrun(job) == 0 or shares.has(:overrun(job)) { continue }
+    why = if chain.has(job) and not otherwise.has(:overrun(job)) {
+      "There was time to spare."
+    } else {
+      "Departure was waiting for something else."
+    }
+
+    cleared.push(Pardon { job, minutes: flight.overrun(job), why })
+  }
+
+  cleared
 }
 
 pub fn verdict(flight: Flight) -> Text {

@@ -65,6 +65,19 @@ pub fn prompts(flight: Flight, forecast: Forecast) -> List<Prompt> {
     }
   }
 
+  // Nor one that can't or needn't be started: the aircraft is in, and all that the job needs is
+  // done.
+  claim every prompt in result {
+    flight.progress(prompt.job) is :waiting
+      and if prompt.move == :start {
+        flight.arrival() is not none
+          and flight.open_hold(prompt.job) is none
+          and every needed: Job {
+            if needs(prompt.job, needed) { flight.progress(needed).is_done_by(forecast.now) }
+          }
+      }
+  }
+
   // Just what's due is shown, unless something that clashes with it is.
   claim every prompt in result { is_due(flight, forecast, prompt) }
   claim every prompt in candidates() {
@@ -90,7 +103,8 @@ pub fn slot_advice(flight: Flight, forecast: Forecast) -> SlotAdvice {
   claim match result {
     :keep(spare) => spare >= 0 and forecast.ready + spare == flight.slot_time() + slot_tolerance
     :request(time) => forecast.ready > flight.slot_time() + slot_tolerance
-      and forecast.ready <= time < forecast.ready + slot_step
+      and forecast.ready <= time < forecast.ready + 5
+      and time % 5 == 0
   }
 
   spare = flight.slot_time() + slot_tolerance - forecast.ready
@@ -122,6 +136,9 @@ pub fn count_to_do(flight: Flight, forecast: Forecast) -> Int {
 }
 
 pub fn take_slot(edit flight: Flight, time: Minute, now: Minute) {
+  claim flight.slot == Slot { time, ready_then: Forecast(old flight, now).ready }
+  claim flight == Flight { ..old flight, slot: flight.slot }
+
   ready_then = Forecast(flight, now).ready
   flight.slot = Slot { time, ready_then }
 }

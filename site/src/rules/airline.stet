@@ -16,6 +16,9 @@ pub data Rules {
 }
 
 pub fn Rules.forbids(self, a: Job, b: Job) -> Bool {
+  // Every claim about incompatible jobs rests on this.
+  claim result == any pair in @apart { a != b and (pair == (a, b) or pair == (b, a)) }
+
   a != b and (@apart.has((a, b)) or @apart.has((b, a)))
 }
 
@@ -25,6 +28,10 @@ pub fn Rules.links(self, a: Job, b: Job) -> Bool { needs(a, b) or needs(b, a) or
 pub fn Rules.set_forbidden(edit self, a: Job, b: Job, is_forbidden: Bool) {
   claim if a != b {
     @forbids(a, b) == is_forbidden and @forbids(b, a) == is_forbidden
+  }
+
+  claim every c: Job, d: Job {
+    (c, d) == (a, b) or (c, d) == (b, a) or @forbids(c, d) == old @forbids(c, d)
   }
 
   @apart.retain(pair => pair != (a, b) and pair != (b, a))

@@ -97,6 +97,9 @@ pub fn Flight.overrun(self, job: Job) -> Int {
     start + @planned(job) + result == end
   }
 
+  claim result >= 0
+  claim (result > 0) == (@progress(job) is :done(start, end) and start + @planned(job) < end)
+
   :done(start, end) = @progress(job) else return 0
   max(0, end - start - @planned(job))
 }

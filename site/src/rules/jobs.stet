@@ -32,6 +32,11 @@ claim every job: Job, earlier: Job {
   if needs(job, earlier) { Int(earlier) < Int(job) }
 }
 
+// What a job needs is listed in full, including what those jobs need.
+claim every job: Job, earlier: Job, first: Job {
+  if needs(job, earlier) and needs(earlier, first) { needs(job, first) }
+}
+
 // One value for each job.
 pub data PerJob<T> { values: [T; job_count] }
 
