@@ -56,6 +56,14 @@ test "a later slot is asked for once the old one can't be made" {
   expect Forecast(flight, 16).departure == 65
 }
 
+test "an aircraft is sent off once it's closed up, and not before its slot" {
+  var flight = arrived(0, jobs: Job.all.map(job => (job, 35, 35)))
+  expect [39, 40].map(now => is_due_out(flight, now)) == [false, true]
+  take_slot(edit flight, 60, 35)
+  expect [59, 60].map(now => is_due_out(flight, now)) == [false, true]
+  expect not is_due_out(arrived(0), 60)
+}
+
 test "can_start agrees with the log" (
   lengths: [Few; 8],
   apart: List<(Job, Job)>,

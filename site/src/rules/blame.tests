@@ -102,6 +102,14 @@ test "cleaning that overruns while there's no bus anyway gets no blame" {
     == [(:overrun(:cleaning), 6), (:late_start(:boarding), 7)]
 }
 
+test "a hold clears all that came before it, past an earlier job's hold too" {
+  spans = [(0, 10), (10, 17), (0, 12), (17, 29), (17, 27), (12, 27), (29, 44), (44, 47)]
+  flight = departed(0, spans, 47).was_held(:unloading, 8, 10)
+  expect shares(flight) == [(:overrun(:stairs), 5), (:held(:unloading, :no_bus), 2)]
+  expect shares(flight.was_held(:boarding, 15, 29, reason: :passengers))
+    == [(:held(:boarding, :passengers), 7)]
+}
+
 test "a hold that a correction has left running past the start isn't charged for the overrun" {
   spans = [(0, 3), (3, 10), (0, 12), (10, 22), (10, 20), (12, 27), (26, 45), (45, 48)]
   expect shares(departed(0, spans, 48).was_held(:boarding, 22, 30))
@@ -126,6 +134,11 @@ test "a hold that cost a job its turn is charged no more than it lasted" {
   spans = [(0, 3), (3, 10), (0, 12), (10, 22), (37, 47), (12, 27), (22, 37), (47, 50)]
   expect shares(departed(0, spans, 50).was_held(:fueling, 20, 23, reason: :no_truck))
     == [(:held(:fueling, :no_truck), 3), (:lost_turn(:fueling), 7)]
+
+  // If one hold gives way to another just as the turn is lost, it's the new one's doing.
+  flight = departed(0, spans, 50).was_held(:fueling, 10, 22, reason: :no_crew)
+  expect shares(flight.was_held(:fueling, 22, 35, reason: :no_truck))
+    == [(:held(:fueling, :no_truck), 10)]
 }
 
 test "nor is a hold charged for the wait before it, when another job goes ahead during it" {

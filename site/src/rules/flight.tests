@@ -43,6 +43,18 @@ test "a hold on a running job lasts until it finishes" {
   expect flight.hold(:stairs, :breakdown, 10, 8) fails Refusal.already_ticked
 }
 
+test "a reason that's given afterward covers just that wait, whatever holds came before or after" {
+  var flight = arrived(0)
+  flight.hold(:stairs, :no_crew, 2, 0)
+  flight.lift_hold(:stairs, 2)
+  flight.start(:stairs, 10)
+  flight.hold(:stairs, :breakdown, 20, 12)
+  flight.finish(:stairs, 15)
+  flight.explain_wait(:stairs, :no_stairs, 6)
+  expect flight.holds.map(hold => (hold.reason, hold.since, hold.until))
+    == [(:no_crew, 0, 2), (:no_stairs, 6, 10), (:breakdown, 12, 15)]
+}
+
 test "a rule can change until both of its jobs have started" {
   var flight = arrived(0, jobs: [(:stairs, 0, 3), (:unloading, 3, 10), (:cleaning, 10, 22)])
   flight.change_rules(nordlys)
