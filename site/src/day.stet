@@ -13,12 +13,7 @@ pub fn totals(flights: [Flight]) -> List<Total> {
   claim every at in 1..result.size { result[at - 1].minutes >= result[at].minutes }
 
   var by_title = Map<Text, Total>()
-  for at, flight in flights {
-    invariant minutes_in(by_title) == flights[..at].sum(it => delay_of(it))
-    invariant every _, total in by_title { total.minutes > 0 }
-
-    add_causes(edit by_title, flight)
-  }
+  for flight in flights { add_causes(edit by_title, flight) }
 
   by_title.values().sorted_by(total => -total.minutes)
 }

@@ -175,17 +175,10 @@ fn first_gap(flight: Flight, spans: PerJob<Span>, job: Job, earliest: Minute) ->
 
   var start = max(earliest, flight.open_hold(job)?.until else earliest)
   for other in Job.all {
-    invariant is_gap_for(flight, spans, job, earliest, start)
-
     if needs(job, other) { start = max(start, spans.of(other).end) }
   }
 
   loop {
-    invariant is_gap_for(flight, spans, job, earliest, start)
-    invariant every other: Job {
-      if needs(job, other) { spans.of(other).end <= start }
-    }
-
     span = Span { start, end: start + flight.planned(job) }
     rival = Job.all.first_where(
       other => gives_way(flight, job, other) and not span.is_apart_from(spans.of(other))

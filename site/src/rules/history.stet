@@ -245,7 +245,12 @@ pub fn History.chain(self) -> List<Job> {
   var chain: List<Job> = [:closing], at = 0
   while chain.get(at) is some(next) {
     decreases job_count - at
+
+    // The chain holds each job once at most, so it can't grow without end. Other proofs need that
+    // to know that this returns.
     invariant 0 <= at <= chain.size == Job.all.count(job => chain.has(job))
+
+    // Whatever held up the jobs that have been looked at is on the chain already.
     invariant every done in 0..at {
       every job: Job {
         if @was_held_up_by(chain[done], job) { chain.has(job) }
@@ -255,6 +260,8 @@ pub fn History.chain(self) -> List<Job> {
     spec before = chain
     for index, job in Job.all {
       invariant chain.size == Job.all.count(other => chain.has(other))
+
+      // Jobs are only added at the end.
       invariant chain.size >= before.size and every i in 0..before.size { chain[i] == before[i] }
       invariant every other: Job {
         if Int(other) < index and @was_held_up_by(next, other) { chain.has(other) }

@@ -162,8 +162,6 @@ fn charge_job(edit ledger: Ledger, flight: Flight, history: History, link: Link)
   ledger.charge(:overrun(link.job), min(moved.ceiling, history.end(link.job) + moved.time_after))
   prove ledger.gain(:overrun(job), old ledger)
     <= max(0, history.end(job) - history.start(job) - history.rules.minutes.of(job))
-  prove min(moved.ceiling - moved.time_after, history.end(job))
-    <= awaited_until(flight, history, job)
   prove ledger.gain(:overrun(job), old ledger) <= max(
     0,
     awaited_until(flight, history, job) - history.start(job) - history.rules.minutes.of(job),
@@ -246,7 +244,6 @@ fn charge_wait(edit ledger: Ledger, flight: Flight, history: History, link: Link
   spec free_at = history.free_at(job)
   for at, hold in flight.holds {
     invariant ledger.continues(old ledger) and ledger.reached <= max(old ledger.reached, started)
-    invariant wait.cause == first.cause and wait.excuse == first.excuse and wait.excused >= 0
     invariant every cause: Cause {
       ledger.gain(cause, old ledger) <= ledger.reached - old ledger.reached
     }

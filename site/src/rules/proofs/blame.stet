@@ -13,10 +13,6 @@ proof fn the_chain_held_things_up(flight: Flight, history: History) {
   }
 
   prove every next: Job, job: Job {
-    if history.need_behind_overtaker(next) == job { held_up_overtaken(flight, job, next) }
-  }
-
-  prove every next: Job, job: Job {
     if history.was_held_up_by(next, job) { kept_waiting(flight, job, next) }
   }
 
@@ -53,14 +49,6 @@ proof fn waits_are_true_to_the_log(ledger: Ledger, flight: Flight, history: Hist
   prove every job: Job { is_within_slips(ledger, flight, history, job) } by {
     fair_in_the_end(ledger, flight, history, job)
   }
-
-  prove every job: Job {
-    if not flight.holds.any(hold => hold.job == job) { flight.has_holds_in_order(job) }
-  }
-
-  prove every job: Job, earlier: Job {
-    if waited_for(flight, job, earlier) { history.end(earlier) <= history.free_at(job) }
-  }
 }
 
 spec fn is_ledger_of(ledger: Ledger, flight: Flight, history: History) -> Bool {
@@ -86,8 +74,6 @@ proof fn counts_delay_with_no_slips(
   require ledger.reached == max(ledger.due, min(start + turn, ledger.limit))
   require quickest_turn(flight) <= turn <= history.standard.of(:closing).end
   claim is_delay_with_no_slips(flight, start, ledger.reached - ledger.due - ledger.charged(:slot))
-
-  counts_delay_before(ledger, flight, history, start + turn)
 }
 
 proof fn fair_turn_is_no_quicker(flight: Flight, history: History, turn: Int) {
@@ -96,12 +82,7 @@ proof fn fair_turn_is_no_quicker(flight: Flight, history: History, turn: Int) {
   claim quickest_turn(flight) <= turn
 
   needs_take_their_time(flight, history, turn)
-  if kept_planned_order(flight) {
-    plan_is_kept_up_to(flight, history, turn, :closing)
-    prove made_up_by(flight, history.standard, history.standard.of(:closing).end)
-      <= minutes_made_up(flight)
-    prove standard_turn(flight.rules()).ready - minutes_made_up(flight) <= turn
-  }
+  if kept_planned_order(flight) { plan_is_kept_up_to(flight, history, turn, :closing) }
 }
 
 proof fn needs_take_their_time(flight: Flight, history: History, turn: Int) {
@@ -109,31 +90,11 @@ proof fn needs_take_their_time(flight: Flight, history: History, turn: Int) {
   require history.has_room_for_each_job(turn)
   claim quickest_in_any_order(flight) <= turn
 
-  prove every job: Job { turn >= brisk(flight, job) + history.time_after(job) }
   prove every job: Job, needed: Job {
     if needs(job, needed) {
       history.time_after(needed) >= brisk(flight, job) + history.time_after(job)
     }
   }
-
-  spec closing = brisk(flight, :closing)
-  prove history.time_after(:boarding) >= closing
-  prove history.time_after(:cleaning) >= brisk(flight, :boarding) + closing
-  prove history.time_after(:unloading)
-    >= brisk(flight, :cleaning) + brisk(flight, :boarding) + closing
-  prove history.time_after(:stairs)
-    >= brisk(flight, :unloading) + brisk(flight, :cleaning) + brisk(flight, :boarding) + closing
-  prove turn
-    >= brisk(flight, :stairs)
-      + brisk(flight, :unloading)
-      + brisk(flight, :cleaning)
-      + brisk(flight, :boarding)
-      + closing
-  prove history.time_after(:bags_on) >= closing
-  prove history.time_after(:bags_off) >= brisk(flight, :bags_on) + closing
-  prove turn >= brisk(flight, :bags_off) + brisk(flight, :bags_on) + closing
-  prove history.time_after(:fueling) >= closing
-  prove turn >= brisk(flight, :fueling) + closing
 }
 
 // The time made up by the jobs that are planned to be done by `time`.
@@ -169,12 +130,7 @@ proof fn plan_is_kept_up_to(flight: Flight, history: History, turn: Int, job: Jo
     other => flight.rules().links(job, other) and plan.of(other).end == span.start
   ) is some(earlier) {
     plan_is_kept_up_to(flight, history, turn, earlier)
-    prove is_planned_to_wait(flight.rules(), job, earlier)
     prove history.followed(job, earlier) and not history.was_overtaken(job, earlier)
-    prove history.time_after(earlier) >= brisk(flight, job) + history.time_after(job)
-    prove turn >= span.start - made_up_by(flight, plan, span.start) + history.time_after(earlier)
-  } else {
-    prove span.start == 0
   }
 }
 
@@ -189,10 +145,6 @@ proof fn slips_held_things_up(ledger: Ledger, flight: Flight, history: History) 
     if ledger.charged(:overrun(job)) > 0 {
       overran_while_awaited(flight, job, ledger.charged(:overrun(job)))
     }
-  }
-
-  prove every job: Job { is_within_slips(ledger, flight, history, job) } by {
-    fair_in_the_end(ledger, flight, history, job)
   }
 
   prove every job: Job {

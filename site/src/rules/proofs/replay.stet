@@ -230,38 +230,6 @@ pub proof fn fair_in_the_end(ledger: Ledger, flight: Flight, history: History, j
   claim is_within_slips(ledger, flight, history, job)
 
   prove is_fair_to(ledger, flight, history, job, true, true)
-  prove every reason: Reason {
-    held_before_waiting(flight, history, job, reason)
-        + held_while_waiting(flight, history, job, reason)
-      == minutes_held(flight.holds, job, reason, history.arrival, history.start(job))
-  } by {
-    held_minutes_join(
-      flight.holds,
-      job,
-      reason,
-      history.arrival,
-      waiting_since(flight, history, job),
-      history.start(job),
-    )
-  }
-}
-
-proof fn held_minutes_join(
-  holds: [Hold],
-  job: Job,
-  reason: Reason,
-  from: Int,
-  middle: Int,
-  to: Int,
-) {
-  require from <= middle <= to
-  claim minutes_held(holds, job, reason, from, middle)
-      + minutes_held(holds, job, reason, middle, to)
-    == minutes_held(holds, job, reason, from, to)
-
-  if holds.size > 0 {
-    held_minutes_join(holds[..holds.size - 1], job, reason, from, middle, to)
-  }
 }
 
 pub proof fn starts_fair(ledger: Ledger, flight: Flight, history: History) {
@@ -318,7 +286,6 @@ proof fn stays_bounded(flight: Flight, history: History, next: Link, link: Link)
   require if link.overtaken is not none { next.is_bounded(flight, history) }
   claim link.is_bounded(flight, history) and history.chain().has(link.job)
 
-  prove link.job != :closing
   prove if link.overtaken is not none { waited_for(flight, next.job, link.job) }
 }
 
