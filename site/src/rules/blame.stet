@@ -6,10 +6,10 @@
 // never put back, and one that spare time soaks up moves nothing, so neither is charged.
 // Whatever moves the replay through the slot's minutes, those are the slot's.
 import ./by_the_log {
-  brisk, minutes_made_up, quickest_in_any_order, delay_before, is_delay_with_no_slips,
-  is_planned_to_wait, kept_planned_order, quickest_turn, held_up_departure, minutes_past_spare_time,
-  overran_while_awaited, kept_waiting, lead_to_closing, held_up, held_up_overtaken, is_within_wait,
-  minutes_between, minutes_from_arrival, minutes_on_hold, slot_minutes, waited_for,
+  brisk, delay_before, held_up, held_up_departure, is_delay_with_no_slips, is_within_wait,
+  kept_planned_order, kept_waiting, lead_to_closing, minutes_between, minutes_from_arrival,
+  minutes_made_up, minutes_on_hold, minutes_past_spare_time, overran_while_awaited,
+  quickest_in_any_order, quickest_turn, slot_minutes, was_left_behind,
 }
 import ./flight { Flight, Reason }
 import ./forecast { Span, standard_turn }
@@ -17,7 +17,7 @@ import ./history { History }
 import ./jobs { Job, PerJob, needs }
 import ./ledger { Cause, Ledger }
 import ./replay {
-  charge_chain, is_fair, is_within_slips, fair_in_the_end, starts_fair, awaited_until,
+  awaited_until, charge_chain, fair_in_the_end, is_fair, is_within_slips, starts_fair,
 }
 
 part proofs/blame
@@ -52,12 +52,17 @@ pub fn divide_delay(flight: Flight) -> Map<Cause, Int> {
     }
   }
 
-  // Nor is any job charged for the time before the aircraft was in, even if it needs no other.
+  // Nor for the time before the aircraft was in, which covers a job that needs no other.
   claim every job: Job {
     if not flight.holds.any(hold => hold.job == job) {
       (result.get(:late_start(job)) else 0) + (result.get(:lost_turn(job)) else 0)
         <= minutes_from_arrival(flight, job)
     }
+  }
+
+  // A job has only lost its turn if it was left waiting for one that the plan has after it.
+  claim every job: Job {
+    if result.has(:lost_turn(job)) { was_left_behind(flight, job) }
   }
 
   // Held or not, a job's start is only late from when nothing stood in its way.
@@ -140,6 +145,7 @@ pub fn divide_delay(flight: Flight) -> Map<Cause, Int> {
   prove ledger.charged(:slot) == slot_minutes(flight)
   proof waits_are_true_to_the_log(closed, flight, history)
   proof slips_held_things_up(closed, flight, history)
+  proof turns_were_really_lost(closed, flight, history)
   prove every cause, _ in ledger.shares { cause.job() is none or cause.is_on(history.chain()) }
   ledger.shares
 }
@@ -167,14 +173,9 @@ fn charge_inherited(edit ledger: Ledger, flight: Flight, history: History) {
 
   turn = history.fair_turn()
   proof fair_turn_is_no_quicker(flight, history, turn)
-  ledger.charge(:tight_schedule, min(history.arrival, flight.due_in) + turn)
-  proof counts_delay_with_no_slips(
-    ledger,
-    flight,
-    history,
-    min(history.arrival, flight.due_in),
-    turn,
-  )
+  on_time = min(history.arrival, flight.due_in)
+  ledger.charge(:tight_schedule, on_time + turn)
+  proof counts_delay_with_no_slips(ledger, flight, history, on_time, turn)
   ledger.charge(:late_arrival, history.arrival + turn)
   proof counts_delay_with_no_slips(ledger, flight, history, history.arrival, turn)
   proof starts_fair(ledger, flight, history)

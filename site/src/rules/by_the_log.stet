@@ -85,6 +85,15 @@ pub spec fn held_up_overtaken(flight: Flight, job: Job, next: Job) -> Bool {
     }
 }
 
+pub spec fn was_left_behind(flight: Flight, job: Job) -> Bool {
+  opaque
+
+  plan = standard_turn(flight.rules()).spans
+  any ahead: Job {
+    held_up(flight, ahead, job) and plan.of(job).start < plan.of(ahead).start
+  }
+}
+
 // The minutes of delay before `time`, apart from the slot's.
 pub spec fn delay_before(flight: Flight, time: Int) -> Int {
   (some(closed), some(left)) = (flight.progress(:closing).end(), flight.departure()) else return 0

@@ -2,7 +2,7 @@
 import ./by_the_log {
   minutes_past_spare_time, planned_work_after, quickest_turn, waited_for, work_after,
 }
-import ./flight { Flight, Hold, Reason, minutes_held }
+import ./flight { Flight, Reason, minutes_held }
 import ./history { History }
 import ./jobs { Job, needs }
 import ./ledger { Cause, Ledger }

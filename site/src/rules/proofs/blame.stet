@@ -156,6 +156,22 @@ proof fn slips_held_things_up(ledger: Ledger, flight: Flight, history: History) 
   }
 }
 
+proof fn turns_were_really_lost(ledger: Ledger, flight: Flight, history: History) {
+  require history.is_true_of(flight) and is_fair(ledger, flight, history, Job.all)
+  claim every job: Job {
+    if ledger.charged(:lost_turn(job)) > 0 { was_left_behind(flight, job) }
+  }
+
+  prove every job: Job {
+    if ledger.charged(:lost_turn(job)) > 0 { was_left_behind(flight, job) }
+  } by {
+    fair_in_the_end(ledger, flight, history, job)
+    prove history.last_awaited(job) is some(ahead)
+      and history.was_overtaken(job, ahead)
+      and held_up(flight, ahead, job)
+  }
+}
+
 proof fn overrun_was_awaited(flight: Flight, history: History, job: Job, minutes: Int) {
   require history.is_true_of(flight) and minutes > 0
   require history.start(job) + history.rules.minutes.of(job) + minutes

@@ -98,6 +98,9 @@ spec fn are_own_slips(flight: Flight, history: History, job: Job, overrun: Int, 
 }
 
 spec fn is_own_loss(flight: Flight, history: History, job: Job, lost: Int) -> Bool {
+  if lost <= 0 { return true }
+  ahead = history.last_awaited(job) else return false
+  if not history.was_overtaken(job, ahead) { return false }
   if not flight.holds.any(hold => hold.job == job) {
     lost <= history.free_at(job) - history.arrival and every needed: Job {
       if needs(job, needed) { lost <= history.free_at(job) - history.end(needed) }
