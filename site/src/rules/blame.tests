@@ -157,6 +157,11 @@ test "a hold that was over before its job was free isn't charged because the job
     == [(:lost_turn(:fueling), 10)]
 }
 
+test "nor is one that lasted until its job was free, and so never made it start later" {
+  spans = [(0, 3), (3, 10), (0, 12), (10, 22), (37, 47), (12, 27), (22, 37), (47, 50)]
+  expect shares(departed(0, spans, 50).was_held(:boarding, 12, 22)) == [(:lost_turn(:fueling), 10)]
+}
+
 test "late stairs are charged before the fueling that went ahead of unloading" {
   spans = [(10, 13), (14, 21), (0, 12), (21, 33), (0, 14), (12, 27), (33, 48), (48, 51)]
   flight = departed(0, spans, 51)
@@ -210,7 +215,7 @@ test "a hold clears the overrun before it, though the job on hold then goes ahea
   spans = [(0, 3), (3, 10), (0, 12), (10, 28), (50, 60), (12, 27), (35, 50), (60, 63)]
   flight = departed(0, spans, 63)
   expect shares(flight.was_held(:boarding, 15, 35))
-    == [(:lost_turn(:fueling), 3), (:held(:boarding, :no_bus), 20)]
+    == [(:lost_turn(:fueling), 10), (:held(:boarding, :no_bus), 13)]
   expect shares(flight.was_held(:boarding, 24, 35))
     == [(:overrun(:cleaning), 2), (:lost_turn(:fueling), 10), (:held(:boarding, :no_bus), 11)]
 }

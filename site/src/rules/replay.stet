@@ -239,7 +239,8 @@ fn charge_wait(edit ledger: Ledger, flight: Flight, history: History, link: Link
   job = link.job
   var wait = wait_of(flight, history, link)
   spec first = wait
-  (from, start) = (waiting_since(flight, history, job), history.start(job))
+  (from, start) = (holds_count_from(flight, history, link, ledger.reached), history.start(job))
+  spec since = waiting_since(flight, history, job)
   spec started = replay_time(history, link, start)
   spec free_at = history.free_at(job)
   for at, hold in flight.holds {
@@ -261,7 +262,7 @@ fn charge_wait(edit ledger: Ledger, flight: Flight, history: History, link: Link
 
     invariant every reason: Reason {
       ledger.gain(:held(job, reason), old ledger)
-        <= minutes_held(flight.holds[..at], job, reason, from, start)
+        <= minutes_held(flight.holds[..at], job, reason, since, start)
     }
 
     invariant every done in 0..at {
@@ -344,6 +345,19 @@ fn wait_of(flight: Flight, history: History, link: Link) -> Wait {
     excuse: :held(other, hold.reason),
     excused: max(0, until - max(hold.since, history.arrival)),
   }
+}
+
+// Going ahead doesn't make a job's holds cost more. Before it was free to start, they only count
+// from where they would have in its turn.
+fn holds_count_from(flight: Flight, history: History, link: Link, reached: Minute) -> Minute {
+  job = link.job
+  since = waiting_since(flight, history, job)
+  if link.overtaken is none { return since }
+
+  // If it was overtaken too, the job that did so has brought the replay into the new order already.
+  if history.last_awaited(job) is some(ahead) and history.was_overtaken(job, ahead) { return since }
+  in_turn = reached - history.fair_length(job) - history.time_after(job)
+  max(since, min(in_turn, history.free_at(job)))
 }
 
 // When a job's own wait began. That's when it was free to start, or sooner if it was on hold then.
