@@ -126,6 +126,8 @@ test "a reason that's given afterward fills the gaps between a job's holds" {
 test "a job that loses its turn is charged for the change of order, and not the one that went first" {
   spans = [(0, 3), (3, 10), (0, 12), (10, 22), (41, 51), (12, 27), (24, 41), (51, 54)]
   expect shares(departed(0, spans, 54)) == [(:lost_turn(:fueling), 12), (:overrun(:boarding), 2)]
+  expect shares(departed(0, spans, 54, due_out: 45))
+    == [(:lost_turn(:fueling), 7), (:overrun(:boarding), 2)]
   expect shares(departed(0, spans, 54).was_held(:fueling, 10, 30))
     == [(:held(:fueling, :no_bus), 12), (:overrun(:boarding), 2)]
 }
@@ -411,7 +413,7 @@ test "a job is charged for waiting only once what it needs is done, or while it'
   for job in Job.all {
     start = flight.progress(job).start() else panic("it has left")
     ends = Job.all.filter(it => needs(job, it)).filter_map(it => flight.progress(it).end())
-    ready = ends.max() else continue
+    ready = ends.max() else turn.arrival
     held =
       flight.holds.filter(it => it.job == job).sum(it => max(0, min(it.until, ready) - it.since))
     waits = [Cause.late_start(job), :lost_turn(job), :held(job, :no_bus)]
