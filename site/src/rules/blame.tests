@@ -200,6 +200,16 @@ test "a change of order that costs nothing doesn't take the blame for what came 
   expect shares(departed(5, late, 55, rules: nordlys, due_out: 50)) == [(:late_arrival, 5)]
 }
 
+test "nor does boarding ahead of fueling, where the two go one by one anyway" {
+  late = [(10, 13), (13, 21), (10, 24), (21, 29), (47, 57), (24, 40), (29, 47), (57, 60)]
+  expect shares(departed(10, late, 60, rules: nordlys, due_out: 50)) == [(:late_arrival, 10)]
+
+  slow = [(0, 3), (3, 11), (0, 14), (11, 27), (45, 55), (14, 30), (27, 45), (55, 58)]
+  flight = departed(0, slow, 58, rules: nordlys, due_out: 50)
+  expect shares(flight) == [(:overrun(:cleaning), 8)]
+  expect shares(flight.was_held(:fueling, 20, 30, reason: :no_truck)) == [(:overrun(:cleaning), 8)]
+}
+
 test "time that's made up by going ahead comes off the earliest cause" {
   spans = [(20, 23), (24, 32), (0, 14), (32, 40), (10, 24), (14, 30), (40, 58), (58, 61)]
   expect shares(departed(0, spans, 61, rules: nordlys, due_out: 50))
