@@ -5,7 +5,9 @@ import ./forecast { standard_turn }
 import ./jobs { needs }
 import ./log { Minute }
 import ./plain_split { is_the_slots, plain_split, tally }
-import ./samples { Few, Snags, Turn, arrived, departed, inbound, order_from, play_out, rules_from }
+import ./samples {
+  Few, Snags, Turn, arrived, departed, inbound, order_from, planned_order, play_out, rules_from,
+}
 
 // The spans in these tests are for stairs, unloading, bags off, cleaning, fueling, bags on,
 // boarding and closing up. This is the turn by the book, which is due out at 40.
@@ -384,6 +386,62 @@ test "a late arrival and one overrun are each charged just what they added" (
   inherited = max(0, arrival - spare)
   expect (blamed.get(:late_arrival) else 0) == inherited
   expect (blamed.get(:overrun(slow)) else 0) == max(0, spans[7].1 - due_out) - inherited
+}
+
+test "in any order, a late arrival is inherited, and a change of order gets just what it added" (
+  planned: [Few; 8],
+  apart: List<(Job, Job)>,
+  choices: [Few; 8],
+  saved: [Few?; 8],
+  arrival: Few,
+  allowed: Few,
+) {
+  for rules in [meltemi, nordlys, hopper, rules_from(planned, apart)] {
+    lengths = Job.all.map(job => max(1, rules.minutes.of(job) - (saved[Int(job)] else 0)))
+    spans = play_out(rules, arrival, order_from(choices), [0; 8], lengths)
+    (left, due_out) = (spans[7].1, standard_turn(rules).ready + allowed - 10)
+    quicker = min(left, play_out(rules, arrival, planned_order(rules), [0; 8], lengths)[7].1)
+
+    blamed = divide_delay(departed(arrival, spans, left, rules: rules, due_out: due_out))
+    tight = max(0, quicker - arrival - due_out)
+    expect (blamed.get(:tight_schedule) else 0) == tight
+    expect (blamed.get(:late_arrival) else 0) == max(0, quicker - due_out) - tight
+    expect lost_turns(blamed) == max(0, left - max(quicker, due_out))
+  }
+}
+
+fn lost_turns(blamed: Map<Cause, Int>) -> Int {
+  Job.all.sum(job => blamed.get(:lost_turn(job)) else 0)
+}
+
+test "one change of order gets no more than it cost, with an overrun or without it" (
+  planned: [Few; 8],
+  apart: List<(Job, Job)>,
+  choices: [Few; 8],
+  slow: Job,
+  extra: Few,
+) {
+  for rules in [meltemi, nordlys, hopper, rules_from(planned, apart)] {
+    (order, plan) = (order_from(choices), standard_turn(rules).spans)
+    due_out = plan.of(:closing).end
+    var lengths = Job.all.map(job => Int(rules.minutes.of(job)))
+    cost_without = play_out(rules, 0, order, [0; 8], lengths)[7].1 - due_out
+    lengths[Int(slow)] += extra
+    spans = play_out(rules, 0, order, [0; 8], lengths)
+    cost_with = spans[7].1 - play_out(rules, 0, planned_order(rules), [0; 8], lengths)[7].1
+
+    // With two changes of order, each is measured as if it were the only one.
+    swaps = Job.all.sum(
+      job => Job.all.count(
+        ahead => rules.links(job, ahead)
+          and plan.of(job).start < plan.of(ahead).start
+          and spans[Int(ahead)].0 < spans[Int(job)].0
+      )
+    )
+    if swaps > 1 { continue }
+    blamed = divide_delay(departed(0, spans, spans[7].1, rules: rules, due_out: due_out))
+    expect lost_turns(blamed) <= max(0, max(cost_with, cost_without))
+  }
 }
 
 test "a slot takes its own minutes, and each other minute keeps the cause it has with no slot" (

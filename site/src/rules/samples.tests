@@ -89,6 +89,11 @@ pub fn play_out(
   spans
 }
 
+pub fn planned_order(rules: Rules) -> List<Job> {
+  plan = standard_turn(rules).spans
+  Job.all.sorted_by(job => plan.of(job).start)
+}
+
 // Any order in which the jobs can be done, picked by `choices`.
 pub fn order_from(choices: [Few; 8]) -> List<Job> {
   var order = List<Job>()
