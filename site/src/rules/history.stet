@@ -153,7 +153,8 @@ pub fn History.fair_end(self, job: Job) -> Minute {
   min(@start(job) + @fair_length(job), @end(job))
 }
 
-// The least time from a job's end to departure, had no later job slipped or gone out of order.
+// The least time from a job's end to departure, had no later job slipped. A change of order counts
+// if it made up time, and not if it lost any.
 pub fn History.time_after(self, job: Job) -> Int {
   claim result >= 0
   claim @end(job) + result <= @end(:closing) and result <= @planned_time_left(job)
@@ -164,20 +165,10 @@ pub fn History.time_after(self, job: Job) -> Int {
     }
   }
 
-  var longest = 0
-  for later in Job.all {
-    if @followed(later, job) and not @was_overtaken(later, job) {
-      after = if needs(later, job) { @time_after_in_turn(later) } else { @time_after(later) }
-      longest = max(longest, @fair_length(later) + after)
-    }
-  }
-
-  longest
+  min(@time_after_as_done(job), @time_after_as_planned(job))
 }
 
 // The time after a job if nothing had overtaken it, so that the one which did was still to come.
-// What that one got done while this one was waiting for what it needs is time made up, and doesn't
-// count.
 pub fn History.time_after_in_turn(self, job: Job) -> Int {
   claim @time_after(job) <= result <= @planned_time_left(job)
   claim result <= planned_work_after(@rules, @standard, job)
@@ -186,13 +177,48 @@ pub fn History.time_after_in_turn(self, job: Job) -> Int {
   }
 
   least = @time_after(job)
-  (some(ahead), some(needed)) = (@last_awaited(job), @need_behind_overtaker(job)) else return least
-  max(least, min(least + @fair_end(ahead) - @end(needed), @time_after_as_planned(job)))
+  max(least, min(least + @wait_for_overtaker(job), @time_after_as_planned(job)))
+}
+
+// How long a job stood behind one that overtook it, once what it needs was done. What that one got
+// done before then is time made up.
+fn History.wait_for_overtaker(self, job: Job) -> Int {
+  (some(ahead), some(needed)) = (@last_awaited(job), @need_behind_overtaker(job)) else return 0
+  max(0, @fair_end(ahead) - @end(needed))
+}
+
+// The time after a job with no slips, in the order that the jobs were really done. In a whole
+// turn, an overtaken job is only counted from those that it needs, if it needs any.
+fn History.time_after_as_done(self, job: Job, in_whole_turn: Bool = false) -> Int {
+  claim result >= 0 and @end(job) + result <= @end(:closing)
+  claim every later: Job {
+    if @followed(later, job) and not @was_overtaken(later, job) {
+      result >= @fair_minutes(later) + @time_after_as_done(later, in_whole_turn: in_whole_turn)
+    }
+  }
+
+  var longest = 0
+  for later in Job.all {
+    is_fork = @was_overtaken(later, job) and Job.all.any(other => needs(later, other))
+    if @followed(later, job) and not (is_fork and in_whole_turn) {
+      wait = if needs(later, job) { @wait_for_overtaker(later) } else { 0 }
+      after = @time_after_as_done(later, in_whole_turn: in_whole_turn)
+      longest = max(longest, wait + @fair_length(later) + after)
+    }
+  }
+
+  longest
 }
 
 // The same if every job had been done in the planned order.
 fn History.time_after_as_planned(self, job: Job) -> Int {
-  claim result <= @planned_time_left(job) and result <= planned_work_after(@rules, @standard, job)
+  claim 0 <= result <= @planned_time_left(job)
+  claim result <= planned_work_after(@rules, @standard, job)
+  claim every later: Job {
+    if @rules.links(job, later) and @is_planned_before(job, later) {
+      result >= @fair_minutes(later) + @time_after_as_planned(later)
+    }
+  }
 
   var longest = 0
   for later in Job.all {
@@ -215,12 +241,19 @@ pub spec fn History.planned_time_left(self, job: Job) -> Int {
   @standard.of(:closing).end - @standard.of(job).end
 }
 
-// The least time from arrival to departure.
+// The least time from arrival to departure, in whichever of the two orders is quicker.
 pub fn History.fair_turn(self) -> Int {
   claim @has_room_for_each_job(result)
   claim @arrival + result <= @end(:closing) and result <= @standard.of(:closing).end
 
-  Job.all.map(job => @fair_length(job) + @time_after(job)).max() else 0
+  var as_done = 0, as_planned = 0
+  for job in Job.all {
+    after = max(@time_after(job), @time_after_as_done(job, in_whole_turn: true))
+    as_done = max(as_done, @fair_length(job) + after)
+    as_planned = max(as_planned, @fair_length(job) + @time_after_as_planned(job))
+  }
+
+  min(as_done, as_planned)
 }
 
 // The jobs that departure really waited for, from closing up back. It forks at an overtaken job.

@@ -15,7 +15,8 @@ spec fn has_arrived(ledger: Ledger, flight: Flight, history: History) -> Bool {
   ledger.due == flight.due_out
     and ledger.has_reached(history.arrival + quickest_turn(flight))
     and every job: Job {
-      ledger.has_reached(history.arrival + time_through(history, job))
+      history.time_after(job) returns _
+        and ledger.has_reached(history.arrival + time_through(history, job))
     }
 }
 
