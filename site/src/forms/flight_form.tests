@@ -42,6 +42,19 @@ test "a flight's schedule can be changed, and the flight removed and put back" {
   expect tab.texts(css(".strip b"))[1] == "NL 287"
 }
 
+test "saving doesn't take back the airline or the time that another tab gave the flight" {
+  (first, second) = (open_tab("/"), open_tab("/"))
+  for tab in [first, second] {
+    tab.click("Change this flight")
+    tab.click("Flight and schedule…")
+  }
+
+  fill(second, [("Airline", "Meltemi Air"), ("Due out", "13:40")])
+  fill(first, [("Going to", "Bergen")])
+  expect first.texts(css(".heading hgroup > *")) == ["NL 287 to Bergen", "Meltemi Air"]
+  expect first.texts(css(".figures dd"))[1] == "13:40"
+}
+
 test "a live turn follows the real clock, in the device's time zone" {
   tab = open_blank_tab()
   tab.set_time_zone("Asia/Kolkata")

@@ -31,6 +31,44 @@ test "a new rule keeps one of two prompts back" {
   expect tab.texts(css(".prompt b")) == ["Start stairs", "Call the arrival buses"]
 }
 
+test "saving an earlier flight's rules doesn't drop a rule that was declared since" {
+  tab = open_tab("/")
+  tab.click(css(".strip b", text: "MT 418"))
+  tab.click("Edit rules")
+  tab.click("Fueling may not overlap Cleaning")
+  tab.click("Save")
+  tab.click(css(".strip b", text: "MT 412"))
+  tab.click("Edit rules")
+  tab.type("Minutes for Closing up", "4")
+  tab.click("Save")
+  tab.click(css(".strip b", text: "MT 418"))
+  expect tab.is_visible("Cleaning and fueling")
+  expect tab.texts(css("[data-job=closing] .name small")) == ["4 min"]
+}
+
+test "nor one that another tab declared while the form was open" {
+  (first, second) = (open_tab("/"), open_tab("/"))
+  first.click("Edit rules")
+  second.click("Edit rules")
+  second.click("Bags on may not overlap Boarding")
+  second.click("Save")
+  first.type("Minutes for Closing up", "4")
+  first.click("Save")
+  expect second.is_visible("Bags on and boarding")
+  expect second.texts(css("[data-job=closing] .name small")) == ["4 min"]
+}
+
+test "typing another airline's name doesn't replace that airline's rules" {
+  tab = open_tab("/")
+  tab.click(css(".strip b", text: "HP 7754"))
+  tab.click("Edit rules")
+  tab.type("Airline", "Meltemi Air")
+  tab.click("Save")
+  expect tab.is_disabled("Undo")
+  expect tab.texts(css("form .alert"))
+    == ["That airline has its own rules. Choose it under Change, in “Flight and schedule”."]
+}
+
 test "a length that's out of range or blank isn't saved" {
   tab = open_tab("/")
   tab.click("Edit rules")
@@ -45,4 +83,15 @@ test "the equipment shows who has it, and until when" {
   tab = open_tab("/")
   expect tab.texts(css(".stock > *"))
     == ["Stairs", "HP 6031 to 13:24", "NL 287 to 13:36", "Buses", "1 free"]
+}
+
+test "two tabs can each change one kind of equipment" {
+  (first, second) = (open_tab("/"), open_tab("/"))
+  first.click("Edit stock")
+  second.click("Edit stock")
+  second.type("Sets of stairs", "5")
+  second.click("Save")
+  first.type("Aircraft that the buses can serve at once", "2")
+  first.click("Save")
+  expect first.texts(css(".stock .success")) == ["3 free", "2 free"]
 }
