@@ -18,12 +18,14 @@ fn partners(row: Size) -> List<Job> {
 }
 
 pub view RulesForm(flight: Flight) {
+  var shown: Rules = copy flight.rules()
   var draft: Rules = copy flight.rules()
 
   fn save() {
     (id, rules) = (flight.id, Rules { ..@draft, airline: unicode.trim(@draft.airline) })
     if rules.airline.is_empty() { return form.complain("Give the airline's name.") }
-    form.save(it => it.change_rules(id, rules))
+    before = copy @shown
+    form.save(it => it.change_rules(id, before, rules))
   }
 
   <FormDialog title="Rules for {flight.number}" on.save={save()}>

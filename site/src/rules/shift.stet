@@ -59,7 +59,17 @@ pub fn Shift.reschedule(edit self, id: Int, take schedule: Schedule) {
 }
 
 // Changes one flight's rules, and keeps them for the airline's flights that are still to come.
-pub fn Shift.change_rules(edit self, id: Int, rules: Rules) {
+pub fn Shift.change_rules(edit self, id: Int, shown: Rules, rules: Rules) {
+  // No flight or airline loses a rule about overlap, unless that rule was shown and taken off.
+  claim @flights.size == old @flights.size and @airlines.size >= old @airlines.size
+  claim every at in 0..@flights.size {
+    keeps_rules((old @flights)[at].rules(), @flights[at].rules(), shown, rules)
+  }
+
+  claim every at in 0..old @airlines.size {
+    keeps_rules((old @airlines)[at], @airlines[at], shown, rules)
+  }
+
   @flight(id).change_rules(rules)
   for edit flight in @flights {
     if flight.arrival() is none and flight.rules().airline == rules.airline {
@@ -70,6 +80,14 @@ pub fn Shift.change_rules(edit self, id: Int, rules: Rules) {
   match @airlines.find_where(known => known.airline == rules.airline) {
     some(at) => @airlines[at] = rules
     none => @airlines.push(rules)
+  }
+}
+
+spec fn keeps_rules(before: Rules, after: Rules, shown: Rules, typed: Rules) -> Bool {
+  every a: Job, b: Job {
+    if before.forbids(a, b) {
+      after.forbids(a, b) or (shown.forbids(a, b) and not typed.forbids(a, b))
+    }
   }
 }
 

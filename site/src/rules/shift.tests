@@ -36,11 +36,11 @@ test "new rules reach the airline's flights that haven't arrived, and no others"
   var shift = shift_of([0, 10, 20])
   shift.flight(2).arrive(10)
   relaxed = Rules { ..meltemi, apart: [] }
-  shift.change_rules(1, relaxed)
+  shift.change_rules(1, meltemi, relaxed)
   expect shift.flights.map(flight => flight.rules() == relaxed) == [true, false, true]
   expect shift.airlines == [relaxed, nordlys, hopper]
 
-  shift.change_rules(1, Rules { ..meltemi, airline: "Zephyr" })
+  shift.change_rules(1, relaxed, Rules { ..meltemi, airline: "Zephyr" })
   expect shift.airlines.size == 4 and shift.flight(3).rules() == relaxed
 }
 
