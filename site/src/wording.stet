@@ -20,5 +20,7 @@ pub fn explain_refusal(refusal: Refusal) -> Text {
   match refusal {
     :already_ticked => "That has already been ticked."
     :rule_in_use(a, b) => "{a.label} and {lower(b)} have both started, so their rule can't change."
+    :name_taken =>
+      "That airline has its own rules. Choose it under Change, in “Flight and schedule”."
   }
 }

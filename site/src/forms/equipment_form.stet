@@ -1,13 +1,18 @@
 import ../desk
+import ../rules/airline { after_edit }
 import ../rules/shift { Stock }
 import ./form { FormDialog }
 
 pub view EquipmentForm() {
+  var shown = (desk.shift.stairs, desk.shift.buses)
   var stairs: Stock = desk.shift.stairs
   var buses: Stock = desk.shift.buses
 
   fn save() {
-    stock = (@stairs, @buses)
+    stock = (
+      after_edit(desk.shift.stairs, @shown.0, @stairs),
+      after_edit(desk.shift.buses, @shown.1, @buses),
+    )
     form.save(it => (it.stairs, it.buses) = stock)
   }
 

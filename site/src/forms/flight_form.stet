@@ -1,7 +1,7 @@
 // Adds a flight to the shift, or changes one.
 import unicode
 import ../desk { Problem }
-import ../rules/airline { Rules }
+import ../rules/airline { Rules, after_edit }
 import ../rules/flight { Flight }
 import ../rules/log { Minute }
 import ../rules/shift { Schedule }
@@ -36,6 +36,17 @@ fn draft_of(existing: Flight?) -> Draft {
   }
 }
 
+fn Draft.with_edits(self, shown: Draft, typed: Draft) -> Draft {
+  Draft {
+    number: after_edit(@number, shown.number, typed.number),
+    destination: after_edit(@destination, shown.destination, typed.destination),
+    airline: after_edit(@airline, shown.airline, typed.airline),
+    due_in: after_edit(@due_in, shown.due_in, typed.due_in),
+    due_out: after_edit(@due_out, shown.due_out, typed.due_out),
+    expected_in: after_edit(@expected_in, shown.expected_in, typed.expected_in),
+  }
+}
+
 fn Draft.schedule(self, earliest: Minute) -> Schedule {
   number = unicode.trim(@number).upper_ascii()
   if number.is_empty() { fail Problem { text: "Give the flight's number." } }
@@ -55,14 +66,16 @@ fn Draft.schedule(self, earliest: Minute) -> Schedule {
 }
 
 pub view FlightForm(existing: Flight?) {
+  var shown = draft_of(existing)
   var draft = draft_of(existing)
 
   fn save() {
-    schedule = @draft.schedule((existing?.due_in else desk.now) - longest_ago) catch problem {
+    edited = draft_of(existing).with_edits(@shown, @draft)
+    schedule = edited.schedule((existing?.due_in else desk.now) - longest_ago) catch problem {
       return form.complain(problem.text)
     }
 
-    rules = desk.shift.airlines.first_where(it => it.airline == @draft.airline)
+    rules = desk.shift.airlines.first_where(it => it.airline == edited.airline)
       else return form.complain("Choose an airline.")
     if existing is some(flight) { change(flight.id, schedule, rules) } else { add(schedule, rules) }
   }

@@ -33,7 +33,7 @@ pub view RulesForm(flight: Flight) {
       "Airline"
       <input maxlength="30" aria-label="Airline" value={edit @draft.airline}/>
       <small>
-        "Its flights that aren't in yet get these rules too. A new name adds an airline."
+        "Its flights that aren't in yet get your changes too. A new name adds an airline."
       </small>
     </label>
     for row, job in ramp_jobs key job {

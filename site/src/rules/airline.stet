@@ -38,6 +38,30 @@ pub fn Rules.set_forbidden(edit self, a: Job, b: Job, is_forbidden: Bool) {
   if is_forbidden { @apart.push((a, b)) }
 }
 
+// What to save for a form's field. If it was left as it was shown, the latest value stays.
+pub fn after_edit<T: Equal + Copy>(latest: T, shown: T, typed: T) -> T {
+  if typed == shown { latest } else { typed }
+}
+
+// These rules, with just the changes that were made to `shown` to get `typed`.
+pub fn Rules.with_edits(self, shown: Rules, typed: Rules) -> Rules {
+  claim every a: Job, b: Job {
+    result.forbids(a, b) == after_edit(@forbids(a, b), shown.forbids(a, b), typed.forbids(a, b))
+  }
+
+  kept = @apart.filter(((a, b)) => typed.forbids(a, b) or not shown.forbids(a, b))
+  added = typed.apart.filter(((a, b)) => not shown.forbids(a, b) and not @forbids(a, b))
+  airline = after_edit(@airline, shown.airline, typed.airline)
+  var rules = Rules { ..self, airline, apart: kept + added }
+  for job in Job.all {
+    rules.minutes.of(job) =
+      after_edit(@minutes.of(job), shown.minutes.of(job), typed.minutes.of(job))
+    rules.notice.of(job) = after_edit(@notice.of(job), shown.notice.of(job), typed.notice.of(job))
+  }
+
+  rules
+}
+
 const usual_notice: PerJob<Notice> = PerJob([10, 8, 10, 6, 8, 0, 8, 0])
 
 // The page comes with three made-up airlines. This one has the commonest rule, which is no fueling

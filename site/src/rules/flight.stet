@@ -37,7 +37,7 @@ pub data Flight {
 }
 
 // Why a change was turned down, when the times themselves aren't at fault.
-pub type Refusal = already_ticked | rule_in_use(Job, Job)
+pub type Refusal = already_ticked | rule_in_use(Job, Job) | name_taken
 
 pub fn Flight.rules(self) -> read Rules { @log.rules }
 pub fn Flight.progress(self, job: Job) -> Progress { @log.progress(job) }
@@ -185,6 +185,8 @@ pub fn Flight.has_used_rule(self, a: Job, b: Job) -> Bool {
 }
 
 pub fn Flight.change_rules(edit self, rules: Rules) {
+  claim @rules() == if succeeds { rules } else { old @rules() }
+
   for a in Job.all {
     for b in Job.all {
       is_changed = rules.forbids(a, b) != @rules().forbids(a, b)

@@ -1,7 +1,7 @@
 // A coordinator's shift: the flights, the airlines' rules, and the equipment that they share.
 import json { Json }
 import ./airline { Rules, hopper, meltemi, nordlys }
-import ./flight { Flight, Reason }
+import ./flight { Flight, Reason, Refusal }
 import ./forecast { Forecast }
 import ./jobs { Job }
 import ./log { Log, Minute }
@@ -58,27 +58,38 @@ pub fn Shift.reschedule(edit self, id: Int, take schedule: Schedule) {
   @flights.sort_by(flight => flight.due_in)
 }
 
-// Changes one flight's rules, and keeps them for the airline's flights that are still to come.
-pub fn Shift.change_rules(edit self, id: Int, shown: Rules, rules: Rules) {
+// Makes the changes that were typed for one flight, to it, its airline and that airline's flights
+// that are still to come. A flight that's in may have older rules than those, so only the changes
+// are passed on.
+pub fn Shift.change_rules(edit self, id: Int, shown: Rules, typed: Rules) {
   // No flight or airline loses a rule about overlap, unless that rule was shown and taken off.
   claim @flights.size == old @flights.size and @airlines.size >= old @airlines.size
   claim every at in 0..@flights.size {
-    keeps_rules((old @flights)[at].rules(), @flights[at].rules(), shown, rules)
+    keeps_rules((old @flights)[at].rules(), @flights[at].rules(), shown, typed)
   }
 
   claim every at in 0..old @airlines.size {
-    keeps_rules((old @airlines)[at], @airlines[at], shown, rules)
+    keeps_rules((old @airlines)[at], @airlines[at], shown, typed)
   }
 
+  rules = @flight(id).rules().with_edits(shown, typed)
+  known = @airlines.find_where(it => it.airline == rules.airline)
+  if known is not none and rules.airline != @flight(id).rules().airline { fail Refusal.name_taken }
+
   @flight(id).change_rules(rules)
-  for edit flight in @flights {
+  for at in 0..@flights.size {
+    invariant @flights.size == old @flights.size and every i in 0..@flights.size {
+      keeps_rules((old @flights)[i].rules(), @flights[i].rules(), shown, typed)
+    }
+
+    edit flight = @flights[at]
     if flight.arrival() is none and flight.rules().airline == rules.airline {
-      flight.change_rules(rules)
+      flight.change_rules(flight.rules().with_edits(shown, typed))
     }
   }
 
-  match @airlines.find_where(known => known.airline == rules.airline) {
-    some(at) => @airlines[at] = rules
+  match known {
+    some(at) => @airlines[at] = @airlines[at].with_edits(shown, typed)
     none => @airlines.push(rules)
   }
 }

@@ -44,6 +44,28 @@ test "new rules reach the airline's flights that haven't arrived, and no others"
   expect shift.airlines.size == 4 and shift.flight(3).rules() == relaxed
 }
 
+test "a change on an earlier flight passes on just what was changed" {
+  var shift = shift_of([0, 10]), newer = meltemi, typed = meltemi
+  shift.flight(1).arrive(0)
+  newer.set_forbidden(:fueling, :cleaning, true)
+  newer.set_forbidden(:fueling, :unloading, false)
+  newer.minutes.of(:cleaning) = 20
+  newer.notice.of(:cleaning) = 21
+  shift.change_rules(2, meltemi, newer)
+  typed.set_forbidden(:bags_on, :boarding, true)
+  typed.set_forbidden(:fueling, :boarding, false)
+  typed.minutes.of(:fueling) = 22
+  typed.notice.of(:fueling) = 23
+  shift.change_rules(1, meltemi, typed)
+
+  expect shift.flight(1).rules() == typed
+  for rules in [shift.flight(2).rules(), shift.airlines[0]] {
+    expect rules.apart == [(:fueling, :cleaning), (:bags_on, :boarding)]
+    expect [Job.cleaning, :fueling].map(job => (rules.minutes.of(job), rules.notice.of(job)))
+      == [(20, 21), (22, 23)]
+  }
+}
+
 test "stairs are short when every set is out, until enough have come back" {
   var shift = shift_of([0, 1, 2])
   shift.put_stairs_on(1, 0)
