@@ -47,3 +47,17 @@ test "waits for stairs and buses are charged to them, and a flight on time has n
   tab.click(css(".strip b", text: "HP 7754"))
   expect causes(tab).is_empty() and tab.is_visible("Left on time")
 }
+
+test "saving a slot as it is, or correcting it after departure, blames no crew for its minutes" {
+  tab = open_tab("/")
+  tab.click(css(".strip b", text: "MT 412"))
+  for typed in ["12:50", "12:55"] {
+    tab.click("Change this flight")
+    tab.click("Slot…")
+    tab.type("Cleared to leave at", typed)
+    tab.click("Save")
+    expect tab.is_visible("It was given a slot of {typed}.")
+    expect causes(tab)
+      == ["8 min", "Late arrival", "3 min", "Cleaning overran", "4 min", "New slot"]
+  }
+}
