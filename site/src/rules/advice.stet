@@ -136,7 +136,17 @@ pub fn count_to_do(flight: Flight, forecast: Forecast) -> Int {
 }
 
 pub fn take_slot(edit flight: Flight, time: Minute, now: Minute) {
-  claim flight.slot == Slot { time, ready_then: Forecast(old flight, now).ready }
+  // A slot keeps the forecast from when it was given. Entering the same time again isn't a new
+  // slot, and nor is correcting one once the aircraft has left.
+  claim flight.slot
+    == if time == (old flight).slot_time() {
+      old flight.slot
+    } else if flight.departure() is not none and old flight.slot is some(given) {
+      Slot { time, ready_then: given.ready_then }
+    } else {
+      Slot { time, ready_then: Forecast(old flight, now).ready }
+    }
+
   claim flight == Flight { ..old flight, slot: flight.slot }
 
   ready_then = Forecast(flight, now).ready
