@@ -149,6 +149,8 @@ pub fn take_slot(edit flight: Flight, time: Minute, now: Minute) {
 
   claim flight == Flight { ..old flight, slot: flight.slot }
 
-  ready_then = Forecast(flight, now).ready
+  if time == flight.slot_time() { return }
+  corrected = if flight.departure() is none { none } else { flight.slot }
+  ready_then = corrected?.ready_then else Forecast(flight, now).ready
   flight.slot = Slot { time, ready_then }
 }
