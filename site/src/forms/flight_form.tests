@@ -27,6 +27,24 @@ test "a half-filled form says what's missing, and keeps the rest" {
   expect tab.texts(css(".figures dd")) == ["13:12 +12", "13:40", "13:44 +4", "39 min"]
 }
 
+test "a flight that's many hours late is today's, and not tomorrow's come early" {
+  tab = open_tab("/")
+  tab.click("Add flight")
+  fill(tab, [
+    ("Flight number", "MT 9"), ("Due in", "0630"), ("Due out", "0715"), ("Expected in", "1310"),
+  ])
+  expect tab.texts(css(".figures dd")) == ["13:10 +400", "07:15", "13:50 +395", "45 min"]
+
+  tab.click("Add flight")
+  fill(tab, [
+    ("Flight number", "MT 8"), ("Due in", "0030"), ("Due out", "0115"), ("Expected in", "1255"),
+  ])
+  tab.click("Change this flight")
+  tab.click("Correct the times…")
+  fill(tab, [("On stand", "1300")])
+  expect tab.texts(css(".figures dd"))[0] == "13:00 +750"
+}
+
 test "a flight's schedule can be changed, and the flight removed and put back" {
   tab = open_tab("/")
   tab.click("Change this flight")

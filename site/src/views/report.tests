@@ -61,3 +61,17 @@ test "saving a slot as it is, or correcting it after departure, blames no crew f
       == ["8 min", "Late arrival", "3 min", "Cleaning overran", "4 min", "New slot"]
   }
 }
+
+test "a slot that's corrected the next morning is still on its flight's day" {
+  tab = open_tab("/")
+  tab.click("End Cleaning")
+  saved = tab.stored(:local, "turnaround.practice") else panic("a tick is saved")
+  tab.store(:local, "turnaround.practice", saved.replace(`"now":785`, `"now":1920`))
+  expect tab.texts(css(".wall-clock")) == ["08:00"]
+  tab.click(css(".strip b", text: "MT 412"))
+  tab.click("Change this flight")
+  tab.click("Slot…")
+  tab.type("Cleared to leave at", "12:48")
+  tab.click("Save")
+  expect causes(tab)[4..] == ["2 min", "New slot", "2 min", "Boarding overran"]
+}
