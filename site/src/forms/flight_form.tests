@@ -45,6 +45,27 @@ test "a flight that's many hours late is today's, and not tomorrow's come early"
   expect tab.texts(css(".figures dd"))[0] == "13:00 +750"
 }
 
+test "a flight keeps its lateness and its day, whenever it's expected and when it's edited" {
+  (ahead, late) = (each(0, 30, 11 * 60, 17 * 60), each(-50, 5, 7 * 60, 13 * 60, 17 * 60))
+  (clock, expected) = (WallClock { offset: 0 }, 13 * 60 + 5 + ahead)
+  tab = open_tab("/")
+  tab.click("Add flight")
+  fill(tab, [
+    ("Flight number", "MT 9"),
+    ("Due in", clock.show(expected - late)),
+    ("Due out", clock.show(expected - late + 40)),
+    ("Expected in", clock.show(expected)),
+  ])
+
+  figures = tab.texts(css(".figures dd"))
+  expect figures[0] == clock.show(expected) + if late > 0 { " +{late}" } else { "" }
+  expect figures[3] == "{ahead + 40 + max(0, -late)} min"
+  tab.click("Change this flight")
+  tab.click("Flight and schedule…")
+  fill(tab, [("Going to", "Rome")])
+  expect tab.texts(css(".figures dd")) == figures
+}
+
 test "a flight's schedule can be changed, and the flight removed and put back" {
   tab = open_tab("/")
   tab.click("Change this flight")
