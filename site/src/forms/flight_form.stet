@@ -2,13 +2,14 @@
 import unicode
 import ../desk { Problem }
 import ../rules/airline { Rules, after_edit }
+import ../rules/clock { minutes_a_day }
 import ../rules/flight { Flight }
-import ../rules/log { Minute }
 import ../rules/shift { Schedule }
 import ./form { FormDialog, TimeField, not_a_time }
 
-// A new flight may have been due in up to this long ago. An earlier time means tomorrow.
-const longest_ago = 6 * 60
+// A typed time may be this long before the one that it's read from. An earlier one is the next
+// day's.
+const most_early = 6 * 60
 const longest_stay = 12 * 60
 
 data Draft {
@@ -47,9 +48,10 @@ fn Draft.with_edits(self, shown: Draft, typed: Draft) -> Draft {
   }
 }
 
-fn Draft.schedule(self, earliest: Minute) -> Schedule {
+fn Draft.schedule(self, existing: Flight?) -> Schedule {
   number = unicode.trim(@number).upper_ascii()
   if number.is_empty() { fail Problem { text: "Give the flight's number." } }
+  earliest = (existing?.due_in else desk.now) - most_early
   due_in = desk.clock.read_from(@due_in, earliest) else fail not_a_time("Due in")
   due_out = desk.clock.read_from(@due_out, due_in + 1) else fail not_a_time("Due out")
   if due_out - due_in > longest_stay {
@@ -59,10 +61,23 @@ fn Draft.schedule(self, earliest: Minute) -> Schedule {
   expected_in = if @expected_in.is_blank() {
     due_in
   } else {
-    desk.clock.read_near(@expected_in, due_in) else fail not_a_time("Expected in")
+    desk.clock.read_from(@expected_in, due_in - most_early) else fail not_a_time("Expected in")
   }
 
-  Schedule { number, destination: unicode.trim(@destination), due_in, due_out, expected_in }
+  // A new flight's day goes by when it's expected, since it may have been due long ago.
+  back = if existing is none and expected_in >= earliest + minutes_a_day {
+    minutes_a_day
+  } else {
+    0
+  }
+
+  Schedule {
+    number,
+    destination: unicode.trim(@destination),
+    due_in: due_in - back,
+    due_out: due_out - back,
+    expected_in: expected_in - back,
+  }
 }
 
 pub view FlightForm(existing: Flight?) {
@@ -71,9 +86,7 @@ pub view FlightForm(existing: Flight?) {
 
   fn save() {
     edited = draft_of(existing).with_edits(@shown, @draft)
-    schedule = edited.schedule((existing?.due_in else desk.now) - longest_ago) catch problem {
-      return form.complain(problem.text)
-    }
+    schedule = edited.schedule(existing) catch problem { return form.complain(problem.text) }
 
     rules = desk.shift.airlines.first_where(it => it.airline == edited.airline)
       else return form.complain("Choose an airline.")

@@ -14,7 +14,7 @@ pub view SlotForm(flight: Flight) {
   )
 
   fn save() {
-    time = desk.clock.read_near(@typed, max(flight.due_out, desk.now))
+    time = desk.clock.read_near(@typed, max(flight.due_out, flight.departure() else desk.now))
       else return form.complain("Give the slot as a time, such as 14:35.")
     if time < flight.due_out {
       return form.complain(

@@ -38,7 +38,7 @@ fn Draft.new(flight: Flight) -> Draft {
 }
 
 fn Draft.times(self, flight: Flight) -> Times {
-  var times = Times { arrival: @arrival.read("On stand", flight.arrival(), flight.due_in) }
+  var times = Times { arrival: @arrival.read("On stand", flight.arrival(), flight.expected_in) }
   near = times.arrival else desk.now
   for job in Job.all {
     times.jobs.of(job) = @progress(job, flight.progress(job), near)
