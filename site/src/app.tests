@@ -24,6 +24,17 @@ test "the live shift starts empty, and the page comes back to it" {
   expect tab.count(css(".strip")) == 5
 }
 
+test "a live tab is still live after a reload, though another tab has gone to practice" {
+  first = open_tab("/")
+  first.click("Live")
+  (second, third) = (open_tab("/"), open_tab("/"))
+  third.click("Practice")
+  for tab in [first, second] {
+    tab.reload()
+    expect tab.is_visible("No flights on this shift yet")
+  }
+}
+
 test "a saved log that breaks the rules isn't shown as a turn" {
   tab = open_tab("/")
   tab.click("End Cleaning")
