@@ -1,4 +1,5 @@
 // The page's state: the live shift and the practice one, their clocks, and what's being looked at.
+import page
 import storage
 import extra/undo
 import widgets/dialog
@@ -26,7 +27,18 @@ live saved_practice =
   storage.slot("turnaround.practice", Practice(), on.outside_change: forget_steps(:practice))
 
 // Each tab keeps to its own mode, so that practicing in one never takes another off the live shift.
-pub var mode = Mode.from_name(Storage.get(:local, "turnaround.mode") else "") else :practice
+// A new tab opens in the one that was chosen last.
+pub var mode = saved_mode(:session) else saved_mode(:local) else :practice
+
+fn saved_mode(area: page.StorageArea) -> Mode? {
+  Mode.from_name(try Storage.get(area, "turnaround.mode"))
+}
+
+task keep_mode_over_reload {
+  restart on @mode
+
+  _ = Storage.set(:session, "turnaround.mode", @mode.name)
+}
 
 var real_now = minute_of(Clock.now())
 var utc_offset = Window.utc_offset_minutes()
