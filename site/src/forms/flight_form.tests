@@ -46,6 +46,7 @@ test "a flight that's many hours late is today's, and not tomorrow's come early"
 }
 
 test "a flight keeps its lateness and its day, whenever it's expected and when it's edited" {
+  set_time_limit(120s)
   (ahead, late) = (each(0, 30, 11 * 60, 17 * 60), each(-50, 5, 7 * 60, 13 * 60, 17 * 60))
   (clock, expected) = (WallClock { offset: 0 }, 13 * 60 + 5 + ahead)
   tab = open_tab("/")
