@@ -95,6 +95,16 @@ test "saving doesn't take back the airline or the time that another tab gave the
   expect first.texts(css(".figures dd"))[1] == "13:40"
 }
 
+test "a half-typed new flight stays when another tab removes the one that was shown" {
+  (first, second) = (open_tab("/"), open_tab("/"))
+  first.click("Add flight")
+  first.type("Flight number", "MT 9")
+  second.click("Change this flight")
+  second.click("Remove flight")
+  second.click("Remove")
+  expect first.count(css("form")) == 1 and first.value("Flight number") == "MT 9"
+}
+
 test "a live turn follows the real clock, in the device's time zone" {
   tab = open_blank_tab()
   tab.set_time_zone("Asia/Kolkata")
