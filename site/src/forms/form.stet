@@ -15,7 +15,7 @@ var problem = ""
 task close_with_flight {
   restart on desk.flight?.id
 
-  close()
+  if @shown != :new_flight { close() }
 }
 
 pub fn open(form: Form) { (@shown, @problem) = (form, "") }
