@@ -1,4 +1,6 @@
+import json
 import test_tabs { css, open_tab }
+import ./rules/practice { Practice }
 
 with test_tabs
 
@@ -33,6 +35,25 @@ test "a live tab is still live after a reload, though another tab has gone to pr
     tab.reload()
     expect tab.is_visible("No flights on this shift yet")
   }
+}
+
+test "the live shift is saved where a crash can't take it, and one from an earlier build is kept" {
+  tab = open_tab("/")
+  tab.store(:local, "turnaround.shift", json.encode(Practice().shift))
+  tab.reload()
+  tab.click("Live")
+  tab.click("End Cleaning")
+  expect tab.stored(:unsent, "turnaround.shift") is not none
+  tab.reload()
+  expect tab.count(css(".strip")) == 5 and tab.is_visible("Start Fueling")
+}
+
+test "a live shift that can't be read is reported, whichever build saved it" {
+  tab = open_tab("/")
+  tab.click("Live")
+  tab.store(each(test_tabs.TabStorageArea.local, :unsent), "turnaround.shift", "nonsense")
+  tab.reload()
+  expect tab.has_text(css("main .alert"), "couldn't be read")
 }
 
 test "a saved log that breaks the rules isn't shown as a turn" {
