@@ -20,8 +20,16 @@ pub table Mode | label: Str {
 // Undo would erase another tab's work, so it forgets everything when that tab saves.
 var history = undo.History<Shift>.new(max_steps: 100)
 
-live saved_shift =
-  storage.slot("turnaround.shift", Shift {}, on.outside_change: forget_steps(:real))
+// The live shift is kept in the area that outlasts a crash. Until its first save there, it's
+// whatever an earlier build left in the ordinary one.
+live earlier_shift = storage.slot("turnaround.shift", Shift {})
+
+live saved_shift = storage.slot(
+  "turnaround.shift",
+  @earlier_shift.value,
+  area: :unsent,
+  on.outside_change: forget_steps(:real),
+)
 
 live saved_practice =
   storage.slot("turnaround.practice", Practice(), on.outside_change: forget_steps(:practice))
@@ -56,7 +64,7 @@ pub live flight: Flight? = @shift.flights.first_where(it => it.id == @picked)
 pub live is_unreadable = if @is_practice {
   @saved_practice.is_unreadable
 } else {
-  @saved_shift.is_unreadable
+  @saved_shift.is_unreadable or (@saved_shift.found is none and @earlier_shift.is_unreadable)
 }
 
 pub live can_undo = @history.can_undo()
