@@ -204,6 +204,11 @@ pub fn Forecast.critical_path(self, flight: Flight) -> List<Job> {
   claim if not result.is_empty() { result[0] == :closing }
   claim every job in result { flight.progress(job).end() is none }
   claim every at in 1..result.size { @waits_for(flight, result[at - 1], result[at]) }
+  claim every at in 1..result.size {
+    flight.rules().links(result[at - 1], result[at])
+      and @spans.of(result[at]).end == @spans.of(result[at - 1]).start
+  }
+
   claim if result.last() is some(first) {
     every job: Job { not @waits_for(flight, first, job) }
   }
