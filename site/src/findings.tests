@@ -49,6 +49,18 @@ test "an overrun during a hold had time to spare only if the schedule had room f
   }
 }
 
+test "an overrun in the shadow of an earlier slip had no time to spare" {
+  rules = rules_from([0, 0, 1, 0, 0, 1, 2, 0], [(:bags_off, :unloading), (:bags_on, :cleaning)])
+  spans = [(0, 1), (1, 2), (2, 4), (4, 5), (0, 1), (5, 8), (5, 8), (8, 9)]
+  expect reasons(departed(0, spans, 9, rules: rules, due_out: 7))
+    == [(:bags_on, 1, "Departure was waiting for something else.")]
+}
+
+test "a late arrival doesn't take away the time that the bags have to spare" {
+  spans = [(10, 13), (13, 20), (10, 25), (20, 32), (20, 30), (25, 50), (32, 47), (50, 53)]
+  expect reasons(departed(10, spans, 53)) == [(:bags_off, 3, "There was time to spare.")]
+}
+
 test "there was time to spare only if that overrun alone would have left the aircraft on time" (
   planned: [Few; 8],
   apart: List<(Job, Job)>,
