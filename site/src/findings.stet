@@ -98,8 +98,10 @@ pub fn pardons(flight: Flight) -> List<Pardon> {
   history = History.of(flight) else return []
   (shares, chain) = (divide_delay(flight), history.chain())
 
-  // An overrun that would be charged but for a hold or the slot had no time to spare.
+  // An overrun that would be charged but for a hold or the slot had no time to spare. Nor had one
+  // that ended too late, and only cost nothing because an earlier slip had cost as much.
   otherwise = divide_delay(Flight { ..flight, holds: [], slot: none })
+  soonest = max(flight.due_out, history.arrival + history.fair_turn())
   var cleared = List<Pardon>()
   for at, job in Job.all {
     invariant every done: Job {
@@ -109,7 +111,8 @@ pub fn pardons(flight: Flight) -> List<Pardon> {
     }
 
     if flight.overrun(job) == 0 or shares.has(:overrun(job)) { continue }
-    why = if chain.has(job) and not otherwise.has(:overrun(job)) {
+    is_in_time = history.end(job) + history.time_after(job) <= soonest
+    why = if chain.has(job) and is_in_time and not otherwise.has(:overrun(job)) {
       "There was time to spare."
     } else {
       "Departure was waiting for something else."
