@@ -1,6 +1,37 @@
-import test_tabs { css, open_tab }
+import json
+import test_tabs { BrowserTab, css, open_tab }
+import ../rules/airline { hopper }
+import ../rules/practice { Practice }
+import ../rules/shift { Schedule, Shift }
 
 with test_tabs
+
+// It's 10:05, and all go by the book. HP 3 has been fueling since 09:54 and boarding since 10:00.
+fn three_hoppers() -> Practice {
+  var practice = Practice { shift: Shift { stairs: 3, buses: 3, next_id: 11 }, now: 584 }
+  for (number, due_in) in [("HP 1", 600), ("HP 2", 600), ("HP 3", 585)] {
+    practice.shift.add(
+      Schedule { number, destination: "", due_in, due_out: due_in + 40, expected_in: due_in },
+      hopper,
+    )
+  }
+
+  while practice.now < 605 { practice.advance(is_automatic: true) }
+  practice
+}
+
+fn open_on(practice: Practice, number: Str) -> BrowserTab {
+  tab = open_tab("/")
+  tab.store(:local, "turnaround.practice", json.encode(practice))
+  tab.click(css(".strip b", text: number))
+  tab
+}
+
+fn forbid_boarding_while_fueling(tab: BrowserTab) {
+  tab.click("Edit rules")
+  tab.click("Fueling may not overlap Boarding")
+  tab.click("Save")
+}
 
 test "a relaxed rule lets two jobs run together" {
   tab = open_tab("/")
@@ -29,6 +60,51 @@ test "a new rule keeps one of two prompts back" {
   tab.click("Bags off may not overlap Stairs")
   tab.click("Save")
   expect tab.texts(css(".prompt b")) == ["Start stairs", "Call the arrival buses"]
+}
+
+test "a new rule reaches an aircraft that's in, and names the one that it came too late for" {
+  tab = open_on(three_hoppers(), "HP 1")
+  forbid_boarding_while_fueling(tab)
+  expect tab.count(css("form")) == 0
+  told = tab.texts(css("[data-kind=warning]"))
+
+  tab.click(css(".strip b", text: "HP 3"))
+  expect tab.texts(css(".pairs span")) == ["Unloading and fueling"]
+  expect tab.texts(css(":is([data-job=fueling], [data-job=boarding]) .ticked"))
+    == ["09:54", "10:00"]
+
+  tab.click(css(".strip b", text: "HP 2"))
+  for _ in 605..621 {
+    expect not tab.is_visible("Start Boarding")
+    tab.click("+1 min")
+  }
+
+  expect tab.is_visible("Start Boarding")
+  expect told
+    == ["The rule for fueling and boarding came too late for HP 3, where both had already started."]
+}
+
+test "it reaches that one too if a start is taken back" {
+  tab = open_on(three_hoppers(), "HP 1")
+  forbid_boarding_while_fueling(tab)
+  tab.click(css(".strip b", text: "HP 3"))
+  tab.click("Change this flight")
+  tab.click("Correct the times…")
+  tab.type("Boarding start", "")
+  tab.click("Save")
+  expect not tab.is_visible("Start Boarding")
+  tab.click("End Fueling")
+  tab.click("Start Boarding")
+  expect tab.is_visible("Fueling and boarding")
+}
+
+test "and an aircraft that an earlier build saved without it" {
+  var practice = three_hoppers()
+  practice.shift.airlines[2].set_forbidden(:fueling, :boarding, true)
+  tab = open_on(practice, "HP 2")
+  expect tab.is_visible("Fueling and boarding")
+  for _ in 605..621 { tab.click("+1 min") }
+  expect tab.is_visible("Start Boarding")
 }
 
 test "saving an earlier flight's rules doesn't drop a rule that was declared since" {
