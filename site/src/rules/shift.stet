@@ -1,6 +1,6 @@
 // A coordinator's shift: the flights, the airlines' rules, and the equipment that they share.
 import json { Json }
-import ./airline { Rules, hopper, meltemi, nordlys }
+import ./airline { Rules, after_edit, hopper, meltemi, nordlys }
 import ./flight { Flight, Reason, Refusal }
 import ./forecast { Forecast }
 import ./jobs { Job }
@@ -70,6 +70,18 @@ pub fn Shift.change_rules(edit self, id: Int, shown: Rules, typed: Rules) {
 
   claim every at in 0..old @airlines.size {
     keeps_rules((old @airlines)[at], @airlines[at], shown, typed)
+  }
+
+  // A new rule reaches all of the airline's flights, wherever one of its jobs is still to start.
+  claim if succeeds {
+    airline = after_edit((old self).flight(id).rules().airline, shown.airline, typed.airline)
+    every flight in @flights {
+      every a: Job, b: Job {
+        if flight.rules().airline == airline and typed.forbids(a, b) and not shown.forbids(a, b) {
+          flight.rules().forbids(a, b) or flight.has_used_rule(a, b)
+        }
+      }
+    }
   }
 
   rules = @flight(id).rules().with_edits(shown, typed)
