@@ -52,7 +52,11 @@ var real_now = minute_of(Clock.now())
 var utc_offset = Window.utc_offset_minutes()
 
 pub live is_practice = @mode == :practice
-pub live shift: Shift = if @is_practice { @saved_practice.value.shift } else { @saved_shift.value }
+
+// No flight is shown or changed without the rules that its airline has declared.
+live stored: Shift = if @is_practice { @saved_practice.value.shift } else { @saved_shift.value }
+pub live shift = @stored.with_rules_spread()
+
 pub live now: Minute = if @is_practice { @saved_practice.value.now } else { @real_now }
 pub live clock = WallClock { offset: if @is_practice { 0 } else { @utc_offset } }
 
@@ -99,7 +103,10 @@ pub data Problem { text: Text }
 // Changes the shift as one step of Undo, and saves it. It fails with a Problem.
 pub fn change(make_change: pure fn(edit Shift) fails Fault | Refusal | NoSuchFlight) {
   before = copy @shift
-  save(make_change) catch e {
+  save(it => {
+    it.spread_rules()
+    make_change(edit it)
+  }) catch e {
     fail Problem {
       text: match e {
         Fault(fault) => explain_fault(fault)

@@ -1,9 +1,12 @@
 // Edits the airline's rules: planned lengths, notice for the crews, and what may not overlap.
 import unicode
-import ../rules/airline { Rules }
+import widgets/toasts
+import ../desk
+import ../rules/airline { Rules, after_edit }
 import ../rules/flight { Flight }
 import ../rules/forecast { standard_turn }
 import ../rules/jobs { Job, needs }
+import ../wording { lower }
 import ./form { FormDialog }
 
 // The other jobs all happen in the cabin, one after another, so no rule is needed between them.
@@ -17,6 +20,17 @@ fn partners(row: Size) -> List<Job> {
   )
 }
 
+// The warning stays until it's dismissed, since the two jobs may be running side by side right now.
+fn warn_if_too_late(airline: Str, a: Job, b: Job) {
+  numbers = desk.shift.too_late_for(airline, a, b)
+  if numbers.is_empty() { return }
+  toasts.show(
+    "The rule for {lower(a)} and {lower(b)} came too late for {numbers.join(" and ")}, where both had already started.",
+    kind: :warning,
+    duration: 0s,
+  )
+}
+
 pub view RulesForm(flight: Flight) {
   var shown: Rules = copy flight.rules()
   var draft: Rules = copy flight.rules()
@@ -25,7 +39,12 @@ pub view RulesForm(flight: Flight) {
     (id, rules) = (flight.id, Rules { ..@draft, airline: unicode.trim(@draft.airline) })
     if rules.airline.is_empty() { return form.complain("Give the airline's name.") }
     before = copy @shown
-    form.save(it => it.change_rules(id, before, rules))
+    airline = after_edit(flight.rules().airline, before.airline, rules.airline)
+    if form.save(it => it.change_rules(id, before, rules)) {
+      for (a, b) in rules.apart {
+        if not before.forbids(a, b) { warn_if_too_late(airline, a, b) }
+      }
+    }
   }
 
   <FormDialog title="Rules for {flight.number}" on.save={save()}>
@@ -33,7 +52,7 @@ pub view RulesForm(flight: Flight) {
       "Airline"
       <input maxlength="30" aria-label="Airline" value={edit @draft.airline}/>
       <small>
-        "Its flights that aren't in yet get your changes too. A new name adds an airline."
+        "Its flights that aren't in yet get your changes too, and those that are in get any new rule about overlap. A new name adds an airline."
       </small>
     </label>
     for row, job in ramp_jobs key job {

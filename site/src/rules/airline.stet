@@ -62,6 +62,15 @@ pub fn Rules.with_edits(self, shown: Rules, typed: Rules) -> Rules {
   rules
 }
 
+// These rules, without those about overlap that `other` lacks.
+pub fn Rules.no_stricter_than(self, other: Rules) -> Rules {
+  claim every a: Job, b: Job {
+    result.forbids(a, b) == (@forbids(a, b) and other.forbids(a, b))
+  }
+
+  Rules { ..self, apart: @apart.filter(((a, b)) => other.forbids(a, b)) }
+}
+
 const usual_notice: PerJob<Notice> = PerJob([10, 8, 10, 6, 8, 0, 8, 0])
 
 // The page comes with three made-up airlines. This one has the commonest rule, which is no fueling

@@ -196,3 +196,19 @@ pub fn Flight.change_rules(edit self, rules: Rules) {
 
   @log = Log(rules, @log.times)
 }
+
+// Adds the airline's rules about overlap to this flight's, apart from those that come too late.
+pub fn Flight.adopt_rules(edit self, declared: Rules) {
+  claim every a: Job, b: Job {
+    @rules().forbids(a, b)
+      == (old @rules().forbids(a, b) or (declared.forbids(a, b) and not @has_used_rule(a, b)))
+  }
+
+  claim @log.times == old @log.times and @rules().airline == old @rules().airline
+
+  added = declared.apart.filter(((a, b)) => not @rules().forbids(a, b) and not @has_used_rule(a, b))
+  if added.is_empty() { return }
+  @log = Log(Rules { ..@rules(), apart: @rules().apart + added }, @log.times) catch _ {
+    panic("a job that's still to start overlaps nothing")
+  }
+}

@@ -70,6 +70,7 @@ pub fn Practice.is_over(self) -> Bool {
 // seen.
 pub fn Practice.advance(edit self, is_automatic: Bool = false) {
   if is_automatic {
+    @shift.spread_rules()
     for id in @shift.flights.map(flight => flight.id) { follow_prompts(edit @shift, id, @now) }
   }
 

@@ -1,5 +1,6 @@
 // A coordinator's shift: the flights, the airlines' rules, and the equipment that they share.
 import json { Json }
+import ./advice { prompts }
 import ./airline { Rules, after_edit, hopper, meltemi, nordlys }
 import ./flight { Flight, Reason, Refusal }
 import ./forecast { Forecast }
@@ -60,7 +61,7 @@ pub fn Shift.reschedule(edit self, id: Int, take schedule: Schedule) {
 
 // Makes the changes that were typed for one flight, to it, its airline and that airline's flights
 // that are still to come. A flight that's in may have older rules than those, so only the changes
-// are passed on.
+// are passed on. A new rule about overlap goes to the flights that are in as well.
 pub fn Shift.change_rules(edit self, id: Int, shown: Rules, typed: Rules) {
   // No flight or airline loses a rule about overlap, unless that rule was shown and taken off.
   claim @flights.size == old @flights.size and @airlines.size >= old @airlines.size
@@ -88,7 +89,8 @@ pub fn Shift.change_rules(edit self, id: Int, shown: Rules, typed: Rules) {
   known = @airlines.find_where(it => it.airline == rules.airline)
   if known is not none and rules.airline != @flight(id).rules().airline { fail Refusal.name_taken }
 
-  @flight(id).change_rules(rules)
+  // New rules about overlap are left to the last step, since they may be too late for this flight.
+  @flight(id).change_rules(rules.no_stricter_than(@flight(id).rules()))
   for at in 0..@flights.size {
     invariant @flights.size == old @flights.size and every i in 0..@flights.size {
       keeps_rules((old @flights)[i].rules(), @flights[i].rules(), shown, typed)
@@ -104,6 +106,84 @@ pub fn Shift.change_rules(edit self, id: Int, shown: Rules, typed: Rules) {
     some(at) => @airlines[at] = @airlines[at].with_edits(shown, typed)
     none => @airlines.push(rules)
   }
+
+  spec declared = @airlines[known else (@airlines.size - 1)]
+  prove declared.airline
+    == after_edit((old self).flight(id).rules().airline, shown.airline, typed.airline)
+  prove every a: Job, b: Job {
+    if typed.forbids(a, b) and not shown.forbids(a, b) { declared.forbids(a, b) }
+  }
+
+  @spread_rules()
+  prove every flight in @flights { follows(flight, declared) }
+}
+
+// Gives each flight the rules about overlap that its airline has and it lacks. A flight can also
+// lack one because a start was taken back, or because an earlier build saved it.
+pub fn Shift.spread_rules(edit self) {
+  claim @airlines == old @airlines and @flights.size == old @flights.size
+  claim every at in 0..@flights.size { only_gains_rules((old @flights)[at], @flights[at]) }
+  claim every flight in @flights {
+    every declared in @airlines { follows(flight, declared) }
+  }
+
+  for edit flight in @flights {
+    for declared in @airlines {
+      if declared.airline == flight.rules().airline { flight.adopt_rules(declared) }
+    }
+  }
+}
+
+pub fn Shift.with_rules_spread(take self) -> Shift {
+  @spread_rules()
+  self
+}
+
+spec fn only_gains_rules(before: Flight, after: Flight) -> Bool {
+  after.log.times == before.log.times
+    and after.rules().airline == before.rules().airline
+    and every a: Job, b: Job {
+      if before.rules().forbids(a, b) or before.has_used_rule(a, b) {
+        after.rules().forbids(a, b) == before.rules().forbids(a, b)
+      }
+    }
+}
+
+// If it's this airline's flight, it has each of its rules for which a job is still to start.
+spec fn follows(flight: Flight, declared: Rules) -> Bool {
+  every a: Job, b: Job {
+    if flight.rules().airline == declared.airline and declared.forbids(a, b) {
+      flight.rules().forbids(a, b) or flight.has_used_rule(a, b)
+    }
+  }
+}
+
+// The harm that spreading the rules is there to prevent.
+pub proof fn declared_jobs_are_never_prompted_together(
+  flight: Flight,
+  declared: Rules,
+  forecast: Forecast,
+) {
+  require flight.rules().airline == declared.airline and follows(flight, declared)
+  claim every prompt in prompts(flight, forecast) {
+    every other in prompts(flight, forecast) { not declared.forbids(prompt.job, other.job) }
+  }
+
+  claim every prompt in prompts(flight, forecast) {
+    every other: Job {
+      if prompt.move == :start and flight.progress(other) is :running(_) {
+        not declared.forbids(prompt.job, other)
+      }
+    }
+  }
+}
+
+// The numbers of an airline's flights that are still here, and lack its rule about two jobs.
+pub fn Shift.too_late_for(self, airline: Str, a: Job, b: Job) -> List<Text> {
+  @flights
+    .filter(it => it.rules().airline == airline and it.departure() is none)
+    .filter(it => not it.rules().forbids(a, b))
+    .map(it => it.number)
 }
 
 spec fn keeps_rules(before: Rules, after: Rules, shown: Rules, typed: Rules) -> Bool {

@@ -1,3 +1,5 @@
+import ./samples { arrived }
+
 fn shift_of(arrivals: [Minute]) -> Shift {
   var shift = Shift {}
   for due_in in arrivals {
@@ -32,7 +34,7 @@ test "flights are listed by when they're due in" {
   expect shift.flight(4) fails NoSuchFlight {}
 }
 
-test "new rules reach the airline's flights that haven't arrived, and no others" {
+test "relaxed rules reach the airline's flights that haven't arrived, and no others" {
   var shift = shift_of([0, 10, 20])
   shift.flight(2).arrive(10)
   relaxed = Rules { ..meltemi, apart: [] }
@@ -58,12 +60,44 @@ test "a change on an earlier flight passes on just what was changed" {
   typed.notice.of(:fueling) = 23
   shift.change_rules(1, meltemi, typed)
 
-  expect shift.flight(1).rules() == typed
+  // Of the later flight's changes, the first one got only the new rule about overlap.
+  expect shift.flight(1).rules() == Rules {
+    ..typed,
+    apart: [(:fueling, :unloading), (:fueling, :cleaning), (:bags_on, :boarding)],
+  }
+
   for rules in [shift.flight(2).rules(), shift.airlines[0]] {
     expect rules.apart == [(:fueling, :cleaning), (:bags_on, :boarding)]
     expect [Job.cleaning, :fueling].map(job => (rules.minutes.of(job), rules.notice.of(job)))
       == [(20, 21), (22, 23)]
   }
+}
+
+test "a flight that one new rule is too late for still gets another, even if it's the one edited" {
+  var shift = shift_of([0, 0, 0]), typed = meltemi
+  shift.flight(3).change_rules(hopper)
+  for id in 1..=3 { shift.put_stairs_on(id, 0) }
+  shift.flight(1).start(:bags_off, 1)
+  typed.set_forbidden(:bags_off, :stairs, true)
+  typed.set_forbidden(:bags_on, :boarding, true)
+  shift.change_rules(each(1, 2), meltemi, typed)
+
+  expect shift.flights.map(flight => flight.rules().apart)
+    == [meltemi.apart + [(:bags_on, :boarding)], typed.apart, hopper.apart]
+  expect shift.too_late_for("Meltemi Air", :bags_off, :stairs) == ["MT 1"]
+  expect shift.too_late_for("Meltemi Air", :bags_on, :boarding).is_empty()
+}
+
+test "a flight that has left keeps its rules, and isn't named" {
+  var shift = Shift { flights: [arrived(0, jobs: Job.all.map(job => (job, 5, 5)))], next_id: 2 }
+  shift.flight(1).depart(40)
+  id = shift.add(
+    Schedule { number: "MT 2", destination: "", due_in: 50, due_out: 90, expected_in: 50 },
+    meltemi,
+  )
+  shift.change_rules(id, meltemi, Rules { ..meltemi, apart: nordlys.apart })
+  expect shift.flight(1).rules() == meltemi
+  expect shift.too_late_for("Meltemi Air", :fueling, :cleaning).is_empty()
 }
 
 test "stairs are short when every set is out, until enough have come back" {

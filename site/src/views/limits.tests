@@ -80,8 +80,9 @@ test "a new rule reaches an aircraft that's in, and names the one that it came t
   }
 
   expect tab.is_visible("Start Boarding")
-  expect told
-    == ["The rule for fueling and boarding came too late for HP 3, where both had already started."]
+  expect told == [
+    "The rule for fueling and boarding came too late for HP 3, where both had already started. ×",
+  ]
 }
 
 test "it reaches that one too if a start is taken back" {
