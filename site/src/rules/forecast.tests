@@ -55,3 +55,27 @@ test "fueling goes first if it fits into the wait for the stairs, and not otherw
   flight.hold(:stairs, :no_stairs, 6, 0)
   expect Forecast(flight, 0).times(:fueling) == (16, 26)
 }
+
+test "boarding goes ahead of a late fuel truck if that's quicker, and not in a tie" {
+  var flight = arrived(0, jobs: [(:stairs, 0, 3), (:unloading, 3, 10), (:bags_off, 0, 10)])
+  for (until, fueling, boarding) in [
+    (30, (37, 47), (22, 37)),
+    (23, (37, 47), (22, 37)),
+    (22, (22, 32), (32, 47)),
+  ] {
+    flight.hold(:fueling, :no_truck, until, 10)
+    forecast = Forecast(flight, 10)
+    expect forecast.times(:fueling) == fueling and forecast.times(:boarding) == boarding
+    expect forecast.ready == 50
+  }
+}
+
+test "Nordlys fuels during a short wait for the stairs, and otherwise after cleaning" {
+  var flight = arrived(0, rules: nordlys, due_out: 50)
+  expect Forecast(flight, 0).times(:fueling) == (19, 29) and Forecast(flight, 0).ready == 50
+  flight.hold(:stairs, :no_stairs, 6, 0)
+  forecast = Forecast(flight, 0)
+  expect [Job.fueling, :unloading, :cleaning, :boarding].map(job => forecast.times(job))
+    == [(0, 10), (10, 18), (18, 26), (26, 44)]
+  expect forecast.ready == 47 and forecast.holdup(flight) == :fueling
+}

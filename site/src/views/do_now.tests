@@ -1,4 +1,6 @@
 import test_tabs { css, open_tab, role, wait }
+import ../rules/airline { meltemi }
+import ./mornings { morning, open_on }
 
 with test_tabs
 
@@ -55,6 +57,24 @@ test "a later slot is requested, entered and then counted on" {
   expect tab.texts(css(".figures dd")) == ["12:38 +8", "13:25", "13:45 +20", "40 min"]
   expect tab.texts(css(".slot"))
     == ["The 13:45 slot holds. Request a later one if the end of cleaning slips past 13:24."]
+}
+
+test "with the fuel truck 20 minutes late, boarding goes first and the slot holds" {
+  tab = open_on(morning(meltemi, [("MT 1", 600)], 610), "MT 1")
+  tab.click("More for Fueling")
+  tab.click("It can't start yet…")
+  tab.type("Expected to start at", "10:30")
+  tab.click("Save")
+  expect tab.texts(css(":is([data-job=fueling], [data-job=boarding]) .time"))
+    == ["~10:37", "~10:47", "~10:22", "~10:37"]
+  expect tab.has_text(css(".slot"), "The 10:40 slot holds.")
+  expect tab.is_visible("Next, call the boarding buses at 10:14.")
+
+  for _ in 610..622 { tab.click("+1 min") }
+  expect tab.is_visible("Start Boarding") and tab.texts(css(".banner h3")) == ["Boarding"]
+  tab.click("Play")
+  wait(1m)
+  expect tab.texts(css(".causes :is(.share, b)")) == ["10 min", "No fuel truck"]
 }
 
 test "a call comes up at its time, is counted on the strip, and is ticked off" {

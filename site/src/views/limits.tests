@@ -1,30 +1,13 @@
-import json
 import test_tabs { BrowserTab, css, open_tab }
 import ../rules/airline { hopper }
 import ../rules/practice { Practice }
-import ../rules/shift { Schedule, Shift }
+import ./mornings { morning, open_on }
 
 with test_tabs
 
-// It's 10:05, and all go by the book. HP 3 has been fueling since 09:54 and boarding since 10:00.
+// It's 10:05. HP 3 has been fueling since 09:54 and boarding since 10:00.
 fn three_hoppers() -> Practice {
-  var practice = Practice { shift: Shift { stairs: 3, buses: 3, next_id: 11 }, now: 584 }
-  for (number, due_in) in [("HP 1", 600), ("HP 2", 600), ("HP 3", 585)] {
-    practice.shift.add(
-      Schedule { number, destination: "", due_in, due_out: due_in + 40, expected_in: due_in },
-      hopper,
-    )
-  }
-
-  while practice.now < 605 { practice.advance(is_automatic: true) }
-  practice
-}
-
-fn open_on(practice: Practice, number: Str) -> BrowserTab {
-  tab = open_tab("/")
-  tab.store(:local, "turnaround.practice", json.encode(practice))
-  tab.click(css(".strip b", text: number))
-  tab
+  morning(hopper, [("HP 1", 600), ("HP 2", 600), ("HP 3", 585)], 605)
 }
 
 fn forbid_boarding_while_fueling(tab: BrowserTab) {
