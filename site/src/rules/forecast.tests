@@ -1,5 +1,6 @@
 import ./airline { hopper, meltemi, nordlys }
-import ./samples { arrived, inbound }
+import ./advice { can_start }
+import ./samples { Few, Midway, arrived, inbound, rules_from }
 
 fn Forecast.times(self, job: Job) -> (Minute, Minute) { (@spans.of(job).start, @spans.of(job).end) }
 
@@ -78,4 +79,58 @@ test "Nordlys fuels during a short wait for the stairs, and otherwise after clea
   expect [Job.fueling, :unloading, :cleaning, :boarding].map(job => forecast.times(job))
     == [(0, 10), (10, 18), (18, 26), (26, 44)]
   expect forecast.ready == 47 and forecast.holdup(flight) == :fueling
+}
+
+// Whether a job, or one that it needs, is waiting on a hold that's to end after `time`.
+fn is_held_past(flight: Flight, job: Job, time: Minute) -> Bool {
+  flight.holds.any(
+    hold => hold.is_open
+      and flight.progress(hold.job) is :waiting
+      and (hold.job == job or needs(job, hold.job))
+      and time < hold.until
+  )
+}
+
+test "by any rules, starting a job ahead of those that are held never beats the forecast" (
+  lengths: [Few; 8],
+  apart: List<(Job, Job)>,
+  midway: Midway,
+) {
+  for rules in [meltemi, nordlys, hopper, rules_from(lengths, apart)] {
+    (flight, now) = (midway.flight(rules), midway.now())
+    for job in Job.all {
+      if not can_start(flight, job, now) or is_held_past(flight, job, now) { continue }
+      passed = Job.all[..Int(job)].filter(
+        first => rules.forbids(first, job) and flight.progress(first) is :waiting
+      )
+      if not passed.all(first => is_held_past(flight, first, now)) { continue }
+      var tried = copy flight
+      tried.start(job, now)
+      expect Forecast(flight, now).ready <= Forecast(tried, now).ready
+    }
+  }
+}
+
+test "by the three airlines' rules, fueling takes the quickest place that the holds allow it" (
+  holds: [(Few, Few)?; 8],
+) {
+  for rules in [meltemi, nordlys, hopper] {
+    flight = Midway { minutes: 0, holds }.flight(rules)
+    var closings = List<Minute>()
+    for next in [Job.unloading, :cleaning, :boarding, :closing] {
+      var order = Job.all.filter(job => job != :fueling), spans = [(0, 0); 8], is_allowed = true
+      order.insert(order.find(next) else panic("it's on the checklist"), :fueling)
+      for at, job in order {
+        ends = order[..at].filter(it => rules.links(job, it)).map(it => spans[Int(it)].1)
+        start = max(ends.max() else 0, flight.open_hold(job)?.until else 0)
+        spans[Int(job)] = (start, start + rules.minutes.of(job))
+        passed = order[at..].filter(it => rules.forbids(job, it) and Int(it) < Int(job))
+        is_allowed = is_allowed and passed.all(it => is_held_past(flight, it, start))
+      }
+
+      if is_allowed { closings.push(spans[7].1) }
+    }
+
+    expect Forecast(flight, 0).ready == closings.min()
+  }
 }

@@ -1,7 +1,7 @@
 // Flights for the tests of the rules. Each is due in at minute 0.
 import ./airline { Rules, meltemi }
 import ./flight { Flight, Hold, Reason, Slot }
-import ./forecast { standard_turn }
+import ./forecast { Span, standard_turn }
 import ./jobs { Job, needs }
 import ./log { Log, Minute, Times }
 
@@ -54,6 +54,27 @@ pub fn take_step(edit flight: Flight, edit now: Minute, step: Step) {
     :lift(job) => flight.lift_hold(job, now)
     :call(job) => flight.call_crew(job)
   }
+}
+
+// A turn that has gone by the book for some minutes, when some of the jobs still to start are held.
+pub data Midway { minutes: Few, holds: [(Few, Few)?; 8] }
+
+pub fn Midway.now(self) -> Minute { @minutes * @minutes / 8 }
+
+pub fn Midway.flight(self, rules: Rules) -> Flight {
+  (plan, now) = (standard_turn(rules).spans, @now())
+  var flight = arrived(0, rules: rules), times = Times { arrival: 0 }
+  for job in Job.all {
+    Span { start, end } = plan.of(job)
+    if start < now {
+      times.jobs.of(job) = if end <= now { :done(start, end) } else { :running(start) }
+    } else if @holds[Int(job)] is some((minutes, more)) {
+      flight.hold(job, :no_crew, now + minutes + more, now)
+    }
+  }
+
+  flight.correct(times)
+  flight
 }
 
 // A whole turn, as a start and an end for each job down the checklist.
