@@ -1,6 +1,7 @@
 import json
 import test_tabs { css, open_tab }
 import ./rules/practice { Practice }
+import ./views/scenes { open_saved_saturday }
 
 with test_tabs
 
@@ -9,12 +10,13 @@ test "the page opens on the practice Saturday, at the first flight that's still 
   expect tab.texts(css(".wall-clock")) == ["13:05"]
   expect tab.texts(css(".strip b")) == ["MT 412", "NL 287", "HP 6031", "MT 418", "HP 7754"]
   expect tab.texts(css(".strip small"))
-    == ["Left 12:50", "Cleaning", "Cleaning", "Due in 13:20", "Due in 14:06"]
-  expect tab.texts(css(".strip .badge")) == ["+15", "+11", "On time", "On time", "On time"]
+    == ["Left 12:50", "Cleaning", "Unloading", "Due in 13:20", "Due in 14:06"]
+  expect tab.texts(css(".strip .badge")) == ["+15", "+4", "+4", "On time", "On time"]
   expect tab.texts(css("h2")) == ["NL 287 to Oslo"]
 
-  // Cleaning could end now, and then come 10 minutes of fueling, 18 of boarding and 3 to close up.
-  expect tab.texts(css(".figures dd")) == ["12:38 +8", "13:25", "13:36 +11", "31 min"]
+  // It fueled while it had no bus. Cleaning is due to end at 13:08, and then come 18 minutes of
+  // boarding and 3 to close up.
+  expect tab.texts(css(".figures dd")) == ["12:38 +8", "13:25", "13:29 +4", "24 min"]
 }
 
 test "the live shift starts empty, and the page comes back to it" {
@@ -45,7 +47,7 @@ test "the live shift is saved where a crash can't take it, and one from an earli
   tab.click("End Cleaning")
   expect tab.stored(:unsent, "turnaround.shift") is not none
   tab.reload()
-  expect tab.count(css(".strip")) == 5 and tab.is_visible("Start Fueling")
+  expect tab.count(css(".strip")) == 5 and tab.is_visible("Start Boarding")
 }
 
 test "a live shift that can't be read is reported, whichever build saved it" {
@@ -57,7 +59,7 @@ test "a live shift that can't be read is reported, whichever build saved it" {
 }
 
 test "a saved log that breaks the rules isn't shown as a turn" {
-  tab = open_tab("/")
+  tab = open_saved_saturday()
   tab.click("End Cleaning")
   tab.click("Start Fueling")
   saved = tab.stored(:local, "turnaround.practice") else panic("a tick is saved")

@@ -1,5 +1,6 @@
 import test_tabs { BrowserTab, css, open_blank_tab, open_tab, wait }
 import ../rules/clock { WallClock }
+import ../views/scenes { open_saved_saturday }
 
 with test_tabs
 
@@ -83,7 +84,7 @@ test "a flight's schedule can be changed, and the flight removed and put back" {
 }
 
 test "saving doesn't take back the airline or the time that another tab gave the flight" {
-  (first, second) = (open_tab("/"), open_tab("/"))
+  (first, second) = (open_saved_saturday(), open_saved_saturday())
   for tab in [first, second] {
     tab.click("Change this flight")
     tab.click("Flight and schedule…")

@@ -1,9 +1,10 @@
 import test_tabs { css, open_tab }
+import ../views/scenes { open_saved_saturday }
 
 with test_tabs
 
 test "a hold moves the forecast and the holdup, until it's lifted" {
-  tab = open_tab("/")
+  tab = open_saved_saturday()
   tab.click("More for Boarding")
   tab.click("It can't start yet…")
   expect tab.value("Expected to start at") == "13:25"
@@ -41,7 +42,7 @@ test "a canceled form changes nothing" {
 }
 
 test "when the stairs are all out, the prompt says who has them and offers a hold" {
-  tab = open_tab("/")
+  tab = open_saved_saturday()
   tab.click(css(".strip b", text: "MT 418"))
   tab.click("Arrived")
   expect tab.texts(css(".urgent :is(b, small)"))

@@ -1,4 +1,5 @@
 import test_tabs { BrowserTab, css, open_tab }
+import ../views/scenes { open_saved_saturday }
 
 with test_tabs
 
@@ -19,7 +20,7 @@ test "a correction that breaks a rule is turned down, with the reason" {
     ("Off stand", "13:05", "The aircraft can't leave before the end of cleaning."),
     ("Stairs end", "x", "“Stairs end” needs a time, such as 14:35."),
   ] {
-    tab = open_tab("/")
+    tab = open_saved_saturday()
     open_times(tab)
     tab.type(field, typed)
     tab.click("Save")
@@ -63,7 +64,7 @@ test "slow stairs are charged, and drawn amber, when fueling went ahead of unloa
 }
 
 test "saving doesn't erase what another tab ticked while the form was open" {
-  (first, second) = (open_tab("/"), open_tab("/"))
+  (first, second) = (open_saved_saturday(), open_saved_saturday())
   open_times(first)
   second.click("End Cleaning")
   first.type("Stairs end", "12:42")

@@ -1,5 +1,5 @@
-import ./airline { nordlys }
-import ./samples { Few, Step, arrived, inbound, rules_from, take_step }
+import ./airline { hopper, meltemi, nordlys }
+import ./samples { Few, Midway, Step, arrived, inbound, rules_from, take_step }
 
 fn said(flight: Flight, now: Minute) -> List<Text> {
   prompts(flight, Forecast(flight, now)).map(prompt => "{prompt.move.name} {prompt.job.name}")
@@ -80,17 +80,46 @@ test "can_start agrees with the log" (
   }
 }
 
-test "from any state, following the prompts closes the aircraft up when it was forecast" (
+test "from any state, following the prompts closes the aircraft up by its forecast" (
   lengths: [Few; 8],
   apart: List<(Job, Job)>,
   steps: List<Step>,
 ) {
   var flight = arrived(0, rules: rules_from(lengths, apart)), now = 0
   for step in steps { take_step(edit flight, edit now, step) }
+  is_held = flight.holds.any(hold => hold.until > now and flight.progress(hold.job) is :waiting)
+  gain = minutes_gained_by_prompts(flight, now)
+  expect if is_held { gain >= 0 } else { gain == 0 }
+}
+
+test "by the three airlines' rules it's on the minute, even if jobs go ahead of those that are held" (
+  lengths: [Few; 8],
+  apart: List<(Job, Job)>,
+  midway: Midway,
+) {
+  for rules in [meltemi, nordlys, hopper] {
+    expect minutes_gained_by_prompts(midway.flight(rules), midway.now()) == 0
+  }
+
+  expect minutes_gained_by_prompts(midway.flight(rules_from(lengths, apart)), midway.now()) >= 0
+}
+
+test "with custom rules, a quicker order can open up while a hold lasts" {
+  apart: List<(Job, Job)> = [(:fueling, :stairs), (:bags_off, :cleaning), (:bags_off, :fueling)]
+  var flight = arrived(0, rules: rules_from([2, 2, 0, 2, 4, 0, 0, 0], apart))
+  flight.hold(:bags_off, :no_crew, 6, 0)
+
+  // Fueling from minute 4, unlike from minute 3, leaves room for cleaning before the bags.
+  expect minutes_gained_by_prompts(flight, 0) == 1
+}
+
+// How much sooner than forecast the aircraft is closed up, if every prompt is followed.
+fn minutes_gained_by_prompts(take flight: Flight, now: Minute) -> Int {
   first = Forecast(flight, now)
+  var latest = copy first
   for minute in now..=first.ready {
     for job in Job.all {
-      if flight.progress(job) is :running(_) and first.spans.of(job).end == minute {
+      if flight.progress(job) is :running(_) and latest.spans.of(job).end == minute {
         flight.finish(job, minute)
       }
 
@@ -99,10 +128,12 @@ test "from any state, following the prompts closes the aircraft up when it was f
       }
     }
 
-    for prompt in prompts(flight, Forecast(flight, minute)) {
+    latest = Forecast(flight, minute)
+    for prompt in prompts(flight, latest) {
       if prompt.move == :start { flight.start(prompt.job, minute) }
     }
   }
 
-  expect flight.progress(:closing).end() == first.spans.of(:closing).end
+  closed = flight.progress(:closing).end() else panic("it wasn't closed up by its forecast")
+  first.spans.of(:closing).end - closed
 }

@@ -3,6 +3,7 @@ import ./airline { Rules }
 import ./flight { Flight }
 import ./jobs { Job, PerJob, job_count, needs }
 import ./log { Log, Minute }
+import ./order { Order, all_orders }
 
 pub data Span { start: Minute, end: Minute }
 
@@ -26,9 +27,11 @@ pub fn Forecast.new(flight: Flight, now: Minute) -> Forecast {
   claim result.arrival == (flight.arrival() else max(flight.expected_in, now))
   claim every job: Job {
     if flight.progress(job) is :waiting {
-      is_fitted(flight, result.spans, job, max(result.arrival, now))
+      is_forecast_for(flight, result.spans, job, max(result.arrival, now))
     }
   }
+
+  claim is_checklist_or_quicker(flight, result.spans, max(result.arrival, now), now)
 
   claim every job: Job {
     if flight.progress(job) is :done(start, end) { result.spans.of(job) == Span { start, end } }
@@ -37,7 +40,7 @@ pub fn Forecast.new(flight: Flight, now: Minute) -> Forecast {
   claim if flight.departure() is none { result.ready == max(now, result.spans.of(:closing).end) }
 
   arrival = flight.arrival() else max(flight.expected_in, now)
-  spans = fit_jobs(flight, max(arrival, now), now)
+  spans = quickest_fit(flight, max(arrival, now), now)
   closed = spans.of(:closing).end
   ready = if flight.departure() is none { max(closed, now) } else { closed }
   departure = flight.departure() else max(ready, flight.slot_time())
@@ -71,10 +74,130 @@ pub spec fn is_plan(rules: Rules, plan: PerJob<Span>) -> Bool {
   }
 }
 
+// A job that's still to start gets its planned time, after the jobs that it needs. It only waits
+// for one that's lower on the checklist if that has started, or starts during a hold in its way.
+spec fn is_forecast_for(flight: Flight, spans: PerJob<Span>, job: Job, earliest: Minute) -> Bool {
+  (span, soonest) = (spans.of(job), soonest_start(flight, job, earliest))
+  span.end == span.start + flight.planned(job)
+    and (every other: Job {
+      if needs(job, other) { spans.of(other).end <= span.start }
+    })
+    and (span.start == soonest
+      or (span.start > soonest and any other: Job {
+        is_first = Int(other) < Int(job)
+          or flight.progress(other) is not :waiting
+          or is_blocked_at(flight, job, spans.of(other).start)
+        (needs(job, other) or (flight.rules().forbids(job, other) and is_first))
+          and spans.of(other).end == span.start
+      }))
+}
+
+// The checklist's order is only left for one that closes the aircraft up sooner.
+spec fn is_checklist_or_quicker(
+  flight: Flight,
+  spans: PerJob<Span>,
+  earliest: Minute,
+  now: Minute,
+) -> Bool {
+  in_turn = fit_jobs(flight, Order.checklist(), earliest, now)
+  spans == in_turn
+    or (spans.of(:closing).end < in_turn.of(:closing).end
+      and any job: Job { is_blocked_at(flight, job, earliest) })
+}
+
+// Whether a job, or one that it needs, is waiting on a hold that's expected to end after `time`.
+fn is_blocked_at(flight: Flight, job: Job, time: Minute) -> Bool {
+  Job.all.any(
+    held => (held == job or needs(job, held))
+      and flight.progress(held) is :waiting
+      and time < (flight.open_hold(held)?.until else time)
+  )
+}
+
+// The incompatible jobs, both still to start, that `order` has the other way round from the
+// checklist. Each pair is the job that's first in turn, and the one that goes ahead of it.
+fn swaps_in(flight: Flight, order: Order) -> List<(Job, Job)> {
+  claim every first: Job, other: Job {
+    if Int(first) < Int(other)
+        and flight.rules().forbids(first, other)
+        and is_swap(flight, order, first, other) {
+      result.has((first, other))
+    }
+  }
+
+  flight.rules().apart
+    .map(((a, b)) => if Int(a) < Int(b) { (a, b) } else { (b, a) })
+    .filter(((first, other)) => is_swap(flight, order, first, other))
+}
+
+fn is_swap(flight: Flight, order: Order, first: Job, other: Job) -> Bool {
+  order.place_of(other) < order.place_of(first)
+    and flight.progress(first) is :waiting
+    and flight.progress(other) is :waiting
+}
+
+// Of the orders that the holds allow, takes the quickest, and then the one with the fewest swaps.
+fn quickest_fit(flight: Flight, earliest: Minute, now: Minute) -> PerJob<Span> {
+  claim is_sound(flight, result, earliest, now)
+  claim is_checklist_or_quicker(flight, result, earliest, now)
+
+  in_turn = fit_jobs(flight, Order.checklist(), earliest, now)
+  if not Job.all.any(job => is_blocked_at(flight, job, earliest)) { return in_turn }
+
+  // Orders with the same swaps give the same times, so only one of them is tried.
+  var tried: List<List<(Job, Job)>> = [[]]
+  var best = in_turn, fewest = 0
+  for order in all_orders {
+    invariant is_sound(flight, best, earliest, now)
+    invariant (best == in_turn and fewest == 0) or best.of(:closing).end < in_turn.of(:closing).end
+
+    swaps = swaps_in(flight, order)
+    if tried.has(swaps) { continue }
+    tried.push(swaps)
+    spans = fit_if_allowed(flight, order, earliest, now) else continue
+    if (spans.of(:closing).end, swaps.size) < (best.of(:closing).end, fewest) {
+      (best, fewest) = (spans, swaps.size)
+    }
+  }
+
+  best
+}
+
+// A job may only go ahead of one that a hold is still blocking as it starts.
+fn fit_if_allowed(flight: Flight, order: Order, earliest: Minute, now: Minute) -> PerJob<Span>? {
+  claim if result is some(spans) { is_sound(flight, spans, earliest, now) }
+
+  spans = fit_jobs(flight, order, earliest, now)
+  for (first, other) in swaps_in(flight, order) {
+    if not is_blocked_at(flight, first, spans.of(other).start) { return none }
+  }
+
+  spans
+}
+
+spec fn is_sound(flight: Flight, spans: PerJob<Span>, earliest: Minute, now: Minute) -> Bool {
+  every job: Job {
+    (if flight.progress(job) is :waiting {
+      is_forecast_for(flight, spans, job, earliest)
+    } else {
+      spans.of(job) == ticked_span(flight, job, now)
+    })
+      and every other: Job {
+        if flight.rules().forbids(job, other) { spans.of(job).is_apart_from(spans.of(other)) }
+      }
+  }
+}
+
 // A job that's still to start gets its planned time, after the jobs that it needs.
-spec fn is_fitted(flight: Flight, spans: PerJob<Span>, job: Job, earliest: Minute) -> Bool {
+spec fn is_fitted(
+  flight: Flight,
+  order: Order,
+  spans: PerJob<Span>,
+  job: Job,
+  earliest: Minute,
+) -> Bool {
   span = spans.of(job)
-  is_gap_for(flight, spans, job, earliest, span.start)
+  is_gap_for(flight, order, spans, job, earliest, span.start)
     and span.end == span.start + flight.planned(job)
     and every other: Job {
       if needs(job, other) { spans.of(other).end <= span.start }
@@ -85,28 +208,33 @@ spec fn is_fitted(flight: Flight, spans: PerJob<Span>, job: Job, earliest: Minut
 // ends.
 spec fn is_gap_for(
   flight: Flight,
+  order: Order,
   spans: PerJob<Span>,
   job: Job,
   earliest: Minute,
   start: Minute,
 ) -> Bool {
-  soonest = max(earliest, flight.open_hold(job)?.until else earliest)
+  soonest = soonest_start(flight, job, earliest)
   start == soonest
     or (start > soonest and any other: Job {
-      (needs(job, other) or gives_way(flight, job, other)) and spans.of(other).end == start
+      (needs(job, other) or gives_way(flight, order, job, other)) and spans.of(other).end == start
     })
 }
 
-// What has been ticked stays as it is. The other jobs are fitted in down the checklist, each at the
-// first time that it can have, so a job goes ahead of its turn only if that makes nothing wait.
-fn fit_jobs(flight: Flight, earliest: Minute, now: Minute) -> PerJob<Span> {
+spec fn soonest_start(flight: Flight, job: Job, earliest: Minute) -> Int {
+  max(earliest, flight.open_hold(job)?.until else earliest)
+}
+
+// What has been ticked stays as it is. The other jobs are fitted in by `order`, each at the first
+// time that it can have, so a job goes ahead of its place only if that makes nothing wait.
+fn fit_jobs(flight: Flight, order: Order, earliest: Minute, now: Minute) -> PerJob<Span> {
   claim every a: Job, b: Job {
     if flight.rules().forbids(a, b) { result.of(a).is_apart_from(result.of(b)) }
   }
 
   claim every job: Job {
     if flight.progress(job) is :waiting {
-      is_fitted(flight, result, job, earliest)
+      is_fitted(flight, order, result, job, earliest)
     } else {
       result.of(job) == ticked_span(flight, job, now)
     }
@@ -115,9 +243,11 @@ fn fit_jobs(flight: Flight, earliest: Minute, now: Minute) -> PerJob<Span> {
   var spans = PerJob([Span { start: now, end: now }; job_count])
   for job in Job.all { spans.of(job) = ticked_span(flight, job, now) }
 
-  for at, job in Job.all {
+  for at in 0..job_count {
     invariant every a: Job, b: Job {
-      if flight.rules().forbids(a, b) and is_placed(flight, a, at) and is_placed(flight, b, at) {
+      if flight.rules().forbids(a, b)
+          and is_placed(flight, order, a, at)
+          and is_placed(flight, order, b, at) {
         spans.of(a).is_apart_from(spans.of(b))
       }
     }
@@ -129,20 +259,23 @@ fn fit_jobs(flight: Flight, earliest: Minute, now: Minute) -> PerJob<Span> {
     }
 
     invariant every other: Job {
-      if flight.progress(other) is :waiting and Int(other) < at {
-        is_fitted(flight, spans, other, earliest)
+      if flight.progress(other) is :waiting and order.place_of(other) < at {
+        is_fitted(flight, order, spans, other, earliest)
       }
     }
 
-    if flight.progress(job) is :waiting { spans.of(job) = first_gap(flight, spans, job, earliest) }
+    job = order.job_at(at)
+    if flight.progress(job) is :waiting {
+      spans.of(job) = first_gap(flight, order, spans, job, earliest)
+    }
   }
 
   spans
 }
 
-// Whether a job has its span once the first `count` on the checklist have been fitted in.
-fn is_placed(flight: Flight, job: Job, count: Int) -> Bool {
-  Int(job) < count or flight.progress(job) is not :waiting
+// Whether a job has its span once the first `count` in the order have been fitted in.
+fn is_placed(flight: Flight, order: Order, job: Job, count: Int) -> Bool {
+  order.place_of(job) < count or flight.progress(job) is not :waiting
 }
 
 // A job that's overdue is expected to end at any moment, unless its hold has a better estimate.
@@ -158,16 +291,22 @@ fn ticked_span(flight: Flight, job: Job, now: Minute) -> Span {
 }
 
 // Whether `job` has to be fitted around `other`, which already has its span.
-fn gives_way(flight: Flight, job: Job, other: Job) -> Bool {
-  flight.rules().forbids(job, other) and is_placed(flight, other, Int(job))
+fn gives_way(flight: Flight, order: Order, job: Job, other: Job) -> Bool {
+  flight.rules().forbids(job, other) and is_placed(flight, order, other, order.place_of(job))
 }
 
-fn first_gap(flight: Flight, spans: PerJob<Span>, job: Job, earliest: Minute) -> Span {
+fn first_gap(
+  flight: Flight,
+  order: Order,
+  spans: PerJob<Span>,
+  job: Job,
+  earliest: Minute,
+) -> Span {
   claim every other: Job {
-    if gives_way(flight, job, other) { result.is_apart_from(spans.of(other)) }
+    if gives_way(flight, order, job, other) { result.is_apart_from(spans.of(other)) }
   }
 
-  claim is_gap_for(flight, spans, job, earliest, result.start)
+  claim is_gap_for(flight, order, spans, job, earliest, result.start)
     and result.end == result.start + flight.planned(job)
   claim every other: Job {
     if needs(job, other) { spans.of(other).end <= result.start }
@@ -181,7 +320,7 @@ fn first_gap(flight: Flight, spans: PerJob<Span>, job: Job, earliest: Minute) ->
   loop {
     span = Span { start, end: start + flight.planned(job) }
     rival = Job.all.first_where(
-      other => gives_way(flight, job, other) and not span.is_apart_from(spans.of(other))
+      other => gives_way(flight, order, job, other) and not span.is_apart_from(spans.of(other))
     )
     start = spans.of(rival else return span).end
   }

@@ -12,7 +12,7 @@ test "the stand-in gets every flight away without using equipment that isn't the
 
   expect practice.is_over()
   expect practice.shift.flights.map(flight => divide_delay(flight).values().sum())
-    == [15, 15, 5, 16, 0]
+    == [15, 25, 5, 17, 0]
 }
 
 test "MT 412's last four minutes are its slot's" {

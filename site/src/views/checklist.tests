@@ -1,4 +1,5 @@
 import test_tabs { BrowserTab, css, open_tab }
+import ./scenes { open_saved_saturday }
 
 with test_tabs
 
@@ -7,7 +8,7 @@ fn row(tab: BrowserTab, job: Str) -> List<Text> {
 }
 
 test "each row has what was ticked, or else what's forecast" {
-  tab = open_tab("/")
+  tab = open_saved_saturday()
   expect row(tab, "bags_off") == ["Took 19 of 14 min", "12:38", "12:57"]
   expect row(tab, "cleaning") == ["2 min over", "12:55"]
   expect row(tab, "bags_on") == ["8 min left", "12:57"]
@@ -17,7 +18,7 @@ test "each row has what was ticked, or else what's forecast" {
 }
 
 test "a job can't be started beside one that's incompatible, and is prompted once that ends" {
-  tab = open_tab("/")
+  tab = open_saved_saturday()
   expect not tab.is_visible("Start Fueling")
   tab.click("More for Fueling")
   expect tab.is_disabled("Start it now")
@@ -30,7 +31,7 @@ test "a job can't be started beside one that's incompatible, and is prompted onc
 }
 
 test "a job that isn't prompted can go first, from its menu" {
-  tab = open_tab("/")
+  tab = open_saved_saturday()
   tab.click("End Cleaning")
   expect not tab.is_visible("Start Boarding")
   tab.click("More for Boarding")
@@ -39,7 +40,7 @@ test "a job that isn't prompted can go first, from its menu" {
 }
 
 test "ticks are kept over a reload, and can be undone until then" {
-  tab = open_tab("/")
+  tab = open_saved_saturday()
   expect tab.is_disabled("Undo")
   tab.click("End Cleaning")
   tab.click("Start Fueling")
@@ -50,7 +51,7 @@ test "ticks are kept over a reload, and can be undone until then" {
 }
 
 test "two tabs tick the same flight, and neither can undo the other" {
-  (first, second) = (open_tab("/"), open_tab("/"))
+  (first, second) = (open_saved_saturday(), open_saved_saturday())
   first.click("End Cleaning")
   second.click("Start Fueling")
   expect first.is_disabled("Undo") and first.is_visible("End Fueling")

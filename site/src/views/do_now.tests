@@ -1,11 +1,11 @@
 import test_tabs { css, open_tab, role, wait }
 import ../rules/airline { meltemi }
-import ./mornings { morning, open_on }
+import ./scenes { morning, open_on, open_saved_saturday }
 
 with test_tabs
 
 test "the banner follows the holdup, and says whether it's costing time" {
-  tab = open_tab("/")
+  tab = open_saved_saturday()
   expect tab.texts(css(".banner :is(p, h3)")) == [
     "Holding up departure",
     "Cleaning",
@@ -29,7 +29,7 @@ test "the page says when to call the next crew, and when the slot will be lost" 
 }
 
 test "a prompt goes once it's answered" {
-  tab = open_tab("/")
+  tab = open_saved_saturday()
   tab.click("End Cleaning")
   expect tab.texts(css(".prompt b")) == ["Request a later slot", "Start fueling"]
   expect not tab.is_visible("Nothing to start or call just now.")
@@ -38,7 +38,7 @@ test "a prompt goes once it's answered" {
 }
 
 test "a later slot is requested, entered and then counted on" {
-  tab = open_tab("/")
+  tab = open_saved_saturday()
   expect tab.texts(css(".prompt small")) == ["It can't make 13:25. Ask for 13:40."]
   tab.click("Enter slot")
   expect tab.value("Cleared to leave at") == "13:40"
@@ -78,7 +78,7 @@ test "with the fuel truck 20 minutes late, boarding goes first and the slot hold
 }
 
 test "a call comes up at its time, is counted on the strip, and is ticked off" {
-  tab = open_tab("/")
+  tab = open_saved_saturday()
   tab.click("Tick for me")
   tab.click("End Cleaning")
   tab.click("Start Fueling")

@@ -1,7 +1,7 @@
 import test_tabs { BrowserTab, css, open_tab }
 import ../rules/airline { hopper }
 import ../rules/practice { Practice }
-import ./mornings { morning, open_on }
+import ./scenes { morning, open_on, open_saved_saturday }
 
 with test_tabs
 
@@ -17,7 +17,7 @@ fn forbid_boarding_while_fueling(tab: BrowserTab) {
 }
 
 test "a relaxed rule lets two jobs run together" {
-  tab = open_tab("/")
+  tab = open_saved_saturday()
   expect tab.texts(css(".pairs span"))
     == ["Unloading and fueling", "Cleaning and fueling", "Fueling and boarding"]
   tab.click("Edit rules")
@@ -140,13 +140,13 @@ test "a length that's out of range or blank isn't saved" {
 }
 
 test "the equipment shows who has it, and until when" {
-  tab = open_tab("/")
+  tab = open_saved_saturday()
   expect tab.texts(css(".stock > *"))
     == ["Stairs", "HP 6031 to 13:24", "NL 287 to 13:36", "Buses", "1 free"]
 }
 
 test "two tabs can each change one kind of equipment" {
-  (first, second) = (open_tab("/"), open_tab("/"))
+  (first, second) = (open_saved_saturday(), open_saved_saturday())
   first.click("Edit stock")
   second.click("Edit stock")
   second.type("Sets of stairs", "5")

@@ -41,8 +41,13 @@ test "waits for stairs and buses are charged to them, and a flight on time has n
   wait(3m)
   tab.click(css(".strip b", text: "MT 418"))
   expect causes(tab) == [
-    "5 min", "No stairs free", "4 min", "No bus free", "3 min", "Fueling overran", "4 min",
-    "New slot",
+    "5 min", "No stairs free", "6 min", "Fueling overran", "4 min", "New slot", "2 min",
+    "Cleaning overran",
+  ]
+  tab.click(css(".strip b", text: "NL 287"))
+  expect causes(tab) == [
+    "3 min", "Late arrival", "1 min", "No bus free", "6 min", "Cleaning overran", "10 min",
+    "No bus free", "5 min", "New slot",
   ]
   tab.click(css(".strip b", text: "HP 7754"))
   expect causes(tab).is_empty() and tab.is_visible("Left on time")

@@ -8,17 +8,17 @@ test "the day's delays add up by cause, with the largest first" {
   wait(3m)
   tab.click("Day's delays")
   expect tab.texts(css(".summary hgroup > *"))
-    == ["51 min of delay", "1 of 5 departures left on time."]
+    == ["62 min of delay", "1 of 5 departures left on time."]
   expect tab.texts(css(".totals li > span")) == [
-    "New slot", "Late arrival", "No bus free", "Cleaning overran", "Bags on overran",
-    "No stairs free", "Fueling overran",
+    "New slot", "Late arrival", "Cleaning overran", "No bus free", "Fueling overran",
+    "Bags on overran", "No stairs free",
   ]
   expect tab.texts(css(".totals b"))
-    == ["12 min", "11 min", "10 min", "5 min", "5 min", "5 min", "3 min"]
+    == ["13 min", "11 min", "11 min", "11 min", "6 min", "5 min", "5 min"]
   bars = tab.bounding_boxes(css(".totals i"))
-  expect bars.map(bar => (bar.width / bars[0].width * 12.0).round())
-    == [12.0, 11.0, 10.0, 5.0, 5.0, 5.0, 3.0]
-  expect tab.texts(css("tbody td"))[15..20] == ["MT 418", "14:05", "14:21", "16", "No stairs free"]
+  expect bars.map(bar => (bar.width / bars[0].width * 13.0).round())
+    == [13.0, 11.0, 11.0, 11.0, 6.0, 5.0, 5.0]
+  expect tab.texts(css("tbody td"))[15..20] == ["MT 418", "14:05", "14:22", "17", "Fueling overran"]
 }
 
 test "clearing the departed flights keeps the others" {

@@ -1,4 +1,4 @@
-// Opens the page on a practice shift of a test's own.
+// Practice shifts for the page's tests to open on.
 import json
 import test_tabs { BrowserTab, css, open_tab }
 import ../rules/airline { Rules }
@@ -25,5 +25,18 @@ pub fn open_on(practice: Practice, number: Str) -> BrowserTab {
   tab = open_tab("/")
   tab.store(:local, "turnaround.practice", json.encode(practice))
   tab.click(css(".strip b", text: number))
+  tab
+}
+
+// The Saturday at 13:05, as an earlier build saved it. NL 287's cleaning is 2 minutes over, and its
+// fueling and boarding are still to come.
+pub const saved_saturday: Str = embed "saved_saturday.json"
+
+pub fn open_saved_saturday() -> BrowserTab {
+  tab = open_tab("/")
+  if tab.stored(:local, "turnaround.practice") is none {
+    tab.store(:local, "turnaround.practice", saved_saturday)
+  }
+
   tab
 }
