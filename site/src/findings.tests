@@ -1,5 +1,5 @@
 import ./rules/flight { Hold, Slot }
-import ./rules/samples { Few, departed, play_out, rules_from }
+import ./rules/samples { Few, departed, play_out, rules_from, with_slots }
 
 test "each kind of cause is explained with its own times" {
   spans = [(4, 9), (9, 16), (2, 14), (16, 28), (43, 53), (14, 29), (28, 43), (53, 56)]
@@ -26,6 +26,16 @@ test "an overrun that the slot cleared had no time to spare" {
   spans = [(0, 3), (3, 10), (0, 12), (10, 42), (10, 20), (12, 27), (42, 57), (57, 60)]
   flight = Flight { ..departed(0, spans, 60), slot: Slot { time: 60, ready_then: 40 } }
   expect reasons(flight) == [(:cleaning, 20, "Departure was waiting for something else.")]
+}
+
+test "all the slots have one line, and an overrun that the first one cleared stays cleared" {
+  spans = [(0, 3), (3, 10), (0, 12), (10, 42), (10, 20), (12, 27), (42, 57), (57, 60)]
+  flight = with_slots(departed(0, spans, 105), [(-30, 100), (50, 105)])
+  expect report_text(flight, WallClock { offset: 600 }).lines() == [
+    "MT 1, due out 10:40. Left 65 min late.",
+    "65 min: New slot. It was given a slot of 11:40, then 11:45.",
+    "No blame: Cleaning ran 20 min over. Departure was waiting for something else.",
+  ]
 }
 
 test "an overrun during a hold had time to spare only if the schedule had room for all of it" {

@@ -7,6 +7,7 @@ import ./log { Minute }
 import ./plain_split { is_the_slots, plain_split, tally }
 import ./samples {
   Few, Snags, Turn, arrived, departed, inbound, order_from, planned_order, play_out, rules_from,
+  with_slots,
 }
 
 // The spans in these tests are for stairs, unloading, bags off, cleaning, fueling, bags on,
@@ -311,6 +312,28 @@ test "a slot that's no later than the forecast takes only the minutes spent wait
 test "a new slot replaces the old one" {
   flight = departed(20, by_the_book_from(20), 70).was_given_slot(100)
   expect shares(flight.was_given_slot(70, expected_in: 15)) == [(:late_arrival, 15), (:slot, 15)]
+}
+
+test "a slot that's moved by five minutes keeps the minutes that it had" {
+  spans = [(0, 3), (3, 10), (0, 12), (10, 42), (10, 20), (12, 27), (42, 57), (57, 60)]
+  expect shares(with_slots(departed(0, spans, 105), [(-30, 100), (50, 105)])) == [(:slot, 65)]
+}
+
+test "so does one that's missed, and a crew has just the minutes between the two" {
+  spans = [(0, 3), (3, 10), (0, 12), (10, 57), (10, 20), (12, 27), (57, 72), (72, 75)]
+  expect shares(with_slots(departed(0, spans, 80), [(-30, 60), (58, 80)]))
+    == [(:slot, 25), (:overrun(:cleaning), 15)]
+}
+
+test "no slot runs past one that's entered after it, as that stands once it's corrected" {
+  spans = [(0, 3), (3, 10), (0, 12), (10, 42), (10, 20), (12, 27), (42, 67), (67, 70)]
+  flight = departed(0, spans, 70)
+  expect shares(with_slots(flight, [(-30, 100), (45, 65)]))
+    == [(:slot, 25), (:overrun(:boarding), 5)]
+  expect shares(with_slots(flight, [(-30, 100), (45, 45), (80, 65)]))
+    == [(:slot, 25), (:overrun(:boarding), 5)]
+  expect shares(with_slots(flight, [(-30, 100), (45, 45), (46, 65)]))
+    == [(:slot, 10), (:overrun(:cleaning), 15), (:overrun(:boarding), 5)]
 }
 
 test "when two overruns end together, the higher on the checklist is charged" {

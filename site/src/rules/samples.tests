@@ -1,4 +1,5 @@
 // Flights for the tests of the rules. Each is due in at minute 0.
+import ./advice { take_slot }
 import ./airline { Rules, meltemi }
 import ./flight { Flight, Hold, Reason, Slot }
 import ./forecast { Span, standard_turn }
@@ -89,6 +90,31 @@ pub fn departed(
   var flight = arrived(arrival, jobs: jobs, rules: rules, due_out: due_out)
   flight.depart(departure)
   flight
+}
+
+// A flight that has left, with just the ticks that it had at `now`.
+pub fn as_it_was(take flight: Flight, now: Minute) -> Flight {
+  var times = Times {}
+  if flight.arrival() is some(arrival) and arrival <= now { times.arrival = arrival }
+  if flight.departure() is some(left) and left <= now { times.departure = left }
+  for job in Job.all {
+    :done(start, end) = flight.progress(job) else panic("it has left")
+    if start <= now { times.jobs.of(job) = if end <= now { :done(start, end) } else { :running(start) } }
+  }
+
+  flight.log = Log(flight.rules(), times)
+  flight
+}
+
+// The same flight, had these slots been entered. Each is when it was entered, and its time.
+pub fn with_slots(flight: Flight, entries: [(Minute, Minute)]) -> Flight {
+  var slotted = copy flight
+  for (now, time) in entries {
+    slotted.log = as_it_was(flight, now).log
+    take_slot(edit slotted, time, now)
+  }
+
+  Flight { ..slotted, log: flight.log }
 }
 
 // A plain model of a turn. The jobs are done in `order`, and each starts `waits` minutes after the
