@@ -1,13 +1,13 @@
 import ./advice { take_slot }
 import ./airline { Rules, hopper, meltemi, nordlys }
 import ./flight { Hold, Reason, Slot }
-import ./forecast { standard_turn }
+import ./forecast { Forecast, standard_turn }
 import ./jobs { needs }
 import ./log { Minute }
 import ./plain_split { is_the_slots, plain_split, tally }
 import ./samples {
   Few, Snags, Turn, arrived, departed, inbound, order_from, planned_order, play_out, rules_from,
-  with_slots,
+  as_it_was, with_slots,
 }
 
 // The spans in these tests are for stairs, unloading, bags off, cleaning, fueling, bags on,
@@ -556,6 +556,58 @@ test "in the planned order, each minute goes where the plain model puts it, with
 ) {
   flight = snags.added_to(turn.in_planned_order())
   expect shares(flight) == tally(plain_split(flight))
+}
+
+// Up to four slots, entered at any times from before the arrival until after departure.
+fn slot_entries(flight: Flight, drawn: [(Few, Few)?; 4]) -> List<(Minute, Minute)> {
+  drawn
+    .filter_map(it => it)
+    .map(((when, given)) => (when * when - 5, flight.due_out + given * 7))
+    .sorted_by(entry => entry.0)
+}
+
+test "each slot keeps the minutes from its forecast, until it or a later slot comes" (
+  turn: Turn,
+  snags: Snags,
+  drawn: [(Few, Few)?; 4],
+) {
+  flight = Snags { ..snags, slot: none }.added_to(turn.in_planned_order())
+  closed = flight.progress(:closing).end() else panic("it has left")
+  entries = slot_entries(flight, drawn)
+  var forecasts = List<Minute>(), times = List<Minute>()
+  for (now, time) in entries {
+    if time == (times.last() else flight.due_out) { continue }
+    then = as_it_was(flight, now)
+    if then.departure() is none or times.pop() is none { forecasts.push(Forecast(then, now).ready) }
+    times.push(time)
+  }
+
+  var causes = plain_split(flight)
+  for at, from in forecasts {
+    until = times[at..].min() else panic("each forecast has a time")
+    for minute in flight.due_out..flight.due_out + causes.size {
+      if min(from, closed) <= minute < until { causes[minute - flight.due_out] = :slot }
+    }
+  }
+
+  expect shares(with_slots(flight, entries)) == tally(causes)
+}
+
+test "putting a slot later never adds minutes to anything else, for the same ticks" (
+  turn: Turn,
+  snags: Snags,
+  drawn: [(Few, Few)?; 4],
+  wait: Few,
+  later: Few,
+) {
+  flight = Snags { ..snags, slot: none }.added_to(turn.flight())
+  entries = slot_entries(flight, drawn)
+  (now, time) = entries.last() else (-5, flight.due_out)
+  before = divide_delay(with_slots(flight, entries))
+  after = divide_delay(with_slots(flight, entries + [(now + wait * wait, time + later)]))
+  for cause, minutes in after {
+    expect cause == :slot or minutes <= (before.get(cause) else 0)
+  }
 }
 
 // What a cause is charged before `time`, which a slot that takes all the later minutes shows.
