@@ -63,7 +63,10 @@ fn detail_of(
     :held(job, _) => "{job.label} had to wait, and started at {clock.show(history.start(job))}."
     :lost_turn(_) => "A task that it may not overlap went first."
     :overrun(job) => "It ran {flight.overrun(job)} min over{forgiven(flight.overrun(job), minutes)}.{snag(flight, history, job)}"
-    :slot => "It was given a slot of {clock.show(flight.slot_time())}."
+    :slot => {
+      times = flight.earlier_slots.map(slot => slot.time) + [flight.slot_time()]
+      "It was given a slot of {times.map(time => clock.show(time)).join(", then ")}."
+    }
     :late_push => "It was closed up at {clock.show(history.end(:closing))}, and left at {clock.show(history.departure)}."
   }
 }
@@ -100,7 +103,7 @@ pub fn pardons(flight: Flight) -> List<Pardon> {
 
   // An overrun that would be charged but for a hold or the slot had no time to spare. Nor had one
   // that ended too late, and only cost nothing because an earlier slip had cost as much.
-  otherwise = divide_delay(Flight { ..flight, holds: [], slot: none })
+  otherwise = divide_delay(Flight { ..flight, holds: [], slot: none, earlier_slots: [] })
   soonest = max(flight.due_out, history.arrival + history.fair_turn())
   var cleared = List<Pardon>()
   for at, job in Job.all {

@@ -1,5 +1,6 @@
 // What the coordinator should do now: which jobs to start, which crews to call, and whether to ask
 // for a later slot.
+import ./by_the_log { is_slots_minute }
 import ./flight { Flight, Slot }
 import ./forecast { Forecast }
 import ./jobs { Job, needs }
@@ -147,10 +148,27 @@ pub fn take_slot(edit flight: Flight, time: Minute, now: Minute) {
       Slot { time, ready_then: Forecast(old flight, now).ready }
     }
 
-  claim flight == Flight { ..old flight, slot: flight.slot }
+  // The slot that a new one replaces is kept.
+  spec is_new = time != (old flight).slot_time() and (old flight).departure() is none
+  claim flight.earlier_slots
+    == if is_new and old flight.slot is some(replaced) {
+      old flight.earlier_slots + [replaced]
+    } else {
+      old flight.earlier_slots
+    }
+
+  claim flight == Flight { ..old flight, slot: flight.slot, earlier_slots: flight.earlier_slots }
+
+  // Putting a slot later takes no minute away from the slots, whenever the aircraft is closed up.
+  claim every closed: Minute, minute: Minute {
+    if time >= (old flight).slot_time() and is_slots_minute(old flight, closed, minute) {
+      is_slots_minute(flight, closed, minute)
+    }
+  }
 
   if time == flight.slot_time() { return }
   corrected = if flight.departure() is none { none } else { flight.slot }
   ready_then = corrected?.ready_then else Forecast(flight, now).ready
+  if corrected is none and flight.slot is some(replaced) { flight.earlier_slots.push(replaced) }
   flight.slot = Slot { time, ready_then }
 }

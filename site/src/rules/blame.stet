@@ -4,18 +4,19 @@
 // each slip along the chain that departure waited for, in the order that they happened. Each is
 // charged with the minutes by which it makes the replay leave later. A slip that's off the chain is
 // never put back, and one that spare time soaks up moves nothing, so neither is charged.
-// Whatever moves the replay through the slot's minutes, those are the slot's.
+// Whatever moves the replay through the slots' minutes, those are the slots'.
 import ./by_the_log {
   brisk, delay_before, held_up, held_up_departure, is_delay_with_no_slips, is_within_wait,
   kept_planned_order, kept_waiting, lead_to_closing, minutes_between, minutes_from_arrival,
   minutes_made_up, minutes_on_hold, minutes_past_spare_time, overran_while_awaited,
-  quickest_in_any_order, quickest_turn, slot_minutes, was_left_behind,
+  quickest_in_any_order, quickest_turn, slot_minutes_before, is_slots_minute, was_left_behind,
 }
-import ./flight { Flight, Reason }
+import ./flight { Flight, Reason, Slot }
 import ./forecast { Span, standard_turn }
 import ./history { History }
 import ./jobs { Job, PerJob, needs }
-import ./ledger { Cause, Ledger }
+import ./ledger { Cause, Ledger, is_within, minutes_within }
+import ./log { Minute }
 import ./replay {
   awaited_until, charge_chain, fair_in_the_end, is_fair, is_within_slips, starts_fair,
 }
@@ -119,8 +120,9 @@ pub fn divide_delay(flight: Flight) -> Map<Cause, Int> {
     }
   }
 
-  // The slot gets just its own minutes, so the other causes share only the rest.
-  claim (result.get(:slot) else 0) == slot_minutes(flight)
+  // The slots get just their own minutes, so the other causes share only the rest.
+  claim (result.get(:slot) else 0)
+    == slot_minutes_before(flight, flight.departure() else flight.due_out)
 
   // Nobody is to blame if the aircraft was forecast to be on time, and then left by its slot.
   claim if flight.slot is some(slot) and flight.departure() is some(left) {
@@ -130,7 +132,7 @@ pub fn divide_delay(flight: Flight) -> Map<Cause, Int> {
   }
 
   history = History.of(flight) else return Map()
-  var ledger = Ledger(flight.due_out, history.departure, slot_span(flight, history))
+  var ledger = Ledger(flight.due_out, history.departure, slot_spans(flight, history.end(:closing)))
   charge_inherited(edit ledger, flight, history)
   charge_chain(edit ledger, flight, history)
   prove ledger.reached == max(flight.due_out, history.end(:closing))
@@ -140,9 +142,8 @@ pub fn divide_delay(flight: Flight) -> Map<Cause, Int> {
   ledger.charge(:late_push, history.departure)
   proof counts_delay_before(ledger, flight, history, history.departure)
   proof the_chain_held_things_up(flight, history)
-  prove ledger.slot == slot_span(flight, history) and ledger.due == flight.due_out
   prove ledger.reached == max(flight.due_out, history.departure)
-  prove ledger.charged(:slot) == slot_minutes(flight)
+  prove ledger.charged(:slot) == slot_minutes_before(flight, flight.departure() else flight.due_out)
   proof waits_are_true_to_the_log(closed, flight, history)
   proof slips_held_things_up(closed, flight, history)
   proof turns_were_really_lost(closed, flight, history)
@@ -181,9 +182,31 @@ fn charge_inherited(edit ledger: Ledger, flight: Flight, history: History) {
   proof starts_fair(ledger, flight, history)
 }
 
-// The slot's minutes run up to it from when the aircraft was forecast to be ready, or from when it
-// was closed up and waiting, if that was sooner.
-fn slot_span(flight: Flight, history: History) -> Span {
-  slot = flight.slot else return Span { start: flight.due_out, end: flight.due_out }
-  Span { start: min(slot.time, min(slot.ready_then, history.end(:closing))), end: slot.time }
+// Each slot's minutes run up to it from when the aircraft was forecast to be ready, and stop at any
+// slot that was entered after it. The latest also has the wait once the aircraft is closed up.
+fn slot_spans(flight: Flight, closed: Minute) -> List<Span> {
+  claim every minute: Minute {
+    is_within(result, minute) == is_slots_minute(flight, closed, minute)
+  }
+
+  latest = flight.slot else return []
+  earlier = flight.earlier_slots
+  spans = List.filled_by(earlier.size, at => Span {
+    start: earlier[at].ready_then,
+    end: min(latest.time, soonest_time(earlier, at)),
+  })
+
+  spans + [Span { start: min(latest.ready_then, closed), end: latest.time }]
+}
+
+// The soonest time of the slots from this one on.
+fn soonest_time(slots: [Slot], from: Size) -> Minute {
+  proved require from < slots.size
+  claim every minute: Minute {
+    (minute < result) == every at in from..slots.size { minute < slots[at].time }
+  }
+
+  var soonest = slots[from].time
+  for at in from..slots.size { soonest = min(soonest, slots[at].time) }
+  soonest
 }

@@ -309,9 +309,10 @@ test "a slot that's no later than the forecast takes only the minutes spent wait
     == [(:late_arrival, 20), (:slot, 3), (:late_push, 2)]
 }
 
-test "a new slot replaces the old one" {
-  flight = departed(20, by_the_book_from(20), 70).was_given_slot(100)
-  expect shares(flight.was_given_slot(70, expected_in: 15)) == [(:late_arrival, 15), (:slot, 15)]
+test "a new slot doesn't give the old one's minutes to an arrival that has slipped since" {
+  flight = departed(20, by_the_book_from(20), 70)
+  expect shares(with_slots(flight, [(15, 70)])) == [(:late_arrival, 15), (:slot, 15)]
+  expect shares(with_slots(flight, [(-30, 100), (15, 70)])) == [(:slot, 30)]
 }
 
 test "a slot that's moved by five minutes keeps the minutes that it had" {

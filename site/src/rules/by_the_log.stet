@@ -5,11 +5,31 @@ import ./flight { Flight, Reason, minutes_held }
 import ./forecast { Span, standard_turn }
 import ./jobs { Job, PerJob, needs }
 
-// The minutes of delay before the slot in which the aircraft was ready, or had been forecast to be.
-pub spec fn slot_minutes(flight: Flight) -> Int {
-  (some(slot), some(closed), some(left)) =
-    (flight.slot, flight.progress(:closing).end(), flight.departure()) else return 0
-  max(0, min(slot.time, left) - max(flight.due_out, min(slot.ready_then, closed)))
+// A slot's minutes run from the forecast when it was given, until it or any later entry comes. The
+// wait for the latest slot, once the aircraft is `closed` up, is the slots' too.
+pub spec fn is_slots_minute(flight: Flight, closed: Int, minute: Int) -> Bool {
+  latest = flight.slot else return false
+  earlier = flight.earlier_slots
+  minute < latest.time
+    and (closed <= minute or latest.ready_then <= minute or any at in 0..earlier.size {
+      earlier[at].ready_then <= minute
+        and every later in at..earlier.size { minute < earlier[later].time }
+    })
+}
+
+// How many of the minutes of delay before `time` are the slots'. None counts twice.
+pub spec fn slot_minutes_before(flight: Flight, time: Int) -> Int {
+  decreases time - flight.due_out
+  claim if flight.slot is none { result == 0 }
+  claim if flight.slot is some(slot) and flight.progress(:closing).end() is not none {
+    if slot.ready_then <= flight.due_out and time <= slot.time {
+      result == max(0, time - flight.due_out)
+    }
+  }
+
+  closed = flight.progress(:closing).end() else return 0
+  if time <= flight.due_out { return 0 }
+  slot_minutes_before(flight, time - 1) + Int(is_slots_minute(flight, closed, time - 1))
 }
 
 pub spec fn minutes_between(flight: Flight, earlier: Job, job: Job) -> Int {
@@ -94,13 +114,11 @@ pub spec fn was_left_behind(flight: Flight, job: Job) -> Bool {
   }
 }
 
-// The minutes of delay before `time`, apart from the slot's.
+// The minutes of delay before `time`, apart from the slots'.
 pub spec fn delay_before(flight: Flight, time: Int) -> Int {
-  (some(closed), some(left)) = (flight.progress(:closing).end(), flight.departure()) else return 0
+  left = flight.departure() else return 0
   until = min(time, left)
-  slot = flight.slot else return max(0, until - flight.due_out)
-  slots_own = min(slot.time, until) - max(flight.due_out, min(slot.ready_then, closed))
-  max(0, until - flight.due_out) - max(0, slots_own)
+  max(0, until - flight.due_out) - slot_minutes_before(flight, until)
 }
 
 // Whether `minutes` is the delay that a turn from `start` would have with no slips. How long that

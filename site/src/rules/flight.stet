@@ -34,6 +34,9 @@ pub data Flight {
   holds: List<Hold> = [],
   called: List<Job> = [],
   slot: Slot? = none,
+
+  // The slots that it had before that one, in the order that they were entered.
+  earlier_slots: List<Slot> = [],
 }
 
 // Why a change was turned down, when the times themselves aren't at fault.

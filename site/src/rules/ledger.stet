@@ -30,22 +30,33 @@ pub type Ledger {
   pub readonly reached: Minute,
   pub readonly limit: Minute,
 
-  // The minutes that are the slot's, whatever else was going on in them.
-  pub readonly slot: Span,
+  // The minutes that are the slots', whatever else was going on in them. These may overlap.
+  pub readonly slots: List<Span>,
   pub readonly shares: Map<Cause, Int> = Map(),
 }
   claim @due <= @reached <= @limit and @shares.values().sum() == @reached - @due
   claim every _, minutes in @shares { minutes > 0 }
-  claim @slot.start <= @slot.end
-  claim (@shares.get(:slot) else 0) == max(0, min(@reached, @slot.end) - max(@due, @slot.start))
+  claim (@shares.get(:slot) else 0) == minutes_within(@slots, @due, @reached)
   claim every cause, minutes in @shares {
     cause == :slot or minutes + (@shares.get(:slot) else 0) <= @reached - @due
   }
 
-pub fn Ledger.new(due: Minute, departure: Minute, slot: Span) -> Ledger {
-  proved require slot.start <= slot.end
+pub fn Ledger.new(due: Minute, departure: Minute, take slots: List<Span>) -> Ledger {
+  Ledger { due, reached: due, limit: max(due, departure), slots }
+}
 
-  Ledger { due, reached: due, limit: max(due, departure), slot }
+pub fn is_within(spans: [Span], minute: Minute) -> Bool {
+  spans.any(span => span.start <= minute < span.end)
+}
+
+pub spec fn minutes_within(spans: [Span], from: Minute, to: Minute) -> Int {
+  decreases to - from
+
+  if to <= from {
+    0
+  } else {
+    minutes_within(spans, from, to - 1) + Int(is_within(spans, to - 1))
+  }
 }
 
 pub fn Ledger.charged(self, cause: Cause) -> Int { @shares.get(cause) else 0 }
@@ -60,7 +71,7 @@ pub spec fn Ledger.has_reached(self, time: Int) -> Bool { @reached >= min(@limit
 pub spec fn Ledger.continues(self, earlier: Ledger) -> Bool {
   @due == earlier.due
     and @limit == earlier.limit
-    and @slot == earlier.slot
+    and @slots == earlier.slots
     and @reached >= earlier.reached
 }
 
@@ -74,18 +85,42 @@ pub fn Ledger.charge(edit self, cause: Cause, time: Minute) {
   proved require cause != :slot
   claim @continues(old self)
   claim @reached == max(old @reached, min(time, @limit))
-  claim @charged(:slot) >= old @charged(:slot)
+  claim @charged(:slot) >= old @charged(:slot) and @charged(cause) >= old @charged(cause)
   claim @charged(cause) + @charged(:slot)
     == old @charged(cause) + old @charged(:slot) + @reached - old @reached
   claim every other: Cause { other == cause or @agrees_on(other, old self) }
 
-  (from, to) = (@reached, max(@reached, min(time, @limit)))
-  add_share(edit @shares, cause, min(to, @slot.start) - from)
-  add_share(edit @shares, :slot, min(to, @slot.end) - max(from, @slot.start))
-  add_share(edit @shares, cause, to - max(from, @slot.end))
-  @reached = to
+  while @reached < min(time, @limit) {
+    (from, to) = (@reached, next_edge(@slots, @reached, min(time, @limit)))
+    proof counts_stretch(@slots, @due, from, to)
+    @shares.get_or_insert(if is_within(@slots, from) { :slot } else { cause }, 0) += to - from
+    @reached = to
+  }
 }
 
-fn add_share(edit shares: Map<Cause, Int>, cause: Cause, minutes: Int) {
-  if minutes > 0 { shares.get_or_insert(cause, 0) += minutes }
+// The first time after `from` at which one of the spans starts or ends, or else `limit`.
+fn next_edge(spans: [Span], from: Minute, limit: Minute) -> Minute {
+  proved require from < limit
+  claim from < result <= limit
+  claim every span in spans {
+    not from < span.start < result and not from < span.end < result
+  }
+
+  var edge = limit
+  for span in spans {
+    if span.start > from { edge = min(edge, span.start) }
+    if span.end > from { edge = min(edge, span.end) }
+  }
+
+  edge
+}
+
+proof fn counts_stretch(spans: [Span], due: Minute, from: Minute, to: Minute) {
+  require due <= from <= to
+  require every span in spans { not from < span.start < to and not from < span.end < to }
+  decreases to - from
+  claim minutes_within(spans, due, to)
+    == minutes_within(spans, due, from) + if is_within(spans, from) { to - from } else { 0 }
+
+  if from < to { counts_stretch(spans, due, from, to - 1) }
 }

@@ -99,7 +99,9 @@ pub fn as_it_was(take flight: Flight, now: Minute) -> Flight {
   if flight.departure() is some(left) and left <= now { times.departure = left }
   for job in Job.all {
     :done(start, end) = flight.progress(job) else panic("it has left")
-    if start <= now { times.jobs.of(job) = if end <= now { :done(start, end) } else { :running(start) } }
+    if start <= now {
+      times.jobs.of(job) = if end <= now { :done(start, end) } else { :running(start) }
+    }
   }
 
   flight.log = Log(flight.rules(), times)

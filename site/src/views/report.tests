@@ -1,8 +1,17 @@
 import test_tabs { BrowserTab, css, open_tab, wait }
+import ../rules/airline { meltemi }
+import ./scenes { morning, open_on }
 
 with test_tabs
 
 fn causes(tab: BrowserTab) -> List<Text> { tab.texts(css(".causes :is(.share, b)")) }
+
+fn enter_slot(tab: BrowserTab, typed: Str) {
+  tab.click("Change this flight")
+  tab.click("Slot…")
+  tab.type("Cleared to leave at", typed)
+  tab.click("Save")
+}
 
 test "a departed flight shows its causes, and the overruns that aren't among them" {
   tab = open_tab("/")
@@ -57,14 +66,27 @@ test "saving a slot as it is, or correcting it after departure, blames no crew f
   tab = open_tab("/")
   tab.click(css(".strip b", text: "MT 412"))
   for typed in ["12:50", "12:55"] {
-    tab.click("Change this flight")
-    tab.click("Slot…")
-    tab.type("Cleared to leave at", typed)
-    tab.click("Save")
+    enter_slot(tab, typed)
     expect tab.is_visible("It was given a slot of {typed}.")
     expect causes(tab)
       == ["8 min", "Late arrival", "3 min", "Cleaning overran", "4 min", "New slot"]
   }
+}
+
+test "a slot that's changed keeps its minutes, over a reload too" {
+  tab = open_on(morning(meltemi, [("MT 1", 600)], 611), "MT 1")
+  enter_slot(tab, "11:40")
+  tab.click("More for Cleaning")
+  tab.click("It's running late…")
+  tab.type("Expected to end at", "10:42")
+  tab.click("Save")
+  enter_slot(tab, "11:45")
+  tab.reload()
+  tab.click("Play")
+  wait(2m)
+  expect causes(tab) == ["65 min", "New slot"]
+  expect tab.is_visible("It was given a slot of 11:40, then 11:45.")
+  expect tab.texts(css(".pardons b")) == ["Cleaning, 20 min over"]
 }
 
 test "a slot that's corrected the next morning is still on its flight's day" {
@@ -74,9 +96,6 @@ test "a slot that's corrected the next morning is still on its flight's day" {
   tab.store(:local, "turnaround.practice", saved.replace(`"now":785`, `"now":1920`))
   expect tab.texts(css(".wall-clock")) == ["08:00"]
   tab.click(css(".strip b", text: "MT 412"))
-  tab.click("Change this flight")
-  tab.click("Slot…")
-  tab.type("Cleared to leave at", "12:48")
-  tab.click("Save")
+  enter_slot(tab, "12:48")
   expect causes(tab)[4..] == ["2 min", "New slot", "2 min", "Boarding overran"]
 }

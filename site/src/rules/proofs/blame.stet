@@ -54,13 +54,33 @@ proof fn waits_are_true_to_the_log(ledger: Ledger, flight: Flight, history: Hist
 spec fn is_ledger_of(ledger: Ledger, flight: Flight, history: History) -> Bool {
   ledger.due == flight.due_out
     and ledger.limit == max(flight.due_out, history.departure)
-    and ledger.slot == slot_span(flight, history)
+    and every minute: Minute {
+      is_within(ledger.slots, minute) == is_slots_minute(flight, history.end(:closing), minute)
+    }
 }
 
 proof fn counts_delay_before(ledger: Ledger, flight: Flight, history: History, time: Int) {
   require history.is_true_of(flight) and is_ledger_of(ledger, flight, history)
   require ledger.reached == max(ledger.due, min(time, ledger.limit))
   claim ledger.reached - ledger.due - ledger.charged(:slot) == delay_before(flight, time)
+
+  counts_slot_minutes(ledger, flight, history, ledger.reached)
+}
+
+proof fn counts_slot_minutes(ledger: Ledger, flight: Flight, history: History, time: Minute) {
+  require history.is_true_of(flight) and is_ledger_of(ledger, flight, history)
+  decreases time - ledger.due
+  claim minutes_within(ledger.slots, ledger.due, time) == slot_minutes_before(flight, time)
+
+  if time > ledger.due { counts_slot_minutes(ledger, flight, history, time - 1) }
+}
+
+proof fn delay_only_grows(flight: Flight, earlier: Int, later: Int) {
+  require earlier <= later
+  decreases later - earlier
+  claim delay_before(flight, earlier) <= delay_before(flight, later)
+
+  if earlier < later { delay_only_grows(flight, earlier, later - 1) }
 }
 
 proof fn counts_delay_with_no_slips(
@@ -74,6 +94,10 @@ proof fn counts_delay_with_no_slips(
   require ledger.reached == max(ledger.due, min(start + turn, ledger.limit))
   require quickest_turn(flight) <= turn <= history.standard.of(:closing).end
   claim is_delay_with_no_slips(flight, start, ledger.reached - ledger.due - ledger.charged(:slot))
+
+  counts_delay_before(ledger, flight, history, start + turn)
+  delay_only_grows(flight, start + quickest_turn(flight), start + turn)
+  delay_only_grows(flight, start + turn, start + history.standard.of(:closing).end)
 }
 
 proof fn fair_turn_is_no_quicker(flight: Flight, history: History, turn: Int) {
