@@ -1,5 +1,6 @@
-import test_tabs { css, open_tab }
-import ../views/scenes { open_saved_saturday }
+import test_tabs { BrowserTab, css, open_tab, wait }
+import ../rules/airline { meltemi }
+import ../views/scenes { morning, open_on, open_saved_saturday }
 
 with test_tabs
 
@@ -31,6 +32,33 @@ test "a running job can be given a later end" {
   tab.click("Save")
   expect tab.texts(css(".holdup :is(b, small)")) == ["Bags on", "Equipment fault"]
   expect tab.texts(css(".figures dd"))[2] == "13:43 +18"
+}
+
+// Boarding has had no bus from 10:22 until now, at 10:42, and the form to revise that is open.
+fn revise_wait_for_bus() -> BrowserTab {
+  var practice = morning(meltemi, [("MT 1", 600)], 622)
+  practice.shift.flights[0].hold(:boarding, :no_bus, 645, 622)
+  practice.shift.flights[0].finish(:bags_on, 627)
+  practice.now = 642
+  tab = open_on(practice, "MT 1")
+  tab.click("Revise the hold on boarding")
+  tab
+}
+
+// Saves the hold as ending at 10:44, and goes on to the report. The stand-in asks for 11:05.
+fn causes_after_saving(tab: BrowserTab) -> List<Text> {
+  tab.type("Expected to start at", "10:44")
+  tab.click("Save")
+  tab.click("Play")
+  wait(1m)
+  tab.texts(css(".causes :is(.share, b)"))
+}
+
+test "another reason starts a new wait, and the old one keeps its minutes" {
+  tab = revise_wait_for_bus()
+  tab.type("Why", "Missing passengers")
+  expect causes_after_saving(tab)
+    == ["20 min", "No bus free", "2 min", "Missing passengers", "3 min", "New slot"]
 }
 
 test "a canceled form changes nothing" {
