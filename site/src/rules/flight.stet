@@ -150,6 +150,21 @@ pub fn Flight.call_crew(edit self, job: Job) {
 
 // Puts a job on hold, or revises the hold that it's on.
 pub fn Flight.hold(edit self, job: Job, reason: Reason, until: Minute, now: Minute) {
+  // Time that has already been waited keeps its reason.
+  claim every hold in old @holds {
+    if succeeds and hold == old @open_hold(job) {
+      kept = if hold.reason == reason {
+        Hold { ..hold, until }
+      } else {
+        Hold { ..hold, until: now, is_open: false }
+      }
+
+      @holds.has(kept)
+    } else if hold.job != job or not hold.is_open {
+      @holds.has(hold)
+    }
+  }
+
   if @progress(job) is :done(_, _) { fail Refusal.already_ticked }
   since = @open_hold(job)?.since else now
   @holds.retain(hold => hold.job != job or not hold.is_open)

@@ -87,3 +87,22 @@ fn are_in_order(holds: [Hold]) -> Bool {
     times == times.sorted()
   })
 }
+
+test "each minute on hold keeps the reason that stood in it" (changes: List<(Few, Reason?, Few)>) {
+  var flight = arrived(0), now = 0
+  var standing: Reason? = none, expected = List<Reason?>()
+  for (wait, reason, estimate) in changes + [(1, none, 0)] {
+    for _ in 0..wait { expected.push(standing) }
+    now += wait
+    standing = reason
+    match reason {
+      some(given) => flight.hold(:stairs, given, now + estimate, now)
+      none => flight.lift_hold(:stairs, now)
+    }
+  }
+
+  for minute, reason in expected {
+    covering = flight.holds.filter(hold => hold.since <= minute < hold.until)
+    expect covering.size <= 1 and covering.first()?.reason == reason
+  }
+}
