@@ -75,11 +75,12 @@ fn forgiven(slip: Int, charged: Int) -> Text {
   if slip > charged { ", of which {slip - charged} cost nothing" } else { "" }
 }
 
-// The reason that was given while a job was running, if any was.
+// The reasons that were given while a job was running, if any were.
 fn snag(flight: Flight, history: History, job: Job) -> Text {
-  hold = flight.holds.last_where(it => it.job == job and history.start(job) <= it.since < it.until)
-    else return ""
-  " {hold.reason.label}."
+  flight.holds
+    .filter(it => it.job == job and history.start(job) <= it.since < it.until)
+    .map(hold => " {hold.reason.label}.")
+    .join("")
 }
 
 // A job that overran, and is charged with none of that.

@@ -1,5 +1,5 @@
 import ./rules/flight { Hold, Slot }
-import ./rules/samples { Few, departed, play_out, rules_from, with_slots }
+import ./rules/samples { Few, as_it_was, departed, play_out, rules_from, with_slots }
 
 test "each kind of cause is explained with its own times" {
   spans = [(4, 9), (9, 16), (2, 14), (16, 28), (43, 53), (14, 29), (28, 43), (53, 56)]
@@ -16,6 +16,17 @@ test "each kind of cause is explained with its own times" {
     "1 min: New slot. It was given a slot of 10:57.",
     "1 min: Slow to leave the stand. It was closed up at 10:56, and left at 10:58.",
   ]
+}
+
+test "an overrun gives each reason that it had" {
+  spans = [(0, 3), (3, 10), (0, 12), (10, 28), (10, 20), (12, 27), (28, 43), (43, 46)]
+  left = departed(0, spans, 46)
+  var flight = as_it_was(left, 15)
+  flight.hold(:cleaning, :breakdown, 25, 15)
+  flight.hold(:cleaning, :no_crew, 28, 24)
+  flight.correct(left.log.times)
+  expect findings(flight, WallClock { offset: 0 }).map(finding => finding.detail)
+    == ["It ran 6 min over. Equipment fault. Crew busy elsewhere."]
 }
 
 fn reasons(flight: Flight) -> List<(Job, Int, Text)> {

@@ -1,4 +1,5 @@
 import ../desk
+import ../rules/airline { after_edit }
 import ../rules/flight { Flight, Reason }
 import ../rules/forecast { Forecast }
 import ../rules/history { History }
@@ -25,18 +26,27 @@ fn first_estimate(flight: Flight, job: Job) -> Text {
 pub view HoldForm(flight: Flight, job: Job) {
   var reason = flight.open_hold(job)?.reason else likeliest_reason(job)
   var typed = first_estimate(flight, job)
+  var is_mistake = false
+  var shown = flight.open_hold(job)?.reason
+  live standing = flight.open_hold(job)?.reason
+
+  // If only the estimate is changed, a reason that another tab has given since then stays.
+  live chosen = after_edit(@standing, @shown, some(@reason)) else @reason
   live is_waiting = flight.progress(job) is :waiting
   live time_label = if @is_waiting { "Expected to start at" } else { "Expected to end at" }
 
   fn save() {
-    (id, held, why, now) = (flight.id, job, @reason, desk.now)
+    (id, held, why, is_correction, now) = (flight.id, job, @chosen, @is_mistake, desk.now)
     until =
       desk.clock.read_near(@typed, now) else return form.complain("Give a time, such as 14:35.")
     if until < now {
       return form.complain("That time has passed. It's now {desk.clock.show(now)}.")
     }
 
-    form.save(it => it.flight(id).hold(held, why, until, now))
+    form.save(it => {
+      if is_correction { it.flight(id).correct_reason(held, why) }
+      it.flight(id).hold(held, why, until, now)
+    })
   }
 
   <FormDialog
@@ -44,6 +54,18 @@ pub view HoldForm(flight: Flight, job: Job) {
     on.save={save()}
   >
     <ReasonField reason={edit @reason}/>
+    if @standing is some(earlier) and earlier != @chosen {
+      <label>
+        <input type="checkbox" checked={edit @is_mistake}/>"“{earlier.label}” was a mistake"
+      </label>
+      <small class="muted">
+        if @is_mistake {
+          "The new reason gets the whole wait."
+        } else {
+          "It keeps the wait so far, and the new reason starts now."
+        }
+      </small>
+    }
     <label>{@time_label} <TimeField typed={edit @typed}/></label>
   </FormDialog>
 }

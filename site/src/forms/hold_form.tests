@@ -61,6 +61,23 @@ test "another reason starts a new wait, and the old one keeps its minutes" {
     == ["20 min", "No bus free", "2 min", "Missing passengers", "3 min", "New slot"]
 }
 
+test "the new reason gets the whole wait if the old one was a mistake" {
+  tab = revise_wait_for_bus()
+  expect tab.count(css("form [type=checkbox]")) == 0
+  tab.type("Why", "Missing passengers")
+  tab.click("“No bus free” was a mistake")
+  expect causes_after_saving(tab) == ["22 min", "Missing passengers", "3 min", "New slot"]
+}
+
+test "a new estimate doesn't bring back a reason that another tab has changed" {
+  (first, second) = (revise_wait_for_bus(), open_tab("/"))
+  second.click("Revise the hold on boarding")
+  second.type("Why", "Missing passengers")
+  second.click("Save")
+  expect causes_after_saving(first)
+    == ["20 min", "No bus free", "2 min", "Missing passengers", "3 min", "New slot"]
+}
+
 test "a canceled form changes nothing" {
   tab = open_tab("/")
   tab.click("More for Boarding")

@@ -148,7 +148,7 @@ pub fn Flight.call_crew(edit self, job: Job) {
   if not @called.has(job) { @called.push(job) }
 }
 
-// Puts a job on hold, or revises the hold that it's on.
+// Puts a job on hold, or revises the hold that it's on. Another reason starts a new wait.
 pub fn Flight.hold(edit self, job: Job, reason: Reason, until: Minute, now: Minute) {
   // Time that has already been waited keeps its reason.
   claim every hold in old @holds {
@@ -166,9 +166,17 @@ pub fn Flight.hold(edit self, job: Job, reason: Reason, until: Minute, now: Minu
   }
 
   if @progress(job) is :done(_, _) { fail Refusal.already_ticked }
+  if @open_hold(job)?.reason != reason { @lift_hold(job, now) }
   since = @open_hold(job)?.since else now
   @holds.retain(hold => hold.job != job or not hold.is_open)
   @holds.push(Hold { job, reason, since, until })
+}
+
+// Gives the whole of a job's present wait to `reason`, because the one that it had was a mistake.
+pub fn Flight.correct_reason(edit self, job: Job, reason: Reason) {
+  for edit hold in @holds {
+    if hold.job == job and hold.is_open { hold.reason = reason }
+  }
 }
 
 pub fn Flight.lift_hold(edit self, job: Job, now: Minute) {

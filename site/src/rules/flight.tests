@@ -23,13 +23,23 @@ test "a tick that breaks a rule changes nothing" {
   expect flight == before
 }
 
-test "a revised hold keeps its beginning, and ends when the job starts" {
+test "a hold with a new estimate keeps its beginning, and ends when the job starts" {
   var flight = arrived(0)
-  flight.hold(:stairs, :no_crew, 10, 1)
+  flight.hold(:stairs, :no_stairs, 10, 1)
   flight.hold(:stairs, :no_stairs, 15, 8)
   flight.start(:stairs, 12)
   expect flight.holds
     == [Hold { job: :stairs, reason: :no_stairs, since: 1, until: 12, is_open: false }]
+}
+
+test "a reason that was a mistake gives up its own wait, and no earlier one" {
+  var flight = arrived(0)
+  flight.hold(:stairs, :no_crew, 10, 1)
+  flight.hold(:stairs, :breakdown, 10, 4)
+  flight.correct_reason(:stairs, :no_stairs)
+  flight.start(:stairs, 12)
+  expect flight.holds.map(hold => (hold.reason, hold.since, hold.until))
+    == [(:no_crew, 1, 4), (:no_stairs, 4, 12)]
 }
 
 test "a hold on a running job lasts until it finishes" {

@@ -36,7 +36,13 @@ pub fn arrived(
 pub type Few = Int where 0 <= it <= 15
 
 // What a coordinator might do next, sensible or not.
-pub type Step = wait(Few) | start(Job) | finish(Job) | hold(Job, Few) | lift(Job) | call(Job)
+pub type Step =
+  | wait(Few)
+  | start(Job)
+  | finish(Job)
+  | hold(Job, Reason, Few)
+  | lift(Job)
+  | call(Job)
 
 // Any set of rules at all.
 pub fn rules_from(lengths: [Few; 8], apart: List<(Job, Job)>) -> Rules {
@@ -51,7 +57,7 @@ pub fn take_step(edit flight: Flight, edit now: Minute, step: Step) {
     :wait(minutes) => now += minutes
     :start(job) => flight.start(job, now) catch _ {}
     :finish(job) => flight.finish(job, now) catch _ {}
-    :hold(job, minutes) => flight.hold(job, :no_crew, now + minutes, now) catch _ {}
+    :hold(job, reason, minutes) => flight.hold(job, reason, now + minutes, now) catch _ {}
     :lift(job) => flight.lift_hold(job, now)
     :call(job) => flight.call_crew(job)
   }
