@@ -146,6 +146,42 @@ test "a hold that cost a job its turn is charged no more than it lasted" {
     == [(:held(:fueling, :no_truck), 10)]
 }
 
+// Boarding goes ahead of fueling, which costs 10 minutes.
+const boarded_first = [(0, 3), (3, 10), (0, 12), (10, 22), (37, 47), (12, 27), (22, 37), (47, 50)]
+
+fn Flight.had_no_truck(take self, since: Minute, until: Minute) -> Flight {
+  @was_held(:fueling, since, until, reason: :no_truck)
+}
+
+const no_truck = Cause.held(:fueling, :no_truck)
+
+test "a truck that comes just before boarding goes ahead is charged what it would have cost" {
+  flight = departed(0, boarded_first, 50)
+  expect shares(flight.had_no_truck(10, 21)) == [(no_truck, 9), (:lost_turn(:fueling), 1)]
+  expect shares(flight.had_no_truck(10, 12)) == [(:lost_turn(:fueling), 10)]
+  expect shares(flight.had_no_truck(18, 21)) == [(no_truck, 3), (:lost_turn(:fueling), 7)]
+  expect shares(departed(0, boarded_first, 50, due_out: 45).had_no_truck(10, 21))
+    == [(no_truck, 4), (:lost_turn(:fueling), 1)]
+}
+
+test "it takes nothing from a hold that was still on" {
+  flight = departed(0, boarded_first, 50)
+  expect shares(flight.had_no_truck(10, 21).was_held(:fueling, 21, 28, reason: :breakdown))
+    == [(:held(:fueling, :breakdown), 7), (no_truck, 3)]
+  expect shares(flight.had_no_truck(10, 22).was_held(:fueling, 22, 24, reason: :breakdown))
+    == [(:held(:fueling, :breakdown), 2), (no_truck, 8)]
+}
+
+test "nor from an overrun, or a hold on the job that went ahead, which would have cost as much" {
+  slow = [(0, 3), (3, 10), (0, 12), (10, 30), (45, 55), (12, 27), (30, 45), (55, 58)]
+  expect shares(departed(0, slow, 58).had_no_truck(10, 21))
+    == [(:overrun(:cleaning), 8), (no_truck, 1), (:lost_turn(:fueling), 9)]
+
+  held = [(0, 3), (3, 10), (0, 12), (10, 22), (50, 60), (12, 27), (35, 50), (60, 63)]
+  expect shares(departed(0, held, 63).was_held(:boarding, 22, 35).had_no_truck(10, 21))
+    == [(:lost_turn(:fueling), 10), (:held(:boarding, :no_bus), 13)]
+}
+
 test "nor is a hold charged for the wait before it, when another job goes ahead during it" {
   spans = [(0, 3), (22, 29), (0, 12), (29, 41), (11, 21), (12, 27), (41, 56), (56, 59)]
   expect shares(departed(0, spans, 59).was_held(:unloading, 11, 22))
