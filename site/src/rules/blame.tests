@@ -587,6 +587,56 @@ test "what an overtaken job needs costs what it would in turn, less any time tha
   }
 }
 
+test "a hold that ended before its job was overtaken gets what it would have cost in turn" (
+  arrival: Few,
+  spare: Few,
+  extras: [Few?; 8],
+  hold: (Few, Few),
+  pause: Few,
+) {
+  for (rules, overtaken, ahead) in [
+    (meltemi, Job.fueling, Job.boarding),
+    (nordlys, Job.fueling, Job.boarding),
+    (meltemi, Job.unloading, Job.fueling),
+    (hopper, Job.unloading, Job.fueling),
+    (nordlys, Job.cleaning, Job.fueling),
+    (bags_first, Job.bags_on, Job.boarding),
+  ] {
+    in_turn = planned_order(rules)
+    order = in_turn
+      .filter(job => job != ahead)
+      .flat_map(job => if job == overtaken { [ahead, job] } else { [job] })
+    lengths = Job.all.map(job => {
+      is_needed = needs(overtaken, job) or (needs(ahead, job) and overtaken == :fueling)
+      rules.minutes.of(job) + if is_needed { extras[Int(job)] else 0 } else { 0 }
+    })
+
+    due_out = standard_turn(rules).ready + spare
+
+    // The hold begins once the job is free to start in its turn.
+    free_at = play_out(rules, arrival, in_turn, [0; 8], lengths)[Int(overtaken)].0
+    (since, until) = (free_at + hold.0, free_at + hold.0 + hold.1)
+    departures = [since, until].map(start => {
+      var waits = [0; 8]
+      waits[Int(overtaken)] = start - free_at
+      max(due_out, play_out(rules, arrival, in_turn, waits, lengths)[7].1)
+    })
+
+    var waits = [0; 8]
+    soonest = play_out(rules, arrival, order, waits, lengths)[Int(ahead)].0
+    waits[Int(ahead)] = max(0, until + 1 + pause - soonest)
+    spans = play_out(rules, arrival, order, waits, lengths)
+    flight = departed(arrival, spans, spans[7].1, rules: rules, due_out: due_out)
+
+    var expected = divide_delay(flight)
+    cost = departures[1] - departures[0]
+    expected.get_or_insert(:lost_turn(overtaken), 0) -= cost
+    expected[:held(overtaken, :no_bus)] = cost
+    expected.retain((_, minutes) => minutes != 0)
+    expect divide_delay(flight.was_held(overtaken, since, until)) == expected
+  }
+}
+
 test "in the planned order, each minute goes where the plain model puts it, with any holds and slot" (
   turn: Turn,
   snags: Snags,
@@ -742,6 +792,8 @@ test "when fueling goes ahead of unloading, each minute goes where README.md say
   is_held_when_free = since < free_at <= until
   var excused = if since <= waits[1] <= until and not is_held_when_free {
     min(until, free_at) - since
+  } else if until < waits[1] {
+    until - max(since, if is_stairs_cleared { 3 } else { stairs.1 })
   } else {
     0
   }
