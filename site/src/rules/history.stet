@@ -230,6 +230,12 @@ fn History.time_after_as_planned(self, job: Job) -> Int {
   longest
 }
 
+// When the aircraft would have been closed up if a job had started at `start`, in the planned order
+// and with no later slips.
+pub fn History.closed_in_turn(self, job: Job, start: Minute) -> Minute {
+  start + @fair_length(job) + @time_after_as_planned(job)
+}
+
 pub spec fn History.has_room_for_each_job(self, turn: Int) -> Bool {
   every job: Job {
     @time_after(job) returns _ and turn >= @fair_minutes(job) + @time_after(job)

@@ -2,7 +2,7 @@
 import ./by_the_log {
   minutes_past_spare_time, planned_work_after, quickest_turn, waited_for, work_after,
 }
-import ./flight { Flight, Reason, minutes_held }
+import ./flight { Flight, Hold, Reason, minutes_held }
 import ./history { History }
 import ./jobs { Job, needs }
 import ./ledger { Cause, Ledger }
@@ -237,7 +237,7 @@ fn charge_wait(edit ledger: Ledger, flight: Flight, history: History, link: Link
   }
 
   job = link.job
-  var wait = wait_of(flight, history, link)
+  var wait = wait_of(flight, history, link, ledger.reached)
   spec first = wait
   (from, start) = (holds_count_from(flight, history, link, ledger.reached), history.start(job))
   spec since = waiting_since(flight, history, job)
@@ -251,13 +251,16 @@ fn charge_wait(edit ledger: Ledger, flight: Flight, history: History, link: Link
 
     invariant every cause: Cause {
       cause == wait.cause
-        or cause == wait.excuse
-        or (cause is :held(held, _) and held == job)
+        or (cause is :held(held, _) and (held == job or held == link.overtaken))
         or ledger.agrees_on(cause, old ledger)
     }
 
-    invariant if wait.excuse != wait.cause {
-      ledger.gain(wait.excuse, old ledger) <= first.excused - wait.excused
+    invariant wait.cause == first.cause and wait.only_excuses(link.overtaken)
+    invariant every reason: Reason {
+      if link.overtaken is some(other) {
+        ledger.gain(:held(other, reason), old ledger)
+          <= first.excused(:held(other, reason)) - wait.excused(:held(other, reason))
+      }
     }
 
     invariant every reason: Reason {
@@ -297,54 +300,115 @@ fn charge_wait(edit ledger: Ledger, flight: Flight, history: History, link: Link
   wait.charge(edit ledger, departure_if_started(history, link, start))
 }
 
-// Who is charged for a job's wait, outside its own holds. The first `excused` minutes go to
-// `excuse`.
-data Wait { cause: Cause, excuse: Cause, excused: Int = 0 }
+// Who is charged for a job's wait, outside its own holds. Each excuse takes its minutes first.
+data Wait { cause: Cause, excuses: List<Excuse> = [] }
+data Excuse { cause: Cause, minutes: Int }
+
+spec fn Wait.excused(self, cause: Cause) -> Int {
+  @excuses.sum(excuse => if excuse.cause == cause { excuse.minutes } else { 0 })
+}
+
+spec fn Wait.only_excuses(self, overtaken: Job?) -> Bool {
+  every excuse in @excuses {
+    excuse.minutes >= 0 and excuse.cause is :held(job, _) and job == overtaken
+  }
+}
 
 fn Wait.charge(edit self, edit ledger: Ledger, time: Minute) {
-  proved require @cause != :slot and @excuse != :slot and @excused >= 0
-  claim @cause == old @cause and @excuse == old @excuse and 0 <= @excused <= old @excused
-  claim ledger.continues(old ledger)
+  proved require @cause != :slot
+  proved require every excuse in @excuses { excuse.cause != :slot and excuse.minutes >= 0 }
+  claim @is_left_of(old self) and ledger.continues(old ledger)
   claim ledger.reached == max(old ledger.reached, min(time, ledger.limit))
   claim every cause: Cause {
-    ledger.gain(cause, old ledger) <= ledger.reached - old ledger.reached
+    0 <= ledger.gain(cause, old ledger) <= ledger.reached - old ledger.reached
   }
 
   claim every cause: Cause {
-    cause == @cause or cause == @excuse or ledger.agrees_on(cause, old ledger)
+    cause == @cause
+      or cause == :slot
+      or ledger.gain(cause, old ledger) <= old @excused(cause) - @excused(cause)
   }
 
-  claim if @excuse != @cause { ledger.gain(@excuse, old ledger) <= old @excused - @excused }
+  for at in 0..@excuses.size {
+    invariant @is_left_of(old self) and ledger.continues(old ledger)
+    invariant ledger.reached <= max(old ledger.reached, time)
+    invariant every cause: Cause {
+      0 <= ledger.gain(cause, old ledger) <= ledger.reached - old ledger.reached
+    }
 
-  from = ledger.reached
-  ledger.charge(@excuse, min(time, from + @excused))
-  @excused -= ledger.reached - from
+    invariant every cause: Cause {
+      cause == :slot or ledger.gain(cause, old ledger) <= old @excused(cause) - @excused(cause)
+    }
+
+    from = ledger.reached
+    ledger.charge(@excuses[at].cause, min(time, from + @excuses[at].minutes))
+    @excuses[at].minutes -= ledger.reached - from
+  }
+
   ledger.charge(@cause, time)
+}
+
+spec fn Wait.is_left_of(self, earlier: Wait) -> Bool {
+  @cause == earlier.cause
+    and @excuses.size == earlier.excuses.size
+    and every at in 0..@excuses.size {
+      @excuses[at].cause == earlier.excuses[at].cause and @excuses[at].minutes >= 0
+    }
 }
 
 // A job that went ahead of its turn wasn't late. The cost of the new order goes to the job that it
 // overtook. If that was on hold, the hold takes as many minutes as it lasted, less those that are
-// kept for that job's own wait.
-fn wait_of(flight: Flight, history: History, link: Link) -> Wait {
-  claim result.excused >= 0
+// kept for that job's own wait. Each hold that had ended then takes what it would have cost.
+fn wait_of(flight: Flight, history: History, link: Link, reached: Minute) -> Wait {
   claim result.cause
     == if link.overtaken is some(other) { Cause.lost_turn(other) } else { :late_start(link.job) }
-  claim result.excuse == result.cause
-    or (result.excuse is :held(job, reason)
-      and job == link.overtaken
-      and result.excused <= held_before_waiting(flight, history, job, reason))
-
-  other = link.overtaken
-    else return Wait { cause: :late_start(link.job), excuse: :late_start(link.job) }
-  hold = flight.holds.last_where(
-    it => it.job == other and it.since <= history.start(link.job) <= it.until
-  ) else return Wait { cause: :lost_turn(other), excuse: :lost_turn(other) }
-  until = min(hold.until, waiting_since(flight, history, other))
-  Wait {
-    cause: :lost_turn(other),
-    excuse: :held(other, hold.reason),
-    excused: max(0, until - max(hold.since, history.arrival)),
+  claim result.only_excuses(link.overtaken)
+  claim every reason: Reason {
+    if link.overtaken is some(other) {
+      result.excused(:held(other, reason)) <= held_before_waiting(flight, history, other, reason)
+    }
   }
+
+  other = link.overtaken else return Wait { cause: :late_start(link.job) }
+  (start, own_wait) = (history.start(link.job), waiting_since(flight, history, other))
+  still_on = flight.holds.find_last_where(it => it.job == other and it.since <= start <= it.until)
+  var wait = Wait { cause: :lost_turn(other) }
+  for at, hold in flight.holds {
+    invariant wait.cause == :lost_turn(other) and wait.only_excuses(other)
+    invariant every reason: Reason {
+      wait.excused(:held(other, reason))
+        <= minutes_held(flight.holds[..at], other, reason, history.arrival, own_wait)
+    }
+
+    if hold.job != other { continue }
+    cause = Cause.held(other, hold.reason)
+    lasted = max(0, min(hold.until, own_wait) - max(hold.since, history.arrival))
+    if at == still_on {
+      wait.excuses.insert(0, Excuse { cause, minutes: lasted })
+    } else if hold.until <= start {
+      cost = cost_in_turn(flight, history, hold, link.job, reached)
+      wait.excuses.push(Excuse { cause, minutes: min(lasted, cost) })
+    }
+  }
+
+  wait
+}
+
+// How much later the replay would leave if a job had started as its hold ended, and kept its turn.
+// Delay that a hold on the job `ahead` would have caused anyway isn't counted.
+fn cost_in_turn(flight: Flight, history: History, hold: Hold, ahead: Job, reached: Minute) -> Int {
+  claim result >= 0
+
+  end = hold.until + history.fair_length(hold.job)
+  var released = history.arrival
+  for its in flight.holds {
+    if its.job == ahead and its.since < history.start(ahead) and its.since <= max(end, released) {
+      released = max(released, min(its.until, history.start(ahead)))
+    }
+  }
+
+  anyway = max(reached, history.closed_in_turn(ahead, released))
+  max(0, history.closed_in_turn(hold.job, hold.until) - anyway)
 }
 
 // Going ahead doesn't make a job's holds cost more. Before it was free to start, they only count
