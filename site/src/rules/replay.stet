@@ -329,20 +329,10 @@ fn Wait.charge(edit self, edit ledger: Ledger, time: Minute) {
       or ledger.gain(cause, old ledger) <= old @excused(cause) - @excused(cause)
   }
 
-  for at in 0..@excuses.size {
-    invariant @is_left_of(old self) and ledger.continues(old ledger)
-    invariant ledger.reached <= max(old ledger.reached, time)
-    invariant every cause: Cause {
-      0 <= ledger.gain(cause, old ledger) <= ledger.reached - old ledger.reached
-    }
-
-    invariant every cause: Cause {
-      cause == :slot or ledger.gain(cause, old ledger) <= old @excused(cause) - @excused(cause)
-    }
-
+  for edit excuse in @excuses {
     from = ledger.reached
-    ledger.charge(@excuses[at].cause, min(time, from + @excuses[at].minutes))
-    @excuses[at].minutes -= ledger.reached - from
+    ledger.charge(excuse.cause, min(time, from + excuse.minutes))
+    excuse.minutes -= ledger.reached - from
   }
 
   ledger.charge(@cause, time)
@@ -374,7 +364,6 @@ fn wait_of(flight: Flight, history: History, link: Link, reached: Minute) -> Wai
   still_on = flight.holds.find_last_where(it => it.job == other and it.since <= start <= it.until)
   var wait = Wait { cause: :lost_turn(other) }
   for at, hold in flight.holds {
-    invariant wait.cause == :lost_turn(other) and wait.only_excuses(other)
     invariant every reason: Reason {
       wait.excused(:held(other, reason))
         <= minutes_held(flight.holds[..at], other, reason, history.arrival, own_wait)

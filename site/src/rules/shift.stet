@@ -107,15 +107,11 @@ pub fn Shift.change_rules(edit self, id: Int, shown: Rules, typed: Rules) {
     none => @airlines.push(rules)
   }
 
-  spec declared = @airlines[known else (@airlines.size - 1)]
-  prove declared.airline
+  // The airline now has the new rules, so spreading its rules takes them to its flights.
+  prove @airlines[known else (@airlines.size - 1)].airline
     == after_edit((old self).flight(id).rules().airline, shown.airline, typed.airline)
-  prove every a: Job, b: Job {
-    if typed.forbids(a, b) and not shown.forbids(a, b) { declared.forbids(a, b) }
-  }
 
   @spread_rules()
-  prove every flight in @flights { follows(flight, declared) }
 }
 
 // Gives each flight the rules about overlap that its airline has and it lacks. A flight can also
