@@ -60,6 +60,8 @@ view NoFlights() {
 
 view Turn(flight: Flight) {
   live forecast = Forecast(flight, desk.now)
+  live traffic = desk.shift.traffic(flight)
+  live reported = @traffic.with_waits(flight)
 
   <div class="turn">
     <Heading flight={flight} forecast={@forecast}/>
@@ -67,7 +69,7 @@ view Turn(flight: Flight) {
       if flight.departure() is none {
         <Holdup flight={flight} forecast={@forecast}/>
       } else {
-        <Report flight={flight}/>
+        <Report flight={@reported} traffic={@traffic}/>
       }
       <Checklist flight={flight} forecast={@forecast}/>
     </div>
@@ -75,7 +77,7 @@ view Turn(flight: Flight) {
       if flight.departure() is none {
         <DoNow flight={flight} forecast={@forecast}/>
       } else {
-        <Pardons flight={flight}/>
+        <Pardons flight={@reported}/>
       }
       <Apron flight={flight} forecast={@forecast}/>
       <Limits rules={flight.rules()}/>

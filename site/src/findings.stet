@@ -1,11 +1,13 @@
 // A departure's delay, put into words.
 import ./rules/blame { divide_delay }
 import ./rules/clock { WallClock }
+import ./rules/equipment { equipment_for }
 import ./rules/flight { Flight, delay_of }
 import ./rules/forecast { standard_turn }
 import ./rules/history { History }
 import ./rules/jobs { Job }
 import ./rules/ledger { Cause }
+import ./rules/traffic { Traffic }
 
 pub data Finding { key cause: Cause, minutes: Int, detail: Text }
 
@@ -34,7 +36,8 @@ pub fn title_of(cause: Cause) -> Text {
   }
 }
 
-pub fn findings(flight: Flight, clock: WallClock) -> List<Finding> {
+// The flight has its waits for equipment among its holds, and `traffic` says who had that.
+pub fn findings(flight: Flight, clock: WallClock, traffic: Traffic = Traffic {}) -> List<Finding> {
   claim result.sum(finding => finding.minutes) == delay_of(flight)
   claim every finding in result { divide_delay(flight).get(finding.cause) == finding.minutes }
 
@@ -42,13 +45,14 @@ pub fn findings(flight: Flight, clock: WallClock) -> List<Finding> {
   divide_delay(flight).map((cause, minutes) => Finding {
     cause,
     minutes,
-    detail: detail_of(flight, history, clock, cause, minutes),
+    detail: detail_of(flight, history, traffic, clock, cause, minutes),
   })
 }
 
 fn detail_of(
   flight: Flight,
   history: History,
+  traffic: Traffic,
   clock: WallClock,
   cause: Cause,
   minutes: Int,
@@ -60,7 +64,10 @@ fn detail_of(
       "It came in {late} min late{forgiven(late, minutes)}."
     }
     :late_start(job) => "It was free to start at {clock.show(history.free_at(job))}, and did at {clock.show(history.start(job))}."
-    :held(job, _) => "{job.label} had to wait, and started at {clock.show(history.start(job))}."
+    :held(job, reason) => {
+      holders = traffic.holders(flight, history, job, reason, minutes)
+      "{job.label} had to wait, and started at {clock.show(history.start(job))}.{who_had(job, holders)}"
+    }
     :lost_turn(_) => "A task that it may not overlap went first."
     :overrun(job) => "It ran {flight.overrun(job)} min over{forgiven(flight.overrun(job), minutes)}.{snag(flight, history, job)}"
     :slot => {
@@ -69,6 +76,12 @@ fn detail_of(
     }
     :late_push => "It was closed up at {clock.show(history.end(:closing))}, and left at {clock.show(history.departure)}."
   }
+}
+
+fn who_had(job: Job, holders: [Text]) -> Text {
+  (some(equipment), some(last)) = (equipment_for(job), holders.last()) else return ""
+  if holders.size == 1 { return " {last} had {equipment.noun}." }
+  " {holders[..holders.size - 1].join(", ")} and {last} had the {equipment.name}."
 }
 
 fn forgiven(slip: Int, charged: Int) -> Text {
@@ -133,9 +146,10 @@ pub fn verdict(flight: Flight) -> Text {
 }
 
 // The report as plain text, for a message to the airline.
-pub fn report_text(flight: Flight, clock: WallClock) -> Text {
+pub fn report_text(flight: Flight, clock: WallClock, traffic: Traffic = Traffic {}) -> Text {
   head = "{flight.number}, due out {clock.show(flight.due_out)}. {verdict(flight)}."
-  causes = findings(flight, clock).map(it => "{it.minutes} min: {title_of(it.cause)}. {it.detail}")
+  causes = findings(flight, clock, traffic: traffic)
+    .map(it => "{it.minutes} min: {title_of(it.cause)}. {it.detail}")
   cleared =
     pardons(flight).map(it => "No blame: {it.job.label} ran {it.minutes} min over. {it.why}")
   ([head] + causes + cleared).join("\n")

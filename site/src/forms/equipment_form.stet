@@ -1,6 +1,6 @@
 import ../desk
 import ../rules/airline { after_edit }
-import ../rules/shift { Stock }
+import ../rules/equipment { Stock }
 import ./form { FormDialog }
 
 pub view EquipmentForm() {

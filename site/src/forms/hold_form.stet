@@ -84,7 +84,7 @@ pub view WaitForm(flight: Flight, job: Job) {
       return form.complain("That has to be before it started, at {desk.clock.show(start)}.")
     }
 
-    form.save(it => it.flight(id).explain_wait(held, why, since))
+    form.save(it => it.explain_wait(id, held, why, since))
   }
 
   <FormDialog title="Why did {lower(job)} start late?" on.save={save()}>

@@ -185,12 +185,18 @@ pub fn Flight.lift_hold(edit self, job: Job, now: Minute) {
   }
 }
 
+pub fn Flight.add_holds(edit self, holds: [Hold]) {
+  @holds.extend(holds)
+  @holds.sort_by(hold => hold.since)
+}
+
 // Gives a reason, after the fact, for a job's wait from `since` until it started. Any part of that
-// which already has a hold keeps it.
-pub fn Flight.explain_wait(edit self, job: Job, reason: Reason, since: Minute) {
+// which already has a hold keeps it, and so do the `waits` for equipment.
+pub fn Flight.explain_wait(edit self, job: Job, reason: Reason, since: Minute, waits: [Hold] = []) {
   start = @progress(job).start() else return
   var from = since
-  for hold in @holds.filter(it => it.job == job and it.since < start) {
+  holds = (@holds + waits).filter(it => it.job == job and it.since < start)
+  for hold in holds.sorted_by(it => it.since) {
     @add_past_hold(job, reason, from, hold.since)
     from = max(from, hold.until)
   }

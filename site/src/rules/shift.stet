@@ -2,12 +2,12 @@
 import json { Json }
 import ./advice { prompts }
 import ./airline { Rules, after_edit, hopper, meltemi, nordlys }
+import ./equipment { Equipment, Stock, equipment_for, uses_of }
 import ./flight { Flight, Reason, Refusal }
 import ./forecast { Forecast }
 import ./jobs { Job }
 import ./log { Log, Minute }
-
-pub type Stock = Int where 1 <= it <= 20, "Give from 1 to 20."
+import ./traffic { Traffic }
 
 pub data Shift {
   flights: List<Flight> = [],
@@ -190,23 +190,31 @@ spec fn keeps_rules(before: Rules, after: Rules, shown: Rules, typed: Rules) -> 
   }
 }
 
-// A bus here is as many as it takes to serve one aircraft.
-pub table Equipment | lack: Reason {
-  stairs            | :no_stairs
-  buses             | :no_bus
-}
-
-pub table equipment_for(job: Job) -> Equipment? {
-  :stairs                 => :stairs
-  :unloading or :boarding => :buses
-  else                    => none
-}
-
 pub fn Shift.stock(self, equipment: Equipment) -> Int {
   match equipment {
     :stairs => @stairs
     :buses => @buses
   }
+}
+
+// What the other flights had while this one was on stand.
+pub fn Shift.traffic(self, flight: Flight) -> Traffic {
+  (some(arrival), some(left)) = (flight.arrival(), flight.departure()) else return Traffic {}
+  uses = @flights.filter(other => other.id != flight.id).flat_map(uses_of)
+  Traffic {
+    uses: uses.filter(use => use.from < left and arrival < (use.until else left)),
+    stairs: @stairs,
+    buses: @buses,
+  }
+}
+
+pub fn Shift.flights_with_waits(self) -> List<Flight> {
+  @flights.map(flight => @traffic(flight).with_waits(flight))
+}
+
+pub fn Shift.explain_wait(edit self, id: Int, job: Job, reason: Reason, since: Minute) {
+  waits = @traffic(@flight(id)).waits(@flight(id))
+  @flight(id).explain_wait(job, reason, since, waits: waits)
 }
 
 // A flight that has some equipment, and when it's expected to let it go.

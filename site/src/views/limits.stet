@@ -3,7 +3,7 @@ import ../desk
 import ../forms/form { Form }
 import ../rules/airline { Rules }
 import ../rules/jobs { Job }
-import ../rules/shift { Equipment }
+import ../rules/equipment { Equipment }
 import ../wording { lower }
 
 fn forbidden_pairs(rules: Rules) -> List<(Job, Job)> {

@@ -5,15 +5,16 @@ import ../desk
 import ../findings { family_of, findings, pardons, report_text, title_of, verdict }
 import ../forms/form
 import ../rules/flight { Flight }
+import ../rules/traffic { Traffic }
 import ../wording { lower }
 
-pub view Report(flight: Flight) {
-  live found = findings(flight, desk.clock)
+pub view Report(flight: Flight, traffic: Traffic) {
+  live found = findings(flight, desk.clock, traffic: traffic)
 
   action copy_report() {
     skip if running
 
-    is_copied = await Clipboard.write(report_text(flight, desk.clock))
+    is_copied = await Clipboard.write(report_text(flight, desk.clock, traffic: traffic))
     toasts.show(if is_copied { "The report is copied." } else { "This browser wouldn't copy it." })
   }
 

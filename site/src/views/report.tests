@@ -49,13 +49,12 @@ test "waits for stairs and buses are charged to them, and a flight on time has n
   tab.click("Play")
   wait(3m)
   tab.click(css(".strip b", text: "MT 418"))
-  expect causes(tab) == [
-    "5 min", "No stairs free", "6 min", "Fueling overran", "4 min", "New slot", "2 min",
-    "Cleaning overran",
-  ]
+
+  // The bus was out from its arrival until 13:42, so the stairs and fueling held nothing up.
+  expect causes(tab) == ["11 min", "No bus free", "4 min", "New slot", "2 min", "Cleaning overran"]
   tab.click(css(".strip b", text: "NL 287"))
   expect causes(tab) == [
-    "3 min", "Late arrival", "1 min", "No bus free", "6 min", "Cleaning overran", "10 min",
+    "3 min", "Late arrival", "1 min", "No bus free", "4 min", "Cleaning overran", "12 min",
     "No bus free", "5 min", "New slot",
   ]
   tab.click(css(".strip b", text: "HP 7754"))

@@ -20,8 +20,9 @@ fn departure_of(flight: Flight) -> Departure? {
 }
 
 pub view Summary() {
-  live departures = desk.shift.flights.filter_map(flight => departure_of(flight))
-  live causes = totals(desk.shift.flights)
+  live flights = desk.shift.flights_with_waits()
+  live departures = @flights.filter_map(flight => departure_of(flight))
+  live causes = totals(@flights)
 
   if @departures.is_empty() {
     <p class="panel empty">"Nothing has left yet. Each departure's delay will be added up here."</p>

@@ -9,16 +9,12 @@ test "the day's delays add up by cause, with the largest first" {
   tab.click("Day's delays")
   expect tab.texts(css(".summary hgroup > *"))
     == ["62 min of delay", "1 of 5 departures left on time."]
-  expect tab.texts(css(".totals li > span")) == [
-    "New slot", "Late arrival", "Cleaning overran", "No bus free", "Fueling overran",
-    "Bags on overran", "No stairs free",
-  ]
-  expect tab.texts(css(".totals b"))
-    == ["13 min", "11 min", "11 min", "11 min", "6 min", "5 min", "5 min"]
+  expect tab.texts(css(".totals li > span"))
+    == ["No bus free", "New slot", "Late arrival", "Cleaning overran", "Bags on overran"]
+  expect tab.texts(css(".totals b")) == ["24 min", "13 min", "11 min", "9 min", "5 min"]
   bars = tab.bounding_boxes(css(".totals i"))
-  expect bars.map(bar => (bar.width / bars[0].width * 13.0).round())
-    == [13.0, 11.0, 11.0, 11.0, 6.0, 5.0, 5.0]
-  expect tab.texts(css("tbody td"))[15..20] == ["MT 418", "14:05", "14:22", "17", "Fueling overran"]
+  expect bars.map(bar => (bar.width / bars[0].width * 24.0).round()) == [24.0, 13.0, 11.0, 9.0, 5.0]
+  expect tab.texts(css("tbody td"))[15..20] == ["MT 418", "14:05", "14:22", "17", "No bus free"]
 }
 
 test "clearing the departed flights keeps the others" {

@@ -1,0 +1,75 @@
+// What the other flights had during one flight's turn, and the holds that this counts as.
+import ./equipment { Equipment, Use, equipment_for }
+import ./flight { Flight, Hold, Reason }
+import ./history { History }
+import ./jobs { Job }
+import ./log { Minute }
+
+pub data Traffic { uses: List<Use> = [], stairs: Int = 1, buses: Int = 1 }
+
+fn Traffic.has_all(self, equipment: Equipment, minute: Minute) -> Bool {
+  stock = if equipment == :stairs { @stairs } else { @buses }
+  @uses.count(use => use.covers(equipment, minute)) >= stock
+}
+
+fn is_held(holds: [Hold], job: Job, minute: Minute) -> Bool {
+  holds.any(hold => hold.job == job and hold.since <= minute < hold.until)
+}
+
+// The flight as its report sees it, with a hold for each wait for equipment. That's never saved,
+// since it changes with the other flights' ticks.
+pub fn Traffic.with_waits(self, take flight: Flight) -> Flight {
+  flight.add_holds(@waits(flight))
+  flight
+}
+
+pub fn Traffic.waits(self, flight: Flight) -> List<Hold> {
+  Job.all.flat_map(job => @waits_of(flight, job))
+}
+
+fn Traffic.waits_of(self, flight: Flight, job: Job) -> List<Hold> {
+  (some(equipment), some(arrival), some(start)) =
+    (equipment_for(job), flight.arrival(), flight.progress(job).start()) else return []
+  var waits = List<Hold>()
+  for minute in arrival..start {
+    if not @has_all(equipment, minute) or is_held(flight.holds, job, minute) { continue }
+    if waits.last()?.until == minute {
+      waits[waits.size - 1].until = minute + 1
+    } else {
+      reason = equipment.lack
+      waits.push(Hold { job, reason, since: minute, until: minute + 1, is_open: false })
+    }
+  }
+
+  waits
+}
+
+// The flights that had a job's equipment in the wait that's charged with `minutes`. That runs from
+// when the job was ready for it, or from earlier if the charge covers more.
+pub fn Traffic.holders(
+  self,
+  flight: Flight,
+  history: History,
+  job: Job,
+  reason: Reason,
+  minutes: Int,
+) -> List<Text> {
+  equipment = equipment_for(job) else return []
+  if reason != equipment.lack { return [] }
+  holds = flight.holds.filter(hold => hold.reason == reason)
+  ready = history.need_behind_overtaker(job).map(it => history.end(it)) else history.free_at(job)
+  var waited = List<Minute>()
+  for minute in reverse history.arrival..history.start(job) {
+    if minute < ready and waited.size >= minutes { break }
+    if is_held(holds, job, minute) { waited.push(minute) }
+  }
+
+  waited.retain(minute => @has_all(equipment, minute))
+  uses = @uses.filter(use => waited.any(minute => use.covers(equipment, minute)))
+  var numbers = List<Text>()
+  for use in uses.sorted_by(it => (it.from, it.number[..])) {
+    if not numbers.has(use.number) { numbers.push(use.number) }
+  }
+
+  numbers
+}

@@ -1,0 +1,154 @@
+import ../findings { findings, pardons, title_of }
+import ./clock { WallClock }
+import ./samples { Few, Snags, Turn, departed }
+import ./shift { Shift }
+
+// Minute 0 is 10:00. This is a turn by the book, which has the bus 3-10 and 22-37.
+const by_the_book = [(0, 3), (3, 10), (0, 12), (10, 22), (10, 20), (12, 27), (22, 37), (37, 40)]
+
+// Adds a flight that has left, and was due to turn in 40 minutes.
+fn Shift.add_departed(edit self, due_in: Minute, spans: [(Minute, Minute); 8]) {
+  flight = departed(due_in, spans, spans[7].1, due_out: due_in + 40)
+  @flights.push(Flight { ..flight, id: @next_id, number: "MT {@next_id}", due_in })
+  @next_id += 1
+}
+
+// MT 2 comes at 10:20, fuels while MT 1 boards, and unloads from `start`.
+fn behind_boarding(start: Minute) -> Shift {
+  var shift = Shift {}
+  shift.add_departed(0, by_the_book)
+  shift.add_departed(20, [
+    (20, 23), (start, start + 7), (20, 32), (start + 7, start + 19), (20, 30), (32, 47),
+    (start + 19, start + 34), (start + 34, start + 37),
+  ])
+
+  shift
+}
+
+fn Shift.report(self, id: Int) -> List<Text> {
+  traffic = @traffic(@flight(id))
+  findings(traffic.with_waits(@flight(id)), WallClock { offset: 600 }, traffic: traffic)
+    .map(it => "{it.minutes} {title_of(it.cause)}. {it.detail}")
+}
+
+fn Shift.correct(edit self, id: Int, job: Job, start: Minute, end: Minute) {
+  var times = copy @flight(id).log.times
+  times.jobs.of(job) = :done(start, end)
+  @flight(id).correct(times)
+}
+
+test "a wait for the bus is charged with no hold entered, and names who had it" {
+  expect behind_boarding(37).report(1).is_empty()
+  expect behind_boarding(37).report(2)
+    == ["14 No bus free. Unloading had to wait, and started at 10:37. MT 1 had the bus."]
+}
+
+test "correcting one flight's ticks changes another's report" {
+  var shift = behind_boarding(40)
+  expect shift.report(2).map(line => line.cut('.').0)
+    == ["14 No bus free", "3 Unloading started late"]
+  shift.correct(1, :boarding, 22, 35)
+  expect shift.report(2).map(line => line.cut('.').0)
+    == ["12 No bus free", "5 Unloading started late"]
+}
+
+test "a hold that was entered keeps its minutes, and Say why only takes those that have none" {
+  var shift = behind_boarding(40)
+  shift.flight(2)
+    .add_holds([Hold { job: :unloading, reason: :breakdown, since: 25, until: 29, is_open: false }])
+
+  shift.explain_wait(2, :unloading, :no_crew, 30)
+  expect shift.report(2) == [
+    "10 No bus free. Unloading had to wait, and started at 10:40. MT 1 had the bus.",
+    "4 Equipment fault. Unloading had to wait, and started at 10:40.",
+    "3 Crew busy elsewhere. Unloading had to wait, and started at 10:40.",
+  ]
+}
+
+test "a line names each flight that had the bus in the wait, and none that had it only before" {
+  var shift = Shift { stairs: 4 }
+  shift.add_departed(0, [
+    (0, 3), (3, 10), (0, 12), (10, 22), (10, 20), (12, 27), (36, 51), (51, 54),
+  ])
+  for (start, end) in [(10, 20), (20, 29), (29, 36)] {
+    shift.add_departed(0, [
+      (0, 3),
+      (start, end),
+      (0, 1),
+      (end, 60),
+      (end, 60),
+      (1, 2),
+      (60, 75),
+      (75, 78),
+    ])
+  }
+
+  expect shift.report(1)
+    == ["14 No bus free. Boarding had to wait, and started at 10:36. MT 3 and MT 4 had the buses."]
+}
+
+test "an overrun is cleared if the bus was out anyway, even until the very minute that it ended" {
+  var shift = Shift {}
+  end = each(24, 25)
+  shift.add_departed(0, [
+    (0, 3),
+    (3, 10),
+    (0, 12),
+    (10, end),
+    (10, 20),
+    (12, 27),
+    (25, 40),
+    (40, 43),
+  ])
+  shift.add_departed(15, [
+    (15, 18), (18, 25), (15, 27), (25, 37), (25, 35), (27, 42), (40, 55), (55, 58),
+  ])
+
+  expect shift.report(1)
+    == ["3 No bus free. Boarding had to wait, and started at 10:25. MT 2 had the bus."]
+  expect pardons(shift.flights_with_waits()[0]).map(it => it.job) == [:cleaning]
+}
+
+// Whether a flight had some equipment in a minute, straight from the ticket's words.
+fn had(flight: Flight, equipment: Equipment, minute: Minute) -> Bool {
+  pairs: List<(Job, Job)> = match equipment {
+    :stairs => [(:stairs, :closing)]
+    :buses => [(:unloading, :unloading), (:boarding, :boarding)]
+  }
+
+  pairs.any(((first, last)) => {
+    flight.progress(first).start() is some(start)
+      and start <= minute
+      and not flight.progress(last).is_done_by(minute)
+  })
+}
+
+test "each minute before a start has the entered reason, or else the lack if others had it all" (
+  turns: [Turn; 3],
+  snags: Snags,
+  stock: (Few, Few),
+) {
+  var shift = Shift { stairs: 1 + stock.0 % 2, buses: 1 + stock.1 % 2 }
+  for id, turn in turns { shift.flights.push(Flight { ..turn.flight(), id }) }
+  shift.flights[0] = snags.added_to(shift.flights[0])
+  (flight, reported) = (shift.flights[0], shift.flights_with_waits()[0])
+  for job in Job.all {
+    :done(start, _) = flight.progress(job) else panic("it has left")
+    for minute in turns[0].arrival..start {
+      var reasons = reasons_at(flight, job, minute)
+      if reasons.is_empty() and equipment_for(job) is some(equipment) {
+        out = shift.flights[1..].count(other => had(other, equipment, minute))
+        if out >= shift.stock(equipment) { reasons.push(equipment.lack) }
+      }
+
+      expect reasons_at(reported, job, minute) == reasons
+    }
+
+    begun = reported.holds.filter(hold => hold.job == job).map(hold => hold.since)
+    expect begun == begun.sorted()
+  }
+}
+
+fn reasons_at(flight: Flight, job: Job, minute: Minute) -> List<Reason> {
+  flight.holds.filter(it => it.job == job and it.since <= minute < it.until).map(it => it.reason)
+}
