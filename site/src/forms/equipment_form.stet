@@ -13,7 +13,11 @@ pub view EquipmentForm() {
       after_edit(desk.shift.stairs, @shown.0, @stairs),
       after_edit(desk.shift.buses, @shown.1, @buses),
     )
-    form.save(it => (it.stairs, it.buses) = stock)
+    now = desk.now
+    form.save(it => {
+      it.set_stock(:stairs, stock.0, now)
+      it.set_stock(:buses, stock.1, now)
+    })
   }
 
   <FormDialog title="The airport's equipment" on.save={save()}>

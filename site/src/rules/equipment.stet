@@ -37,3 +37,6 @@ pub fn uses_of(flight: Flight) -> List<Use> {
     until: flight.progress(job_that_frees(job)).end(),
   })
 }
+
+// How much of some equipment there was until a change of stock.
+pub data EarlierStock { equipment: Equipment, stock: Stock, until: Minute }

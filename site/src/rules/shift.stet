@@ -2,7 +2,8 @@
 import json { Json }
 import ./advice { prompts }
 import ./airline { Rules, after_edit, hopper, meltemi, nordlys }
-import ./equipment { Equipment, Stock, equipment_for, uses_of }
+import ./clock { minutes_a_day }
+import ./equipment { EarlierStock, Equipment, Stock, Use, equipment_for, uses_of }
 import ./flight { Flight, Reason, Refusal }
 import ./forecast { Forecast }
 import ./jobs { Job }
@@ -15,6 +16,11 @@ pub data Shift {
   stairs: Stock = 2,
   buses: Stock = 1,
   next_id: Int = 1,
+
+  // What the reports need of the past: the stock before each change, in the order that they were
+  // made, and what the flights had that have left and been removed.
+  earlier_stock: List<EarlierStock> = [],
+  removed_uses: List<Use> = [],
 }
 
 pub Shift is Json
@@ -190,21 +196,45 @@ spec fn keeps_rules(before: Rules, after: Rules, shown: Rules, typed: Rules) -> 
   }
 }
 
-pub fn Shift.stock(self, equipment: Equipment) -> Int {
+pub fn Shift.stock(self, equipment: Equipment) -> Stock {
   match equipment {
     :stairs => @stairs
     :buses => @buses
   }
 }
 
+pub fn Shift.set_stock(edit self, equipment: Equipment, stock: Stock, now: Minute) {
+  if stock == @stock(equipment) { return }
+  @earlier_stock.push(EarlierStock { equipment, stock: @stock(equipment), until: now })
+  match equipment {
+    :stairs => @stairs = stock
+    :buses => @buses = stock
+  }
+}
+
+// What a flight had is kept if it has left. That's forgotten once it's a day older than any flight
+// on the board, so that the saved shift doesn't grow for ever.
+pub fn Shift.remove(edit self, ids: [Int]) {
+  first = @flights.map(it => min(it.due_in, it.arrival() else it.due_in)).min() else return
+  @removed_uses.retain(use => (use.until else first) > first - minutes_a_day)
+  for flight in @flights {
+    if ids.has(flight.id) and flight.departure() is not none {
+      @removed_uses.extend(uses_of(flight))
+    }
+  }
+
+  @flights.retain(flight => not ids.has(flight.id))
+}
+
 // What the other flights had while this one was on stand.
 pub fn Shift.traffic(self, flight: Flight) -> Traffic {
   (some(arrival), some(left)) = (flight.arrival(), flight.departure()) else return Traffic {}
-  uses = @flights.filter(other => other.id != flight.id).flat_map(uses_of)
+  uses = @flights.filter(other => other.id != flight.id).flat_map(uses_of) + @removed_uses
   Traffic {
     uses: uses.filter(use => use.from < left and arrival < (use.until else left)),
     stairs: @stairs,
     buses: @buses,
+    earlier_stock: @earlier_stock,
   }
 }
 

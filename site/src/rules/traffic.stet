@@ -1,15 +1,24 @@
 // What the other flights had during one flight's turn, and the holds that this counts as.
-import ./equipment { Equipment, Use, equipment_for }
+import ./equipment { EarlierStock, Equipment, Use, equipment_for }
 import ./flight { Flight, Hold, Reason }
 import ./history { History }
 import ./jobs { Job }
 import ./log { Minute }
 
-pub data Traffic { uses: List<Use> = [], stairs: Int = 1, buses: Int = 1 }
+pub data Traffic {
+  uses: List<Use> = [],
+  stairs: Int = 1,
+  buses: Int = 1,
+  earlier_stock: List<EarlierStock> = [],
+}
+
+pub fn Traffic.stock_at(self, equipment: Equipment, minute: Minute) -> Int {
+  earlier = @earlier_stock.first_where(it => it.equipment == equipment and minute < it.until)
+  earlier?.stock else (if equipment == :stairs { @stairs } else { @buses })
+}
 
 fn Traffic.has_all(self, equipment: Equipment, minute: Minute) -> Bool {
-  stock = if equipment == :stairs { @stairs } else { @buses }
-  @uses.count(use => use.covers(equipment, minute)) >= stock
+  @uses.count(use => use.covers(equipment, minute)) >= @stock_at(equipment, minute)
 }
 
 fn is_held(holds: [Hold], job: Job, minute: Minute) -> Bool {

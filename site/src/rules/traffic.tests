@@ -1,6 +1,8 @@
 import ../findings { findings, pardons, title_of }
 import ./clock { WallClock }
-import ./samples { Few, Snags, Turn, departed }
+import ./equipment { Stock }
+import ./log { Times }
+import ./samples { Few, Snags, Turn, departed, inbound }
 import ./shift { Shift }
 
 // Minute 0 is 10:00. This is a turn by the book, which has the bus 3-10 and 22-37.
@@ -107,6 +109,51 @@ test "an overrun is cleared if the bus was out anyway, even until the very minut
   expect shift.report(1)
     == ["3 No bus free. Boarding had to wait, and started at 10:25. MT 2 had the bus."]
   expect pardons(shift.flights_with_waits()[0]).map(it => it.job) == [:cleaning]
+}
+
+test "a change of stock only counts from the minute that it's made" {
+  var shift = behind_boarding(37)
+  shift.set_stock(:buses, 2, 30)
+  shift.set_stock(:stairs, 1, 90)
+  shift.set_stock(:buses, 1, 33)
+  shift.set_stock(:buses, 3, 90)
+  expect shift.report(2).map(line => line.cut('.').0)
+    == ["11 No bus free", "3 Unloading started late"]
+}
+
+test "removing flights that have left, and changing the stock afterward, changes no report" (
+  turns: [Turn; 4],
+  stock: (Stock, Stock),
+) {
+  var shift = Shift {}
+  for id, turn in turns {
+    shift.flights.push(Flight { ..turn.flight(), id, number: "MT {id}" })
+  }
+
+  before = shift.report(2)
+  shift.set_stock(:stairs, stock.0, shift.flight(2).departure() else panic("it has left"))
+  shift.set_stock(:buses, stock.1, shift.flight(2).departure() else panic("it has left"))
+  for id in [3, 0, 1] {
+    shift.remove([id])
+    expect shift.report(2) == before
+  }
+}
+
+test "a flight that's removed before it has left takes its ticks with it" {
+  var shift = behind_boarding(37)
+  shift.flight(1).correct(Times { ..shift.flight(1).log.times, departure: none })
+  expect shift.report(2)[0].starts_with("14 No bus free")
+  shift.remove([1])
+  expect shift.report(2).all(line => not line.contains("No bus free"))
+}
+
+test "what removed flights had is forgotten once the board has moved on by a day" {
+  var shift = behind_boarding(37)
+  shift.remove([1, 2])
+  expect shift.removed_uses.size == 6
+  shift.flights.push(Flight { ..inbound(), due_in: 2000 })
+  shift.remove([1])
+  expect shift.removed_uses.is_empty()
 }
 
 // Whether a flight had some equipment in a minute, straight from the ticket's words.
