@@ -12,6 +12,7 @@ pub fn Span.is_apart_from(self, other: Span) -> Bool { @end <= other.start or ot
 pub data Forecast {
   now: Minute,
   arrival: Minute,
+  order: Order,
   spans: PerJob<Span>,
 
   // The soonest that the aircraft could leave, and when its slot lets it.
@@ -19,32 +20,80 @@ pub data Forecast {
   departure: Minute,
 }
 
+// The forecast for an aircraft that has the stairs and buses to itself.
 pub fn Forecast.new(flight: Flight, now: Minute) -> Forecast {
-  claim every a: Job, b: Job {
-    if flight.rules().forbids(a, b) { result.spans.of(a).is_apart_from(result.spans.of(b)) }
-  }
-
-  claim result.arrival == (flight.arrival() else max(flight.expected_in, now))
-  claim every job: Job {
-    if flight.progress(job) is :waiting {
-      is_forecast_for(flight, result.spans, job, max(result.arrival, now))
-    }
-  }
-
+  claim result.is_true_to(flight, now, Waits.none_after(now))
   claim is_checklist_or_quicker(flight, result.spans, max(result.arrival, now), now)
 
-  claim every job: Job {
-    if flight.progress(job) is :done(start, end) { result.spans.of(job) == Span { start, end } }
-  }
+  (order, spans) = quickest_fit(flight, max(arrival_of(flight, now), now), now)
+  Forecast.of_spans(flight, now, order, spans)
+}
 
-  claim if flight.departure() is none { result.ready == max(now, result.spans.of(:closing).end) }
+// When each job's wait for equipment ends, and when it would if the job were first in turn. Only
+// the second lets another job go ahead, since going ahead can itself lead to a wait.
+pub data Waits { until: PerJob<Minute>, in_turn: PerJob<Minute> }
 
-  arrival = flight.arrival() else max(flight.expected_in, now)
-  spans = quickest_fit(flight, max(arrival, now), now)
+pub fn Waits.none_after(now: Minute) -> Waits {
+  Waits { until: PerJob([now; job_count]), in_turn: PerJob([now; job_count]) }
+}
+
+// The forecast for one order, if the holds and the waits allow that.
+pub fn Forecast.in_order(flight: Flight, now: Minute, order: Order, waits: Waits) -> Forecast? {
+  claim if result is some(forecast) { forecast.is_true_to(flight, now, waits) }
+
+  earliest = max(arrival_of(flight, now), now)
+  soonest = soonest_starts(flight, earliest, waits.until)
+  blocked = soonest_starts(flight, earliest, waits.in_turn)
+  Forecast.of_spans(flight, now, order, try fit_if_allowed(flight, order, soonest, blocked, now))
+}
+
+// The times that an order gives, whether or not it's allowed.
+pub fn spans_in_order(flight: Flight, now: Minute, order: Order, waits: Waits) -> PerJob<Span> {
+  earliest = max(arrival_of(flight, now), now)
+  fit_jobs(flight, order, soonest_starts(flight, earliest, waits.until), now)
+}
+
+fn Forecast.of_spans(flight: Flight, now: Minute, order: Order, spans: PerJob<Span>) -> Forecast {
   closed = spans.of(:closing).end
   ready = if flight.departure() is none { max(closed, now) } else { closed }
   departure = flight.departure() else max(ready, flight.slot_time())
-  Forecast { now, arrival, spans, ready, departure }
+  Forecast { now, arrival: arrival_of(flight, now), order, spans, ready, departure }
+}
+
+fn arrival_of(flight: Flight, now: Minute) -> Minute {
+  flight.arrival() else max(flight.expected_in, now)
+}
+
+// What every forecast promises, with or without waits for equipment.
+spec fn Forecast.is_true_to(self, flight: Flight, now: Minute, waits: Waits) -> Bool {
+  soonest = soonest_starts(flight, max(@arrival, now), waits.until)
+  blocked = soonest_starts(flight, max(@arrival, now), waits.in_turn)
+  @now == now
+    and @arrival == (flight.arrival() else max(flight.expected_in, now))
+    and (if flight.departure() is none { @ready == max(now, @spans.of(:closing).end) })
+    and every job: Job {
+      (if flight.progress(job) is :waiting {
+        is_forecast_for(flight, @spans, job, soonest, blocked)
+      })
+        and (if flight.progress(job) is :done(start, end) { @spans.of(job) == Span { start, end } })
+        and every other: Job {
+          if flight.rules().forbids(job, other) { @spans.of(job).is_apart_from(@spans.of(other)) }
+        }
+    }
+}
+
+// No job starts before `earliest`, the end of its hold, or the end of its wait for equipment.
+fn soonest_starts(flight: Flight, earliest: Minute, waits: PerJob<Minute>) -> PerJob<Minute> {
+  claim every job: Job {
+    result.of(job) == max(waits.of(job), max(earliest, flight.open_hold(job)?.until else earliest))
+  }
+
+  var soonest = copy waits
+  for job in Job.all {
+    soonest.of(job) = max(waits.of(job), max(earliest, flight.open_hold(job)?.until else earliest))
+  }
+
+  soonest
 }
 
 // The turn by the book, counted from an arrival at minute 0.
@@ -76,17 +125,23 @@ pub spec fn is_plan(rules: Rules, plan: PerJob<Span>) -> Bool {
 
 // A job that's still to start gets its planned time, after the jobs that it needs. It only waits
 // for one that's lower on the checklist if that has started, or starts during a hold in its way.
-spec fn is_forecast_for(flight: Flight, spans: PerJob<Span>, job: Job, earliest: Minute) -> Bool {
-  (span, soonest) = (spans.of(job), soonest_start(flight, job, earliest))
+spec fn is_forecast_for(
+  flight: Flight,
+  spans: PerJob<Span>,
+  job: Job,
+  soonest: PerJob<Minute>,
+  blocked: PerJob<Minute>,
+) -> Bool {
+  span = spans.of(job)
   span.end == span.start + flight.planned(job)
     and (every other: Job {
       if needs(job, other) { spans.of(other).end <= span.start }
     })
-    and (span.start == soonest
-      or (span.start > soonest and any other: Job {
+    and (span.start == soonest.of(job)
+      or (span.start > soonest.of(job) and any other: Job {
         is_first = Int(other) < Int(job)
           or flight.progress(other) is not :waiting
-          or is_blocked_at(flight, job, spans.of(other).start)
+          or is_blocked_at(flight, blocked, job, spans.of(other).start)
         (needs(job, other) or (flight.rules().forbids(job, other) and is_first))
           and spans.of(other).end == span.start
       }))
@@ -99,18 +154,19 @@ spec fn is_checklist_or_quicker(
   earliest: Minute,
   now: Minute,
 ) -> Bool {
-  in_turn = fit_jobs(flight, Order.checklist(), earliest, now)
+  soonest = soonest_starts(flight, earliest, Waits.none_after(now).until)
+  in_turn = fit_jobs(flight, Order.checklist(), soonest, now)
   spans == in_turn
     or (spans.of(:closing).end < in_turn.of(:closing).end
-      and any job: Job { is_blocked_at(flight, job, earliest) })
+      and any job: Job { is_blocked_at(flight, soonest, job, earliest) })
 }
 
-// Whether a job, or one that it needs, is waiting on a hold that's expected to end after `time`.
-fn is_blocked_at(flight: Flight, job: Job, time: Minute) -> Bool {
+// Whether a job, or one that it needs, is still to start and is `blocked` until after `time`.
+fn is_blocked_at(flight: Flight, blocked: PerJob<Minute>, job: Job, time: Minute) -> Bool {
   Job.all.any(
     held => (held == job or needs(job, held))
       and flight.progress(held) is :waiting
-      and time < (flight.open_hold(held)?.until else time)
+      and time < blocked.of(held)
   )
 }
 
@@ -136,49 +192,74 @@ fn is_swap(flight: Flight, order: Order, first: Job, other: Job) -> Bool {
     and flight.progress(other) is :waiting
 }
 
-// Of the orders that the holds allow, takes the quickest, and then the one with the fewest swaps.
-fn quickest_fit(flight: Flight, earliest: Minute, now: Minute) -> PerJob<Span> {
-  claim is_sound(flight, result, earliest, now)
-  claim is_checklist_or_quicker(flight, result, earliest, now)
-
-  in_turn = fit_jobs(flight, Order.checklist(), earliest, now)
-  if not Job.all.any(job => is_blocked_at(flight, job, earliest)) { return in_turn }
-
-  // Orders with the same swaps give the same times, so only one of them is tried.
-  var tried: List<List<(Job, Job)>> = [[]]
-  var best = in_turn, fewest = 0
+// The orders that leave the checklist's, each with its number of swaps. Orders with the same swaps
+// give the same times, so only one of them is listed.
+pub fn other_orders(flight: Flight) -> List<(Order, Int)> {
+  var seen: List<List<(Job, Job)>> = [[]], orders = List<(Order, Int)>()
   for order in all_orders {
-    invariant is_sound(flight, best, earliest, now)
+    swaps = swaps_in(flight, order)
+    if seen.has(swaps) { continue }
+    orders.push((order, swaps.size))
+    seen.push(swaps)
+  }
+
+  orders
+}
+
+// Of the orders that the holds allow, takes the quickest, and then the one with the fewest swaps.
+fn quickest_fit(flight: Flight, earliest: Minute, now: Minute) -> (Order, PerJob<Span>) {
+  spec held = soonest_starts(flight, earliest, Waits.none_after(now).until)
+  claim is_sound(flight, result.1, held, held, now)
+  claim is_checklist_or_quicker(flight, result.1, earliest, now)
+
+  soonest = soonest_starts(flight, earliest, Waits.none_after(now).until)
+  in_turn = fit_jobs(flight, Order.checklist(), soonest, now)
+  if not Job.all.any(job => is_blocked_at(flight, soonest, job, earliest)) {
+    return (Order.checklist(), in_turn)
+  }
+
+  var best = in_turn, best_order = Order.checklist(), fewest = 0
+  for (order, swaps) in other_orders(flight) {
+    invariant is_sound(flight, best, soonest, soonest, now)
     invariant (best == in_turn and fewest == 0) or best.of(:closing).end < in_turn.of(:closing).end
 
-    swaps = swaps_in(flight, order)
-    if tried.has(swaps) { continue }
-    tried.push(swaps)
-    spans = fit_if_allowed(flight, order, earliest, now) else continue
-    if (spans.of(:closing).end, swaps.size) < (best.of(:closing).end, fewest) {
-      (best, fewest) = (spans, swaps.size)
+    spans = fit_if_allowed(flight, order, soonest, soonest, now) else continue
+    if (spans.of(:closing).end, swaps) < (best.of(:closing).end, fewest) {
+      (best, best_order, fewest) = (spans, order, swaps)
     }
   }
 
-  best
+  (best_order, best)
 }
 
-// A job may only go ahead of one that a hold is still blocking as it starts.
-fn fit_if_allowed(flight: Flight, order: Order, earliest: Minute, now: Minute) -> PerJob<Span>? {
-  claim if result is some(spans) { is_sound(flight, spans, earliest, now) }
+// A job may only go ahead of one that's still blocked as it starts.
+fn fit_if_allowed(
+  flight: Flight,
+  order: Order,
+  soonest: PerJob<Minute>,
+  blocked: PerJob<Minute>,
+  now: Minute,
+) -> PerJob<Span>? {
+  claim if result is some(spans) { is_sound(flight, spans, soonest, blocked, now) }
 
-  spans = fit_jobs(flight, order, earliest, now)
+  spans = fit_jobs(flight, order, soonest, now)
   for (first, other) in swaps_in(flight, order) {
-    if not is_blocked_at(flight, first, spans.of(other).start) { return none }
+    if not is_blocked_at(flight, blocked, first, spans.of(other).start) { return none }
   }
 
   spans
 }
 
-spec fn is_sound(flight: Flight, spans: PerJob<Span>, earliest: Minute, now: Minute) -> Bool {
+spec fn is_sound(
+  flight: Flight,
+  spans: PerJob<Span>,
+  soonest: PerJob<Minute>,
+  blocked: PerJob<Minute>,
+  now: Minute,
+) -> Bool {
   every job: Job {
     (if flight.progress(job) is :waiting {
-      is_forecast_for(flight, spans, job, earliest)
+      is_forecast_for(flight, spans, job, soonest, blocked)
     } else {
       spans.of(job) == ticked_span(flight, job, now)
     })
@@ -194,47 +275,41 @@ spec fn is_fitted(
   order: Order,
   spans: PerJob<Span>,
   job: Job,
-  earliest: Minute,
+  soonest: Minute,
 ) -> Bool {
   span = spans.of(job)
-  is_gap_for(flight, order, spans, job, earliest, span.start)
+  is_gap_for(flight, order, spans, job, soonest, span.start)
     and span.end == span.start + flight.planned(job)
     and every other: Job {
       if needs(job, other) { spans.of(other).end <= span.start }
     }
 }
 
-// It starts as soon as `earliest` and its hold allow, or later just as a job that it waits for
-// ends.
+// It starts at its `soonest`, or later just as a job that it waits for ends.
 spec fn is_gap_for(
   flight: Flight,
   order: Order,
   spans: PerJob<Span>,
   job: Job,
-  earliest: Minute,
+  soonest: Minute,
   start: Minute,
 ) -> Bool {
-  soonest = soonest_start(flight, job, earliest)
   start == soonest
     or (start > soonest and any other: Job {
       (needs(job, other) or gives_way(flight, order, job, other)) and spans.of(other).end == start
     })
 }
 
-spec fn soonest_start(flight: Flight, job: Job, earliest: Minute) -> Int {
-  max(earliest, flight.open_hold(job)?.until else earliest)
-}
-
 // What has been ticked stays as it is. The other jobs are fitted in by `order`, each at the first
 // time that it can have, so a job goes ahead of its place only if that makes nothing wait.
-fn fit_jobs(flight: Flight, order: Order, earliest: Minute, now: Minute) -> PerJob<Span> {
+fn fit_jobs(flight: Flight, order: Order, soonest: PerJob<Minute>, now: Minute) -> PerJob<Span> {
   claim every a: Job, b: Job {
     if flight.rules().forbids(a, b) { result.of(a).is_apart_from(result.of(b)) }
   }
 
   claim every job: Job {
     if flight.progress(job) is :waiting {
-      is_fitted(flight, order, result, job, earliest)
+      is_fitted(flight, order, result, job, soonest.of(job))
     } else {
       result.of(job) == ticked_span(flight, job, now)
     }
@@ -260,13 +335,13 @@ fn fit_jobs(flight: Flight, order: Order, earliest: Minute, now: Minute) -> PerJ
 
     invariant every other: Job {
       if flight.progress(other) is :waiting and order.place_of(other) < at {
-        is_fitted(flight, order, spans, other, earliest)
+        is_fitted(flight, order, spans, other, soonest.of(other))
       }
     }
 
     job = order.job_at(at)
     if flight.progress(job) is :waiting {
-      spans.of(job) = first_gap(flight, order, spans, job, earliest)
+      spans.of(job) = first_gap(flight, order, spans, job, soonest.of(job))
     }
   }
 
@@ -295,24 +370,18 @@ fn gives_way(flight: Flight, order: Order, job: Job, other: Job) -> Bool {
   flight.rules().forbids(job, other) and is_placed(flight, order, other, order.place_of(job))
 }
 
-fn first_gap(
-  flight: Flight,
-  order: Order,
-  spans: PerJob<Span>,
-  job: Job,
-  earliest: Minute,
-) -> Span {
+fn first_gap(flight: Flight, order: Order, spans: PerJob<Span>, job: Job, soonest: Minute) -> Span {
   claim every other: Job {
     if gives_way(flight, order, job, other) { result.is_apart_from(spans.of(other)) }
   }
 
-  claim is_gap_for(flight, order, spans, job, earliest, result.start)
+  claim is_gap_for(flight, order, spans, job, soonest, result.start)
     and result.end == result.start + flight.planned(job)
   claim every other: Job {
     if needs(job, other) { spans.of(other).end <= result.start }
   }
 
-  var start = max(earliest, flight.open_hold(job)?.until else earliest)
+  var start = soonest
   for other in Job.all {
     if needs(job, other) { start = max(start, spans.of(other).end) }
   }

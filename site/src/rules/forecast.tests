@@ -71,6 +71,22 @@ test "boarding goes ahead of a late fuel truck if that's quicker, and not in a t
   }
 }
 
+test "a wait for equipment moves a job, and only one that it would have in turn lets another ahead" {
+  flight = arrived(0, rules: nordlys)
+  fuel_first = Forecast(flight.held_for_stairs(), 0).order
+  var waits = Waits.none_after(0)
+  waits.until.of(:unloading) = 12
+  expect Forecast.in_order(flight, 0, Order.checklist(), waits)?.times(:unloading) == (12, 20)
+  expect Forecast.in_order(flight, 0, fuel_first, waits) is none
+  waits.in_turn.of(:unloading) = 5
+  expect Forecast.in_order(flight, 0, fuel_first, waits)?.times(:fueling) == (0, 10)
+}
+
+fn Flight.held_for_stairs(take self) -> Flight {
+  @hold(:stairs, :no_stairs, 6, 0)
+  self
+}
+
 test "Nordlys fuels during a short wait for the stairs, and otherwise after cleaning" {
   var flight = arrived(0, rules: nordlys, due_out: 50)
   expect Forecast(flight, 0).times(:fueling) == (19, 29) and Forecast(flight, 0).ready == 50
