@@ -158,9 +158,7 @@ pub action remove(ids: List<Int>) {
 
   question = "Remove {ids.size.with_noun("flight", "flights")} from the shift?"
   if not await dialog.confirm(question, accept: "Remove", is_destructive: true) { return }
-  change(it => it.remove(ids)) catch problem {
-    toasts.show(problem.text, kind: :error)
-  }
+  change(it => it.remove(ids)) catch problem { toasts.show(problem.text, kind: :error) }
 
   @picked = first_still_to_leave(@shift)
 }

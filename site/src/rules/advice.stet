@@ -1,6 +1,7 @@
 // What the coordinator should do now: which jobs to start, which crews to call, and whether to ask
 // for a later slot.
 import ./by_the_log { is_slots_minute }
+import ./equipment { equipment_for }
 import ./flight { Flight, Slot }
 import ./forecast { Forecast }
 import ./jobs { Job, needs }
@@ -32,7 +33,7 @@ pub fn call_time(flight: Flight, forecast: Forecast, job: Job) -> Minute? {
   forecast.spans.of(job).start - flight.rules().notice.of(job)
 }
 
-fn is_due_to_start(flight: Flight, forecast: Forecast, job: Job) -> Bool {
+pub fn is_due_to_start(flight: Flight, forecast: Forecast, job: Job) -> Bool {
   can_start(flight, job, forecast.now)
     and flight.open_hold(job) is none
     and forecast.spans.of(job).start <= forecast.now
@@ -41,6 +42,7 @@ fn is_due_to_start(flight: Flight, forecast: Forecast, job: Job) -> Bool {
 fn is_due(flight: Flight, forecast: Forecast, prompt: Prompt) -> Bool {
   match prompt.move {
     :start => is_due_to_start(flight, forecast, prompt.job)
+      and (forecast.is_served or equipment_for(prompt.job) is none)
     :call => call_time(flight, forecast, prompt.job) is some(time) and time <= forecast.now
   }
 }

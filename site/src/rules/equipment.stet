@@ -22,6 +22,15 @@ pub fn job_that_frees(job: Job) -> Job {
   if job == :stairs { :closing } else { job }
 }
 
+// Whether, by the ticks, a flight has the equipment that it took for this job.
+pub fn is_out_for(flight: Flight, job: Job) -> Bool {
+  flight.progress(job) is not :waiting and flight.progress(job_that_frees(job)) is not :done(_, _)
+}
+
+pub fn has_now(flight: Flight, equipment: Equipment) -> Bool {
+  Job.all.any(job => equipment_for(job) == equipment and is_out_for(flight, job))
+}
+
 // A time when a flight had some equipment. It has no end while the flight still has it.
 pub data Use { equipment: Equipment, number: Text, from: Minute, until: Minute? }
 

@@ -18,6 +18,9 @@ pub data Forecast {
   // The soonest that the aircraft could leave, and when its slot lets it.
   ready: Minute,
   departure: Minute,
+
+  // Whether the stairs or the bus that it's due to take now have been ticked free, and are its.
+  is_served: Bool = true,
 }
 
 // The forecast for an aircraft that has the stairs and buses to itself.

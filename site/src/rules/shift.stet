@@ -3,7 +3,7 @@ import json { Json }
 import ./advice { prompts }
 import ./airline { Rules, after_edit, hopper, meltemi, nordlys }
 import ./clock { minutes_a_day }
-import ./equipment { EarlierStock, Equipment, Stock, Use, equipment_for, uses_of }
+import ./equipment { EarlierStock, Equipment, Stock, Use, equipment_for, has_now, uses_of }
 import ./flight { Flight, Reason, Refusal }
 import ./forecast { Forecast }
 import ./jobs { Job }
@@ -202,6 +202,14 @@ pub fn Shift.stock(self, equipment: Equipment) -> Stock {
     :buses => @buses
   }
 }
+
+// How much of some equipment has been ticked free.
+pub fn Shift.free(self, equipment: Equipment) -> Size {
+  max(0, @stock(equipment) - @flights.count(flight => has_now(flight, equipment)))
+}
+
+// Of two flights that could take the same equipment, the one for which this is less gets it.
+pub fn Shift.precedence(self, at: Int) -> (Minute, Int) { (@flights[at].due_out, at) }
 
 pub fn Shift.set_stock(edit self, equipment: Equipment, stock: Stock, now: Minute) {
   if stock == @stock(equipment) { return }

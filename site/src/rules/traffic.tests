@@ -1,4 +1,5 @@
 import ../findings { findings, pardons, title_of }
+import ./aprons { had }
 import ./clock { WallClock }
 import ./equipment { Stock }
 import ./log { Times }
@@ -154,20 +155,6 @@ test "what removed flights had is forgotten once the board has moved on by a day
   shift.flights.push(Flight { ..inbound(), due_in: 2000 })
   shift.remove([1])
   expect shift.removed_uses.is_empty()
-}
-
-// Whether a flight had some equipment in a minute, straight from the ticket's words.
-fn had(flight: Flight, equipment: Equipment, minute: Minute) -> Bool {
-  pairs: List<(Job, Job)> = match equipment {
-    :stairs => [(:stairs, :closing)]
-    :buses => [(:unloading, :unloading), (:boarding, :boarding)]
-  }
-
-  pairs.any(((first, last)) => {
-    flight.progress(first).start() is some(start)
-      and start <= minute
-      and not flight.progress(last).is_done_by(minute)
-  })
 }
 
 test "each minute before a start has the entered reason, or else the lack if others had it all" (

@@ -1,0 +1,175 @@
+// Plays the apron forward from now, and hands out the stairs and buses as they come free.
+import ./advice { can_start }
+import ./equipment { Equipment, equipment_for, is_out_for, job_that_frees }
+import ./flight { Flight }
+import ./forecast { Forecast, Span, Waits, spans_in_order }
+import ./jobs { Job, PerJob, needs }
+import ./log { Minute }
+import ./order { Order }
+import ./shift { Shift }
+
+// The jobs that take equipment. Each needs the one before it, so a flight asks for one at a time,
+// and a wait never moves a job that has had its own.
+const takers = [Job.stairs, :unloading, :boarding]
+
+// What's out of one kind of equipment. Stairs are `open` until their flight has its boarding bus,
+// since it isn't known until then when they'll be back.
+data Pool { stock: Int, open: Int = 0, returns: List<Minute> = [] }
+
+// When fewer will be in use than there are, if that's known yet.
+fn Pool.free_from(self, now: Minute) -> Minute? {
+  spare = @stock - @open
+  if spare <= 0 { return none }
+  if @returns.size < spare { now } else { @returns[@returns.size - spare] }
+}
+
+fn Pool.expect_back(edit self, time: Minute) {
+  @returns.insert(@returns.partition_point(other => other <= time), time)
+}
+
+// A flight that has equipment still to get.
+data Turn {
+  // Its place on the board.
+  at: Int,
+  order: Order,
+  waits: Waits,
+  spans: PerJob<Span>,
+
+  // The job that it's in line for, and from when. It first asks as soon as it would in turn,
+  // whatever its order, which shows whether the job had a wait that lets another go ahead.
+  next: Job? = none,
+  asks_from: Minute = 0,
+  is_first_ask: Bool = true,
+
+  // Whether the ticks let that job start now, without guessing that something overdue will come.
+  is_ready: Bool = false,
+}
+
+fn Turn.get_in_line(edit self, flight: Flight, job: Job, now: Minute) {
+  var from = max(now, flight.open_hold(job)?.until else now)
+  if flight.arrival() is none { from = max(from, flight.expected_in) }
+  for other in Job.all {
+    is_under_way = flight.progress(other) is :running(_) and flight.rules().links(job, other)
+    if is_under_way or (needs(job, other) and takers.has(other)) {
+      from = max(from, @spans.of(other).end)
+    }
+  }
+
+  (@next, @asks_from, @is_first_ask) = (job, from, true)
+  @is_ready = can_start(flight, job, now) and flight.open_hold(job) is none
+}
+
+fn Turn.refit(edit self, flight: Flight, now: Minute) {
+  @spans = spans_in_order(flight, now, @order, @waits)
+}
+
+// The turns are listed in the order that they're served in.
+data Apron { now: Minute, turns: List<Turn> = [], stairs: Pool, buses: Pool }
+
+fn Apron.new(shift: Shift, alone: [Forecast], now: Minute) -> Apron {
+  var apron = Apron {
+    now,
+    stairs: Pool { stock: shift.stairs },
+    buses: Pool { stock: shift.buses },
+  }
+
+  for at, flight in shift.flights {
+    next = takers.first_where(job => flight.progress(job) is :waiting)
+    for job in takers {
+      if not is_out_for(flight, job) { continue }
+      if job == :stairs and next is not none {
+        apron.stairs.open += 1
+      } else {
+        apron.pool_for(job).expect_back(alone[at].spans.of(job_that_frees(job)).end)
+      }
+    }
+
+    var turn = Turn {
+      at,
+      order: alone[at].order,
+      waits: Waits.none_after(now),
+      spans: alone[at].spans,
+    }
+
+    turn.get_in_line(flight, next else continue, now)
+    apron.turns.push(turn)
+  }
+
+  apron.turns.sort_by(turn => shift.precedence(turn.at))
+  apron
+}
+
+fn Apron.pool_for(self, job: Job) -> edit Pool {
+  if equipment_for(job) == Equipment.stairs { @stairs } else { @buses }
+}
+
+data Offer { turn: Int, job: Job, time: Minute }
+
+// The next time that equipment is free for a flight that's asking. In the present minute, a job
+// that's ready by the ticks goes first.
+fn Apron.next_offer(self) -> Offer? {
+  (stairs, buses) = (@stairs.free_from(@now), @buses.free_from(@now))
+  var best: Offer? = none, is_best_ready = false
+  for index, turn in @turns {
+    job = turn.next else continue
+    time = max(turn.asks_from, (if job == :stairs { stairs } else { buses }) else continue)
+    is_ready = turn.is_ready and time == @now
+    if best is not some(rival) or time < rival.time or (is_ready and not is_best_ready) {
+      (best, is_best_ready) = (Offer { turn: index, job, time }, is_ready)
+    }
+  }
+
+  best
+}
+
+// The flight takes the equipment if its job can start then, and otherwise asks again when it can.
+fn Apron.serve(edit self, flights: [Flight], offer: Offer) {
+  (job, time, now) = (offer.job, offer.time, @now)
+  edit turn = @turns[offer.turn]
+  flight = flights[turn.at]
+  if turn.is_first_ask and time > turn.asks_from { turn.waits.in_turn.of(job) = time }
+  if time > turn.spans.of(job).start {
+    turn.waits.until.of(job) = time
+    turn.refit(flight, now)
+  }
+
+  (span, closed) = (turn.spans.of(job), turn.spans.of(:closing).end)
+  if span.start > time {
+    (turn.asks_from, turn.is_first_ask) = (span.start, false)
+    return
+  }
+
+  turn.next = none
+  if takers.first_where(it => needs(it, job)) is some(next) { turn.get_in_line(flight, next, now) }
+  if job == :stairs { @stairs.open += 1 } else { @buses.expect_back(span.end) }
+  if job == :boarding {
+    @stairs.open -= 1
+    @stairs.expect_back(closed)
+  }
+}
+
+// Every flight's forecast, in the board's order, when they all share the stock.
+pub fn share_out(shift: Shift, now: Minute) -> List<Forecast> {
+  var forecasts = shift.flights.map(flight => Forecast(flight, now))
+  var start = Apron(shift, forecasts, now)
+  loop {
+    var apron = copy start
+    while apron.next_offer() is some(offer) { apron.serve(shift.flights, offer) }
+
+    // A flight that's out of turn for no good reason goes back to the checklist's order, which is
+    // always allowed. So this ends.
+    var is_settled = true
+    for index, turn in apron.turns {
+      flight = shift.flights[turn.at]
+      if Forecast.in_order(flight, now, turn.order, turn.waits) is some(forecast) {
+        forecasts[turn.at] = forecast
+      } else {
+        start.turns[index].order = Order.checklist()
+        start.turns[index].refit(flight, now)
+        is_settled = false
+      }
+    }
+
+    if is_settled { return forecasts }
+  }
+}
