@@ -2,7 +2,7 @@
 import ./advice { can_start }
 import ./equipment { Equipment, equipment_for, is_out_for, job_that_frees }
 import ./flight { Flight }
-import ./forecast { Forecast, Span, Waits, spans_in_order }
+import ./forecast { Forecast, Span, Waits, other_orders, spans_in_order }
 import ./jobs { Job, PerJob, needs }
 import ./log { Minute }
 import ./order { Order }
@@ -148,28 +148,79 @@ fn Apron.serve(edit self, flights: [Flight], offer: Offer) {
   }
 }
 
+fn Apron.set_order(edit self, flights: [Flight], index: Int, order: Order) {
+  edit turn = @turns[index]
+  turn.order = order
+  turn.refit(flights[turn.at], @now)
+}
+
+// How a flight's turn goes from here in some order, if no other flight changes its own.
+fn Apron.try_order(self, flights: [Flight], index: Int, order: Order) -> Turn {
+  var trial = copy self
+  trial.set_order(flights, index, order)
+  while trial.turns[index].next is not none {
+    trial.serve(flights, trial.next_offer() else panic("whatever is out comes back"))
+  }
+
+  trial.turns[index]
+}
+
+// A flight that has no wait keeps its order. Otherwise it takes the quickest that's allowed, and
+// then the one with the fewest swaps.
+fn Apron.best_order(self, flights: [Flight], index: Int) -> Order {
+  (flight, own) = (flights[@turns[index].at], @turns[index].order)
+  as_is = @try_order(flights, index, own)
+  if as_is.waits.until == @turns[index].waits.until { return own }
+
+  var best = Order.checklist(), fewest = 0
+  in_turn = if own == best { as_is } else { @try_order(flights, index, best) }
+  var closed = in_turn.spans.of(:closing).end
+  for (order, swaps) in other_orders(flight) {
+    waits = @try_order(flights, index, order).waits
+    end = (Forecast.in_order(flight, @now, order, waits) else continue).spans.of(:closing).end
+    if (end, swaps) < (closed, fewest) { (best, closed, fewest) = (order, end, swaps) }
+  }
+
+  best
+}
+
+// Plays on to the end. Each flight that's still `choosing` settles its order when it's first
+// offered equipment, which is before its order can have affected any other flight.
+fn Apron.play_out(take self, flights: [Flight], take choosing: List<Bool>) -> List<Turn> {
+  while @next_offer() is some(offer) {
+    if replace(edit choosing[offer.turn], false) {
+      @set_order(flights, offer.turn, @best_order(flights, offer.turn))
+    }
+
+    @serve(flights, offer)
+  }
+
+  @turns
+}
+
 // Every flight's forecast, in the board's order, when they all share the stock.
 pub fn share_out(shift: Shift, now: Minute) -> List<Forecast> {
   var forecasts = shift.flights.map(flight => Forecast(flight, now))
   var start = Apron(shift, forecasts, now)
+  var is_first_try = true
   loop {
-    var apron = copy start
-    while apron.next_offer() is some(offer) { apron.serve(shift.flights, offer) }
+    turns = (copy start).play_out(shift.flights, List.filled(start.turns.size, is_first_try))
+    is_first_try = false
 
-    // A flight that's out of turn for no good reason goes back to the checklist's order, which is
-    // always allowed. So this ends.
-    var is_settled = true
-    for index, turn in apron.turns {
-      flight = shift.flights[turn.at]
-      if Forecast.in_order(flight, now, turn.order, turn.waits) is some(forecast) {
-        forecasts[turn.at] = forecast
-      } else {
-        start.turns[index].order = Order.checklist()
-        start.turns[index].refit(flight, now)
-        is_settled = false
+    // A later choice can take away a flight's reason for going out of turn. It then goes back to
+    // the checklist's order, which is always allowed, so this ends.
+    var refused = List<Int>()
+    for index, turn in turns {
+      match Forecast.in_order(shift.flights[turn.at], now, turn.order, turn.waits) {
+        some(forecast) => forecasts[turn.at] = forecast
+        none => refused.push(index)
       }
     }
 
-    if is_settled { return forecasts }
+    if refused.is_empty() { return forecasts }
+    for index, turn in turns {
+      order = if refused.has(index) { Order.checklist() } else { turn.order }
+      start.set_order(shift.flights, index, order)
+    }
   }
 }
