@@ -1,15 +1,35 @@
 // The one plan for the apron: every flight's forecast, and who has the stairs and buses when.
 import ./advice { is_due_to_start }
-import ./equipment { Equipment, equipment_for, job_that_frees }
+import ./equipment { Equipment, equipment_for, is_out_for, job_that_frees }
 import ./flight { Flight }
 import ./forecast { Forecast }
-import ./jobs { Job }
+import ./jobs { Job, needs }
 import ./log { Minute }
 import ./sharing { share_out }
 import ./shift { Shift }
 
-// By each flight's id.
-pub type Plan { forecasts: Map<Int, Forecast> }
+// A flight's time with some equipment. It `is_out` if the ticks say so, and is otherwise to come.
+pub data Loan {
+  equipment: Equipment,
+  id: Int,
+  number: Text,
+  job: Job,
+  from: Minute,
+  until: Minute,
+  is_out: Bool,
+}
+
+pub type Plan {
+  now: Minute,
+  stairs: Int,
+  buses: Int,
+
+  // By each flight's id.
+  forecasts: Map<Int, Forecast>,
+
+  // In the order that they begin.
+  loans: List<Loan>,
+}
 
 pub fn Plan.new(shift: Shift, now: Minute) -> Plan {
   var forecasts = share_out(shift, now)
@@ -18,7 +38,8 @@ pub fn Plan.new(shift: Shift, now: Minute) -> Plan {
 
   var by_id = Map<Int, Forecast>()
   for at, flight in shift.flights { by_id[flight.id] = forecasts[at] }
-  Plan { forecasts: by_id }
+  loans = loans_of(shift, forecasts)
+  Plan { now, stairs: shift.stairs, buses: shift.buses, forecasts: by_id, loans }
 }
 
 pub fn Plan.forecast(self, id: Int) -> read Forecast {
@@ -41,4 +62,73 @@ fn served_now(shift: Shift, forecasts: [Forecast], equipment: Equipment) -> List
 // Whether a job would be prompted now, if it had its equipment.
 fn is_asking(flight: Flight, forecast: Forecast, equipment: Equipment) -> Bool {
   Job.all.any(job => equipment_for(job) == equipment and is_due_to_start(flight, forecast, job))
+}
+
+fn loans_of(shift: Shift, forecasts: [Forecast]) -> List<Loan> {
+  var loans = List<(Int, Loan)>()
+  for at, flight in shift.flights {
+    for job in Job.all {
+      equipment = equipment_for(job) else continue
+      is_out = is_out_for(flight, job)
+      if not is_out and flight.progress(job) is not :waiting { continue }
+      spans = forecasts[at].spans
+      (from, until) = (spans.of(job).start, spans.of(job_that_frees(job)).end)
+      loan = Loan { equipment, id: flight.id, number: flight.number, job, from, until, is_out }
+      loans.push((at, loan))
+    }
+  }
+
+  loans.sort_by(((at, loan)) => {
+    is_ready = is_due_to_start(shift.flights[at], forecasts[at], loan.job)
+    (loan.from, not is_ready, shift.precedence(at))
+  })
+
+  loans.map(it => it.1)
+}
+
+// Who has this equipment now, with the first to give it back first.
+pub fn Plan.holders(self, equipment: Equipment) -> List<Loan> {
+  @loans.filter(loan => loan.equipment == equipment and loan.is_out).sorted_by(loan => loan.until)
+}
+
+pub fn Plan.queue(self, equipment: Equipment) -> List<Loan> {
+  @loans.filter(loan => loan.equipment == equipment and not loan.is_out)
+}
+
+// A job's wait for equipment, which may be still to come. It's `behind` the loan that will be the
+// first to leave some free, though that may go to other flights before this job's `start`.
+pub data Wait { job: Job, behind: Loan, start: Minute, has_begun: Bool }
+
+// A job has a wait if other flights have all of its equipment right up to its start.
+pub fn Plan.wait(self, flight: Flight, job: Job) -> Wait? {
+  equipment = try equipment_for(job)
+  if flight.progress(job) is not :waiting { return none }
+  forecast = @forecast(flight.id)
+  others = @loans.filter(loan => loan.equipment == equipment and loan.id != flight.id)
+  stock = if equipment == :stairs { @stairs } else { @buses }
+
+  needed = Job.all.filter(other => needs(job, other))
+  var ready = max(max(@now, forecast.arrival), flight.open_hold(job)?.until else @now)
+  for other in needed { ready = max(ready, forecast.spans.of(other).end) }
+
+  start = forecast.spans.of(job).start
+  var since = start
+  while since > ready and in_the_way(others, stock, since - 1, @now) is not none { since -= 1 }
+  is_unserved = is_due_to_start(flight, forecast, job) and not forecast.is_served
+  if since == start and not is_unserved { return none }
+
+  has_begun = since == @now
+    and flight.arrival() is not none
+    and flight.open_hold(job) is none
+    and needed.all(other => flight.progress(other).is_done_by(@now))
+  Wait { job, behind: try in_the_way(others, stock, since, @now), start, has_begun }
+}
+
+// If these loans take the whole stock in a minute, the one whose end will leave some free. That's
+// one that's really out, if those are enough.
+fn in_the_way(loans: [Loan], stock: Int, minute: Minute, now: Minute) -> Loan? {
+  current = loans.filter(it => it.from <= minute < it.until or (it.is_out and minute == now))
+  out = current.filter(loan => loan.is_out)
+  blocking = (if out.size >= stock { out } else { current }).sorted_by(loan => loan.until)
+  if blocking.size < stock { none } else { blocking[blocking.size - stock] }
 }

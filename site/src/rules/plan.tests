@@ -139,6 +139,64 @@ test "case 8: the bus isn't kept for a task that's on hold, and the hold keeps i
   expect morning.report(2) == ["No bus free 5 MT 1 had the bus."]
 }
 
+test "case 1: the bus's queue has each flight's turns in order, and not those that have begun" {
+  var morning = two_meltemis()
+  expect morning.plan().queue(:buses).map(loan => (loan.id, loan.job, loan.from))
+    == [(1, :unloading, 3), (1, :boarding, 22), (2, :unloading, 37), (2, :boarding, 56)]
+  morning.run_to(25)
+  expect morning.plan().queue(:buses).map(loan => loan.from) == [37, 56]
+  expect morning.plan().holders(:buses).map(loan => (loan.id, loan.until)) == [(1, 37)]
+  expect morning.plan().holders(:stairs).map(loan => (loan.id, loan.until)) == [(1, 40), (2, 74)]
+}
+
+// Whom a job waits behind, until when, its own start, and whether the wait has begun.
+fn Morning.wait(self, id: Int, job: Job) -> (Int, Minute, Minute, Bool)? {
+  wait = try @plan().wait(@shift.flight(id), job)
+  (wait.behind.id, wait.behind.until, wait.start, wait.has_begun)
+}
+
+test "a wait is known ahead, and lasts until the bus is ticked free" {
+  var morning = Morning { ..two_meltemis(), ends: [(1, :boarding, 41)] }
+  expect morning.wait(2, :unloading) == (1, 37, 37, false)
+  expect morning.wait(2, :stairs) is none and morning.wait(2, :boarding) is none
+  morning.run_to(25)
+  expect morning.wait(2, :unloading) == (1, 37, 37, true)
+  morning.run_to(39)
+  expect morning.wait(2, :unloading) == (1, 39, 39, true)
+  morning.run_to(41)
+  expect morning.wait(2, :unloading) is none
+}
+
+test "a job that's third in line waits behind the first, and starts after the second" {
+  var morning = morning_of([(meltemi, 0, 40), (meltemi, 0, 41), (meltemi, 0, 42)], stairs: 3)
+  morning.run_to(3)
+  expect [1, 2, 3].map(id => morning.wait(id, :unloading))
+    == [none, some((1, 10, 10, true)), some((1, 10, 17, true))]
+}
+
+test "a job that's only kept from being prompted by its equipment always has a wait to show" (
+  scramble: Scramble,
+) {
+  morning = scramble.morning()
+  (plan, now) = (morning.plan(), morning.now)
+  for flight in morning.shift.flights {
+    for job in [Job.stairs, :unloading, :boarding] {
+      wait = plan.wait(flight, job)
+      if morning.prompted(flight.id).has(job) {
+        expect wait is none
+      } else if can_start(flight, job, now) and flight.open_hold(job) is none {
+        forecast = plan.forecast(flight.id)
+        is_after_own_job = Job.all.any(
+          other => flight.rules().forbids(job, other)
+            and flight.progress(other) is :waiting
+            and forecast.spans.of(other).start < forecast.spans.of(job).start
+        )
+        expect is_after_own_job or wait?.has_begun == true
+      }
+    }
+  }
+}
+
 // Whether a flight's forecast has it with some equipment in a minute from now on.
 fn will_have(forecast: Forecast, equipment: Equipment, minute: Minute, before: Minute) -> Bool {
   stretches(equipment).any(((first, last)) => {
