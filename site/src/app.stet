@@ -7,7 +7,6 @@ import ./desk
 import ./forms/form
 import ./forms/forms { OpenForm }
 import ./rules/flight { Flight }
-import ./rules/forecast { Forecast }
 import ./views/apron { Apron }
 import ./views/checklist { Checklist }
 import ./views/do_now { DoNow }
@@ -59,7 +58,7 @@ view NoFlights() {
 }
 
 view Turn(flight: Flight) {
-  live forecast = Forecast(flight, desk.now)
+  live forecast = desk.plan.forecast(flight.id)
   live traffic = desk.shift.traffic(flight)
   live reported = @traffic.with_waits(flight)
 

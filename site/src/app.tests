@@ -10,13 +10,15 @@ test "the page opens on the practice Saturday, at the first flight that's still 
   expect tab.texts(css(".wall-clock")) == ["13:05"]
   expect tab.texts(css(".strip b")) == ["MT 412", "NL 287", "HP 6031", "MT 418", "HP 7754"]
   expect tab.texts(css(".strip small"))
-    == ["Left 12:50", "Cleaning", "Unloading", "Due in 13:20", "Due in 14:06"]
-  expect tab.texts(css(".strip .badge")) == ["+15", "+4", "+4", "On time", "On time"]
+    == ["Left 12:50", "Cleaning", "Boarding", "Due in 13:20", "Due in 14:06"]
+  expect tab.texts(css(".strip .badge")) == ["+15", "+15", "+15", "+9", "On time"]
   expect tab.texts(css("h2")) == ["NL 287 to Oslo"]
 
-  // It fueled while it had no bus. Cleaning is due to end at 13:08, and then come 18 minutes of
-  // boarding and 3 to close up.
-  expect tab.texts(css(".figures dd")) == ["12:38 +8", "13:25", "13:29 +4", "24 min"]
+  // It and HP 6031 have both been given 13:40, and board one after the other from the one bus.
+  expect tab.texts(css(".figures dd")) == ["12:38 +8", "13:25", "13:40 +15", "35 min"]
+  expect tab.texts(css("[data-job=boarding] .time")) == ["~13:05", "~13:23"]
+  tab.click(css(".strip b", text: "HP 6031"))
+  expect tab.texts(css("[data-job=boarding] .time")) == ["~13:23", "~13:37"]
 }
 
 test "the live shift starts empty, and the page comes back to it" {

@@ -5,9 +5,10 @@ import extra/undo
 import widgets/dialog
 import widgets/toasts
 import ./rules/clock { WallClock }
-import ./rules/flight { Flight, Reason, Refusal }
+import ./rules/flight { Flight, Refusal }
 import ./rules/jobs { Job }
 import ./rules/log { Fault, Minute }
+import ./rules/plan { Plan }
 import ./rules/practice { Practice }
 import ./rules/shift { NoSuchFlight, Shift }
 import ./wording { explain_fault, explain_refusal }
@@ -59,6 +60,7 @@ pub live shift = @stored.with_rules_spread()
 
 pub live now: Minute = if @is_practice { @saved_practice.value.now } else { @real_now }
 pub live clock = WallClock { offset: if @is_practice { 0 } else { @utc_offset } }
+pub live plan = Plan(@shift, @now)
 
 // The flight that was picked. There's none while the whole day is shown.
 var picked: Int? = first_still_to_leave(@shift)
@@ -128,14 +130,7 @@ fn save(make_change: pure fn(edit Shift) fails Fault | Refusal | NoSuchFlight) {
 }
 
 // Something that's noted about a flight at one press, at the time on the clock.
-pub type Tick =
-  | arrive
-  | start(Job)
-  | finish(Job)
-  | call(Job)
-  | hold(Job, Reason, until: Minute)
-  | lift(Job)
-  | depart
+pub type Tick = arrive | start(Job) | finish(Job) | call(Job) | lift(Job) | depart
 
 pub fn tick(id: Int, ticked: Tick) {
   @real_now = minute_of(Clock.now())
@@ -145,7 +140,6 @@ pub fn tick(id: Int, ticked: Tick) {
     :start(job) => it.flight(id).start(job, time)
     :finish(job) => it.flight(id).finish(job, time)
     :call(job) => it.flight(id).call_crew(job)
-    :hold(job, reason, until) => it.flight(id).hold(job, reason, until, time)
     :lift(job) => it.flight(id).lift_hold(job, time)
     :depart => it.flight(id).depart(time)
   }) catch problem {

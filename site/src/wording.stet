@@ -1,10 +1,26 @@
 // Sentences that more than one view needs.
+import ./rules/clock { WallClock }
 import ./rules/flight { Refusal }
 import ./rules/jobs { Job }
 import ./rules/log { Fault }
+import ./rules/plan { Wait }
 
 // A job's name in the middle of a sentence.
 pub fn lower(job: Job) -> Text { job.label.lower_ascii() }
+
+pub fn explain_wait(wait: Wait, clock: WallClock) -> Text {
+  loan = wait.behind
+  waits = if wait.has_begun { "is waiting" } else { "will wait" }
+  has = if loan.is_out { "has" } else { "is to have" }
+  what = "{loan.equipment.noun} that {loan.number} {has} until about {clock.show(loan.until)}"
+  turn = if wait.start > loan.until {
+    " Its turn comes at about {clock.show(wait.start)}."
+  } else {
+    ""
+  }
+
+  "{if wait.job == :stairs { "The aircraft" } else { wait.job.label }} {waits} for {what}.{turn}"
+}
 
 pub fn explain_fault(fault: Fault) -> Text {
   match fault {

@@ -1,6 +1,6 @@
 import test_tabs { BrowserTab, css, open_blank_tab, open_tab, wait }
 import ../rules/clock { WallClock }
-import ../views/scenes { open_saved_saturday }
+import ../views/scenes { open_saved_saturday, open_with_plenty }
 
 with test_tabs
 
@@ -10,7 +10,7 @@ fn fill(tab: BrowserTab, fields: [(Str, Str)]) {
 }
 
 test "a half-filled form says what's missing, and keeps the rest" {
-  tab = open_tab("/")
+  tab = open_with_plenty()
   tab.click("Add flight")
   for (fields, problem) in [
     (("Going to", "Rome"), "Give the flight's number."),
@@ -29,7 +29,7 @@ test "a half-filled form says what's missing, and keeps the rest" {
 }
 
 test "a flight that's many hours late is today's, and not tomorrow's come early" {
-  tab = open_tab("/")
+  tab = open_with_plenty()
   tab.click("Add flight")
   fill(tab, [
     ("Flight number", "MT 9"), ("Due in", "0630"), ("Due out", "0715"), ("Expected in", "1310"),
@@ -50,7 +50,7 @@ test "a flight keeps its lateness and its day, whenever it's expected and when i
   set_time_limit(120s)
   (ahead, late) = (each(0, 30, 11 * 60, 17 * 60), each(-50, 5, 7 * 60, 13 * 60, 17 * 60))
   (clock, expected) = (WallClock { offset: 0 }, 13 * 60 + 5 + ahead)
-  tab = open_tab("/")
+  tab = open_with_plenty()
   tab.click("Add flight")
   fill(tab, [
     ("Flight number", "MT 9"),

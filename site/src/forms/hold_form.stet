@@ -1,7 +1,6 @@
 import ../desk
 import ../rules/airline { after_edit }
 import ../rules/flight { Flight, Reason }
-import ../rules/forecast { Forecast }
 import ../rules/history { History }
 import ../rules/jobs { Job }
 import ../wording { lower }
@@ -18,7 +17,7 @@ table likeliest_reason(job: Job) -> Reason {
 }
 
 fn first_estimate(flight: Flight, job: Job) -> Text {
-  span = Forecast(flight, desk.now).spans.of(job)
+  span = desk.plan.forecast(flight.id).spans.of(job)
   expected = if flight.progress(job) is :waiting { span.start } else { span.end }
   desk.clock.show(max(desk.now, flight.open_hold(job)?.until else (expected + usual_hold)))
 }

@@ -1,11 +1,11 @@
 import test_tabs { BrowserTab, css, open_tab, wait }
 import ../rules/airline { meltemi }
-import ../views/scenes { morning, open_on, open_saved_saturday }
+import ../views/scenes { morning, open_on, open_saved_saturday, open_with_plenty }
 
 with test_tabs
 
 test "a hold moves the forecast and the holdup, until it's lifted" {
-  tab = open_saved_saturday()
+  tab = open_with_plenty()
   tab.click("More for Boarding")
   tab.click("It can't start yet…")
   expect tab.value("Expected to start at") == "13:25"
@@ -84,20 +84,6 @@ test "a canceled form changes nothing" {
   tab.click("It can't start yet…")
   tab.press("escape")
   expect tab.is_disabled("Undo") and tab.count(css("form")) == 0
-}
-
-test "when the stairs are all out, the prompt says who has them and offers a hold" {
-  tab = open_saved_saturday()
-  tab.click(css(".strip b", text: "MT 418"))
-  tab.click("Arrived")
-  expect tab.texts(css(".urgent :is(b, small)"))
-    == ["No stairs free", "It's time for stairs, but HP 6031 won't free any until about 13:24."]
-  expect tab.texts(css(".situation")) == ["No stairs free. There's 20 min in hand."]
-  tab.click("Put on hold")
-  expect tab.is_visible("No stairs free, until about 13:24.")
-
-  // Fueling now fits in before the passengers can get off.
-  expect tab.is_visible("Start Fueling") and not tab.is_visible("Start Stairs")
 }
 
 test "a reason for a late start, given after departure, can clear the overrun before it" {

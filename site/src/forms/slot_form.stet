@@ -1,12 +1,12 @@
 import ../desk
-import ../rules/advice { slot_advice, slot_tolerance, take_slot }
+import ../rules/advice { slot_advice, slot_tolerance }
 import ../rules/flight { Flight }
-import ../rules/forecast { Forecast }
+import ../rules/plan { enter_slot }
 import ./form { FormDialog, TimeField }
 
 pub view SlotForm(flight: Flight) {
   var typed = desk.clock.show(
-    if slot_advice(flight, Forecast(flight, desk.now)) is :request(time) {
+    if slot_advice(flight, desk.plan.forecast(flight.id)) is :request(time) {
       time
     } else {
       flight.slot_time()
@@ -23,7 +23,7 @@ pub view SlotForm(flight: Flight) {
     }
 
     (id, now) = (flight.id, desk.now)
-    form.save(it => take_slot(edit it.flight(id), time, now))
+    form.save(it => enter_slot(edit it, id, time, now))
   }
 
   <FormDialog title="New slot for {flight.number}" on.save={save()}>

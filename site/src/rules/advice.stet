@@ -138,7 +138,7 @@ pub fn count_to_do(flight: Flight, forecast: Forecast) -> Int {
   prompts(flight, forecast).size + lapsed_holds + others.count(is_true => is_true)
 }
 
-pub fn take_slot(edit flight: Flight, time: Minute, now: Minute) {
+pub fn take_slot(edit flight: Flight, time: Minute, forecast: Forecast) {
   // A slot keeps the forecast from when it was given. Entering the same time again isn't a new
   // slot, and nor is correcting one once the aircraft has left.
   claim flight.slot
@@ -147,7 +147,7 @@ pub fn take_slot(edit flight: Flight, time: Minute, now: Minute) {
     } else if flight.departure() is not none and old flight.slot is some(given) {
       Slot { time, ready_then: given.ready_then }
     } else {
-      Slot { time, ready_then: Forecast(old flight, now).ready }
+      Slot { time, ready_then: forecast.ready }
     }
 
   // The slot that a new one replaces is kept.
@@ -170,7 +170,7 @@ pub fn take_slot(edit flight: Flight, time: Minute, now: Minute) {
 
   if time == flight.slot_time() { return }
   corrected = if flight.departure() is none { none } else { flight.slot }
-  ready_then = corrected?.ready_then else Forecast(flight, now).ready
+  ready_then = corrected?.ready_then else forecast.ready
   if corrected is none and flight.slot is some(replaced) { flight.earlier_slots.push(replaced) }
   flight.slot = Slot { time, ready_then }
 }

@@ -51,7 +51,7 @@ test "a later slot is asked for once the old one can't be made" {
   }
 
   var flight = arrived(16)
-  take_slot(edit flight, 65, 16)
+  take_slot(edit flight, 65, Forecast(flight, 16))
   expect slot_advice(flight, Forecast(flight, 16)) == :keep(19)
   expect Forecast(flight, 16).departure == 65
 }
@@ -59,7 +59,7 @@ test "a later slot is asked for once the old one can't be made" {
 test "an aircraft is sent off once it's closed up, and not before its slot" {
   var flight = arrived(0, jobs: Job.all.map(job => (job, 35, 35)))
   expect [39, 40].map(now => is_due_out(flight, now)) == [false, true]
-  take_slot(edit flight, 60, 35)
+  take_slot(edit flight, 60, Forecast(flight, 35))
   expect [59, 60].map(now => is_due_out(flight, now)) == [false, true]
   expect not is_due_out(arrived(0), 60)
 }

@@ -41,7 +41,7 @@ fn Flight.was_held(
 // The slot is entered half an hour before the aircraft is due in.
 fn Flight.was_given_slot(take self, time: Minute, expected_in: Minute = 0) -> Flight {
   var then = Flight { ..inbound(due_out: @due_out), expected_in }
-  take_slot(edit then, time, -30)
+  take_slot(edit then, time, Forecast(then, -30))
   @slot = then.slot
   self
 }

@@ -1,5 +1,5 @@
 // The one plan for the apron: every flight's forecast, and who has the stairs and buses when.
-import ./advice { is_due_to_start }
+import ./advice { is_due_to_start, take_slot }
 import ./equipment { Equipment, equipment_for, is_out_for, job_that_frees }
 import ./flight { Flight }
 import ./forecast { Forecast }
@@ -44,6 +44,13 @@ pub fn Plan.new(shift: Shift, now: Minute) -> Plan {
 
 pub fn Plan.forecast(self, id: Int) -> read Forecast {
   @forecasts.get(id) else panic("a plan has every flight of its shift")
+}
+
+// A slot notes when the plan has the aircraft ready, waits and all.
+pub fn enter_slot(edit shift: Shift, id: Int, time: Minute, now: Minute) {
+  plan = Plan(shift, now)
+  edit flight = shift.flight(id)
+  take_slot(edit flight, time, plan.forecast(id))
 }
 
 // The places on the board of the flights that may take some equipment now. A forecast expects
@@ -122,6 +129,11 @@ pub fn Plan.wait(self, flight: Flight, job: Job) -> Wait? {
     and flight.open_hold(job) is none
     and needed.all(other => flight.progress(other).is_done_by(@now))
   Wait { job, behind: try in_the_way(others, stock, since, @now), start, has_begun }
+}
+
+// The wait that departure hangs on, if there is one. It's known before the aircraft is in.
+pub fn Plan.key_wait(self, flight: Flight) -> Wait? {
+  @wait(flight, try @forecast(flight.id).critical_path(flight).last())
 }
 
 // If these loans take the whole stock in a minute, the one whose end will leave some free. That's

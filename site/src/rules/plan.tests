@@ -37,6 +37,13 @@ test "case 1: a flight that isn't in yet is forecast to wait for the bus" {
   expect morning.report(2) == ["No bus free 14 MT 1 had the bus."]
 }
 
+test "case 1: a slot that was entered for the forecast wait gets just the minute past it" {
+  var morning = two_meltemis()
+  enter_slot(edit morning.shift, 2, 75, -30)
+  morning.run_to(80)
+  expect morning.report(2) == ["No bus free 14 MT 1 had the bus.", "New slot 1"]
+}
+
 test "case 2: a bus that's overdue is forecast to be back, but isn't given out until it's ticked" {
   var morning = Morning { ..two_meltemis(), ends: [(1, :boarding, 41)] }
   morning.run_to(39)

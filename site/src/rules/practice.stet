@@ -2,10 +2,12 @@
 import json { Json }
 import ./advice { is_due_in, is_due_out, prompts, slot_advice, take_slot }
 import ./airline { Rules, hopper, meltemi, nordlys }
+import ./equipment { equipment_for }
 import ./flight { Flight }
 import ./forecast { Forecast }
 import ./jobs { Job }
 import ./log { Minute }
+import ./plan { Plan }
 import ./shift { Schedule, Shift }
 
 // Practice times count from that Saturday's midnight.
@@ -71,7 +73,9 @@ pub fn Practice.is_over(self) -> Bool {
 pub fn Practice.advance(edit self, is_automatic: Bool = false) {
   if is_automatic {
     @shift.spread_rules()
-    for id in @shift.flights.map(flight => flight.id) { follow_prompts(edit @shift, id, @now) }
+    for id in @shift.flights.map(flight => flight.id) { review_holds(edit @shift, id, @now) }
+    plan = Plan(@shift, @now)
+    for edit flight in @shift.flights { follow_prompts(edit flight, plan.forecast(flight.id)) }
   }
 
   @now += 1
@@ -89,36 +93,26 @@ fn note_progress(edit flight: Flight, now: Minute) {
   }
 }
 
-fn follow_prompts(edit shift: Shift, id: Int, now: Minute) {
-  if shift.flight(id).departure() is not none { return }
-  review_holds(edit shift, id, now)
-  for prompt in prompts(shift.flight(id), Forecast(shift.flight(id), now)) {
-    match (prompt.move, shift.shortage(prompt.job, now)) {
-      (:call, _) => shift.flight(id).call_crew(prompt.job)
-      (:start, none) => shift.flight(id).start(prompt.job, now)
-      (:start, some(loan)) =>
-        shift.flight(id).hold(prompt.job, loan.equipment.lack, loan.until, now)
+fn follow_prompts(edit flight: Flight, forecast: Forecast) {
+  if flight.departure() is not none { return }
+  for prompt in prompts(flight, forecast) {
+    match prompt.move {
+      :call => flight.call_crew(prompt.job)
+      :start => flight.start(prompt.job, forecast.now)
     }
   }
 
-  edit flight = shift.flight(id)
-  if slot_advice(flight, Forecast(flight, now)) is :request(time) {
-    take_slot(edit flight, time, now)
-  }
-
-  if is_due_out(flight, now) { flight.depart(now) }
+  if slot_advice(flight, forecast) is :request(time) { take_slot(edit flight, time, forecast) }
+  if is_due_out(flight, forecast.now) { flight.depart(forecast.now) }
 }
 
-// A hold for equipment lasts as long as the shortage does, and any other until its estimate.
+// A hold lasts until its estimate, and one for equipment only as long as that's all out.
 fn review_holds(edit shift: Shift, id: Int, now: Minute) {
   for job in Job.all {
     if shift.flight(id).progress(job) is not :waiting { continue }
     hold = shift.flight(id).open_hold(job) else continue
-    if hold.reason is not (:no_stairs | :no_bus) {
-      if hold.until <= now { shift.flight(id).lift_hold(job, now) }
-    } else if shift.shortage(job, now) is some(loan) {
-      shift.flight(id).hold(job, hold.reason, loan.until, now)
-    } else {
+    is_all_out = equipment_for(job) is some(equipment) and shift.free(equipment) == 0
+    if hold.until <= now or (hold.reason is (:no_stairs | :no_bus) and not is_all_out) {
       shift.flight(id).lift_hold(job, now)
     }
   }

@@ -6,13 +6,13 @@ test "the stand-in gets every flight away without using equipment that isn't the
   var practice = Practice()
   for _ in 0..180 {
     practice.advance(is_automatic: true)
-    expect practice.shift.loans(:stairs, practice.now).size <= 2
-    expect practice.shift.loans(:buses, practice.now).size <= 1
+    plan = Plan(practice.shift, practice.now)
+    expect plan.holders(:stairs).size <= 2 and plan.holders(:buses).size <= 1
   }
 
   expect practice.is_over()
   expect practice.shift.flights.map(flight => divide_delay(flight).values().sum())
-    == [15, 25, 5, 17, 0]
+    == [15, 16, 15, 15, 0]
 }
 
 test "MT 412's last four minutes are its slot's" {

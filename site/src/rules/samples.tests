@@ -2,7 +2,7 @@
 import ./advice { take_slot }
 import ./airline { Rules, meltemi }
 import ./flight { Flight, Hold, Reason, Slot }
-import ./forecast { Span, standard_turn }
+import ./forecast { Forecast, Span, standard_turn }
 import ./jobs { Job, needs }
 import ./log { Log, Minute, Times }
 
@@ -119,7 +119,7 @@ pub fn with_slots(flight: Flight, entries: [(Minute, Minute)]) -> Flight {
   var slotted = copy flight
   for (now, time) in entries {
     slotted.log = as_it_was(flight, now).log
-    take_slot(edit slotted, time, now)
+    take_slot(edit slotted, time, Forecast(slotted, now))
   }
 
   Flight { ..slotted, log: flight.log }

@@ -3,7 +3,7 @@ import json { Json }
 import ./advice { prompts }
 import ./airline { Rules, after_edit, hopper, meltemi, nordlys }
 import ./clock { minutes_a_day }
-import ./equipment { EarlierStock, Equipment, Stock, Use, equipment_for, has_now, uses_of }
+import ./equipment { EarlierStock, Equipment, Stock, Use, has_now, uses_of }
 import ./flight { Flight, Reason, Refusal }
 import ./forecast { Forecast }
 import ./jobs { Job }
@@ -253,37 +253,4 @@ pub fn Shift.flights_with_waits(self) -> List<Flight> {
 pub fn Shift.explain_wait(edit self, id: Int, job: Job, reason: Reason, since: Minute) {
   waits = @traffic(@flight(id)).waits(@flight(id))
   @flight(id).explain_wait(job, reason, since, waits: waits)
-}
-
-// A flight that has some equipment, and when it's expected to let it go.
-pub data Loan { equipment: Equipment, number: Text, until: Minute }
-
-// Stairs stay at an aircraft until it's closed up. Buses stay while passengers are on the move.
-fn job_that_frees(flight: Flight, equipment: Equipment) -> Job? {
-  match equipment {
-    :stairs => if flight.progress(:stairs) is not :waiting
-        and flight.progress(:closing).end() is none {
-      Job.closing
-    } else {
-      none
-    }
-    :buses => [Job.unloading, :boarding].first_where(job => flight.progress(job) is :running(_))
-  }
-}
-
-// Who has this equipment now, with the first to give it back first.
-pub fn Shift.loans(self, equipment: Equipment, now: Minute) -> List<Loan> {
-  loans = @flights.filter_map(flight => {
-    job = try job_that_frees(flight, equipment)
-    Loan { equipment, number: flight.number, until: Forecast(flight, now).spans.of(job).end }
-  })
-
-  loans.sorted_by(loan => loan.until)
-}
-
-// If a job can't start for lack of equipment, the loan whose end will leave some free.
-pub fn Shift.shortage(self, job: Job, now: Minute) -> Loan? {
-  equipment = try equipment_for(job)
-  loans = @loans(equipment, now)
-  if loans.size < @stock(equipment) { none } else { loans[loans.size - @stock(equipment)] }
 }

@@ -1,3 +1,4 @@
+import ./plan { Plan }
 import ./samples { arrived }
 
 fn shift_of(arrivals: [Minute]) -> Shift {
@@ -100,23 +101,30 @@ test "a flight that has left keeps its rules, and isn't named" {
   expect shift.too_late_for("Meltemi Air", :fueling, :cleaning).is_empty()
 }
 
+// Whom a flight's job would wait behind, and until when.
+fn Shift.behind(self, id: Int, job: Job, now: Minute) -> (Text, Minute)? {
+  loan = (try Plan(self, now).wait(@flight(id), job)).behind
+  (loan.number, loan.until)
+}
+
 test "stairs are short when every set is out, until enough have come back" {
-  var shift = shift_of([0, 1, 2])
+  var shift = Shift { ..shift_of([0, 1, 2]), buses: 3 }
   shift.put_stairs_on(1, 0)
-  expect shift.shortage(:stairs, 3) is none
+  shift.flight(3).arrive(2)
+  expect shift.free(:stairs) == 1 and shift.behind(3, :stairs, 3) is none
   shift.flight(1).hold(:boarding, :passengers, 40, 3)
   shift.put_stairs_on(2, 1)
-  expect shift.shortage(:stairs, 4) == Loan { equipment: :stairs, number: "MT 2", until: 41 }
+  expect shift.behind(3, :stairs, 4) == ("MT 2", 41)
   shift.stairs = 1
-  expect shift.shortage(:stairs, 4) == Loan { equipment: :stairs, number: "MT 1", until: 58 }
+  expect shift.free(:stairs) == 0 and shift.behind(3, :stairs, 4) == ("MT 1", 58)
 }
 
 test "the buses are out only while passengers are on the move" {
-  var shift = shift_of([0])
-  shift.put_stairs_on(1, 0)
-  expect shift.shortage(:boarding, 3) is none
+  var shift = shift_of([0, 0])
+  for id in [1, 2] { shift.put_stairs_on(id, 0) }
+  expect shift.free(:buses) == 1
   shift.flight(1).start(:unloading, 3)
-  expect shift.shortage(:boarding, 4)?.until == 10 and shift.shortage(:cleaning, 4) is none
+  expect shift.behind(2, :unloading, 4) == ("MT 1", 10) and shift.behind(2, :cleaning, 4) is none
   shift.flight(1).finish(:unloading, 9)
-  expect shift.shortage(:boarding, 9) is none
+  expect shift.free(:buses) == 1 and shift.behind(2, :unloading, 9) is none
 }

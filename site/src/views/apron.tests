@@ -1,5 +1,5 @@
 import test_tabs { BrowserTab, css, open_tab }
-import ./scenes { open_saved_saturday }
+import ./scenes { open_with_plenty }
 
 fn vehicles(tab: BrowserTab, state: Str) -> List<Text> {
   all: List<Text> = ["stairs", "bus", "carts", "van", "tanker"]
@@ -7,7 +7,7 @@ fn vehicles(tab: BrowserTab, state: Str) -> List<Text> {
 }
 
 test "the stand shows the vehicles of the jobs that are running" with test_tabs {
-  tab = open_saved_saturday()
+  tab = open_with_plenty()
   expect tab.attribute(css(".apron"), "aria-label") == "Under way: cleaning, bags on."
   expect vehicles(tab, "here") == ["stairs", "carts", "van"] and vehicles(tab, "awaited") == ["van"]
   tab.click("End Cleaning")

@@ -1,5 +1,5 @@
 import test_tabs { BrowserTab, css, open_tab }
-import ./scenes { open_saved_saturday }
+import ./scenes { open_saved_saturday, open_with_plenty }
 
 with test_tabs
 
@@ -8,7 +8,7 @@ fn row(tab: BrowserTab, job: Str) -> List<Text> {
 }
 
 test "each row has what was ticked, or else what's forecast" {
-  tab = open_saved_saturday()
+  tab = open_with_plenty()
   expect row(tab, "bags_off") == ["Took 19 of 14 min", "12:38", "12:57"]
   expect row(tab, "cleaning") == ["2 min over", "12:55"]
   expect row(tab, "bags_on") == ["8 min left", "12:57"]
@@ -18,7 +18,7 @@ test "each row has what was ticked, or else what's forecast" {
 }
 
 test "a job can't be started beside one that's incompatible, and is prompted once that ends" {
-  tab = open_saved_saturday()
+  tab = open_with_plenty()
   expect not tab.is_visible("Start Fueling")
   tab.click("More for Fueling")
   expect tab.is_disabled("Start it now")

@@ -2,12 +2,12 @@
 import icons { Icon }
 import ../desk
 import ../forms/form
-import ../rules/advice { Prompt, call_time, is_due_in, is_due_out, prompts, slot_advice }
+import ../rules/advice { Prompt, call_time, can_start, is_due_in, is_due_out, prompts, slot_advice }
 import ../rules/flight { Flight, Hold }
 import ../rules/forecast { Forecast }
 import ../rules/jobs { Job }
-import ../rules/shift { Loan }
-import ../wording { lower }
+import ../rules/plan { Wait }
+import ../wording { explain_wait, lower }
 import ./tick_button { TickButton }
 
 pub view DoNow(flight: Flight, forecast: Forecast) {
@@ -37,6 +37,11 @@ pub view DoNow(flight: Flight, forecast: Forecast) {
       }
       for prompt in prompts(flight, forecast) key (prompt.move, prompt.job) {
         <PromptCard flight={flight} forecast={forecast} prompt={prompt}/>
+      }
+      for job in Job.all {
+        if desk.plan.wait(flight, job) is some(wait) and wait.has_begun {
+          <WaitCard flight={flight} wait={wait}/>
+        }
       }
       for hold in flight.holds.filter(it => it.is_open) key hold.job {
         <HoldCard flight={flight} hold={hold}/>
@@ -68,11 +73,6 @@ view PromptCard(flight: Flight, forecast: Forecast, prompt: Prompt) {
   job = prompt.job
   span = forecast.spans.of(job)
 
-  if prompt.move == :start and desk.shift.shortage(job, forecast.now) is some(loan) {
-    <ShortageCard flight={flight} job={job} loan={loan}/>
-    return
-  }
-
   match prompt.move {
     :start => <Card
       icon={icons.play}
@@ -100,17 +100,16 @@ view PromptCard(flight: Flight, forecast: Forecast, prompt: Prompt) {
   }
 }
 
-view ShortageCard(flight: Flight, job: Job, loan: Loan) {
+view WaitCard(flight: Flight, wait: Wait) {
   <Card
     icon={icons.triangle_alert}
-    title={loan.equipment.lack.label}
-    detail="It's time for {lower(job)}, but {loan.number} won't free any until about {desk.clock.show(loan.until)}."
+    title={wait.behind.equipment.lack.label}
+    detail={explain_wait(wait, desk.clock)}
     is_urgent={true}
   >
-    <TickButton flight={flight} tick={:start(job)}>"Started anyway"</TickButton>
-    <TickButton class="primary" flight={flight} tick={:hold(job, loan.equipment.lack, loan.until)}>
-      "Put on hold"
-    </TickButton>
+    if can_start(flight, wait.job, desk.now) {
+      <TickButton flight={flight} tick={:start(wait.job)}>"Started anyway"</TickButton>
+    }
   </Card>
 }
 
@@ -157,7 +156,7 @@ fn next_call(flight: Flight, forecast: Forecast) -> Text? {
 
 // What would lose the slot, and when.
 fn last_chance(flight: Flight, forecast: Forecast, spare: Int) -> Text {
-  (what, expected) = match forecast.holdup(flight) {
+  (what, expected) = match forecast.holdup(flight) else desk.plan.key_wait(flight)?.job {
     some(job) if flight.progress(job) is :waiting =>
       ("the start of {lower(job)}", forecast.spans.of(job).start)
     some(job) => ("the end of {lower(job)}", forecast.spans.of(job).end)

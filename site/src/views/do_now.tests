@@ -1,11 +1,11 @@
 import test_tabs { css, open_tab, role, wait }
 import ../rules/airline { meltemi }
-import ./scenes { morning, open_on, open_saved_saturday }
+import ./scenes { morning, open_on, open_saved_saturday, open_with_plenty, two_meltemis }
 
 with test_tabs
 
 test "the banner follows the holdup, and says whether it's costing time" {
-  tab = open_saved_saturday()
+  tab = open_with_plenty()
   expect tab.texts(css(".banner :is(p, h3)")) == [
     "Holding up departure",
     "Cleaning",
@@ -17,7 +17,7 @@ test "the banner follows the holdup, and says whether it's costing time" {
 }
 
 test "the page says when to call the next crew, and when the slot will be lost" {
-  tab = open_tab("/")
+  tab = open_with_plenty()
   tab.click(css(".strip b", text: "MT 418"))
   expect tab.is_visible("Nothing to start or call just now.")
 
@@ -38,7 +38,7 @@ test "a prompt goes once it's answered" {
 }
 
 test "a later slot is requested, entered and then counted on" {
-  tab = open_saved_saturday()
+  tab = open_with_plenty()
   expect tab.texts(css(".prompt small")) == ["It can't make 13:25. Ask for 13:40."]
   tab.click("Enter slot")
   expect tab.value("Cleared to leave at") == "13:40"
@@ -78,7 +78,7 @@ test "with the fuel truck 20 minutes late, boarding goes first and the slot hold
 }
 
 test "a call comes up at its time, is counted on the strip, and is ticked off" {
-  tab = open_saved_saturday()
+  tab = open_with_plenty()
   tab.click("Tick for me")
   tab.click("End Cleaning")
   tab.click("Start Fueling")
@@ -101,4 +101,70 @@ test "an aircraft that's ready early isn't sent off until its time" {
   expect tab.count(css(".prompt")) == 0
   wait(3s)
   expect tab.texts(css(".prompt b")) == ["Send it off"]
+}
+
+test "when the stairs are all out, the page says who has them, and they can be started anyway" {
+  tab = open_saved_saturday()
+  tab.click(css(".strip b", text: "MT 418"))
+  tab.click("Arrived")
+  expect tab.texts(css(".urgent :is(b, small)"))[2..] == [
+    "No stairs free",
+    "The aircraft is waiting for the stairs that HP 6031 has until about 13:24.",
+  ]
+  expect not tab.is_visible("Put on hold")
+
+  // Fueling fits in before the passengers can get off, with no hold entered.
+  expect tab.is_visible("Start Fueling") and not tab.is_visible("Start Stairs")
+  tab.click("Started anyway")
+  expect tab.is_visible("End Stairs") and not tab.is_visible("No stairs free")
+}
+
+test "a wait for the bus is foreseen, in time to ask for a slot" {
+  tab = open_on(two_meltemis(570), "MT 2")
+  expect tab.texts(css(".strip .badge")) == ["On time", "+14"]
+  expect tab.texts(css(".prompt small")) == ["It can't make 11:00. Ask for 11:15."]
+  expect tab.texts(css(".situation")) == [
+    "Expected at 10:20. Unloading will wait for the bus that MT 1 is to have until about 10:37.",
+  ]
+  expect tab.texts(css(":is([data-job=fueling], [data-job=unloading], [data-job=boarding]) .time"))
+    == ["~10:37", "~10:44", "~10:20", "~10:30", "~10:56", "~11:11"]
+
+  tab.click("Enter slot")
+  tab.click("Save")
+  expect tab.texts(css(".slot"))
+    == ["The 11:15 slot holds. Request a later one if the start of unloading slips past 10:48."]
+  tab.click("Play")
+  wait(3m)
+  expect tab.texts(css(".causes li > *")) == [
+    "14 min",
+    "No bus free",
+    "Unloading had to wait, and started at 10:37. MT 1 had the bus.",
+    "1 min",
+    "New slot",
+    "It was given a slot of 11:15.",
+  ]
+}
+
+test "a task isn't prompted until the bus has been ticked free" {
+  tab = open_on(two_meltemis(625), "MT 2")
+  waiting = "Unloading is waiting for the bus that MT 1 has until about"
+
+  // The stand-in has taken the 11:15 slot.
+  expect tab.texts(css(".banner :is(h3, .situation)"))
+    == ["Unloading", "{waiting} 10:37. There's 1 min in hand."]
+  expect tab.is_visible("Next, call the arrival buses at 10:29.")
+
+  // It's fueling, so unloading can't be started at all.
+  expect tab.is_visible("{waiting} 10:37.") and not tab.is_visible("Started anyway")
+  for _ in 625..636 { tab.click("+1 min") }
+  tab.click("Tick for me")
+  for _ in 636..639 { tab.click("+1 min") }
+  expect tab.is_visible("{waiting} 10:39.") and tab.is_visible("Started anyway")
+  expect not tab.is_visible("Start Unloading")
+  expect tab.texts(css("[data-job=closing] .time"))[1] == "~11:16"
+
+  tab.click(css(".strip b", text: "MT 1"))
+  tab.click("End Boarding")
+  tab.click(css(".strip b", text: "MT 2"))
+  expect tab.is_visible("Start Unloading") and not tab.is_visible("No bus free")
 }

@@ -4,10 +4,12 @@ import ../desk
 import ../rules/flight { Flight }
 import ../rules/forecast { Forecast }
 import ../rules/jobs { Job }
+import ../wording { explain_wait }
 import ./checklist { icon_of }
 
 pub view Holdup(flight: Flight, forecast: Forecast) {
   live in_hand = forecast.departure - forecast.ready
+  live wait = desk.plan.key_wait(flight).map(it => explain_wait(it, desk.clock))
   live title = if @in_hand == 0 and forecast.ready > flight.due_out {
     "Holding up departure"
   } else {
@@ -16,11 +18,11 @@ pub view Holdup(flight: Flight, forecast: Forecast) {
 
   if forecast.holdup(flight) is some(job) {
     <Banner icon={icon_of(job)} title={@title} name={job.label}>
-      "{situation(flight, forecast, job)} {margin(@in_hand)}"
+      "{situation(flight, forecast, job, @wait)} {margin(@in_hand)}"
     </Banner>
   } else if flight.arrival() is none {
     <Banner icon={icons.plane_landing} title={@title} name="The inbound aircraft">
-      "Expected at {desk.clock.show(forecast.arrival)}. {margin(@in_hand)}"
+      "Expected at {desk.clock.show(forecast.arrival)}. {@wait else margin(@in_hand)}"
     </Banner>
   } else {
     <Banner
@@ -46,21 +48,17 @@ view Banner(icon: icons.Drawing, title: Str, name: Str, is_clear: Bool = false, 
   </section>
 }
 
-fn situation(flight: Flight, forecast: Forecast, job: Job) -> Text {
+fn situation(flight: Flight, forecast: Forecast, job: Job, wait: Text?) -> Text {
   if flight.open_hold(job) is some(hold) {
-    time = desk.clock.show(hold.until)
+    (time, then) = (desk.clock.show(hold.until), wait.map(text => " {text}") else "")
     if hold.until < forecast.now {
-      return "{hold.reason.label}, and that was to be over by {time}."
+      return "{hold.reason.label}, and that was to be over by {time}.{then}"
     }
 
-    return "{hold.reason.label}, until about {time}."
+    return "{hold.reason.label}, until about {time}.{then}"
   }
 
-  start = flight.progress(job).start() else {
-    loan = desk.shift.shortage(job, forecast.now) else return "It can start now."
-    return "{loan.equipment.lack.label}."
-  }
-
+  start = flight.progress(job).start() else return wait else "It can start now."
   end = start + flight.planned(job)
   if end < forecast.now {
     "It's {forecast.now - end} min over."

@@ -37,8 +37,8 @@ view Title(text: Str, button: Str, opens: Form) {
 }
 
 view Stock(equipment: Equipment, label: Str) {
-  live loans = desk.shift.loans(equipment, desk.now)
-  live free = desk.shift.stock(equipment) - @loans.size
+  live loans = desk.plan.holders(equipment)
+  live free = desk.shift.free(equipment)
 
   <p class="stock">
     <b>{label}</b>

@@ -1,7 +1,7 @@
 import test_tabs { BrowserTab, css, open_tab }
 import ../rules/airline { hopper }
 import ../rules/practice { Practice }
-import ./scenes { morning, open_on, open_saved_saturday }
+import ./scenes { morning, open_on, open_saved_saturday, open_with_plenty }
 
 with test_tabs
 
@@ -17,7 +17,7 @@ fn forbid_boarding_while_fueling(tab: BrowserTab) {
 }
 
 test "a relaxed rule lets two jobs run together" {
-  tab = open_saved_saturday()
+  tab = open_with_plenty()
   expect tab.texts(css(".pairs span"))
     == ["Unloading and fueling", "Cleaning and fueling", "Fueling and boarding"]
   tab.click("Edit rules")
@@ -32,11 +32,8 @@ test "a relaxed rule lets two jobs run together" {
 }
 
 test "a new rule keeps one of two prompts back" {
-  tab = open_tab("/")
+  tab = open_with_plenty()
   tab.click(css(".strip b", text: "HP 7754"))
-  tab.click("Edit stock")
-  tab.type("Sets of stairs", "3")
-  tab.click("Save")
   tab.click("Arrived")
   expect tab.texts(css(".prompt b")) == ["Start stairs", "Start bags off", "Call the arrival buses"]
   tab.click("Edit rules")
@@ -142,7 +139,7 @@ test "a length that's out of range or blank isn't saved" {
 test "the equipment shows who has it, and until when" {
   tab = open_saved_saturday()
   expect tab.texts(css(".stock > *"))
-    == ["Stairs", "HP 6031 to 13:24", "NL 287 to 13:36", "Buses", "1 free"]
+    == ["Stairs", "HP 6031 to 13:24", "NL 287 to 13:42", "Buses", "1 free"]
 }
 
 test "two tabs can each change one kind of equipment" {

@@ -1,5 +1,5 @@
 import test_tabs { BrowserTab, css, open_tab, wait }
-import ./scenes { open_saved_saturday }
+import ./scenes { open_with_plenty }
 
 with test_tabs
 
@@ -23,7 +23,7 @@ test "the clock stands still until it's played, and stops for a pause or a form"
 }
 
 test "without the stand-in, nothing is ticked and the delay grows" {
-  tab = open_saved_saturday()
+  tab = open_with_plenty()
   tab.click("Tick for me")
   tab.click("Play")
   wait(21s)
@@ -37,7 +37,7 @@ test "the stand-in plays the day out, and it can be started over" {
   tab.click("Play")
   wait(3m)
   expect time(tab) == "14:51" and tab.is_disabled("Play")
-  expect tab.texts(css(".strip .badge")) == ["+15", "+25", "+5", "+17", "On time"]
+  expect tab.texts(css(".strip .badge")) == ["+15", "+16", "+15", "+15", "On time"]
   tab.click("Start over")
   tab.click("Yes, start over")
   expect time(tab) == "13:05" and tab.is_visible("End Cleaning")

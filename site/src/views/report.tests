@@ -44,21 +44,42 @@ test "the report can be copied" {
   ]
 }
 
-test "waits for stairs and buses are charged to them, and a flight on time has nothing to divide" {
+test "waits for the bus are charged to it, and a flight on time has nothing to divide" {
   tab = open_tab("/")
   tab.click("Play")
   wait(3m)
   tab.click(css(".strip b", text: "MT 418"))
 
-  // The bus was out from its arrival until 13:42, so the stairs and fueling held nothing up.
-  expect causes(tab) == ["11 min", "No bus free", "4 min", "New slot", "2 min", "Cleaning overran"]
+  // It fueled while the bus was out, and was still fueling when that came back.
+  expect causes(tab) == ["2 min", "No bus free", "9 min", "Fueling overran", "4 min", "New slot"]
+
+  // HP 6031 took the bus at 13:08, when cleaning had run 4 of its 6 minutes over.
   tab.click(css(".strip b", text: "NL 287"))
-  expect causes(tab) == [
-    "3 min", "Late arrival", "1 min", "No bus free", "4 min", "Cleaning overran", "12 min",
-    "No bus free", "5 min", "New slot",
-  ]
+  expect causes(tab) == ["4 min", "Cleaning overran", "9 min", "No bus free", "3 min", "New slot"]
   tab.click(css(".strip b", text: "HP 7754"))
   expect causes(tab).is_empty() and tab.is_visible("Left on time")
+}
+
+test "a wait for stairs names who had them, and outlasts a new stock and that flight's removal" {
+  tab = open_on(morning(meltemi, [("MT 1", 600), ("MT 2", 605)], 690, stairs: 1), "MT 2")
+  lines: List<Text> = [
+    "35 min",
+    "No stairs free",
+    "Stairs had to wait, and started at 10:40. MT 1 had the stairs.",
+  ]
+  expect tab.texts(css(".causes li > *")) == lines
+  tab.click("Edit stock")
+  tab.type("Sets of stairs", "2")
+  tab.click("Save")
+  tab.click(css(".strip b", text: "MT 1"))
+  tab.click("Change this flight")
+  tab.click("Remove flight")
+  tab.click("Remove")
+  tab.reload()
+  tab.click(css(".strip b", text: "MT 2"))
+  expect tab.texts(css(".causes li > *")) == lines
+  tab.click("Copy report")
+  expect (tab.copied() else "").lines()[1] == "35 min: No stairs free. {lines[2]}"
 }
 
 test "saving a slot as it is, or correcting it after departure, blames no crew for its minutes" {

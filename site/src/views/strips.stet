@@ -43,7 +43,7 @@ pub view Strips() {
 }
 
 view Strip(flight: Flight) {
-  live forecast = Forecast(flight, desk.now)
+  live forecast = desk.plan.forecast(flight.id)
   live to_do = count_to_do(flight, @forecast)
 
   <span id="strip-{flight.id}" class="strip" class.gone={flight.departure() is not none}>

@@ -8,13 +8,16 @@ test "the day's delays add up by cause, with the largest first" {
   wait(3m)
   tab.click("Day's delays")
   expect tab.texts(css(".summary hgroup > *"))
-    == ["62 min of delay", "1 of 5 departures left on time."]
-  expect tab.texts(css(".totals li > span"))
-    == ["No bus free", "New slot", "Late arrival", "Cleaning overran", "Bags on overran"]
-  expect tab.texts(css(".totals b")) == ["24 min", "13 min", "11 min", "9 min", "5 min"]
+    == ["61 min of delay", "1 of 5 departures left on time."]
+  expect tab.texts(css(".totals li > span")) == [
+    "New slot", "No bus free", "Fueling overran", "Late arrival", "Cleaning overran",
+    "Bags on overran",
+  ]
+  expect tab.texts(css(".totals b")) == ["21 min", "11 min", "9 min", "8 min", "7 min", "5 min"]
   bars = tab.bounding_boxes(css(".totals i"))
-  expect bars.map(bar => (bar.width / bars[0].width * 24.0).round()) == [24.0, 13.0, 11.0, 9.0, 5.0]
-  expect tab.texts(css("tbody td"))[15..20] == ["MT 418", "14:05", "14:22", "17", "No bus free"]
+  expect bars.map(bar => (bar.width / bars[0].width * 21.0).round())
+    == [21.0, 11.0, 9.0, 8.0, 7.0, 5.0]
+  expect tab.texts(css("tbody td"))[15..20] == ["MT 418", "14:05", "14:20", "15", "Fueling overran"]
 }
 
 test "clearing the departed flights keeps the others" {

@@ -1,5 +1,5 @@
 import test_tabs { BrowserTab, css, open_tab }
-import ./scenes { open_saved_saturday }
+import ./scenes { open_with_plenty }
 
 with test_tabs
 
@@ -13,7 +13,7 @@ fn measure(tab: BrowserTab, job: Str, part: Str) -> (F64, F64) {
 }
 
 test "the bars are drawn at their times" {
-  tab = open_saved_saturday()
+  tab = open_with_plenty()
   expect tab.texts(css(".axis span"))
     == ["12:30", "12:40", "12:50", "13:00", "13:10", "13:20", "13:30"]
   expect measure(tab, "unloading", ".held") == (41.0, 47.0)
@@ -28,7 +28,7 @@ test "the bars are drawn at their times" {
 }
 
 test "only the jobs that departure is waiting on are amber" {
-  tab = open_saved_saturday()
+  tab = open_with_plenty()
   expect tab.texts(css(".job:has(.key) b")) == ["Cleaning", "Fueling", "Boarding", "Closing up"]
   tab.click(css(".strip b", text: "MT 412"))
   expect tab.texts(css(".job:has(.key) b"))
