@@ -6,6 +6,8 @@ import ../rules/jobs { Job }
 import ../rules/equipment { Equipment }
 import ../wording { lower }
 
+const queue_shown = 5
+
 fn forbidden_pairs(rules: Rules) -> List<(Job, Job)> {
   Job.all.flat_map(
     a => Job.all.filter(b => Int(a) < Int(b) and rules.forbids(a, b)).map(b => (a, b))
@@ -39,6 +41,7 @@ view Title(text: Str, button: Str, opens: Form) {
 view Stock(equipment: Equipment, label: Str) {
   live loans = desk.plan.holders(equipment)
   live free = desk.shift.free(equipment)
+  live queue = desk.plan.queue(equipment)
 
   <p class="stock">
     <b>{label}</b>
@@ -47,4 +50,17 @@ view Stock(equipment: Equipment, label: Str) {
     }
     if @free > 0 { <span class="badge success">"{@free} free"</span> }
   </p>
+  if @queue.is_empty() { return }
+  <ol class="queue" aria-label="Next for the {equipment.name}">
+    for loan in @queue[..min(queue_shown, @queue.size)] key (loan.id, loan.job) {
+      <li>
+        <span class="muted">"~{desk.clock.show(loan.from)}"</span>
+        <b>{loan.number}</b>
+        <span>{lower(loan.job)}</span>
+      </li>
+    }
+  </ol>
+  if @queue.size > queue_shown {
+    <small class="further muted">"and {@queue.size - queue_shown} more"</small>
+  }
 }

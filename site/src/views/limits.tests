@@ -1,7 +1,8 @@
 import test_tabs { BrowserTab, css, open_tab }
-import ../rules/airline { hopper }
+import ../rules/airline { hopper, meltemi }
+import ../rules/log { Minute }
 import ../rules/practice { Practice }
-import ./scenes { morning, open_on, open_saved_saturday, open_with_plenty }
+import ./scenes { morning, open_on, open_saved_saturday, open_with_plenty, two_meltemis }
 
 with test_tabs
 
@@ -140,6 +141,32 @@ test "the equipment shows who has it, and until when" {
   tab = open_saved_saturday()
   expect tab.texts(css(".stock > *"))
     == ["Stairs", "HP 6031 to 13:24", "NL 287 to 13:42", "Buses", "1 free"]
+}
+
+fn queue(tab: BrowserTab, equipment: Str) -> Text {
+  tab.texts(css(`[aria-label="Next for the ` + equipment + `"] li > *`)).join(" ")
+}
+
+test "the queue says who's next and when, whichever flight is picked" {
+  tab = open_on(two_meltemis(570), each("MT 1", "MT 2"))
+  expect queue(tab, "stairs") == "~10:00 MT 1 stairs ~10:20 MT 2 stairs"
+  expect queue(tab, "buses")
+    == "~10:03 MT 1 unloading ~10:22 MT 1 boarding ~10:37 MT 2 unloading ~10:56 MT 2 boarding"
+  expect tab.count(css(".further")) == 0
+}
+
+test "a flight that has left shows the queue too, which has only what's still to come" {
+  tab = open_on(two_meltemis(641), "MT 1")
+  expect tab.texts(css(".stock > *"))
+    == ["Stairs", "MT 2 to 11:14", "1 free", "Buses", "MT 2 to 10:44"]
+  expect queue(tab, "stairs") == "" and queue(tab, "buses") == "~10:56 MT 2 boarding"
+}
+
+test "a long queue shows the next five" {
+  flights: List<(Str, Minute)> = [("MT 1", 600), ("MT 2", 700), ("MT 3", 800), ("MT 4", 900)]
+  tab = open_on(morning(meltemi, flights, 540), "MT 4")
+  expect queue(tab, "buses").ends_with("~12:02 MT 2 boarding ~13:23 MT 3 unloading")
+  expect tab.texts(css(".further")) == ["and 3 more"]
 }
 
 test "two tabs can each change one kind of equipment" {
