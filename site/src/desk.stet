@@ -130,7 +130,7 @@ fn save(make_change: pure fn(edit Shift) fails Fault | Refusal | NoSuchFlight) {
 }
 
 // Something that's noted about a flight at one press, at the time on the clock.
-pub type Tick = arrive | start(Job) | finish(Job) | call(Job) | lift(Job) | depart
+pub type Tick = arrive | start(Job) | finish(Job) | call(Job) | lift(Job) | depart | serve_first(Bool)
 
 pub fn tick(id: Int, ticked: Tick) {
   @real_now = minute_of(Clock.now())
@@ -142,6 +142,7 @@ pub fn tick(id: Int, ticked: Tick) {
     :call(job) => it.flight(id).call_crew(job)
     :lift(job) => it.flight(id).lift_hold(job, time)
     :depart => it.flight(id).depart(time)
+    :serve_first(is_first) => it.mark(id, is_first)
   }) catch problem {
     toasts.show(problem.text, kind: :error)
   }

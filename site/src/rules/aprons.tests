@@ -92,6 +92,7 @@ pub data Scramble {
   stairs: Few,
   buses: Few,
   minutes: Few,
+  served_first: Few,
   steps: List<(Few, Step)>,
 }
 
@@ -114,6 +115,7 @@ pub fn Scramble.morning(self, with_custom_rules: Bool = true, flights: Size = 4)
     take_step(edit morning.shift.flights[which % flights], edit morning.now, step)
   }
 
+  if 0 < @served_first <= flights { morning.shift.mark(@served_first, true) }
   morning
 }
 

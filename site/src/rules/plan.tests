@@ -115,6 +115,35 @@ test "case 5: the flight that's due out first gets the bus, whatever its slot" {
   expect morning.report(1) == ["No bus free 10 MT 2 had the bus."]
 }
 
+test "case 5: the flight that's marked goes before it" {
+  var morning = morning_of([(meltemi, 0, 45), (meltemi, 0, 40)])
+  morning.shift.mark(1, true)
+  morning.run_to(3)
+  expect morning.prompted(1) == [:unloading] and morning.prompted(2).is_empty()
+  expect morning.ready(1) == 40 and morning.ready(2) == 55
+  morning.run_to(60)
+  expect morning.report(2) == ["No bus free 15 MT 1 had the bus."]
+}
+
+test "the mark takes nothing from a flight that has it, and keeps nothing idle" {
+  var morning = morning_of([(meltemi, 0, 40), (meltemi, 15, 55)])
+  morning.shift.mark(1, true)
+  for now in [-30, 22] {
+    morning.run_to(now)
+    expect morning.times(2, :unloading) == (18, 25) and morning.times(1, :boarding) == (25, 40)
+  }
+}
+
+test "the mark moves, and is only taken off the flight that has it" {
+  var shift = two_meltemis().shift
+  shift.mark(1, true)
+  shift.mark(2, true)
+  shift.mark(1, false)
+  expect shift.served_first == 2
+  shift.mark(2, false)
+  expect shift.served_first is none
+}
+
 test "in a tie, it's the first on the board" {
   var morning = morning_of([(meltemi, 0, 40), (meltemi, -5, 40)])
   morning.shift.flight(2).expected_in = 0
@@ -259,6 +288,10 @@ test "no forecast gives out what isn't there, leaves it idle, or serves a flight
 
 fn goes_before(shift: Shift, at: Int, other: Int) -> Bool {
   (mine, theirs) = (shift.flights[at], shift.flights[other])
+  if shift.served_first == mine.id or shift.served_first == theirs.id {
+    return shift.served_first == mine.id
+  }
+
   mine.due_out < theirs.due_out or (mine.due_out == theirs.due_out and at < other)
 }
 

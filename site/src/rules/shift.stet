@@ -17,6 +17,9 @@ pub data Shift {
   buses: Stock = 1,
   next_id: Int = 1,
 
+  // The id of the flight that's marked "Serve first".
+  served_first: Int? = none,
+
   // What the reports need of the past: the stock before each change, in the order that they were
   // made, and what the flights had that have left and been removed.
   earlier_stock: List<EarlierStock> = [],
@@ -209,7 +212,18 @@ pub fn Shift.free(self, equipment: Equipment) -> Size {
 }
 
 // Of two flights that could take the same equipment, the one for which this is less gets it.
-pub fn Shift.precedence(self, at: Int) -> (Minute, Int) { (@flights[at].due_out, at) }
+pub fn Shift.precedence(self, at: Int) -> (Bool, Minute, Int) {
+  (@served_first != @flights[at].id, @flights[at].due_out, at)
+}
+
+// Taking the mark off one flight leaves it alone if it has moved to another.
+pub fn Shift.mark(edit self, id: Int, is_first: Bool) {
+  if is_first {
+    @served_first = @flight(id).id
+  } else if @served_first == id {
+    @served_first = none
+  }
+}
 
 pub fn Shift.set_stock(edit self, equipment: Equipment, stock: Stock, now: Minute) {
   if stock == @stock(equipment) { return }

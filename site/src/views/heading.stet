@@ -46,6 +46,12 @@ view FlightMenu(flight: Flight) {
     <menus.MenuItem on.click={form.open(:times)}>"Correct the times…"</menus.MenuItem>
     <menus.MenuItem on.click={form.open(:flight)}>"Flight and schedule…"</menus.MenuItem>
     <menus.MenuItem on.click={form.open(:slot)}>"Slot…"</menus.MenuItem>
+    if flight.departure() is none {
+      is_first = desk.shift.served_first == flight.id
+      <menus.MenuItem on.click={desk.tick(flight.id, :serve_first(not is_first))}>
+        if is_first { "Take off “Serve first”" } else { "Serve first" }
+      </menus.MenuItem>
+    }
     <menus.MenuItem on.click={desk.remove([flight.id])}>"Remove flight"</menus.MenuItem>
   </menus.Menu>
 }

@@ -26,6 +26,17 @@
   font-weight: 700;
 }
 
+.strip > .first {
+  display: flex;
+  grid-column: 1 / -1;
+  align-items: center;
+  justify-self: start;
+  gap: 4px;
+  color: var(--wait);
+  font-size: 0.78rem;
+  font-weight: 700;
+}
+
 .totals-tab {
   display: grid;
   justify-items: center;

@@ -51,6 +51,9 @@ view Strip(flight: Flight) {
     <Lateness minutes={@forecast.departure - flight.due_out}/>
     <small>{stage(flight, @forecast)}</small>
     if @to_do > 0 { <span class="to-do">"{@to_do} to do"</span> }
+    if desk.shift.served_first == flight.id and flight.departure() is none {
+      <span class="first"><Icon name={icons.star}/>"Serve first"</span>
+    }
   </span>
 }
 
