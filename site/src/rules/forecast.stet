@@ -12,7 +12,6 @@ pub fn Span.is_apart_from(self, other: Span) -> Bool { @end <= other.start or ot
 pub data Forecast {
   now: Minute,
   arrival: Minute,
-  order: Order,
   spans: PerJob<Span>,
 
   // The soonest that the aircraft could leave, and when its slot lets it.
@@ -28,8 +27,12 @@ pub fn Forecast.new(flight: Flight, now: Minute) -> Forecast {
   claim result.is_true_to(flight, now, Waits.none_after(now))
   claim is_checklist_or_quicker(flight, result.spans, max(result.arrival, now), now)
 
-  (order, spans) = quickest_fit(flight, max(arrival_of(flight, now), now), now)
-  Forecast.of_spans(flight, now, order, spans)
+  Forecast.of_spans(flight, now, quickest_fit(flight, max(arrival_of(flight, now), now), now).1)
+}
+
+// The order that such a forecast has.
+pub fn order_alone(flight: Flight, now: Minute) -> Order {
+  quickest_fit(flight, max(arrival_of(flight, now), now), now).0
 }
 
 // When each job's wait for equipment ends, and when it would if the job were first in turn. Only
@@ -47,7 +50,7 @@ pub fn Forecast.in_order(flight: Flight, now: Minute, order: Order, waits: Waits
   earliest = max(arrival_of(flight, now), now)
   soonest = soonest_starts(flight, earliest, waits.until)
   blocked = soonest_starts(flight, earliest, waits.in_turn)
-  Forecast.of_spans(flight, now, order, try fit_if_allowed(flight, order, soonest, blocked, now))
+  Forecast.of_spans(flight, now, try fit_if_allowed(flight, order, soonest, blocked, now))
 }
 
 // The times that an order gives, whether or not it's allowed.
@@ -56,11 +59,11 @@ pub fn spans_in_order(flight: Flight, now: Minute, order: Order, waits: Waits) -
   fit_jobs(flight, order, soonest_starts(flight, earliest, waits.until), now)
 }
 
-fn Forecast.of_spans(flight: Flight, now: Minute, order: Order, spans: PerJob<Span>) -> Forecast {
+fn Forecast.of_spans(flight: Flight, now: Minute, spans: PerJob<Span>) -> Forecast {
   closed = spans.of(:closing).end
   ready = if flight.departure() is none { max(closed, now) } else { closed }
   departure = flight.departure() else max(ready, flight.slot_time())
-  Forecast { now, arrival: arrival_of(flight, now), order, spans, ready, departure }
+  Forecast { now, arrival: arrival_of(flight, now), spans, ready, departure }
 }
 
 fn arrival_of(flight: Flight, now: Minute) -> Minute {
@@ -197,8 +200,8 @@ fn is_swap(flight: Flight, order: Order, first: Job, other: Job) -> Bool {
 
 // The orders that leave the checklist's, each with its number of swaps. Orders with the same swaps
 // give the same times, so only one of them is listed.
-pub fn other_orders(flight: Flight) -> List<(Order, Int)> {
-  var seen: List<List<(Job, Job)>> = [[]], orders = List<(Order, Int)>()
+pub fn other_orders(flight: Flight) -> List<(Order, Size)> {
+  var seen: List<List<(Job, Job)>> = [[]], orders = List<(Order, Size)>()
   for order in all_orders {
     swaps = swaps_in(flight, order)
     if seen.has(swaps) { continue }

@@ -73,7 +73,7 @@ test "boarding goes ahead of a late fuel truck if that's quicker, and not in a t
 
 test "a wait for equipment moves a job, and only one that it would have in turn lets another ahead" {
   flight = arrived(0, rules: nordlys)
-  fuel_first = Forecast(flight.held_for_stairs(), 0).order
+  fuel_first = order_alone(flight.held_for_stairs(), 0)
   var waits = Waits.none_after(0)
   waits.until.of(:unloading) = 12
   expect Forecast.in_order(flight, 0, Order.checklist(), waits)?.times(:unloading) == (12, 20)

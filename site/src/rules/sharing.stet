@@ -2,7 +2,7 @@
 import ./advice { can_start }
 import ./equipment { Equipment, equipment_for, is_out_for, job_that_frees }
 import ./flight { Flight }
-import ./forecast { Forecast, Span, Waits, other_orders, spans_in_order }
+import ./forecast { Forecast, Span, Waits, order_alone, other_orders, spans_in_order }
 import ./jobs { Job, PerJob, needs }
 import ./log { Minute }
 import ./order { Order }
@@ -66,7 +66,7 @@ fn Turn.refit(edit self, flight: Flight, now: Minute) {
 // The turns are listed in the order that they're served in.
 data Apron { now: Minute, turns: List<Turn> = [], stairs: Pool, buses: Pool }
 
-fn Apron.new(shift: Shift, alone: [Forecast], now: Minute) -> Apron {
+fn Apron.new(shift: Shift, now: Minute) -> Apron {
   var apron = Apron {
     now,
     stairs: Pool { stock: shift.stairs },
@@ -74,21 +74,16 @@ fn Apron.new(shift: Shift, alone: [Forecast], now: Minute) -> Apron {
   }
 
   for at, flight in shift.flights {
+    (order, waits) = (order_alone(flight, now), Waits.none_after(now))
+    var turn = Turn { at, order, waits, spans: spans_in_order(flight, now, order, waits) }
     next = takers.first_where(job => flight.progress(job) is :waiting)
     for job in takers {
       if not is_out_for(flight, job) { continue }
       if job == :stairs and next is not none {
         apron.stairs.open += 1
       } else {
-        apron.pool_for(job).expect_back(alone[at].spans.of(job_that_frees(job)).end)
+        apron.pool_for(job).expect_back(turn.spans.of(job_that_frees(job)).end)
       }
-    }
-
-    var turn = Turn {
-      at,
-      order: alone[at].order,
-      waits: Waits.none_after(now),
-      spans: alone[at].spans,
     }
 
     turn.get_in_line(flight, next else continue, now)
@@ -200,26 +195,27 @@ fn Apron.play_out(take self, flights: [Flight], take choosing: List<Bool>) -> Li
 
 // Every flight's forecast, in the board's order, when they all share the stock.
 pub fn share_out(shift: Shift, now: Minute) -> List<Forecast> {
-  var forecasts = shift.flights.map(flight => Forecast(flight, now))
-  var start = Apron(shift, forecasts, now)
-  var is_first_try = true
+  var start = Apron(shift, now), is_first_try = true
   loop {
     turns = (copy start).play_out(shift.flights, List.filled(start.turns.size, is_first_try))
-    is_first_try = false
-
-    // A later choice can take away a flight's reason for going out of turn. It then goes back to
-    // the checklist's order, which is always allowed, so this ends.
-    var refused = List<Int>()
-    for index, turn in turns {
-      match Forecast.in_order(shift.flights[turn.at], now, turn.order, turn.waits) {
-        some(forecast) => forecasts[turn.at] = forecast
-        none => refused.push(index)
+    var forecasts = List<Forecast>(), refused = List<Int>()
+    for at, flight in shift.flights {
+      match turns.first_where(turn => turn.at == at) {
+        none => forecasts.push(Forecast(flight, now))
+        some(turn) => match Forecast.in_order(flight, now, turn.order, turn.waits) {
+          some(forecast) => forecasts.push(forecast)
+          none => refused.push(at)
+        }
       }
     }
 
     if refused.is_empty() { return forecasts }
+
+    // A later choice can take away a flight's reason for going out of turn. It then goes back to
+    // the checklist's order, which is always allowed, so this ends.
+    is_first_try = false
     for index, turn in turns {
-      order = if refused.has(index) { Order.checklist() } else { turn.order }
+      order = if refused.has(turn.at) { Order.checklist() } else { turn.order }
       start.set_order(shift.flights, index, order)
     }
   }

@@ -51,7 +51,7 @@ test "a later choice that takes away a flight's reason for going out of turn sen
   var morning = morning_of([(meltemi, 21, 71), (hopper, 22, 67), (nordlys, 24, 64)], stairs: 3)
   morning.shift.flight(1).hold(:fueling, :no_truck, 48, -30)
   (shift, now) = (morning.shift, morning.now)
-  apron = Apron(shift, shift.flights.map(flight => Forecast(flight, now)), now)
+  apron = Apron(shift, now)
   turns = apron.play_out(shift.flights, [true, true, true])
 
   // It chose to board first, but would now have its truck long before it had the bus.
@@ -106,7 +106,7 @@ test "if no other has a choice, a flight that waits takes the quickest of all th
   }
 
   (shift, now) = (morning.shift, morning.now)
-  var apron = Apron(shift, shift.flights.map(flight => Forecast(flight, now)), now)
+  var apron = Apron(shift, now)
   index = apron.turns.find_where(turn => turn.at == 0) else return
   own = apron.try_order(shift.flights, index, apron.turns[index].order)
   planned = share_out(shift, now)[0]
@@ -124,5 +124,6 @@ test "if no other has a choice, a flight that waits takes the quickest of all th
   }
 
   expect planned.ready == closings.min()
-  expect planned.order == Order.checklist() or planned.ready < closings[0]
+  in_turn = apron.try_order(shift.flights, index, Order.checklist())
+  expect planned.spans == in_turn.spans or planned.ready < closings[0]
 }
