@@ -170,13 +170,29 @@ fn Apron.best_order(self, flights: [Flight], index: Int) -> Order {
   var best = Order.checklist(), fewest = 0
   in_turn = if own == best { as_is } else { @try_order(flights, index, best) }
   var closed = in_turn.spans.of(:closing).end
-  for (order, swaps) in other_orders(flight) {
+  for (order, swaps) in worth_trying(flight, in_turn, @now) {
     waits = @try_order(flights, index, order).waits
     end = (Forecast.in_order(flight, @now, order, waits) else continue).spans.of(:closing).end
     if (end, swaps) < (closed, fewest) { (best, closed, fewest) = (order, end, swaps) }
   }
 
   best
+}
+
+// After a long wait, the checklist's order often has all else done by the time that boarding asks
+// for its bus. No order that asks for its equipment at the same times can then be quicker.
+fn worth_trying(flight: Flight, in_turn: Turn, now: Minute) -> List<(Order, Size)> {
+  var waits = copy in_turn.waits
+  waits.until.of(:boarding) = now
+  asked = spans_in_order(flight, now, in_turn.order, waits)
+  is_all_done = Job.all.all(
+    job => job is (:boarding | :closing) or asked.of(job).end <= asked.of(:boarding).start
+  )
+  if not is_all_done { return other_orders(flight) }
+  other_orders(flight).filter(((order, _)) => {
+    spans = spans_in_order(flight, now, order, waits)
+    takers.any(job => spans.of(job) != asked.of(job))
+  })
 }
 
 // Plays on to the end. Each flight that's still `choosing` settles its order when it's first
