@@ -130,7 +130,14 @@ fn save(make_change: pure fn(edit Shift) fails Fault | Refusal | NoSuchFlight) {
 }
 
 // Something that's noted about a flight at one press, at the time on the clock.
-pub type Tick = arrive | start(Job) | finish(Job) | call(Job) | lift(Job) | depart | serve_first(Bool)
+pub type Tick =
+  | arrive
+  | start(Job)
+  | finish(Job)
+  | call(Job)
+  | lift(Job)
+  | depart
+  | serve_first(Bool)
 
 pub fn tick(id: Int, ticked: Tick) {
   @real_now = minute_of(Clock.now())

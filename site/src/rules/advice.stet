@@ -81,6 +81,11 @@ pub fn prompts(flight: Flight, forecast: Forecast) -> List<Prompt> {
       }
   }
 
+  // Nor one whose stairs or bus it hasn't been given.
+  claim every prompt in result {
+    if prompt.move == :start and equipment_for(prompt.job) is not none { forecast.is_served }
+  }
+
   // Just what's due is shown, unless something that clashes with it is.
   claim every prompt in result { is_due(flight, forecast, prompt) }
   claim every prompt in candidates() {

@@ -71,7 +71,7 @@ fn arrival_of(flight: Flight, now: Minute) -> Minute {
 }
 
 // What every forecast promises, with or without waits for equipment.
-spec fn Forecast.is_true_to(self, flight: Flight, now: Minute, waits: Waits) -> Bool {
+pub spec fn Forecast.is_true_to(self, flight: Flight, now: Minute, waits: Waits) -> Bool {
   soonest = soonest_starts(flight, max(@arrival, now), waits.until)
   blocked = soonest_starts(flight, max(@arrival, now), waits.in_turn)
   @now == now

@@ -1,6 +1,6 @@
 // The one plan for the apron: every flight's forecast, and who has the stairs and buses when.
-import ./advice { is_due_to_start, take_slot }
-import ./equipment { Equipment, equipment_for, is_out_for, job_that_frees }
+import ./advice { is_due_to_start, prompts, take_slot }
+import ./equipment { Equipment, equipment_for, has_now, is_out_for, job_that_frees }
 import ./flight { Flight }
 import ./forecast { Forecast }
 import ./jobs { Job, needs }
@@ -32,10 +32,7 @@ pub type Plan {
 }
 
 pub fn Plan.new(shift: Shift, now: Minute) -> Plan {
-  var forecasts = share_out(shift, now)
-  served = Equipment.all.flat_map(equipment => served_now(shift, forecasts, equipment))
-  for at in 0..forecasts.size { forecasts[at].is_served = served.has(at) }
-
+  forecasts = serve(shift, share_out(shift, now))
   var by_id = Map<Int, Forecast>()
   for at, flight in shift.flights { by_id[flight.id] = forecasts[at] }
   loans = loans_of(shift, forecasts)
@@ -53,17 +50,78 @@ pub fn enter_slot(edit shift: Shift, id: Int, time: Minute, now: Minute) {
   take_slot(edit flight, time, plan.forecast(id))
 }
 
+// Marks the forecasts of the flights that may take their equipment now.
+fn serve(shift: Shift, forecasts: [Forecast]) -> List<Forecast> {
+  proved require forecasts.size == shift.flights.size
+  claim result.size == forecasts.size
+  claim every at in 0..result.size {
+    result[at] == Forecast { ..forecasts[at], is_served: result[at].is_served }
+  }
+
+  // No other flight is prompted to take any.
+  claim every at in 0..result.size {
+    every prompt in prompts(shift.flights[at], result[at]) {
+      if prompt.move == :start and equipment_for(prompt.job) is some(equipment) {
+        served_now(shift, forecasts, equipment).has(at)
+      }
+    }
+  }
+
+  (stairs, buses) = (served_now(shift, forecasts, :stairs), served_now(shift, forecasts, :buses))
+  List.filled_by(forecasts.size, at => Forecast {
+    ..forecasts[at],
+    is_served: stairs.has(at) or buses.has(at),
+  })
+}
+
 // The places on the board of the flights that may take some equipment now. A forecast expects
 // what's overdue to be back at any moment, but only what has been ticked free is given out.
 fn served_now(shift: Shift, forecasts: [Forecast], equipment: Equipment) -> List<Int> {
+  proved require forecasts.size == shift.flights.size
+  claim every at in result {
+    0 <= at < forecasts.size and is_asking(shift.flights[at], forecasts[at], equipment)
+  }
+
+  // No more is given out than there is, counting any that was started anyway.
+  spec out = shift.flights.count(flight => has_now(flight, equipment))
+  claim result.is_empty() or out + result.size <= shift.stock(equipment)
+
+  // A flight that asks only goes without if it's all given out, to flights that come before it.
+  claim every at in 0..forecasts.size {
+    if is_asking(shift.flights[at], forecasts[at], equipment) and not result.has(at) {
+      out + result.size >= shift.stock(equipment)
+        and every other in result { goes_before(shift, other, at) }
+    }
+  }
+
   var asking = List<Int>()
   for at, flight in shift.flights {
+    invariant every done in 0..at {
+      if is_asking(shift.flights[done], forecasts[done], equipment) { asking.has(done) }
+    }
+
     if is_asking(flight, forecasts[at], equipment) { asking.push(at) }
   }
 
   asking.sort_by(at => shift.precedence(at))
+  prove every later in 0..asking.size {
+    every earlier in 0..later {
+      asking[earlier] == asking[later] or goes_before(shift, asking[earlier], asking[later])
+    }
+  }
+
   asking.truncate(shift.free(equipment))
   asking
+}
+
+// The marked flight goes first, then the one that's due out first, and then the first on the board.
+spec fn goes_before(shift: Shift, at: Int, other: Int) -> Bool {
+  (some(mine), some(theirs)) = (shift.flights.get(at), shift.flights.get(other)) else return false
+  if (shift.served_first == mine.id) != (shift.served_first == theirs.id) {
+    return shift.served_first == mine.id
+  }
+
+  mine.due_out < theirs.due_out or (mine.due_out == theirs.due_out and at < other)
 }
 
 // Whether a job would be prompted now, if it had its equipment.

@@ -281,12 +281,12 @@ test "no forecast gives out what isn't there, leaves it idle, or serves a flight
       expect served.is_empty() or out <= shift.stock(equipment)
       expect left_waiting.is_empty() or out >= shift.stock(equipment)
       expect minute == now
-        or served.all(at => left_waiting.all(other => goes_before(shift, at, other)))
+        or served.all(at => left_waiting.all(other => comes_first(shift, at, other)))
     }
   }
 }
 
-fn goes_before(shift: Shift, at: Int, other: Int) -> Bool {
+fn comes_first(shift: Shift, at: Int, other: Int) -> Bool {
   (mine, theirs) = (shift.flights[at], shift.flights[other])
   if shift.served_first == mine.id or shift.served_first == theirs.id {
     return shift.served_first == mine.id
@@ -315,7 +315,7 @@ test "prompts give out just what's ticked free, to the first of those that could
     }
 
     expect served.size == free or (served.size < free and left_waiting.is_empty())
-    expect served.all(at => left_waiting.all(other => goes_before(shift, at, other)))
+    expect served.all(at => left_waiting.all(other => comes_first(shift, at, other)))
   }
 }
 

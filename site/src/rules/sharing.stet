@@ -211,11 +211,22 @@ fn Apron.play_out(take self, flights: [Flight], take choosing: List<Bool>) -> Li
 
 // Every flight's forecast, in the board's order, when they all share the stock.
 pub fn share_out(shift: Shift, now: Minute) -> List<Forecast> {
+  claim result.size == shift.flights.size
+  claim every at in 0..result.size {
+    any waits: Waits { result[at].is_true_to(shift.flights[at], now, waits) }
+  }
+
   var start = Apron(shift, now), is_first_try = true
   loop {
     turns = (copy start).play_out(shift.flights, List.filled(start.turns.size, is_first_try))
     var forecasts = List<Forecast>(), refused = List<Int>()
     for at, flight in shift.flights {
+      invariant if refused.is_empty() {
+        forecasts.size == at and every done in 0..at {
+          any waits: Waits { forecasts[done].is_true_to(shift.flights[done], now, waits) }
+        }
+      }
+
       match turns.first_where(turn => turn.at == at) {
         none => forecasts.push(Forecast(flight, now))
         some(turn) => match Forecast.in_order(flight, now, turn.order, turn.waits) {

@@ -225,7 +225,20 @@ pub fn Shift.mark(edit self, id: Int, is_first: Bool) {
   }
 }
 
+spec fn Shift.stock_at(self, equipment: Equipment, minute: Minute) -> Int {
+  Traffic { stairs: @stairs, buses: @buses, earlier_stock: @earlier_stock }.stock_at(
+    equipment, minute,
+  )
+}
+
 pub fn Shift.set_stock(edit self, equipment: Equipment, stock: Stock, now: Minute) {
+  claim @stock(equipment) == stock and @flights == old @flights
+
+  // The minutes that have gone by keep the stock that they had.
+  claim every kind: Equipment, minute: Minute {
+    if minute < now { @stock_at(kind, minute) == (old self).stock_at(kind, minute) }
+  }
+
   if stock == @stock(equipment) { return }
   @earlier_stock.push(EarlierStock { equipment, stock: @stock(equipment), until: now })
   match equipment {

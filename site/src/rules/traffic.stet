@@ -28,6 +28,9 @@ fn is_held(holds: [Hold], job: Job, minute: Minute) -> Bool {
 // The flight as its report sees it, with a hold for each wait for equipment. That's never saved,
 // since it changes with the other flights' ticks.
 pub fn Traffic.with_waits(self, take flight: Flight) -> Flight {
+  claim result == Flight { ..old flight, holds: result.holds }
+  claim every hold in old flight.holds { result.holds.has(hold) }
+
   flight.add_holds(@waits(flight))
   flight
 }
@@ -37,10 +40,34 @@ pub fn Traffic.waits(self, flight: Flight) -> List<Hold> {
 }
 
 fn Traffic.waits_of(self, flight: Flight, job: Job) -> List<Hold> {
+  claim every hold in result { hold.job == job and equipment_for(job)?.lack == hold.reason }
+
+  // They have just the minutes before its start in which others had it all, and it wasn't on hold.
+  claim every minute: Minute {
+    is_held(result, job, minute)
+      == (equipment_for(job) is some(equipment)
+        and flight.arrival() is some(arrival)
+        and flight.progress(job).start() is some(start)
+        and arrival <= minute < start
+        and @has_all(equipment, minute)
+        and not is_held(flight.holds, job, minute))
+  }
+
   (some(equipment), some(arrival), some(start)) =
     (equipment_for(job), flight.arrival(), flight.progress(job).start()) else return []
   var waits = List<Hold>()
   for minute in arrival..start {
+    invariant every hold in waits {
+      hold.job == job and hold.reason == equipment.lack and hold.since < hold.until <= minute
+    }
+
+    invariant every other: Minute {
+      is_held(waits, job, other)
+        == (arrival <= other < minute
+          and @has_all(equipment, other)
+          and not is_held(flight.holds, job, other))
+    }
+
     if not @has_all(equipment, minute) or is_held(flight.holds, job, minute) { continue }
     if waits.last()?.until == minute {
       waits[waits.size - 1].until = minute + 1
