@@ -1,7 +1,9 @@
 import json
 import test_tabs { css, open_tab }
+import ./rules/airline { meltemi }
 import ./rules/practice { Practice }
-import ./views/scenes { open_saved_saturday }
+import ./rules/shift { Schedule }
+import ./views/scenes { morning, open_on, open_saved_saturday }
 
 with test_tabs
 
@@ -84,6 +86,24 @@ test "every screen fits a phone" {
     tab.click(target)
     expect not tab.overflows_horizontally(css("html"))
   }
+}
+
+test "so does a wait among 40 flights with long numbers" {
+  var practice = morning(meltemi, [], 600, stairs: 2, buses: 1)
+  for at in 0..40 {
+    (number, due_in) = ("WWWWWWWW{at.zero_pad(2)}", 600 + at / 4)
+    practice.shift.add(
+      Schedule { number, destination: "", due_in, due_out: due_in + 40, expected_in: due_in },
+      meltemi,
+    )
+  }
+
+  for _ in 0..12 { practice.advance(is_automatic: true) }
+  tab = open_on(practice, "WWWWWWWW39")
+  tab.resize(360, 740)
+  expect tab.has_text(css(".cards"), "that WWWWWWWW00 has until about 10:41. Its turn comes at")
+  expect tab.texts(css(".further")) == ["and 33 more", "and 73 more"]
+  expect not tab.overflows_horizontally(css("html"))
 }
 
 test "pressing things at random never breaks the page" {

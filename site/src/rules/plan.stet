@@ -1,7 +1,7 @@
 // The one plan for the apron: every flight's forecast, and who has the stairs and buses when.
 import ./advice { is_due_to_start, prompts, take_slot }
 import ./equipment { Equipment, equipment_for, has_now, is_out_for, job_that_frees }
-import ./flight { Flight }
+import ./flight { Flight, Slot }
 import ./forecast { Forecast }
 import ./jobs { Job, needs }
 import ./log { Minute }
@@ -45,6 +45,13 @@ pub fn Plan.forecast(self, id: Int) -> read Forecast {
 
 // A slot notes when the plan has the aircraft ready, waits and all.
 pub fn enter_slot(edit shift: Shift, id: Int, time: Minute, now: Minute) {
+  claim if succeeds {
+    before = (old shift).flight(id)
+    if before.departure() is none and time != before.slot_time() {
+      shift.flight(id).slot == Slot { time, ready_then: Plan(old shift, now).forecast(id).ready }
+    }
+  }
+
   plan = Plan(shift, now)
   edit flight = shift.flight(id)
   take_slot(edit flight, time, plan.forecast(id))

@@ -3,7 +3,6 @@ import ./advice { call_time, can_start, prompts, slot_advice }
 import ./airline { meltemi }
 import ./aprons { Morning, Scramble, had, morning_of, stretches }
 import ./clock { WallClock }
-import ./flight { Slot }
 import ./jobs { needs }
 
 // Each line of a flight's report, with the last sentence of one that names other flights.
@@ -56,6 +55,13 @@ test "case 2: a bus that's overdue is forecast to be back, but isn't given out u
   morning.shift.set_stock(:buses, 2, 90)
   morning.shift.remove([1])
   expect morning.report(2) == ["No bus free 18 MT 1 had the bus."]
+}
+
+test "fueling that went ahead before a wait began, and outlasts it, is a lost turn" {
+  var morning = Morning { ..two_meltemis(), ends: [(1, :boarding, 28)] }
+  morning.run_to(80)
+  expect morning.times(2, :fueling) == (20, 30) and morning.times(2, :unloading) == (30, 37)
+  expect morning.report(2) == ["Unloading lost its turn 7"]
 }
 
 test "case 3: a start that's late once the bus is free is the task's own" {
