@@ -171,7 +171,8 @@ pub fn Plan.queue(self, equipment: Equipment) -> List<Loan> {
 // first to leave some free, though that may go to other flights before this job's `start`.
 pub data Wait { job: Job, behind: Loan, start: Minute, has_begun: Bool }
 
-// A job has a wait if other flights have all of its equipment right up to its start.
+// A job has a wait if other flights have all of its equipment right up to its start. It also has
+// one if they have it all now that it's its turn, even if a job that went ahead will outlast that.
 pub fn Plan.wait(self, flight: Flight, job: Job) -> Wait? {
   equipment = try equipment_for(job)
   if flight.progress(job) is not :waiting { return none }
@@ -186,13 +187,25 @@ pub fn Plan.wait(self, flight: Flight, job: Job) -> Wait? {
   start = forecast.spans.of(job).start
   var since = start
   while since > ready and in_the_way(others, stock, since - 1, @now) is not none { since -= 1 }
-  is_unserved = is_due_to_start(flight, forecast, job) and not forecast.is_served
-  if since == start and not is_unserved { return none }
-
-  has_begun = since == @now
-    and flight.arrival() is not none
+  is_ready = flight.arrival() is not none
     and flight.open_hold(job) is none
     and needed.all(other => flight.progress(other).is_done_by(@now))
+  is_its_turn = if is_due_to_start(flight, forecast, job) {
+    not forecast.is_served
+  } else {
+    is_ready
+      and Job.all[..Int(job)].all(
+        first => not flight.rules().forbids(job, first) or flight.progress(first).is_done_by(@now)
+      )
+  }
+
+  if is_its_turn and in_the_way(others, stock, @now, @now) is not none {
+    since = @now
+  } else if since == start {
+    return none
+  }
+
+  has_begun = is_ready and since == @now
   Wait { job, behind: try in_the_way(others, stock, since, @now), start, has_begun }
 }
 

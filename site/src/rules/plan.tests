@@ -1,6 +1,6 @@
 import ../findings { findings, pardons, title_of }
 import ./advice { call_time, can_start, prompts, slot_advice }
-import ./airline { meltemi }
+import ./airline { meltemi, nordlys }
 import ./aprons { Morning, Scramble, had, morning_of, stretches }
 import ./clock { WallClock }
 import ./jobs { needs }
@@ -209,6 +209,20 @@ test "a wait is known ahead, and lasts until the bus is ticked free" {
   expect morning.wait(2, :unloading) is none
 }
 
+test "a job has a wait while the bus is out, though the fueling that went ahead will outlast it" {
+  var morning = morning_of([(meltemi, 0, 40), (nordlys, 31, 90)])
+  morning.run_to(34)
+  expect morning.wait(2, :unloading) == (1, 37, 41, true)
+  morning.run_to(37)
+  expect morning.wait(2, :unloading) is none
+}
+
+test "boarding has none while the bus is out if it's still fueling's turn" {
+  var morning = morning_of([(nordlys, 0, 50), (meltemi, 15, 60)])
+  morning.run_to(20)
+  expect morning.shift.free(:buses) == 0 and morning.wait(1, :boarding) is none
+}
+
 test "a job that's third in line waits behind the first, and starts after the second" {
   var morning = morning_of([(meltemi, 0, 40), (meltemi, 0, 41), (meltemi, 0, 42)], stairs: 3)
   morning.run_to(3)
@@ -228,12 +242,13 @@ test "a job that's only kept from being prompted by its equipment always has a w
         expect wait is none
       } else if can_start(flight, job, now) and flight.open_hold(job) is none {
         forecast = plan.forecast(flight.id)
-        is_after_own_job = Job.all.any(
+        is_behind_first = Job.all.any(
           other => flight.rules().forbids(job, other)
             and flight.progress(other) is :waiting
+            and Int(other) < Int(job)
             and forecast.spans.of(other).start < forecast.spans.of(job).start
         )
-        expect is_after_own_job or wait?.has_begun == true
+        expect is_behind_first or wait?.has_begun == true
       }
     }
   }
