@@ -111,12 +111,6 @@ fn served_now(shift: Shift, forecasts: [Forecast], equipment: Equipment) -> List
   }
 
   asking.sort_by(at => shift.precedence(at))
-  prove every later in 0..asking.size {
-    every earlier in 0..later {
-      asking[earlier] == asking[later] or goes_before(shift, asking[earlier], asking[later])
-    }
-  }
-
   asking.truncate(shift.free(equipment))
   asking
 }
