@@ -57,10 +57,24 @@ test "case 2: a bus that's overdue is forecast to be back, but isn't given out u
   expect morning.report(2) == ["No bus free 18 MT 1 had the bus."]
 }
 
-test "fueling that went ahead before a wait began, and outlasts it, is a lost turn" {
+test "a wait for the bus that fueling went ahead of, and outlasted, gets what it cost" {
   var morning = Morning { ..two_meltemis(), ends: [(1, :boarding, 28)] }
   morning.run_to(80)
   expect morning.times(2, :fueling) == (20, 30) and morning.times(2, :unloading) == (30, 37)
+  expect morning.departures() == [31, 67]
+  expect morning.report(2) == ["No bus free 5 MT 1 had the bus.", "Unloading lost its turn 2"]
+}
+
+test "it gets it all if it lasted as long as fueling" {
+  var morning = Morning { ..two_meltemis(), ends: [(1, :boarding, 30)] }
+  morning.run_to(80)
+  expect morning.report(2) == ["No bus free 7 MT 1 had the bus."]
+}
+
+test "it gets nothing if it began once unloading could have started" {
+  var morning = Morning { ..two_meltemis(), ends: [(1, :cleaning, 25), (1, :boarding, 28)] }
+  morning.run_to(80)
+  expect morning.times(1, :boarding) == (25, 28) and morning.times(2, :fueling) == (20, 30)
   expect morning.report(2) == ["Unloading lost its turn 7"]
 }
 
