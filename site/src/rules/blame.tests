@@ -7,7 +7,7 @@ import ./log { Minute }
 import ./plain_split { is_the_slots, plain_split, tally }
 import ./samples {
   Few, Snags, Turn, arrived, departed, inbound, order_from, planned_order, play_out, rules_from,
-  as_it_was, with_slots,
+  as_it_was, order_with, with_slots,
 }
 
 // The spans in these tests are for stairs, unloading, bags off, cleaning, fueling, bags on,
@@ -561,10 +561,7 @@ test "what an overtaken job needs costs what it would in turn, less any time tha
     (bags_first, Job.bags_on, Job.boarding),
   ] {
     standard = standard_turn(rules)
-    in_turn = Job.all.sorted_by(job => standard.spans.of(job).start)
-    order = in_turn
-      .filter(job => job != ahead)
-      .flat_map(job => if job == overtaken { [ahead, job] } else { [job] })
+    (in_turn, order) = (planned_order(rules), order_with(rules, ahead, overtaken))
 
     // The needed jobs slip, the one that goes ahead starts when it likes, and then it overruns.
     var late = [0; 8], lengths = Job.all.map(job => Int(rules.minutes.of(job)))
@@ -602,10 +599,7 @@ test "a hold that ended before its job was overtaken gets what it would have cos
     (nordlys, Job.cleaning, Job.fueling),
     (bags_first, Job.bags_on, Job.boarding),
   ] {
-    in_turn = planned_order(rules)
-    order = in_turn
-      .filter(job => job != ahead)
-      .flat_map(job => if job == overtaken { [ahead, job] } else { [job] })
+    (in_turn, order) = (planned_order(rules), order_with(rules, ahead, overtaken))
     lengths = Job.all.map(job => {
       is_needed = needs(overtaken, job) or (needs(ahead, job) and overtaken == :fueling)
       rules.minutes.of(job) + if is_needed { extras[Int(job)] else 0 } else { 0 }
@@ -634,6 +628,49 @@ test "a hold that ended before its job was overtaken gets what it would have cos
     expected[:held(overtaken, :no_bus)] = cost
     expected.retain((_, minutes) => minutes != 0)
     expect divide_delay(flight.was_held(overtaken, since, until)) == expected
+  }
+}
+
+test "so does one that began after that, but only if it was on when its job could have started" (
+  arrival: Few,
+  extras: (Few, Few),
+  began: Few,
+  lengths_held: (Few, Few),
+) {
+  for (rules, overtaken, ahead) in [
+    (meltemi, Job.unloading, Job.fueling),
+    (hopper, Job.unloading, Job.fueling),
+    (nordlys, Job.unloading, Job.fueling),
+    (bags_first, Job.bags_on, Job.boarding),
+  ] {
+    (in_turn, order) = (planned_order(rules), order_with(rules, ahead, overtaken))
+    var lengths = Job.all.map(job => Int(rules.minutes.of(job)))
+    lengths[Int(Job.bags_off)] += if overtaken == :bags_on { 11 + extras.0 % 8 } else { 0 }
+    lengths[Int(ahead)] += extras.1 % 4
+    spans = play_out(rules, arrival, order, [0; 8], lengths)
+    due_out = standard_turn(rules).ready
+    flight = departed(arrival, spans, spans[7].1, rules: rules, due_out: due_out)
+
+    // One hold gives way to another, and both are over before the job that went ahead is.
+    free_at = play_out(rules, arrival, in_turn, [0; 8], lengths)[Int(overtaken)].0
+    since = free_at + began % 3
+    changed = since + 1 + lengths_held.0 % 4
+    until = changed + lengths_held.1 % 4
+    if until >= spans[Int(ahead)].1 { continue }
+    held = flight
+      .was_held(overtaken, since, changed)
+      .was_held(overtaken, changed, until, reason: :breakdown)
+
+    var expected = divide_delay(flight)
+    for hold in held.holds {
+      if since > free_at { break }
+      cost = min(hold.until - hold.since, expected.get(:lost_turn(overtaken)) else 0)
+      expected.get_or_insert(:lost_turn(overtaken), 0) -= cost
+      expected[:held(overtaken, hold.reason)] = cost
+    }
+
+    expected.retain((_, minutes) => minutes != 0)
+    expect divide_delay(held) == expected
   }
 }
 
@@ -792,7 +829,7 @@ test "when fueling goes ahead of unloading, each minute goes where README.md say
   is_held_when_free = since < free_at <= until
   var excused = if since <= waits[1] <= until and not is_held_when_free {
     min(until, free_at) - since
-  } else if until < waits[1] {
+  } else if until < waits[1] or (since <= stairs.1 < until and not is_held_when_free) {
     until - max(since, if is_stairs_cleared { 3 } else { stairs.1 })
   } else {
     0

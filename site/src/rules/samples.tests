@@ -149,6 +149,13 @@ pub fn planned_order(rules: Rules) -> List<Job> {
   Job.all.sorted_by(job => plan.of(job).start)
 }
 
+// The planned order, but with `ahead` moved to just before `overtaken`.
+pub fn order_with(rules: Rules, ahead: Job, overtaken: Job) -> List<Job> {
+  planned_order(rules)
+    .filter(job => job != ahead)
+    .flat_map(job => if job == overtaken { [ahead, job] } else { [job] })
+}
+
 // Any order in which the jobs can be done, picked by `choices`.
 pub fn order_from(choices: [Few; 8]) -> List<Job> {
   var order = List<Job>()
