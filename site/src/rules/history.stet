@@ -137,6 +137,12 @@ pub fn History.free_at(self, job: Job) -> Minute {
   @end(@last_awaited(job) else return @arrival)
 }
 
+// When it would have been free to start if nothing had gone ahead of it.
+pub fn History.free_in_turn(self, job: Job) -> Minute {
+  in_turn = Job.all.filter(other => @followed(job, other) and not @was_overtaken(job, other))
+  in_turn.map(other => @end(other)).max() else @arrival
+}
+
 // The time that a job takes without fault: what was planned, or less if it was done sooner than
 // that after it became free to start.
 pub fn History.fair_length(self, job: Job) -> Int {

@@ -348,7 +348,8 @@ spec fn Wait.is_left_of(self, earlier: Wait) -> Bool {
 
 // A job that went ahead of its turn wasn't late. The cost of the new order goes to the job that it
 // overtook. If that was on hold, the hold takes as many minutes as it lasted, less those that are
-// kept for that job's own wait. Each hold that had ended then takes what it would have cost.
+// kept for that job's own wait. Each hold that had ended then takes what it would have cost, and so
+// does each later one that would have kept that job from starting in its turn.
 fn wait_of(flight: Flight, history: History, link: Link, reached: Minute) -> Wait {
   claim result.cause
     == if link.overtaken is some(other) { Cause.lost_turn(other) } else { :late_start(link.job) }
@@ -362,6 +363,8 @@ fn wait_of(flight: Flight, history: History, link: Link, reached: Minute) -> Wai
   other = link.overtaken else return Wait { cause: :late_start(link.job) }
   (start, own_wait) = (history.start(link.job), waiting_since(flight, history, other))
   still_on = flight.holds.find_last_where(it => it.job == other and it.since <= start <= it.until)
+  ready = history.free_in_turn(other)
+  released = end_of_holds(flight, other, ready)
   var wait = Wait { cause: :lost_turn(other) }
   for at, hold in flight.holds {
     invariant every reason: Reason {
@@ -374,7 +377,7 @@ fn wait_of(flight: Flight, history: History, link: Link, reached: Minute) -> Wai
     lasted = max(0, min(hold.until, own_wait) - max(hold.since, history.arrival))
     if at == still_on {
       wait.excuses.insert(0, Excuse { cause, minutes: lasted })
-    } else if hold.until <= start {
+    } else if hold.until <= start or (ready < hold.until and hold.since < released) {
       cost = cost_in_turn(flight, history, hold, link.job, reached)
       wait.excuses.push(Excuse { cause, minutes: min(lasted, cost) })
     }
@@ -485,4 +488,14 @@ fn start_of_holds(flight: Flight, job: Job, time: Minute) -> Minute {
   }
 
   since
+}
+
+// The end of the unbroken run of holds that kept a job from starting at `time`, or else that time.
+fn end_of_holds(flight: Flight, job: Job, time: Minute) -> Minute {
+  var until = time
+  for hold in flight.holds {
+    if hold.job == job and hold.since <= until < hold.until { until = hold.until }
+  }
+
+  until
 }
