@@ -1,6 +1,8 @@
 // Shifts for the tests of the plan, and a coordinator who does as it says.
+import ../findings { findings, title_of }
 import ./advice { prompts }
 import ./airline { Rules, hopper, meltemi, nordlys }
+import ./clock { WallClock }
 import ./equipment { Equipment, Stock }
 import ./flight { Flight }
 import ./jobs { Job }
@@ -38,6 +40,18 @@ pub fn Morning.times(self, id: Int, job: Job) -> (Minute, Minute) {
 pub fn Morning.prompted(self, id: Int) -> List<Job> {
   prompts(@shift.flight(id), @plan().forecast(id)).filter(it => it.move == :start).map(it => it.job)
 }
+
+// Each line of a flight's report, with the last sentence of one that names other flights.
+pub fn Morning.report(self, id: Int) -> List<Text> {
+  traffic = @shift.traffic(@shift.flight(id))
+  findings(traffic.with_waits(@shift.flight(id)), WallClock { offset: 600 }, traffic: traffic)
+    .map(it => {
+      names = it.detail.split_text(". ").list()[1..].join("")
+      "{title_of(it.cause)} {it.minutes} {names}".trim()
+    })
+}
+
+pub fn Morning.departures(self) -> List<Minute?> { @shift.flights.map(flight => flight.departure()) }
 
 // Stops at `time` with its arrivals and ends ticked, and its prompts still to follow.
 pub fn Morning.run_to(edit self, time: Minute) {

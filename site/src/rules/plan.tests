@@ -1,21 +1,8 @@
-import ../findings { findings, pardons, title_of }
+import ../findings { pardons }
 import ./advice { call_time, can_start, prompts, slot_advice }
 import ./airline { meltemi, nordlys }
 import ./aprons { Morning, Scramble, had, morning_of, stretches }
-import ./clock { WallClock }
 import ./jobs { needs }
-
-// Each line of a flight's report, with the last sentence of one that names other flights.
-fn Morning.report(self, id: Int) -> List<Text> {
-  traffic = @shift.traffic(@shift.flight(id))
-  findings(traffic.with_waits(@shift.flight(id)), WallClock { offset: 600 }, traffic: traffic)
-    .map(it => {
-      names = it.detail.split_text(". ").list()[1..].join("")
-      "{title_of(it.cause)} {it.minutes} {names}".trim()
-    })
-}
-
-fn Morning.departures(self) -> List<Minute?> { @shift.flights.map(flight => flight.departure()) }
 
 fn two_meltemis() -> Morning { morning_of([(meltemi, 0, 40), (meltemi, 20, 60)]) }
 
