@@ -51,7 +51,9 @@ pub fn Morning.report(self, id: Int) -> List<Text> {
     })
 }
 
-pub fn Morning.departures(self) -> List<Minute?> { @shift.flights.map(flight => flight.departure()) }
+pub fn Morning.departures(self) -> List<Minute?> {
+  @shift.flights.map(flight => flight.departure())
+}
 
 // Stops at `time` with its arrivals and ends ticked, and its prompts still to follow.
 pub fn Morning.run_to(edit self, time: Minute) {

@@ -15,6 +15,14 @@ pub type History {
 
   // The spans of the turn by the book, which show the order that was planned.
   pub readonly standard: PerJob<Span>,
+
+  // These are filled in by made_up.stet. For each job, there's how long it was on hold behind one
+  // that overtook it, and the minutes of the replay that were made up on its holds or later ones.
+  held_behind: PerJob<Size> = PerJob([0; job_count]),
+  made_up: PerJob<List<Minute>> = PerJob([[], [], [], [], [], [], [], []]),
+
+  // The turn with those minutes in it.
+  turn_with_made_up: Int = 0,
 }
   claim every job: Job {
     @arrival <= @spans.of(job).start <= @spans.of(job).end <= @departure
@@ -23,6 +31,16 @@ pub type History {
     if needs(job, needed) { @spans.of(needed).end <= @spans.of(job).start }
   }
   claim is_plan(@rules, @standard)
+  claim every job: Job { are_minutes_before(@made_up.of(job), @spans.of(:closing).end) }
+  claim @arrival + @turn_with_made_up <= @spans.of(:closing).end
+
+// They're in order, and none is there twice.
+pub spec fn are_minutes_before(minutes: [Minute], end: Int) -> Bool {
+  every later in 0..minutes.size {
+    minutes[later] < end
+      and every earlier in 0..later { minutes[later] - minutes[earlier] >= later - earlier }
+  }
+}
 
 // There's a history once the aircraft has left.
 pub fn History.of(flight: Flight) -> History? {
@@ -74,6 +92,11 @@ pub fn History.was_overtaken(self, job: Job, earlier: Job) -> Bool {
   not needs(job, earlier) and @is_planned_before(job, earlier)
 }
 
+// Whether `ahead` was done before a job that it may not overlap, and that the plan has first.
+pub fn History.overtook(self, ahead: Job, job: Job) -> Bool {
+  @was_overtaken(job, ahead) and @followed(job, ahead)
+}
+
 // The last to finish of the jobs that this one followed. In a tie it's one that the plan also has
 // first, and then the highest on the checklist.
 pub fn History.last_awaited(self, job: Job) -> Job? {
@@ -100,6 +123,12 @@ pub fn History.last_awaited(self, job: Job) -> Job? {
   }
 
   last
+}
+
+// The job that this one was left waiting for, if that overtook it.
+pub fn History.overtaker(self, job: Job) -> Job? {
+  ahead = try @last_awaited(job)
+  if @was_overtaken(job, ahead) { ahead } else { none }
 }
 
 // If a job was left waiting for one that overtook it, the last to end of those that it needs.
@@ -186,11 +215,83 @@ pub fn History.time_after_in_turn(self, job: Job) -> Int {
   max(least, min(least + @wait_for_overtaker(job), @time_after_as_planned(job)))
 }
 
-// How long a job stood behind one that overtook it, once what it needs was done. What that one got
-// done before then is time made up.
+// When a job stood behind one that overtook it, once what it needs was done.
+fn History.time_behind(self, job: Job) -> Span? {
+  Span { start: @end(try @need_behind_overtaker(job)), end: @fair_end(try @last_awaited(job)) }
+}
+
+// How long that was. What the overtaker got done before then is time made up.
 fn History.wait_for_overtaker(self, job: Job) -> Int {
-  (some(ahead), some(needed)) = (@last_awaited(job), @need_behind_overtaker(job)) else return 0
-  max(0, @fair_end(ahead) - @end(needed))
+  behind = @time_behind(job) else return 0
+  max(0, behind.end - behind.start)
+}
+
+// So is what it got done while that job was on hold, which the replay then counts as the hold's.
+pub fn History.leave_out_of_wait(edit self, job: Job, held: Span) {
+  claim identical(self, History { ..old self, held_behind: @held_behind })
+
+  behind = @time_behind(job) else return
+  @held_behind.of(job) += max(0, min(held.end, behind.end) - max(held.start, behind.start))
+}
+
+// Each of the `minutes` comes with the job whose hold it was made up on.
+pub fn History.with_made_up(take self, minutes: [(Minute, Job)], turn: Int) -> History {
+  proved require @arrival + turn <= @end(:closing)
+  claim identical(result, History { ..old self, made_up: result.made_up, turn_with_made_up: turn })
+
+  var made_up = copy @made_up
+  for job in Job.all { made_up.of(job) = @still_to_come(job, minutes) }
+
+  History { ..self, made_up, turn_with_made_up: turn }
+}
+
+fn History.still_to_come(self, job: Job, minutes: [(Minute, Job)]) -> List<Minute> {
+  claim are_minutes_before(result, @end(:closing))
+
+  its = Set.of(minutes.filter(it => @leads_to(job, it.1)).map(it => it.0))
+  var later = List<Minute>()
+  for minute in @arrival..@end(:closing) {
+    invariant are_minutes_before(later, minute)
+
+    if its.has(minute) { later.push(minute) }
+  }
+
+  later
+}
+
+// Whether a job is `later`, or held that up, if only by way of others.
+fn History.leads_to(self, job: Job, later: Job) -> Bool {
+  job == later
+    or (@last_awaited(later) is some(last) and @leads_to(job, last))
+    or (@need_behind_overtaker(later) is some(needed) and @leads_to(job, needed))
+}
+
+// Moves a job's time in the replay on by the made-up minutes that are past it, up to `most`.
+pub fn History.move_on(self, job: Job, time: Minute, most: Size) -> Minute {
+  claim result == @moved_on(job, time, most)
+
+  minutes = @made_up.of(job)
+  time + min(most, minutes.size - (minutes.find_where(it => it >= time) else minutes.size))
+}
+
+// The same for proofs, where it can't overflow.
+pub spec fn History.moved_on(self, job: Job, time: Int, most: Size) -> Int {
+  opaque
+
+  claim time <= result <= time + most and result <= max(time, @end(:closing))
+
+  minutes = @made_up.of(job)
+  time + min(most, minutes.size - (minutes.find_where(it => it >= time) else minutes.size))
+}
+
+// So no slip gets longer, and none changes places with another.
+pub proof fn moving_on_stretches_nothing(history: History, job: Job, most: Size) {
+  claim every earlier: Int, later: Int {
+    if earlier <= later {
+      moved = history.moved_on(job, later, most) - history.moved_on(job, earlier, most)
+      0 <= moved <= later - earlier
+    }
+  }
 }
 
 // The time after a job with no slips, in the order that the jobs were really done. In a whole
@@ -207,29 +308,31 @@ fn History.time_after_as_done(self, job: Job, in_whole_turn: Bool = false) -> In
   for later in Job.all {
     is_fork = @was_overtaken(later, job) and Job.all.any(other => needs(later, other))
     if @followed(later, job) and not (is_fork and in_whole_turn) {
-      wait = if needs(later, job) { @wait_for_overtaker(later) } else { 0 }
+      wait = if needs(later, job) { @wait_for_overtaker(later) - @held_behind.of(later) } else { 0 }
       after = @time_after_as_done(later, in_whole_turn: in_whole_turn)
-      longest = max(longest, wait + @fair_length(later) + after)
+      longest = max(longest, max(0, wait) + @fair_length(later) + after)
     }
   }
 
   longest
 }
 
-// The same if every job had been done in the planned order.
-fn History.time_after_as_planned(self, job: Job) -> Int {
+// The same if every job had been done in the planned order, but for those that went `ahead`, which
+// don't wait for what they overtook.
+pub fn History.time_after_as_planned(self, job: Job, ahead: [Job] = []) -> Int {
   claim 0 <= result <= @planned_time_left(job)
   claim result <= planned_work_after(@rules, @standard, job)
   claim every later: Job {
-    if @rules.links(job, later) and @is_planned_before(job, later) {
+    if ahead.is_empty() and @rules.links(job, later) and @is_planned_before(job, later) {
       result >= @fair_minutes(later) + @time_after_as_planned(later)
     }
   }
 
   var longest = 0
   for later in Job.all {
+    if ahead.has(later) and @overtook(later, job) { continue }
     if @rules.links(job, later) and @is_planned_before(job, later) {
-      longest = max(longest, @fair_length(later) + @time_after_as_planned(later))
+      longest = max(longest, @fair_length(later) + @time_after_as_planned(later, ahead: ahead))
     }
   }
 
@@ -253,19 +356,28 @@ pub spec fn History.planned_time_left(self, job: Job) -> Int {
   @standard.of(:closing).end - @standard.of(job).end
 }
 
-// The least time from arrival to departure, in whichever of the two orders is quicker.
+// The least time from arrival to departure, in whichever of the two orders is quicker. What was
+// made up on holds doesn't shorten it.
 pub fn History.fair_turn(self) -> Int {
   claim @has_room_for_each_job(result)
   claim @arrival + result <= @end(:closing) and result <= @standard.of(:closing).end
 
-  var as_done = 0, as_planned = 0
+  var as_done = @turn_with_made_up
   for job in Job.all {
     after = max(@time_after(job), @time_after_as_done(job, in_whole_turn: true))
     as_done = max(as_done, @fair_length(job) + after)
-    as_planned = max(as_planned, @fair_length(job) + @time_after_as_planned(job))
   }
 
-  min(as_done, as_planned)
+  min(as_done, @turn_as_planned())
+}
+
+pub fn History.turn_as_planned(self, ahead: [Job] = []) -> Int {
+  var longest = 0
+  for job in Job.all {
+    longest = max(longest, @fair_length(job) + @time_after_as_planned(job, ahead: ahead))
+  }
+
+  longest
 }
 
 // The jobs that departure really waited for, from closing up back. It forks at an overtaken job.

@@ -83,6 +83,96 @@ test "case 7: with no hold, what's made up goes to the earliest cause" {
   expect morning.report(1) == ["Late arrival 7", "Boarding overran 5"]
 }
 
+// A Nordlys flight that comes in 10 minutes late, with the 50 minutes that its turn takes. The
+// spans are from its arrival, for stairs, unloading, bags off, cleaning, fueling, bags on, boarding
+// and closing up, and so are the holds.
+fn ten_late(
+  take spans: [(Minute, Minute); 8],
+  holds: [(Job, Reason, Minute, Minute)],
+  rules: Rules = nordlys,
+) -> List<(Cause, Int)> {
+  due_out = standard_turn(rules).ready - 10
+  var flight = Flight {
+    ..departed(0, spans, spans[7].1, rules: rules, due_out: due_out),
+    due_in: -10,
+  }
+
+  for (job, reason, since, until) in holds {
+    flight.holds.push(past_hold(job, reason, since, until))
+  }
+
+  divide_delay(flight).map((cause, minutes) => (cause, minutes))
+}
+
+test "a hold that was over before fueling started keeps its minutes" {
+  spans = [(20, 23), (23, 31), (0, 14), (31, 39), (5, 15), (14, 30), (39, 57), (57, 60)]
+  expect ten_late(spans, [(:stairs, :breakdown, 0, 5), (:stairs, :no_stairs, 5, 20)])
+    == [(:late_arrival, 10), (:held(:stairs, :breakdown), 5), (:held(:stairs, :no_stairs), 5)]
+
+  later = [(0, 3), (25, 33), (0, 14), (33, 41), (5, 15), (14, 30), (41, 59), (59, 62)]
+  expect ten_late(later, [(:unloading, :breakdown, 3, 5), (:unloading, :no_bus, 5, 25)])
+    == [(:late_arrival, 10), (:held(:unloading, :breakdown), 2), (:held(:unloading, :no_bus), 10)]
+}
+
+test "one that began once fueling had ended has nothing made up on it" {
+  spans = [(0, 3), (25, 33), (0, 14), (33, 41), (0, 10), (14, 30), (41, 59), (59, 62)]
+  expect ten_late(spans, [(:unloading, :no_bus, 10, 25)])
+    == [(:late_arrival, 7), (:held(:unloading, :no_bus), 15)]
+}
+
+test "nor does it lessen what an earlier hold would have cost" {
+  spans = [(10, 13), (30, 38), (0, 14), (38, 46), (0, 10), (14, 30), (46, 64), (64, 67)]
+  since = each(11, 13)
+  expect ten_late(spans, [(:stairs, :no_stairs, 0, 10), (:unloading, :no_bus, since, 30)])
+    == [(:late_arrival, 10), (:held(:unloading, :no_bus), 17)]
+}
+
+test "Nordlys's fueling overtakes cleaning too, so it makes up time on a hold on that" {
+  spans = [(0, 3), (10, 18), (0, 14), (30, 38), (0, 10), (14, 30), (38, 56), (56, 59)]
+  expect ten_late(spans, [(:cleaning, :no_crew, 0, 30)])
+    == [(:late_arrival, 10), (:held(:cleaning, :no_crew), 9)]
+}
+
+test "it comes off a hold that departure didn't wait for, so slow bags don't get the arrival's" {
+  spans = [(10, 13), (13, 21), (0, 14), (21, 29), (0, 10), (14, 52), (29, 47), (52, 55)]
+  expect ten_late(spans, [(:stairs, :no_stairs, 0, 10)])
+    == [(:late_arrival, 10), (:overrun(:bags_on), 5)]
+}
+
+test "fueling's own overrun is charged for what it held up, and no more" {
+  spans = [(10, 13), (15, 23), (0, 14), (23, 31), (0, 15), (14, 30), (31, 49), (49, 52)]
+  expect ten_late(spans, [(:stairs, :no_stairs, 0, 10)])
+    == [(:late_arrival, 10), (:overrun(:fueling), 2)]
+
+  held = [(0, 3), (25, 33), (0, 14), (33, 41), (0, 15), (14, 30), (41, 59), (59, 62)]
+  expect ten_late(held, [(:unloading, :no_bus, 13, 25)])
+    == [(:late_arrival, 10), (:overrun(:fueling), 3), (:held(:unloading, :no_bus), 9)]
+  expect ten_late(held, [(:unloading, :no_bus, 3, 25)])
+    == [(:late_arrival, 10), (:held(:unloading, :no_bus), 12)]
+}
+
+test "what a quick crew makes up still goes to the earliest cause" {
+  spans = [(20, 23), (23, 31), (0, 14), (31, 39), (0, 10), (14, 30), (39, 53), (53, 56)]
+  expect ten_late(spans, [(:stairs, :no_stairs, 0, 20)])
+    == [(:late_arrival, 6), (:held(:stairs, :no_stairs), 10)]
+}
+
+test "so does what another job makes up by going ahead with no hold" {
+  // The bags are planned to go on between cleaning and boarding. Going before cleaning makes up 8.
+  apart = meltemi.apart + [(:bags_on, :cleaning), (:bags_on, :boarding)]
+  spans = [(10, 13), (13, 20), (0, 12), (27, 39), (0, 10), (12, 27), (39, 54), (54, 57)]
+  expect ten_late(spans, [(:stairs, :no_stairs, 0, 10)], rules: Rules { ..meltemi, apart })
+    == [(:late_arrival, 2), (:held(:stairs, :no_stairs), 10)]
+}
+
+test "the late arrival keeps its minutes when the time is made up beside the job that's on hold" {
+  // Fueling goes ahead of the bags, which are on hold, and that shortens the cabin's turn by 3.
+  rules = Rules { ..nordlys, apart: nordlys.apart + [(:fueling, :bags_off)] }
+  spans = [(0, 3), (10, 18), (25, 39), (18, 26), (0, 10), (39, 55), (26, 44), (55, 58)]
+  expect ten_late(spans, [(:bags_off, :no_crew, 0, 25)], rules: rules)
+    == [(:late_arrival, 10), (:held(:bags_off, :no_crew), 8)]
+}
+
 fn times_of(flight: Flight, job: Job) -> (Minute, Minute) {
   :done(start, end) = flight.progress(job) else panic("it has left")
   (start, end)
@@ -110,7 +200,7 @@ fn past_hold(job: Job, reason: Reason, since: Minute, until: Minute) -> Hold {
 }
 
 // The stairs start late, are put on hold twice and overrun. Unloading then waits for a bus, which
-// may have been out since before that. Fueling starts at some time until the stairs are done.
+// may have been out since fueling was running. That starts at some time until the stairs are done.
 data Holdups {
   arrival: Few,
   allowed: Few,
@@ -132,16 +222,18 @@ fn Holdups.flights(self, rules: Rules) -> (Flight, Flight) {
 
   var lengths = Job.all.map(job => Int(rules.minutes.of(job)))
   lengths[Int(Job.stairs)] += (@overruns[0] else 0) % 6
-  lengths[Int(Job.boarding)] += @overruns[1] else 0
+  lengths[Int(Job.closing)] += @overruns[1] else 0
   ready = time + lengths[Int(Job.stairs)]
+  fueling = min(@fueling, ready - @arrival)
+  fueled = @arrival + fueling + lengths[Int(Job.fueling)]
   (before, after) = @bus else (0, 0)
-  holds.push(past_hold(:unloading, :no_bus, ready - before, ready + after))
+  since = if ready - before < fueled { ready - before } else { ready }
+  holds.push(past_hold(:unloading, :no_bus, since, ready + after))
   waits[Int(Job.stairs)] = time - @arrival
   waits[Int(Job.unloading)] = after
   in_turn = play_out(rules, @arrival, planned_order(rules), waits, lengths)
 
-  waits[Int(Job.fueling)] = min(@fueling, ready - @arrival)
-  fueled = @arrival + waits[Int(Job.fueling)] + lengths[Int(Job.fueling)]
+  waits[Int(Job.fueling)] = fueling
   waits[Int(Job.unloading)] = max(0, ready + after - max(ready, fueled))
   spans = play_out(rules, @arrival, order_with(rules, :fueling, :unloading), waits, lengths)
   due_out = standard_turn(rules).ready + @allowed - 5
@@ -160,7 +252,13 @@ test "each cause gets what it would in the planned order, less what's made up, o
     rules.minutes.of(:fueling) += if airline == nordlys { longer % 3 } else { longer }
     (flight, in_turn) = holdups.flights(rules)
     made_up = in_turn.delay() - flight.delay()
-    if made_up < 0 { continue }
+
+    // The planned order has no lost turn to compare with. There's one if going ahead cost time, or
+    // if a hold that cleared the stairs was over as they ended, so that only fueling was in the
+    // way.
+    (stairs, fueling) = (times_of(flight, :stairs), times_of(flight, :fueling))
+    is_just_over = flight.holds.any(it => it.since < it.until == stairs.1) and stairs.1 < fueling.1
+    if made_up < 0 or is_just_over { continue }
 
     during = flight.holds.filter(hold => went_ahead_during(flight, :fueling, hold))
     var causes = plain_split(in_turn)
@@ -220,10 +318,10 @@ test "by any rules, going ahead during a hold never moves inherited minutes to t
     for order in single_moves(rules) + [order_from(upset.choices)] {
       flight = upset.flight(rules, order)
       aheads = Job.all.filter(ahead => Job.all.any(job => overtook(flight, ahead, job)))
-      during = flight.holds.filter(hold => aheads.any(it => went_ahead_during(flight, it, hold)))
+      if aheads.is_empty() { continue }
 
-      // What's made up by going ahead with no such hold does go to the earliest causes.
-      if aheads.any(it => not during.any(hold => went_ahead_during(flight, it, hold))) { continue }
+      // What another job makes up at some other time can still go to the earliest causes.
+      during = flight.holds.filter(hold => aheads.all(it => went_ahead_during(flight, it, hold)))
       blamed = divide_delay(flight)
       if not during.any(hold => blamed.has(:held(hold.job, hold.reason))) { continue }
       tight = max(0, standard_turn(rules).ready - flight.due_out)

@@ -3,7 +3,7 @@ import ./by_the_log {
   minutes_past_spare_time, planned_work_after, quickest_turn, waited_for, work_after,
 }
 import ./flight { Flight, Hold, Reason, minutes_held }
-import ./history { History }
+import ./history { History, moving_on_stretches_nothing }
 import ./jobs { Job, needs }
 import ./ledger { Cause, Ledger }
 import ./log { Minute }
@@ -22,6 +22,9 @@ data Link {
 
   // The next job on the chain, if this one took its turn.
   overtaken: Job? = none,
+
+  // The most that its slips can be moved on by, for the made-up minutes of holds that come later.
+  lead: Size = 0,
 }
 
 spec fn Link.can_be_charged_for(self, cause: Cause) -> Bool {
@@ -151,15 +154,17 @@ fn charge_job(edit ledger: Ledger, flight: Flight, history: History, link: Link)
 
   claim is_fair_step(old ledger, ledger, flight, history, link)
 
-  moved = without_gap(flight, history, link, ledger.reached)
+  moved_back = without_gap(flight, history, link, ledger.reached)
+  moved = with_lead(flight, history, moved_back, ledger.reached)
   spec job = link.job
+  proof moving_on_stretches_nothing(history, job, moved.lead)
   prove moved.job == job and moved.overtaken == link.overtaken and link.overtaken != job
   prove if link.overtaken is none {
     ledger.has_reached(replay_time(history, moved, waiting_since(flight, history, job)))
   }
 
   charge_wait(edit ledger, flight, history, moved)
-  ledger.charge(:overrun(link.job), min(moved.ceiling, history.end(link.job) + moved.time_after))
+  ledger.charge(:overrun(link.job), departure_if_ended(history, moved, history.end(link.job)))
   prove ledger.gain(:overrun(job), old ledger)
     <= max(0, history.end(job) - history.start(job) - history.rules.minutes.of(job))
   prove ledger.gain(:overrun(job), old ledger) <= max(
@@ -168,7 +173,9 @@ fn charge_job(edit ledger: Ledger, flight: Flight, history: History, link: Link)
   )
   prove ledger.gain(:overrun(job), old ledger) + ledger.gain(:late_start(job), old ledger)
     <= ledger.reached - old ledger.reached
-  prove ledger.reached - old ledger.reached <= minutes_past_spare_time(flight, job)
+  prove moved.time_after + moved.lead <= work_after(flight, history.standard, job)
+  prove ledger.reached <= max(old ledger.reached, history.end(job) + moved.time_after + moved.lead)
+  proof spare_time_is_not_charged(old ledger, ledger, flight, history, job)
   prove if flight.has_holds_in_order(job) {
     ledger.gain(:late_start(job), old ledger) <= history.start(job) - history.free_at(job)
   }
@@ -190,12 +197,34 @@ fn without_gap(flight: Flight, history: History, link: Link, reached: Minute) ->
     return Link { ..link, time_after: link.time_after - gap, ceiling: link.ceiling - gap }
   }
 
-  needed = history.need_behind_overtaker(other)
-  ready = needed.map(it => start_of_holds(flight, other, history.end(it))) else history.arrival
-  soonest_end = min(history.fair_end(job), ready)
-  time_after = min(link.time_after, reached - soonest_end)
+  time_after = min(link.time_after, reached - end_that_costs_nothing(flight, history, job, other))
   ceiling = min(link.ceiling, start_of_holds(flight, other, history.end(job)) + time_after)
   Link { ..link, time_after, ceiling }
+}
+
+// The latest that a job could end without keeping the one that it overtook waiting.
+fn end_that_costs_nothing(flight: Flight, history: History, job: Job, other: Job) -> Minute {
+  needed = history.need_behind_overtaker(other)
+  ready = needed.map(it => start_of_holds(flight, other, history.end(it))) else history.arrival
+  min(history.fair_end(job), ready)
+}
+
+// A job's slips are moved on no further than the replay has got, or than in the planned order.
+fn with_lead(flight: Flight, history: History, link: Link, reached: Minute) -> Link {
+  proved require history.is_true_of(flight)
+  proved require if link.overtaken is some(other) { history.overtook(link.job, other) }
+  claim result.lead == 0
+    or result.time_after + result.lead <= work_after(flight, history.standard, link.job)
+
+  job = link.job
+  var soonest_end = waiting_since(flight, history, job) + history.fair_length(job)
+  var in_turn = history.time_after_as_planned(job)
+  if link.overtaken is some(other) {
+    soonest_end = max(soonest_end, end_that_costs_nothing(flight, history, job, other))
+    in_turn = history.fair_length(other) + history.time_after_as_planned(other)
+  }
+
+  Link { ..link, lead: max(0, min(reached - soonest_end, in_turn) - link.time_after) }
 }
 
 fn charge_wait(edit ledger: Ledger, flight: Flight, history: History, link: Link) {
@@ -236,6 +265,7 @@ fn charge_wait(edit ledger: Ledger, flight: Flight, history: History, link: Link
       <= history.start(link.job) - history.free_at(link.job)
   }
 
+  proof moving_on_stretches_nothing(history, link.job, link.lead)
   job = link.job
   var wait = wait_of(flight, history, link, ledger.reached)
   spec first = wait
@@ -417,7 +447,7 @@ fn holds_count_from(flight: Flight, history: History, link: Link, reached: Minut
 }
 
 // When a job's own wait began. That's when it was free to start, or sooner if it was on hold then.
-fn waiting_since(flight: Flight, history: History, job: Job) -> Minute {
+pub fn waiting_since(flight: Flight, history: History, job: Job) -> Minute {
   claim history.arrival <= result <= history.free_at(job)
 
   max(history.arrival, start_of_holds(flight, job, history.free_at(job)))
@@ -428,7 +458,11 @@ fn departure_if_started(history: History, link: Link, start: Minute) -> Minute {
   claim result == replay_time(history, link, start)
 
   end = min(start + history.fair_length(link.job), history.end(link.job))
-  min(link.ceiling, end + link.time_after)
+  departure_if_ended(history, link, end)
+}
+
+fn departure_if_ended(history: History, link: Link, end: Minute) -> Minute {
+  history.move_on(link.job, min(link.ceiling, end + link.time_after), link.lead)
 }
 
 fn link_before(flight: Flight, history: History, next: Link, job: Job) -> Link {
@@ -472,7 +506,7 @@ fn link_before(flight: Flight, history: History, next: Link, job: Job) -> Link {
 }
 
 // The start of the unbroken run of holds that a job was on at `time`, or else that time itself.
-fn start_of_holds(flight: Flight, job: Job, time: Minute) -> Minute {
+pub fn start_of_holds(flight: Flight, job: Job, time: Minute) -> Minute {
   claim result <= time and (result == time or flight.holds.any(hold => hold.job == job))
   claim every hold in flight.holds {
     if hold.job == job and hold.since < time <= hold.until { result <= hold.since }
@@ -491,7 +525,7 @@ fn start_of_holds(flight: Flight, job: Job, time: Minute) -> Minute {
 }
 
 // The end of the unbroken run of holds that kept a job from starting at `time`, or else that time.
-fn end_of_holds(flight: Flight, job: Job, time: Minute) -> Minute {
+pub fn end_of_holds(flight: Flight, job: Job, time: Minute) -> Minute {
   var until = time
   for hold in flight.holds {
     if hold.job == job and hold.since <= until < hold.until { until = hold.until }

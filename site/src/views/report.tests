@@ -1,5 +1,6 @@
 import test_tabs { BrowserTab, css, open_tab, wait }
-import ../rules/airline { meltemi }
+import ../rules/airline { meltemi, nordlys }
+import ../rules/shift { Schedule }
 import ./scenes { morning, open_on }
 
 with test_tabs
@@ -80,6 +81,26 @@ test "a wait for stairs names who had them, and outlasts a new stock and that fl
   expect tab.texts(css(".causes li > *")) == lines
   tab.click("Copy report")
   expect (tab.copied() else "").lines()[1] == "35 min: No stairs free. {lines[2]}"
+}
+
+test "a wait for stairs that fueling made up leaves the late arrival its minutes" {
+  var practice = morning(meltemi, [("MT 1", 600)], 540, stairs: 1)
+  practice.shift.add(
+    Schedule { number: "NL 2", destination: "", due_in: 610, due_out: 660, expected_in: 620 },
+    nordlys,
+  )
+
+  while practice.now < 690 { practice.advance(is_automatic: true) }
+  tab = open_on(practice, "NL 2")
+  expect tab.is_visible("Left 20 min late")
+  expect tab.texts(css(".causes li > *")) == [
+    "10 min",
+    "Late arrival",
+    "It came in 10 min late.",
+    "10 min",
+    "No stairs free",
+    "Stairs had to wait, and started at 10:40. MT 1 had the stairs.",
+  ]
 }
 
 test "saving a slot as it is, or correcting it after departure, blames no crew for its minutes" {

@@ -135,11 +135,23 @@ proof fn stays_fair(
   claim is_fair(after, flight, history, replayed + [link.job])
 }
 
+proof fn spare_time_is_not_charged(
+  before: Ledger,
+  after: Ledger,
+  flight: Flight,
+  history: History,
+  job: Job,
+) {
+  require history.is_true_of(flight) and has_arrived(before, flight, history)
+  require after.continues(before)
+  require after.reached
+    <= max(before.reached, history.end(job) + work_after(flight, history.standard, job))
+  claim after.reached - before.reached <= minutes_past_spare_time(flight, job)
+}
+
 spec fn replay_time(history: History, link: Link, start: Int) -> Int {
-  min(
-    link.ceiling,
-    min(start + history.fair_minutes(link.job), history.end(link.job)) + link.time_after,
-  )
+  end = min(start + history.fair_minutes(link.job), history.end(link.job))
+  history.moved_on(link.job, min(link.ceiling, end + link.time_after), link.lead)
 }
 
 // The least time from a job's start to departure.
@@ -208,6 +220,7 @@ proof fn holds_lead_up_to(
 
   claim ledger.has_reached(replay_time(history, link, time))
 
+  moving_on_stretches_nothing(history, link.job, link.lead)
   if time > waiting_since(flight, history, link.job) {
     prove flight.was_on_hold(link.job, time, time)
   }

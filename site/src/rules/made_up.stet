@@ -1,0 +1,114 @@
+// Finds the minutes of holds that were made up by a job that went ahead during them.
+//
+// The replay leaves sooner for a job's going ahead, which by itself lets off the earliest causes.
+// So it's told which of its minutes were made up on holds. It has those in the turn from the start,
+// and passes over them when it comes to the holds.
+import ./flight { Flight, Hold }
+import ./forecast { Span }
+import ./history { History }
+import ./jobs { Job, needs }
+import ./log { Minute }
+import ./replay { end_of_holds, start_of_holds, waiting_since }
+
+// The minutes through which a hold on this job keeps the replay from leaving. There may be none.
+data Cost { job: Job, from: Minute, until: Minute }
+
+pub fn with_time_made_up(flight: Flight, take history: History) -> History {
+  proved require history.is_true_of(flight)
+  claim result.is_true_of(flight)
+
+  holds = flight.holds.filter(hold => Job.all.any(job => makes_up_on(history, job, hold)))
+  if holds.is_empty() { return history }
+  aheads = Job.all.filter(job => holds.any(hold => makes_up_on(history, job, hold)))
+  var minutes = List<(Minute, Job)>(), turn = history.fair_turn()
+
+  // The minutes that a job spent on hold behind an overtaker are time that it made up, too.
+  for hold in flight.holds {
+    history.leave_out_of_wait(hold.job, chargeable_part(flight, history, hold).0)
+  }
+
+  // The turn if those hadn't gone ahead. What others made up, with no hold, stays made up.
+  as_done = history.fair_turn()
+  in_turn =
+    as_done + history.turn_as_planned() - max(as_done, history.turn_as_planned(ahead: aheads))
+  late_from = max(flight.due_out, history.arrival + in_turn)
+  costs = holds.map(hold => cost_of(flight, history, hold))
+
+  // The cabin, the bags and the fuel are seen to side by side, so each line has its own account.
+  for first in Job.all {
+    invariant history.arrival + turn <= history.end(:closing)
+
+    line = costs.filter(cost => first_in_line(cost.job) == first)
+    held_until = line.map(cost => cost.until).max() else continue
+    prove held_until <= history.end(:closing)
+    made_up = line.map(cost => made_up_after(history, aheads, cost.job)).min() else continue
+
+    // In the planned order, a hold would have cost nothing until it made the aircraft late.
+    var taken = 0
+    for minute in late_from - made_up..held_until {
+      invariant taken == 0 or late_from - made_up + taken <= min(minute, held_until)
+
+      if taken >= made_up { break }
+      costly = line.filter(cost => cost.from <= minute < cost.until)
+      latest = costly.max_by(cost => Int(cost.job)) else continue
+      minutes.push((minute, latest.job))
+      taken += 1
+    }
+
+    // The rest shortens the turn. So does a gain on another line, as far as the holds allow it.
+    turn = max(turn, min(in_turn - made_up, held_until - history.arrival) + taken)
+  }
+
+  history.with_made_up(minutes, turn)
+}
+
+// Whether a job was running during a hold on one that it overtook, or on one which that needs.
+fn makes_up_on(history: History, ahead: Job, hold: Hold) -> Bool {
+  until = min(hold.until, history.start(hold.job))
+  max(hold.since, history.start(ahead)) < min(until, history.end(ahead))
+    and Job.all.any(
+      job => (job == hold.job or needs(job, hold.job)) and history.overtook(ahead, job)
+    )
+}
+
+fn first_in_line(job: Job) -> Job { Job.all.first_where(other => needs(job, other)) else job }
+
+// What going ahead took off the time after a job, and after each of those that held it up.
+fn made_up_after(history: History, aheads: [Job], job: Job) -> Size {
+  left = max(history.time_after(job), history.time_after_as_planned(job, ahead: aheads))
+  made_up = history.time_after_as_planned(job) - left
+  earlier = history.need_behind_overtaker(job) else history.last_awaited(job) else return made_up
+
+  // It needs nothing, so all that it waited for was the job that went ahead.
+  if history.was_overtaken(job, earlier) { return 0 }
+  min(made_up, made_up_after(history, aheads, earlier))
+}
+
+fn cost_of(flight: Flight, history: History, hold: Hold) -> Cost {
+  claim result.until <= history.end(:closing)
+
+  (part, to_go) = chargeable_part(flight, history, hold)
+  Cost { job: hold.job, from: part.start + to_go, until: part.end + to_go }
+}
+
+// The part of a hold that the replay can charge, and how long it is from there to departure.
+fn chargeable_part(flight: Flight, history: History, hold: Hold) -> (Span, Int) {
+  (job, length) = (hold.job, history.fair_length(hold.job))
+  (own_wait, to_go) = (waiting_since(flight, history, job), length + history.time_after(job))
+  end = min(hold.until, min(history.start(job), history.end(job) - length))
+  own = Span { start: max(hold.since, own_wait), end }
+  ahead = history.overtaker(job) else return (own, to_go)
+  if hold.until > own_wait { return (own, to_go) }
+
+  // The hold was over first, so the job that went ahead was still in the way.
+  ready =
+    history.need_behind_overtaker(job).map(it => history.end(it)) else history.free_in_turn(job)
+  behind_until = min(history.fair_end(ahead), own_wait)
+  released = min(behind_until, end_of_holds(flight, job, max(ready, history.start(ahead))))
+  part = Span {
+    start: max(hold.since, start_of_holds(flight, job, ready)),
+    end: min(max(hold.until, ready), released),
+  }
+
+  (part, behind_until - released + max(to_go, history.time_after(ahead)))
+}
