@@ -24,7 +24,8 @@ pub data Forecast {
 
 // The forecast for an aircraft that has the stairs and buses to itself.
 pub fn Forecast.new(flight: Flight, now: Minute) -> Forecast {
-  claim result.is_true_to(flight, now, Waits.none_after(now))
+  claim result.is_true_to(flight, now, Waits())
+  claim result.starts_jobs_promptly(flight, now)
   claim is_checklist_or_quicker(flight, result.spans, max(result.arrival, now), now)
 
   Forecast.of_spans(flight, now, quickest_fit(flight, max(arrival_of(flight, now), now), now).1)
@@ -37,15 +38,36 @@ pub fn order_alone(flight: Flight, now: Minute) -> Order {
 
 // When each job's wait for equipment ends, and when it would if the job were first in turn. Only
 // the second lets another job go ahead, since going ahead can itself lead to a wait.
-pub data Waits { until: PerJob<Minute>, in_turn: PerJob<Minute> }
+pub type Waits { pub readonly until: PerJob<Minute?>, in_turn: PerJob<Minute?> }
+  claim every job: Job {
+    takes_equipment(job) or (@until.of(job) is none and @in_turn.of(job) is none)
+  }
 
-pub fn Waits.none_after(now: Minute) -> Waits {
-  Waits { until: PerJob([now; job_count]), in_turn: PerJob([now; job_count]) }
+const no_waits: PerJob<Minute?> = PerJob([none; job_count])
+
+pub fn Waits.new() -> Waits { Waits { until: no_waits, in_turn: no_waits } }
+
+pub fn Waits.set_until(edit self, job: Job, time: Minute?) {
+  proved require takes_equipment(job)
+
+  @until.of(job) = time
 }
+
+pub fn Waits.set_in_turn(edit self, job: Job, time: Minute) {
+  proved require takes_equipment(job)
+
+  @in_turn.of(job) = time
+}
+
+// The jobs that need stairs or a bus. They're named here, so that the claims don't follow a slip in
+// the code that hands those out.
+pub spec fn takes_equipment(job: Job) -> Bool { job is (:stairs | :unloading | :boarding) }
 
 // The forecast for one order, if the holds and the waits allow that.
 pub fn Forecast.in_order(flight: Flight, now: Minute, order: Order, waits: Waits) -> Forecast? {
-  claim if result is some(forecast) { forecast.is_true_to(flight, now, waits) }
+  claim if result is some(forecast) {
+    forecast.is_true_to(flight, now, waits) and forecast.starts_jobs_promptly(flight, now)
+  }
 
   earliest = max(arrival_of(flight, now), now)
   soonest = soonest_starts(flight, earliest, waits.until)
@@ -88,15 +110,33 @@ pub spec fn Forecast.is_true_to(self, flight: Flight, now: Minute, waits: Waits)
     }
 }
 
+// Each job that needs no stairs or bus starts as soon as the aircraft is in and any hold is over,
+// or else just as a job ends that it needs or may not overlap.
+pub spec fn Forecast.starts_jobs_promptly(self, flight: Flight, now: Minute) -> Bool {
+  here = max(now, flight.arrival() else flight.expected_in)
+  every job: Job {
+    if not takes_equipment(job) and flight.progress(job) is :waiting {
+      (start, at_once) = (@spans.of(job).start, max(here, flight.open_hold(job)?.until else here))
+      start == at_once
+        or (start > at_once and any other: Job {
+          (needs(job, other) or flight.rules().forbids(job, other))
+            and @spans.of(other).end == start
+        })
+    }
+  }
+}
+
 // No job starts before `earliest`, the end of its hold, or the end of its wait for equipment.
-fn soonest_starts(flight: Flight, earliest: Minute, waits: PerJob<Minute>) -> PerJob<Minute> {
+fn soonest_starts(flight: Flight, earliest: Minute, waits: PerJob<Minute?>) -> PerJob<Minute> {
   claim every job: Job {
-    result.of(job) == max(waits.of(job), max(earliest, flight.open_hold(job)?.until else earliest))
+    held = max(earliest, flight.open_hold(job)?.until else earliest)
+    result.of(job) == max(held, waits.of(job) else earliest)
   }
 
-  var soonest = copy waits
+  var soonest = PerJob([earliest; job_count])
   for job in Job.all {
-    soonest.of(job) = max(waits.of(job), max(earliest, flight.open_hold(job)?.until else earliest))
+    held = max(earliest, flight.open_hold(job)?.until else earliest)
+    soonest.of(job) = max(held, waits.of(job) else earliest)
   }
 
   soonest
@@ -160,7 +200,7 @@ spec fn is_checklist_or_quicker(
   earliest: Minute,
   now: Minute,
 ) -> Bool {
-  soonest = soonest_starts(flight, earliest, Waits.none_after(now).until)
+  soonest = soonest_starts(flight, earliest, no_waits)
   in_turn = fit_jobs(flight, Order.checklist(), soonest, now)
   spans == in_turn
     or (spans.of(:closing).end < in_turn.of(:closing).end
@@ -214,11 +254,11 @@ pub fn other_orders(flight: Flight) -> List<(Order, Size)> {
 
 // Of the orders that the holds allow, takes the quickest, and then the one with the fewest swaps.
 fn quickest_fit(flight: Flight, earliest: Minute, now: Minute) -> (Order, PerJob<Span>) {
-  spec held = soonest_starts(flight, earliest, Waits.none_after(now).until)
+  spec held = soonest_starts(flight, earliest, no_waits)
   claim is_sound(flight, result.1, held, held, now)
   claim is_checklist_or_quicker(flight, result.1, earliest, now)
 
-  soonest = soonest_starts(flight, earliest, Waits.none_after(now).until)
+  soonest = soonest_starts(flight, earliest, no_waits)
   in_turn = fit_jobs(flight, Order.checklist(), soonest, now)
   if not Job.all.any(job => is_blocked_at(flight, soonest, job, earliest)) {
     return (Order.checklist(), in_turn)

@@ -74,11 +74,11 @@ test "boarding goes ahead of a late fuel truck if that's quicker, and not in a t
 test "a wait for equipment moves a job, and only one that it would have in turn lets another ahead" {
   flight = arrived(0, rules: nordlys)
   fuel_first = order_alone(flight.held_for_stairs(), 0)
-  var waits = Waits.none_after(0)
-  waits.until.of(:unloading) = 12
+  var waits = Waits()
+  waits.set_until(:unloading, 12)
   expect Forecast.in_order(flight, 0, Order.checklist(), waits)?.times(:unloading) == (12, 20)
   expect Forecast.in_order(flight, 0, fuel_first, waits) is none
-  waits.in_turn.of(:unloading) = 5
+  waits.set_in_turn(:unloading, 5)
   expect Forecast.in_order(flight, 0, fuel_first, waits)?.times(:fueling) == (0, 10)
 }
 

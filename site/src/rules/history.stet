@@ -31,7 +31,9 @@ pub type History {
     if needs(job, needed) { @spans.of(needed).end <= @spans.of(job).start }
   }
   claim is_plan(@rules, @standard)
-  claim every job: Job { are_minutes_before(@made_up.of(job), @spans.of(:closing).end) }
+  claim every job: Job {
+    are_minutes_before(@made_up.of(job), @spans.of(:closing).end)
+  }
   claim @arrival + @turn_with_made_up <= @spans.of(:closing).end
 
 // They're in order, and none is there twice.

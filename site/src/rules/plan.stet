@@ -32,9 +32,28 @@ pub type Plan {
 }
 
 pub fn Plan.new(shift: Shift, now: Minute) -> Plan {
+  // In the forecast that the page shows for a flight, only stairs, unloading and boarding can wait
+  // for equipment. It's found by its id, which no other flight has.
+  claim every at, flight in shift.flights {
+    if every later in at + 1..shift.flights.size { shift.flights[later].id != flight.id } {
+      result.forecasts.has(flight.id)
+        and result.forecast(flight.id).starts_jobs_promptly(flight, now)
+    }
+  }
+
   forecasts = serve(shift, share_out(shift, now))
   var by_id = Map<Int, Forecast>()
-  for at, flight in shift.flights { by_id[flight.id] = forecasts[at] }
+  for at, flight in shift.flights {
+    invariant every done in 0..at {
+      id = shift.flights[done].id
+      if every later in done + 1..at { shift.flights[later].id != id } {
+        by_id.get(id) == forecasts[done]
+      }
+    }
+
+    by_id[flight.id] = forecasts[at]
+  }
+
   loans = loans_of(shift, forecasts)
   Plan { now, stairs: shift.stairs, buses: shift.buses, forecasts: by_id, loans }
 }

@@ -2,7 +2,9 @@
 import ./advice { can_start }
 import ./equipment { Equipment, equipment_for, is_out_for, job_that_frees }
 import ./flight { Flight }
-import ./forecast { Forecast, Span, Waits, order_alone, other_orders, spans_in_order }
+import ./forecast {
+  Forecast, Span, Waits, order_alone, other_orders, spans_in_order, takes_equipment,
+}
 import ./jobs { Job, PerJob, needs }
 import ./log { Minute }
 import ./order { Order }
@@ -28,7 +30,7 @@ fn Pool.expect_back(edit self, time: Minute) {
 }
 
 // A flight that has equipment still to get.
-data Turn {
+type Turn {
   // Its place on the board.
   at: Int,
   order: Order,
@@ -44,8 +46,11 @@ data Turn {
   // Whether the ticks let that job start now, without guessing that something overdue will come.
   is_ready: Bool = false,
 }
+  claim if @next is some(job) { takes_equipment(job) }
 
 fn Turn.get_in_line(edit self, flight: Flight, job: Job, now: Minute) {
+  proved require takes_equipment(job)
+
   var from = max(now, flight.open_hold(job)?.until else now)
   if flight.arrival() is none { from = max(from, flight.expected_in) }
   for other in Job.all {
@@ -74,7 +79,7 @@ fn Apron.new(shift: Shift, now: Minute) -> Apron {
   }
 
   for at, flight in shift.flights {
-    (order, waits) = (order_alone(flight, now), Waits.none_after(now))
+    (order, waits) = (order_alone(flight, now), Waits())
     var turn = Turn { at, order, waits, spans: spans_in_order(flight, now, order, waits) }
     next = takers.first_where(job => flight.progress(job) is :waiting)
     for job in takers {
@@ -98,7 +103,8 @@ fn Apron.pool_for(self, job: Job) -> edit Pool {
   if equipment_for(job) == Equipment.stairs { @stairs } else { @buses }
 }
 
-data Offer { turn: Int, job: Job, time: Minute }
+type Offer { turn: Int, job: Job, time: Minute }
+  claim takes_equipment(@job)
 
 // The next time that equipment is free for a flight that's asking. In the present minute, a job
 // that's ready by the ticks goes first.
@@ -122,9 +128,9 @@ fn Apron.serve(edit self, flights: [Flight], offer: Offer) {
   (job, time, now) = (offer.job, offer.time, @now)
   edit turn = @turns[offer.turn]
   flight = flights[turn.at]
-  if turn.is_first_ask and time > turn.asks_from { turn.waits.in_turn.of(job) = time }
+  if turn.is_first_ask and time > turn.asks_from { turn.waits.set_in_turn(job, time) }
   if time > turn.spans.of(job).start {
-    turn.waits.until.of(job) = time
+    turn.waits.set_until(job, time)
     turn.refit(flight, now)
   }
 
@@ -183,7 +189,7 @@ fn Apron.best_order(self, flights: [Flight], index: Int) -> Order {
 // for its bus. No order that asks for its equipment at the same times can then be quicker.
 fn worth_trying(flight: Flight, in_turn: Turn, now: Minute) -> List<(Order, Size)> {
   var waits = copy in_turn.waits
-  waits.until.of(:boarding) = now
+  waits.set_until(:boarding, none)
   asked = spans_in_order(flight, now, in_turn.order, waits)
   is_all_done = Job.all.all(
     job => job is (:boarding | :closing) or asked.of(job).end <= asked.of(:boarding).start
@@ -212,6 +218,7 @@ fn Apron.play_out(take self, flights: [Flight], take choosing: List<Bool>) -> Li
 // Every flight's forecast, in the board's order, when they all share the stock.
 pub fn share_out(shift: Shift, now: Minute) -> List<Forecast> {
   claim result.size == shift.flights.size
+  claim every at in 0..result.size { result[at].starts_jobs_promptly(shift.flights[at], now) }
   claim every at in 0..result.size {
     any waits: Waits { result[at].is_true_to(shift.flights[at], now, waits) }
   }
@@ -223,7 +230,8 @@ pub fn share_out(shift: Shift, now: Minute) -> List<Forecast> {
     for at, flight in shift.flights {
       invariant if refused.is_empty() {
         forecasts.size == at and every done in 0..at {
-          any waits: Waits { forecasts[done].is_true_to(shift.flights[done], now, waits) }
+          forecasts[done].starts_jobs_promptly(shift.flights[done], now)
+            and any waits: Waits { forecasts[done].is_true_to(shift.flights[done], now, waits) }
         }
       }
 

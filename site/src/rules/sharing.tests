@@ -110,7 +110,7 @@ test "if no other has a choice, a flight that waits takes the quickest of all th
   index = apron.turns.find_where(turn => turn.at == 0) else return
   own = apron.try_order(shift.flights, index, apron.turns[index].order)
   planned = share_out(shift, now)[0]
-  if own.waits.until == Waits.none_after(now).until {
+  if own.waits.until == Waits().until {
     expect planned == Forecast(shift.flights[0], now)
     return
   }
