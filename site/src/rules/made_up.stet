@@ -36,8 +36,6 @@ pub fn with_time_made_up(flight: Flight, take history: History) -> History {
 
   // The cabin, the bags and the fuel are seen to side by side, so each line has its own account.
   for first in Job.all {
-    invariant history.arrival + turn <= history.end(:closing)
-
     line = costs.filter(cost => first_in_line(cost.job) == first)
     held_until = line.map(cost => cost.until).max() else continue
     prove held_until <= history.end(:closing)

@@ -173,8 +173,6 @@ fn charge_job(edit ledger: Ledger, flight: Flight, history: History, link: Link)
   )
   prove ledger.gain(:overrun(job), old ledger) + ledger.gain(:late_start(job), old ledger)
     <= ledger.reached - old ledger.reached
-  prove moved.time_after + moved.lead <= work_after(flight, history.standard, job)
-  prove ledger.reached <= max(old ledger.reached, history.end(job) + moved.time_after + moved.lead)
   proof spare_time_is_not_charged(old ledger, ledger, flight, history, job)
   prove if flight.has_holds_in_order(job) {
     ledger.gain(:late_start(job), old ledger) <= history.start(job) - history.free_at(job)

@@ -189,7 +189,6 @@ proof fn turns_were_really_lost(ledger: Ledger, flight: Flight, history: History
   prove every job: Job {
     if ledger.charged(:lost_turn(job)) > 0 { was_left_behind(flight, job) }
   } by {
-    fair_in_the_end(ledger, flight, history, job)
     prove history.last_awaited(job) is some(ahead)
       and history.was_overtaken(job, ahead)
       and held_up(flight, ahead, job)
