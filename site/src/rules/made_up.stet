@@ -10,8 +10,9 @@ import ./jobs { Job, needs }
 import ./log { Minute }
 import ./replay { end_of_holds, start_of_holds, waiting_since }
 
-// The minutes through which a hold on this job keeps the replay from leaving. There may be none.
-data Cost { job: Job, from: Minute, until: Minute }
+// The part of a hold that the replay can charge, and the minutes through which that keeps the
+// replay from leaving. There may be none.
+data Cost { job: Job, part: Span, from: Minute, until: Minute }
 
 pub fn with_time_made_up(flight: Flight, take history: History) -> History {
   proved require history.is_true_of(flight)
@@ -24,7 +25,7 @@ pub fn with_time_made_up(flight: Flight, take history: History) -> History {
 
   // The minutes that a job spent on hold behind an overtaker are time that it made up, too.
   for hold in flight.holds {
-    history.leave_out_of_wait(hold.job, chargeable_part(flight, history, hold).0)
+    history.leave_out_of_wait(hold.job, cost_of(flight, history, hold).part)
   }
 
   // The turn if those hadn't gone ahead. What others made up, with no hold, stays made up.
@@ -85,28 +86,31 @@ fn made_up_after(history: History, aheads: [Job], job: Job) -> Size {
 fn cost_of(flight: Flight, history: History, hold: Hold) -> Cost {
   claim result.until <= history.end(:closing)
 
-  (part, to_go) = chargeable_part(flight, history, hold)
-  Cost { job: hold.job, from: part.start + to_go, until: part.end + to_go }
-}
-
-// The part of a hold that the replay can charge, and how long it is from there to departure.
-fn chargeable_part(flight: Flight, history: History, hold: Hold) -> (Span, Int) {
   (job, length) = (hold.job, history.fair_length(hold.job))
   (own_wait, to_go) = (waiting_since(flight, history, job), length + history.time_after(job))
-  end = min(hold.until, min(history.start(job), history.end(job) - length))
-  own = Span { start: max(hold.since, own_wait), end }
-  ahead = history.overtaker(job) else return (own, to_go)
-  if hold.until > own_wait { return (own, to_go) }
-
-  // The hold was over first, so the job that went ahead was still in the way.
-  ready =
-    history.need_behind_overtaker(job).map(it => history.end(it)) else history.free_in_turn(job)
-  behind_until = min(history.fair_end(ahead), own_wait)
-  released = min(behind_until, end_of_holds(flight, job, max(ready, history.start(ahead))))
-  part = Span {
-    start: max(hold.since, start_of_holds(flight, job, ready)),
-    end: min(max(hold.until, ready), released),
+  if hold.until <= own_wait and history.overtaker(job) is some(ahead) {
+    return cost_behind(flight, history, hold, ahead, to_go)
   }
 
-  (part, behind_until - released + max(to_go, history.time_after(ahead)))
+  end = min(hold.until, min(history.start(job), history.end(job) - length))
+  part = Span { start: max(hold.since, own_wait), end }
+  Cost { job, part, from: part.start + to_go, until: part.end + to_go }
+}
+
+// The same for a hold that was over while the job that went `ahead` was still in the way.
+fn cost_behind(flight: Flight, history: History, hold: Hold, ahead: Job, to_go: Int) -> Cost {
+  job = hold.job
+  needed = history.need_behind_overtaker(job)
+  ready = needed.map(it => history.end(it)) else history.free_in_turn(job)
+  behind_until = min(history.fair_end(ahead), waiting_since(flight, history, job))
+  released = min(behind_until, end_of_holds(flight, job, max(ready, history.start(ahead))))
+  start = max(hold.since, start_of_holds(flight, job, ready))
+  end = min(max(hold.until, ready), released)
+  still_behind = behind_until - released
+  Cost {
+    job,
+    part: Span { start, end },
+    from: start + still_behind + to_go,
+    until: end + still_behind + max(to_go, history.time_after(ahead)),
+  }
 }

@@ -173,6 +173,15 @@ test "the late arrival keeps its minutes when the time is made up beside the job
     == [(:late_arrival, 10), (:held(:bags_off, :no_crew), 8)]
 }
 
+test "a hold is made up in full when more comes after the job that went ahead than after its own" {
+  var rules = Rules { ..nordlys, apart: nordlys.apart + [(:fueling, :bags_on)] }
+  rules.minutes.of(:cleaning) = 1
+  rules.minutes.of(:boarding) = 5
+  spans = [(5, 8), (17, 25), (0, 14), (25, 26), (7, 17), (17, 33), (31, 36), (36, 39)]
+  holds = [(Job.stairs, Reason.no_stairs, 0, 5), (:unloading, :no_bus, 3, 16)]
+  expect ten_late(spans, holds, rules: rules) == [(:late_arrival, 5), (:late_start(:boarding), 3)]
+}
+
 fn times_of(flight: Flight, job: Job) -> (Minute, Minute) {
   :done(start, end) = flight.progress(job) else panic("it has left")
   (start, end)
