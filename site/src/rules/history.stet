@@ -250,9 +250,11 @@ pub fn History.with_made_up(take self, minutes: [(Minute, Job)], turn: Int) -> H
 fn History.still_to_come(self, job: Job, minutes: [(Minute, Job)]) -> List<Minute> {
   claim are_minutes_before(result, @end(:closing))
 
-  its = Set.of(minutes.filter(it => @leads_to(job, it.1)).map(it => it.0))
+  held = Job.all.filter(other => minutes.any(it => it.1 == other) and @leads_to(job, other))
+  its = minutes.filter(it => held.has(it.1)).map(it => it.0)
+  (some(first), some(last)) = (its.min(), its.max()) else return []
   var later = List<Minute>()
-  for minute in @arrival..@end(:closing) {
+  for minute in first..min(last + 1, @end(:closing)) {
     invariant are_minutes_before(later, minute)
 
     if its.has(minute) { later.push(minute) }
