@@ -112,6 +112,10 @@ test "a hold that was over before fueling started keeps its minutes" {
   later = [(0, 3), (25, 33), (0, 14), (33, 41), (5, 15), (14, 30), (41, 59), (59, 62)]
   expect ten_late(later, [(:unloading, :breakdown, 3, 5), (:unloading, :no_bus, 5, 25)])
     == [(:late_arrival, 10), (:held(:unloading, :breakdown), 2), (:held(:unloading, :no_bus), 10)]
+
+  apart = [(0, 3), (25, 33), (0, 14), (33, 41), (6, 16), (14, 30), (41, 59), (59, 62)]
+  expect ten_late(apart, [(:unloading, :breakdown, 3, 5), (:unloading, :no_bus, 7, 25)])
+    == [(:late_arrival, 10), (:held(:unloading, :breakdown), 2), (:held(:unloading, :no_bus), 10)]
 }
 
 test "one that began once fueling had ended has nothing made up on it" {
