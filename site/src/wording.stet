@@ -29,6 +29,7 @@ pub fn explain_fault(fault: Fault) -> Text {
     :too_soon(job, needed) => "{job.label} can't start before the end of {lower(needed)}."
     :overlap(a, b) => "The airline doesn't let {lower(a)} overlap {lower(b)}."
     :unfinished(job) => "The aircraft can't leave before the end of {lower(job)}."
+    :always_needed(job) => "{job.label} is always needed."
   }
 }
 

@@ -45,6 +45,7 @@ pub type Refusal = already_ticked | rule_in_use(Job, Job) | name_taken
 pub fn Flight.rules(self) -> read Rules { @log.rules }
 pub fn Flight.progress(self, job: Job) -> Progress { @log.progress(job) }
 pub fn Flight.planned(self, job: Job) -> Int { @log.rules.minutes.of(job) }
+pub fn Flight.needs_fuel(self) -> Bool { @progress(:fueling) is not :not_needed }
 pub fn Flight.arrival(self) -> Minute? { @log.times.arrival }
 pub fn Flight.departure(self) -> Minute? { @log.times.departure }
 
@@ -127,6 +128,19 @@ pub fn Flight.depart(edit self, now: Minute) {
   @correct(Times { ..@log.times, departure: now })
 }
 
+// Marks the flight "No fuel needed".
+pub fn Flight.drop_fueling(edit self, now: Minute) {
+  if @progress(:fueling) is not :waiting { fail Refusal.already_ticked }
+  @tick(:fueling, :not_needed)
+  @lift_hold(:fueling, now)
+}
+
+// Takes that mark off. The log refuses this once closing up has started.
+pub fn Flight.restore_fueling(edit self) {
+  if @needs_fuel() { fail Refusal.already_ticked }
+  @tick(:fueling, :waiting)
+}
+
 fn Flight.tick(edit self, job: Job, progress: Progress) {
   var times = copy @log.times
   times.jobs.of(job) = progress
@@ -165,7 +179,7 @@ pub fn Flight.hold(edit self, job: Job, reason: Reason, until: Minute, now: Minu
     }
   }
 
-  if @progress(job) is :done(_, _) { fail Refusal.already_ticked }
+  if not @progress(job).is_unfinished() { fail Refusal.already_ticked }
   if @open_hold(job)?.reason != reason { @lift_hold(job, now) }
   since = @open_hold(job)?.since else now
   @holds.retain(hold => hold.job != job or not hold.is_open)
@@ -213,7 +227,7 @@ fn Flight.add_past_hold(edit self, job: Job, reason: Reason, since: Minute, unti
 
 // Once two jobs have both started, the rule between them is history, and the delay is traced by it.
 pub fn Flight.has_used_rule(self, a: Job, b: Job) -> Bool {
-  @progress(a) is not :waiting and @progress(b) is not :waiting
+  @progress(a).start() is not none and @progress(b).start() is not none
 }
 
 pub fn Flight.change_rules(edit self, rules: Rules) {

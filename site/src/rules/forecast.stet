@@ -400,10 +400,12 @@ fn is_placed(flight: Flight, order: Order, job: Job, count: Int) -> Bool {
 }
 
 // A job that's overdue is expected to end at any moment, unless its hold has a better estimate.
+// One that isn't needed takes no time as the aircraft comes in, which is in no other's way.
 fn ticked_span(flight: Flight, job: Job, now: Minute) -> Span {
   match flight.progress(job) {
     :waiting => Span { start: now, end: now }
     :done(start, end) => Span { start, end }
+    :not_needed => Span { start: arrival_of(flight, now), end: arrival_of(flight, now) }
     :running(start) => {
       expected = flight.open_hold(job)?.until else (start + flight.planned(job))
       Span { start, end: max(start, max(expected, now)) }
@@ -443,7 +445,7 @@ fn first_gap(flight: Flight, order: Order, spans: PerJob<Span>, job: Job, soones
 
 // Whether `job` is due to start at the very minute that the unfinished job `other` lets it.
 fn Forecast.waits_for(self, flight: Flight, job: Job, other: Job) -> Bool {
-  are_pending = flight.progress(job) is :waiting and flight.progress(other).end() is none
+  are_pending = flight.progress(job) is :waiting and flight.progress(other).is_unfinished()
   are_pending and flight.rules().links(job, other) and @spans.of(other).end == @spans.of(job).start
 }
 
@@ -456,7 +458,7 @@ pub fn Forecast.awaited_by(self, flight: Flight, job: Job) -> Job? {
 pub fn Forecast.critical_path(self, flight: Flight) -> List<Job> {
   claim result.is_empty() == (flight.progress(:closing).end() is not none)
   claim if not result.is_empty() { result[0] == :closing }
-  claim every job in result { flight.progress(job).end() is none }
+  claim every job in result { flight.progress(job).is_unfinished() }
   claim every at in 1..result.size { @waits_for(flight, result[at - 1], result[at]) }
   claim every at in 1..result.size {
     flight.rules().links(result[at - 1], result[at])
@@ -486,7 +488,7 @@ pub fn Forecast.holdup(self, flight: Flight) -> Job? {
   claim (result is none)
     == (flight.arrival() is none or flight.progress(:closing).end() is not none)
   claim if result is some(job) {
-    flight.progress(job).end() is none and job == @critical_path(flight).last()
+    flight.progress(job).is_unfinished() and job == @critical_path(flight).last()
   }
 
   if flight.arrival() is none { return none }

@@ -5,11 +5,11 @@ import ./jobs { Job, PerJob, job_count, needs }
 // A time, in whole minutes since 1970.
 pub type Minute = Int
 
-pub type Progress = waiting | running(start: Minute) | done(start: Minute, end: Minute)
+pub type Progress = waiting | running(start: Minute) | done(start: Minute, end: Minute) | not_needed
 
 pub fn Progress.start(self) -> Minute? {
   match self {
-    :waiting => none
+    :waiting | :not_needed => none
     :running(start) | :done(start, _) => start
   }
 }
@@ -18,7 +18,12 @@ pub fn Progress.end(self) -> Minute? {
   if self is :done(_, end) { end } else { none }
 }
 
-pub fn Progress.is_done_by(self, time: Minute) -> Bool { self is :done(_, end) and end <= time }
+// A job that isn't needed counts as done from the first, so that nothing waits for it.
+pub fn Progress.is_done_by(self, time: Minute) -> Bool {
+  self is :not_needed or (self is :done(_, end) and end <= time)
+}
+
+pub fn Progress.is_unfinished(self) -> Bool { self is (:waiting | :running(_)) }
 
 // Times that nothing has checked yet.
 pub data Times {
@@ -34,6 +39,7 @@ pub type Fault =
   | too_soon(job: Job, needed: Job)
   | overlap(Job, Job)
   | unfinished(Job)
+  | always_needed(Job)
 
 pub type Log { pub readonly rules: Rules, pub readonly times: Times }
   claim is_lawful(@rules, @times)
@@ -55,7 +61,7 @@ pub spec fn is_lawful(rules: Rules, times: Times) -> Bool {
   }
 }
 
-// A job starts once the aircraft is in, and is done before it leaves.
+// A job starts once the aircraft is in, and is done before it leaves. Only fueling can be left out.
 spec fn is_within_turn(times: Times, job: Job) -> Bool {
   match times.jobs.of(job) {
     :waiting => times.departure is none
@@ -63,6 +69,7 @@ spec fn is_within_turn(times: Times, job: Job) -> Bool {
       times.arrival is some(arrival) and arrival <= start and times.departure is none
     :done(start, end) =>
       times.arrival is some(arrival) and arrival <= start <= end <= (times.departure else end)
+    :not_needed => job == :fueling
   }
 }
 
@@ -94,6 +101,7 @@ fn check_job(times: Times, job: Job) {
   claim succeeds == is_within_turn(times, job)
 
   progress = times.jobs.of(job)
+  if progress is :not_needed and job != :fueling { fail Fault.always_needed(job) }
   if times.departure is some(departure) and not progress.is_done_by(departure) {
     fail Fault.unfinished(job)
   }

@@ -39,3 +39,15 @@ test "incompatible jobs may go in either order, but not together" {
 test "an aircraft doesn't leave with a job unfinished" {
   expect Log(meltemi, times_with([], departure: 140)) fails :unfinished(:stairs)
 }
+
+test "an aircraft can leave without fueling, but not without any other job" {
+  for job in Job.all {
+    var times = times_with(Job.all.map(it => (it, Progress.done(100, 100))), departure: 100)
+    times.jobs.of(job) = :not_needed
+    if job == :fueling {
+      _ = Log(meltemi, times)
+    } else {
+      expect Log(meltemi, times) fails Fault.always_needed(_)
+    }
+  }
+}

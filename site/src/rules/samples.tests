@@ -43,6 +43,8 @@ pub type Step =
   | hold(Job, Reason, Few)
   | lift(Job)
   | call(Job)
+  | drop_fueling
+  | restore_fueling
 
 // Any set of rules at all.
 pub fn rules_from(lengths: [Few; 8], apart: List<(Job, Job)>) -> Rules {
@@ -60,6 +62,8 @@ pub fn take_step(edit flight: Flight, edit now: Minute, step: Step) {
     :hold(job, reason, minutes) => flight.hold(job, reason, now + minutes, now) catch _ {}
     :lift(job) => flight.lift_hold(job, now)
     :call(job) => flight.call_crew(job)
+    :drop_fueling => flight.drop_fueling(now) catch _ {}
+    :restore_fueling => flight.restore_fueling() catch _ {}
   }
 }
 

@@ -103,6 +103,7 @@ view JobRow(flight: Flight, forecast: Forecast, job: Job, is_prompted: Bool) {
         "End"
       </TickButton>
       :done(_, end) => <Ticked time={end}/>
+      :not_needed => {}
     }
     <JobTrack
       flight={flight}
@@ -154,6 +155,7 @@ fn status(flight: Flight, forecast: Forecast, job: Job) -> Text {
   planned = flight.planned(job)
   match flight.progress(job) {
     :done(start, end) => "Took {end - start} of {planned} min"
+    :not_needed => "Not needed"
     :running(start) => {
       left = start + planned - forecast.now
       if left < 0 { "{-left} min over" } else { "{left} min left" }
