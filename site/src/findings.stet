@@ -3,7 +3,7 @@ import ./rules/blame { divide_delay }
 import ./rules/clock { WallClock }
 import ./rules/equipment { equipment_for }
 import ./rules/flight { Flight, delay_of }
-import ./rules/forecast { standard_turn }
+import ./rules/forecast { standard_turn_of }
 import ./rules/history { History }
 import ./rules/jobs { Job }
 import ./rules/ledger { Cause }
@@ -58,7 +58,7 @@ fn detail_of(
   minutes: Int,
 ) -> Text {
   match cause {
-    :tight_schedule => "It allows {flight.due_out - flight.due_in} min for a turn of {standard_turn(flight.rules()).ready}."
+    :tight_schedule => "It allows {flight.due_out - flight.due_in} min for a turn of {standard_turn_of(flight).ready}."
     :late_arrival => {
       late = history.arrival - flight.due_in
       "It came in {late} min late{forgiven(late, minutes)}."

@@ -1,4 +1,5 @@
 import ./rules/flight { Hold, Slot }
+import ./rules/forecast { standard_turn }
 import ./rules/samples { Few, as_it_was, departed, play_out, rules_from, with_slots }
 
 test "each kind of cause is explained with its own times" {

@@ -12,7 +12,7 @@ import ./by_the_log {
   quickest_in_any_order, quickest_turn, slot_minutes_before, is_slots_minute, was_left_behind,
 }
 import ./flight { Flight, Reason, Slot }
-import ./forecast { Span, standard_turn }
+import ./forecast { Span, standard_turn_of }
 import ./history { History }
 import ./jobs { Job, PerJob, needs }
 import ./ledger { Cause, Ledger, is_within, minutes_within }
@@ -109,7 +109,7 @@ pub fn divide_delay(flight: Flight) -> Map<Cause, Int> {
 
   // So a schedule that has room for the turn is never blamed. And in the simplest case, the airline
   // is told just how late its aircraft came in, less that schedule's spare time.
-  spec spare = flight.due_out - flight.due_in - standard_turn(flight.rules()).ready
+  spec spare = flight.due_out - flight.due_in - standard_turn_of(flight).ready
   claim if spare >= 0 { not result.has(:tight_schedule) }
   claim if flight.arrival() is some(arrival) and flight.departure() is some(left) {
     if spare >= 0

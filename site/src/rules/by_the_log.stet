@@ -2,7 +2,7 @@
 // and none of it calls the code that divides a delay.
 import ./airline { Rules }
 import ./flight { Flight, Reason, minutes_held }
-import ./forecast { Span, standard_turn }
+import ./forecast { Span, standard_turn_of }
 import ./jobs { Job, PerJob, needs }
 
 // A slot's minutes run from the forecast when it was given, until it or any later entry comes. The
@@ -95,7 +95,7 @@ pub spec fn held_up(flight: Flight, job: Job, next: Job) -> Bool {
 // `next` was held up by a job that the plan has after it, and `job` ended last of those it needs.
 pub spec fn held_up_overtaken(flight: Flight, job: Job, next: Job) -> Bool {
   end = flight.progress(job).end() else return false
-  plan = standard_turn(flight.rules()).spans
+  plan = standard_turn_of(flight).spans
   needs(next, job)
     and (every other: Job {
       if needs(next, other) { flight.progress(other).is_done_by(end) }
@@ -108,7 +108,7 @@ pub spec fn held_up_overtaken(flight: Flight, job: Job, next: Job) -> Bool {
 pub spec fn was_left_behind(flight: Flight, job: Job) -> Bool {
   opaque
 
-  plan = standard_turn(flight.rules()).spans
+  plan = standard_turn_of(flight).spans
   any ahead: Job {
     held_up(flight, ahead, job) and plan.of(job).start < plan.of(ahead).start
   }
@@ -126,7 +126,7 @@ pub spec fn delay_before(flight: Flight, time: Int) -> Int {
 pub spec fn is_delay_with_no_slips(flight: Flight, start: Int, minutes: Int) -> Bool {
   delay_before(flight, start + quickest_turn(flight))
     <= minutes
-    <= delay_before(flight, start + standard_turn(flight.rules()).ready)
+    <= delay_before(flight, start + standard_turn_of(flight).ready)
 }
 
 // A job's planned minutes, or fewer if it took fewer.
@@ -142,11 +142,11 @@ pub spec fn quickest_turn(flight: Flight) -> Int {
   opaque
 
   claim if kept_planned_order(flight) {
-    result >= standard_turn(flight.rules()).ready - minutes_made_up(flight)
+    result >= standard_turn_of(flight).ready - minutes_made_up(flight)
   }
 
   if not kept_planned_order(flight) { return quickest_in_any_order(flight) }
-  max(quickest_in_any_order(flight), standard_turn(flight.rules()).ready - minutes_made_up(flight))
+  max(quickest_in_any_order(flight), standard_turn_of(flight).ready - minutes_made_up(flight))
 }
 
 // The cabin, the bags and the fuel each have to be seen to before closing up.
@@ -165,13 +165,15 @@ pub spec fn minutes_made_up(flight: Flight) -> Int {
 
 pub spec fn kept_planned_order(flight: Flight) -> Bool {
   every job: Job, later: Job {
-    if is_planned_to_wait(flight.rules(), later, job) { waited_for(flight, later, job) }
+    if is_planned_to_wait(flight, later, job) { waited_for(flight, later, job) }
   }
 }
 
-pub spec fn is_planned_to_wait(rules: Rules, job: Job, earlier: Job) -> Bool {
-  plan = standard_turn(rules).spans
-  rules.links(job, earlier) and plan.of(earlier).end <= plan.of(job).start
+pub spec fn is_planned_to_wait(flight: Flight, job: Job, earlier: Job) -> Bool {
+  plan = standard_turn_of(flight).spans
+  flight.progress(earlier) is not :not_needed
+    and flight.rules().links(job, earlier)
+    and plan.of(earlier).end <= plan.of(job).start
 }
 
 // Whether a job ran over by `minutes` while a job on the way to departure was waiting for it, and
@@ -199,7 +201,7 @@ pub spec fn minutes_past_spare_time(flight: Flight, job: Job) -> Int {
   claim result >= 0
 
   (some(arrival), some(end)) = (flight.arrival(), flight.progress(job).end()) else return 0
-  leaves = end + work_after(flight, standard_turn(flight.rules()).spans, job)
+  leaves = end + work_after(flight, standard_turn_of(flight).spans, job)
   max(0, leaves - max(flight.due_out, arrival + quickest_turn(flight)))
 }
 

@@ -44,10 +44,13 @@ pub type Refusal = already_ticked | rule_in_use(Job, Job) | name_taken
 
 pub fn Flight.rules(self) -> read Rules { @log.rules }
 pub fn Flight.progress(self, job: Job) -> Progress { @log.progress(job) }
-pub fn Flight.planned(self, job: Job) -> Int { @log.rules.minutes.of(job) }
 pub fn Flight.needs_fuel(self) -> Bool { @progress(:fueling) is not :not_needed }
 pub fn Flight.arrival(self) -> Minute? { @log.times.arrival }
 pub fn Flight.departure(self) -> Minute? { @log.times.departure }
+
+pub fn Flight.planned(self, job: Job) -> Int {
+  if @progress(job) is :not_needed { 0 } else { @log.rules.minutes.of(job) }
+}
 
 // How late the aircraft left. It's 0 if it was on time or early, or is still here.
 pub fn Flight.delay(self) -> Int {

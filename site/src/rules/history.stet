@@ -3,12 +3,13 @@
 import ./airline { Rules }
 import ./by_the_log { planned_work_after }
 import ./flight { Flight }
-import ./forecast { Span, is_plan, standard_turn }
+import ./forecast { Span, is_plan, standard_turn_of }
 import ./jobs { Job, PerJob, job_count, needs }
 import ./log { Minute }
 
 pub type History {
   pub readonly rules: Rules,
+  pub readonly needs_fuel: Bool,
   pub readonly arrival: Minute,
   pub readonly departure: Minute,
   spans: PerJob<Span>,
@@ -30,7 +31,7 @@ pub type History {
   claim every job: Job, needed: Job {
     if needs(job, needed) { @spans.of(needed).end <= @spans.of(job).start }
   }
-  claim is_plan(@rules, @standard)
+  claim is_plan(@rules, @needs_fuel, @standard)
   claim every job: Job {
     are_minutes_before(@made_up.of(job), @spans.of(:closing).end)
   }
@@ -53,34 +54,44 @@ pub fn History.of(flight: Flight) -> History? {
   arrival = flight.arrival() else panic("a log has no departure without an arrival")
   var spans = PerJob([Span { start: arrival, end: arrival }; job_count])
   for job in Job.all {
+    if flight.progress(job) is :not_needed { continue }
     :done(start, end) = flight.progress(job) else panic("a log has no departure with a job to do")
     spans.of(job) = Span { start, end }
   }
 
   History {
     rules: flight.rules(),
+    needs_fuel: flight.needs_fuel(),
     arrival,
     departure,
     spans,
-    standard: standard_turn(flight.rules()).spans,
+    standard: standard_turn_of(flight).spans,
   }
 }
 
 pub spec fn History.is_true_of(self, flight: Flight) -> Bool {
   @rules == flight.rules()
-    and standard_turn(flight.rules()) returns _
-    and @standard == standard_turn(flight.rules()).spans
+    and @needs_fuel == flight.needs_fuel()
+    and standard_turn_of(flight) returns _
+    and @standard == standard_turn_of(flight).spans
     and flight.arrival() == @arrival
     and flight.departure() == @departure
-    and every job: Job { flight.progress(job) == :done(@start(job), @end(job)) }
+    and every job: Job {
+      if @was_done(job) { flight.progress(job) == :done(@start(job), @end(job)) }
+    }
 }
 
 pub fn History.start(self, job: Job) -> Minute { @spans.of(job).start }
 pub fn History.end(self, job: Job) -> Minute { @spans.of(job).end }
 
+// Fueling that wasn't needed has an empty span at the arrival. It follows no job, and none follows
+// it, so it's never on the chain.
+pub fn History.was_done(self, job: Job) -> Bool { @needs_fuel or job != :fueling }
+
 // Whether `job` couldn't have started before `earlier` ended, in the order that they were done.
 // Jobs that were ticked on and off in the same minute count as done down the checklist.
 pub fn History.followed(self, job: Job, earlier: Job) -> Bool {
+  if not @was_done(job) or not @was_done(earlier) { return false }
   is_in_order = @start(earlier) < @end(job) or Int(earlier) < Int(job)
   @rules.links(job, earlier) and @end(earlier) <= @start(job) and is_in_order
 }

@@ -82,7 +82,11 @@ spec fn is_in_step(rules: Rules, times: Times, job: Job, other: Job) -> Bool {
   not rules.forbids(job, other) or times.jobs.of(job).is_done_by(other_start)
 }
 
-pub fn Log.blank(take rules: Rules) -> Log { Log { rules, times: Times {} } }
+pub fn Log.blank(take rules: Rules, needs_fuel: Bool = true) -> Log {
+  var times = Times {}
+  if not needs_fuel { times.jobs.of(:fueling) = :not_needed }
+  Log { rules, times }
+}
 
 // Every tick and every correction goes through here. It fails with a Fault.
 pub fn Log.new(take rules: Rules, take times: Times) -> Log {

@@ -1,13 +1,23 @@
 // Flights that are marked "No fuel needed". Minute 0 is 10:00.
+import ../day { totals }
+import ../findings { findings, report_text }
 import ./advice { call_time, prompts, slot_advice }
 import ./airline { Rules, hopper, meltemi, nordlys }
 import ./aprons { Morning, Scramble, morning_of }
+import ./blame { divide_delay }
+import ./clock { WallClock }
 import ./flight { Flight, Hold, Refusal }
 import ./forecast { Forecast }
+import ./history { History }
 import ./jobs { Job }
 import ./log { Fault, Log, Minute, Progress }
-import ./plan { Plan }
-import ./samples { Few, Step, arrived, inbound, rules_from, take_step }
+import ./plain_split { plain_split, tally }
+import ./samples {
+  Few, Snags, Step, Turn, arrived, departed, inbound, order_from, planned_order, play_out,
+  rules_from, take_step,
+}
+
+const athens = WallClock { offset: 600 }
 
 // The first of these flights is marked at 09:50.
 fn marked(flights: [(Rules, Minute, Minute)]) -> Morning {
@@ -39,7 +49,24 @@ test "case 2: the truck is never called, and boarding follows cleaning" {
     expect morning.prompted(1).has(:closing) == (now == 37)
   }
 
-  expect morning.departures() == [40]
+  expect morning.departures() == [40] and morning.report(1).is_empty()
+}
+
+test "case 3: a late arrival is measured against the turn without fueling" {
+  var morning = Morning { ..marked([(nordlys, 0, 50)]), ends: [(1, :cleaning, 38)] }
+  morning.shift.flight(1).expected_in = 15
+  morning.run_to(70)
+  expect morning.departures() == [59]
+  expect morning.report(1) == ["Late arrival 5", "Cleaning overran 4"]
+}
+
+test "case 4: so is a tight schedule" {
+  var morning = marked([(nordlys, 0, 35)])
+  morning.run_to(50)
+  expect report_text(morning.shift.flight(1), athens).lines() == [
+    "NL 1, due out 10:35. Left 5 min late.",
+    "5 min: Schedule too tight. It allows 35 min for a turn of 40.",
+  ]
 }
 
 test "case 5: the mark ends a hold on fueling, and that stays ended" {
@@ -62,6 +89,19 @@ test "case 5: the mark ends a hold on fueling, and that stays ended" {
   expect morning.departures() == [40]
 }
 
+test "case 6: the next flight has the stairs sooner, and is fueled as usual" {
+  var morning = morning_of([(nordlys, 0, 50), (meltemi, 30, 70)], stairs: 1, buses: 2)
+  morning.run_to(-10)
+  expect morning.ready(2) == 90
+  morning.shift.flight(1).drop_fueling(-10)
+  expect morning.ready(2) == 80
+  morning.run_to(30)
+  expect morning.prompted(2) == [:bags_off, :fueling]
+  morning.run_to(90)
+  expect morning.times(2, :stairs).0 == 40 and morning.departures() == [40, 80]
+  expect morning.report(2) == ["No stairs free 10 NL 1 had the stairs."]
+}
+
 test "case 7: fueling that's needed after all is prompted, and reported as late" {
   var morning = marked([(meltemi, 0, 40)])
   morning.run_to(15)
@@ -81,6 +121,20 @@ test "case 8: the mark is refused once fueling has started, and stays once closi
   var morning = marked([(meltemi, 0, 40)])
   morning.run_to(38)
   expect morning.shift.flight(1).restore_fueling() fails Fault.too_soon(:closing, :fueling)
+}
+
+test "a wait for a truck that turned out not to be needed isn't the fuel company's" {
+  var morning = morning_of([(nordlys, 0, 40)])
+  morning.run_to(19)
+  morning.shift.flight(1).hold(:fueling, :no_truck, 30, 19)
+  morning.shift.flight(1).hold(:boarding, :no_crew, 22, 19)
+  morning.now = 27
+  morning.shift.flight(1).lift_hold(:boarding, 22)
+  morning.shift.flight(1).drop_fueling(27)
+  morning.run_to(60)
+  expect morning.report(1) == ["Crew busy elsewhere 3", "Boarding started late 5"]
+  expect totals(morning.shift.flights_with_waits()).map(total => total.title)
+    == ["Boarding started late", "Crew busy elsewhere"]
 }
 
 test "a marked flight's fueling can't be started or put on hold" {
@@ -166,4 +220,50 @@ test "taking the mark off leaves a flight as if it had never had it, whatever wa
 
   flight.restore_fueling()
   expect flight == never_marked
+}
+
+// Any finished turn that left fueling out, in any order or in the planned one.
+fn without_fueling(turn: Turn, snags: Snags, is_in_order: Bool = false) -> Flight {
+  rules = rules_from(turn.planned, turn.apart)
+  model = with_token_fueling(inbound(rules: rules)).rules()
+  order = if is_in_order { planned_order(model) } else { order_from(turn.choices) }
+  var waits = turn.waits.map(it => Int(it)), lengths = turn.taken.map(it => it + Int(is_in_order))
+  (waits[Int(Job.fueling)], lengths[Int(Job.fueling)]) = (0, 0)
+  spans = play_out(model, turn.arrival, order, waits, lengths)
+  due_out = Forecast(inbound(rules: model), 0).ready + turn.allowed - 5
+  var flight = snags.added_to(
+    departed(turn.arrival, spans, spans[7].1 + turn.push, rules: model, due_out: due_out)
+  )
+
+  // Fueling's holds are moved into the turn, where they could be taken for a cause.
+  for edit hold in flight.holds {
+    if hold.job == :fueling {
+      hold = Hold { ..hold, since: hold.since + 30, until: hold.until + 30 }
+    }
+  }
+
+  var times = copy flight.log.times
+  times.jobs.of(:fueling) = :not_needed
+  flight.log = Log(rules, times)
+  flight
+}
+
+test "by any rules and in any order, the report is that of a turn whose fueling was in nothing's way" (
+  turn: Turn,
+  snags: Snags,
+) {
+  flight = without_fueling(turn, snags)
+  model = with_token_fueling(flight)
+  expect report_text(flight, athens) == report_text(model, athens)
+  expect History.of(flight)?.chain() == History.of(model)?.chain()
+  expect divide_delay(flight).all((cause, _) => cause.job() != Job.fueling)
+}
+
+test "in the planned order, each of a marked flight's minutes goes where the plain model puts it" (
+  turn: Turn,
+  snags: Snags,
+) {
+  flight = without_fueling(turn, snags, is_in_order: true)
+  expect divide_delay(flight).map((cause, minutes) => (cause, minutes))
+    == tally(plain_split(with_token_fueling(flight)))
 }
