@@ -202,6 +202,11 @@ pub fn Flight.lift_hold(edit self, job: Job, now: Minute) {
   }
 }
 
+// The fuel company doesn't answer for a flight that it never served, whichever job was on hold.
+pub fn Flight.reported_hold(self, hold: Hold) -> Hold {
+  if hold.reason == :no_truck and not @needs_fuel() { Hold { ..hold, reason: :other } } else { hold }
+}
+
 pub fn Flight.add_holds(edit self, holds: [Hold]) {
   @holds.extend(holds)
   @holds.sort_by(hold => hold.since)

@@ -137,6 +137,21 @@ test "a wait for a truck that turned out not to be needed isn't the fuel company
     == ["Boarding started late", "Crew busy elsewhere"]
 }
 
+test "nor is another job's hold for the truck, unless the flight is fueled after all" {
+  var morning = morning_of([(meltemi, 0, 40)])
+  morning.run_to(5)
+  morning.shift.flight(1).hold(:boarding, :no_truck, 28, 5)
+  morning.shift.flight(1).drop_fueling(5)
+  var fueled = copy morning
+  fueled.shift.flight(1).restore_fueling()
+
+  morning.run_to(60)
+  expect morning.report(1) == ["Another reason 6"]
+  expect totals(morning.shift.flights_with_waits()).map(total => total.title) == ["Another reason"]
+  fueled.run_to(60)
+  expect fueled.report(1) == ["No fuel truck 6"]
+}
+
 test "a marked flight's fueling can't be started or put on hold" {
   var flight = arrived(0)
   flight.drop_fueling(0)

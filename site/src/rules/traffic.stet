@@ -29,7 +29,11 @@ fn is_held(holds: [Hold], job: Job, minute: Minute) -> Bool {
 // since it changes with the other flights' ticks.
 pub fn Traffic.with_waits(self, take flight: Flight) -> Flight {
   claim result == Flight { ..old flight, holds: result.holds }
-  claim every hold in old flight.holds { result.holds.has(hold) }
+  claim every hold in old flight.holds { result.holds.has((old flight).reported_hold(hold)) }
+
+  if not flight.needs_fuel() {
+    flight.holds = flight.holds.map(hold => flight.reported_hold(hold))
+  }
 
   flight.add_holds(@waits(flight))
   flight
