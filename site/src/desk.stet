@@ -136,6 +136,8 @@ pub type Tick =
   | finish(Job)
   | call(Job)
   | lift(Job)
+  | drop_fueling
+  | restore_fueling
   | depart
   | serve_first(Bool)
 
@@ -148,6 +150,8 @@ pub fn tick(id: Int, ticked: Tick) {
     :finish(job) => it.flight(id).finish(job, time)
     :call(job) => it.flight(id).call_crew(job)
     :lift(job) => it.flight(id).lift_hold(job, time)
+    :drop_fueling => it.flight(id).drop_fueling(time)
+    :restore_fueling => it.flight(id).restore_fueling()
     :depart => it.flight(id).depart(time)
     :serve_first(is_first) => it.mark(id, is_first)
   }) catch problem {

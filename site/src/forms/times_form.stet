@@ -49,6 +49,7 @@ fn Draft.times(self, flight: Flight) -> Times {
 }
 
 fn Draft.progress(self, job: Job, logged: Progress, near: Minute) -> Progress {
+  if logged is :not_needed { return logged }
   start = @starts.of(job).read("{job.label} start", logged.start(), near)
   end = @ends.of(job).read("{job.label} end", logged.end(), near)
   match (start, end) {
@@ -78,6 +79,11 @@ pub view TimesForm(flight: Flight) {
       <span></span>
       for job in Job.all {
         <span>{job.label}</span>
+        if flight.progress(job) is :not_needed {
+          <span class="muted">"Not needed"</span>
+          <span></span>
+          continue
+        }
         // allow(old-index): A job's place never changes.
         <TimeField
           aria-label="{job.label} start"

@@ -89,8 +89,8 @@ view JobRow(flight: Flight, forecast: Forecast, job: Job, is_prompted: Bool) {
       </TickButton>
     } else if @progress is :waiting {
       <Expected time={@span.start}/>
-    } else {
-      <Ticked time={@span.start}/>
+    } else if @progress.start() is some(start) {
+      <Ticked time={start}/>
     }
     match @progress {
       :waiting => <Expected time={@span.end}/>
@@ -112,7 +112,10 @@ view JobRow(flight: Flight, forecast: Forecast, job: Job, is_prompted: Bool) {
       job={job}
       is_key={key_jobs(flight, forecast).has(job)}
     />
-    if @progress.end() is none { <JobMenu flight={flight} job={job}/> }
+    if @progress.is_unfinished()
+        or (@progress is :not_needed and flight.progress(:closing) is :waiting) {
+      <JobMenu flight={flight} job={job}/>
+    }
   </li>
 }
 
@@ -135,9 +138,24 @@ view JobMenu(flight: Flight, job: Job) {
           </menus.MenuItem>
         }
       }
-      <menus.MenuItem on.click={form.open(:hold(job))}>
-        if flight.progress(job) is :waiting { "It can't start yet…" } else { "It's running late…" }
-      </menus.MenuItem>
+      if flight.progress(job) is :not_needed {
+        <menus.MenuItem on.click={desk.tick(flight.id, :restore_fueling)}>
+          "Fuel needed after all"
+        </menus.MenuItem>
+      } else {
+        <menus.MenuItem on.click={form.open(:hold(job))}>
+          if flight.progress(job) is :waiting {
+            "It can't start yet…"
+          } else {
+            "It's running late…"
+          }
+        </menus.MenuItem>
+      }
+      if job == :fueling and flight.progress(job) is :waiting {
+        <menus.MenuItem on.click={desk.tick(flight.id, :drop_fueling)}>
+          "No fuel needed"
+        </menus.MenuItem>
+      }
     </menus.Menu>
   </div>
 }

@@ -35,6 +35,7 @@ type Stretch = held | worked | over | ahead
 data Bar { stretch: Stretch, from: Minute, to: Minute }
 
 fn bars(flight: Flight, forecast: Forecast, job: Job) -> List<Bar> {
+  if flight.progress(job) is :not_needed { return [] }
   span = forecast.spans.of(job)
   worked_until = flight.progress(job).end() else forecast.now.clamp(span.start, span.end)
   planned_end = min(span.start + flight.planned(job), worked_until)

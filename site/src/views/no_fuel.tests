@@ -1,0 +1,163 @@
+// "No fuel needed", as the coordinator sees it.
+import json
+import test_tabs { BrowserTab, css, open_tab, wait }
+import ../rules/airline { meltemi, nordlys }
+import ../rules/log { Minute }
+import ../rules/practice { Practice }
+import ../rules/shift { Schedule }
+import ./scenes { morning, open_on, open_saved_saturday }
+
+with test_tabs
+
+fn choose(tab: BrowserTab, item: Str) {
+  tab.click("More for Fueling")
+  tab.click(item)
+}
+
+fn menu(tab: BrowserTab, job: Str) -> List<Text> {
+  tab.click("More for {job}")
+  items = tab.texts(css("[role=menuitem]"))
+  tab.press("escape")
+  items
+}
+
+fn fueling_row(tab: BrowserTab) -> List<Text> {
+  tab.texts(css("[data-job=fueling] :is(.name small, .time)"))
+}
+
+fn forecast_out(tab: BrowserTab) -> Text { tab.texts(css(".figures dd"))[2] }
+
+// It's 09:50, and NL 1 is due 10:00-10:50.
+fn nordlys_expected_at(expected_in: Minute) -> Practice {
+  var practice = morning(nordlys, [], 590)
+  practice.shift.add(
+    Schedule { number: "NL 1", destination: "", due_in: 600, due_out: 650, expected_in },
+    nordlys,
+  )
+
+  practice
+}
+
+// MT 1 was marked at 09:00, and has gone by the book since.
+fn marked_meltemi(now: Minute) -> Practice {
+  var practice = morning(meltemi, [("MT 1", 600)], 540)
+  practice.shift.flights[0].drop_fueling(540)
+  while practice.now < now { practice.advance(is_automatic: true) }
+  practice
+}
+
+test "case 1: the forecast and the slot follow the mark, and Undo takes back either choice" {
+  tab = open_on(nordlys_expected_at(615), "NL 1")
+  ask = "It can't make 10:50. Ask for 11:05."
+  expect forecast_out(tab) == "11:05 +15" and tab.is_visible(ask)
+  choose(tab, "No fuel needed")
+  expect forecast_out(tab) == "10:55 +5" and not tab.is_visible(ask)
+  expect tab.has_text(css(".slot"), "The 10:50 slot holds.")
+  choose(tab, "Fuel needed after all")
+  expect tab.is_visible(ask) and fueling_row(tab) == ["10 min, call at 10:26", "~10:34", "~10:44"]
+  tab.click("Undo")
+  expect fueling_row(tab) == ["Not needed"]
+  tab.click("Undo")
+  expect tab.is_visible(ask)
+}
+
+test "case 2: the mark outlasts a reload, and the flight leaves without fueling" {
+  tab = open_on(nordlys_expected_at(600), "NL 1")
+  choose(tab, "No fuel needed")
+  tab.reload()
+  expect fueling_row(tab) == ["Not needed"]
+  expect tab.count(css("[data-job=fueling] :is(.bar, .call)")) == 0
+  tab.click("Play")
+  wait(2m)
+  expect tab.is_visible("Left on time") and fueling_row(tab) == ["Not needed"]
+  expect tab.texts(css("[data-job=boarding] .time")) == ["10:19", "10:37"]
+  expect tab.texts(css(".job:has(.key) b"))
+    == ["Stairs", "Unloading", "Cleaning", "Boarding", "Closing up"]
+}
+
+test "case 5: the mark takes a hold on fueling off Do now and off the timeline" {
+  var practice = morning(meltemi, [("MT 1", 600)], 610)
+  practice.shift.flights[0].hold(:fueling, :no_truck, 630, 610)
+  while practice.now < 615 { practice.advance(is_automatic: true) }
+  tab = open_on(practice, "MT 1")
+  expect tab.is_visible("On hold: fueling") and forecast_out(tab) == "10:50 +10"
+  choose(tab, "No fuel needed")
+  expect not tab.is_visible("On hold: fueling") and forecast_out(tab) == "10:40"
+  expect fueling_row(tab) == ["Not needed"] and tab.count(css("[data-job=fueling] .bar")) == 0
+  tab.click("Undo")
+  expect tab.is_visible("On hold: fueling")
+}
+
+test "case 7: fueling is prompted as soon as it's needed after all" {
+  tab = open_on(marked_meltemi(615), "MT 1")
+  expect not tab.is_visible("Start Fueling") and not tab.is_visible("Start fueling")
+  expect menu(tab, "Fueling") == ["Fuel needed after all"]
+  choose(tab, "Fuel needed after all")
+  expect tab.is_visible("Start Fueling") and tab.is_visible("Start fueling")
+}
+
+test "case 8: only fueling can be marked, and only until it starts" {
+  set_time_limit(120s)
+  tab = open_on(morning(meltemi, [("MT 1", 600)], 600), "MT 1")
+  for job in ["Stairs", "Unloading", "Bags off", "Cleaning", "Bags on", "Boarding", "Closing up"] {
+    items = menu(tab, job)
+    expect items.has("It can't start yet…") and not items.any(item => item.contains("needed"))
+  }
+
+  expect menu(tab, "Fueling")
+    == ["Start it now", "I've called the fuel truck", "It can't start yet…", "No fuel needed"]
+  choose(tab, "Start it now")
+  expect menu(tab, "Fueling") == ["It's running late…"]
+}
+
+test "case 8: the mark can be taken off until closing up starts" {
+  tab = open_on(marked_meltemi(637), "MT 1")
+  expect menu(tab, "Fueling") == ["Fuel needed after all"]
+  tab.click("Start Closing up")
+  expect not tab.is_visible("More for Fueling")
+}
+
+test "correcting a marked flight's times asks for no fueling, and keeps the mark" {
+  tab = open_on(marked_meltemi(650), "MT 1")
+  tab.click("Change this flight")
+  tab.click("Correct the times…")
+  expect not tab.is_visible("Fueling start") and not tab.is_visible("Fueling end")
+  tab.type("Closing up end", "10:42")
+  tab.type("Off stand", "10:42")
+  tab.click("Save")
+  expect tab.texts(css(".causes :is(.share, b)")) == ["2 min", "Closing up overran"]
+  expect fueling_row(tab) == ["Not needed"]
+}
+
+test "a form that was open in another tab neither takes the mark off nor puts fueling on hold" {
+  (first, second, third) = (open_saved_saturday(), open_saved_saturday(), open_saved_saturday())
+  first.click("Change this flight")
+  first.click("Correct the times…")
+  choose(second, "It can't start yet…")
+  choose(third, "No fuel needed")
+  first.type("Stairs end", "12:42")
+  first.click("Save")
+  second.click("Save")
+  expect second.texts(css("form .alert")) == ["That has already been ticked."]
+  expect third.is_visible("Took 4 of 3 min") and fueling_row(third) == ["Not needed"]
+}
+
+test "on Live, the mark is saved for that flight alone, and Practice has none" {
+  tab = open_tab("/")
+  tab.store(:local, "turnaround.shift", json.encode(Practice().shift))
+  tab.reload()
+  tab.click("Live")
+  tab.click(css(".strip b", text: "MT 418"))
+  choose(tab, "No fuel needed")
+  tab.reload()
+  for (mode, expected) in [("Live", "MT 418"), ("Practice", "")] {
+    tab.click(mode)
+    var marked = List<Text>()
+    for number in tab.texts(css(".strip b")) {
+      tab.click(css(".strip b", text: number))
+      if fueling_row(tab) == ["Not needed"] { marked.push(number) }
+    }
+
+    expect marked.join(", ") == expected
+  }
+}
