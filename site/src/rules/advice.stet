@@ -26,6 +26,8 @@ pub fn can_start(flight: Flight, job: Job, now: Minute) -> Bool {
 
 // When a job's crew should be called, if that's still to do.
 pub fn call_time(flight: Flight, forecast: Forecast, job: Job) -> Minute? {
+  claim if job == :fueling and not flight.needs_fuel() { result is none }
+
   if job.crew is none or flight.called.has(job) or flight.progress(job) is not :waiting {
     return none
   }
@@ -85,6 +87,9 @@ pub fn prompts(flight: Flight, forecast: Forecast) -> List<Prompt> {
   claim every prompt in result {
     if prompt.move == :start and equipment_for(prompt.job) is not none { forecast.is_served }
   }
+
+  // A flight that needs no fuel is never told to call its truck, or to start fueling.
+  claim flight.needs_fuel() or every prompt in result { prompt.job != :fueling }
 
   // Just what's due is shown, unless something that clashes with it is.
   claim every prompt in result { is_due(flight, forecast, prompt) }

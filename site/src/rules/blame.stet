@@ -35,6 +35,9 @@ pub fn divide_delay(flight: Flight) -> Map<Cause, Int> {
     if cause.job() is some(job) { held_up_departure(flight, job) }
   }
 
+  // So fueling that wasn't needed gets none.
+  claim flight.needs_fuel() or every cause, _ in result { cause.job() != Job.fueling }
+
   // Nor is a job charged for a slip that spare time soaked up.
   claim every job: Job {
     (result.get(:late_start(job)) else 0) + (result.get(:overrun(job)) else 0)
@@ -48,7 +51,9 @@ pub fn divide_delay(flight: Flight) -> Map<Cause, Int> {
 
   // Unless it was on hold itself, a job isn't charged for its wait for one that it needs.
   claim every job: Job, needed: Job {
-    if needs(job, needed) and not flight.holds.any(hold => hold.job == job) {
+    if needs(job, needed)
+        and flight.progress(needed) is not :not_needed
+        and not flight.holds.any(hold => hold.job == job) {
       (result.get(:late_start(job)) else 0) + (result.get(:lost_turn(job)) else 0)
         <= minutes_between(flight, needed, job)
     }

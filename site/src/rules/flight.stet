@@ -90,6 +90,7 @@ pub spec fn Flight.was_on_hold(self, job: Job, since: Int, until: Int) -> Bool {
 // How long a job was on hold for one reason, between two times.
 pub spec fn minutes_held(holds: [Hold], job: Job, reason: Reason, from: Int, to: Int) -> Int {
   claim result >= 0
+  claim if to <= from { result == 0 }
 
   holds.sum(hold => if hold.job == job and hold.reason == reason {
     max(0, min(hold.until, to) - max(hold.since, from))
@@ -133,6 +134,9 @@ pub fn Flight.depart(edit self, now: Minute) {
 
 // Marks the flight "No fuel needed".
 pub fn Flight.drop_fueling(edit self, now: Minute) {
+  claim succeeds == (old @progress(:fueling) is :waiting)
+  claim if succeeds { not @needs_fuel() and @open_hold(:fueling) is none }
+
   if @progress(:fueling) is not :waiting { fail Refusal.already_ticked }
   @tick(:fueling, :not_needed)
   @lift_hold(:fueling, now)
@@ -140,6 +144,9 @@ pub fn Flight.drop_fueling(edit self, now: Minute) {
 
 // Takes that mark off. The log refuses this once closing up has started.
 pub fn Flight.restore_fueling(edit self) {
+  claim succeeds == (not old @needs_fuel() and old @progress(:closing) is :waiting)
+  claim if succeeds { @progress(:fueling) is :waiting }
+
   if @needs_fuel() { fail Refusal.already_ticked }
   @tick(:fueling, :waiting)
 }
@@ -204,7 +211,11 @@ pub fn Flight.lift_hold(edit self, job: Job, now: Minute) {
 
 // The fuel company doesn't answer for a flight that it never served, whichever job was on hold.
 pub fn Flight.reported_hold(self, hold: Hold) -> Hold {
-  if hold.reason == :no_truck and not @needs_fuel() { Hold { ..hold, reason: :other } } else { hold }
+  if hold.reason == :no_truck and not @needs_fuel() {
+    Hold { ..hold, reason: :other }
+  } else {
+    hold
+  }
 }
 
 pub fn Flight.add_holds(edit self, holds: [Hold]) {

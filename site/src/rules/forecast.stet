@@ -104,10 +104,36 @@ pub spec fn Forecast.is_true_to(self, flight: Flight, now: Minute, waits: Waits)
         is_forecast_for(flight, @spans, job, soonest, blocked)
       })
         and (if flight.progress(job) is :done(start, end) { @spans.of(job) == Span { start, end } })
+        and (if flight.progress(job) is :not_needed {
+          @spans.of(job) == Span { start: @arrival, end: @arrival }
+        })
         and every other: Job {
           if flight.rules().forbids(job, other) { @spans.of(job).is_apart_from(@spans.of(other)) }
         }
     }
+}
+
+// Each job of a flight that needs no fuel starts as soon as the arrival, its hold and its equipment
+// let it, or else just as one ends that it waits for, which is never fueling.
+pub proof fn nothing_waits_for_unneeded_fuel(
+  forecast: Forecast,
+  flight: Flight,
+  now: Minute,
+  waits: Waits,
+) {
+  require forecast.is_true_to(flight, now, waits) and not flight.needs_fuel()
+
+  spec soonest = soonest_starts(flight, max(forecast.arrival, now), waits.until)
+  claim every job: Job {
+    start = forecast.spans.of(job).start
+    if flight.progress(job) is :waiting and start != soonest.of(job) {
+      any other: Job {
+        other != :fueling
+          and flight.rules().links(job, other)
+          and forecast.spans.of(other).end == start
+      }
+    }
+  }
 }
 
 // Each job that needs no stairs or bus starts as soon as the aircraft is in and any hold is over,
@@ -120,6 +146,7 @@ pub spec fn Forecast.starts_jobs_promptly(self, flight: Flight, now: Minute) -> 
       start == at_once
         or (start > at_once and any other: Job {
           (needs(job, other) or flight.rules().forbids(job, other))
+            and flight.progress(other) is not :not_needed
             and @spans.of(other).end == start
         })
     }

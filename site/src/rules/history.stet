@@ -31,6 +31,7 @@ pub type History {
   claim every job: Job, needed: Job {
     if needs(job, needed) { @spans.of(needed).end <= @spans.of(job).start }
   }
+  claim @needs_fuel or @spans.of(:fueling) == Span { start: @arrival, end: @arrival }
   claim is_plan(@rules, @needs_fuel, @standard)
   claim every job: Job {
     are_minutes_before(@made_up.of(job), @spans.of(:closing).end)
@@ -400,6 +401,7 @@ pub fn History.chain(self) -> List<Job> {
   claim terminates
   claim never panics
   claim result.first() == :closing
+  claim every job in result { @was_done(job) }
   claim every at in 1..result.size {
     any next in 0..at { @was_held_up_by(result[next], result[at]) }
   }

@@ -219,7 +219,12 @@ fn with_lead(flight: Flight, history: History, link: Link, reached: Minute) -> L
   var in_turn = history.time_after_as_planned(job)
   if link.overtaken is some(other) {
     harmless = end_that_costs_nothing(flight, history, job, other)
-    soonest_end = if history.last_awaited(job) is none { harmless } else { max(soonest_end, harmless) }
+    soonest_end = if history.last_awaited(job) is none {
+      harmless
+    } else {
+      max(soonest_end, harmless)
+    }
+
     in_turn = history.fair_length(other) + history.time_after_as_planned(other)
   }
 

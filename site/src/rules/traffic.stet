@@ -31,6 +31,9 @@ pub fn Traffic.with_waits(self, take flight: Flight) -> Flight {
   claim result == Flight { ..old flight, holds: result.holds }
   claim every hold in old flight.holds { result.holds.has((old flight).reported_hold(hold)) }
 
+  // So the report can't charge the fuel truck for a flight that needs no fuel.
+  claim result.needs_fuel() or every hold in result.holds { hold.reason != :no_truck }
+
   if not flight.needs_fuel() {
     flight.holds = flight.holds.map(hold => flight.reported_hold(hold))
   }

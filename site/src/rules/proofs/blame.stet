@@ -23,7 +23,9 @@ proof fn waits_are_true_to_the_log(ledger: Ledger, flight: Flight, history: Hist
   require history.is_true_of(flight) and is_fair(ledger, flight, history, Job.all)
   claim every job: Job { ledger.charged(:overrun(job)) <= flight.overrun(job) }
   claim every job: Job, needed: Job {
-    if needs(job, needed) and not flight.holds.any(hold => hold.job == job) {
+    if needs(job, needed)
+        and history.was_done(needed)
+        and not flight.holds.any(hold => hold.job == job) {
       ledger.charged(:late_start(job)) + ledger.charged(:lost_turn(job))
         <= minutes_between(flight, needed, job)
     }
@@ -115,7 +117,7 @@ proof fn needs_take_their_time(flight: Flight, history: History, turn: Int) {
   claim quickest_in_any_order(flight) <= turn
 
   prove every job: Job, needed: Job {
-    if needs(job, needed) {
+    if needs(job, needed) and history.was_done(needed) {
       history.time_after(needed) >= brisk(flight, job) + history.time_after(job)
     }
   }
@@ -136,7 +138,7 @@ spec fn made_up_by(flight: Flight, plan: PerJob<Span>, time: Int) -> Int {
 
 // The plan has no gaps, so each job is at the end of a line of jobs that goes back to the arrival.
 proof fn plan_is_kept_up_to(flight: Flight, history: History, turn: Int, job: Job) {
-  require history.is_true_of(flight) and kept_planned_order(flight)
+  require history.is_true_of(flight) and kept_planned_order(flight) and history.was_done(job)
   require history.has_room_for_each_job(turn)
   decreases history.standard.of(job).start
   claim turn
@@ -151,7 +153,9 @@ proof fn plan_is_kept_up_to(flight: Flight, history: History, turn: Int, job: Jo
   prove made_up_by(flight, plan, span.end)
     >= made_up_by(flight, plan, span.start) + flight.planned(job) - brisk(flight, job)
   if Job.all.first_where(
-    other => flight.rules().links(job, other) and plan.of(other).end == span.start
+    other => history.was_done(other)
+      and flight.rules().links(job, other)
+      and plan.of(other).end == span.start
   ) is some(earlier) {
     plan_is_kept_up_to(flight, history, turn, earlier)
     prove history.followed(job, earlier) and not history.was_overtaken(job, earlier)

@@ -2,6 +2,7 @@
 part of replay
 
 spec fn Link.is_true_of(self, history: History) -> Bool {
+  if not history.was_done(@job) { return false }
   if history.end(@job) + @time_after > history.end(:closing) { return false }
   other = @overtaken else return @time_after == history.time_after(@job)
   history.last_awaited(other) == @job
@@ -143,6 +144,7 @@ proof fn spare_time_is_not_charged(
   job: Job,
 ) {
   require history.is_true_of(flight) and has_arrived(before, flight, history)
+  require history.was_done(job)
   require after.continues(before)
   require after.reached
     <= max(before.reached, history.end(job) + work_after(flight, history.standard, job))
