@@ -175,6 +175,13 @@ test "a rule about fueling that's added while a flight is marked holds once it n
   expect morning.prompted(1).is_empty() and morning.times(1, :fueling) == (22, 32)
 }
 
+test "the mark stays when a flight is given another airline" {
+  var flight = inbound()
+  flight.drop_fueling(-10)
+  flight.change_rules(nordlys)
+  expect not flight.needs_fuel() and Forecast(flight, -10).ready == 40
+}
+
 // A model of a marked flight that uses no mark. Its fueling takes a minute, may overlap anything,
 // and was done in no time as the aircraft came in.
 fn with_token_fueling(take flight: Flight) -> Flight {
