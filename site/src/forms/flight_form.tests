@@ -1,13 +1,11 @@
 import test_tabs { BrowserTab, css, open_blank_tab, open_tab, wait }
 import ../rules/clock { WallClock }
-import ../views/scenes { open_saved_saturday, open_with_plenty }
+import ../views/scenes {
+  add_flight, causes, change_flight, fill, open_live_at, open_saved_saturday, open_with_plenty,
+  wait_until, work_turn,
+}
 
 with test_tabs
-
-fn fill(tab: BrowserTab, fields: [(Str, Str)]) {
-  for (label, text) in fields { tab.type(label, text) }
-  tab.click("Save")
-}
 
 test "a half-filled form says what's missing, and keeps the rest" {
   tab = open_with_plenty()
@@ -66,6 +64,46 @@ test "a flight keeps its lateness and its day, whenever it's expected and when i
   tab.click("Flight and schedule…")
   fill(tab, [("Going to", "Rome")])
   expect tab.texts(css(".figures dd")) == figures
+}
+
+fn reschedule(tab: BrowserTab, fields: [(Str, Str)]) {
+  change_flight(tab, "Flight and schedule…", fields)
+}
+
+fn to_go(tab: BrowserTab) -> Text { tab.texts(css(".figures dd"))[3] }
+
+test "a schedule that's corrected to ten hours earlier is today's, before or after the turn" {
+  corrected = each("before it's in", "on stand", "once it has left")
+  times: List<(Str, Str)> = [("Due in", "09:00"), ("Due out", "09:40")]
+  tab = open_live_at("09:00")
+  add_flight(tab, "19:00", "19:40")
+  if corrected == "before it's in" { reschedule(tab, times) }
+  tab.click("Arrived")
+  if corrected == "on stand" { reschedule(tab, times) }
+  work_turn(tab, slow: :cleaning, over: 30)
+  tab.click("Left")
+  if corrected == "once it has left" { reschedule(tab, times) }
+  expect tab.is_visible("Left 30 min late") and causes(tab) == ["30 min", "Cleaning overran"]
+}
+
+test "a flight that was due long ago becomes today's once it's expected, and not without that" {
+  tab = open_live_at("13:05")
+  add_flight(tab, "06:30", "07:15")
+  expect to_go(tab) == "1090 min"
+  reschedule(tab, [("Expected in", "13:10")])
+  expect to_go(tab) == "45 min"
+  reschedule(tab, [("Expected in", "")])
+  expect to_go(tab) == "1090 min"
+}
+
+test "a flight that's seven hours overdue keeps its day when anything else is changed" {
+  tab = open_live_at("09:00")
+  add_flight(tab, "10:00", "10:40")
+  wait_until("17:00")
+  for field in [("Going to", "Rome"), ("Due out", "10:45"), ("Flight number", "MT 2")] {
+    reschedule(tab, [field])
+    expect to_go(tab) == "40 min"
+  }
 }
 
 test "a flight's schedule can be changed, and the flight removed and put back" {

@@ -1,11 +1,9 @@
 import test_tabs { BrowserTab, css, open_tab, wait }
 import ../rules/airline { meltemi, nordlys }
 import ../rules/shift { Schedule }
-import ./scenes { morning, open_on }
+import ./scenes { causes, morning, open_on }
 
 with test_tabs
-
-fn causes(tab: BrowserTab) -> List<Text> { tab.texts(css(".causes :is(.share, b)")) }
 
 fn enter_slot(tab: BrowserTab, typed: Str) {
   tab.click("Change this flight")

@@ -1,8 +1,10 @@
-// Practice shifts for the page's tests to open on.
+// Shifts for the page's tests to open on, and the steps that several of them take.
 import json
-import test_tabs { BrowserTab, css, open_tab }
+import test_tabs { BrowserTab, css, open_blank_tab, open_tab, wait }
 import ../rules/airline { Rules, meltemi }
+import ../rules/clock { WallClock }
 import ../rules/equipment { Stock }
+import ../rules/jobs { Job }
 import ../rules/log { Minute }
 import ../rules/practice { Practice }
 import ../rules/shift { Schedule, Shift }
@@ -64,3 +66,50 @@ pub fn open_with_plenty() -> BrowserTab {
   tab.store(:local, "turnaround.practice", plenty)
   tab
 }
+
+// Waits until the real clock next shows this time. A test begins at 09:00.
+pub fn wait_until(time: Str) {
+  now = Clock.now().ms() / 60_000
+  then = WallClock { offset: 0 }.read_from(time, now) else panic("that isn't a time")
+  if then > now { wait(Duration.from_ms(then * 60_000 + 2_000 - Clock.now().ms())) }
+}
+
+pub fn open_live_at(time: Str) -> BrowserTab {
+  tab = open_blank_tab()
+  wait_until(time)
+  tab.visit("/")
+  tab.click("Live")
+  tab
+}
+
+pub fn fill(tab: BrowserTab, fields: [(Str, Str)]) {
+  for (label, text) in fields { tab.type(label, text) }
+  tab.click("Save")
+}
+
+pub fn add_flight(tab: BrowserTab, due_in: Str, due_out: Str) {
+  tab.click("Add flight")
+  fill(tab, [("Flight number", "MT 1"), ("Due in", due_in), ("Due out", due_out)])
+}
+
+// Fills in one of the forms under Change.
+pub fn change_flight(tab: BrowserTab, item: Str, fields: [(Str, Str)]) {
+  tab.click("Change this flight")
+  tab.click(item)
+  fill(tab, fields)
+}
+
+// Ticks the turn of a Meltemi flight that has just come in, and stops once it's closed up. One job
+// runs over by some minutes, and the others take their planned time.
+pub fn work_turn(tab: BrowserTab, slow: Job = :closing, over: Int = 0) {
+  for (job, minutes) in [
+    (Job.bags_off, 0), (:stairs, 3), (:unloading, 7), (:fueling, 0), (:cleaning, 12), (:bags_on, 0),
+    (:boarding, 15), (:closing, 3),
+  ] {
+    tab.click("Start {job.label}")
+    wait(1m * (minutes + if job == slow { over } else { 0 }))
+    tab.click("End {job.label}")
+  }
+}
+
+pub fn causes(tab: BrowserTab) -> List<Text> { tab.texts(css(".causes :is(.share, b)")) }
