@@ -2,14 +2,11 @@
 import unicode
 import ../desk { Problem }
 import ../rules/airline { Rules, after_edit }
-import ../rules/clock { minutes_a_day }
+import ../rules/days { date_due_in, most_early }
 import ../rules/flight { Flight }
 import ../rules/shift { Schedule }
 import ./form { FormDialog, TimeField, not_a_time }
 
-// A typed time may be this long before the one that it's read from. An earlier one is the next
-// day's.
-const most_early = 6 * 60
 const longest_stay = 12 * 60
 
 data Draft {
@@ -51,32 +48,27 @@ fn Draft.with_edits(self, shown: Draft, typed: Draft) -> Draft {
 fn Draft.schedule(self, existing: Flight?) -> Schedule {
   number = unicode.trim(@number).upper_ascii()
   if number.is_empty() { fail Problem { text: "Give the flight's number." } }
-  earliest = (existing?.due_in else desk.now) - most_early
-  due_in = desk.clock.read_from(@due_in, earliest) else fail not_a_time("Due in")
-  due_out = desk.clock.read_from(@due_out, due_in + 1) else fail not_a_time("Due out")
-  if due_out - due_in > longest_stay {
+  typed_in = desk.clock.read_near(@due_in, desk.now) else fail not_a_time("Due in")
+  typed_out = desk.clock.read_from(@due_out, typed_in + 1) else fail not_a_time("Due out")
+  stay = typed_out - typed_in
+  if stay > longest_stay {
     fail Problem { text: "It has to be due out after it's due in, and within 12 hours." }
   }
 
-  expected_in = if @expected_in.is_blank() {
-    due_in
+  expected = if @expected_in.is_blank() {
+    typed_in
   } else {
-    desk.clock.read_from(@expected_in, due_in - most_early) else fail not_a_time("Expected in")
+    desk.clock.read_from(@expected_in, typed_in - most_early) else fail not_a_time("Expected in")
   }
 
-  // A new flight's day goes by when it's expected, since it may have been due long ago.
-  back = if existing is none and expected_in >= earliest + minutes_a_day {
-    minutes_a_day
-  } else {
-    0
-  }
-
+  late = expected - typed_in
+  due_in = date_due_in(typed_in, late, existing?.arrival(), desk.now, existing?.due_in)
   Schedule {
     number,
     destination: unicode.trim(@destination),
-    due_in: due_in - back,
-    due_out: due_out - back,
-    expected_in: expected_in - back,
+    due_in,
+    due_out: due_in + stay,
+    expected_in: due_in + late,
   }
 }
 

@@ -71,7 +71,9 @@ pub fn open_with_plenty() -> BrowserTab {
 pub fn wait_until(time: Str) {
   now = Clock.now().ms() / 60_000
   then = WallClock { offset: 0 }.read_from(time, now) else panic("that isn't a time")
-  if then > now { wait(Duration.from_ms(then * 60_000 + 2_000 - Clock.now().ms())) }
+  if then > now {
+    wait(Duration.from_ms(then * 60_000 + 2_000 - Clock.now().ms()))
+  }
 }
 
 pub fn open_live_at(time: Str) -> BrowserTab {

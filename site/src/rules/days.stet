@@ -1,0 +1,35 @@
+// Which day a typed time is on. Each `typed` is any minute at which the clock shows that time.
+import ./clock { minutes_a_day }
+import ./log { Minute }
+
+// An aircraft is taken to be up to this early. Any earlier, and it's late for the day before.
+pub const most_early = 6 * 60
+
+spec fn is_same_time_of_day(a: Int, b: Int) -> Bool { (a - b) % (24 * 60) == 0 }
+
+fn first_from(typed: Minute, earliest: Minute) -> Minute {
+  earliest + (typed - earliest).floor_mod(minutes_a_day)
+}
+
+// When a flight is due in, if it's expected to be `late` by so many minutes.
+pub fn date_due_in(
+  typed: Minute,
+  late: Int,
+  arrival: Minute?,
+  now: Minute,
+  replaced: Minute?,
+) -> Minute {
+  claim is_same_time_of_day(result, typed)
+
+  // Once it's in, it came from 6 hours early to 18 late. Until then, it's due, or expected if
+  // that's later, between 6 hours ago and 18 hours from now.
+  claim match arrival {
+    some(came) => -6 * 60 <= came - result < 18 * 60
+    none => -6 * 60 <= max(result, result + late) - now < 18 * 60
+  }
+
+  earliest = (replaced else now) - most_early
+  due_in = first_from(typed, earliest)
+  is_too_late = replaced is none and due_in + late >= earliest + minutes_a_day
+  if is_too_late { due_in - minutes_a_day } else { due_in }
+}
