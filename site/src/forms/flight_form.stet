@@ -45,7 +45,8 @@ fn Draft.with_edits(self, shown: Draft, typed: Draft) -> Draft {
   }
 }
 
-fn Draft.schedule(self, existing: Flight?) -> Schedule {
+// A flight keeps its day unless it `is_retimed`, by a change to “Due in” or “Expected in”.
+fn Draft.schedule(self, existing: Flight?, is_retimed: Bool) -> Schedule {
   number = unicode.trim(@number).upper_ascii()
   if number.is_empty() { fail Problem { text: "Give the flight's number." } }
   typed_in = desk.clock.read_near(@due_in, desk.now) else fail not_a_time("Due in")
@@ -62,7 +63,8 @@ fn Draft.schedule(self, existing: Flight?) -> Schedule {
   }
 
   late = expected - typed_in
-  due_in = date_due_in(typed_in, late, existing?.arrival(), desk.now, existing?.due_in)
+  kept = if is_retimed { none } else { existing?.due_in }
+  due_in = kept else date_due_in(typed_in, late, existing?.arrival(), desk.now)
   Schedule {
     number,
     destination: unicode.trim(@destination),
@@ -78,7 +80,10 @@ pub view FlightForm(existing: Flight?) {
 
   fn save() {
     edited = draft_of(existing).with_edits(@shown, @draft)
-    schedule = edited.schedule(existing) catch problem { return form.complain(problem.text) }
+    is_retimed = @draft.due_in != @shown.due_in or @draft.expected_in != @shown.expected_in
+    schedule = edited.schedule(existing, is_retimed) catch problem {
+      return form.complain(problem.text)
+    }
 
     rules = desk.shift.airlines.first_where(it => it.airline == edited.airline)
       else return form.complain("Choose an airline.")

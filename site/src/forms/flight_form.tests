@@ -106,6 +106,19 @@ test "a flight that's seven hours overdue keeps its day when anything else is ch
   }
 }
 
+test "once it's on stand, a new “Due in” makes its arrival from 6 hours early to 18 late" {
+  tab = open_live_at("09:00")
+  add_flight(tab, "09:00", "09:40")
+  tab.click("Arrived")
+  wait_until("17:00")
+  for (due_in, due_out, arrived) in [
+    ("15:01", "15:41", "09:00 +1079"), ("15:00", "15:40", "09:00"), ("08:50", "09:30", "09:00 +10"),
+  ] {
+    reschedule(tab, [("Due in", due_in), ("Due out", due_out)])
+    expect tab.texts(css(".figures dd"))[0] == arrived
+  }
+}
+
 test "a flight's schedule can be changed, and the flight removed and put back" {
   tab = open_tab("/")
   tab.click("Change this flight")

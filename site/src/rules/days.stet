@@ -1,4 +1,5 @@
 // Which day a typed time is on. Each `typed` is any minute at which the clock shows that time.
+// None of these is told the time that it replaces, since that may be the very mistake.
 import ./clock { minutes_a_day }
 import ./log { Minute }
 
@@ -12,13 +13,7 @@ fn first_from(typed: Minute, earliest: Minute) -> Minute {
 }
 
 // When a flight is due in, if it's expected to be `late` by so many minutes.
-pub fn date_due_in(
-  typed: Minute,
-  late: Int,
-  arrival: Minute?,
-  now: Minute,
-  replaced: Minute?,
-) -> Minute {
+pub fn date_due_in(typed: Minute, late: Int, arrival: Minute?, now: Minute) -> Minute {
   claim is_same_time_of_day(result, typed)
 
   // Once it's in, it came from 6 hours early to 18 late. Until then, it's due, or expected if
@@ -28,8 +23,8 @@ pub fn date_due_in(
     none => -6 * 60 <= max(result, result + late) - now < 18 * 60
   }
 
-  earliest = (replaced else now) - most_early
-  due_in = first_from(typed, earliest)
-  is_too_late = replaced is none and due_in + late >= earliest + minutes_a_day
-  if is_too_late { due_in - minutes_a_day } else { due_in }
+  match arrival {
+    some(came) => first_from(typed, came + most_early + 1 - minutes_a_day)
+    none => first_from(typed, now - most_early - max(0, late))
+  }
 }
