@@ -2,7 +2,7 @@ import test_tabs { BrowserTab, css, open_blank_tab, open_tab, wait }
 import ../rules/clock { WallClock }
 import ../views/scenes {
   add_flight, causes, change_flight, fill, open_live_at, open_saved_saturday, open_with_plenty,
-  wait_until, work_turn,
+  reopen_at, work_turn,
 }
 
 with test_tabs
@@ -97,9 +97,9 @@ test "a flight that was due long ago becomes today's once it's expected, and not
 }
 
 test "a flight that's seven hours overdue keeps its day when anything else is changed" {
-  tab = open_live_at("09:00")
-  add_flight(tab, "10:00", "10:40")
-  wait_until("17:00")
+  early = open_live_at("09:00")
+  add_flight(early, "10:00", "10:40")
+  tab = reopen_at(early, "17:00")
   for field in [("Going to", "Rome"), ("Due out", "10:45"), ("Flight number", "MT 2")] {
     reschedule(tab, [field])
     expect to_go(tab) == "40 min"
@@ -107,10 +107,10 @@ test "a flight that's seven hours overdue keeps its day when anything else is ch
 }
 
 test "once it's on stand, a new “Due in” makes its arrival from 6 hours early to 18 late" {
-  tab = open_live_at("09:00")
-  add_flight(tab, "09:00", "09:40")
-  tab.click("Arrived")
-  wait_until("17:00")
+  early = open_live_at("09:00")
+  add_flight(early, "09:00", "09:40")
+  early.click("Arrived")
+  tab = reopen_at(early, "17:00")
   for (due_in, due_out, arrived) in [
     ("15:01", "15:41", "09:00 +1079"), ("15:00", "15:40", "09:00"), ("08:50", "09:30", "09:00 +10"),
   ] {

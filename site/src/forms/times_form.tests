@@ -1,5 +1,8 @@
 import test_tabs { BrowserTab, css, open_tab }
-import ../views/scenes { open_saved_saturday }
+import ../views/scenes {
+  add_flight, causes, change_flight, fill, open_live_at, open_saved_saturday, reopen_at, wait_until,
+  work_turn,
+}
 
 with test_tabs
 
@@ -27,6 +30,45 @@ test "a correction that breaks a rule is turned down, with the reason" {
     expect tab.texts(css("form .alert")) == [problem] and tab.is_disabled("Undo")
     tab.close()
   }
+}
+
+fn correct(tab: BrowserTab, field: Str, typed: Str) {
+  change_flight(tab, "Correct the times…", [(field, typed)])
+}
+
+test "an arrival that's typed on the 12-hour clock is refused, and is late once it's put right" {
+  tab = open_live_at("14:20")
+  add_flight(tab, "14:00", "14:40")
+  correct(tab, "On stand", "2:20")
+  expect tab.texts(css("form .alert")) == ["“On stand” can't be in the future. It's now 14:20."]
+  fill(tab, [("On stand", "14:20"), ("Stairs start", "14:18")])
+  expect tab.texts(css("form .alert")) == ["Stairs can't start before the aircraft is in."]
+  fill(tab, [("Stairs start", "")])
+  work_turn(tab)
+  tab.click("Left")
+  expect causes(tab) == ["20 min", "Late arrival"]
+}
+
+test "a night stop's missed departure can be typed in the morning" {
+  evening = open_live_at("19:20")
+  add_flight(evening, "19:30", "07:00")
+  evening.click("Arrived")
+  tab = reopen_at(evening, "06:41")
+  work_turn(tab)
+  wait_until("07:30")
+  correct(tab, "Off stand", "07:22")
+  expect tab.is_visible("Left 22 min late")
+}
+
+test "a departure that was only ticked the next morning can be put back" {
+  evening = open_live_at("18:00")
+  add_flight(evening, "18:00", "18:40")
+  evening.click("Arrived")
+  work_turn(evening)
+  tab = reopen_at(evening, "08:00")
+  tab.click("Left")
+  correct(tab, "Off stand", "18:40")
+  expect tab.is_visible("Left on time")
 }
 
 test "a correction after departure moves the blame" {

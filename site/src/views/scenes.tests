@@ -84,6 +84,12 @@ pub fn open_live_at(time: Str) -> BrowserTab {
   tab
 }
 
+// Closes the page for a long wait, which is much quicker than following its clock.
+pub fn reopen_at(tab: BrowserTab, time: Str) -> BrowserTab {
+  tab.close()
+  open_live_at(time)
+}
+
 pub fn fill(tab: BrowserTab, fields: [(Str, Str)]) {
   for (label, text) in fields { tab.type(label, text) }
   tab.click("Save")
