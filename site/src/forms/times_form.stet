@@ -1,5 +1,6 @@
 // Corrects ticks that were made late, or missed.
 import ../desk { Problem }
+import ../rules/days { date_arrival, date_tick }
 import ../rules/flight { Flight }
 import ../rules/jobs { Job, PerJob, job_count }
 import ../rules/log { Minute, Progress, Times }
@@ -14,15 +15,21 @@ fn Entry.new(time: Minute?) -> Entry {
   Entry { shown, typed: shown }
 }
 
-fn Entry.read(self, label: Str, logged: Minute?, near: Minute) -> Minute? {
+// `date` puts a typed time on its day.
+fn Entry.read(self, label: Str, logged: Minute?, date: fn(Minute) -> Minute) -> Minute? {
   if @typed == @shown { return logged }
   if @typed.is_blank() { return none }
-  time = desk.clock.read_near(@typed, logged else near) else fail form.not_a_time(label)
+  time = date(desk.clock.read_near(@typed, desk.now) else fail form.not_a_time(label))
   if time > desk.now {
     fail Problem { text: "“{label}” can't be in the future. It's now {desk.clock.show(desk.now)}." }
   }
 
   time
+}
+
+fn Entry.read_tick(self, label: Str, logged: Minute?, arrival: Minute?) -> Minute? {
+  now = desk.now
+  @read(label, logged, typed => date_tick(typed, arrival else now, now, logged))
 }
 
 data Draft { arrival: Entry, starts: PerJob<Entry>, ends: PerJob<Entry>, departure: Entry }
@@ -38,20 +45,24 @@ fn Draft.new(flight: Flight) -> Draft {
 }
 
 fn Draft.times(self, flight: Flight) -> Times {
-  var times = Times { arrival: @arrival.read("On stand", flight.arrival(), flight.expected_in) }
-  near = times.arrival else desk.now
+  arrival = @arrival.read(
+    "On stand",
+    flight.arrival(),
+    typed => date_arrival(typed, flight.due_in, flight.arrival() else flight.expected_in),
+  )
+  var times = Times { arrival }
   for job in Job.all {
-    times.jobs.of(job) = @progress(job, flight.progress(job), near)
+    times.jobs.of(job) = @progress(job, flight.progress(job), arrival)
   }
 
-  times.departure = @departure.read("Off stand", flight.departure(), near)
+  times.departure = @departure.read_tick("Off stand", flight.departure(), arrival)
   times
 }
 
-fn Draft.progress(self, job: Job, logged: Progress, near: Minute) -> Progress {
+fn Draft.progress(self, job: Job, logged: Progress, arrival: Minute?) -> Progress {
   if logged is :not_needed { return logged }
-  start = @starts.of(job).read("{job.label} start", logged.start(), near)
-  end = @ends.of(job).read("{job.label} end", logged.end(), near)
+  start = @starts.of(job).read_tick("{job.label} start", logged.start(), arrival)
+  end = @ends.of(job).read_tick("{job.label} end", logged.end(), arrival)
   match (start, end) {
     (none, none) => :waiting
     (some(from), none) => :running(from)

@@ -28,3 +28,26 @@ pub fn date_due_in(typed: Minute, late: Int, arrival: Minute?, now: Minute) -> M
     none => first_from(typed, now - most_early - max(0, late))
   }
 }
+
+pub fn date_arrival(typed: Minute, due_in: Minute, replaced: Minute) -> Minute {
+  claim is_same_time_of_day(result, typed) and -6 * 60 <= result - due_in < 18 * 60
+
+  first_from(typed, replaced - minutes_a_day / 2)
+}
+
+// Any other tick.
+pub fn date_tick(typed: Minute, arrival: Minute, now: Minute, replaced: Minute?) -> Minute {
+  claim is_same_time_of_day(result, typed)
+
+  // A time that has come since the arrival is taken for just that, for 23 hours.
+  claim every time in arrival..min(now + 1, arrival + 23 * 60) {
+    if is_same_time_of_day(time, typed) { result == time }
+  }
+
+  // So is one in the hour before it, which the log then refuses, and not for the next day's.
+  claim every time in arrival - 60..arrival {
+    if is_same_time_of_day(time, typed) { result == time }
+  }
+
+  first_from(typed, (replaced else arrival) - minutes_a_day / 2)
+}
