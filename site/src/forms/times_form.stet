@@ -29,7 +29,7 @@ fn Entry.read(self, label: Str, logged: Minute?, date: fn(Minute) -> Minute) -> 
 
 fn Entry.read_tick(self, label: Str, logged: Minute?, arrival: Minute?) -> Minute? {
   now = desk.now
-  @read(label, logged, typed => date_tick(typed, arrival else now, now, logged))
+  @read(label, logged, typed => date_tick(typed, arrival else now, now))
 }
 
 data Draft { arrival: Entry, starts: PerJob<Entry>, ends: PerJob<Entry>, departure: Entry }
@@ -45,11 +45,7 @@ fn Draft.new(flight: Flight) -> Draft {
 }
 
 fn Draft.times(self, flight: Flight) -> Times {
-  arrival = @arrival.read(
-    "On stand",
-    flight.arrival(),
-    typed => date_arrival(typed, flight.due_in, flight.arrival() else flight.expected_in),
-  )
+  arrival = @arrival.read("On stand", flight.arrival(), typed => date_arrival(typed, flight.due_in))
   var times = Times { arrival }
   for job in Job.all {
     times.jobs.of(job) = @progress(job, flight.progress(job), arrival)

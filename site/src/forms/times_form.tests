@@ -1,7 +1,7 @@
 import test_tabs { BrowserTab, css, open_tab }
 import ../views/scenes {
-  add_flight, causes, change_flight, fill, open_live_at, open_saved_saturday, reopen_at, wait_until,
-  work_turn,
+  add_flight, causes, change_flight, fill, open_live_at, open_saved_saturday, reopen_at,
+  saved_saturday, wait_until, work_turn,
 }
 
 with test_tabs
@@ -69,6 +69,18 @@ test "a departure that was only ticked the next morning can be put back" {
   tab.click("Left")
   correct(tab, "Off stand", "18:40")
   expect tab.is_visible("Left on time")
+}
+
+test "days later, a time that's just before the arrival is still refused for that" {
+  tab = open_saved_saturday()
+  tab.store(:local, "turnaround.practice", saved_saturday.replace(`"now":785`, `"now":3665`))
+  tab.click(css(".strip b", text: "MT 412"))
+  correct(tab, "Stairs start", "12:01")
+  expect tab.texts(css("form .alert")) == ["Stairs can't start before the aircraft is in."]
+  fill(tab, [("Stairs start", "12:03"), ("Off stand", "12:01")])
+  expect tab.texts(css("form .alert")) == ["The aircraft can't leave before the end of stairs."]
+  fill(tab, [("Off stand", "12:52")])
+  expect tab.is_visible("Left 17 min late")
 }
 
 test "a correction after departure moves the blame" {

@@ -6,6 +6,9 @@ import ./log { Minute }
 // An aircraft is taken to be up to this early. Any earlier, and it's late for the day before.
 pub const most_early = 6 * 60
 
+// However long an aircraft has been in, a tick this soon before that isn't the next day's.
+const least_before_arrival = 60
+
 spec fn is_same_time_of_day(a: Int, b: Int) -> Bool { (a - b) % (24 * 60) == 0 }
 
 fn first_from(typed: Minute, earliest: Minute) -> Minute {
@@ -29,14 +32,15 @@ pub fn date_due_in(typed: Minute, late: Int, arrival: Minute?, now: Minute) -> M
   }
 }
 
-pub fn date_arrival(typed: Minute, due_in: Minute, replaced: Minute) -> Minute {
+pub fn date_arrival(typed: Minute, due_in: Minute) -> Minute {
   claim is_same_time_of_day(result, typed) and -6 * 60 <= result - due_in < 18 * 60
 
-  first_from(typed, replaced - minutes_a_day / 2)
+  first_from(typed, due_in - most_early)
 }
 
-// Any other tick.
-pub fn date_tick(typed: Minute, arrival: Minute, now: Minute, replaced: Minute?) -> Minute {
+// Any other tick. A time that's outside the stay so far goes by the end of it that's nearer, so
+// that it's refused for the right reason: as before the arrival, or as in the future.
+pub fn date_tick(typed: Minute, arrival: Minute, now: Minute) -> Minute {
   claim is_same_time_of_day(result, typed)
 
   // A time that has come since the arrival is taken for just that, for 23 hours.
@@ -49,5 +53,6 @@ pub fn date_tick(typed: Minute, arrival: Minute, now: Minute, replaced: Minute?)
     if is_same_time_of_day(time, typed) { result == time }
   }
 
-  first_from(typed, (replaced else arrival) - minutes_a_day / 2)
+  outside = minutes_a_day - max(0, now - arrival)
+  first_from(typed, arrival - max(least_before_arrival, outside / 2))
 }
