@@ -1,5 +1,10 @@
 import test_tabs { BrowserTab, css, wait }
-import ../views/scenes { add_flight, causes, change_flight, open_live_at, work_turn }
+import ../rules/clock { WallClock }
+import ../rules/flight { Slot }
+import ../rules/practice { Practice }
+import ../rules/samples { departed }
+import ../rules/shift { Shift }
+import ../views/scenes { add_flight, causes, change_flight, open_live_at, open_on, work_turn }
 
 with test_tabs
 
@@ -32,4 +37,21 @@ test "if none was given, it shows the scheduled time" {
   expect tab.value("Cleared to leave at") == "10:40"
   tab.click("Save")
   expect causes(tab) == ["12 min", "Boarding overran", "3 min", "Slow to leave the stand"]
+}
+
+test "however late it left and whatever its slot, saving the form as it's shown changes nothing" {
+  set_time_limit(120s)
+
+  // The slots are one that the schedule has since passed, one that's missed, and one that's made.
+  (late, slot) = (each(0, 30, 13 * 60), each(none, some(35), some(45), some(900)))
+  closed = 40 + late
+  spans = [(0, 3), (3, 10), (0, 12), (10, 22), (10, 20), (12, 27), (22, 37), (37, closed)]
+  var flight = departed(0, spans, closed + 3)
+  flight.slot = slot.map(time => Slot { time, ready_then: 40 })
+  tab = open_on(Practice { shift: Shift { flights: [flight], next_id: 2 }, now: 1000 }, "MT 1")
+  saved = tab.stored(:local, "turnaround.practice")
+  open_slot(tab)
+  expect tab.value("Cleared to leave at") == WallClock { offset: 0 }.show(slot else 40)
+  tab.click("Save")
+  expect tab.count(css("form")) == 0 and tab.stored(:local, "turnaround.practice") == saved
 }
