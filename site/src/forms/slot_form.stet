@@ -1,19 +1,23 @@
 import ../desk
 import ../rules/advice { slot_advice, slot_tolerance }
 import ../rules/flight { Flight }
+import ../rules/log { Minute }
 import ../rules/plan { enter_slot }
 import ./form { FormDialog, TimeField }
 
+fn offered_time(flight: Flight) -> Minute {
+  if flight.departure() is not none { return flight.slot?.time else flight.due_out }
+  advice = slot_advice(flight, desk.plan.forecast(flight.id))
+  if advice is :request(time) { time } else { flight.slot_time() }
+}
+
 pub view SlotForm(flight: Flight) {
-  var typed = desk.clock.show(
-    if slot_advice(flight, desk.plan.forecast(flight.id)) is :request(time) {
-      time
-    } else {
-      flight.slot_time()
-    }
-  )
+  var shown = desk.clock.show(offered_time(flight))
+  var typed = @shown
 
   fn save() {
+    // Once it has left, there's no slot to ask for, but only one to correct.
+    if flight.departure() is not none and @typed == @shown { return form.close() }
     time = desk.clock.read_near(@typed, max(flight.due_out, flight.departure() else desk.now))
       else return form.complain("Give the slot as a time, such as 14:35.")
     if time < flight.due_out {
