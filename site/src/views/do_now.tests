@@ -1,6 +1,9 @@
 import test_tabs { css, open_tab, role, wait }
 import ../rules/airline { meltemi }
-import ./scenes { morning, open_on, open_saved_saturday, open_with_plenty, two_meltemis }
+import ./scenes {
+  add_flight, change_flight, fill, morning, open_live_at, open_on, open_saved_saturday,
+  open_with_plenty, two_meltemis,
+}
 
 with test_tabs
 
@@ -14,6 +17,30 @@ test "the banner follows the holdup, and says whether it's costing time" {
   tab.click(css(".strip b", text: "MT 418"))
   expect tab.texts(css(".banner :is(p, h3)"))
     == ["Setting the pace", "The inbound aircraft", "Expected at 13:20. There's 5 min in hand."]
+}
+
+test "before it's in, a hold that sets the forecast is the holdup, until the arrival catches up" {
+  tab = open_live_at("09:50")
+  add_flight(tab, "10:00", "10:40")
+  tab.click("More for Boarding")
+  tab.click("It can't start yet…")
+  fill(tab, [("Why", "Missing passengers"), ("Expected to start at", "11:00")])
+  expect tab.texts(css(".banner :is(p, h3)")) == [
+    "Holding up departure",
+    "Boarding",
+    "Missing passengers, until about 11:00. Every minute lost here delays departure.",
+  ]
+
+  change_flight(tab, "Slot…", [("Cleared to leave at", "11:20")])
+  for (expected_in, name, advice) in [
+    ("", "Boarding", "the start of boarding slips past 11:12"),
+    ("10:37", "Boarding", "the start of boarding slips past 11:12"),
+    ("10:38", "The inbound aircraft", "the arrival slips past 10:50"),
+  ] {
+    change_flight(tab, "Flight and schedule…", [("Expected in", expected_in)])
+    expect tab.texts(css(".banner h3")) == [name]
+    expect tab.texts(css(".slot")) == ["The 11:20 slot holds. Request a later one if {advice}."]
+  }
 }
 
 test "the page says when to call the next crew, and when the slot will be lost" {
