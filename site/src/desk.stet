@@ -66,6 +66,7 @@ pub live plan = Plan(@shift, @now)
 var picked: Int? = first_still_to_leave(@shift)
 
 pub live flight: Flight? = @shift.flights.first_where(it => it.id == @picked)
+pub live holdup: Job? = if @flight is some(flight) { @plan.holdup(@shift, flight) } else { none }
 
 pub live is_unreadable = if @is_practice {
   @saved_practice.is_unreadable

@@ -222,6 +222,11 @@ pub fn Plan.wait(self, flight: Flight, job: Job) -> Wait? {
   Wait { job, behind: try in_the_way(others, stock, since, @now), start, has_begun }
 }
 
+// The job that the banner and the slot advice go by, in the plan of this shift.
+pub fn Plan.holdup(self, shift: Shift, flight: Flight) -> Job? {
+  @forecast(flight.id).holdup(flight)
+}
+
 // The wait that departure hangs on, if there is one. It's known before the aircraft is in.
 pub fn Plan.key_wait(self, flight: Flight) -> Wait? {
   @wait(flight, try @forecast(flight.id).critical_path(flight).last())

@@ -3,6 +3,7 @@ import ./advice { call_time, can_start, prompts, slot_advice }
 import ./airline { meltemi, nordlys }
 import ./aprons { Morning, Scramble, had, morning_of, stretches }
 import ./jobs { needs }
+import ./samples { Few }
 
 fn two_meltemis() -> Morning { morning_of([(meltemi, 0, 40), (meltemi, 20, 60)]) }
 
@@ -358,5 +359,39 @@ test "if the flights' own forecasts fit the stock, the plan is just those" (scra
   plan = morning.plan()
   for at, flight in morning.shift.flights {
     expect Forecast { ..plan.forecast(flight.id), is_served: true } == alone[at]
+  }
+}
+
+fn Morning.holdup(self, id: Int) -> Job? { @plan().holdup(@shift, @shift.flight(id)) }
+
+fn Morning.ready_if_in_at(self, id: Int, arrival: Minute) -> Minute {
+  var other = copy self
+  other.shift.flight(id).expected_in = arrival
+  other.ready(id)
+}
+
+test "an aircraft is only its own holdup if a later arrival would cost time, or equipment does" (
+  scramble: Scramble,
+  holds: [(Job, Few, Few); 3],
+  is_alone: Bool,
+) {
+  var morning =
+    Scramble { ..scramble, minutes: 0, steps: [] }.morning(flights: if is_alone { 1 } else { 3 })
+  for (job, fives, minutes) in holds {
+    morning.shift.flight(1).hold(job, :no_crew, fives * 5 + minutes % 5, morning.now)
+    (flight, plan) = (morning.shift.flight(1), morning.plan())
+    forecast = plan.forecast(1)
+    is_costly = morning.ready_if_in_at(1, forecast.arrival + 1) > forecast.ready
+    match morning.holdup(1) {
+      some(held) => {
+        expect not is_costly and flight.open_hold(held) is not none
+
+        // It's the one that would be named if the aircraft were in.
+        var arrived = copy flight
+        arrived.arrive(forecast.arrival)
+        expect forecast.holdup(arrived) == held
+      }
+      none => expect is_costly or plan.key_wait(flight) is not none
+    }
   }
 }

@@ -156,7 +156,7 @@ fn next_call(flight: Flight, forecast: Forecast) -> Text? {
 
 // What would lose the slot, and when.
 fn last_chance(flight: Flight, forecast: Forecast, spare: Int) -> Text {
-  (what, expected) = match forecast.holdup(flight) else desk.plan.key_wait(flight)?.job {
+  (what, expected) = match desk.holdup else desk.plan.key_wait(flight)?.job {
     some(job) if flight.progress(job) is :waiting =>
       ("the start of {lower(job)}", forecast.spans.of(job).start)
     some(job) => ("the end of {lower(job)}", forecast.spans.of(job).end)

@@ -16,7 +16,7 @@ pub view Holdup(flight: Flight, forecast: Forecast) {
     "Setting the pace"
   }
 
-  if forecast.holdup(flight) is some(job) {
+  if desk.holdup is some(job) {
     <Banner icon={icon_of(job)} title={@title} name={job.label}>
       "{situation(flight, forecast, job, @wait)} {margin(@in_hand)}"
     </Banner>
