@@ -222,9 +222,29 @@ pub fn Plan.wait(self, flight: Flight, job: Job) -> Wait? {
   Wait { job, behind: try in_the_way(others, stock, since, @now), start, has_begun }
 }
 
-// The job that the banner and the slot advice go by, in the plan of this shift.
+// The job that the banner and the slot advice go by, in the plan of this shift. Before the aircraft
+// is in, there's only one if its hold sets the forecast, so that a later arrival costs nothing.
 pub fn Plan.holdup(self, shift: Shift, flight: Flight) -> Job? {
-  @forecast(flight.id).holdup(flight)
+  forecast = @forecast(flight.id)
+  if flight.arrival() is not none { return forecast.holdup(flight) }
+  held = try forecast.critical_path(flight).last_where(job => @is_held_back(shift, flight, job))
+  later = Flight { ..flight, expected_in: forecast.arrival + 1 }
+  if ready_as(later, shift, @now) <= forecast.ready { held } else { none }
+}
+
+// Whether a job is to start as its hold ends, or after a wait that the hold leads to.
+fn Plan.is_held_back(self, shift: Shift, flight: Flight, job: Job) -> Bool {
+  hold = flight.open_hold(job) else return false
+  forecast = @forecast(flight.id)
+  if hold.until == forecast.spans.of(job).start { return true }
+  unheld = Flight { ..flight, holds: flight.holds.filter(it => it != hold) }
+  ready_as(unheld, shift, @now) < forecast.ready
+}
+
+// When the plan would have one of the shift's flights ready, if it were `changed`.
+fn ready_as(changed: Flight, shift: Shift, now: Minute) -> Minute {
+  flights = shift.flights.map(it => if it.id == changed.id { changed } else { it })
+  Plan(Shift { ..shift, flights }, now).forecast(changed.id).ready
 }
 
 // The wait that departure hangs on, if there is one. It's known before the aircraft is in.
