@@ -11,8 +11,14 @@ import ./plan { Plan }
 import ./samples { Few, Step, rules_from, take_step }
 import ./shift { Schedule, Shift }
 
-// Minute 0 is 10:00. `ends` has the jobs that don't take their planned time, by flight.
-pub data Morning { shift: Shift, now: Minute = -30, ends: List<(Int, Job, Minute)> = [] }
+// Minute 0 is 10:00. `ends` has the jobs that don't take their planned time, by flight, and
+// `never_starts` those whose prompts aren't followed.
+pub data Morning {
+  shift: Shift,
+  now: Minute = -30,
+  ends: List<(Int, Job, Minute)> = [],
+  never_starts: List<(Int, Job)> = [],
+}
 
 // Each flight is due in and out at these times, and they're numbered from 1.
 pub fn morning_of(
@@ -62,6 +68,7 @@ pub fn Morning.run_to(edit self, time: Minute) {
     plan = @plan()
     for edit flight in @shift.flights {
       for prompt in prompts(flight, plan.forecast(flight.id)) {
+        if @never_starts.has((flight.id, prompt.job)) { continue }
         if prompt.move == :start { flight.start(prompt.job, @now) }
       }
     }
