@@ -1,10 +1,15 @@
 // Flights that are marked "No fuel needed" once something was waiting for that. Minute 0 is 10:00.
 import ../day { totals }
-import ../findings { pardons }
-import ./airline { meltemi, nordlys }
+import ../findings { findings, pardons, title_of }
+import ./airline { Rules, hopper, meltemi, nordlys }
 import ./aprons { Morning, morning_of }
-import ./jobs { Job }
-import ./log { Minute }
+import ./clock { WallClock }
+import ./flight { Flight, Hold }
+import ./jobs { Job, needs }
+import ./log { Log, Minute }
+import ./no_fuel { without_fueling }
+import ./samples { Few, Snags, Turn, rules_from }
+import ./traffic { Traffic }
 
 // The truck doesn't come, and cleaning runs from 10 until `cleaned`.
 fn without_truck(cleaned: Minute) -> Morning {
@@ -65,4 +70,85 @@ test "case 4: a late arrival keeps its minutes" {
   morning.shift.flight(1).expected_in = 15
   morning.mark_at(40)
   expect morning.final_report() == ["Late arrival 5", "Fuel cancelled late 6"]
+}
+
+test "however late the mark, no crew that starts when it's prompted is said to have started late" (
+  lengths: [Few; 8],
+  apart: List<(Job, Job)>,
+  mark: Few,
+) {
+  for rules in [meltemi, nordlys, hopper, rules_from(lengths, apart)] {
+    var morning = Morning { ..morning_of([(rules, 0, 10)]), now: 0, never_starts: [(1, :fueling)] }
+    morning.mark_at(mark * 4)
+    morning.run_to(200)
+    expect morning.departures() != [none]
+    expect morning.report(1).all(line => not line.contains("started late"))
+  }
+}
+
+// Whether, by the ticks, all that kept a job from starting in this minute was fueling.
+fn is_otherwise_free(flight: Flight, job: Job, minute: Minute) -> Bool {
+  not is_on_hold(flight, job, minute) and Job.all.all(other => {
+    :done(start, end) = flight.progress(other) else return true
+    end <= minute
+      or not (needs(job, other) or (flight.rules().forbids(job, other) and start <= minute))
+  })
+}
+
+fn is_on_hold(flight: Flight, job: Job, minute: Minute) -> Bool {
+  flight.holds.any(hold => hold.job == job and hold.since <= minute < hold.until)
+}
+
+// The ticket's words, with an equipment fault entered for each minute that waited for the mark.
+fn with_holds_until(take flight: Flight, mark: Minute) -> Flight {
+  (entered, arrival) = (copy flight, flight.arrival() else panic("it has left"))
+  for job in [Job.bags_on, :boarding, :closing] {
+    if job != :closing and not entered.rules().forbids(job, :fueling) { continue }
+    if (entered.progress(job).start() else panic("it has left")) < mark { continue }
+    var holds = List<Hold>(), was_free = false
+    for minute in arrival..mark {
+      was_free = was_free or is_otherwise_free(entered, job, minute)
+      if is_on_hold(entered, job, minute) { continue }
+      since = if holds.last()?.until == minute { holds.pop()?.since else minute } else { minute }
+      holds.push(Hold { job, reason: :breakdown, since, until: minute + 1, is_open: false })
+    }
+
+    if was_free { flight.add_holds(holds) }
+  }
+
+  flight
+}
+
+fn lines_of(flight: Flight) -> List<(Text, Int)> {
+  findings(Traffic {}.with_waits(flight), WallClock { offset: 0 })
+    .map(it => (title_of(it.cause), it.minutes))
+}
+
+test "by any rules, a job that was waiting for the mark is reported as on hold, on one line" (
+  turn: Turn,
+  snags: Snags,
+  job: Job,
+  early: Few,
+) {
+  one_by_one = [(Job.fueling, Job.bags_on), (:fueling, :boarding), (:bags_on, :boarding)]
+  for count in 0..=one_by_one.size {
+    unmarked = without_fueling(Turn { ..turn, apart: turn.apart + one_by_one[..count] }, snags)
+    mark = (unmarked.progress(job).start() else 0) - early % 4
+    var flight = Flight { ..unmarked, log: Log.blank(unmarked.rules()) }
+    flight.drop_fueling(mark)
+    flight.log = unmarked.log
+
+    var expected = List<(Text, Int)>()
+    for (title, minutes) in lines_of(with_holds_until(unmarked, mark)) {
+      if title != "Equipment fault" {
+        expected.push((title, minutes))
+      } else if expected.find_where(it => it.0 == "Fuel cancelled late") is some(at) {
+        expected[at].1 += minutes
+      } else {
+        expected.push(("Fuel cancelled late", minutes))
+      }
+    }
+
+    expect lines_of(flight) == expected
+  }
 }

@@ -245,7 +245,7 @@ test "taking the mark off leaves a flight as if it had never had it, whatever wa
 }
 
 // Any finished turn that left fueling out, in any order or in the planned one.
-fn without_fueling(turn: Turn, snags: Snags, is_in_order: Bool = false) -> Flight {
+pub fn without_fueling(turn: Turn, snags: Snags, is_in_order: Bool = false) -> Flight {
   rules = rules_from(turn.planned, turn.apart)
   model = with_token_fueling(inbound(rules: rules)).rules()
   order = if is_in_order { planned_order(model) } else { order_from(turn.choices) }
