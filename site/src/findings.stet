@@ -39,14 +39,48 @@ pub fn title_of(cause: Cause) -> Text {
 // The flight has its waits for equipment among its holds, and `traffic` says who had that.
 pub fn findings(flight: Flight, clock: WallClock, traffic: Traffic = Traffic {}) -> List<Finding> {
   claim result.sum(finding => finding.minutes) == delay_of(flight)
-  claim every finding in result { divide_delay(flight).get(finding.cause) == finding.minutes }
+  claim every finding in result {
+    is_late_mark(finding.cause) or divide_delay(flight).get(finding.cause) == finding.minutes
+  }
+
+  // A late mark has one line, which so has the minutes of all the jobs that it kept waiting.
+  claim result.count(finding => is_late_mark(finding.cause)) <= 1
+  claim every cause, _ in divide_delay(flight) {
+    is_late_mark(cause) or any finding in result { finding.cause == cause }
+  }
 
   history = History.of(flight) else return []
-  divide_delay(flight).map((cause, minutes) => Finding {
+  lines = divide_delay(flight).map((cause, minutes) => Finding {
     cause,
     minutes,
     detail: detail_of(flight, history, traffic, clock, cause, minutes),
   })
+
+  prove every cause, _ in divide_delay(flight) { any line in lines { line.cause == cause } }
+  with_one_late_mark(lines)
+}
+
+fn is_late_mark(cause: Cause) -> Bool { cause is :held(_, :late_mark) }
+
+fn with_one_late_mark(lines: [Finding]) -> List<Finding> {
+  claim result.sum(it => it.minutes) == lines.sum(it => it.minutes)
+  claim result.count(it => is_late_mark(it.cause)) <= 1
+  claim every line in result { is_late_mark(line.cause) or lines.has(line) }
+  claim every line in lines { is_late_mark(line.cause) or result.has(line) }
+
+  var merged = List<Finding>()
+  for at, line in lines {
+    invariant merged.sum(it => it.minutes) == lines[..at].sum(it => it.minutes)
+    invariant every done in 0..at { is_late_mark(lines[done].cause) or merged.has(lines[done]) }
+
+    if is_late_mark(line.cause) and merged.find_where(it => is_late_mark(it.cause)) is some(first) {
+      merged[first].minutes += line.minutes
+    } else {
+      merged.push(line)
+    }
+  }
+
+  merged
 }
 
 fn detail_of(
@@ -64,6 +98,8 @@ fn detail_of(
       "It came in {late} min late{forgiven(late, minutes)}."
     }
     :late_start(job) => "It was free to start at {clock.show(history.free_at(job))}, and did at {clock.show(history.start(job))}."
+    :held(_, :late_mark) if flight.fuel_mark is some(mark) =>
+      "It wasn't marked “No fuel needed” until {clock.show(mark.time)}."
     :held(job, reason) => {
       holders = traffic.holders(flight, history, job, reason, minutes)
       "{job.label} had to wait, and started at {clock.show(history.start(job))}.{who_had(job, holders)}"

@@ -100,7 +100,9 @@ view ReasonField(edit reason: Reason) {
   <label>
     "Why"
     <select value={edit @reason}>
-      for choice in Reason.all { <option value={choice.name}>{choice.label}</option> }
+      for choice in Reason.all.filter(it => it != :late_mark) {
+        <option value={choice.name}>{choice.label}</option>
+      }
     </select>
   </label>
 }

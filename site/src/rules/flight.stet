@@ -3,6 +3,7 @@ import ./airline { Rules }
 import ./jobs { Job }
 import ./log { Log, Minute, Progress, Times }
 
+// The last is never entered. The report gives it to a wait for "No fuel needed".
 pub table Reason | label: Str {
   no_stairs      | "No stairs free"
   no_bus         | "No bus free"
@@ -11,11 +12,29 @@ pub table Reason | label: Str {
   passengers     | "Missing passengers"
   breakdown      | "Equipment fault"
   other          | "Another reason"
+  late_mark      | "Fuel cancelled late"
 }
 
 // A time when a job couldn't start, or couldn't finish if it was running. While the hold is open,
 // `until` is an estimate.
 pub data Hold { job: Job, reason: Reason, since: Minute, until: Minute, is_open: Bool = true }
+
+pub fn is_held(holds: [Hold], job: Job, minute: Minute) -> Bool {
+  holds.any(hold => hold.job == job and hold.since <= minute < hold.until)
+}
+
+// Adds the next minute to one job's waits for one reason.
+pub fn hold_for_minute(edit waits: List<Hold>, job: Job, reason: Reason, minute: Minute) {
+  if waits.last()?.until == minute {
+    waits[waits.size - 1].until = minute + 1
+  } else {
+    waits.push(Hold { job, reason, since: minute, until: minute + 1, is_open: false })
+  }
+}
+
+// When a flight was marked "No fuel needed", and the jobs that its rules then had behind fueling.
+// Those are kept since a rule about fueling can still reach it afterward.
+pub data FuelMark { time: Minute, behind: List<Job> }
 
 // A time to leave that air traffic control has given in place of the scheduled one. `ready_then` is
 // when the aircraft was expected to be ready at the moment that the slot was given.
@@ -37,6 +56,9 @@ pub data Flight {
 
   // The slots that it had before that one, in the order that they were entered.
   earlier_slots: List<Slot> = [],
+
+  // A flight that an earlier build marked has none.
+  fuel_mark: FuelMark? = none,
 }
 
 // Why a change was turned down, when the times themselves aren't at fault.
@@ -136,19 +158,28 @@ pub fn Flight.depart(edit self, now: Minute) {
 pub fn Flight.drop_fueling(edit self, now: Minute) {
   claim succeeds == (old @progress(:fueling) is :waiting)
   claim if succeeds { not @needs_fuel() and @open_hold(:fueling) is none }
+  claim if succeeds {
+    @fuel_mark is some(mark) and mark.time == now and every job: Job {
+      mark.behind.has(job)
+        == (job == :closing or (job is (:bags_on | :boarding) and @rules().forbids(job, :fueling)))
+    }
+  }
 
   if @progress(:fueling) is not :waiting { fail Refusal.already_ticked }
   @tick(:fueling, :not_needed)
   @lift_hold(:fueling, now)
+  behind = Job.all.filter(job => Int(job) > Int(Job.fueling) and @rules().links(job, :fueling))
+  @fuel_mark = FuelMark { time: now, behind }
 }
 
 // Takes that mark off. The log refuses this once closing up has started.
 pub fn Flight.restore_fueling(edit self) {
   claim succeeds == (not old @needs_fuel() and old @progress(:closing) is :waiting)
-  claim if succeeds { @progress(:fueling) is :waiting }
+  claim if succeeds { @progress(:fueling) is :waiting and @fuel_mark is none }
 
   if @needs_fuel() { fail Refusal.already_ticked }
   @tick(:fueling, :waiting)
+  @fuel_mark = none
 }
 
 fn Flight.tick(edit self, job: Job, progress: Progress) {
@@ -224,7 +255,7 @@ pub fn Flight.add_holds(edit self, holds: [Hold]) {
 }
 
 // Gives a reason, after the fact, for a job's wait from `since` until it started. Any part of that
-// which already has a hold keeps it, and so do the `waits` for equipment.
+// which already has a hold keeps it, and so do the `waits` for equipment or for a mark.
 pub fn Flight.explain_wait(edit self, job: Job, reason: Reason, since: Minute, waits: [Hold] = []) {
   start = @progress(job).start() else return
   var from = since

@@ -3,6 +3,7 @@ import ../day { totals }
 import ../findings { findings, pardons, title_of }
 import ./airline { Rules, hopper, meltemi, nordlys }
 import ./aprons { Morning, morning_of }
+import ./blame { divide_delay }
 import ./clock { WallClock }
 import ./flight { Flight, Hold }
 import ./jobs { Job, needs }
@@ -70,6 +71,69 @@ test "case 4: a late arrival keeps its minutes" {
   morning.shift.flight(1).expected_in = 15
   morning.mark_at(40)
   expect morning.final_report() == ["Late arrival 5", "Fuel cancelled late 6"]
+}
+
+test "a hold that was entered keeps its minutes, and so does a wait for the bus" {
+  var held = without_truck(26)
+  held.run_to(24)
+  held.shift.flight(1).hold(:boarding, :passengers, 27, 24)
+  held.mark_at(30)
+  expect held.final_report() == ["Fuel cancelled late 5", "Missing passengers 3"]
+
+  // MT 2 unloads 23-30.
+  var shared = morning_of([(meltemi, 0, 40), (meltemi, 20, 60)])
+  shared.never_starts = [(1, :fueling), (2, :fueling)]
+  shared.mark_at(33)
+  expect shared.final_report() == ["Fuel cancelled late 4", "No bus free 7 MT 2 had the bus."]
+}
+
+test "a job that was on hold from before it was free until the mark wasn't waiting for that" {
+  var morning = without_truck(26)
+  morning.run_to(24)
+  morning.shift.flight(1).hold(:boarding, :passengers, 30, 24)
+  morning.mark_at(30)
+  expect morning.final_report() == ["Cleaning overran 2", "Missing passengers 6"]
+}
+
+test "Say why leaves the mark its minutes" {
+  var morning = without_truck(26)
+  morning.mark_at(30)
+  morning.now = 33
+  morning.run_to(60)
+  morning.shift.explain_wait(1, :boarding, :passengers, 26)
+  expect morning.report(1) == ["Fuel cancelled late 8", "Missing passengers 3"]
+}
+
+test "the latest mark counts" {
+  var morning = without_truck(26)
+  morning.mark_at(5)
+  morning.run_to(15)
+  morning.shift.flight(1).restore_fueling()
+  morning.mark_at(30)
+  expect morning.final_report() == ["Fuel cancelled late 8"]
+}
+
+test "two jobs that it kept waiting share one line" {
+  apart = meltemi.apart + [(:bags_on, :fueling), (:bags_on, :boarding)]
+  var morning = morning_of([(Rules { ..meltemi, apart }, 0, 45)])
+  morning.never_starts = [(1, :fueling)]
+  morning.mark_at(30)
+  morning.shift.flight(1).start(:boarding, 30)
+  morning.run_to(90)
+  shares = divide_delay(morning.shift.flights_with_waits()[0])
+  expect shares.has(:held(:bags_on, :late_mark)) and shares.has(:held(:boarding, :late_mark))
+  expect morning.report(1) == ["Fuel cancelled late 18"]
+}
+
+test "a rule that's added after the mark had kept nothing waiting" {
+  var morning = morning_of([(hopper, 0, 32)]), stricter = hopper
+  morning.never_starts = [(1, :fueling), (1, :boarding)]
+  morning.mark_at(20)
+  morning.never_starts = []
+  morning.run_to(60)
+  stricter.set_forbidden(:fueling, :boarding, true)
+  morning.shift.change_rules(1, hopper, stricter)
+  expect morning.report(1) == ["Boarding started late 5"]
 }
 
 test "however late the mark, no crew that starts when it's prompted is said to have started late" (

@@ -132,9 +132,9 @@ test "a wait for a truck that turned out not to be needed isn't the fuel company
   morning.shift.flight(1).lift_hold(:boarding, 22)
   morning.shift.flight(1).drop_fueling(27)
   morning.run_to(60)
-  expect morning.report(1) == ["Crew busy elsewhere 3", "Boarding started late 5"]
+  expect morning.report(1) == ["Crew busy elsewhere 3", "Fuel cancelled late 5"]
   expect totals(morning.shift.flights_with_waits()).map(total => total.title)
-    == ["Boarding started late", "Crew busy elsewhere"]
+    == ["Fuel cancelled late", "Crew busy elsewhere"]
 }
 
 test "nor is another job's hold for the truck, unless the flight is fueled after all" {

@@ -1,8 +1,9 @@
 // What the other flights had during one flight's turn, and the holds that this counts as.
 import ./equipment { EarlierStock, Equipment, Use, equipment_for }
-import ./flight { Flight, Hold, Reason }
+import ./flight { Flight, Hold, Reason, hold_for_minute, is_held }
 import ./history { History }
 import ./jobs { Job }
+import ./late_mark { waits_for_mark }
 import ./log { Minute }
 
 pub data Traffic {
@@ -21,12 +22,8 @@ fn Traffic.has_all(self, equipment: Equipment, minute: Minute) -> Bool {
   @uses.count(use => use.covers(equipment, minute)) >= @stock_at(equipment, minute)
 }
 
-fn is_held(holds: [Hold], job: Job, minute: Minute) -> Bool {
-  holds.any(hold => hold.job == job and hold.since <= minute < hold.until)
-}
-
-// The flight as its report sees it, with a hold for each wait for equipment. That's never saved,
-// since it changes with the other flights' ticks.
+// The flight as its report sees it, with a hold for each wait for equipment or for "No fuel
+// needed". That's never saved, since it changes with the ticks.
 pub fn Traffic.with_waits(self, take flight: Flight) -> Flight {
   claim result == Flight { ..old flight, holds: result.holds }
   claim every hold in old flight.holds { result.holds.has((old flight).reported_hold(hold)) }
@@ -43,7 +40,9 @@ pub fn Traffic.with_waits(self, take flight: Flight) -> Flight {
 }
 
 pub fn Traffic.waits(self, flight: Flight) -> List<Hold> {
-  Job.all.flat_map(job => @waits_of(flight, job))
+  waits = Job.all.flat_map(job => @waits_of(flight, job))
+  holds = flight.holds + waits
+  waits + Job.all.flat_map(job => waits_for_mark(flight, job, holds))
 }
 
 fn Traffic.waits_of(self, flight: Flight, job: Job) -> List<Hold> {
@@ -76,12 +75,7 @@ fn Traffic.waits_of(self, flight: Flight, job: Job) -> List<Hold> {
     }
 
     if not @has_all(equipment, minute) or is_held(flight.holds, job, minute) { continue }
-    if waits.last()?.until == minute {
-      waits[waits.size - 1].until = minute + 1
-    } else {
-      reason = equipment.lack
-      waits.push(Hold { job, reason, since: minute, until: minute + 1, is_open: false })
-    }
+    hold_for_minute(edit waits, job, equipment.lack, minute)
   }
 
   waits

@@ -5,7 +5,7 @@ import ../rules/airline { meltemi, nordlys }
 import ../rules/log { Minute }
 import ../rules/practice { Practice }
 import ../rules/shift { Schedule }
-import ./scenes { morning, open_on, open_saved_saturday }
+import ./scenes { causes, morning, open_on, open_saved_saturday }
 
 with test_tabs
 
@@ -127,6 +127,50 @@ test "correcting a marked flight's times asks for no fueling, and keeps the mark
   tab.click("Save")
   expect tab.texts(css(".causes :is(.share, b)")) == ["2 min", "Closing up overran"]
   expect fueling_row(tab) == ["Not needed"]
+}
+
+// MT 1's truck hasn't come, and its cleaning ran until 10:26. It's now 10:30.
+fn without_truck() -> Practice {
+  var practice = morning(meltemi, [("MT 1", 600)], 610)
+  edit flight = practice.shift.flights[0]
+  flight.start(:cleaning, 610)
+  flight.finish(:bags_off, 612)
+  flight.start(:bags_on, 612)
+  flight.finish(:cleaning, 626)
+  flight.finish(:bags_on, 627)
+  Practice { ..practice, now: 630 }
+}
+
+test "a late mark outlasts a reload, and has its own line in the report and the day's delays" {
+  tab = open_on(without_truck(), "MT 1")
+  choose(tab, "No fuel needed")
+  tab.reload()
+  tab.click("Play")
+  wait(1m)
+  expect tab.texts(css(".causes li > *"))
+    == ["8 min", "Fuel cancelled late", "It wasn't marked “No fuel needed” until 10:30."]
+  expect tab.texts(css(".pardons b")) == ["Cleaning, 4 min over"]
+  tab.click("Day's delays")
+  expect tab.texts(css(".totals :is(span, b)")) == ["Fuel cancelled late", "8 min"]
+}
+
+test "one that an earlier build saved has no time, and reports as it did" {
+  var practice = without_truck()
+  practice.shift.flights[0].drop_fueling(630)
+  while not practice.is_over() { practice.advance(is_automatic: true) }
+  (saved, mark) =
+    (json.encode(practice), `,"fuel_mark":{"time":630,"behind":["boarding","closing"]}`)
+  expect saved.contains(mark)
+  tab = open_on(practice, "MT 1")
+  tab.store(:local, "turnaround.practice", saved.replace(mark, ""))
+  expect causes(tab) == ["4 min", "Cleaning overran", "4 min", "Boarding started late"]
+}
+
+test "a late mark isn't offered as the reason for a hold" {
+  tab = open_saved_saturday()
+  choose(tab, "It can't start yet…")
+  reasons = tab.texts(css("form option"))
+  expect reasons.size == 7 and reasons.last() == "Another reason"
 }
 
 test "a form that was open in another tab neither takes the mark off nor puts fueling on hold" {
