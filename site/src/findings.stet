@@ -56,7 +56,10 @@ pub fn findings(flight: Flight, clock: WallClock, traffic: Traffic = Traffic {})
     detail: detail_of(flight, history, traffic, clock, cause, minutes),
   })
 
-  prove every cause, _ in divide_delay(flight) { any line in lines { line.cause == cause } }
+  prove every cause, _ in divide_delay(flight) {
+    any line in lines { line.cause == cause }
+  }
+
   with_one_late_mark(lines)
 }
 
