@@ -1,8 +1,13 @@
 // Overruns that were over while a job that had gone ahead was in the way. Minute 0 is 10:00.
 import ../findings { pardons }
-import ./airline { meltemi, nordlys }
+import ./airline { Rules, hopper, meltemi, nordlys }
 import ./aprons { Morning, morning_of }
+import ./blame { divide_delay }
+import ./flight { Flight }
+import ./forecast { standard_turn }
+import ./jobs { Job, needs }
 import ./log { Minute }
+import ./samples { Few, Snags, departed, order_from, order_with, play_out, rules_from }
 
 // Fueling is started out of turn, and the stairs run from 0 until `stairs_end`.
 fn fueling_first(fueling_start: Minute, stairs_end: Minute) -> Morning {
@@ -57,4 +62,80 @@ test "case 7: a hold before they started doesn't count as that, and the arrival 
   expect morning.times(1, :fueling) == (10, 20) and morning.departures() == [57]
   expect morning.report(1) == ["Late arrival 7"]
   expect pardons(morning.shift.flight(1)).map(it => (it.job.label, it.minutes)) == [("Stairs", 3)]
+}
+
+fn times_of(flight: Flight, job: Job) -> (Minute, Minute) {
+  :done(start, end) = flight.progress(job) else panic("it has left")
+  (start, end)
+}
+
+// The ticket's words for an overrun that isn't to blame.
+fn is_let_off(flight: Flight, slow: Job) -> Bool {
+  (start, plan) = (times_of(flight, slow).0, standard_turn(flight.rules()).spans)
+  said = flight.holds.filter(it => it.job == slow and start <= it.since < it.until)
+  known = (said.map(it => it.since) + [start + flight.planned(slow)]).min() else start
+  flight.overrun(slow) > 0
+    and Job.all.any(
+      next => needs(next, slow) and Job.all.any(ahead => {
+        (from, until) = times_of(flight, ahead)
+        flight.rules().forbids(next, ahead)
+          and plan.of(next).start < plan.of(ahead).start
+          and from < known
+          and until <= times_of(flight, next).0
+          and Job.all.all(other => not needs(next, other) or times_of(flight, other).1 <= until)
+      })
+    )
+}
+
+data Slips {
+  planned: [Few; 8],
+  apart: List<(Job, Job)>,
+  choices: [Few; 8],
+  waits: [Few?; 8],
+  overruns: [Few?; 8],
+  arrival: Few,
+  allowed: Few,
+}
+
+fn Slips.flight(self, rules: Rules, order: [Job], on_time: [Job]) -> Flight {
+  lengths = Job.all.map(job => {
+    rules.minutes.of(job) + if on_time.has(job) { 0 } else { (@overruns[Int(job)] else 0) / 2 }
+  })
+
+  spans = play_out(rules, @arrival, order, @waits.map(it => (it else 0) / 4), lengths)
+  due_out = standard_turn(rules).ready + @allowed - 10
+  departed(@arrival, spans, spans[7].1, rules: rules, due_out: due_out)
+}
+
+test "by any rules, a turn is reported as it would be without the overruns that changed nothing" (
+  slips: Slips,
+  snags: Snags,
+) {
+  var custom =
+    rules_from(slips.planned, slips.apart + [(:fueling, :cleaning), (:fueling, :bags_on)])
+
+  // A long fueling has room for several overruns beside it.
+  custom.minutes.of(:fueling) += 20
+  for (rules, order) in [
+    (meltemi, order_with(meltemi, :fueling, :unloading)),
+    (nordlys, order_with(nordlys, :fueling, :unloading)),
+    (hopper, order_with(hopper, :fueling, :unloading)),
+    (custom, [Job.fueling] + order_from(slips.choices).filter(job => job != :fueling)),
+    (custom, order_from(slips.choices)),
+  ] {
+    var flight = snags.added_to(slips.flight(rules, order, []))
+    let_off = Job.all.filter(job => is_let_off(flight, job))
+    var without = slips.flight(rules, order, let_off)
+    if without.departure() != flight.departure() { continue }
+
+    // A job that starts sooner without them would have had other holds before that.
+    flight.holds = flight.holds.filter(hold => {
+      start = times_of(flight, hold.job).0
+      start == times_of(without, hold.job).0 or start <= hold.since
+    })
+
+    (without.holds, without.slot) = (flight.holds, flight.slot)
+    if Job.all.any(job => is_let_off(without, job)) { continue }
+    expect divide_delay(flight) == divide_delay(without)
+  }
 }
