@@ -4,6 +4,7 @@ import ./rules/clock { WallClock }
 import ./rules/equipment { equipment_for }
 import ./rules/flight { Flight, delay_of }
 import ./rules/forecast { standard_turn_of }
+import ./rules/harmless { without_harmless_overruns }
 import ./rules/history { History }
 import ./rules/jobs { Job }
 import ./rules/ledger { Cause }
@@ -43,9 +44,10 @@ pub fn findings(flight: Flight, clock: WallClock, traffic: Traffic = Traffic {})
     is_late_mark(finding.cause) or divide_delay(flight).get(finding.cause) == finding.minutes
   }
 
-  // A late mark has one line, which so has the minutes of all the jobs that it kept waiting.
+  // A late mark has one line, and every other cause has its own. So the mark's has the minutes of
+  // all the jobs that it kept waiting.
   claim result.count(finding => is_late_mark(finding.cause)) <= 1
-  claim every cause, _ in divide_delay(flight) {
+  claim flight.departure() is none or every cause, _ in divide_delay(flight) {
     is_late_mark(cause) or any finding in result { finding.cause == cause }
   }
 
@@ -104,7 +106,8 @@ fn detail_of(
     :held(_, :late_mark) if flight.fuel_mark is some(mark) =>
       "It wasn't marked “No fuel needed” until {clock.show(mark.time)}."
     :held(job, reason) => {
-      holders = traffic.holders(flight, history, job, reason, minutes)
+      divided = History.of(without_harmless_overruns(flight)) else panic("it has left")
+      holders = traffic.holders(flight, divided, job, reason, minutes)
       "{job.label} had to wait, and started at {clock.show(history.start(job))}.{who_had(job, holders)}"
     }
     :lost_turn(_) => "A task that it may not overlap went first."

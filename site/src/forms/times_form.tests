@@ -101,7 +101,7 @@ test "slow stairs are charged, and drawn amber, when fueling went ahead of unloa
   tab.click(css(".strip b", text: "MT 412"))
   open_times(tab)
   for (field, typed) in [
-    ("Stairs end", "12:14"), ("Fueling start", "12:05"), ("Fueling end", "12:15"),
+    ("Stairs end", "12:14"), ("Fueling start", "12:06"), ("Fueling end", "12:15"),
     ("Unloading start", "12:15"), ("Unloading end", "12:22"), ("Cleaning start", "12:22"),
   ] {
     tab.type(field, typed)
@@ -115,6 +115,13 @@ test "slow stairs are charged, and drawn amber, when fueling went ahead of unloa
     == ["5 min", "Late arrival", "6 min", "Stairs overran", "4 min", "New slot"]
   expect tab.texts(css(".job:has(.key) b"))
     == ["Stairs", "Unloading", "Cleaning", "Fueling", "Boarding", "Closing up"]
+
+  // If it went ahead before they were due to end, they changed nothing, even by ending with it.
+  change_flight(tab, "Correct the times…", [("Fueling start", "12:05"), ("Stairs end", "12:15")])
+  expect causes(tab)
+    == ["6 min", "Late arrival", "5 min", "Unloading lost its turn", "4 min", "New slot"]
+  expect tab.texts(css(".pardons b"))[0] == "Stairs, 9 min over"
+  expect tab.texts(css(".job:has(.key) b")).has("Fueling")
 }
 
 test "saving doesn't erase what another tab ticked while the form was open" {

@@ -1,5 +1,6 @@
 // Divides a departure's delay among its causes.
 //
+// An overrun that changed nothing, behind a job that had gone ahead, is taken out first.
 // The turn is replayed without any of its slips. Then the late arrival is put back, and after it
 // each slip along the chain that departure waited for, in the order that they happened. Each is
 // charged with the minutes by which it makes the replay leave later. A slip that's off the chain is
@@ -13,6 +14,7 @@ import ./by_the_log {
 }
 import ./flight { Flight, Reason, Slot }
 import ./forecast { Span, standard_turn_of }
+import ./harmless { without_harmless_overruns }
 import ./history { History }
 import ./jobs { Job, PerJob, needs }
 import ./ledger { Cause, Ledger, is_within, minutes_within }
@@ -27,6 +29,16 @@ part proofs/blame
 // Each cause with its minutes, in the order that they came about.
 pub fn divide_delay(flight: Flight) -> Map<Cause, Int> {
   // The minutes add up exactly to the delay, and none is a credit that hides another.
+  claim result.values().sum() == max(0, (flight.departure() else flight.due_out) - flight.due_out)
+  claim every _, minutes in result { minutes > 0 }
+
+  // All that's claimed below holds of the turn without the overruns that changed nothing.
+  claim result == divide_turn(without_harmless_overruns(flight))
+
+  divide_turn(without_harmless_overruns(flight))
+}
+
+fn divide_turn(flight: Flight) -> Map<Cause, Int> {
   claim result.values().sum() == max(0, (flight.departure() else flight.due_out) - flight.due_out)
   claim every _, minutes in result { minutes > 0 }
 

@@ -2,6 +2,7 @@ import ./advice { take_slot }
 import ./airline { Rules, hopper, meltemi, nordlys }
 import ./flight { Hold, Reason, Slot }
 import ./forecast { Forecast, standard_turn }
+import ./harmless { is_let_off }
 import ./jobs { needs }
 import ./log { Minute }
 import ./plain_split { is_the_slots, plain_split, tally }
@@ -537,10 +538,10 @@ test "a job is charged for waiting only once what it needs is done, or while it'
     flight = flight.was_held(job, start - before * 2, min(start, start - before * 2 + length))
   }
 
-  blamed = divide_delay(flight)
+  (blamed, divided) = (divide_delay(flight), without_harmless_overruns(flight))
   for job in Job.all {
-    start = flight.progress(job).start() else panic("it has left")
-    ends = Job.all.filter(it => needs(job, it)).filter_map(it => flight.progress(it).end())
+    start = divided.progress(job).start() else panic("it has left")
+    ends = Job.all.filter(it => needs(job, it)).filter_map(it => divided.progress(it).end())
     ready = ends.max() else turn.arrival
     held =
       flight.holds.filter(it => it.job == job).sum(it => max(0, min(it.until, ready) - it.since))
@@ -572,14 +573,21 @@ test "what an overtaken job needs costs what it would in turn, less any time tha
       }
     }
 
-    if_in_turn = play_out(rules, 0, in_turn, late, lengths)[7].1
     late[Int(ahead)] = waits[Int(ahead)]
-    as_it_went = play_out(rules, 0, order, late, lengths)[7].1
     lengths[Int(ahead)] += extras[Int(ahead)]
     spans = play_out(rules, 0, order, late, lengths)
+    flight = departed(0, spans, spans[7].1, rules: rules, due_out: standard.ready)
 
-    blamed = shares(departed(0, spans, spans[7].1, rules: rules, due_out: standard.ready))
-    needed = blamed.filter(((cause, _)) => cause.job() is some(job) and needs(overtaken, job))
+    // They're measured without that overrun, and without any of theirs that changed nothing.
+    for at, job in Job.all {
+      if job == ahead or is_let_off(flight, job) { lengths[at] = rules.minutes.of(job) }
+    }
+
+    as_it_went = play_out(rules, 0, order, late, lengths)[7].1
+    late[Int(ahead)] = 0
+    if_in_turn = play_out(rules, 0, in_turn, late, lengths)[7].1
+    needed =
+      shares(flight).filter(((cause, _)) => cause.job() is some(job) and needs(overtaken, job))
     expect needed.sum(share => share.1) == max(0, min(if_in_turn, as_it_went) - standard.ready)
   }
 }
@@ -806,9 +814,12 @@ test "when fueling goes ahead of unloading, each minute goes where README.md say
   slot: (Few, Few)?,
 ) {
   rules = if is_hoppers { hopper } else { meltemi }
-  stairs = (waits[0], waits[0] + 3 + extras[0])
   fueling_due = waits[1] + rules.minutes.of(:fueling)
   fueled = fueling_due + extras[1]
+
+  // The model leaves out an overrun of the stairs that changed nothing.
+  is_harmless = waits[1] < waits[0] + 3 and waits[0] + 3 + extras[0] <= fueled
+  stairs = (waits[0], waits[0] + 3 + if is_harmless { 0 } else { extras[0] })
   free_at = max(stairs.1, fueled)
   (since, until) = (hold.0 * 2, min(hold.0 * 2 + hold.1, free_at + waits[2]))
 

@@ -105,6 +105,24 @@ pub spec fn held_up_overtaken(flight: Flight, job: Job, next: Job) -> Bool {
     }
 }
 
+// Whether a job overran, and one that needs it had to wait for a job that the plan has later. That
+// one started before this was due to end or said to be running late, and ended no sooner than it.
+pub spec fn overran_behind_overtaker(flight: Flight, job: Job) -> Bool {
+  :done(start, end) = flight.progress(job) else return false
+  plan = standard_turn_of(flight).spans
+  start + flight.planned(job) < end and any next: Job, ahead: Job {
+    needs(next, job)
+      and waited_for(flight, next, ahead)
+      and plan.of(next).start < plan.of(ahead).start
+      and flight.progress(ahead) is :done(its_start, its_end)
+      and its_start < start + flight.planned(job)
+      and end <= its_end
+      and every hold in flight.holds {
+        if hold.job == job and start <= hold.since < hold.until { its_start < hold.since }
+      }
+  }
+}
+
 pub spec fn was_left_behind(flight: Flight, job: Job) -> Bool {
   opaque
 

@@ -3,10 +3,9 @@ import ../findings { pardons }
 import ./airline { Rules, hopper, meltemi, nordlys }
 import ./aprons { Morning, morning_of }
 import ./blame { divide_delay }
-import ./flight { Flight }
+import ./flight { Hold }
 import ./forecast { standard_turn }
-import ./jobs { Job, needs }
-import ./log { Minute }
+import ./ledger { Cause }
 import ./samples { Few, Snags, departed, order_from, order_with, play_out, rules_from }
 
 // Fueling is started out of turn, and the stairs run from 0 until `stairs_end`.
@@ -64,13 +63,44 @@ test "case 7: a hold before they started doesn't count as that, and the arrival 
   expect pardons(morning.shift.flight(1)).map(it => (it.job.label, it.minutes)) == [("Stairs", 3)]
 }
 
+// Fueling takes 25 minutes, and may overlap unloading but not cleaning. It's planned after that.
+fn long_fueling(apart: List<(Job, Job)> = []) -> Rules {
+  var rules = Rules { ..meltemi, apart: [(:fueling, :cleaning), (:fueling, :boarding)] + apart }
+  rules.minutes.of(:fueling) = 25
+  rules
+}
+
+fn shares(flight: Flight) -> List<(Cause, Int)> {
+  divide_delay(flight).map((cause, minutes) => (cause, minutes))
+}
+
+test "a job between the overrun and the overtaken one isn't late for having waited for it" {
+  spans = [(0, 9), (9, 18), (0, 12), (25, 37), (0, 25), (12, 27), (37, 52), (52, 55)]
+  flight = departed(0, spans, 55, rules: long_fueling(), due_out: 50)
+  expect shares(flight) == [(:tight_schedule, 5)]
+  expect without_harmless_overruns(flight).progress(:unloading) == :done(3, 10)
+}
+
+test "it keeps its own late start, and would have waited out its hold" {
+  spans = [(0, 9), (11, 18), (0, 12), (25, 37), (0, 25), (12, 27), (37, 52), (52, 55)]
+  var flight = departed(0, spans, 55, rules: long_fueling(), due_out: 40)
+  flight.holds.push(Hold { job: :unloading, reason: :no_bus, since: 0, until: 6, is_open: false })
+  expect without_harmless_overruns(flight).progress(:unloading) == :done(8, 15)
+}
+
+test "an overrun that held departure up by way of another job is still charged" {
+  spans = [(0, 9), (9, 16), (9, 21), (25, 37), (0, 25), (21, 66), (37, 52), (66, 69)]
+  flight = departed(0, spans, 69, rules: long_fueling(apart: [(:stairs, :bags_off)]), due_out: 55)
+  expect without_harmless_overruns(flight) == flight
+}
+
 fn times_of(flight: Flight, job: Job) -> (Minute, Minute) {
   :done(start, end) = flight.progress(job) else panic("it has left")
   (start, end)
 }
 
 // The ticket's words for an overrun that isn't to blame.
-fn is_let_off(flight: Flight, slow: Job) -> Bool {
+pub fn is_let_off(flight: Flight, slow: Job) -> Bool {
   (start, plan) = (times_of(flight, slow).0, standard_turn(flight.rules()).spans)
   said = flight.holds.filter(it => it.job == slow and start <= it.since < it.until)
   known = (said.map(it => it.since) + [start + flight.planned(slow)]).min() else start

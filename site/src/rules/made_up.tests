@@ -234,11 +234,15 @@ fn Holdups.flights(self, rules: Rules) -> (Flight, Flight) {
   }
 
   var lengths = Job.all.map(job => Int(rules.minutes.of(job)))
-  lengths[Int(Job.stairs)] += (@overruns[0] else 0) % 6
   lengths[Int(Job.closing)] += @overruns[1] else 0
-  ready = time + lengths[Int(Job.stairs)]
-  fueling = min(@fueling, ready - @arrival)
+  due = time + lengths[Int(Job.stairs)]
+  ended = due + (@overruns[0] else 0) % 6
+  fueling = min(@fueling, ended - @arrival)
   fueled = @arrival + fueling + lengths[Int(Job.fueling)]
+
+  // An overrun of the stairs that changed nothing is left out of the turn in the planned order.
+  ready = if @arrival + fueling < due and ended <= fueled { due } else { ended }
+  lengths[Int(Job.stairs)] = ready - time
   (before, after) = @bus else (0, 0)
   since = if ready - before < fueled { ready - before } else { ready }
   holds.push(past_hold(:unloading, :no_bus, since, ready + after))
@@ -248,7 +252,8 @@ fn Holdups.flights(self, rules: Rules) -> (Flight, Flight) {
 
   waits[Int(Job.fueling)] = fueling
   waits[Int(Job.unloading)] = max(0, ready + after - max(ready, fueled))
-  spans = play_out(rules, @arrival, order_with(rules, :fueling, :unloading), waits, lengths)
+  var spans = play_out(rules, @arrival, order_with(rules, :fueling, :unloading), waits, lengths)
+  spans[Int(Job.stairs)].1 = ended
   due_out = standard_turn(rules).ready + @allowed - 5
   (
     Flight { ..departed(@arrival, spans, spans[7].1, rules: rules, due_out: due_out), holds },
@@ -269,7 +274,7 @@ test "each cause gets what it would in the planned order, less what's made up, o
     // The planned order has no lost turn to compare with. There's one if going ahead cost time, or
     // if a hold that cleared the stairs was over as they ended, so that only fueling was in the
     // way.
-    (stairs, fueling) = (times_of(flight, :stairs), times_of(flight, :fueling))
+    (stairs, fueling) = (times_of(in_turn, :stairs), times_of(flight, :fueling))
     is_just_over = flight.holds.any(it => it.since < it.until == stairs.1) and stairs.1 < fueling.1
     if made_up < 0 or is_just_over { continue }
 
