@@ -1,6 +1,6 @@
 import test_tabs { BrowserTab, css, wait }
 import ../rules/clock { WallClock }
-import ../rules/flight { Slot }
+import ../rules/flight { Flight, Slot }
 import ../rules/practice { Practice }
 import ../rules/samples { departed }
 import ../rules/shift { Shift }
@@ -46,9 +46,11 @@ test "however late it left and whatever its slot, saving the form as it's shown 
   (late, slot) = (each(0, 30, 13 * 60), each(none, some(35), some(45), some(900)))
   closed = 40 + late
   spans = [(0, 3), (3, 10), (0, 12), (10, 22), (10, 20), (12, 27), (22, 37), (37, closed)]
-  var flight = departed(0, spans, closed + 3)
+
+  // It has the id that the page opens on, since going by way of the day's delays needs Chromium.
+  var flight = Flight { ..departed(0, spans, closed + 3), id: 2 }
   flight.slot = slot.map(time => Slot { time, ready_then: 40 })
-  tab = open_on(Practice { shift: Shift { flights: [flight], next_id: 2 }, now: 1000 }, "MT 1")
+  tab = open_on(Practice { shift: Shift { flights: [flight], next_id: 3 }, now: 1000 }, "MT 1")
   saved = tab.stored(:local, "turnaround.practice")
   open_slot(tab)
   expect tab.value("Cleared to leave at") == WallClock { offset: 0 }.show(slot else 40)
