@@ -1,5 +1,7 @@
 # Reviews
 
+Of the bugs below, only the first review's third is still open. Of the cases for the owner, "An overrun can be charged though it changed nothing" and "A late mark blames boarding" have new rules in README.md, and the rest stay as they are.
+
 ## 2027-01-09, at d68e93d
 
 **Tried.** On the page: the practice Saturday played out in Chromium with a flight marked "No fuel needed", live turns, corrections before and after departure, double clicks, odd text, Remove then Undo and a reload, full storage (it warns), a phone's width, and 100 flights under the strictest rules (under half a second a step). On the rules: 3,600 random aprons that follow the prompts, and up to 80,000 turns in any order, each compared with the same turn without its overrun. Every report that I read added up, and the marked flight was never prompted for fuel. I didn't try a killed browser, or two tabs.

@@ -1,6 +1,7 @@
 // Divides a departure's delay among its causes.
 //
 // An overrun that changed nothing, behind a job that had gone ahead, is taken out first.
+//
 // The turn is replayed without any of its slips. Then the late arrival is put back, and after it
 // each slip along the chain that departure waited for, in the order that they happened. Each is
 // charged with the minutes by which it makes the replay leave later. A slip that's off the chain is
@@ -38,6 +39,7 @@ pub fn divide_delay(flight: Flight) -> Map<Cause, Int> {
   divide_turn(without_harmless_overruns(flight))
 }
 
+// Divides the delay of a turn just as it stands.
 fn divide_turn(flight: Flight) -> Map<Cause, Int> {
   claim result.values().sum() == max(0, (flight.departure() else flight.due_out) - flight.due_out)
   claim every _, minutes in result { minutes > 0 }
