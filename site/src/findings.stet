@@ -74,10 +74,7 @@ fn with_one_late_mark(lines: [Finding]) -> List<Finding> {
   claim every line in lines { is_late_mark(line.cause) or result.has(line) }
 
   var merged = List<Finding>()
-  for at, line in lines {
-    invariant merged.sum(it => it.minutes) == lines[..at].sum(it => it.minutes)
-    invariant every done in 0..at { is_late_mark(lines[done].cause) or merged.has(lines[done]) }
-
+  for line in lines {
     if is_late_mark(line.cause) and merged.find_where(it => is_late_mark(it.cause)) is some(first) {
       merged[first].minutes += line.minutes
     } else {

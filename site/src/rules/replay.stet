@@ -302,6 +302,7 @@ fn charge_wait(edit ledger: Ledger, flight: Flight, history: History, link: Link
         <= minutes_held(flight.holds[..at], job, reason, since, start)
     }
 
+    // The replay is past the end of each hold so far, which `holds_lead_up_to` relies on.
     invariant every done in 0..at {
       if flight.holds[done].job == job and flight.holds[done].since < start {
         ledger.has_reached(replay_time(history, link, min(flight.holds[done].until, start)))

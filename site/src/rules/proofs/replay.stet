@@ -222,6 +222,7 @@ proof fn holds_lead_up_to(
 
   claim ledger.has_reached(replay_time(history, link, time))
 
+  // A later start never makes the replay leave sooner.
   moving_on_stretches_nothing(history, link.job, link.lead)
   if time > waiting_since(flight, history, link.job) {
     prove flight.was_on_hold(link.job, time, time)
