@@ -1,8 +1,8 @@
 import test_tabs { BrowserTab, css, open_blank_tab, open_tab, wait }
 import ../rules/clock { WallClock }
 import ../views/scenes {
-  add_flight, causes, change_flight, fill, open_live_at, open_saved_saturday, open_with_plenty,
-  reopen_at, work_turn,
+  add_flight, causes, change_flight, fill, open_live_at, open_on_flight_at, open_saved_saturday,
+  open_with_plenty, reopen_at, work_turn,
 }
 
 with test_tabs
@@ -185,4 +185,12 @@ test "a live turn follows the real clock, in the device's time zone" {
   tab.click(css(".strip b", text: "MT 1"))
   expect tab.texts(css(".causes :is(.share, b)"))
     == ["4 min", "Late arrival", "5 min", "Cleaning overran"]
+}
+
+test "retyping an overdue flight's “Due in” another way makes it tomorrow's, until that's undone" {
+  tab = open_on_flight_at("17:00")
+  reschedule(tab, [("Due in", "1000")])
+  expect to_go(tab) == "1060 min"
+  tab.click("Undo")
+  expect to_go(tab) == "40 min"
 }

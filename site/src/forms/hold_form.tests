@@ -1,6 +1,9 @@
 import test_tabs { BrowserTab, css, open_tab, wait }
 import ../rules/airline { meltemi }
-import ../views/scenes { morning, open_on, open_saved_saturday, open_with_plenty }
+import ../views/scenes {
+  causes, fill, follow_prompts_until, morning, open_on, open_on_flight_at, open_saved_saturday,
+  open_with_plenty, wait_until,
+}
 
 with test_tabs
 
@@ -106,4 +109,17 @@ test "a reason for a late start, given after departure, can clear the overrun be
   expect tab.texts(css(".causes :is(.share, b)"))[2..4] == ["3 min", "No bus free"]
   expect tab.texts(css(".pardons b")).has("Cleaning, 2 min over")
   expect tab.texts(css(".pardons small")) == ["Departure was waiting for something else."; 4]
+}
+
+test "a reason that's given after midnight can be since the evening before" {
+  tab = open_on_flight_at("23:35", due_in: "23:30", due_out: "00:10")
+  tab.click("Arrived")
+  follow_prompts_until(tab, "00:05", left_alone: [:boarding])
+  follow_prompts_until(tab, "00:23")
+  tab.click("Left")
+  expect causes(tab) == ["5 min", "Late arrival", "8 min", "Boarding started late"]
+  wait_until("00:24")
+  tab.click("Say why boarding started late")
+  fill(tab, [("Why", "No bus free"), ("Since", "23:50")])
+  expect causes(tab) == ["5 min", "Late arrival", "8 min", "No bus free"]
 }

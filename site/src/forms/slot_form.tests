@@ -4,7 +4,10 @@ import ../rules/flight { Flight, Slot }
 import ../rules/practice { Practice }
 import ../rules/samples { departed }
 import ../rules/shift { Shift }
-import ../views/scenes { add_flight, causes, change_flight, open_live_at, open_on, work_turn }
+import ../views/scenes {
+  add_flight, causes, change_flight, follow_prompts_until, open_live_at, open_on, open_on_flight_at,
+  put_on_hold, work_turn,
+}
 
 with test_tabs
 
@@ -56,4 +59,20 @@ test "however late it left and whatever its slot, saving the form as it's shown 
   expect tab.value("Cleared to leave at") == WallClock { offset: 0 }.show(slot else 40)
   tab.click("Save")
   expect tab.count(css("form")) == 0 and tab.stored(:local, "turnaround.practice") == saved
+}
+
+test "a hold and a slot that are typed before midnight for after it are on the next day" {
+  tab = open_on_flight_at("23:35", due_in: "23:30", due_out: "00:10")
+  tab.click("Arrived")
+  follow_prompts_until(tab, "23:50")
+  put_on_hold(tab, :boarding, "Missing passengers", "00:05")
+  expect tab.is_visible("It can't make 00:10. Ask for 00:25.")
+  tab.click("Enter slot")
+  tab.click("Save")
+  follow_prompts_until(tab, "00:05")
+  tab.click("Lift the hold on boarding")
+  follow_prompts_until(tab, "00:25")
+  tab.click("Left")
+  expect causes(tab)
+    == ["5 min", "Late arrival", "8 min", "Missing passengers", "2 min", "New slot"]
 }

@@ -1,8 +1,8 @@
 import test_tabs { css, open_tab, role, wait }
 import ../rules/airline { meltemi }
 import ./scenes {
-  add_flight, change_flight, fill, morning, open_live_at, open_on, open_saved_saturday,
-  open_with_plenty, two_meltemis,
+  add_flight, change_flight, fill, morning, open_live_at, open_on, open_on_flight_at,
+  open_saved_saturday, open_with_plenty, put_on_hold, two_meltemis, wait_until,
 }
 
 with test_tabs
@@ -194,4 +194,14 @@ test "a task isn't prompted until the bus has been ticked free" {
   tab.click("End Boarding")
   tab.click(css(".strip b", text: "MT 2"))
   expect tab.is_visible("Start Unloading") and not tab.is_visible("No bus free")
+}
+
+test "only the banner names a held job before the aircraft is in, and the strip and row once it is" {
+  tab = open_on_flight_at("09:50")
+  put_on_hold(tab, :boarding, "Missing passengers", "11:00")
+  holdups = css(".strip small, .banner h3, .holdup b")
+  expect tab.texts(holdups) == ["Due in 10:00", "Boarding"]
+  wait_until("10:00")
+  tab.click("Arrived")
+  expect tab.texts(holdups) == ["Boarding", "Boarding", "Boarding"]
 }

@@ -2,7 +2,9 @@ import test_tabs { BrowserTab, css, open_tab }
 import ../rules/airline { hopper, meltemi }
 import ../rules/log { Minute }
 import ../rules/practice { Practice }
-import ./scenes { morning, open_on, open_saved_saturday, open_with_plenty, two_meltemis }
+import ./scenes {
+  fill, morning, open_on, open_on_flight_at, open_saved_saturday, open_with_plenty, two_meltemis,
+}
 
 with test_tabs
 
@@ -178,4 +180,28 @@ test "two tabs can each change one kind of equipment" {
   first.type("Aircraft that the buses can serve at once", "2")
   first.click("Save")
   expect first.texts(css(".stock .success")) == ["3 free", "2 free"]
+}
+
+test "a new name adds an airline with the changes, and the old one keeps its rules" {
+  tab = open_on_flight_at("09:00")
+  cleaning = css("[data-job=cleaning] .name small")
+  tab.click("Edit rules")
+  fill(tab, [("Airline", "Zephyr"), ("Call ahead for Cleaning", "9")])
+  expect tab.texts(cleaning) == ["12 min, call at 10:01"]
+  tab.click("Add flight")
+  expect tab.texts(css("form option")) == ["Meltemi Air", "Nordlys", "Hopper", "Zephyr"]
+  fill(tab, [("Flight number", "MT 2"), ("Due in", "12:00"), ("Due out", "12:40")])
+  expect tab.texts(cleaning) == ["12 min, call at 12:04"]
+}
+
+test "the stock of stairs can be 20, but not 0 or 21" {
+  tab = open_on_flight_at("09:00")
+  tab.click("Edit stock")
+  for typed in ["0", "21"] {
+    fill(tab, [("Sets of stairs", typed)])
+    expect tab.count(css("form")) == 1 and tab.texts(css(".stock .success"))[0] == "2 free"
+  }
+
+  fill(tab, [("Sets of stairs", "20")])
+  expect tab.count(css("form")) == 0 and tab.texts(css(".stock .success"))[0] == "20 free"
 }

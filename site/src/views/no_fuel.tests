@@ -5,7 +5,10 @@ import ../rules/airline { meltemi, nordlys }
 import ../rules/log { Minute }
 import ../rules/practice { Practice }
 import ../rules/shift { Schedule }
-import ./scenes { causes, morning, open_on, open_saved_saturday }
+import ./scenes {
+  causes, follow_prompts_until, morning, open_on, open_on_flight_at, open_saved_saturday,
+  put_on_hold,
+}
 
 with test_tabs
 
@@ -204,4 +207,18 @@ test "on Live, the mark is saved for that flight alone, and Practice has none" {
 
     expect marked.join(", ") == expected
   }
+}
+
+test "a late mark gets the minutes of boarding that was prompted to go ahead, and didn't" {
+  tab = open_on_flight_at("10:00")
+  tab.click("Arrived")
+  follow_prompts_until(tab, "10:10")
+  put_on_hold(tab, :fueling, "No fuel truck", "10:45")
+  follow_prompts_until(tab, "10:22")
+  expect tab.is_visible("Start Boarding")
+  follow_prompts_until(tab, "10:30", left_alone: [:boarding])
+  choose(tab, "No fuel needed")
+  follow_prompts_until(tab, "10:48")
+  tab.click("Left")
+  expect causes(tab) == ["8 min", "Fuel cancelled late"]
 }

@@ -121,3 +121,35 @@ pub fn work_turn(tab: BrowserTab, slow: Job = :closing, over: Int = 0) {
 }
 
 pub fn causes(tab: BrowserTab) -> List<Text> { tab.texts(css(".causes :is(.share, b)")) }
+
+// MT 1 is added to Live at 09:00, and the page is opened again at `time`.
+pub fn open_on_flight_at(time: Str, due_in: Str = "10:00", due_out: Str = "10:40") -> BrowserTab {
+  tab = open_live_at("09:00")
+  add_flight(tab, due_in, due_out)
+  reopen_at(tab, time)
+}
+
+pub fn put_on_hold(tab: BrowserTab, job: Job, why: Str, until: Str) {
+  tab.click("More for {job.label}")
+  tab.click("It can't start yet…")
+  fill(tab, [("Why", why), ("Expected to start at", until)])
+}
+
+// Starts each job on Live as it's prompted, unless it's `left_alone`, and ends it on time. Stops at
+// `time` with its ends ticked, and its prompts still to follow.
+pub fn follow_prompts_until(tab: BrowserTab, time: Str, left_alone: [Job] = []) {
+  while tab.texts(css(".wall-clock"))[0] != time {
+    for job in Job.all {
+      if not left_alone.has(job) and tab.is_visible("Start {job.label}") {
+        tab.click("Start {job.label}")
+      }
+    }
+
+    wait(1m)
+    for job in Job.all {
+      if tab.texts(css("[data-job={job.name}] .name small")) == ["0 min left"] {
+        tab.click("End {job.label}")
+      }
+    }
+  }
+}

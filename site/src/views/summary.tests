@@ -1,4 +1,5 @@
 import test_tabs { css, open_tab, wait }
+import ./scenes { causes }
 
 with test_tabs
 
@@ -49,4 +50,14 @@ test "each row's delay is the gap between its times, and follows a change of sch
     expect tab.texts(css(".summary hgroup > *"))
       == ["{delay} min of delay", "{on_time} of 1 departure left on time."]
   }
+}
+
+test "Undo brings a cleared flight back with its report" {
+  tab = open_tab("/")
+  tab.click("Day's delays")
+  tab.click("Clear departed flights")
+  tab.click("Remove")
+  tab.click("Undo")
+  tab.click(css(".strip b", text: "MT 412"))
+  expect causes(tab) == ["8 min", "Late arrival", "3 min", "Cleaning overran", "4 min", "New slot"]
 }
