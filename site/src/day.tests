@@ -1,12 +1,11 @@
-import ./rules/samples { Turn, arrived, departed }
+import ./rules/samples { Turn, arrived, by_the_book, departed, shares }
 
 fn lines_of(flights: [Flight]) -> List<(Text, Int)> {
   totals(flights).map(total => (total.title, total.minutes))
 }
 
 test "a day with no late departure has no lines" {
-  spans = [(0, 3), (3, 10), (0, 12), (10, 22), (10, 20), (12, 27), (22, 37), (37, 40)]
-  flights = [departed(0, spans, 40), departed(0, spans, 40, due_out: 50), arrived(60)]
+  flights = [departed(0, by_the_book, 40), departed(0, by_the_book, 40, due_out: 50), arrived(60)]
   expect totals([]).is_empty() and total_delay([]) == 0
   expect totals(flights).is_empty() and total_delay(flights) == 0
 }
@@ -28,8 +27,7 @@ test "every wait for a bus is one line, and an early departure takes nothing off
 
 test "each line of the day has the minutes that the flights' reports give it" (turns: [Turn; 3]) {
   flights = turns.map(turn => turn.flight())
-  reported =
-    flights.flat_map(flight => divide_delay(flight).map((cause, minutes) => (cause, minutes)))
+  reported = flights.flat_map(shares)
   lines = totals(flights)
   for (cause, _) in reported {
     alike = reported.filter(it => title_of(it.0) == title_of(cause))

@@ -1,11 +1,10 @@
-import ./rules/flight { Hold, Slot }
+import ./rules/flight { Slot }
 import ./rules/forecast { standard_turn }
-import ./rules/samples { Few, as_it_was, departed, play_out, rules_from, with_slots }
+import ./rules/samples { Few, as_it_was, departed, play_out, rules_from, was_held, with_slots }
 
 test "each kind of cause is explained with its own times" {
   spans = [(4, 9), (9, 16), (2, 14), (16, 28), (43, 53), (14, 29), (28, 43), (53, 56)]
-  var flight = departed(2, spans, 58, due_out: 37)
-  flight.holds.push(Hold { job: :stairs, reason: :breakdown, since: 5, until: 9, is_open: false })
+  var flight = was_held(departed(2, spans, 58, due_out: 37), :stairs, 5, 9, reason: :breakdown)
   flight.slot = Slot { time: 57, ready_then: 56 }
   expect report_text(flight, WallClock { offset: 600 }).lines() == [
     "MT 1, due out 10:37. Left 21 min late.",
@@ -57,15 +56,7 @@ test "an overrun during a hold had time to spare only if the schedule had room f
     (45, "Departure was waiting for something else."),
     (46, "There was time to spare."),
   ] {
-    var flight = departed(0, spans, 53, due_out: due_out)
-    flight.holds.push(Hold {
-      job: :boarding,
-      reason: :no_bus,
-      since: 15,
-      until: 35,
-      is_open: false,
-    })
-
+    flight = was_held(departed(0, spans, 53, due_out: due_out), :boarding, 15, 35)
     expect divide_delay(flight).get(:held(:boarding, :no_bus)) == 53 - due_out
     expect reasons(flight) == [(:cleaning, 6, why)]
   }

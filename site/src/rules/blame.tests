@@ -1,43 +1,18 @@
 import ./advice { take_slot }
 import ./airline { Rules, hopper, meltemi, nordlys }
-import ./flight { Hold, Reason, Slot }
+import ./flight { Slot }
 import ./forecast { Forecast, standard_turn }
 import ./harmless { is_let_off }
 import ./jobs { needs }
 import ./log { Minute }
 import ./plain_split { is_the_slots, plain_split, tally }
 import ./samples {
-  Few, Snags, Turn, arrived, departed, inbound, order_from, planned_order, play_out, rules_from,
-  as_it_was, order_with, with_slots,
+  Few, Snags, Turn, arrived, as_it_was, by_the_book, by_the_book_from, departed, inbound,
+  order_from, order_with, planned_order, play_out, rules_from, shares, was_held, with_slots,
 }
-
-// The spans in these tests are for stairs, unloading, bags off, cleaning, fueling, bags on,
-// boarding and closing up. This is the turn by the book, which is due out at 40.
-const by_the_book = [(0, 3), (3, 10), (0, 12), (10, 22), (10, 20), (12, 27), (22, 37), (37, 40)]
 
 // An airline that also wants the bags on before it boards, which takes 45 minutes.
 const bags_first = Rules { ..meltemi, apart: meltemi.apart + [(:bags_on, :boarding)] }
-
-fn by_the_book_from(arrival: Minute) -> [(Minute, Minute); 8] {
-  var spans = by_the_book
-  for edit span in spans { span = (span.0 + arrival, span.1 + arrival) }
-  spans
-}
-
-fn shares(flight: Flight) -> List<(Cause, Int)> {
-  divide_delay(flight).map((cause, minutes) => (cause, minutes))
-}
-
-fn Flight.was_held(
-  take self,
-  job: Job,
-  since: Minute,
-  until: Minute,
-  reason: Reason = :no_bus,
-) -> Flight {
-  @holds.push(Hold { job, reason, since, until, is_open: false })
-  self
-}
 
 // The slot is entered half an hour before the aircraft is due in.
 fn Flight.was_given_slot(take self, time: Minute, expected_in: Minute = 0) -> Flight {
@@ -92,37 +67,37 @@ test "a job that's ticked late, but ends on time, gets no blame" {
 test "a wait is the hold's while there is one, and otherwise a late start" {
   spans = [(0, 3), (3, 10), (0, 12), (10, 22), (10, 20), (12, 27), (35, 50), (50, 53)]
   expect shares(departed(0, spans, 53)) == [(:late_start(:boarding), 13)]
-  expect shares(departed(0, spans, 53).was_held(:boarding, 23, 33))
+  expect shares(was_held(departed(0, spans, 53), :boarding, 23, 33))
     == [(:late_start(:boarding), 3), (:held(:boarding, :no_bus), 10)]
 }
 
 test "cleaning that overruns while there's no bus anyway gets no blame" {
   spans = [(0, 3), (3, 10), (0, 12), (10, 28), (10, 20), (12, 27), (35, 50), (50, 53)]
   flight = departed(0, spans, 53)
-  expect shares(flight.was_held(:boarding, 15, 35)) == [(:held(:boarding, :no_bus), 13)]
-  expect shares(flight.was_held(:boarding, 24, 35))
+  expect shares(was_held(flight, :boarding, 15, 35)) == [(:held(:boarding, :no_bus), 13)]
+  expect shares(was_held(flight, :boarding, 24, 35))
     == [(:overrun(:cleaning), 2), (:held(:boarding, :no_bus), 11)]
-  expect shares(flight.was_held(:boarding, 15, 20))
+  expect shares(was_held(flight, :boarding, 15, 20))
     == [(:overrun(:cleaning), 6), (:late_start(:boarding), 7)]
 }
 
 test "a hold clears all that came before it, past an earlier job's hold too" {
   spans = [(0, 10), (10, 17), (0, 12), (17, 29), (17, 27), (12, 27), (29, 44), (44, 47)]
-  flight = departed(0, spans, 47).was_held(:unloading, 8, 10)
+  flight = was_held(departed(0, spans, 47), :unloading, 8, 10)
   expect shares(flight) == [(:overrun(:stairs), 5), (:held(:unloading, :no_bus), 2)]
-  expect shares(flight.was_held(:boarding, 15, 29, reason: :passengers))
+  expect shares(was_held(flight, :boarding, 15, 29, reason: :passengers))
     == [(:held(:boarding, :passengers), 7)]
 }
 
 test "a hold that a correction has left running past the start isn't charged for the overrun" {
   spans = [(0, 3), (3, 10), (0, 12), (10, 22), (10, 20), (12, 27), (26, 45), (45, 48)]
-  expect shares(departed(0, spans, 48).was_held(:boarding, 22, 30))
+  expect shares(was_held(departed(0, spans, 48), :boarding, 22, 30))
     == [(:held(:boarding, :no_bus), 4), (:overrun(:boarding), 4)]
 }
 
 test "a reason that's given afterward fills the gaps between a job's holds" {
   spans = [(0, 3), (3, 10), (0, 12), (10, 28), (10, 20), (12, 27), (35, 50), (50, 53)]
-  var flight = departed(0, spans, 53).was_held(:boarding, 26, 33)
+  var flight = was_held(departed(0, spans, 53), :boarding, 26, 33)
   flight.explain_wait(:boarding, :passengers, 20)
   expect shares(flight) == [(:held(:boarding, :passengers), 6), (:held(:boarding, :no_bus), 7)]
 }
@@ -132,18 +107,18 @@ test "a job that loses its turn is charged for the change of order, and not the 
   expect shares(departed(0, spans, 54)) == [(:lost_turn(:fueling), 12), (:overrun(:boarding), 2)]
   expect shares(departed(0, spans, 54, due_out: 45))
     == [(:lost_turn(:fueling), 7), (:overrun(:boarding), 2)]
-  expect shares(departed(0, spans, 54).was_held(:fueling, 10, 30))
+  expect shares(was_held(departed(0, spans, 54), :fueling, 10, 30))
     == [(:held(:fueling, :no_bus), 12), (:overrun(:boarding), 2)]
 }
 
 test "a hold that cost a job its turn is charged no more than it lasted" {
   spans = [(0, 3), (3, 10), (0, 12), (10, 22), (37, 47), (12, 27), (22, 37), (47, 50)]
-  expect shares(departed(0, spans, 50).was_held(:fueling, 20, 23, reason: :no_truck))
+  expect shares(was_held(departed(0, spans, 50), :fueling, 20, 23, reason: :no_truck))
     == [(:held(:fueling, :no_truck), 3), (:lost_turn(:fueling), 7)]
 
   // If one hold gives way to another just as the turn is lost, it's the new one's doing.
-  flight = departed(0, spans, 50).was_held(:fueling, 10, 22, reason: :no_crew)
-  expect shares(flight.was_held(:fueling, 22, 35, reason: :no_truck))
+  flight = was_held(departed(0, spans, 50), :fueling, 10, 22, reason: :no_crew)
+  expect shares(was_held(flight, :fueling, 22, 35, reason: :no_truck))
     == [(:held(:fueling, :no_truck), 10)]
 }
 
@@ -151,7 +126,7 @@ test "a hold that cost a job its turn is charged no more than it lasted" {
 const boarded_first = [(0, 3), (3, 10), (0, 12), (10, 22), (37, 47), (12, 27), (22, 37), (47, 50)]
 
 fn Flight.had_no_truck(take self, since: Minute, until: Minute) -> Flight {
-  @was_held(:fueling, since, until, reason: :no_truck)
+  was_held(self, :fueling, since, until, reason: :no_truck)
 }
 
 const no_truck = Cause.held(:fueling, :no_truck)
@@ -167,9 +142,9 @@ test "a truck that comes just before boarding goes ahead is charged what it woul
 
 test "it takes nothing from a hold that was still on" {
   flight = departed(0, boarded_first, 50)
-  expect shares(flight.had_no_truck(10, 21).was_held(:fueling, 21, 28, reason: :breakdown))
+  expect shares(was_held(flight.had_no_truck(10, 21), :fueling, 21, 28, reason: :breakdown))
     == [(:held(:fueling, :breakdown), 7), (no_truck, 3)]
-  expect shares(flight.had_no_truck(10, 22).was_held(:fueling, 22, 24, reason: :breakdown))
+  expect shares(was_held(flight.had_no_truck(10, 22), :fueling, 22, 24, reason: :breakdown))
     == [(:held(:fueling, :breakdown), 2), (no_truck, 8)]
 }
 
@@ -179,49 +154,49 @@ test "nor from an overrun, or a hold on the job that went ahead, which would hav
     == [(:overrun(:cleaning), 8), (no_truck, 1), (:lost_turn(:fueling), 9)]
 
   held = [(0, 3), (3, 10), (0, 12), (10, 22), (50, 60), (12, 27), (35, 50), (60, 63)]
-  expect shares(departed(0, held, 63).was_held(:boarding, 22, 35).had_no_truck(10, 21))
+  expect shares(was_held(departed(0, held, 63), :boarding, 22, 35).had_no_truck(10, 21))
     == [(:lost_turn(:fueling), 10), (:held(:boarding, :no_bus), 13)]
 }
 
 test "nor is a hold charged for the wait before it, when another job goes ahead during it" {
   spans = [(0, 3), (22, 29), (0, 12), (29, 41), (11, 21), (12, 27), (41, 56), (56, 59)]
-  expect shares(departed(0, spans, 59).was_held(:unloading, 11, 22))
+  expect shares(was_held(departed(0, spans, 59), :unloading, 11, 22))
     == [(:lost_turn(:unloading), 8), (:held(:unloading, :no_bus), 11)]
 }
 
 test "a hold that was over before its job was free isn't charged because the job went ahead" {
   spans = [(0, 3), (10, 17), (0, 12), (17, 29), (0, 10), (12, 27), (29, 44), (44, 47)]
-  expect shares(departed(0, spans, 47).was_held(:fueling, -9, 0, reason: :no_truck))
+  expect shares(was_held(departed(0, spans, 47), :fueling, -9, 0, reason: :no_truck))
     == [(:lost_turn(:unloading), 7)]
 
   boarded = [(0, 3), (3, 10), (0, 12), (10, 22), (37, 47), (12, 27), (22, 37), (47, 50)]
-  expect shares(departed(0, boarded, 50).was_held(:boarding, 12, 15))
+  expect shares(was_held(departed(0, boarded, 50), :boarding, 12, 15))
     == [(:lost_turn(:fueling), 10)]
 }
 
 test "nor is one that lasted until its job was free, and so never made it start later" {
   spans = [(0, 3), (3, 10), (0, 12), (10, 22), (37, 47), (12, 27), (22, 37), (47, 50)]
-  expect shares(departed(0, spans, 50).was_held(:boarding, 12, 22)) == [(:lost_turn(:fueling), 10)]
+  expect shares(was_held(departed(0, spans, 50), :boarding, 12, 22)) == [(:lost_turn(:fueling), 10)]
 }
 
 test "late stairs are charged before the fueling that went ahead of unloading" {
   spans = [(10, 13), (14, 21), (0, 12), (21, 33), (0, 14), (12, 27), (33, 48), (48, 51)]
   flight = departed(0, spans, 51)
   expect shares(flight) == [(:late_start(:stairs), 10), (:overrun(:fueling), 1)]
-  expect shares(flight.was_held(:stairs, 0, 10, reason: :no_stairs))
+  expect shares(was_held(flight, :stairs, 0, 10, reason: :no_stairs))
     == [(:held(:stairs, :no_stairs), 10), (:overrun(:fueling), 1)]
 }
 
 test "stairs that overran aren't cleared by fueling during a wait for a bus" {
   spans = [(0, 11), (22, 29), (0, 12), (29, 41), (11, 21), (12, 27), (41, 56), (56, 59)]
-  expect shares(departed(0, spans, 59).was_held(:unloading, 11, 22))
+  expect shares(was_held(departed(0, spans, 59), :unloading, 11, 22))
     == [(:overrun(:stairs), 8), (:held(:unloading, :no_bus), 11)]
 }
 
 test "nor is a wait for stairs" {
   spans = [(5, 8), (20, 27), (0, 12), (27, 39), (8, 18), (12, 27), (39, 54), (54, 57)]
-  flight = departed(0, spans, 57).was_held(:stairs, 0, 5, reason: :no_stairs)
-  expect shares(flight.was_held(:unloading, 8, 20))
+  flight = was_held(departed(0, spans, 57), :stairs, 0, 5, reason: :no_stairs)
+  expect shares(was_held(flight, :unloading, 8, 20))
     == [(:held(:stairs, :no_stairs), 5), (:held(:unloading, :no_bus), 12)]
 }
 
@@ -247,7 +222,7 @@ test "nor does boarding ahead of fueling, where the two go one by one anyway" {
   slow = [(0, 3), (3, 11), (0, 14), (11, 27), (45, 55), (14, 30), (27, 45), (55, 58)]
   flight = departed(0, slow, 58, rules: nordlys, due_out: 50)
   expect shares(flight) == [(:overrun(:cleaning), 8)]
-  expect shares(flight.was_held(:fueling, 20, 30, reason: :no_truck)) == [(:overrun(:cleaning), 8)]
+  expect shares(was_held(flight, :fueling, 20, 30, reason: :no_truck)) == [(:overrun(:cleaning), 8)]
 }
 
 test "time that's made up by going ahead comes off the earliest cause" {
@@ -259,16 +234,16 @@ test "time that's made up by going ahead comes off the earliest cause" {
 test "a hold on the overtaken job clears what it needs, as if nothing had gone ahead" {
   spans = [(0, 3), (3, 21), (0, 14), (31, 39), (21, 31), (14, 30), (39, 57), (57, 60)]
   flight = departed(0, spans, 60, rules: nordlys, due_out: 50)
-  expect shares(flight.was_held(:cleaning, 14, 25, reason: :no_crew))
+  expect shares(was_held(flight, :cleaning, 14, 25, reason: :no_crew))
     == [(:overrun(:unloading), 3), (:held(:cleaning, :no_crew), 7)]
 }
 
 test "a hold clears the overrun before it, though the job on hold then goes ahead of another" {
   spans = [(0, 3), (3, 10), (0, 12), (10, 28), (50, 60), (12, 27), (35, 50), (60, 63)]
   flight = departed(0, spans, 63)
-  expect shares(flight.was_held(:boarding, 15, 35))
+  expect shares(was_held(flight, :boarding, 15, 35))
     == [(:lost_turn(:fueling), 10), (:held(:boarding, :no_bus), 13)]
-  expect shares(flight.was_held(:boarding, 24, 35))
+  expect shares(was_held(flight, :boarding, 24, 35))
     == [(:overrun(:cleaning), 2), (:lost_turn(:fueling), 10), (:held(:boarding, :no_bus), 11)]
 }
 
@@ -278,7 +253,7 @@ test "a job that both overtook and was overtaken is charged no more than it wait
   ]
   spans = [(0, 0), (0, 0), (3, 4), (2, 3), (2, 2), (5, 5), (3, 3), (5, 5)]
   flight = departed(0, spans, 5, rules: rules_from([0; 8], apart), due_out: 1)
-  blamed = shares(flight.was_held(:cleaning, 1, 2))
+  blamed = shares(was_held(flight, :cleaning, 1, 2))
   expect blamed.filter(share => share.0.job() == :cleaning)
     == [(:lost_turn(:cleaning), 1), (:held(:cleaning, :no_bus), 1)]
 }
@@ -535,7 +510,7 @@ test "a job is charged for waiting only once what it needs is done, or while it'
   for at, job in Job.all {
     (before, length) = holds[at] else continue
     start = flight.progress(job).start() else panic("it has left")
-    flight = flight.was_held(job, start - before * 2, min(start, start - before * 2 + length))
+    flight = was_held(flight, job, start - before * 2, min(start, start - before * 2 + length))
   }
 
   (blamed, divided) = (divide_delay(flight), without_harmless_overruns(flight))
@@ -635,7 +610,7 @@ test "a hold that ended before its job was overtaken gets what it would have cos
     expected.get_or_insert(:lost_turn(overtaken), 0) -= cost
     expected[:held(overtaken, :no_bus)] = cost
     expected.retain((_, minutes) => minutes != 0)
-    expect divide_delay(flight.was_held(overtaken, since, until)) == expected
+    expect divide_delay(was_held(flight, overtaken, since, until)) == expected
   }
 }
 
@@ -665,9 +640,8 @@ test "so does one that began after that, but only if it was on when its job coul
     changed = since + 1 + lengths_held.0 % 4
     until = changed + lengths_held.1 % 4
     if until >= spans[Int(ahead)].1 { continue }
-    held = flight
-      .was_held(overtaken, since, changed)
-      .was_held(overtaken, changed, until, reason: :breakdown)
+    var held = was_held(flight, overtaken, since, changed)
+    held = was_held(held, overtaken, changed, until, reason: :breakdown)
 
     var expected = divide_delay(flight)
     for hold in held.holds {
@@ -830,8 +804,8 @@ test "when fueling goes ahead of unloading, each minute goes where README.md say
   spans = play_out(rules, 0, order, [waits[0], waits[2], 0, 0, waits[1], 0, 0, 0], lengths)
   due_out = standard_turn(rules).ready
   var flight = departed(0, spans, spans[7].1, rules: rules, due_out: due_out)
-    .was_held(:stairs, 0, stairs.0, reason: :no_stairs)
-    .was_held(:unloading, since, until)
+  flight = was_held(flight, :stairs, 0, stairs.0, reason: :no_stairs)
+  flight = was_held(flight, :unloading, since, until)
   flight.slot =
     slot.map(((given, ready)) => Slot { time: due_out + given * 2, ready_then: due_out + ready })
 

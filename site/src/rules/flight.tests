@@ -1,6 +1,6 @@
 import ./airline { hopper, nordlys }
 import ./log { Fault }
-import ./samples { Few, Step, arrived, inbound, take_step }
+import ./samples { Few, Step, arrived, inbound, past_hold, take_step }
 
 test "a second tick doesn't move the first" {
   var flight = inbound()
@@ -28,8 +28,7 @@ test "a hold with a new estimate keeps its beginning, and ends when the job star
   flight.hold(:stairs, :no_stairs, 10, 1)
   flight.hold(:stairs, :no_stairs, 15, 8)
   flight.start(:stairs, 12)
-  expect flight.holds
-    == [Hold { job: :stairs, reason: :no_stairs, since: 1, until: 12, is_open: false }]
+  expect flight.holds == [past_hold(:stairs, :no_stairs, 1, 12)]
 }
 
 test "a reason that was a mistake gives up its own wait, and no earlier one" {

@@ -1,13 +1,12 @@
 import ./airline { hopper, meltemi, nordlys }
 import ./advice { can_start }
-import ./samples { Few, Midway, arrived, inbound, rules_from }
+import ./samples { Few, Midway, arrived, by_the_book, inbound, rules_from }
 
 fn Forecast.times(self, job: Job) -> (Minute, Minute) { (@spans.of(job).start, @spans.of(job).end) }
 
 test "the standard turn follows the airline's rules" {
   turn = standard_turn(meltemi)
-  expect Job.all.map(job => turn.times(job))
-    == [(0, 3), (3, 10), (0, 12), (10, 22), (10, 20), (12, 27), (22, 37), (37, 40)]
+  expect Job.all.map(job => turn.times(job)) == by_the_book
   expect standard_turn(nordlys).ready == 3 + 8 + 8 + 10 + 18 + 3
   expect standard_turn(hopper).ready == 3 + 6 + 6 + 14 + 3
 }

@@ -3,10 +3,10 @@ import ../findings { pardons }
 import ./airline { Rules, hopper, meltemi, nordlys }
 import ./aprons { Morning, morning_of }
 import ./blame { divide_delay }
-import ./flight { Hold }
 import ./forecast { standard_turn }
-import ./ledger { Cause }
-import ./samples { Few, Snags, departed, order_from, order_with, play_out, rules_from }
+import ./samples {
+  Few, Snags, departed, order_from, order_with, play_out, rules_from, shares, times_of, was_held,
+}
 
 // Fueling is started out of turn, and the stairs run from 0 until `stairs_end`.
 fn fueling_first(fueling_start: Minute, stairs_end: Minute) -> Morning {
@@ -70,10 +70,6 @@ fn long_fueling(apart: List<(Job, Job)> = []) -> Rules {
   rules
 }
 
-fn shares(flight: Flight) -> List<(Cause, Int)> {
-  divide_delay(flight).map((cause, minutes) => (cause, minutes))
-}
-
 test "a job between the overrun and the overtaken one isn't late for having waited for it" {
   spans = [(0, 9), (9, 18), (0, 12), (25, 37), (0, 25), (12, 27), (37, 52), (52, 55)]
   flight = departed(0, spans, 55, rules: long_fueling(), due_out: 50)
@@ -83,8 +79,7 @@ test "a job between the overrun and the overtaken one isn't late for having wait
 
 test "it keeps its own late start, and would have waited out its hold" {
   spans = [(0, 9), (11, 18), (0, 12), (25, 37), (0, 25), (12, 27), (37, 52), (52, 55)]
-  var flight = departed(0, spans, 55, rules: long_fueling(), due_out: 40)
-  flight.holds.push(Hold { job: :unloading, reason: :no_bus, since: 0, until: 6, is_open: false })
+  flight = was_held(departed(0, spans, 55, rules: long_fueling(), due_out: 40), :unloading, 0, 6)
   expect without_harmless_overruns(flight).progress(:unloading) == :done(8, 15)
 }
 
@@ -92,11 +87,6 @@ test "an overrun that held departure up by way of another job is still charged" 
   spans = [(0, 9), (9, 16), (9, 21), (25, 37), (0, 25), (21, 66), (37, 52), (66, 69)]
   flight = departed(0, spans, 69, rules: long_fueling(apart: [(:stairs, :bags_off)]), due_out: 55)
   expect without_harmless_overruns(flight) == flight
-}
-
-fn times_of(flight: Flight, job: Job) -> (Minute, Minute) {
-  :done(start, end) = flight.progress(job) else panic("it has left")
-  (start, end)
 }
 
 // The ticket's words for an overrun that isn't to blame.

@@ -1,13 +1,13 @@
-import ./samples { arrived, departed }
+import ./samples { Spans, arrived, by_the_book, departed }
 
-fn history_of(spans: [(Minute, Minute); 8]) -> History {
+fn history_of(spans: Spans) -> History {
   History.of(departed(0, spans, spans[7].1)) else panic("it has left")
 }
 
 test "there's no history before departure" { expect History.of(arrived(0)) is none }
 
 test "by the book, the chain runs through the cabin" {
-  history = history_of([(0, 3), (3, 10), (0, 12), (10, 22), (10, 20), (12, 27), (22, 37), (37, 40)])
+  history = history_of(by_the_book)
   expect history.chain() == [:closing, :boarding, :cleaning, :unloading, :stairs]
   expect history.fair_turn() == 40 and history.time_after(:bags_off) == 18
 }

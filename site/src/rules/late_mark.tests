@@ -9,7 +9,7 @@ import ./flight { Flight, Hold }
 import ./jobs { Job, needs }
 import ./log { Log, Minute }
 import ./no_fuel { without_fueling }
-import ./samples { Few, Snags, Turn, rules_from }
+import ./samples { Few, Snags, Turn, past_hold, rules_from }
 import ./traffic { Traffic }
 
 // The truck doesn't come, and cleaning runs from 10 until `cleaned`.
@@ -174,7 +174,7 @@ fn with_holds_until(take flight: Flight, mark: Minute) -> Flight {
       was_free = was_free or is_otherwise_free(entered, job, minute)
       if is_on_hold(entered, job, minute) { continue }
       since = if holds.last()?.until == minute { holds.pop()?.since else minute } else { minute }
-      holds.push(Hold { job, reason: :breakdown, since, until: minute + 1, is_open: false })
+      holds.push(past_hold(job, :breakdown, since, minute + 1))
     }
 
     if was_free { flight.add_holds(holds) }

@@ -8,7 +8,10 @@ import ./jobs { Job, needs }
 import ./ledger { Cause }
 import ./log { Minute }
 import ./plain_split { plain_split, tally }
-import ./samples { Few, departed, order_from, order_with, planned_order, play_out, rules_from }
+import ./samples {
+  Few, Spans, departed, order_from, order_with, past_hold, planned_order, play_out, rules_from,
+  shares, times_of,
+}
 
 // Minute 0 is 10:00. MT 1 has stairs until 40, and a bus 3-10 and 22-37. NL 2 has the 50 minutes
 // that its turn takes, in which it would fuel after cleaning.
@@ -84,10 +87,9 @@ test "case 7: with no hold, what's made up goes to the earliest cause" {
 }
 
 // A Nordlys flight that comes in 10 minutes late, with the 50 minutes that its turn takes. The
-// spans are from its arrival, for stairs, unloading, bags off, cleaning, fueling, bags on, boarding
-// and closing up, and so are the holds.
+// spans and the holds count from its arrival.
 fn ten_late(
-  take spans: [(Minute, Minute); 8],
+  take spans: Spans,
   holds: [(Job, Reason, Minute, Minute)],
   rules: Rules = nordlys,
 ) -> List<(Cause, Int)> {
@@ -101,7 +103,7 @@ fn ten_late(
     flight.holds.push(past_hold(job, reason, since, until))
   }
 
-  divide_delay(flight).map((cause, minutes) => (cause, minutes))
+  shares(flight)
 }
 
 test "a hold that was over before fueling started keeps its minutes" {
@@ -186,11 +188,6 @@ test "a hold is made up in full when more comes after the job that went ahead th
   expect ten_late(spans, holds, rules: rules) == [(:late_arrival, 5), (:late_start(:boarding), 3)]
 }
 
-fn times_of(flight: Flight, job: Job) -> (Minute, Minute) {
-  :done(start, end) = flight.progress(job) else panic("it has left")
-  (start, end)
-}
-
 // Whether `ahead` was done before a job that it may not overlap, and that the plan has first.
 fn overtook(flight: Flight, ahead: Job, job: Job) -> Bool {
   plan = standard_turn(flight.rules()).spans
@@ -206,10 +203,6 @@ fn went_ahead_during(flight: Flight, ahead: Job, hold: Hold) -> Bool {
     and Job.all.any(
       job => overtook(flight, ahead, job) and (job == hold.job or needs(job, hold.job))
     )
-}
-
-fn past_hold(job: Job, reason: Reason, since: Minute, until: Minute) -> Hold {
-  Hold { job, reason, since, until, is_open: false }
 }
 
 // The stairs start late, are put on hold twice and overrun. Unloading then waits for a bus, which

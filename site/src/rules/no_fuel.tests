@@ -1,6 +1,6 @@
 // Flights that are marked "No fuel needed". Minute 0 is 10:00.
 import ../day { totals }
-import ../findings { findings, report_text }
+import ../findings { report_text }
 import ./advice { call_time, prompts, slot_advice }
 import ./airline { Rules, hopper, meltemi, nordlys }
 import ./aprons { Morning, Scramble, morning_of }
@@ -13,8 +13,8 @@ import ./jobs { Job }
 import ./log { Fault, Log, Minute, Progress }
 import ./plain_split { plain_split, tally }
 import ./samples {
-  Few, Snags, Step, Turn, arrived, departed, inbound, order_from, planned_order, play_out,
-  rules_from, take_step,
+  Few, Snags, Step, Turn, arrived, departed, inbound, order_from, past_hold, planned_order,
+  play_out, rules_from, shares, take_step,
 }
 
 const athens = WallClock { offset: 600 }
@@ -80,8 +80,7 @@ test "case 5: the mark ends a hold on fueling, and that stays ended" {
 
   var restored = copy morning.shift.flight(1)
   restored.restore_fueling()
-  expect restored.holds
-    == [Hold { job: :fueling, reason: :no_truck, since: 10, until: 15, is_open: false }]
+  expect restored.holds == [past_hold(:fueling, :no_truck, 10, 15)]
 
   morning.run_to(22)
   expect morning.prompted(1) == [:boarding]
@@ -286,6 +285,5 @@ test "in the planned order, each of a marked flight's minutes goes where the pla
   snags: Snags,
 ) {
   flight = without_fueling(turn, snags, is_in_order: true)
-  expect divide_delay(flight).map((cause, minutes) => (cause, minutes))
-    == tally(plain_split(with_token_fueling(flight)))
+  expect shares(flight) == tally(plain_split(with_token_fueling(flight)))
 }

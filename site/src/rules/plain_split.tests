@@ -5,7 +5,7 @@ import ./forecast { standard_turn }
 import ./jobs { Job }
 import ./ledger { Cause }
 import ./log { Minute }
-import ./samples { play_out }
+import ./samples { play_out, times_of }
 
 // A job that departure waited for.
 data Stage {
@@ -23,17 +23,12 @@ data Stage {
   lead: Int,
 }
 
-fn span_of(flight: Flight, job: Job) -> (Minute, Minute) {
-  :done(start, end) = flight.progress(job) else panic("it has left")
-  (start, end)
-}
-
 // The last to end of the jobs that this one had to wait for.
 fn awaited(flight: Flight, order: [Job], job: Job) -> Job? {
   earlier = order[..order.find(job) else panic("every job is in the order")]
   earlier
     .filter(other => flight.rules().links(job, other))
-    .max_by(other => (span_of(flight, other).1, -Int(other)))
+    .max_by(other => (times_of(flight, other).1, -Int(other)))
 }
 
 // The cause of each minute of the delay, in order.
@@ -42,12 +37,13 @@ pub fn plain_split(flight: Flight) -> List<Cause> {
   plan = standard_turn(flight.rules()).spans
   order = Job.all.sorted_by(job => plan.of(job).start)
   free_at =
-    Job.all.map(job => awaited(flight, order, job).map(it => span_of(flight, it).1) else arrival)
-  lengths = Job.all.map(job => min(flight.planned(job), span_of(flight, job).1 - free_at[Int(job)]))
+    Job.all.map(job => awaited(flight, order, job).map(it => times_of(flight, it).1) else arrival)
+  lengths =
+    Job.all.map(job => min(flight.planned(job), times_of(flight, job).1 - free_at[Int(job)]))
 
   var chain = List<Stage>(), next: Job? = Job.closing
   while next is some(job) {
-    (start, end) = span_of(flight, job)
+    (start, end) = times_of(flight, job)
     holds = flight.holds.filter(hold => hold.job == job)
     var waiting_from = free_at[Int(job)]
     while holds.any(hold => hold.since < waiting_from <= hold.until) { waiting_from -= 1 }
@@ -71,7 +67,7 @@ pub fn plain_split(flight: Flight) -> List<Cause> {
   }
 
   turn = play_out(flight.rules(), 0, order, [0; 8], lengths)[7].1
-  closed = span_of(flight, :closing).1
+  closed = times_of(flight, :closing).1
   var causes = List<Cause>()
   for minute in flight.due_out..left {
     causes.push(
@@ -94,7 +90,7 @@ pub fn plain_split(flight: Flight) -> List<Cause> {
 
 pub fn is_the_slots(flight: Flight, minute: Minute) -> Bool {
   slot = flight.slot else return false
-  minute < slot.time and (minute >= slot.ready_then or minute >= span_of(flight, :closing).1)
+  minute < slot.time and (minute >= slot.ready_then or minute >= times_of(flight, :closing).1)
 }
 
 // The first slip on the chain that keeps the aircraft through this minute, unless a later job's

@@ -1,6 +1,6 @@
 import ./blame { divide_delay }
 import ./flight { Slot }
-import ./samples { Step, take_step }
+import ./samples { Step, shares, take_step }
 
 test "the stand-in gets every flight away without using equipment that isn't there" {
   var practice = Practice()
@@ -18,8 +18,7 @@ test "the stand-in gets every flight away without using equipment that isn't the
 test "MT 412's last four minutes are its slot's" {
   flight = Practice().shift.flights[0]
   expect flight.slot == Slot { time: at(12, 50), ready_then: at(12, 46) }
-  expect divide_delay(flight).map((cause, minutes) => (cause, minutes))
-    == [(:late_arrival, 8), (:overrun(:cleaning), 3), (:slot, 4)]
+  expect shares(flight) == [(:late_arrival, 8), (:overrun(:cleaning), 3), (:slot, 4)]
 }
 
 test "without the stand-in, only the clock moves" {

@@ -1,13 +1,28 @@
 // Flights for the tests of the rules. Each is due in at minute 0.
 import ./advice { take_slot }
 import ./airline { Rules, meltemi }
+import ./blame { divide_delay }
 import ./flight { Flight, Hold, Reason, Slot }
 import ./forecast { Forecast, Span, standard_turn }
 import ./jobs { Job, needs }
+import ./ledger { Cause }
 import ./log { Log, Minute, Times }
 
-// By Meltemi's rules a turn takes 40 minutes: stairs 0-3, unloading 3-10, cleaning 10-22 beside
-// fueling 10-20, boarding 22-37 and closing 37-40. The bags come off 0-12 and go on 12-27.
+// A start and an end for stairs, unloading, bags off, cleaning, fueling, bags on, boarding and
+// closing up.
+pub type Spans = [(Minute, Minute); 8]
+
+// By Meltemi's rules a turn takes 40 minutes.
+pub const by_the_book: Spans = [
+  (0, 3), (3, 10), (0, 12), (10, 22), (10, 20), (12, 27), (22, 37), (37, 40),
+]
+
+pub fn by_the_book_from(arrival: Minute) -> Spans {
+  var spans = by_the_book
+  for edit span in spans { span = (span.0 + arrival, span.1 + arrival) }
+  spans
+}
+
 pub fn inbound(rules: Rules = meltemi, due_out: Minute = 40) -> Flight {
   Flight {
     id: 1,
@@ -88,10 +103,9 @@ pub fn Midway.flight(self, rules: Rules) -> Flight {
   flight
 }
 
-// A whole turn, as a start and an end for each job down the checklist.
 pub fn departed(
   arrival: Minute,
-  spans: [(Minute, Minute); 8],
+  spans: Spans,
   departure: Minute,
   rules: Rules = meltemi,
   due_out: Minute = 40,
@@ -100,6 +114,31 @@ pub fn departed(
   var flight = arrived(arrival, jobs: jobs, rules: rules, due_out: due_out)
   flight.depart(departure)
   flight
+}
+
+pub fn times_of(flight: Flight, job: Job) -> (Minute, Minute) {
+  :done(start, end) = flight.progress(job) else panic("it has left")
+  (start, end)
+}
+
+pub fn past_hold(job: Job, reason: Reason, since: Minute, until: Minute) -> Hold {
+  Hold { job, reason, since, until, is_open: false }
+}
+
+pub fn was_held(
+  take flight: Flight,
+  job: Job,
+  since: Minute,
+  until: Minute,
+  reason: Reason = :no_bus,
+) -> Flight {
+  flight.holds.push(past_hold(job, reason, since, until))
+  flight
+}
+
+// Each cause of a flight's delay with its minutes, in order.
+pub fn shares(flight: Flight) -> List<(Cause, Int)> {
+  divide_delay(flight).map((cause, minutes) => (cause, minutes))
 }
 
 // A flight that has left, with just the ticks that it had at `now`.
@@ -137,7 +176,7 @@ pub fn play_out(
   order: [Job],
   waits: [Int],
   lengths: [Int],
-) -> [(Minute, Minute); 8] {
+) -> Spans {
   var spans = [(0, 0); 8]
   for at, job in order {
     ends = order[..at].filter(other => rules.links(job, other)).map(other => spans[Int(other)].1)
@@ -223,7 +262,7 @@ pub fn Snags.added_to(self, take flight: Flight) -> Flight {
       until = time - pause.gap
       time = until - pause.length
       reason = if pause.is_for_bus { Reason.no_bus } else { :no_crew }
-      flight.holds.insert(0, Hold { job, reason, since: time, until, is_open: false })
+      flight.holds.insert(0, past_hold(job, reason, time, until))
     }
   }
 

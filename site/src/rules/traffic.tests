@@ -3,14 +3,11 @@ import ./aprons { had }
 import ./clock { WallClock }
 import ./equipment { Stock }
 import ./log { Times }
-import ./samples { Few, Snags, Turn, departed, inbound }
+import ./samples { Few, Snags, Spans, Turn, by_the_book, departed, inbound, past_hold }
 import ./shift { Shift }
 
-// Minute 0 is 10:00. This is a turn by the book, which has the bus 3-10 and 22-37.
-const by_the_book = [(0, 3), (3, 10), (0, 12), (10, 22), (10, 20), (12, 27), (22, 37), (37, 40)]
-
-// Adds a flight that has left, and was due to turn in 40 minutes.
-fn Shift.add_departed(edit self, due_in: Minute, spans: [(Minute, Minute); 8]) {
+// Adds a flight that has left, and was due to turn in 40 minutes. Minute 0 is 10:00.
+fn Shift.add_departed(edit self, due_in: Minute, spans: Spans) {
   flight = departed(due_in, spans, spans[7].1, due_out: due_in + 40)
   @flights.push(Flight { ..flight, id: @next_id, number: "MT {@next_id}", due_in })
   @next_id += 1
@@ -57,8 +54,7 @@ test "correcting one flight's ticks changes another's report" {
 
 test "a hold that was entered keeps its minutes, and Say why only takes those that have none" {
   var shift = behind_boarding(40)
-  shift.flight(2)
-    .add_holds([Hold { job: :unloading, reason: :breakdown, since: 25, until: 29, is_open: false }])
+  shift.flight(2).add_holds([past_hold(:unloading, :breakdown, 25, 29)])
 
   shift.explain_wait(2, :unloading, :no_crew, 30)
   expect shift.report(2) == [
