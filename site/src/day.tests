@@ -1,4 +1,4 @@
-import ./rules/samples { Turn, arrived, by_the_book, departed, shares }
+import ./rules/samples { AnyTurn, arrived, by_the_book, departed, shares }
 
 fn lines_of(flights: [Flight]) -> List<(Text, Int)> {
   totals(flights).map(total => (total.title, total.minutes))
@@ -25,7 +25,9 @@ test "every wait for a bus is one line, and an early departure takes nothing off
   expect flights.map(flight => flight.delay()) == [10, 0, 9] and total_delay(flights) == 19
 }
 
-test "each line of the day has the minutes that the flights' reports give it" (turns: [Turn; 3]) {
+test "each line of the day has the minutes that the flights' reports give it" (
+  turns: [AnyTurn; 3],
+) {
   flights = turns.map(turn => turn.flight())
   reported = flights.flat_map(shares)
   lines = totals(flights)

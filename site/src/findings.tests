@@ -1,6 +1,8 @@
 import ./rules/flight { Slot }
 import ./rules/forecast { standard_turn }
-import ./rules/samples { Few, as_it_was, departed, play_out, rules_from, was_held, with_slots }
+import ./rules/samples {
+  Few, as_it_was, departed, planned_order, play_out, rules_from, was_held, with_slots,
+}
 
 test "each kind of cause is explained with its own times" {
   spans = [(4, 9), (9, 16), (2, 14), (16, 28), (43, 53), (14, 29), (28, 43), (53, 56)]
@@ -86,7 +88,7 @@ test "there was time to spare only if that overrun alone would have left the air
 ) {
   rules = rules_from(planned, apart)
   standard = standard_turn(rules)
-  order = Job.all.sorted_by(job => standard.spans.of(job).start)
+  order = planned_order(rules)
   lengths = Job.all.map(job => planned[Int(job)] + 1 + if job == slow { extra } else { 0 })
   spans = play_out(rules, 0, order, waits.map(wait => Int(wait)), lengths)
   due_out = standard.ready + spare

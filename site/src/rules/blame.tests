@@ -7,7 +7,7 @@ import ./jobs { needs }
 import ./log { Minute }
 import ./plain_split { is_the_slots, plain_split, tally }
 import ./samples {
-  Few, Snags, Turn, arrived, as_it_was, by_the_book, by_the_book_from, departed, inbound,
+  AnyTurn, Few, Snags, arrived, as_it_was, by_the_book, by_the_book_from, departed, inbound,
   order_from, order_with, planned_order, play_out, rules_from, shares, was_held, with_slots,
 }
 
@@ -382,24 +382,17 @@ fn matters(
   })
 }
 
-test "a job that could have run a minute longer and held nothing up gets no blame" (
-  planned: [Few; 8],
-  apart: List<(Job, Job)>,
-  choices: [Few; 8],
-  waits: [Few; 8],
-  taken: [Few; 8],
-  arrival: Few,
-) {
-  rules = rules_from(planned, apart)
-  (order, lengths) = (order_from(choices), taken.map(minutes => minutes + 1))
-  spans = play_out(rules, arrival, order, waits.map(minutes => Int(minutes)), lengths)
+test "a job that could have run a minute longer and held nothing up gets no blame" (turn: AnyTurn) {
+  (rules, arrival, order) = (turn.rules(), turn.arrival, turn.order())
+  (waits, lengths) = (turn.waits.map(it => Int(it)), turn.taken.map(it => it + 1))
+  spans = play_out(rules, arrival, order, waits, lengths)
   blamed = divide_delay(
     departed(arrival, spans, spans[7].1, rules: rules, due_out: standard_turn(rules).ready)
   )
   expect not blamed.has(:tight_schedule) and not blamed.has(:late_push)
   for cause, minutes in blamed {
     job = cause.job() else continue
-    expect matters(rules, arrival, order, waits.map(wait => Int(wait)), lengths, job)
+    expect matters(rules, arrival, order, waits, lengths, job)
     if cause is :late_start(_) { expect minutes <= waits[Int(job)] }
   }
 }
@@ -414,7 +407,7 @@ test "a late arrival and one overrun are each charged just what they added" (
 ) {
   rules = rules_from(planned, apart)
   standard = standard_turn(rules)
-  order = Job.all.sorted_by(job => standard.spans.of(job).start)
+  order = planned_order(rules)
   lengths = Job.all.map(job => planned[Int(job)] + 1 + if job == slow { extra } else { 0 })
   spans = play_out(rules, arrival, order, [0; 8], lengths)
   due_out = standard.ready + spare
@@ -481,7 +474,7 @@ test "one change of order gets no more than it cost, with an overrun or without 
 }
 
 test "a slot takes its own minutes, and each other minute keeps the cause it has with no slot" (
-  turn: Turn,
+  turn: AnyTurn,
   forecast: Few,
   given: Few,
 ) {
@@ -503,7 +496,7 @@ test "a slot takes its own minutes, and each other minute keeps the cause it has
 }
 
 test "a job is charged for waiting only once what it needs is done, or while it's on hold" (
-  turn: Turn,
+  turn: AnyTurn,
   holds: [(Few, Few)?; 8],
 ) {
   var flight = turn.flight()
@@ -657,7 +650,7 @@ test "so does one that began after that, but only if it was on when its job coul
 }
 
 test "in the planned order, each minute goes where the plain model puts it, with any holds and slot" (
-  turn: Turn,
+  turn: AnyTurn,
   snags: Snags,
 ) {
   flight = snags.added_to(turn.in_planned_order())
@@ -673,7 +666,7 @@ fn slot_entries(flight: Flight, drawn: [(Few, Few)?; 4]) -> List<(Minute, Minute
 }
 
 test "each slot keeps the minutes from its forecast, until it or a later slot comes" (
-  turn: Turn,
+  turn: AnyTurn,
   snags: Snags,
   drawn: [(Few, Few)?; 4],
 ) {
@@ -700,7 +693,7 @@ test "each slot keeps the minutes from its forecast, until it or a later slot co
 }
 
 test "putting a slot later never adds minutes to anything else, for the same ticks" (
-  turn: Turn,
+  turn: AnyTurn,
   snags: Snags,
   drawn: [(Few, Few)?; 4],
   wait: Few,
@@ -722,7 +715,7 @@ fn charged_before(flight: Flight, time: Minute) -> Map<Cause, Int> {
 }
 
 test "in any order and with any holds, a slot only takes its own minutes from the other causes" (
-  turn: Turn,
+  turn: AnyTurn,
   snags: Snags,
   forecast: Few,
   length: Few,
@@ -747,7 +740,7 @@ test "in any order and with any holds, a slot only takes its own minutes from th
 }
 
 test "in any order, a job's holds are charged no more than they kept it from starting" (
-  turn: Turn,
+  turn: AnyTurn,
   snags: Snags,
 ) {
   flight = snags.added_to(turn.flight())
@@ -761,7 +754,7 @@ test "in any order, a job's holds are charged no more than they kept it from sta
 }
 
 test "in any order, an overrun isn't charged for the time when all that waited for it was on hold" (
-  turn: Turn,
+  turn: AnyTurn,
   unheld: Few,
 ) {
   flight = turn.flight()

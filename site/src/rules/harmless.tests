@@ -4,9 +4,7 @@ import ./airline { Rules, hopper, meltemi, nordlys }
 import ./aprons { Morning, morning_of }
 import ./blame { divide_delay }
 import ./forecast { standard_turn }
-import ./samples {
-  Few, Snags, departed, order_from, order_with, play_out, rules_from, shares, times_of, was_held,
-}
+import ./samples { AnyTurn, Snags, departed, order_with, shares, times_of, was_held }
 
 // Fueling is started out of turn, and the stairs run from 0 until `stairs_end`.
 fn fueling_first(fueling_start: Minute, stairs_end: Minute) -> Morning {
@@ -107,32 +105,11 @@ pub fn is_let_off(flight: Flight, slow: Job) -> Bool {
     )
 }
 
-data Slips {
-  planned: [Few; 8],
-  apart: List<(Job, Job)>,
-  choices: [Few; 8],
-  waits: [Few?; 8],
-  overruns: [Few?; 8],
-  arrival: Few,
-  allowed: Few,
-}
-
-fn Slips.flight(self, rules: Rules, order: [Job], on_time: [Job]) -> Flight {
-  lengths = Job.all.map(job => {
-    rules.minutes.of(job) + if on_time.has(job) { 0 } else { (@overruns[Int(job)] else 0) / 2 }
-  })
-
-  spans = play_out(rules, @arrival, order, @waits.map(it => (it else 0) / 4), lengths)
-  due_out = standard_turn(rules).ready + @allowed - 10
-  departed(@arrival, spans, spans[7].1, rules: rules, due_out: due_out)
-}
-
 test "by any rules, a turn is reported as it would be without the overruns that changed nothing" (
-  slips: Slips,
+  turn: AnyTurn,
   snags: Snags,
 ) {
-  var custom =
-    rules_from(slips.planned, slips.apart + [(:fueling, :cleaning), (:fueling, :bags_on)])
+  var custom = turn.rules(also_apart: [(:fueling, :cleaning), (:fueling, :bags_on)])
 
   // A long fueling has room for several overruns beside it.
   custom.minutes.of(:fueling) += 20
@@ -140,12 +117,15 @@ test "by any rules, a turn is reported as it would be without the overruns that 
     (meltemi, order_with(meltemi, :fueling, :unloading)),
     (nordlys, order_with(nordlys, :fueling, :unloading)),
     (hopper, order_with(hopper, :fueling, :unloading)),
-    (custom, [Job.fueling] + order_from(slips.choices).filter(job => job != :fueling)),
-    (custom, order_from(slips.choices)),
+    (custom, [Job.fueling] + turn.order().filter(job => job != :fueling)),
+    (custom, turn.order()),
   ] {
-    var flight = snags.added_to(slips.flight(rules, order, []))
-    let_off = Job.all.filter(job => is_let_off(flight, job))
-    var without = slips.flight(rules, order, let_off)
+    var flight = snags.added_to(turn.with_slips(rules, order, 3, 7)), kept = copy turn
+    for job in Job.all {
+      if is_let_off(flight, job) { kept.overruns[Int(job)] = none }
+    }
+
+    var without = kept.with_slips(rules, order, 3, 7)
     if without.departure() != flight.departure() { continue }
 
     // A job that starts sooner without them would have had other holds before that.

@@ -9,7 +9,7 @@ import ./flight { Flight, Hold }
 import ./jobs { Job, needs }
 import ./log { Log, Minute }
 import ./no_fuel { without_fueling }
-import ./samples { Few, Snags, Turn, past_hold, rules_from }
+import ./samples { AnyTurn, Few, Snags, past_hold, rules_from }
 import ./traffic { Traffic }
 
 // The truck doesn't come, and cleaning runs from 10 until `cleaned`.
@@ -189,14 +189,14 @@ fn lines_of(flight: Flight) -> List<(Text, Int)> {
 }
 
 test "by any rules, a job that was waiting for the mark is reported as on hold, on one line" (
-  turn: Turn,
+  turn: AnyTurn,
   snags: Snags,
   job: Job,
   early: Few,
 ) {
   one_by_one = [(Job.fueling, Job.bags_on), (:fueling, :boarding), (:bags_on, :boarding)]
   for count in 0..=one_by_one.size {
-    unmarked = without_fueling(Turn { ..turn, apart: turn.apart + one_by_one[..count] }, snags)
+    unmarked = without_fueling(AnyTurn { ..turn, apart: turn.apart + one_by_one[..count] }, snags)
     mark = (unmarked.progress(job).start() else 0) - early % 4
     var flight = Flight { ..unmarked, log: Log.blank(unmarked.rules()) }
     flight.drop_fueling(mark)

@@ -9,8 +9,7 @@ import ./ledger { Cause }
 import ./log { Minute }
 import ./plain_split { plain_split, tally }
 import ./samples {
-  Few, Spans, departed, order_from, order_with, past_hold, planned_order, play_out, rules_from,
-  shares, times_of,
+  AnyTurn, Few, Spans, departed, order_with, past_hold, planned_order, play_out, shares, times_of,
 }
 
 // Minute 0 is 10:00. MT 1 has stairs until 40, and a bus 3-10 and 22-37. NL 2 has the 50 minutes
@@ -282,26 +281,12 @@ test "each cause gets what it would in the planned order, less what's made up, o
   }
 }
 
-// By any rules. No crew is quick, and each job that waits may be on hold for any part of that.
-data Upset {
-  planned: [Few; 8],
-  apart: List<(Job, Job)>,
-  choices: [Few; 8],
-  waits: [Few?; 8],
-  overruns: [Few?; 8],
-  holds: [(Few?, Few?)?; 8],
-  arrival: Few,
-  allowed: Few,
-}
-
-fn Upset.flight(self, rules: Rules, order: [Job]) -> Flight {
-  lengths = Job.all.map(job => rules.minutes.of(job) + (@overruns[Int(job)] else 0) / 3)
-  spans = play_out(rules, @arrival, order, @waits.map(it => Int(it else 0)), lengths)
-  due_out = standard_turn(rules).ready + @allowed - 10
-  var flight = departed(@arrival, spans, spans[7].1, rules: rules, due_out: due_out)
+// Each job may be on hold for any part of the time from the arrival to its start.
+fn with_holds(take flight: Flight, holds: [(Few?, Few?)?; 8]) -> Flight {
+  arrival = flight.arrival() else panic("it has left")
   for at, job in Job.all {
-    (after, before) = @holds[at] else continue
-    (since, until) = (@arrival + (after else 0), spans[at].0 - (before else 0))
+    (after, before) = holds[at] else continue
+    (since, until) = (arrival + (after else 0), times_of(flight, job).0 - (before else 0))
     if since < until { flight.holds.push(past_hold(job, :no_crew, since, until)) }
   }
 
@@ -323,11 +308,12 @@ fn single_moves(rules: Rules) -> List<List<Job>> {
 }
 
 test "by any rules, going ahead during a hold never moves inherited minutes to that hold" (
-  upset: Upset,
+  turn: AnyTurn,
+  holds: [(Few?, Few?)?; 8],
 ) {
-  for rules in [nordlys, rules_from(upset.planned, upset.apart + nordlys.apart)] {
-    for order in single_moves(rules) + [order_from(upset.choices)] {
-      flight = upset.flight(rules, order)
+  for rules in [nordlys, turn.rules(also_apart: nordlys.apart)] {
+    for order in single_moves(rules) + [turn.order()] {
+      flight = with_holds(turn.with_slips(rules, order, 15, 5), holds)
       aheads = Job.all.filter(ahead => Job.all.any(job => overtook(flight, ahead, job)))
       if aheads.is_empty() { continue }
 
@@ -336,7 +322,7 @@ test "by any rules, going ahead during a hold never moves inherited minutes to t
       blamed = divide_delay(flight)
       if not during.any(hold => blamed.has(:held(hold.job, hold.reason))) { continue }
       tight = max(0, standard_turn(rules).ready - flight.due_out)
-      late = max(0, upset.arrival + standard_turn(rules).ready - flight.due_out) - tight
+      late = max(0, turn.arrival + standard_turn(rules).ready - flight.due_out) - tight
       expect (blamed.get(:tight_schedule) else 0, blamed.get(:late_arrival) else 0) == (tight, late)
     }
   }

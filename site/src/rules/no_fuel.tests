@@ -13,8 +13,8 @@ import ./jobs { Job }
 import ./log { Fault, Log, Minute, Progress }
 import ./plain_split { plain_split, tally }
 import ./samples {
-  Few, Snags, Step, Turn, arrived, departed, inbound, order_from, past_hold, planned_order,
-  play_out, rules_from, shares, take_step,
+  AnyTurn, Few, Snags, Step, arrived, departed, inbound, past_hold, planned_order, play_out,
+  rules_from, shares, take_step,
 }
 
 const athens = WallClock { offset: 600 }
@@ -244,10 +244,10 @@ test "taking the mark off leaves a flight as if it had never had it, whatever wa
 }
 
 // Any finished turn that left fueling out, in any order or in the planned one.
-pub fn without_fueling(turn: Turn, snags: Snags, is_in_order: Bool = false) -> Flight {
-  rules = rules_from(turn.planned, turn.apart)
+pub fn without_fueling(turn: AnyTurn, snags: Snags, is_in_order: Bool = false) -> Flight {
+  rules = turn.rules()
   model = with_token_fueling(inbound(rules: rules)).rules()
-  order = if is_in_order { planned_order(model) } else { order_from(turn.choices) }
+  order = if is_in_order { planned_order(model) } else { turn.order() }
   var waits = turn.waits.map(it => Int(it)), lengths = turn.taken.map(it => it + Int(is_in_order))
   (waits[Int(Job.fueling)], lengths[Int(Job.fueling)]) = (0, 0)
   spans = play_out(model, turn.arrival, order, waits, lengths)
@@ -270,7 +270,7 @@ pub fn without_fueling(turn: Turn, snags: Snags, is_in_order: Bool = false) -> F
 }
 
 test "by any rules and in any order, the report is that of a turn whose fueling was in nothing's way" (
-  turn: Turn,
+  turn: AnyTurn,
   snags: Snags,
 ) {
   flight = without_fueling(turn, snags)
@@ -281,7 +281,7 @@ test "by any rules and in any order, the report is that of a turn whose fueling 
 }
 
 test "in the planned order, each of a marked flight's minutes goes where the plain model puts it" (
-  turn: Turn,
+  turn: AnyTurn,
   snags: Snags,
 ) {
   flight = without_fueling(turn, snags, is_in_order: true)

@@ -213,40 +213,60 @@ pub fn order_from(choices: [Few; 8]) -> List<Job> {
 }
 
 // Any finished turn, by any rules and in any order.
-pub data Turn {
+pub data AnyTurn {
   planned: [Few; 8],
   apart: List<(Job, Job)>,
   choices: [Few; 8],
-  waits: [Few; 8],
-  taken: [Few; 8],
   arrival: Few,
   allowed: Few,
   push: Few,
+
+  // How long each job waits and takes, whatever was planned.
+  waits: [Few; 8],
+  taken: [Few; 8],
+
+  // Or else by how much some of the jobs slip, while the rest keep to the plan.
+  late_starts: [Few?; 8],
+  overruns: [Few?; 8],
 }
 
-pub fn Turn.flight(self) -> Flight {
-  rules = rules_from(@planned, @apart)
-  (waits, lengths) = (@waits.map(minutes => Int(minutes)), @taken.map(minutes => Int(minutes)))
-  spans = play_out(rules, @arrival, order_from(@choices), waits, lengths)
+pub fn AnyTurn.rules(self, also_apart: [(Job, Job)] = []) -> Rules {
+  rules_from(@planned, @apart + also_apart)
+}
+
+pub fn AnyTurn.order(self) -> List<Job> { order_from(@choices) }
+
+pub fn AnyTurn.flight(self) -> Flight { @done_in(@order(), @arrival, 0) }
+
+// The same, with the jobs in the planned order and none done in no time. It may come in early.
+pub fn AnyTurn.in_planned_order(self) -> Flight {
+  @done_in(planned_order(@rules()), @arrival - 3, 1)
+}
+
+fn AnyTurn.done_in(self, order: [Job], arrival: Minute, shortest: Int) -> Flight {
+  rules = @rules()
+  (waits, lengths) = (@waits.map(it => Int(it)), @taken.map(it => shortest + it))
+  spans = play_out(rules, arrival, order, waits, lengths)
   due_out = standard_turn(rules).ready + @allowed - 5
-  departed(@arrival, spans, spans[7].1 + @push, rules: rules, due_out: due_out)
+  departed(arrival, spans, spans[7].1 + @push, rules: rules, due_out: due_out)
 }
 
-// The same, with the jobs in the planned order and none done in no time.
-pub fn Turn.in_planned_order(self) -> Flight {
-  rules = rules_from(@planned, @apart)
-  standard = standard_turn(rules)
-  order = Job.all.sorted_by(job => standard.spans.of(job).start)
-  (waits, lengths) = (@waits.map(minutes => Int(minutes)), @taken.map(minutes => minutes + 1))
-  spans = play_out(rules, @arrival - 3, order, waits, lengths)
-  departed(
-    @arrival - 3,
-    spans,
-    spans[7].1 + @push,
-    rules: rules,
-    due_out: standard.ready + @allowed - 5,
-  )
+// A turn in which no crew is quick, and the slips are scaled to be no longer than these.
+pub fn AnyTurn.with_slips(
+  self,
+  rules: Rules,
+  order: [Job],
+  most_late: Few,
+  most_over: Few,
+) -> Flight {
+  waits = @late_starts.map(it => scaled(it, most_late))
+  lengths = Job.all.map(job => rules.minutes.of(job) + scaled(@overruns[Int(job)], most_over))
+  spans = play_out(rules, @arrival, order, waits, lengths)
+  due_out = standard_turn(rules).ready + @allowed - 10
+  departed(@arrival, spans, spans[7].1, rules: rules, due_out: due_out)
 }
+
+fn scaled(slip: Few?, most: Few) -> Int { (slip else 0) * (most + 1) / 16 }
 
 // A hold, by how long before the job's next hold it ended. The last is counted from just after the
 // job's start, since a correction can leave it running.

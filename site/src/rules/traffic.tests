@@ -3,7 +3,7 @@ import ./aprons { had }
 import ./clock { WallClock }
 import ./equipment { Stock }
 import ./log { Times }
-import ./samples { Few, Snags, Spans, Turn, by_the_book, departed, inbound, past_hold }
+import ./samples { AnyTurn, Few, Snags, Spans, by_the_book, departed, inbound, past_hold }
 import ./shift { Shift }
 
 // Adds a flight that has left, and was due to turn in 40 minutes. Minute 0 is 10:00.
@@ -119,7 +119,7 @@ test "a change of stock only counts from the minute that it's made" {
 }
 
 test "removing flights that have left, and changing the stock afterward, changes no report" (
-  turns: [Turn; 4],
+  turns: [AnyTurn; 4],
   stock: (Stock, Stock),
 ) {
   var shift = Shift {}
@@ -154,7 +154,7 @@ test "what removed flights had is forgotten once the board has moved on by a day
 }
 
 test "each minute before a start has the entered reason, or else the lack if others had it all" (
-  turns: [Turn; 3],
+  turns: [AnyTurn; 3],
   snags: Snags,
   stock: (Few, Few),
 ) {
