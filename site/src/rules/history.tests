@@ -1,4 +1,4 @@
-import ./samples { Spans, arrived, by_the_book, departed }
+import ./samples { Spans, arrived, boarded_first, by_the_book, departed }
 
 fn history_of(spans: Spans) -> History {
   History.of(departed(0, spans, spans[7].1)) else panic("it has left")
@@ -13,7 +13,7 @@ test "by the book, the chain runs through the cabin" {
 }
 
 test "the chain follows the order in which incompatible jobs were really done" {
-  history = history_of([(0, 3), (3, 10), (0, 12), (10, 22), (37, 47), (12, 27), (22, 37), (47, 50)])
+  history = history_of(boarded_first)
   expect history.chain() == [:closing, :fueling, :boarding, :cleaning, :unloading, :stairs]
   expect history.was_overtaken(:fueling, :boarding) and history.fair_turn() == 40
 }

@@ -23,6 +23,14 @@ pub fn by_the_book_from(arrival: Minute) -> Spans {
   spans
 }
 
+// Boarding goes ahead of fueling, which costs 10 minutes.
+pub const boarded_first: Spans = [
+  (0, 3), (3, 10), (0, 12), (10, 22), (37, 47), (12, 27), (22, 37), (47, 50),
+]
+
+// An airline that also wants the bags on before it boards, which takes 45 minutes.
+pub const bags_first = Rules { ..meltemi, apart: meltemi.apart + [(:bags_on, :boarding)] }
+
 pub fn inbound(rules: Rules = meltemi, due_out: Minute = 40) -> Flight {
   Flight {
     id: 1,
