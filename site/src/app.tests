@@ -88,7 +88,7 @@ test "every screen fits a phone" {
   }
 }
 
-test "so does a wait among 40 flights with long numbers" {
+test "a wait among 40 flights with long numbers fits a phone" {
   var practice = morning(meltemi, [], 600, stairs: 2, buses: 1)
   for at in 0..40 {
     (number, due_in) = ("WWWWWWWW{at.zero_pad(2)}", 600 + at / 4)

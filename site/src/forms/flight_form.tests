@@ -106,7 +106,7 @@ test "a flight that's seven hours overdue keeps its day when anything else is ch
   }
 }
 
-test "once it's on stand, a new “Due in” makes its arrival from 6 hours early to 18 late" {
+test "once a flight is on stand, a new “Due in” makes its arrival from 6 hours early to 18 late" {
   early = open_live_at("09:00")
   add_flight(early, "09:00", "09:40")
   early.click("Arrived")

@@ -16,7 +16,7 @@ fn open_slot(tab: BrowserTab) {
   tab.click("Slot…")
 }
 
-test "after departure the form shows the slot that was given, and saving it keeps the report" {
+test "after departure the slot form shows the slot that was given, and saving it keeps the report" {
   tab = open_live_at("10:00")
   add_flight(tab, "10:00", "10:40")
   tab.click("Arrived")
@@ -29,7 +29,7 @@ test "after departure the form shows the slot that was given, and saving it keep
   expect causes(tab) == ["5 min", "New slot", "12 min", "Boarding overran"]
 }
 
-test "if none was given, it shows the scheduled time" {
+test "after a departure with no slot, the slot form shows the scheduled time" {
   tab = open_live_at("10:00")
   add_flight(tab, "10:00", "10:40")
   tab.click("Arrived")
@@ -42,7 +42,7 @@ test "if none was given, it shows the scheduled time" {
   expect causes(tab) == ["12 min", "Boarding overran", "3 min", "Slow to leave the stand"]
 }
 
-test "however late it left and whatever its slot, saving the form as it's shown changes nothing" {
+test "however late a flight left, saving the slot form as it's shown changes nothing" {
   set_time_limit(120s)
 
   // The slots are one that the schedule has since passed, one that's missed, and one that's made.

@@ -142,7 +142,8 @@ pub fn Scramble.morning(self, with_custom_rules: Bool = true, flights: Size = 4)
   morning
 }
 
-// Whether a flight had some equipment in a minute, straight from the ticket's words.
+// Whether a flight had some equipment in a minute. It's read from the ticks, and shares no code
+// with equipment.stet.
 pub fn had(flight: Flight, equipment: Equipment, minute: Minute) -> Bool {
   stretches(equipment).any(((first, last)) => {
     flight.progress(first).start() is some(start)

@@ -40,7 +40,7 @@ test "slow bags don't take the blame for a late arrival" {
   expect shares(departed(20, spans, 65)) == [(:late_arrival, 20), (:overrun(:bags_on), 5)]
 }
 
-test "time that's made up comes off the earliest causes" {
+test "time that a quick crew makes up comes off the earliest causes" {
   spans = [(6, 9), (9, 16), (6, 18), (16, 33), (16, 26), (18, 33), (33, 44), (44, 47)]
   expect shares(departed(6, spans, 47)) == [(:late_arrival, 2), (:overrun(:cleaning), 5)]
 }

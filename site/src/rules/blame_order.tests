@@ -42,7 +42,7 @@ test "a change of order that costs nothing doesn't take the blame for what came 
   expect shares(departed(5, late, 55, rules: nordlys, due_out: 50)) == [(:late_arrival, 5)]
 }
 
-test "nor does boarding ahead of fueling, where the two go one by one anyway" {
+test "boarding ahead of fueling costs nothing where the two go one by one anyway" {
   late = [(10, 13), (13, 21), (10, 24), (21, 29), (47, 57), (24, 40), (29, 47), (57, 60)]
   expect shares(departed(10, late, 60, rules: nordlys, due_out: 50)) == [(:late_arrival, 10)]
 
@@ -52,7 +52,7 @@ test "nor does boarding ahead of fueling, where the two go one by one anyway" {
   expect shares(was_held(flight, :fueling, 20, 30, reason: :no_truck)) == [(:overrun(:cleaning), 8)]
 }
 
-test "time that's made up by going ahead comes off the earliest cause" {
+test "time that's won by going ahead with no hold comes off a late start before it" {
   spans = [(20, 23), (24, 32), (0, 14), (32, 40), (10, 24), (14, 30), (40, 58), (58, 61)]
   expect shares(departed(0, spans, 61, rules: nordlys, due_out: 50))
     == [(:late_start(:stairs), 10), (:overrun(:fueling), 1)]
@@ -132,7 +132,7 @@ test "one change of order gets no more than it cost, with an overrun or without 
   }
 }
 
-test "what an overtaken job needs costs what it would in turn, less any time that was made up" (
+test "what an overtaken job needs costs what it would in turn, less any time that was won" (
   waits: [Few; 8],
   extras: [Few; 8],
 ) {

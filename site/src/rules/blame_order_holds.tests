@@ -36,7 +36,7 @@ test "a truck that comes just before boarding goes ahead is charged what it woul
     == [(no_truck, 4), (:lost_turn(:fueling), 1)]
 }
 
-test "it takes nothing from a hold that was still on" {
+test "a hold that was over when its job was overtaken takes nothing from one that was still on" {
   flight = departed(0, boarded_first, 50)
   expect shares(was_held(flight.had_no_truck(10, 21), :fueling, 21, 28, reason: :breakdown))
     == [(:held(:fueling, :breakdown), 7), (no_truck, 3)]
@@ -44,7 +44,7 @@ test "it takes nothing from a hold that was still on" {
     == [(:held(:fueling, :breakdown), 2), (no_truck, 8)]
 }
 
-test "nor from an overrun, or a hold on the job that went ahead, which would have cost as much" {
+test "a hold isn't charged for what an overrun, or a hold on the job that went ahead, cost anyway" {
   slow = [(0, 3), (3, 10), (0, 12), (10, 30), (45, 55), (12, 27), (30, 45), (55, 58)]
   expect shares(departed(0, slow, 58).had_no_truck(10, 21))
     == [(:overrun(:cleaning), 8), (no_truck, 1), (:lost_turn(:fueling), 9)]
@@ -54,7 +54,7 @@ test "nor from an overrun, or a hold on the job that went ahead, which would hav
     == [(:lost_turn(:fueling), 10), (:held(:boarding, :no_bus), 13)]
 }
 
-test "nor is a hold charged for the wait before it, when another job goes ahead during it" {
+test "a hold isn't charged for the wait before it, when another job goes ahead during it" {
   spans = [(0, 3), (22, 29), (0, 12), (29, 41), (11, 21), (12, 27), (41, 56), (56, 59)]
   expect shares(was_held(departed(0, spans, 59), :unloading, 11, 22))
     == [(:lost_turn(:unloading), 8), (:held(:unloading, :no_bus), 11)]
@@ -69,7 +69,7 @@ test "a hold that was over before its job was free isn't charged because the job
     == [(:lost_turn(:fueling), 10)]
 }
 
-test "nor is one that lasted until its job was free, and so never made it start later" {
+test "a hold that lasted just until its job was free isn't charged because the job went ahead" {
   expect shares(was_held(departed(0, boarded_first, 50), :boarding, 12, 22))
     == [(:lost_turn(:fueling), 10)]
 }
@@ -80,7 +80,7 @@ test "stairs that overran aren't cleared by fueling during a wait for a bus" {
     == [(:overrun(:stairs), 8), (:held(:unloading, :no_bus), 11)]
 }
 
-test "nor is a wait for stairs" {
+test "a wait for stairs isn't cleared by fueling during a wait for a bus" {
   spans = [(5, 8), (20, 27), (0, 12), (27, 39), (8, 18), (12, 27), (39, 54), (54, 57)]
   flight = was_held(departed(0, spans, 57), :stairs, 0, 5, reason: :no_stairs)
   expect shares(was_held(flight, :unloading, 8, 20))
@@ -150,7 +150,7 @@ test "a hold that ended before its job was overtaken gets what it would have cos
   }
 }
 
-test "so does one that began after that, but only if it was on when its job could have started" (
+test "a hold that began once its job was overtaken only counts if it was on when that could start" (
   arrival: Few,
   extras: (Few, Few),
   began: Few,

@@ -81,7 +81,7 @@ test "a slot that's moved by five minutes keeps the minutes that it had" {
   expect shares(with_slots(departed(0, spans, 105), [(-30, 100), (50, 105)])) == [(:slot, 65)]
 }
 
-test "so does one that's missed, and a crew has just the minutes between the two" {
+test "a slot that's missed keeps its minutes, and a crew has just those before the next one's" {
   spans = [(0, 3), (3, 10), (0, 12), (10, 57), (10, 20), (12, 27), (57, 72), (72, 75)]
   expect shares(with_slots(departed(0, spans, 80), [(-30, 60), (58, 80)]))
     == [(:slot, 25), (:overrun(:cleaning), 15)]

@@ -14,7 +14,7 @@ fn fueling_first(fueling_start: Minute, stairs_end: Minute) -> Morning {
   morning
 }
 
-test "case 6: stairs that overran while fueling had gone ahead anyway aren't to blame" {
+test "stairs that overran while fueling had gone ahead anyway aren't to blame" {
   var morning = fueling_first(0, 9)
   morning.run_to(90)
   expect morning.departures() == [47] and morning.report(1) == ["Unloading lost its turn 7"]
@@ -22,7 +22,7 @@ test "case 6: stairs that overran while fueling had gone ahead anyway aren't to 
     == [("Stairs", 6, "Departure was waiting for something else.")]
 }
 
-test "case 6: they are if fueling only started once they were due to end, or they ended after it" {
+test "slow stairs are to blame if fueling only started once they were due to end, or ended first" {
   for (fueling_start, stairs_end, report) in [
     (4, 9, "Stairs overran 6, Unloading lost its turn 5"),
     (3, 9, "Stairs overran 6, Unloading lost its turn 4"),
@@ -37,7 +37,7 @@ test "case 6: they are if fueling only started once they were due to end, or the
   }
 }
 
-test "or if it only started once they were said to be running late" {
+test "slow stairs are to blame if fueling only started once they were said to be running late" {
   for (said, report) in [
     (1, "Stairs overran 6 Equipment fault., Unloading lost its turn 2"),
     (2, "Unloading lost its turn 8"),
@@ -50,7 +50,7 @@ test "or if it only started once they were said to be running late" {
   }
 }
 
-test "case 7: a hold before they started doesn't count as that, and the arrival keeps its minutes" {
+test "a hold before the stairs started is no warning of their overrun, which stays harmless" {
   var morning = Morning { ..morning_of([(nordlys, 0, 50)]), ends: [(1, :stairs, 20)] }
   morning.shift.flight(1).expected_in = 10
   morning.run_to(10)
@@ -75,7 +75,7 @@ test "a job between the overrun and the overtaken one isn't late for having wait
   expect without_harmless_overruns(flight).progress(:unloading) == :done(3, 10)
 }
 
-test "it keeps its own late start, and would have waited out its hold" {
+test "a job that waited for a harmless overrun keeps its own late start, and waits out its hold" {
   spans = [(0, 9), (11, 18), (0, 12), (25, 37), (0, 25), (12, 27), (37, 52), (52, 55)]
   flight = was_held(departed(0, spans, 55, rules: long_fueling(), due_out: 40), :unloading, 0, 6)
   expect without_harmless_overruns(flight).progress(:unloading) == :done(8, 15)
@@ -87,7 +87,7 @@ test "an overrun that held departure up by way of another job is still charged" 
   expect without_harmless_overruns(flight) == flight
 }
 
-// The ticket's words for an overrun that isn't to blame.
+// A plain model of README.md's rule for an overrun that changed nothing.
 pub fn is_let_off(flight: Flight, slow: Job) -> Bool {
   (start, plan) = (times_of(flight, slow).0, standard_turn(flight.rules()).spans)
   said = flight.holds.filter(it => it.job == slow and start <= it.since < it.until)

@@ -33,7 +33,7 @@ fn Morning.pardoned(self) -> List<Job> {
   pardons(@shift.flights_with_waits()[0]).map(pardon => pardon.job)
 }
 
-test "case 3: boarding that waited for the mark isn't charged, and nor is the cleaning before it" {
+test "boarding that waited for the mark isn't charged, and nor is the cleaning before it" {
   var morning = without_truck(26)
   morning.mark_at(30)
   morning.run_to(60)
@@ -43,20 +43,20 @@ test "case 3: boarding that waited for the mark isn't charged, and nor is the cl
     == [("Fuel cancelled late", 8)]
 }
 
-test "case 3: a start that's later than the mark is boarding's own" {
+test "a start that's later than the mark is boarding's own" {
   var morning = without_truck(26)
   morning.mark_at(30)
   morning.now = 33
   expect morning.final_report() == ["Fuel cancelled late 8", "Boarding started late 3"]
 }
 
-test "case 3: a mark in the minute that cleaning ends kept nothing waiting" {
+test "a mark in the minute that cleaning ends kept nothing waiting" {
   var morning = without_truck(30)
   morning.mark_at(30)
   expect morning.final_report() == ["Cleaning overran 8"]
 }
 
-test "case 4: closing up waits for the mark too" {
+test "closing up that waited for the mark isn't charged, and nor is the boarding before it" {
   var morning = Morning { ..morning_of([(meltemi, 0, 40)]), ends: [(1, :boarding, 40)] }
   morning.run_to(10)
   morning.shift.flight(1).hold(:fueling, :no_truck, 45, 10)
@@ -66,14 +66,14 @@ test "case 4: closing up waits for the mark too" {
   expect morning.report(1) == ["Fuel cancelled late 8"] and morning.pardoned() == [:boarding]
 }
 
-test "case 4: a late arrival keeps its minutes" {
+test "a late arrival keeps its minutes from a late mark" {
   var morning = Morning { ..morning_of([(nordlys, 0, 50)]), never_starts: [(1, :fueling)] }
   morning.shift.flight(1).expected_in = 15
   morning.mark_at(40)
   expect morning.final_report() == ["Late arrival 5", "Fuel cancelled late 6"]
 }
 
-test "a hold that was entered keeps its minutes, and so does a wait for the bus" {
+test "a late mark takes no minutes from a hold that was entered, or from a wait for the bus" {
   var held = without_truck(26)
   held.run_to(24)
   held.shift.flight(1).hold(:boarding, :passengers, 27, 24)
@@ -113,7 +113,7 @@ test "the latest mark counts" {
   expect morning.final_report() == ["Fuel cancelled late 8"]
 }
 
-test "two jobs that it kept waiting share one line" {
+test "two jobs that a late mark kept waiting share one line" {
   apart = meltemi.apart + [(:bags_on, :fueling), (:bags_on, :boarding)]
   var morning = morning_of([(Rules { ..meltemi, apart }, 0, 45)])
   morning.never_starts = [(1, :fueling)]
@@ -163,7 +163,7 @@ fn is_on_hold(flight: Flight, job: Job, minute: Minute) -> Bool {
   flight.holds.any(hold => hold.job == job and hold.since <= minute < hold.until)
 }
 
-// The ticket's words, with an equipment fault entered for each minute that waited for the mark.
+// A plain model of a late mark, which enters an equipment fault for each minute that waited for it.
 fn with_holds_until(take flight: Flight, mark: Minute) -> Flight {
   (entered, arrival) = (copy flight, flight.arrival() else panic("it has left"))
   for job in [Job.bags_on, :boarding, :closing] {

@@ -29,14 +29,14 @@ fn alone(arrival: Minute, due_out: Minute) -> Morning {
   morning
 }
 
-test "case 1: a wait for stairs that fueling made up leaves the late arrival its minutes" {
+test "a wait for stairs that fueling won back leaves the late arrival its minutes" {
   var morning = behind_meltemi(20, 30, 1, 2)
   morning.run_to(90)
   expect morning.times(2, :fueling) == (30, 40) and morning.departures() == [40, 80]
   expect morning.report(2) == ["Late arrival 10"]
 }
 
-test "case 2: a longer wait gets what's left of it, whether or not the aircraft was late" {
+test "a wait for stairs gets what fueling didn't win back, whether or not the aircraft was late" {
   var late = behind_meltemi(10, 20, 1, 2), on_time = behind_meltemi(20, 20, 1, 2)
   late.run_to(90)
   on_time.run_to(90)
@@ -45,21 +45,21 @@ test "case 2: a longer wait gets what's left of it, whether or not the aircraft 
   expect on_time.report(2) == ["No stairs free 10 MT 1 had the stairs."]
 }
 
-test "case 3: so does a wait for the bus" {
+test "a wait for the bus gets what fueling didn't win back" {
   var morning = behind_meltemi(12, 22, 2, 1)
   morning.run_to(90)
   expect morning.times(2, :unloading) == (37, 45) and morning.departures() == [40, 74]
   expect morning.report(2) == ["Late arrival 10", "No bus free 2 MT 1 had the bus."]
 }
 
-test "case 4: what's made up beyond the wait's cost goes to the earliest cause" {
+test "time that's won beyond a wait's cost goes to the earliest cause" {
   var morning = Morning { ..behind_meltemi(22, 32, 1, 2), ends: [(2, :boarding, 82)] }
   morning.run_to(90)
   expect morning.departures() == [40, 85]
   expect morning.report(2) == ["Late arrival 8", "Boarding overran 5"]
 }
 
-test "case 5: a hold that was entered leaves a tight schedule its minutes" {
+test "a hold that was entered leaves a tight schedule its minutes" {
   var morning = alone(0, 45)
   morning.shift.flight(1).hold(:stairs, :breakdown, 20, 0)
   morning.run_to(90)
@@ -67,7 +67,7 @@ test "case 5: a hold that was entered leaves a tight schedule its minutes" {
   expect morning.report(1) == ["Schedule too tight 5", "Equipment fault 10"]
 }
 
-test "case 6: of two holds, it comes off the earlier first" {
+test "time that's won during two holds comes off the earlier first" {
   var morning = alone(10, 50)
   morning.shift.flight(1).hold(:stairs, :breakdown, 14, 10)
   morning.run_to(17)
@@ -77,7 +77,7 @@ test "case 6: of two holds, it comes off the earlier first" {
   expect morning.report(1) == ["Late arrival 10", "No bus free 2"]
 }
 
-test "case 7: with no hold, what's made up goes to the earliest cause" {
+test "time that's won with no hold goes to the earliest cause" {
   var morning = Morning { ..alone(10, 50), ends: [(1, :boarding, 59)] }
   morning.shift.flight(1).start(:fueling, 10)
   morning.run_to(90)
@@ -119,26 +119,26 @@ test "a hold that was over before fueling started keeps its minutes" {
     == [(:late_arrival, 10), (:held(:unloading, :breakdown), 2), (:held(:unloading, :no_bus), 10)]
 }
 
-test "one that began once fueling had ended has nothing made up on it" {
+test "no time is won on a hold that began once fueling had ended" {
   spans = [(0, 3), (25, 33), (0, 14), (33, 41), (0, 10), (14, 30), (41, 59), (59, 62)]
   expect ten_late(spans, [(:unloading, :no_bus, 10, 25)])
     == [(:late_arrival, 7), (:held(:unloading, :no_bus), 15)]
 }
 
-test "nor does it lessen what an earlier hold would have cost" {
+test "a hold that began once fueling had ended doesn't lessen what an earlier one would have cost" {
   spans = [(10, 13), (30, 38), (0, 14), (38, 46), (0, 10), (14, 30), (46, 64), (64, 67)]
   since = each(11, 13)
   expect ten_late(spans, [(:stairs, :no_stairs, 0, 10), (:unloading, :no_bus, since, 30)])
     == [(:late_arrival, 10), (:held(:unloading, :no_bus), 17)]
 }
 
-test "Nordlys's fueling overtakes cleaning too, so it makes up time on a hold on that" {
+test "Nordlys's fueling overtakes cleaning too, so it wins time on a hold on that" {
   spans = [(0, 3), (10, 18), (0, 14), (30, 38), (0, 10), (14, 30), (38, 56), (56, 59)]
   expect ten_late(spans, [(:cleaning, :no_crew, 0, 30)])
     == [(:late_arrival, 10), (:held(:cleaning, :no_crew), 9)]
 }
 
-test "it comes off a hold that departure didn't wait for, so slow bags don't get the arrival's" {
+test "time is won on a hold that departure didn't wait for, so slow bags don't get the arrival's" {
   spans = [(10, 13), (13, 21), (0, 14), (21, 29), (0, 10), (14, 52), (29, 47), (52, 55)]
   expect ten_late(spans, [(:stairs, :no_stairs, 0, 10)])
     == [(:late_arrival, 10), (:overrun(:bags_on), 5)]
@@ -156,13 +156,13 @@ test "fueling's own overrun is charged for what it held up, and no more" {
     == [(:late_arrival, 10), (:held(:unloading, :no_bus), 12)]
 }
 
-test "what a quick crew makes up still goes to the earliest cause" {
+test "what a quick crew makes up goes to the earliest cause, even if time was won on a hold" {
   spans = [(20, 23), (23, 31), (0, 14), (31, 39), (0, 10), (14, 30), (39, 53), (53, 56)]
   expect ten_late(spans, [(:stairs, :no_stairs, 0, 20)])
     == [(:late_arrival, 6), (:held(:stairs, :no_stairs), 10)]
 }
 
-test "so does what another job makes up by going ahead with no hold" {
+test "what a second job wins by going ahead with no hold goes to the earliest cause" {
   // The bags are planned to go on between cleaning and boarding. Going before cleaning makes up 8.
   apart = meltemi.apart + [(:bags_on, :cleaning), (:bags_on, :boarding)]
   spans = [(10, 13), (13, 20), (0, 12), (27, 39), (0, 10), (12, 27), (39, 54), (54, 57)]
@@ -170,7 +170,7 @@ test "so does what another job makes up by going ahead with no hold" {
     == [(:late_arrival, 2), (:held(:stairs, :no_stairs), 10)]
 }
 
-test "the late arrival keeps its minutes when the time is made up beside the job that's on hold" {
+test "the late arrival keeps its minutes when the time is won beside the job that's on hold" {
   // Fueling goes ahead of the bags, which are on hold, and that shortens the cabin's turn by 3.
   rules = Rules { ..nordlys, apart: nordlys.apart + [(:fueling, :bags_off)] }
   spans = [(0, 3), (10, 18), (25, 39), (18, 26), (0, 10), (39, 55), (26, 44), (55, 58)]
@@ -178,7 +178,7 @@ test "the late arrival keeps its minutes when the time is made up beside the job
     == [(:late_arrival, 10), (:held(:bags_off, :no_crew), 8)]
 }
 
-test "a hold is made up in full when more comes after the job that went ahead than after its own" {
+test "a hold is won back in full when more comes after the job that went ahead than after its own" {
   var rules = Rules { ..nordlys, apart: nordlys.apart + [(:fueling, :bags_on)] }
   rules.minutes.of(:cleaning) = 1
   rules.minutes.of(:boarding) = 5
@@ -195,7 +195,7 @@ fn overtook(flight: Flight, ahead: Job, job: Job) -> Bool {
     and times_of(flight, ahead).0 < times_of(flight, job).0
 }
 
-// The ticket's words for the holds that a job's going ahead comes off.
+// A plain model of the holds on which a job wins time by going ahead.
 fn went_ahead_during(flight: Flight, ahead: Job, hold: Hold) -> Bool {
   (start, end) = times_of(flight, ahead)
   max(start, hold.since) < min(end, hold.until)
@@ -253,7 +253,7 @@ fn Holdups.flights(self, rules: Rules) -> (Flight, Flight) {
   )
 }
 
-test "each cause gets what it would in the planned order, less what's made up, off the holds first" (
+test "each cause gets what it would in the planned order, less what's won, off the holds first" (
   holdups: Holdups,
   longer: Few,
 ) {

@@ -26,7 +26,7 @@ fn marked(flights: [(Rules, Minute, Minute)]) -> Morning {
   morning
 }
 
-test "case 1: a marked flight's forecast and slot advice leave fueling out, until it's needed" {
+test "a marked flight's forecast and slot advice leave fueling out, until it's needed" {
   var flight = Flight { ..inbound(rules: nordlys, due_out: 50), expected_in: 15 }
   before = copy flight
   expect Forecast(flight, -10).ready == 65
@@ -38,7 +38,7 @@ test "case 1: a marked flight's forecast and slot advice leave fueling out, unti
   expect flight == before
 }
 
-test "case 2: the truck is never called, and boarding follows cleaning" {
+test "a marked flight's truck is never called, and its boarding follows cleaning" {
   var morning = marked([(nordlys, 0, 50)])
   for now in -10..=40 {
     morning.run_to(now)
@@ -52,7 +52,7 @@ test "case 2: the truck is never called, and boarding follows cleaning" {
   expect morning.departures() == [40] and morning.report(1).is_empty()
 }
 
-test "case 3: a late arrival is measured against the turn without fueling" {
+test "a marked flight's late arrival is measured against the turn without fueling" {
   var morning = Morning { ..marked([(nordlys, 0, 50)]), ends: [(1, :cleaning, 38)] }
   morning.shift.flight(1).expected_in = 15
   morning.run_to(70)
@@ -60,7 +60,7 @@ test "case 3: a late arrival is measured against the turn without fueling" {
   expect morning.report(1) == ["Late arrival 5", "Cleaning overran 4"]
 }
 
-test "case 4: so is a tight schedule" {
+test "a marked flight's tight schedule is measured against the turn without fueling" {
   var morning = marked([(nordlys, 0, 35)])
   morning.run_to(50)
   expect report_text(morning.shift.flight(1), athens).lines() == [
@@ -69,7 +69,7 @@ test "case 4: so is a tight schedule" {
   ]
 }
 
-test "case 5: the mark ends a hold on fueling, and that stays ended" {
+test "the mark ends a hold on fueling, and that stays ended" {
   var morning = morning_of([(meltemi, 0, 40)])
   morning.run_to(10)
   morning.shift.flight(1).hold(:fueling, :no_truck, 30, 10)
@@ -88,7 +88,7 @@ test "case 5: the mark ends a hold on fueling, and that stays ended" {
   expect morning.departures() == [40]
 }
 
-test "case 6: the next flight has the stairs sooner, and is fueled as usual" {
+test "the flight after a marked one has the stairs sooner, and is fueled as usual" {
   var morning = morning_of([(nordlys, 0, 50), (meltemi, 30, 70)], stairs: 1, buses: 2)
   morning.run_to(-10)
   expect morning.ready(2) == 90
@@ -101,7 +101,7 @@ test "case 6: the next flight has the stairs sooner, and is fueled as usual" {
   expect morning.report(2) == ["No stairs free 10 NL 1 had the stairs."]
 }
 
-test "case 7: fueling that's needed after all is prompted, and reported as late" {
+test "fueling that's needed after all is prompted, and reported as late" {
   var morning = marked([(meltemi, 0, 40)])
   morning.run_to(15)
   morning.shift.flight(1).restore_fueling()
@@ -111,7 +111,7 @@ test "case 7: fueling that's needed after all is prompted, and reported as late"
   expect morning.departures() == [43] and morning.report(1) == ["Fueling started late 3"]
 }
 
-test "case 8: the mark is refused once fueling has started, and stays once closing up has" {
+test "the mark is refused once fueling has started, and stays once closing up has" {
   var flight = arrived(0)
   flight.start(:fueling, 0)
   expect flight.drop_fueling(1) fails Refusal.already_ticked
@@ -136,7 +136,7 @@ test "a wait for a truck that turned out not to be needed isn't the fuel company
     == ["Fuel cancelled late", "Crew busy elsewhere"]
 }
 
-test "nor is another job's hold for the truck, unless the flight is fueled after all" {
+test "another job's hold for the truck is only the fuel company's if the flight is fueled" {
   var morning = morning_of([(meltemi, 0, 40)])
   morning.run_to(5)
   morning.shift.flight(1).hold(:boarding, :no_truck, 28, 5)
@@ -158,7 +158,7 @@ test "a marked flight's fueling can't be started or put on hold" {
   expect flight.hold(:fueling, :no_truck, 20, 1) fails Refusal.already_ticked
 }
 
-test "fueling isn't the holdup, even of a job that may not overlap it and starts on arrival" {
+test "unneeded fueling isn't the holdup, even of a job that may not overlap it" {
   var flight = arrived(0, rules: Rules { ..meltemi, apart: [(:fueling, :stairs)] })
   flight.drop_fueling(0)
   expect Forecast(flight, 0).holdup(flight) == :stairs

@@ -7,7 +7,7 @@ import ./samples { Few }
 
 fn two_meltemis() -> Morning { morning_of([(meltemi, 0, 40), (meltemi, 20, 60)]) }
 
-test "case 1: a flight that isn't in yet is forecast to wait for the bus" {
+test "a flight that isn't in yet is forecast to wait for the bus" {
   var morning = two_meltemis()
   expect morning.times(1, :boarding) == (22, 37) and morning.ready(1) == 40
   expect [Job.fueling, :unloading, :boarding].map(job => morning.times(2, job))
@@ -24,14 +24,14 @@ test "case 1: a flight that isn't in yet is forecast to wait for the bus" {
   expect morning.report(2) == ["No bus free 14 MT 1 had the bus."]
 }
 
-test "case 1: a slot that was entered for the forecast wait gets just the minute past it" {
+test "a slot that was entered for the forecast wait gets just the minute past it" {
   var morning = two_meltemis()
   enter_slot(edit morning.shift, 2, 75, -30)
   morning.run_to(80)
   expect morning.report(2) == ["No bus free 14 MT 1 had the bus.", "New slot 1"]
 }
 
-test "case 2: a bus that's overdue is forecast to be back, but isn't given out until it's ticked" {
+test "a bus that's overdue is forecast to be back, but isn't given out until it's ticked" {
   var morning = Morning { ..two_meltemis(), ends: [(1, :boarding, 41)] }
   morning.run_to(39)
   expect morning.prompted(2).is_empty() and morning.ready(2) == 76
@@ -53,20 +53,20 @@ test "a wait for the bus that fueling went ahead of, and outlasted, gets what it
   expect morning.report(2) == ["No bus free 5 MT 1 had the bus.", "Unloading lost its turn 2"]
 }
 
-test "it gets it all if it lasted as long as fueling" {
+test "a wait for the bus gets all the delay if it lasted as long as the fueling that went ahead" {
   var morning = Morning { ..two_meltemis(), ends: [(1, :boarding, 30)] }
   morning.run_to(80)
   expect morning.report(2) == ["No bus free 7 MT 1 had the bus."]
 }
 
-test "it gets nothing if it began once unloading could have started" {
+test "a wait for the bus behind fueling gets nothing if it began once unloading could have started" {
   var morning = Morning { ..two_meltemis(), ends: [(1, :cleaning, 25), (1, :boarding, 28)] }
   morning.run_to(80)
   expect morning.times(1, :boarding) == (25, 28) and morning.times(2, :fueling) == (20, 30)
   expect morning.report(2) == ["Unloading lost its turn 7"]
 }
 
-test "case 3: a start that's late once the bus is free is the task's own" {
+test "a start that's late once the bus is free is the task's own" {
   var morning = two_meltemis()
   morning.run_to(37)
   expect morning.prompted(2) == [:unloading]
@@ -81,7 +81,7 @@ test "case 3: a start that's late once the bus is free is the task's own" {
   expect morning.report(2) == ["No bus free 12 MT 1 had the bus.", "Unloading started late 5"]
 }
 
-test "case 4: the bus isn't kept for the flight that's due out first" {
+test "the bus isn't kept for the flight that's due out first" {
   cleaned = each(22, 24)
   var morning = morning_of([(meltemi, 0, 40), (meltemi, 15, 55)])
   morning.ends = [(1, :cleaning, cleaned)]
@@ -95,7 +95,7 @@ test "case 4: the bus isn't kept for the flight that's due out first" {
     == Int(cleaned == 24)
 }
 
-test "case 4: boarding can be started anyway" {
+test "boarding can be started anyway while another flight has the bus" {
   var morning = morning_of([(meltemi, 0, 40), (meltemi, 15, 55)])
   morning.run_to(22)
   expect morning.prompted(1).is_empty()
@@ -111,7 +111,7 @@ test "after a start anyway, nothing is given out until fewer are in use than the
   expect morning.prompted(3).is_empty() and morning.times(3, :unloading) == (52, 59)
 }
 
-test "case 5: the flight that's due out first gets the bus, whatever its slot" {
+test "the flight that's due out first gets the bus, whatever its slot" {
   var morning = morning_of([(meltemi, 0, 45), (meltemi, 0, 40)])
   morning.run_to(3)
   expect morning.prompted(1).is_empty() and morning.prompted(2) == [:unloading]
@@ -123,7 +123,7 @@ test "case 5: the flight that's due out first gets the bus, whatever its slot" {
   expect morning.report(1) == ["No bus free 10 MT 2 had the bus."]
 }
 
-test "case 5: the flight that's marked goes before it" {
+test "the flight that's served first goes before the one that's due out first" {
   var morning = morning_of([(meltemi, 0, 45), (meltemi, 0, 40)])
   morning.shift.mark(1, true)
   morning.run_to(3)
@@ -133,7 +133,7 @@ test "case 5: the flight that's marked goes before it" {
   expect morning.report(2) == ["No bus free 15 MT 1 had the bus."]
 }
 
-test "the mark takes nothing from a flight that has it, and keeps nothing idle" {
+test "“Serve first” takes nothing from a flight that has it, and keeps nothing idle" {
   var morning = morning_of([(meltemi, 0, 40), (meltemi, 15, 55)])
   morning.shift.mark(1, true)
   for now in [-30, 22] {
@@ -142,7 +142,7 @@ test "the mark takes nothing from a flight that has it, and keeps nothing idle" 
   }
 }
 
-test "the mark moves, and is only taken off the flight that has it" {
+test "“Serve first” moves, and is only taken off the flight that has it" {
   var shift = two_meltemis().shift
   shift.mark(1, true)
   shift.mark(2, true)
@@ -152,14 +152,14 @@ test "the mark moves, and is only taken off the flight that has it" {
   expect shift.served_first is none
 }
 
-test "in a tie, it's the first on the board" {
+test "of two flights that are due out together, the first on the board gets the bus" {
   var morning = morning_of([(meltemi, 0, 40), (meltemi, -5, 40)])
   morning.shift.flight(2).expected_in = 0
   morning.run_to(3)
   expect morning.prompted(1).is_empty() and morning.prompted(2) == [:unloading]
 }
 
-test "case 7: the stairs aren't kept for an aircraft that isn't in" {
+test "the stairs aren't kept for an aircraft that isn't in" {
   var morning = morning_of([(meltemi, 0, 40), (meltemi, 5, 45)], stairs: 1)
   morning.now = 5
   morning.shift.flight(2).arrive(5)
@@ -171,7 +171,7 @@ test "case 7: the stairs aren't kept for an aircraft that isn't in" {
   expect morning.report(1) == ["Late arrival 6", "No stairs free 39 MT 2 had the stairs."]
 }
 
-test "case 8: the bus isn't kept for a task that's on hold, and the hold keeps its minutes" {
+test "the bus isn't kept for a task that's on hold, and the hold keeps its minutes" {
   var morning = two_meltemis()
   morning.run_to(15)
   morning.shift.flight(1).hold(:boarding, :passengers, 32, 15)
@@ -183,7 +183,7 @@ test "case 8: the bus isn't kept for a task that's on hold, and the hold keeps i
   expect morning.report(2) == ["No bus free 5 MT 1 had the bus."]
 }
 
-test "case 1: the bus's queue has each flight's turns in order, and not those that have begun" {
+test "the bus's queue has each flight's turns in order, and not those that have begun" {
   var morning = two_meltemis()
   expect morning.plan().queue(:buses).map(loan => (loan.id, loan.job, loan.from))
     == [(1, :unloading, 3), (1, :boarding, 22), (2, :unloading, 37), (2, :boarding, 56)]
@@ -219,7 +219,7 @@ test "a job has a wait while the bus is out, though the fueling that went ahead 
   expect morning.wait(2, :unloading) is none
 }
 
-test "boarding has none while the bus is out if it's still fueling's turn" {
+test "boarding has no wait while the bus is out if it's still fueling's turn" {
   var morning = morning_of([(nordlys, 0, 50), (meltemi, 15, 60)])
   morning.run_to(20)
   expect morning.shift.free(:buses) == 0 and morning.wait(1, :boarding) is none
@@ -364,7 +364,7 @@ test "if the flights' own forecasts fit the stock, the plan is just those" (scra
 
 fn Morning.holdup(self, id: Int) -> Job? { @plan().holdup(@shift, @shift.flight(id)) }
 
-test "before it's in, a hold isn't the holdup if another line of jobs has no time to spare" {
+test "before the arrival, a hold isn't the holdup if another line of jobs has no time to spare" {
   var morning = morning_of([(meltemi, 0, 40)])
   morning.shift.flight(1).hold(:bags_on, :no_crew, 22, -30)
   expect morning.ready(1) == 40 and morning.holdup(1) is none
@@ -372,13 +372,13 @@ test "before it's in, a hold isn't the holdup if another line of jobs has no tim
   expect morning.holdup(1) == :bags_on
 }
 
-test "it is if the job that just fits into the hold could as well go after it" {
+test "before the arrival, a hold is the holdup if a job that just fits into it could go after it" {
   var morning = morning_of([(meltemi, 0, 40)])
   morning.shift.flight(1).hold(:unloading, :no_bus, 10, -30)
   expect morning.times(1, :fueling) == (0, 10) and morning.holdup(1) == :unloading
 }
 
-test "it isn't if a later arrival would cost the flight its turn for the stairs" {
+test "before the arrival, a hold isn't the holdup if coming later would lose the stairs" {
   var morning = morning_of([(meltemi, 0, 40), (meltemi, 0, 45)], stairs: 1)
   morning.shift.flight(1).hold(:boarding, :passengers, 30, -30)
   expect morning.ready(1) == 48 and morning.holdup(1) is none
@@ -403,7 +403,7 @@ fn Morning.ready_if_in_at(self, id: Int, arrival: Minute) -> Minute {
   other.ready(id)
 }
 
-test "if holds delay it, the aircraft is only named when its arrival or some equipment matters too" (
+test "an aircraft that holds delay is only named when its arrival or some equipment matters too" (
   scramble: Scramble,
   holds: [(Job, Few, Few); 3],
   is_alone: Bool,

@@ -5,7 +5,7 @@ import ./order { all_orders }
 
 fn Morning.starts(self, id: Int, jobs: [Job]) -> List<Minute> { jobs.map(job => @times(id, job).0) }
 
-test "case 6: Nordlys fuels during a wait for the stairs" {
+test "Nordlys fuels during a wait for the stairs" {
   var morning = morning_of([(meltemi, 0, 40), (nordlys, 34, 84)], stairs: 1)
   for now in [-30, 34] {
     morning.run_to(now)

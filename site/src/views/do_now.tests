@@ -19,7 +19,7 @@ test "the banner follows the holdup, and says whether it's costing time" {
     == ["Setting the pace", "The inbound aircraft", "Expected at 13:20. There's 5 min in hand."]
 }
 
-test "before it's in, a hold that sets the forecast is the holdup, until the arrival catches up" {
+test "before the arrival, a hold that sets the forecast is the holdup, until the arrival catches up" {
   tab = open_live_at("09:50")
   add_flight(tab, "10:00", "10:40")
   tab.click("More for Boarding")

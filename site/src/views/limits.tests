@@ -68,7 +68,7 @@ test "a new rule reaches an aircraft that's in, and names the one that it came t
   ]
 }
 
-test "it reaches that one too if a start is taken back" {
+test "a new rule that came too late for an aircraft reaches it if a start is taken back" {
   tab = open_on(three_hoppers(), "HP 1")
   forbid_boarding_while_fueling(tab)
   tab.click(css(".strip b", text: "HP 3"))
@@ -82,7 +82,7 @@ test "it reaches that one too if a start is taken back" {
   expect tab.is_visible("Fueling and boarding")
 }
 
-test "and an aircraft that an earlier build saved without it" {
+test "an airline's rule reaches an aircraft that an earlier build saved without it" {
   var practice = three_hoppers()
   practice.shift.airlines[2].set_forbidden(:fueling, :boarding, true)
   tab = open_on(practice, "HP 2")
@@ -106,7 +106,7 @@ test "saving an earlier flight's rules doesn't drop a rule that was declared sin
   expect tab.texts(css("[data-job=closing] .name small")) == ["4 min"]
 }
 
-test "nor one that another tab declared while the form was open" {
+test "saving the rules doesn't drop one that another tab declared while the form was open" {
   (first, second) = (open_tab("/"), open_tab("/"))
   first.click("Edit rules")
   second.click("Edit rules")

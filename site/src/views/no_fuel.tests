@@ -49,7 +49,7 @@ fn marked_meltemi(now: Minute) -> Practice {
   practice
 }
 
-test "case 1: the forecast and the slot follow the mark, and Undo takes back either choice" {
+test "the forecast and the slot follow the mark, and Undo takes back either choice" {
   tab = open_on(nordlys_expected_at(615), "NL 1")
   ask = "It can't make 10:50. Ask for 11:05."
   expect forecast_out(tab) == "11:05 +15" and tab.is_visible(ask)
@@ -64,7 +64,7 @@ test "case 1: the forecast and the slot follow the mark, and Undo takes back eit
   expect tab.is_visible(ask)
 }
 
-test "case 2: the mark outlasts a reload, and the flight leaves without fueling" {
+test "the mark outlasts a reload, and the flight leaves without fueling" {
   tab = open_on(nordlys_expected_at(600), "NL 1")
   choose(tab, "No fuel needed")
   tab.reload()
@@ -78,7 +78,7 @@ test "case 2: the mark outlasts a reload, and the flight leaves without fueling"
     == ["Stairs", "Unloading", "Cleaning", "Boarding", "Closing up"]
 }
 
-test "case 5: the mark takes a hold on fueling off Do now and off the timeline" {
+test "the mark takes a hold on fueling off Do now and off the timeline" {
   var practice = morning(meltemi, [("MT 1", 600)], 610)
   practice.shift.flights[0].hold(:fueling, :no_truck, 630, 610)
   while practice.now < 615 { practice.advance(is_automatic: true) }
@@ -91,7 +91,7 @@ test "case 5: the mark takes a hold on fueling off Do now and off the timeline" 
   expect tab.is_visible("On hold: fueling")
 }
 
-test "case 7: fueling is prompted as soon as it's needed after all" {
+test "fueling is prompted as soon as it's needed after all" {
   tab = open_on(marked_meltemi(615), "MT 1")
   expect not tab.is_visible("Start Fueling") and not tab.is_visible("Start fueling")
   expect menu(tab, "Fueling") == ["Fuel needed after all"]
@@ -99,7 +99,7 @@ test "case 7: fueling is prompted as soon as it's needed after all" {
   expect tab.is_visible("Start Fueling") and tab.is_visible("Start fueling")
 }
 
-test "case 8: only fueling can be marked, and only until it starts" {
+test "only fueling can be marked, and only until it starts" {
   set_time_limit(120s)
   tab = open_on(morning(meltemi, [("MT 1", 600)], 600), "MT 1")
   for job in ["Stairs", "Unloading", "Bags off", "Cleaning", "Bags on", "Boarding", "Closing up"] {
@@ -113,7 +113,7 @@ test "case 8: only fueling can be marked, and only until it starts" {
   expect menu(tab, "Fueling") == ["It's running late…"]
 }
 
-test "case 8: the mark can be taken off until closing up starts" {
+test "the mark can be taken off until closing up starts" {
   tab = open_on(marked_meltemi(637), "MT 1")
   expect menu(tab, "Fueling") == ["Fuel needed after all"]
   tab.click("Start Closing up")
@@ -157,7 +157,7 @@ test "a late mark outlasts a reload, and has its own line in the report and the 
   expect tab.texts(css(".totals :is(span, b)")) == ["Fuel cancelled late", "8 min"]
 }
 
-test "one that an earlier build saved has no time, and reports as it did" {
+test "a mark that an earlier build saved has no time, and reports as it did" {
   var practice = without_truck()
   practice.shift.flights[0].drop_fueling(630)
   while not practice.is_over() { practice.advance(is_automatic: true) }

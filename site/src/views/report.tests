@@ -81,7 +81,7 @@ test "a wait for stairs names who had them, and outlasts a new stock and that fl
   expect (tab.copied() else "").lines()[1] == "35 min: No stairs free. {lines[2]}"
 }
 
-test "a wait for stairs that fueling made up leaves the late arrival its minutes" {
+test "a wait for stairs that fueling won back leaves the late arrival its minutes" {
   var practice = morning(meltemi, [("MT 1", 600)], 540, stairs: 1)
   practice.shift.add(
     Schedule { number: "NL 2", destination: "", due_in: 610, due_out: 660, expected_in: 620 },
