@@ -3,7 +3,7 @@ import test_tabs { css, open_tab }
 import ./rules/airline { meltemi }
 import ./rules/practice { Practice }
 import ./rules/shift { Schedule }
-import ./views/scenes { morning, open_on, open_saved_saturday }
+import ./views/scenes { morning, open_on, open_saved_saturday, pick }
 
 with test_tabs
 
@@ -19,7 +19,7 @@ test "the page opens on the practice Saturday, at the first flight that's still 
   // It and HP 6031 have both been given 13:40, and board one after the other from the one bus.
   expect tab.texts(css(".figures dd")) == ["12:38 +8", "13:25", "13:40 +15", "35 min"]
   expect tab.texts(css("[data-job=boarding] .time")) == ["~13:05", "~13:23"]
-  tab.click(css(".strip b", text: "HP 6031"))
+  pick(tab, "HP 6031")
   expect tab.texts(css("[data-job=boarding] .time")) == ["~13:23", "~13:37"]
 }
 

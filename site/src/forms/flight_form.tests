@@ -1,11 +1,17 @@
-import test_tabs { BrowserTab, css, open_blank_tab, open_tab, wait }
+import test_tabs { BrowserTab, css, open_blank_tab, open_tab }
 import ../rules/clock { WallClock }
 import ../views/scenes {
-  add_flight, causes, change_flight, fill, open_live_at, open_on_flight_at, open_saved_saturday,
-  open_with_plenty, reopen_at, work_turn,
+  add_flight, causes, change_flight, choose_change, fill, open_live_at, open_on_flight_at,
+  open_saved_saturday, open_with_plenty, pick, remove_flight, reopen_at, work_turn,
 }
 
 with test_tabs
+
+fn reschedule(tab: BrowserTab, fields: [(Str, Str)]) {
+  change_flight(tab, "Flight and schedule…", fields)
+}
+
+fn to_go(tab: BrowserTab) -> Text { tab.texts(css(".figures dd"))[3] }
 
 test "a half-filled form says what's missing, and keeps the rest" {
   tab = open_with_plenty()
@@ -38,9 +44,7 @@ test "a flight that's many hours late is today's, and not tomorrow's come early"
   fill(tab, [
     ("Flight number", "MT 8"), ("Due in", "0030"), ("Due out", "0115"), ("Expected in", "1255"),
   ])
-  tab.click("Change this flight")
-  tab.click("Correct the times…")
-  fill(tab, [("On stand", "1300")])
+  change_flight(tab, "Correct the times…", [("On stand", "1300")])
   expect tab.texts(css(".figures dd"))[0] == "13:00 +750"
 }
 
@@ -60,17 +64,9 @@ test "a flight keeps its lateness and its day, whenever it's expected and when i
   figures = tab.texts(css(".figures dd"))
   expect figures[0] == clock.show(expected) + if late > 0 { " +{late}" } else { "" }
   expect figures[3] == "{ahead + 40 + max(0, -late)} min"
-  tab.click("Change this flight")
-  tab.click("Flight and schedule…")
-  fill(tab, [("Going to", "Rome")])
+  reschedule(tab, [("Going to", "Rome")])
   expect tab.texts(css(".figures dd")) == figures
 }
-
-fn reschedule(tab: BrowserTab, fields: [(Str, Str)]) {
-  change_flight(tab, "Flight and schedule…", fields)
-}
-
-fn to_go(tab: BrowserTab) -> Text { tab.texts(css(".figures dd"))[3] }
 
 test "a schedule that's corrected to ten hours earlier is today's, before or after the turn" {
   corrected = each("before it's in", "on stand", "once it has left")
@@ -121,14 +117,10 @@ test "once a flight is on stand, a new “Due in” makes its arrival from 6 hou
 
 test "a flight's schedule can be changed, and the flight removed and put back" {
   tab = open_tab("/")
-  tab.click("Change this flight")
-  tab.click("Flight and schedule…")
-  fill(tab, [("Due out", "13:40")])
+  reschedule(tab, [("Due out", "13:40")])
   expect tab.texts(css(".figures dd")) == ["12:38 +8", "13:40", "13:40", "35 min"]
 
-  tab.click("Change this flight")
-  tab.click("Remove flight")
-  tab.click("Remove")
+  remove_flight(tab)
   expect tab.texts(css("h2")) == ["HP 6031 to Bristol"]
   tab.click("Undo")
   expect tab.texts(css(".strip b"))[1] == "NL 287"
@@ -136,10 +128,7 @@ test "a flight's schedule can be changed, and the flight removed and put back" {
 
 test "saving doesn't take back the airline or the time that another tab gave the flight" {
   (first, second) = (open_saved_saturday(), open_saved_saturday())
-  for tab in [first, second] {
-    tab.click("Change this flight")
-    tab.click("Flight and schedule…")
-  }
+  for tab in [first, second] { choose_change(tab, "Flight and schedule…") }
 
   fill(second, [("Airline", "Meltemi Air"), ("Due out", "13:40")])
   fill(first, [("Going to", "Bergen")])
@@ -151,9 +140,7 @@ test "a half-typed new flight stays when another tab removes the one that was sh
   (first, second) = (open_tab("/"), open_tab("/"))
   first.click("Add flight")
   first.type("Flight number", "MT 9")
-  second.click("Change this flight")
-  second.click("Remove flight")
-  second.click("Remove")
+  remove_flight(second)
   expect first.count(css("form")) == 1 and first.value("Flight number") == "MT 9"
 }
 
@@ -171,20 +158,11 @@ test "a live turn follows the real clock, in the device's time zone" {
     ("Due out", clock.show(now + 36)),
   ])
   tab.click("It's in")
-  for (job, minutes) in [
-    ("Bags off", 0), ("Stairs", 3), ("Unloading", 7), ("Fueling", 0), ("Cleaning", 17),
-    ("Bags on", 0), ("Boarding", 15), ("Closing up", 3),
-  ] {
-    tab.click("Start {job}")
-    wait(1m * minutes)
-    tab.click("End {job}")
-  }
-
+  work_turn(tab, slow: :cleaning, over: 5)
   tab.click("It's left")
   tab.reload()
-  tab.click(css(".strip b", text: "MT 1"))
-  expect tab.texts(css(".causes :is(.share, b)"))
-    == ["4 min", "Late arrival", "5 min", "Cleaning overran"]
+  pick(tab, "MT 1")
+  expect causes(tab) == ["4 min", "Late arrival", "5 min", "Cleaning overran"]
 }
 
 test "retyping an overdue flight's “Due in” another way makes it tomorrow's, until that's undone" {

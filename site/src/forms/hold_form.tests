@@ -1,23 +1,20 @@
 import test_tabs { BrowserTab, css, open_tab, wait }
 import ../rules/airline { meltemi }
 import ../views/scenes {
-  causes, fill, follow_prompts_until, morning, open_on, open_on_flight_at, open_saved_saturday,
-  open_with_plenty, wait_until,
+  causes, change_flight, choose_for, fill, follow_prompts_until, morning, open_on,
+  open_on_flight_at, open_with_plenty, pick, wait_until,
 }
 
 with test_tabs
 
 test "a hold moves the forecast and the holdup, until it's lifted" {
   tab = open_with_plenty()
-  tab.click("More for Boarding")
-  tab.click("It can't start yet…")
+  choose_for(tab, :boarding, "It can't start yet…")
   expect tab.value("Expected to start at") == "13:25"
-  tab.type("Expected to start at", "13:00")
-  tab.click("Save")
+  fill(tab, [("Expected to start at", "13:00")])
   expect tab.is_visible("That time has passed. It's now 13:05.")
 
-  tab.type("Expected to start at", "13:30")
-  tab.click("Save")
+  fill(tab, [("Expected to start at", "13:30")])
   expect tab.texts(css(".banner h3, .holdup b")) == ["Boarding", "Boarding"]
   expect tab.is_visible("No bus free, until about 13:30.")
     and tab.is_visible("It can't make 13:25. Ask for 13:55.")
@@ -28,11 +25,8 @@ test "a hold moves the forecast and the holdup, until it's lifted" {
 
 test "a running job can be given a later end" {
   tab = open_tab("/")
-  tab.click("More for Bags on")
-  tab.click("It's running late…")
-  tab.type("Why", "Equipment fault")
-  tab.type("Expected to end at", "13:40")
-  tab.click("Save")
+  choose_for(tab, :bags_on, "It's running late…")
+  fill(tab, [("Why", "Equipment fault"), ("Expected to end at", "13:40")])
   expect tab.texts(css(".holdup :is(b, small)")) == ["Bags on", "Equipment fault"]
   expect tab.texts(css(".figures dd"))[2] == "13:43 +18"
 }
@@ -50,11 +44,10 @@ fn revise_wait_for_bus() -> BrowserTab {
 
 // Saves the hold as ending at 10:44, and goes on to the report. The stand-in asks for 11:05.
 fn causes_after_saving(tab: BrowserTab) -> List<Text> {
-  tab.type("Expected to start at", "10:44")
-  tab.click("Save")
+  fill(tab, [("Expected to start at", "10:44")])
   tab.click("Play")
   wait(1m)
-  tab.texts(css(".causes :is(.share, b)"))
+  causes(tab)
 }
 
 test "another reason starts a new wait, and the old one keeps its minutes" {
@@ -75,38 +68,30 @@ test "the new reason gets the whole wait if the old one was a mistake" {
 test "a new estimate doesn't bring back a reason that another tab has changed" {
   (first, second) = (revise_wait_for_bus(), open_tab("/"))
   second.click("Revise the hold on boarding")
-  second.type("Why", "Missing passengers")
-  second.click("Save")
+  fill(second, [("Why", "Missing passengers")])
   expect causes_after_saving(first)
     == ["20 min", "No bus free", "2 min", "Missing passengers", "3 min", "New slot"]
 }
 
 test "a canceled form changes nothing" {
   tab = open_tab("/")
-  tab.click("More for Boarding")
-  tab.click("It can't start yet…")
+  choose_for(tab, :boarding, "It can't start yet…")
   tab.press("escape")
   expect tab.is_disabled("Undo") and tab.count(css("form")) == 0
 }
 
 test "a reason for a late start, given after departure, can clear the overrun before it" {
   tab = open_tab("/")
-  tab.click(css(".strip b", text: "MT 412"))
-  tab.click("Change this flight")
-  tab.click("Correct the times…")
-  tab.type("Cleaning end", "12:27")
-  tab.click("Save")
-  expect tab.texts(css(".causes :is(.share, b)"))[2..6]
-    == ["2 min", "Cleaning overran", "1 min", "Boarding started late"]
+  pick(tab, "MT 412")
+  change_flight(tab, "Correct the times…", [("Cleaning end", "12:27")])
+  expect causes(tab)[2..6] == ["2 min", "Cleaning overran", "1 min", "Boarding started late"]
 
   tab.click("Say why boarding started late")
   expect tab.value("Since") == "12:27"
-  tab.type("Since", "12:30")
-  tab.click("Save")
+  fill(tab, [("Since", "12:30")])
   expect tab.is_visible("That has to be before it started, at 12:30.")
-  tab.type("Since", "12:20")
-  tab.click("Save")
-  expect tab.texts(css(".causes :is(.share, b)"))[2..4] == ["3 min", "No bus free"]
+  fill(tab, [("Since", "12:20")])
+  expect causes(tab)[2..4] == ["3 min", "No bus free"]
   expect tab.texts(css(".pardons b")).has("Cleaning, 2 min over")
   expect tab.texts(css(".pardons small")) == ["Departure was waiting for something else."; 4]
 }

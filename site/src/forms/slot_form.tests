@@ -1,20 +1,15 @@
-import test_tabs { BrowserTab, css, wait }
+import test_tabs { css, wait }
 import ../rules/clock { WallClock }
 import ../rules/flight { Flight, Slot }
 import ../rules/practice { Practice }
 import ../rules/samples { departed }
 import ../rules/shift { Shift }
 import ../views/scenes {
-  add_flight, causes, change_flight, follow_prompts_until, open_live_at, open_on, open_on_flight_at,
-  put_on_hold, work_turn,
+  add_flight, causes, change_flight, choose_change, follow_prompts_until, open_live_at, open_on,
+  open_on_flight_at, put_on_hold, work_turn,
 }
 
 with test_tabs
-
-fn open_slot(tab: BrowserTab) {
-  tab.click("Change this flight")
-  tab.click("Slot…")
-}
 
 test "after departure the slot form shows the slot that was given, and saving it keeps the report" {
   tab = open_live_at("10:00")
@@ -23,7 +18,7 @@ test "after departure the slot form shows the slot that was given, and saving it
   change_flight(tab, "Slot…", [("Cleared to leave at", "10:45")])
   work_turn(tab, slow: :boarding, over: 17)
   tab.click("Left")
-  open_slot(tab)
+  choose_change(tab, "Slot…")
   expect tab.value("Cleared to leave at") == "10:45"
   tab.click("Save")
   expect causes(tab) == ["5 min", "New slot", "12 min", "Boarding overran"]
@@ -36,7 +31,7 @@ test "after a departure with no slot, the slot form shows the scheduled time" {
   work_turn(tab, slow: :boarding, over: 12)
   wait(3m)
   tab.click("Left")
-  open_slot(tab)
+  choose_change(tab, "Slot…")
   expect tab.value("Cleared to leave at") == "10:40"
   tab.click("Save")
   expect causes(tab) == ["12 min", "Boarding overran", "3 min", "Slow to leave the stand"]
@@ -55,7 +50,7 @@ test "however late a flight left, saving the slot form as it's shown changes not
   flight.slot = slot.map(time => Slot { time, ready_then: 40 })
   tab = open_on(Practice { shift: Shift { flights: [flight], next_id: 3 }, now: 1000 }, "MT 1")
   saved = tab.stored(:local, "turnaround.practice")
-  open_slot(tab)
+  choose_change(tab, "Slot…")
   expect tab.value("Cleared to leave at") == WallClock { offset: 0 }.show(slot else 40)
   tab.click("Save")
   expect tab.count(css("form")) == 0 and tab.stored(:local, "turnaround.practice") == saved

@@ -1,14 +1,13 @@
 import test_tabs { BrowserTab, css, open_tab }
 import ../views/scenes {
-  add_flight, causes, change_flight, fill, open_live_at, open_saved_saturday, reopen_at,
-  saved_saturday, wait_until, work_turn,
+  add_flight, causes, change_flight, choose_change, fill, open_live_at, open_saved_saturday, pick,
+  remove_flight, reopen_at, saved_saturday, wait_until, work_turn,
 }
 
 with test_tabs
 
-fn open_times(tab: BrowserTab) {
-  tab.click("Change this flight")
-  tab.click("Correct the times…")
+fn correct(tab: BrowserTab, field: Str, typed: Str) {
+  change_flight(tab, "Correct the times…", [(field, typed)])
 }
 
 test "a correction that breaks a rule is turned down, with the reason" {
@@ -24,16 +23,10 @@ test "a correction that breaks a rule is turned down, with the reason" {
     ("Stairs end", "x", "“Stairs end” needs a time, such as 14:35."),
   ] {
     tab = open_saved_saturday()
-    open_times(tab)
-    tab.type(field, typed)
-    tab.click("Save")
+    correct(tab, field, typed)
     expect tab.texts(css("form .alert")) == [problem] and tab.is_disabled("Undo")
     tab.close()
   }
-}
-
-fn correct(tab: BrowserTab, field: Str, typed: Str) {
-  change_flight(tab, "Correct the times…", [(field, typed)])
 }
 
 test "an arrival that's typed on the 12-hour clock is refused, and is late once it's put right" {
@@ -74,7 +67,7 @@ test "a departure that was only ticked the next morning can be put back" {
 test "days later, a time that's just before the arrival is still refused for that" {
   tab = open_saved_saturday()
   tab.store(:local, "turnaround.practice", saved_saturday.replace(`"now":785`, `"now":3665`))
-  tab.click(css(".strip b", text: "MT 412"))
+  pick(tab, "MT 412")
   correct(tab, "Stairs start", "12:01")
   expect tab.texts(css("form .alert")) == ["Stairs can't start before the aircraft is in."]
   fill(tab, [("Stairs start", "12:03"), ("Off stand", "12:01")])
@@ -85,34 +78,24 @@ test "days later, a time that's just before the arrival is still refused for tha
 
 test "a correction after departure moves the blame" {
   tab = open_tab("/")
-  tab.click(css(".strip b", text: "MT 412"))
-  open_times(tab)
-  tab.type("Cleaning end", "12:27")
-  tab.type("Fueling end", "12:30")
-  tab.click("Save")
-  expect tab.texts(css(".causes :is(.share, b)"))
-    == ["8 min", "Late arrival", "3 min", "Fueling overran", "4 min", "New slot"]
+  pick(tab, "MT 412")
+  change_flight(tab, "Correct the times…", [("Cleaning end", "12:27"), ("Fueling end", "12:30")])
+  expect causes(tab) == ["8 min", "Late arrival", "3 min", "Fueling overran", "4 min", "New slot"]
   expect tab.texts(css(".pardons b"))
     == ["Bags off, 6 min over", "Cleaning, 2 min over", "Boarding, 2 min over"]
 }
 
 test "slow stairs are charged, and drawn amber, when fueling went ahead of unloading" {
   tab = open_tab("/")
-  tab.click(css(".strip b", text: "MT 412"))
-  open_times(tab)
-  for (field, typed) in [
+  pick(tab, "MT 412")
+  change_flight(tab, "Correct the times…", [
     ("Stairs end", "12:14"), ("Fueling start", "12:06"), ("Fueling end", "12:15"),
     ("Unloading start", "12:15"), ("Unloading end", "12:22"), ("Cleaning start", "12:22"),
-  ] {
-    tab.type(field, typed)
-  }
-
-  tab.click("Save")
+  ])
 
   // In turn, fueling would have taken 10 minutes beside 8 of cleaning, and going ahead saved one
   // more. So 3 come off the arrival's 8, and the slot has the minutes from 12:46.
-  expect tab.texts(css(".causes :is(.share, b)"))
-    == ["5 min", "Late arrival", "6 min", "Stairs overran", "4 min", "New slot"]
+  expect causes(tab) == ["5 min", "Late arrival", "6 min", "Stairs overran", "4 min", "New slot"]
   expect tab.texts(css(".job:has(.key) b"))
     == ["Stairs", "Unloading", "Cleaning", "Fueling", "Boarding", "Closing up"]
 
@@ -126,19 +109,16 @@ test "slow stairs are charged, and drawn amber, when fueling went ahead of unloa
 
 test "saving doesn't erase what another tab ticked while the form was open" {
   (first, second) = (open_saved_saturday(), open_saved_saturday())
-  open_times(first)
+  choose_change(first, "Correct the times…")
   second.click("End Cleaning")
-  first.type("Stairs end", "12:42")
-  first.click("Save")
+  fill(first, [("Stairs end", "12:42")])
   expect second.is_visible("Took 4 of 3 min") and second.is_visible("Took 10 of 8 min")
 }
 
 test "a form closes if another tab removes its flight" {
   (first, second) = (open_tab("/"), open_tab("/"))
-  open_times(first)
-  second.click("Change this flight")
-  second.click("Remove flight")
-  second.click("Remove")
-  first.click(css(".strip b", text: "MT 412"))
+  choose_change(first, "Correct the times…")
+  remove_flight(second)
+  pick(first, "MT 412")
   expect first.count(css("form")) == 0
 }

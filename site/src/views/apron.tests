@@ -1,5 +1,5 @@
-import test_tabs { BrowserTab, css, open_tab }
-import ./scenes { open_with_plenty }
+import test_tabs { BrowserTab, css }
+import ./scenes { open_with_plenty, pick }
 
 fn vehicles(tab: BrowserTab, state: Str) -> List<Text> {
   all: List<Text> = ["stairs", "bus", "carts", "van", "tanker"]
@@ -13,6 +13,6 @@ test "the stand shows the vehicles of the jobs that are running" with test_tabs 
   tab.click("End Cleaning")
   tab.click("Start Fueling")
   expect vehicles(tab, "here") == ["stairs", "carts", "tanker"]
-  tab.click(css(".strip b", text: "MT 412"))
+  pick(tab, "MT 412")
   expect vehicles(tab, "here").is_empty()
 }

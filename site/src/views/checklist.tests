@@ -1,5 +1,5 @@
-import test_tabs { BrowserTab, css, open_tab }
-import ./scenes { open_saved_saturday, open_with_plenty }
+import test_tabs { BrowserTab, css }
+import ./scenes { choose_for, open_saved_saturday, open_with_plenty }
 
 with test_tabs
 
@@ -34,8 +34,7 @@ test "a job that isn't prompted can go first, from its menu" {
   tab = open_saved_saturday()
   tab.click("End Cleaning")
   expect not tab.is_visible("Start Boarding")
-  tab.click("More for Boarding")
-  tab.click("Start it now")
+  choose_for(tab, :boarding, "Start it now")
   expect row(tab, "fueling") == ["10 min, crew called", "~13:23", "~13:33"]
 }
 

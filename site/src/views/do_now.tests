@@ -1,8 +1,9 @@
 import test_tabs { css, open_tab, role, wait }
 import ../rules/airline { meltemi }
 import ./scenes {
-  add_flight, change_flight, fill, morning, open_live_at, open_on, open_on_flight_at,
-  open_saved_saturday, open_with_plenty, put_on_hold, two_meltemis, wait_until,
+  add_flight, causes, change_flight, choose_for, fill, morning, open_live_at, open_on,
+  open_on_flight_at, open_saved_saturday, open_with_plenty, pick, put_on_hold, two_meltemis,
+  wait_until,
 }
 
 with test_tabs
@@ -14,7 +15,7 @@ test "the banner follows the holdup, and says whether it's costing time" {
     "Cleaning",
     "It's 2 min over. Every minute lost here delays departure.",
   ]
-  tab.click(css(".strip b", text: "MT 418"))
+  pick(tab, "MT 418")
   expect tab.texts(css(".banner :is(p, h3)"))
     == ["Setting the pace", "The inbound aircraft", "Expected at 13:20. There's 5 min in hand."]
 }
@@ -22,9 +23,7 @@ test "the banner follows the holdup, and says whether it's costing time" {
 test "before the arrival, a hold that sets the forecast is the holdup, until the arrival catches up" {
   tab = open_live_at("09:50")
   add_flight(tab, "10:00", "10:40")
-  tab.click("More for Boarding")
-  tab.click("It can't start yet…")
-  fill(tab, [("Why", "Missing passengers"), ("Expected to start at", "11:00")])
+  put_on_hold(tab, :boarding, "Missing passengers", "11:00")
   expect tab.texts(css(".banner :is(p, h3)")) == [
     "Holding up departure",
     "Boarding",
@@ -45,7 +44,7 @@ test "before the arrival, a hold that sets the forecast is the holdup, until the
 
 test "the page says when to call the next crew, and when the slot will be lost" {
   tab = open_with_plenty()
-  tab.click(css(".strip b", text: "MT 418"))
+  pick(tab, "MT 418")
   expect tab.is_visible("Nothing to start or call just now.")
 
   // It's due out at 14:05, may be 10 minutes late and needs 40.
@@ -73,13 +72,11 @@ test "a later slot is requested, entered and then counted on" {
     ("soon", "Give the slot as a time, such as 14:35."),
     ("1320", "The slot can't be before the flight is due out, at 13:25."),
   ] {
-    tab.type("Cleared to leave at", typed)
-    tab.click("Save")
+    fill(tab, [("Cleared to leave at", typed)])
     expect tab.texts(css("form .alert")) == [problem]
   }
 
-  tab.type("Cleared to leave at", "1345")
-  tab.click("Save")
+  fill(tab, [("Cleared to leave at", "1345")])
   expect not tab.is_visible(role(:dialog))
   expect tab.texts(css(".figures dd")) == ["12:38 +8", "13:25", "13:45 +20", "40 min"]
   expect tab.texts(css(".slot"))
@@ -88,10 +85,8 @@ test "a later slot is requested, entered and then counted on" {
 
 test "with the fuel truck 20 minutes late, boarding goes first and the slot holds" {
   tab = open_on(morning(meltemi, [("MT 1", 600)], 610), "MT 1")
-  tab.click("More for Fueling")
-  tab.click("It can't start yet…")
-  tab.type("Expected to start at", "10:30")
-  tab.click("Save")
+  choose_for(tab, :fueling, "It can't start yet…")
+  fill(tab, [("Expected to start at", "10:30")])
   expect tab.texts(css(":is([data-job=fueling], [data-job=boarding]) .time"))
     == ["~10:37", "~10:47", "~10:22", "~10:37"]
   expect tab.has_text(css(".slot"), "The 10:40 slot holds.")
@@ -101,7 +96,7 @@ test "with the fuel truck 20 minutes late, boarding goes first and the slot hold
   expect tab.is_visible("Start Boarding") and tab.texts(css(".banner h3")) == ["Boarding"]
   tab.click("Play")
   wait(1m)
-  expect tab.texts(css(".causes :is(.share, b)")) == ["10 min", "No fuel truck"]
+  expect causes(tab) == ["10 min", "No fuel truck"]
 }
 
 test "a call comes up at its time, is counted on the strip, and is ticked off" {
@@ -120,7 +115,7 @@ test "a call comes up at its time, is counted on the strip, and is ticked off" {
 
 test "an aircraft that's ready early isn't sent off until its time" {
   tab = open_tab("/")
-  tab.click(css(".strip b", text: "HP 7754"))
+  pick(tab, "HP 7754")
   tab.click("Play")
   wait(102500ms)
   expect tab.texts(css(".banner :is(h3, .situation)"))
@@ -132,7 +127,7 @@ test "an aircraft that's ready early isn't sent off until its time" {
 
 test "when the stairs are all out, the page says who has them, and they can be started anyway" {
   tab = open_saved_saturday()
-  tab.click(css(".strip b", text: "MT 418"))
+  pick(tab, "MT 418")
   tab.click("Arrived")
   expect tab.texts(css(".urgent :is(b, small)"))[2..] == [
     "No stairs free",
@@ -190,9 +185,9 @@ test "a task isn't prompted until the bus has been ticked free" {
   expect not tab.is_visible("Start Unloading")
   expect tab.texts(css("[data-job=closing] .time"))[1] == "~11:16"
 
-  tab.click(css(".strip b", text: "MT 1"))
+  pick(tab, "MT 1")
   tab.click("End Boarding")
-  tab.click(css(".strip b", text: "MT 2"))
+  pick(tab, "MT 2")
   expect tab.is_visible("Start Unloading") and not tab.is_visible("No bus free")
 }
 

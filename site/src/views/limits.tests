@@ -3,7 +3,8 @@ import ../rules/airline { hopper, meltemi }
 import ../rules/log { Minute }
 import ../rules/practice { Practice }
 import ./scenes {
-  fill, morning, open_on, open_on_flight_at, open_saved_saturday, open_with_plenty, two_meltemis,
+  change_flight, fill, morning, open_on, open_on_flight_at, open_saved_saturday, open_with_plenty,
+  pick, two_meltemis,
 }
 
 with test_tabs
@@ -36,7 +37,7 @@ test "a relaxed rule lets two jobs run together" {
 
 test "a new rule keeps one of two prompts back" {
   tab = open_with_plenty()
-  tab.click(css(".strip b", text: "HP 7754"))
+  pick(tab, "HP 7754")
   tab.click("Arrived")
   expect tab.texts(css(".prompt b")) == ["Start stairs", "Start bags off", "Call the arrival buses"]
   tab.click("Edit rules")
@@ -51,12 +52,12 @@ test "a new rule reaches an aircraft that's in, and names the one that it came t
   expect tab.count(css("form")) == 0
   told = tab.texts(css("[data-kind=warning]"))
 
-  tab.click(css(".strip b", text: "HP 3"))
+  pick(tab, "HP 3")
   expect tab.texts(css(".pairs span")) == ["Unloading and fueling"]
   expect tab.texts(css(":is([data-job=fueling], [data-job=boarding]) .ticked"))
     == ["09:54", "10:00"]
 
-  tab.click(css(".strip b", text: "HP 2"))
+  pick(tab, "HP 2")
   for _ in 605..621 {
     expect not tab.is_visible("Start Boarding")
     tab.click("+1 min")
@@ -71,11 +72,8 @@ test "a new rule reaches an aircraft that's in, and names the one that it came t
 test "a new rule that came too late for an aircraft reaches it if a start is taken back" {
   tab = open_on(three_hoppers(), "HP 1")
   forbid_boarding_while_fueling(tab)
-  tab.click(css(".strip b", text: "HP 3"))
-  tab.click("Change this flight")
-  tab.click("Correct the times…")
-  tab.type("Boarding start", "")
-  tab.click("Save")
+  pick(tab, "HP 3")
+  change_flight(tab, "Correct the times…", [("Boarding start", "")])
   expect not tab.is_visible("Start Boarding")
   tab.click("End Fueling")
   tab.click("Start Boarding")
@@ -93,15 +91,14 @@ test "an airline's rule reaches an aircraft that an earlier build saved without 
 
 test "saving an earlier flight's rules doesn't drop a rule that was declared since" {
   tab = open_tab("/")
-  tab.click(css(".strip b", text: "MT 418"))
+  pick(tab, "MT 418")
   tab.click("Edit rules")
   tab.click("Fueling may not overlap Cleaning")
   tab.click("Save")
-  tab.click(css(".strip b", text: "MT 412"))
+  pick(tab, "MT 412")
   tab.click("Edit rules")
-  tab.type("Minutes for Closing up", "4")
-  tab.click("Save")
-  tab.click(css(".strip b", text: "MT 418"))
+  fill(tab, [("Minutes for Closing up", "4")])
+  pick(tab, "MT 418")
   expect tab.is_visible("Cleaning and fueling")
   expect tab.texts(css("[data-job=closing] .name small")) == ["4 min"]
 }
@@ -112,18 +109,16 @@ test "saving the rules doesn't drop one that another tab declared while the form
   second.click("Edit rules")
   second.click("Bags on may not overlap Boarding")
   second.click("Save")
-  first.type("Minutes for Closing up", "4")
-  first.click("Save")
+  fill(first, [("Minutes for Closing up", "4")])
   expect second.is_visible("Bags on and boarding")
   expect second.texts(css("[data-job=closing] .name small")) == ["4 min"]
 }
 
 test "typing another airline's name doesn't replace that airline's rules" {
   tab = open_tab("/")
-  tab.click(css(".strip b", text: "HP 7754"))
+  pick(tab, "HP 7754")
   tab.click("Edit rules")
-  tab.type("Airline", "Meltemi Air")
-  tab.click("Save")
+  fill(tab, [("Airline", "Meltemi Air")])
   expect tab.is_disabled("Undo")
   expect tab.texts(css("form .alert"))
     == ["That airline has its own rules. Choose it under Change, in “Flight and schedule”."]
@@ -133,8 +128,7 @@ test "a length that's out of range or blank isn't saved" {
   tab = open_tab("/")
   tab.click("Edit rules")
   for typed in ["0", "181", "", "ten"] {
-    tab.type("Minutes for Boarding", typed)
-    tab.click("Save")
+    fill(tab, [("Minutes for Boarding", typed)])
     expect tab.count(css("form")) == 1 and tab.is_disabled("Undo")
   }
 }
@@ -175,10 +169,8 @@ test "two tabs can each change one kind of equipment" {
   (first, second) = (open_saved_saturday(), open_saved_saturday())
   first.click("Edit stock")
   second.click("Edit stock")
-  second.type("Sets of stairs", "5")
-  second.click("Save")
-  first.type("Aircraft that the buses can serve at once", "2")
-  first.click("Save")
+  fill(second, [("Sets of stairs", "5")])
+  fill(first, [("Aircraft that the buses can serve at once", "2")])
   expect first.texts(css(".stock .success")) == ["3 free", "2 free"]
 }
 

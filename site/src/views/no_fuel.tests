@@ -6,16 +6,11 @@ import ../rules/log { Minute }
 import ../rules/practice { Practice }
 import ../rules/shift { Schedule }
 import ./scenes {
-  causes, follow_prompts_until, morning, open_on, open_on_flight_at, open_saved_saturday,
-  put_on_hold,
+  causes, choose_change, choose_for, fill, follow_prompts_until, morning, open_on,
+  open_on_flight_at, open_saved_saturday, pick, put_on_hold,
 }
 
 with test_tabs
-
-fn choose(tab: BrowserTab, item: Str) {
-  tab.click("More for Fueling")
-  tab.click(item)
-}
 
 fn menu(tab: BrowserTab, job: Str) -> List<Text> {
   tab.click("More for {job}")
@@ -53,10 +48,10 @@ test "the forecast and the slot follow the mark, and Undo takes back either choi
   tab = open_on(nordlys_expected_at(615), "NL 1")
   ask = "It can't make 10:50. Ask for 11:05."
   expect forecast_out(tab) == "11:05 +15" and tab.is_visible(ask)
-  choose(tab, "No fuel needed")
+  choose_for(tab, :fueling, "No fuel needed")
   expect forecast_out(tab) == "10:55 +5" and not tab.is_visible(ask)
   expect tab.has_text(css(".slot"), "The 10:50 slot holds.")
-  choose(tab, "Fuel needed after all")
+  choose_for(tab, :fueling, "Fuel needed after all")
   expect tab.is_visible(ask) and fueling_row(tab) == ["10 min, call at 10:26", "~10:34", "~10:44"]
   tab.click("Undo")
   expect fueling_row(tab) == ["Not needed"]
@@ -66,7 +61,7 @@ test "the forecast and the slot follow the mark, and Undo takes back either choi
 
 test "the mark outlasts a reload, and the flight leaves without fueling" {
   tab = open_on(nordlys_expected_at(600), "NL 1")
-  choose(tab, "No fuel needed")
+  choose_for(tab, :fueling, "No fuel needed")
   tab.reload()
   expect fueling_row(tab) == ["Not needed"]
   expect tab.count(css("[data-job=fueling] :is(.bar, .call)")) == 0
@@ -84,7 +79,7 @@ test "the mark takes a hold on fueling off Do now and off the timeline" {
   while practice.now < 615 { practice.advance(is_automatic: true) }
   tab = open_on(practice, "MT 1")
   expect tab.is_visible("On hold: fueling") and forecast_out(tab) == "10:50 +10"
-  choose(tab, "No fuel needed")
+  choose_for(tab, :fueling, "No fuel needed")
   expect not tab.is_visible("On hold: fueling") and forecast_out(tab) == "10:40"
   expect fueling_row(tab) == ["Not needed"] and tab.count(css("[data-job=fueling] .bar")) == 0
   tab.click("Undo")
@@ -95,7 +90,7 @@ test "fueling is prompted as soon as it's needed after all" {
   tab = open_on(marked_meltemi(615), "MT 1")
   expect not tab.is_visible("Start Fueling") and not tab.is_visible("Start fueling")
   expect menu(tab, "Fueling") == ["Fuel needed after all"]
-  choose(tab, "Fuel needed after all")
+  choose_for(tab, :fueling, "Fuel needed after all")
   expect tab.is_visible("Start Fueling") and tab.is_visible("Start fueling")
 }
 
@@ -109,7 +104,7 @@ test "only fueling can be marked, and only until it starts" {
 
   expect menu(tab, "Fueling")
     == ["Start it now", "I've called the fuel truck", "It can't start yet…", "No fuel needed"]
-  choose(tab, "Start it now")
+  choose_for(tab, :fueling, "Start it now")
   expect menu(tab, "Fueling") == ["It's running late…"]
 }
 
@@ -122,13 +117,10 @@ test "the mark can be taken off until closing up starts" {
 
 test "correcting a marked flight's times asks for no fueling, and keeps the mark" {
   tab = open_on(marked_meltemi(650), "MT 1")
-  tab.click("Change this flight")
-  tab.click("Correct the times…")
+  choose_change(tab, "Correct the times…")
   expect not tab.is_visible("Fueling start") and not tab.is_visible("Fueling end")
-  tab.type("Closing up end", "10:42")
-  tab.type("Off stand", "10:42")
-  tab.click("Save")
-  expect tab.texts(css(".causes :is(.share, b)")) == ["2 min", "Closing up overran"]
+  fill(tab, [("Closing up end", "10:42"), ("Off stand", "10:42")])
+  expect causes(tab) == ["2 min", "Closing up overran"]
   expect fueling_row(tab) == ["Not needed"]
 }
 
@@ -146,7 +138,7 @@ fn without_truck() -> Practice {
 
 test "a late mark outlasts a reload, and has its own line in the report and the day's delays" {
   tab = open_on(without_truck(), "MT 1")
-  choose(tab, "No fuel needed")
+  choose_for(tab, :fueling, "No fuel needed")
   tab.reload()
   tab.click("Play")
   wait(1m)
@@ -171,19 +163,17 @@ test "a mark that an earlier build saved has no time, and reports as it did" {
 
 test "a late mark isn't offered as the reason for a hold" {
   tab = open_saved_saturday()
-  choose(tab, "It can't start yet…")
+  choose_for(tab, :fueling, "It can't start yet…")
   reasons = tab.texts(css("form option"))
   expect reasons.size == 7 and reasons.last() == "Another reason"
 }
 
 test "a form that was open in another tab neither takes the mark off nor puts fueling on hold" {
   (first, second, third) = (open_saved_saturday(), open_saved_saturday(), open_saved_saturday())
-  first.click("Change this flight")
-  first.click("Correct the times…")
-  choose(second, "It can't start yet…")
-  choose(third, "No fuel needed")
-  first.type("Stairs end", "12:42")
-  first.click("Save")
+  choose_change(first, "Correct the times…")
+  choose_for(second, :fueling, "It can't start yet…")
+  choose_for(third, :fueling, "No fuel needed")
+  fill(first, [("Stairs end", "12:42")])
   second.click("Save")
   expect second.texts(css("form .alert")) == ["That has already been ticked."]
   expect third.is_visible("Took 4 of 3 min") and fueling_row(third) == ["Not needed"]
@@ -194,14 +184,14 @@ test "on Live, the mark is saved for that flight alone, and Practice has none" {
   tab.store(:local, "turnaround.shift", json.encode(Practice().shift))
   tab.reload()
   tab.click("Live")
-  tab.click(css(".strip b", text: "MT 418"))
-  choose(tab, "No fuel needed")
+  pick(tab, "MT 418")
+  choose_for(tab, :fueling, "No fuel needed")
   tab.reload()
   for (mode, expected) in [("Live", "MT 418"), ("Practice", "")] {
     tab.click(mode)
     var marked = List<Text>()
     for number in tab.texts(css(".strip b")) {
-      tab.click(css(".strip b", text: number))
+      pick(tab, number)
       if fueling_row(tab) == ["Not needed"] { marked.push(number) }
     }
 
@@ -217,7 +207,7 @@ test "a late mark gets the minutes of boarding that was prompted to go ahead, an
   follow_prompts_until(tab, "10:22")
   expect tab.is_visible("Start Boarding")
   follow_prompts_until(tab, "10:30", left_alone: [:boarding])
-  choose(tab, "No fuel needed")
+  choose_for(tab, :fueling, "No fuel needed")
   follow_prompts_until(tab, "10:48")
   tab.click("Left")
   expect causes(tab) == ["8 min", "Fuel cancelled late"]

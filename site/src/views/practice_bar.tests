@@ -1,5 +1,5 @@
 import test_tabs { BrowserTab, css, open_tab, wait }
-import ./scenes { open_with_plenty }
+import ./scenes { choose_for, open_with_plenty }
 
 with test_tabs
 
@@ -11,8 +11,7 @@ test "the clock stands still until it's played, and stops for a pause or a form"
   expect time(tab) == "13:05"
   tab.click("Play")
   wait(3500ms)
-  tab.click("More for Boarding")
-  tab.click("It can't start yet…")
+  choose_for(tab, :boarding, "It can't start yet…")
   wait(10s)
   expect time(tab) == "13:08"
   tab.click("Cancel")

@@ -1,20 +1,17 @@
 import test_tabs { BrowserTab, css, open_tab, wait }
 import ../rules/airline { meltemi, nordlys }
 import ../rules/shift { Schedule }
-import ./scenes { causes, morning, open_on }
+import ./scenes { causes, change_flight, choose_for, fill, morning, open_on, pick, remove_flight }
 
 with test_tabs
 
 fn enter_slot(tab: BrowserTab, typed: Str) {
-  tab.click("Change this flight")
-  tab.click("Slot…")
-  tab.type("Cleared to leave at", typed)
-  tab.click("Save")
+  change_flight(tab, "Slot…", [("Cleared to leave at", typed)])
 }
 
 test "a departed flight shows its causes, and the overruns that aren't among them" {
   tab = open_tab("/")
-  tab.click(css(".strip b", text: "MT 412"))
+  pick(tab, "MT 412")
 
   // It came in 13 late with 5 to spare. Fueling overran beside cleaning, but ended first. It was
   // forecast to be ready at 12:46 when it was given 12:50.
@@ -30,7 +27,7 @@ test "a departed flight shows its causes, and the overruns that aren't among the
 
 test "the report can be copied" {
   tab = open_tab("/")
-  tab.click(css(".strip b", text: "MT 412"))
+  pick(tab, "MT 412")
   tab.click("Copy report")
   expect (tab.copied() else "").lines() == [
     "MT 412, due out 12:35. Left 15 min late.",
@@ -47,15 +44,15 @@ test "waits for the bus are charged to it, and a flight on time has nothing to d
   tab = open_tab("/")
   tab.click("Play")
   wait(3m)
-  tab.click(css(".strip b", text: "MT 418"))
+  pick(tab, "MT 418")
 
   // It fueled while the bus was out, and was still fueling when that came back.
   expect causes(tab) == ["2 min", "No bus free", "9 min", "Fueling overran", "4 min", "New slot"]
 
   // HP 6031 took the bus at 13:08, when cleaning had run 4 of its 6 minutes over.
-  tab.click(css(".strip b", text: "NL 287"))
+  pick(tab, "NL 287")
   expect causes(tab) == ["4 min", "Cleaning overran", "9 min", "No bus free", "3 min", "New slot"]
-  tab.click(css(".strip b", text: "HP 7754"))
+  pick(tab, "HP 7754")
   expect causes(tab).is_empty() and tab.is_visible("Left on time")
 }
 
@@ -68,14 +65,11 @@ test "a wait for stairs names who had them, and outlasts a new stock and that fl
   ]
   expect tab.texts(css(".causes li > *")) == lines
   tab.click("Edit stock")
-  tab.type("Sets of stairs", "2")
-  tab.click("Save")
-  tab.click(css(".strip b", text: "MT 1"))
-  tab.click("Change this flight")
-  tab.click("Remove flight")
-  tab.click("Remove")
+  fill(tab, [("Sets of stairs", "2")])
+  pick(tab, "MT 1")
+  remove_flight(tab)
   tab.reload()
-  tab.click(css(".strip b", text: "MT 2"))
+  pick(tab, "MT 2")
   expect tab.texts(css(".causes li > *")) == lines
   tab.click("Copy report")
   expect (tab.copied() else "").lines()[1] == "35 min: No stairs free. {lines[2]}"
@@ -103,7 +97,7 @@ test "a wait for stairs that fueling won back leaves the late arrival its minute
 
 test "saving a slot as it is, or correcting it after departure, blames no crew for its minutes" {
   tab = open_tab("/")
-  tab.click(css(".strip b", text: "MT 412"))
+  pick(tab, "MT 412")
   for typed in ["12:50", "12:55"] {
     enter_slot(tab, typed)
     expect tab.is_visible("It was given a slot of {typed}.")
@@ -115,10 +109,8 @@ test "saving a slot as it is, or correcting it after departure, blames no crew f
 test "a slot that's changed keeps its minutes, over a reload too" {
   tab = open_on(morning(meltemi, [("MT 1", 600)], 611), "MT 1")
   enter_slot(tab, "11:40")
-  tab.click("More for Cleaning")
-  tab.click("It's running late…")
-  tab.type("Expected to end at", "10:42")
-  tab.click("Save")
+  choose_for(tab, :cleaning, "It's running late…")
+  fill(tab, [("Expected to end at", "10:42")])
   enter_slot(tab, "11:45")
   tab.reload()
   tab.click("Play")
@@ -134,7 +126,7 @@ test "a slot that's corrected the next morning is still on its flight's day" {
   saved = tab.stored(:local, "turnaround.practice") else panic("a tick is saved")
   tab.store(:local, "turnaround.practice", saved.replace(`"now":785`, `"now":1920`))
   expect tab.texts(css(".wall-clock")) == ["08:00"]
-  tab.click(css(".strip b", text: "MT 412"))
+  pick(tab, "MT 412")
   enter_slot(tab, "12:48")
   expect causes(tab)[4..] == ["2 min", "New slot", "2 min", "Boarding overran"]
 }

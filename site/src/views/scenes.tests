@@ -42,7 +42,7 @@ pub fn two_meltemis(now: Minute) -> Practice {
 pub fn open_on(practice: Practice, number: Str) -> BrowserTab {
   tab = open_tab("/")
   tab.store(:local, "turnaround.practice", json.encode(practice))
-  tab.click(css(".strip b", text: number))
+  pick(tab, number)
   tab
 }
 
@@ -100,11 +100,29 @@ pub fn add_flight(tab: BrowserTab, due_in: Str, due_out: Str) {
   fill(tab, [("Flight number", "MT 1"), ("Due in", due_in), ("Due out", due_out)])
 }
 
-// Fills in one of the forms under Change.
-pub fn change_flight(tab: BrowserTab, item: Str, fields: [(Str, Str)]) {
+pub fn pick(tab: BrowserTab, number: Str) { tab.click(css(".strip b", text: number)) }
+
+// Chooses an item under Change, which may open a form.
+pub fn choose_change(tab: BrowserTab, item: Str) {
   tab.click("Change this flight")
   tab.click(item)
+}
+
+// Fills in one of the forms under Change.
+pub fn change_flight(tab: BrowserTab, item: Str, fields: [(Str, Str)]) {
+  choose_change(tab, item)
   fill(tab, fields)
+}
+
+pub fn remove_flight(tab: BrowserTab) {
+  choose_change(tab, "Remove flight")
+  tab.click("Remove")
+}
+
+// Chooses an item in a row's menu.
+pub fn choose_for(tab: BrowserTab, job: Job, item: Str) {
+  tab.click("More for {job.label}")
+  tab.click(item)
 }
 
 // Ticks the turn of a Meltemi flight that has just come in, and stops once it's closed up. One job
@@ -130,8 +148,7 @@ pub fn open_on_flight_at(time: Str, due_in: Str = "10:00", due_out: Str = "10:40
 }
 
 pub fn put_on_hold(tab: BrowserTab, job: Job, why: Str, until: Str) {
-  tab.click("More for {job.label}")
-  tab.click("It can't start yet…")
+  choose_for(tab, job, "It can't start yet…")
   fill(tab, [("Why", why), ("Expected to start at", until)])
 }
 

@@ -1,17 +1,16 @@
 import test_tabs { BrowserTab, css }
 import ../rules/airline { meltemi }
 import ../rules/log { Minute }
-import ./scenes { morning, open_on }
+import ./scenes { choose_change, morning, open_on, pick }
 
 with test_tabs
 
 fn choose(tab: BrowserTab, number: Str, item: Str) {
-  tab.click(css(".strip b", text: number))
-  tab.click("Change this flight")
-  tab.click(item)
+  pick(tab, number)
+  choose_change(tab, item)
 }
 
-// The flights that show the mark, and how late each flight is forecast to be.
+// The flights that show “Serve first”, and how late each flight is forecast to be.
 fn board(tab: BrowserTab) -> Text {
   tab.texts(css(".strip:has(.first) b, .strip .badge")).join(", ")
 }

@@ -1,5 +1,5 @@
 import test_tabs { css, open_tab, wait }
-import ./scenes { causes }
+import ./scenes { causes, change_flight, pick }
 
 with test_tabs
 
@@ -40,11 +40,8 @@ test "each row's delay is the gap between its times, and follows a change of sch
     ("12:55", "0", "None", 1),
     ("12:10", "40", "Schedule too tight", 0),
   ] {
-    tab.click(css(".strip b", text: "MT 412"))
-    tab.click("Change this flight")
-    tab.click("Flight and schedule…")
-    tab.type("Due out", due_out)
-    tab.click("Save")
+    pick(tab, "MT 412")
+    change_flight(tab, "Flight and schedule…", [("Due out", due_out)])
     tab.click("Day's delays")
     expect tab.texts(css("tbody td")) == ["MT 412", due_out, "12:50", delay, main_cause]
     expect tab.texts(css(".summary hgroup > *"))
@@ -58,6 +55,6 @@ test "Undo brings a cleared flight back with its report" {
   tab.click("Clear departed flights")
   tab.click("Remove")
   tab.click("Undo")
-  tab.click(css(".strip b", text: "MT 412"))
+  pick(tab, "MT 412")
   expect causes(tab) == ["8 min", "Late arrival", "3 min", "Cleaning overran", "4 min", "New slot"]
 }

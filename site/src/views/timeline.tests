@@ -1,5 +1,5 @@
-import test_tabs { BrowserTab, css, open_tab }
-import ./scenes { open_with_plenty }
+import test_tabs { BrowserTab, css }
+import ./scenes { open_with_plenty, pick }
 
 with test_tabs
 
@@ -30,7 +30,7 @@ test "the bars are drawn at their times" {
 test "only the jobs that departure is waiting on are amber" {
   tab = open_with_plenty()
   expect tab.texts(css(".job:has(.key) b")) == ["Cleaning", "Fueling", "Boarding", "Closing up"]
-  tab.click(css(".strip b", text: "MT 412"))
+  pick(tab, "MT 412")
   expect tab.texts(css(".job:has(.key) b"))
     == ["Stairs", "Unloading", "Cleaning", "Boarding", "Closing up"]
 }
