@@ -35,7 +35,7 @@ view Page() {
         <Strips/>
         <tabs.Panel id="flights">
           if desk.flight is some(flight) {
-            <Turn key={flight.id} flight={flight}/>
+            <FlightPanel key={flight.id} flight={flight}/>
           } else {
             <Summary/>
           }
@@ -57,7 +57,7 @@ view NoFlights() {
   </section>
 }
 
-view Turn(flight: Flight) {
+view FlightPanel(flight: Flight) {
   live forecast = desk.plan.forecast(flight.id)
   live traffic = desk.shift.traffic(flight)
   live reported = @traffic.with_waits(flight)

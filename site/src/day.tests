@@ -17,9 +17,9 @@ test "every wait for a bus is one line, and an early departure takes nothing off
     departed(0, spans, 49, due_out: 60),
     departed(0, spans, 49),
   ]
-  flights[0].explain_wait(:unloading, :no_bus, 3)
-  flights[0].explain_wait(:boarding, :no_bus, 26)
-  flights[2].explain_wait(:unloading, :no_bus, 3)
+  flights[0].say_why(:unloading, :no_bus, 3)
+  flights[0].say_why(:boarding, :no_bus, 26)
+  flights[2].say_why(:unloading, :no_bus, 3)
   expect lines_of(flights)
     == [("No bus free", 13), ("Boarding started late", 5), ("Slow to leave the stand", 1)]
   expect flights.map(flight => flight.delay()) == [10, 0, 9] and total_delay(flights) == 19

@@ -66,6 +66,8 @@ pub live plan = Plan(@shift, @now)
 var picked: Int? = first_still_to_leave(@shift)
 
 pub live flight: Flight? = @shift.flights.first_where(it => it.id == @picked)
+
+// What the banner and the slot advice go by. The other views only show a holdup on the stand.
 pub live holdup: Job? = if @flight is some(flight) { @plan.holdup(@shift, flight) } else { none }
 
 pub live is_unreadable = if @is_practice {
@@ -154,7 +156,7 @@ pub fn tick(id: Int, ticked: Tick) {
     :drop_fueling => it.flight(id).drop_fueling(time)
     :restore_fueling => it.flight(id).restore_fueling()
     :depart => it.flight(id).depart(time)
-    :serve_first(is_first) => it.mark(id, is_first)
+    :serve_first(is_first) => it.set_served_first(id, is_first)
   }) catch problem {
     toasts.show(problem.text, kind: :error)
   }

@@ -95,7 +95,7 @@ test "there was time to spare only if that overrun alone would have left the air
   var flight = departed(0, spans, spans[7].1, rules: rules, due_out: due_out)
   flight.slot = slot.map(minutes => Slot { time: due_out + minutes * 5, ready_then: due_out })
   for job in Job.all {
-    if is_held[Int(job)] { flight.explain_wait(job, :no_crew, 0) }
+    if is_held[Int(job)] { flight.say_why(job, :no_crew, 0) }
   }
 
   if pardons(flight).any(pardon => pardon.why == "There was time to spare.") {

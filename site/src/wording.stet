@@ -3,12 +3,12 @@ import ./rules/clock { WallClock }
 import ./rules/flight { Refusal }
 import ./rules/jobs { Job }
 import ./rules/log { Fault }
-import ./rules/plan { Wait }
+import ./rules/plan { EquipmentWait }
 
 // A job's name in the middle of a sentence.
 pub fn lower(job: Job) -> Text { job.label.lower_ascii() }
 
-pub fn explain_wait(wait: Wait, clock: WallClock) -> Text {
+pub fn describe_wait(wait: EquipmentWait, clock: WallClock) -> Text {
   loan = wait.behind
   waits = if wait.has_begun { "is waiting" } else { "will wait" }
   has = if loan.is_out { "has" } else { "is to have" }

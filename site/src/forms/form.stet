@@ -6,7 +6,7 @@ import ../rules/jobs { Job }
 import ../rules/log { Fault }
 import ../rules/shift { NoSuchFlight, Shift }
 
-pub type Form = new_flight | flight | slot | hold(Job) | times | rules | equipment | wait(Job)
+pub type Form = new_flight | flight | slot | hold(Job) | times | rules | equipment | say_why(Job)
 
 pub var shown: Form? = none
 var problem = ""

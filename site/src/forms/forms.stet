@@ -2,7 +2,7 @@ import ../desk
 import ./equipment_form { EquipmentForm }
 import ./flight_form { FlightForm }
 import ./form
-import ./hold_form { HoldForm, WaitForm }
+import ./hold_form { HoldForm, SayWhyForm }
 import ./rules_form { RulesForm }
 import ./slot_form { SlotForm }
 import ./times_form { TimesForm }
@@ -21,7 +21,7 @@ pub view OpenForm() {
     :times => <TimesForm key={flight.id} flight={flight}/>
     :rules => <RulesForm key={flight.id} flight={flight}/>
     :equipment => <EquipmentForm/>
-    :wait(job) => <WaitForm key={flight.id} flight={flight} job={job}/>
+    :say_why(job) => <SayWhyForm key={flight.id} flight={flight} job={job}/>
     :slot => <SlotForm key={flight.id} flight={flight}/>
   }
 }

@@ -70,7 +70,7 @@ pub view HoldForm(flight: Flight, job: Job) {
 }
 
 // Gives a reason for a late start once the aircraft has left, when there's time for it.
-pub view WaitForm(flight: Flight, job: Job) {
+pub view SayWhyForm(flight: Flight, job: Job) {
   var reason = likeliest_reason(job)
   var typed = desk.clock.show(History.of(flight)?.free_at(job) else desk.now)
 
@@ -83,7 +83,7 @@ pub view WaitForm(flight: Flight, job: Job) {
       return form.complain("That has to be before it started, at {desk.clock.show(start)}.")
     }
 
-    form.save(it => it.explain_wait(id, held, why, since))
+    form.save(it => it.say_why(id, held, why, since))
   }
 
   <FormDialog title="Why did {lower(job)} start late?" on.save={save()}>

@@ -138,7 +138,7 @@ pub fn Scramble.morning(self, with_custom_rules: Bool = true, flights: Size = 4)
     take_step(edit morning.shift.flights[which % flights], edit morning.now, step)
   }
 
-  if 0 < @served_first <= flights { morning.shift.mark(@served_first, true) }
+  if 0 < @served_first <= flights { morning.shift.set_served_first(@served_first, true) }
   morning
 }
 

@@ -20,7 +20,7 @@ import ./history { History }
 import ./jobs { Job, PerJob, needs }
 import ./ledger { Cause, Ledger, is_within, minutes_within }
 import ./log { Minute }
-import ./made_up { with_time_made_up }
+import ./time_won { with_time_won }
 import ./replay {
   awaited_until, charge_chain, fair_in_the_end, is_fair, is_within_slips, starts_fair,
 }
@@ -151,7 +151,7 @@ fn divide_turn(flight: Flight) -> Map<Cause, Int> {
     }
   }
 
-  history = with_time_made_up(flight, History.of(flight) else return Map())
+  history = with_time_won(flight, History.of(flight) else return Map())
   var ledger = Ledger(flight.due_out, history.departure, slot_spans(flight, history.end(:closing)))
   charge_inherited(edit ledger, flight, history)
   charge_chain(edit ledger, flight, history)

@@ -39,7 +39,7 @@ test "a hold that a correction has left running past the start isn't charged for
 test "a reason that's given afterward fills the gaps between a job's holds" {
   spans = [(0, 3), (3, 10), (0, 12), (10, 28), (10, 20), (12, 27), (35, 50), (50, 53)]
   var flight = was_held(departed(0, spans, 53), :boarding, 26, 33)
-  flight.explain_wait(:boarding, :passengers, 20)
+  flight.say_why(:boarding, :passengers, 20)
   expect shares(flight) == [(:held(:boarding, :passengers), 6), (:held(:boarding, :no_bus), 7)]
 }
 
@@ -92,7 +92,7 @@ test "in any order, an overrun isn't charged for the time when all that waited f
     var held = copy flight
     for job in Job.all {
       if job != slow {
-        held.explain_wait(job, :passengers, end - flight.overrun(slow) + minutes)
+        held.say_why(job, :passengers, end - flight.overrun(slow) + minutes)
       }
     }
 

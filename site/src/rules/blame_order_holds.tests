@@ -1,4 +1,4 @@
-// How holds share a delay with a change of order. Those that won time are in made_up.tests.
+// How holds share a delay with a change of order. Those that won time are in time_won.tests.
 import ./airline { hopper, meltemi, nordlys }
 import ./blame { divide_delay }
 import ./flight { Flight, Slot }

@@ -177,6 +177,7 @@ pub spec fn quickest_in_any_order(flight: Flight) -> Int {
   max(cabin, max(bags, brisk(flight, :fueling))) + brisk(flight, :closing)
 }
 
+// What the crews that were quicker than planned saved. Time won by going ahead is no part of it.
 pub spec fn minutes_made_up(flight: Flight) -> Int {
   Job.all.sum(job => flight.planned(job) - brisk(flight, job))
 }

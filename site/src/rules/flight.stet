@@ -256,7 +256,7 @@ pub fn Flight.add_holds(edit self, holds: [Hold]) {
 
 // Gives a reason, after the fact, for a job's wait from `since` until it started. Any part of that
 // which already has a hold keeps it, and so do the `waits` for equipment or for a mark.
-pub fn Flight.explain_wait(edit self, job: Job, reason: Reason, since: Minute, waits: [Hold] = []) {
+pub fn Flight.say_why(edit self, job: Job, reason: Reason, since: Minute, waits: [Hold] = []) {
   start = @progress(job).start() else return
   var from = since
   holds = (@holds + waits).filter(it => it.job == job and it.since < start)

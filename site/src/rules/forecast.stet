@@ -24,7 +24,7 @@ pub data Forecast {
 
 // The forecast for an aircraft that has the stairs and buses to itself.
 pub fn Forecast.new(flight: Flight, now: Minute) -> Forecast {
-  claim result.is_true_to(flight, now, Waits())
+  claim result.is_true_to(flight, now, Availability())
   claim result.starts_jobs_promptly(flight, now)
   claim is_checklist_or_quicker(flight, result.spans, max(result.arrival, now), now)
 
@@ -36,24 +36,24 @@ pub fn order_alone(flight: Flight, now: Minute) -> Order {
   quickest_fit(flight, max(arrival_of(flight, now), now), now).0
 }
 
-// When each job's wait for equipment ends, and when it would if the job were first in turn. Only
-// the second lets another job go ahead, since going ahead can itself lead to a wait.
-pub type Waits { pub readonly until: PerJob<Minute?>, in_turn: PerJob<Minute?> }
+// When each job that has to wait for equipment can have it, and when it could if the job were first
+// in turn. Only the second lets another job go ahead, since going ahead can itself lead to a wait.
+pub type Availability { pub readonly from: PerJob<Minute?>, in_turn: PerJob<Minute?> }
   claim every job: Job {
-    takes_equipment(job) or (@until.of(job) is none and @in_turn.of(job) is none)
+    takes_equipment(job) or (@from.of(job) is none and @in_turn.of(job) is none)
   }
 
 const no_waits: PerJob<Minute?> = PerJob([none; job_count])
 
-pub fn Waits.new() -> Waits { Waits { until: no_waits, in_turn: no_waits } }
+pub fn Availability.new() -> Availability { Availability { from: no_waits, in_turn: no_waits } }
 
-pub fn Waits.set_until(edit self, job: Job, time: Minute?) {
+pub fn Availability.set_from(edit self, job: Job, time: Minute?) {
   proved require takes_equipment(job)
 
-  @until.of(job) = time
+  @from.of(job) = time
 }
 
-pub fn Waits.set_in_turn(edit self, job: Job, time: Minute) {
+pub fn Availability.set_in_turn(edit self, job: Job, time: Minute) {
   proved require takes_equipment(job)
 
   @in_turn.of(job) = time
@@ -64,21 +64,31 @@ pub fn Waits.set_in_turn(edit self, job: Job, time: Minute) {
 pub spec fn takes_equipment(job: Job) -> Bool { job is (:stairs | :unloading | :boarding) }
 
 // The forecast for one order, if the holds and the waits allow that.
-pub fn Forecast.in_order(flight: Flight, now: Minute, order: Order, waits: Waits) -> Forecast? {
+pub fn Forecast.in_order(
+  flight: Flight,
+  now: Minute,
+  order: Order,
+  availability: Availability,
+) -> Forecast? {
   claim if result is some(forecast) {
-    forecast.is_true_to(flight, now, waits) and forecast.starts_jobs_promptly(flight, now)
+    forecast.is_true_to(flight, now, availability) and forecast.starts_jobs_promptly(flight, now)
   }
 
   earliest = max(arrival_of(flight, now), now)
-  soonest = soonest_starts(flight, earliest, waits.until)
-  blocked = soonest_starts(flight, earliest, waits.in_turn)
+  soonest = soonest_starts(flight, earliest, availability.from)
+  blocked = soonest_starts(flight, earliest, availability.in_turn)
   Forecast.of_spans(flight, now, try fit_if_allowed(flight, order, soonest, blocked, now))
 }
 
 // The times that an order gives, whether or not it's allowed.
-pub fn spans_in_order(flight: Flight, now: Minute, order: Order, waits: Waits) -> PerJob<Span> {
+pub fn spans_in_order(
+  flight: Flight,
+  now: Minute,
+  order: Order,
+  availability: Availability,
+) -> PerJob<Span> {
   earliest = max(arrival_of(flight, now), now)
-  fit_jobs(flight, order, soonest_starts(flight, earliest, waits.until), now)
+  fit_jobs(flight, order, soonest_starts(flight, earliest, availability.from), now)
 }
 
 fn Forecast.of_spans(flight: Flight, now: Minute, spans: PerJob<Span>) -> Forecast {
@@ -93,9 +103,14 @@ fn arrival_of(flight: Flight, now: Minute) -> Minute {
 }
 
 // What every forecast promises, with or without waits for equipment.
-pub spec fn Forecast.is_true_to(self, flight: Flight, now: Minute, waits: Waits) -> Bool {
-  soonest = soonest_starts(flight, max(@arrival, now), waits.until)
-  blocked = soonest_starts(flight, max(@arrival, now), waits.in_turn)
+pub spec fn Forecast.is_true_to(
+  self,
+  flight: Flight,
+  now: Minute,
+  availability: Availability,
+) -> Bool {
+  soonest = soonest_starts(flight, max(@arrival, now), availability.from)
+  blocked = soonest_starts(flight, max(@arrival, now), availability.in_turn)
   @now == now
     and @arrival == (flight.arrival() else max(flight.expected_in, now))
     and (if flight.departure() is none { @ready == max(now, @spans.of(:closing).end) })
@@ -119,11 +134,11 @@ pub proof fn nothing_waits_for_unneeded_fuel(
   forecast: Forecast,
   flight: Flight,
   now: Minute,
-  waits: Waits,
+  availability: Availability,
 ) {
-  require forecast.is_true_to(flight, now, waits) and not flight.needs_fuel()
+  require forecast.is_true_to(flight, now, availability) and not flight.needs_fuel()
 
-  spec soonest = soonest_starts(flight, max(forecast.arrival, now), waits.until)
+  spec soonest = soonest_starts(flight, max(forecast.arrival, now), availability.from)
   claim every job: Job {
     start = forecast.spans.of(job).start
     if flight.progress(job) is :waiting and start != soonest.of(job) {
@@ -154,16 +169,16 @@ pub spec fn Forecast.starts_jobs_promptly(self, flight: Flight, now: Minute) -> 
 }
 
 // No job starts before `earliest`, the end of its hold, or the end of its wait for equipment.
-fn soonest_starts(flight: Flight, earliest: Minute, waits: PerJob<Minute?>) -> PerJob<Minute> {
+fn soonest_starts(flight: Flight, earliest: Minute, available: PerJob<Minute?>) -> PerJob<Minute> {
   claim every job: Job {
     held = max(earliest, flight.open_hold(job)?.until else earliest)
-    result.of(job) == max(held, waits.of(job) else earliest)
+    result.of(job) == max(held, available.of(job) else earliest)
   }
 
   var soonest = PerJob([earliest; job_count])
   for job in Job.all {
     held = max(earliest, flight.open_hold(job)?.until else earliest)
-    soonest.of(job) = max(held, waits.of(job) else earliest)
+    soonest.of(job) = max(held, available.of(job) else earliest)
   }
 
   soonest
@@ -516,9 +531,9 @@ pub fn Forecast.critical_path(self, flight: Flight) -> List<Job> {
   path
 }
 
-// The one job that's holding up departure. There's none before the aircraft is in, or once it's
-// closed up.
-pub fn Forecast.holdup(self, flight: Flight) -> Job? {
+// The one job on the stand that's holding up departure. The strips, the checklist and the picture
+// show what's happening there, so they have none before the aircraft is in, or once it's closed up.
+pub fn Forecast.holdup_on_stand(self, flight: Flight) -> Job? {
   claim (result is none)
     == (flight.arrival() is none or flight.progress(:closing).end() is not none)
   claim if result is some(job) {

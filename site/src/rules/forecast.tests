@@ -14,7 +14,7 @@ test "the standard turn follows the airline's rules" {
 test "an aircraft that hasn't come moves the whole turn" {
   flight = Flight { ..inbound(), expected_in: 10 }
   expect Forecast(flight, -20).ready == 50 and Forecast(flight, 14).ready == 54
-  expect Forecast(flight, 14).holdup(flight) is none
+  expect Forecast(flight, 14).holdup_on_stand(flight) is none
 }
 
 test "an aircraft that's ready early waits for its time" {
@@ -26,10 +26,10 @@ test "an overdue job becomes the holdup only when its spare time is gone" {
   var flight = arrived(0, jobs: [(:stairs, 0, 3), (:unloading, 3, 10), (:bags_off, 0, 12)])
   for job in [Job.cleaning, :fueling] { flight.start(job, 10) }
   flight.start(:bags_on, 12)
-  expect Forecast(flight, 21).holdup(flight) == :cleaning
+  expect Forecast(flight, 21).holdup_on_stand(flight) == :cleaning
   flight.finish(:cleaning, 22)
   late = Forecast(flight, 25)
-  expect late.holdup(flight) == :fueling and late.ready == 43
+  expect late.holdup_on_stand(flight) == :fueling and late.ready == 43
   expect late.critical_path(flight) == [:closing, :boarding, :fueling]
 }
 
@@ -37,7 +37,7 @@ test "a job that's on hold is the holdup before it has started" {
   var flight = arrived(0, jobs: [(:stairs, 0, 3), (:unloading, 3, 10), (:bags_off, 0, 12)])
   flight.hold(:boarding, :no_bus, 35, 12)
   forecast = Forecast(flight, 12)
-  expect forecast.holdup(flight) == :boarding and forecast.ready == 53
+  expect forecast.holdup_on_stand(flight) == :boarding and forecast.ready == 53
 }
 
 test "a running job's hold is its expected end" {
@@ -73,12 +73,13 @@ test "boarding goes ahead of a late fuel truck if that's quicker, and not in a t
 test "a wait for equipment moves a job, and only one that it would have in turn lets another ahead" {
   flight = arrived(0, rules: nordlys)
   fuel_first = order_alone(flight.held_for_stairs(), 0)
-  var waits = Waits()
-  waits.set_until(:unloading, 12)
-  expect Forecast.in_order(flight, 0, Order.checklist(), waits)?.times(:unloading) == (12, 20)
-  expect Forecast.in_order(flight, 0, fuel_first, waits) is none
-  waits.set_in_turn(:unloading, 5)
-  expect Forecast.in_order(flight, 0, fuel_first, waits)?.times(:fueling) == (0, 10)
+  var availability = Availability()
+  availability.set_from(:unloading, 12)
+  expect Forecast.in_order(flight, 0, Order.checklist(), availability)?.times(:unloading)
+    == (12, 20)
+  expect Forecast.in_order(flight, 0, fuel_first, availability) is none
+  availability.set_in_turn(:unloading, 5)
+  expect Forecast.in_order(flight, 0, fuel_first, availability)?.times(:fueling) == (0, 10)
 }
 
 fn Flight.held_for_stairs(take self) -> Flight {
@@ -93,7 +94,7 @@ test "Nordlys fuels during a short wait for the stairs, and otherwise after clea
   forecast = Forecast(flight, 0)
   expect [Job.fueling, :unloading, :cleaning, :boarding].map(job => forecast.times(job))
     == [(0, 10), (10, 18), (18, 26), (26, 44)]
-  expect forecast.ready == 47 and forecast.holdup(flight) == :fueling
+  expect forecast.ready == 47 and forecast.holdup_on_stand(flight) == :fueling
 }
 
 // Whether a job, or one that it needs, is waiting on a hold that's to end after `time`.

@@ -17,13 +17,13 @@ pub type History {
   // The spans of the turn by the book, which show the order that was planned.
   pub readonly standard: PerJob<Span>,
 
-  // These are filled in by made_up.stet. For each job, there's how long it was on hold behind one
-  // that overtook it, and the minutes of the replay that were made up on its holds or later ones.
+  // These are filled in by time_won.stet. For each job, there's how long it was on hold behind one
+  // that overtook it, and the minutes of the replay that were won on its holds or later ones.
   held_behind: PerJob<Size> = PerJob([0; job_count]),
-  made_up: PerJob<List<Minute>> = PerJob([[], [], [], [], [], [], [], []]),
+  won: PerJob<List<Minute>> = PerJob([[], [], [], [], [], [], [], []]),
 
   // The turn with those minutes in it.
-  turn_with_made_up: Int = 0,
+  turn_with_won: Int = 0,
 }
   claim every job: Job {
     @arrival <= @spans.of(job).start <= @spans.of(job).end <= @departure
@@ -33,10 +33,8 @@ pub type History {
   }
   claim @needs_fuel or @spans.of(:fueling) == Span { start: @arrival, end: @arrival }
   claim is_plan(@rules, @needs_fuel, @standard)
-  claim every job: Job {
-    are_minutes_before(@made_up.of(job), @spans.of(:closing).end)
-  }
-  claim @arrival + @turn_with_made_up <= @spans.of(:closing).end
+  claim every job: Job { are_minutes_before(@won.of(job), @spans.of(:closing).end) }
+  claim @arrival + @turn_with_won <= @spans.of(:closing).end
 
 // They're in order, and none is there twice.
 pub spec fn are_minutes_before(minutes: [Minute], end: Int) -> Bool {
@@ -203,7 +201,7 @@ pub fn History.fair_end(self, job: Job) -> Minute {
 }
 
 // The least time from a job's end to departure, had no later job slipped. A change of order counts
-// if it made up time, and not if it lost any.
+// if it won time, and not if it lost any.
 pub fn History.time_after(self, job: Job) -> Int {
   claim result >= 0
   claim @end(job) + result <= @end(:closing) and result <= @planned_time_left(job)
@@ -234,7 +232,7 @@ fn History.time_behind(self, job: Job) -> Span? {
   Span { start: @end(try @need_behind_overtaker(job)), end: @fair_end(try @last_awaited(job)) }
 }
 
-// How long that was. What the overtaker got done before then is time made up.
+// How long that was. What the overtaker got done before then is time won.
 fn History.wait_for_overtaker(self, job: Job) -> Int {
   behind = @time_behind(job) else return 0
   max(0, behind.end - behind.start)
@@ -248,15 +246,15 @@ pub fn History.leave_out_of_wait(edit self, job: Job, held: Span) {
   @held_behind.of(job) += max(0, min(held.end, behind.end) - max(held.start, behind.start))
 }
 
-// Each of the `minutes` comes with the job whose hold it was made up on.
-pub fn History.with_made_up(take self, minutes: [(Minute, Job)], turn: Int) -> History {
+// Each of the `minutes` comes with the job whose hold it was won on.
+pub fn History.with_won(take self, minutes: [(Minute, Job)], turn: Int) -> History {
   proved require @arrival + turn <= @end(:closing)
-  claim identical(result, History { ..old self, made_up: result.made_up, turn_with_made_up: turn })
+  claim identical(result, History { ..old self, won: result.won, turn_with_won: turn })
 
-  var made_up = copy @made_up
-  for job in Job.all { made_up.of(job) = @still_to_come(job, minutes) }
+  var won = copy @won
+  for job in Job.all { won.of(job) = @still_to_come(job, minutes) }
 
-  History { ..self, made_up, turn_with_made_up: turn }
+  History { ..self, won, turn_with_won: turn }
 }
 
 fn History.still_to_come(self, job: Job, minutes: [(Minute, Job)]) -> List<Minute> {
@@ -282,11 +280,11 @@ fn History.leads_to(self, job: Job, later: Job) -> Bool {
     or (@need_behind_overtaker(later) is some(needed) and @leads_to(job, needed))
 }
 
-// Moves a job's time in the replay on by the made-up minutes that are past it, up to `most`.
+// Moves a job's time in the replay on by the won minutes that are past it, up to `most`.
 pub fn History.move_on(self, job: Job, time: Minute, most: Size) -> Minute {
   claim result == @moved_on(job, time, most)
 
-  minutes = @made_up.of(job)
+  minutes = @won.of(job)
   time + min(most, minutes.size - (minutes.find_where(it => it >= time) else minutes.size))
 }
 
@@ -296,7 +294,7 @@ pub spec fn History.moved_on(self, job: Job, time: Int, most: Size) -> Int {
 
   claim time <= result <= time + most and result <= max(time, @end(:closing))
 
-  minutes = @made_up.of(job)
+  minutes = @won.of(job)
   time + min(most, minutes.size - (minutes.find_where(it => it >= time) else minutes.size))
 }
 
@@ -373,12 +371,12 @@ pub spec fn History.planned_time_left(self, job: Job) -> Int {
 }
 
 // The least time from arrival to departure, in whichever of the two orders is quicker. What was
-// made up on holds doesn't shorten it.
+// won on holds doesn't shorten it.
 pub fn History.fair_turn(self) -> Int {
   claim @has_room_for_each_job(result)
   claim @arrival + result <= @end(:closing) and result <= @standard.of(:closing).end
 
-  var as_done = @turn_with_made_up
+  var as_done = @turn_with_won
   for job in Job.all {
     after = max(@time_after(job), @time_after_as_done(job, in_whole_turn: true))
     as_done = max(as_done, @fair_length(job) + after)

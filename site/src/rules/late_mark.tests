@@ -100,7 +100,7 @@ test "Say why leaves the mark its minutes" {
   morning.mark_at(30)
   morning.now = 33
   morning.run_to(60)
-  morning.shift.explain_wait(1, :boarding, :passengers, 26)
+  morning.shift.say_why(1, :boarding, :passengers, 26)
   expect morning.report(1) == ["Fuel cancelled late 8", "Missing passengers 3"]
 }
 

@@ -161,7 +161,7 @@ test "a marked flight's fueling can't be started or put on hold" {
 test "unneeded fueling isn't the holdup, even of a job that may not overlap it" {
   var flight = arrived(0, rules: Rules { ..meltemi, apart: [(:fueling, :stairs)] })
   flight.drop_fueling(0)
-  expect Forecast(flight, 0).holdup(flight) == :stairs
+  expect Forecast(flight, 0).holdup_on_stand(flight) == :stairs
 }
 
 test "a rule about fueling that's added while a flight is marked holds once it needs fuel" {

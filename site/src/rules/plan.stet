@@ -76,7 +76,7 @@ pub fn enter_slot(edit shift: Shift, id: Int, time: Minute, now: Minute) {
   take_slot(edit flight, time, plan.forecast(id))
 }
 
-// Marks the forecasts of the flights that may take their equipment now.
+// Notes in their forecasts which flights may take their equipment now.
 fn serve(shift: Shift, forecasts: [Forecast]) -> List<Forecast> {
   proved require forecasts.size == shift.flights.size
   claim result.size == forecasts.size
@@ -134,7 +134,7 @@ fn served_now(shift: Shift, forecasts: [Forecast], equipment: Equipment) -> List
   asking
 }
 
-// The marked flight goes first, then the one that's due out first, and then the first on the board.
+// “Serve first” goes first, then the flight that's due out first, and then the first on the board.
 spec fn goes_before(shift: Shift, at: Int, other: Int) -> Bool {
   (some(mine), some(theirs)) = (shift.flights.get(at), shift.flights.get(other)) else return false
   if (shift.served_first == mine.id) != (shift.served_first == theirs.id) {
@@ -182,11 +182,11 @@ pub fn Plan.queue(self, equipment: Equipment) -> List<Loan> {
 
 // A job's wait for equipment, which may be still to come. It's `behind` the loan that will be the
 // first to leave some free, though that may go to other flights before this job's `start`.
-pub data Wait { job: Job, behind: Loan, start: Minute, has_begun: Bool }
+pub data EquipmentWait { job: Job, behind: Loan, start: Minute, has_begun: Bool }
 
 // A job has a wait if other flights have all of its equipment right up to its start. It also has
 // one if they have it all now that it's its turn, even if a job that went ahead will outlast that.
-pub fn Plan.wait(self, flight: Flight, job: Job) -> Wait? {
+pub fn Plan.wait(self, flight: Flight, job: Job) -> EquipmentWait? {
   equipment = try equipment_for(job)
   if flight.progress(job) is not :waiting { return none }
   forecast = @forecast(flight.id)
@@ -219,14 +219,14 @@ pub fn Plan.wait(self, flight: Flight, job: Job) -> Wait? {
   }
 
   has_begun = is_ready and since == @now
-  Wait { job, behind: try in_the_way(others, stock, since, @now), start, has_begun }
+  EquipmentWait { job, behind: try in_the_way(others, stock, since, @now), start, has_begun }
 }
 
-// The job that the banner and the slot advice go by, in the plan of this shift. Before the aircraft
-// is in, there's only one if its hold sets the forecast, so that a later arrival costs nothing.
+// The banner and the slot advice say what to chase, so they can also name a job before the aircraft
+// is in. That's when its hold sets the forecast, so that a later arrival would cost nothing.
 pub fn Plan.holdup(self, shift: Shift, flight: Flight) -> Job? {
   forecast = @forecast(flight.id)
-  if flight.arrival() is not none { return forecast.holdup(flight) }
+  if flight.arrival() is not none { return forecast.holdup_on_stand(flight) }
   held = try forecast.critical_path(flight).last_where(job => @is_held_back(shift, flight, job))
   later = Flight { ..flight, expected_in: forecast.arrival + 1 }
   if ready_as(later, shift, @now) <= forecast.ready { held } else { none }
@@ -248,7 +248,7 @@ fn ready_as(changed: Flight, shift: Shift, now: Minute) -> Minute {
 }
 
 // The wait that departure hangs on, if there is one. It's known before the aircraft is in.
-pub fn Plan.key_wait(self, flight: Flight) -> Wait? {
+pub fn Plan.key_wait(self, flight: Flight) -> EquipmentWait? {
   @wait(flight, try @forecast(flight.id).critical_path(flight).last())
 }
 

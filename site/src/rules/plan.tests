@@ -18,7 +18,7 @@ test "a flight that isn't in yet is forecast to wait for the bus" {
 
   morning.run_to(25)
   (flight, plan) = (morning.shift.flight(2), morning.plan())
-  expect plan.forecast(2).holdup(flight) == :unloading
+  expect plan.forecast(2).holdup_on_stand(flight) == :unloading
   expect call_time(flight, plan.forecast(2), :unloading) == 29
   morning.run_to(80)
   expect morning.report(2) == ["No bus free 14 MT 1 had the bus."]
@@ -125,7 +125,7 @@ test "the flight that's due out first gets the bus, whatever its slot" {
 
 test "the flight that's served first goes before the one that's due out first" {
   var morning = morning_of([(meltemi, 0, 45), (meltemi, 0, 40)])
-  morning.shift.mark(1, true)
+  morning.shift.set_served_first(1, true)
   morning.run_to(3)
   expect morning.prompted(1) == [:unloading] and morning.prompted(2).is_empty()
   expect morning.ready(1) == 40 and morning.ready(2) == 55
@@ -135,7 +135,7 @@ test "the flight that's served first goes before the one that's due out first" {
 
 test "“Serve first” takes nothing from a flight that has it, and keeps nothing idle" {
   var morning = morning_of([(meltemi, 0, 40), (meltemi, 15, 55)])
-  morning.shift.mark(1, true)
+  morning.shift.set_served_first(1, true)
   for now in [-30, 22] {
     morning.run_to(now)
     expect morning.times(2, :unloading) == (18, 25) and morning.times(1, :boarding) == (25, 40)
@@ -144,11 +144,11 @@ test "“Serve first” takes nothing from a flight that has it, and keeps nothi
 
 test "“Serve first” moves, and is only taken off the flight that has it" {
   var shift = two_meltemis().shift
-  shift.mark(1, true)
-  shift.mark(2, true)
-  shift.mark(1, false)
+  shift.set_served_first(1, true)
+  shift.set_served_first(2, true)
+  shift.set_served_first(1, false)
   expect shift.served_first == 2
-  shift.mark(2, false)
+  shift.set_served_first(2, false)
   expect shift.served_first is none
 }
 

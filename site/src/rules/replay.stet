@@ -23,7 +23,7 @@ data Link {
   // The next job on the chain, if this one took its turn.
   overtaken: Job? = none,
 
-  // The most that its slips can be moved on by, for the made-up minutes of holds that come later.
+  // The most that its slips can be moved on by, for the won minutes of holds that come later.
   lead: Size = 0,
 }
 
@@ -271,8 +271,8 @@ fn charge_wait(edit ledger: Ledger, flight: Flight, history: History, link: Link
 
   proof moving_on_stretches_nothing(history, link.job, link.lead)
   job = link.job
-  var wait = wait_of(flight, history, link, ledger.reached)
-  spec first = wait
+  var account = account_for_wait(flight, history, link, ledger.reached)
+  spec first = account
   (from, start) = (holds_count_from(flight, history, link, ledger.reached), history.start(job))
   spec since = waiting_since(flight, history, job)
   spec started = replay_time(history, link, start)
@@ -284,16 +284,16 @@ fn charge_wait(edit ledger: Ledger, flight: Flight, history: History, link: Link
     }
 
     invariant every cause: Cause {
-      cause == wait.cause
+      cause == account.cause
         or (cause is :held(held, _) and (held == job or held == link.overtaken))
         or ledger.agrees_on(cause, old ledger)
     }
 
-    invariant wait.cause == first.cause and wait.only_excuses(link.overtaken)
+    invariant account.cause == first.cause and account.only_excuses(link.overtaken)
     invariant every reason: Reason {
       if link.overtaken is some(other) {
         ledger.gain(:held(other, reason), old ledger)
-          <= first.excused(:held(other, reason)) - wait.excused(:held(other, reason))
+          <= first.excused(:held(other, reason)) - account.excused(:held(other, reason))
       }
     }
 
@@ -321,7 +321,7 @@ fn charge_wait(edit ledger: Ledger, flight: Flight, history: History, link: Link
       holds_lead_up_to(ledger, flight, history, link, at, min(hold.since, free_at))
     }
 
-    wait.charge(edit ledger, departure_if_started(history, link, max(hold.since, from)))
+    account.charge(edit ledger, departure_if_started(history, link, max(hold.since, from)))
     ledger.charge(
       :held(job, hold.reason),
       departure_if_started(history, link, min(hold.until, start)),
@@ -332,24 +332,24 @@ fn charge_wait(edit ledger: Ledger, flight: Flight, history: History, link: Link
     holds_lead_up_to(ledger, flight, history, link, flight.holds.size, free_at)
   }
 
-  wait.charge(edit ledger, departure_if_started(history, link, start))
+  account.charge(edit ledger, departure_if_started(history, link, start))
 }
 
 // Who is charged for a job's wait, outside its own holds. Each excuse takes its minutes first.
-data Wait { cause: Cause, excuses: List<Excuse> = [] }
+data WaitAccount { cause: Cause, excuses: List<Excuse> = [] }
 data Excuse { cause: Cause, minutes: Int }
 
-spec fn Wait.excused(self, cause: Cause) -> Int {
+spec fn WaitAccount.excused(self, cause: Cause) -> Int {
   @excuses.sum(excuse => if excuse.cause == cause { excuse.minutes } else { 0 })
 }
 
-spec fn Wait.only_excuses(self, overtaken: Job?) -> Bool {
+spec fn WaitAccount.only_excuses(self, overtaken: Job?) -> Bool {
   every excuse in @excuses {
     excuse.minutes >= 0 and excuse.cause is :held(job, _) and job == overtaken
   }
 }
 
-fn Wait.charge(edit self, edit ledger: Ledger, time: Minute) {
+fn WaitAccount.charge(edit self, edit ledger: Ledger, time: Minute) {
   proved require @cause != :slot
   proved require every excuse in @excuses { excuse.cause != :slot and excuse.minutes >= 0 }
   claim @is_left_of(old self) and ledger.continues(old ledger)
@@ -373,7 +373,7 @@ fn Wait.charge(edit self, edit ledger: Ledger, time: Minute) {
   ledger.charge(@cause, time)
 }
 
-spec fn Wait.is_left_of(self, earlier: Wait) -> Bool {
+spec fn WaitAccount.is_left_of(self, earlier: WaitAccount) -> Bool {
   @cause == earlier.cause
     and @excuses.size == earlier.excuses.size
     and every at in 0..@excuses.size {
@@ -385,7 +385,7 @@ spec fn Wait.is_left_of(self, earlier: Wait) -> Bool {
 // overtook. If that was on hold, the hold takes as many minutes as it lasted, less those that are
 // kept for that job's own wait. Each hold that had ended then takes what it would have cost, and so
 // does each later one that would have kept that job from starting in its turn.
-fn wait_of(flight: Flight, history: History, link: Link, reached: Minute) -> Wait {
+fn account_for_wait(flight: Flight, history: History, link: Link, reached: Minute) -> WaitAccount {
   claim result.cause
     == if link.overtaken is some(other) { Cause.lost_turn(other) } else { :late_start(link.job) }
   claim result.only_excuses(link.overtaken)
@@ -395,15 +395,15 @@ fn wait_of(flight: Flight, history: History, link: Link, reached: Minute) -> Wai
     }
   }
 
-  other = link.overtaken else return Wait { cause: :late_start(link.job) }
+  other = link.overtaken else return WaitAccount { cause: :late_start(link.job) }
   (start, own_wait) = (history.start(link.job), waiting_since(flight, history, other))
   still_on = flight.holds.find_last_where(it => it.job == other and it.since <= start <= it.until)
   ready = history.free_in_turn(other)
   released = end_of_holds(flight, other, ready)
-  var wait = Wait { cause: :lost_turn(other) }
+  var account = WaitAccount { cause: :lost_turn(other) }
   for at, hold in flight.holds {
     invariant every reason: Reason {
-      wait.excused(:held(other, reason))
+      account.excused(:held(other, reason))
         <= minutes_held(flight.holds[..at], other, reason, history.arrival, own_wait)
     }
 
@@ -411,14 +411,14 @@ fn wait_of(flight: Flight, history: History, link: Link, reached: Minute) -> Wai
     cause = Cause.held(other, hold.reason)
     lasted = max(0, min(hold.until, own_wait) - max(hold.since, history.arrival))
     if at == still_on {
-      wait.excuses.insert(0, Excuse { cause, minutes: lasted })
+      account.excuses.insert(0, Excuse { cause, minutes: lasted })
     } else if hold.until <= start or (ready < hold.until and hold.since < released) {
       cost = cost_in_turn(flight, history, hold, link.job, reached)
-      wait.excuses.push(Excuse { cause, minutes: min(lasted, cost) })
+      account.excuses.push(Excuse { cause, minutes: min(lasted, cost) })
     }
   }
 
-  wait
+  account
 }
 
 // How much later the replay would leave if a job had started as its hold ended, and kept its turn.

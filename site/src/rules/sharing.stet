@@ -3,7 +3,7 @@ import ./advice { can_start }
 import ./equipment { Equipment, equipment_for, is_out_for, job_that_frees }
 import ./flight { Flight }
 import ./forecast {
-  Forecast, Span, Waits, order_alone, other_orders, spans_in_order, takes_equipment,
+  Forecast, Span, Availability, order_alone, other_orders, spans_in_order, takes_equipment,
 }
 import ./jobs { Job, PerJob, needs }
 import ./log { Minute }
@@ -30,11 +30,11 @@ fn Pool.expect_back(edit self, time: Minute) {
 }
 
 // A flight that has equipment still to get.
-type Turn {
+type Contender {
   // Its place on the board.
   at: Int,
   order: Order,
-  waits: Waits,
+  availability: Availability,
   spans: PerJob<Span>,
 
   // The job that it's in line for, and from when. It first asks as soon as it would in turn,
@@ -48,7 +48,7 @@ type Turn {
 }
   claim if @next is some(job) { takes_equipment(job) }
 
-fn Turn.get_in_line(edit self, flight: Flight, job: Job, now: Minute) {
+fn Contender.get_in_line(edit self, flight: Flight, job: Job, now: Minute) {
   proved require takes_equipment(job)
 
   var from = max(now, flight.open_hold(job)?.until else now)
@@ -64,12 +64,12 @@ fn Turn.get_in_line(edit self, flight: Flight, job: Job, now: Minute) {
   @is_ready = can_start(flight, job, now) and flight.open_hold(job) is none
 }
 
-fn Turn.refit(edit self, flight: Flight, now: Minute) {
-  @spans = spans_in_order(flight, now, @order, @waits)
+fn Contender.refit(edit self, flight: Flight, now: Minute) {
+  @spans = spans_in_order(flight, now, @order, @availability)
 }
 
-// The turns are listed in the order that they're served in.
-data Apron { now: Minute, turns: List<Turn> = [], stairs: Pool, buses: Pool }
+// The contenders are listed in the order that they're served in.
+data Apron { now: Minute, contenders: List<Contender> = [], stairs: Pool, buses: Pool }
 
 fn Apron.new(shift: Shift, now: Minute) -> Apron {
   var apron = Apron {
@@ -79,23 +79,29 @@ fn Apron.new(shift: Shift, now: Minute) -> Apron {
   }
 
   for at, flight in shift.flights {
-    (order, waits) = (order_alone(flight, now), Waits())
-    var turn = Turn { at, order, waits, spans: spans_in_order(flight, now, order, waits) }
+    (order, availability) = (order_alone(flight, now), Availability())
+    var contender = Contender {
+      at,
+      order,
+      availability,
+      spans: spans_in_order(flight, now, order, availability),
+    }
+
     next = takers.first_where(job => flight.progress(job) is :waiting)
     for job in takers {
       if not is_out_for(flight, job) { continue }
       if job == :stairs and next is not none {
         apron.stairs.open += 1
       } else {
-        apron.pool_for(job).expect_back(turn.spans.of(job_that_frees(job)).end)
+        apron.pool_for(job).expect_back(contender.spans.of(job_that_frees(job)).end)
       }
     }
 
-    turn.get_in_line(flight, next else continue, now)
-    apron.turns.push(turn)
+    contender.get_in_line(flight, next else continue, now)
+    apron.contenders.push(contender)
   }
 
-  apron.turns.sort_by(turn => shift.precedence(turn.at))
+  apron.contenders.sort_by(contender => shift.precedence(contender.at))
   apron
 }
 
@@ -103,7 +109,7 @@ fn Apron.pool_for(self, job: Job) -> edit Pool {
   if equipment_for(job) == Equipment.stairs { @stairs } else { @buses }
 }
 
-type Offer { turn: Int, job: Job, time: Minute }
+type Offer { contender: Int, job: Job, time: Minute }
   claim takes_equipment(@job)
 
 // The next time that equipment is free for a flight that's asking. In the present minute, a job
@@ -111,12 +117,12 @@ type Offer { turn: Int, job: Job, time: Minute }
 fn Apron.next_offer(self) -> Offer? {
   (stairs, buses) = (@stairs.free_from(@now), @buses.free_from(@now))
   var best: Offer? = none, is_best_ready = false
-  for index, turn in @turns {
-    job = turn.next else continue
-    time = max(turn.asks_from, (if job == :stairs { stairs } else { buses }) else continue)
-    is_ready = turn.is_ready and time == @now
+  for index, contender in @contenders {
+    job = contender.next else continue
+    time = max(contender.asks_from, (if job == :stairs { stairs } else { buses }) else continue)
+    is_ready = contender.is_ready and time == @now
     if best is not some(rival) or time < rival.time or (is_ready and not is_best_ready) {
-      (best, is_best_ready) = (Offer { turn: index, job, time }, is_ready)
+      (best, is_best_ready) = (Offer { contender: index, job, time }, is_ready)
     }
   }
 
@@ -126,22 +132,28 @@ fn Apron.next_offer(self) -> Offer? {
 // The flight takes the equipment if its job can start then, and otherwise asks again when it can.
 fn Apron.serve(edit self, flights: [Flight], offer: Offer) {
   (job, time, now) = (offer.job, offer.time, @now)
-  edit turn = @turns[offer.turn]
-  flight = flights[turn.at]
-  if turn.is_first_ask and time > turn.asks_from { turn.waits.set_in_turn(job, time) }
-  if time > turn.spans.of(job).start {
-    turn.waits.set_until(job, time)
-    turn.refit(flight, now)
+  edit contender = @contenders[offer.contender]
+  flight = flights[contender.at]
+  if contender.is_first_ask and time > contender.asks_from {
+    contender.availability.set_in_turn(job, time)
   }
 
-  (span, closed) = (turn.spans.of(job), turn.spans.of(:closing).end)
+  if time > contender.spans.of(job).start {
+    contender.availability.set_from(job, time)
+    contender.refit(flight, now)
+  }
+
+  (span, closed) = (contender.spans.of(job), contender.spans.of(:closing).end)
   if span.start > time {
-    (turn.asks_from, turn.is_first_ask) = (span.start, false)
+    (contender.asks_from, contender.is_first_ask) = (span.start, false)
     return
   }
 
-  turn.next = none
-  if takers.first_where(it => needs(it, job)) is some(next) { turn.get_in_line(flight, next, now) }
+  contender.next = none
+  if takers.first_where(it => needs(it, job)) is some(next) {
+    contender.get_in_line(flight, next, now)
+  }
+
   if job == :stairs { @stairs.open += 1 } else { @buses.expect_back(span.end) }
   if job == :boarding {
     @stairs.open -= 1
@@ -150,35 +162,37 @@ fn Apron.serve(edit self, flights: [Flight], offer: Offer) {
 }
 
 fn Apron.set_order(edit self, flights: [Flight], index: Int, order: Order) {
-  edit turn = @turns[index]
-  turn.order = order
-  turn.refit(flights[turn.at], @now)
+  edit contender = @contenders[index]
+  contender.order = order
+  contender.refit(flights[contender.at], @now)
 }
 
 // How a flight's turn goes from here in some order, if no other flight changes its own.
-fn Apron.try_order(self, flights: [Flight], index: Int, order: Order) -> Turn {
+fn Apron.try_order(self, flights: [Flight], index: Int, order: Order) -> Contender {
   var trial = copy self
   trial.set_order(flights, index, order)
-  while trial.turns[index].next is not none {
+  while trial.contenders[index].next is not none {
     trial.serve(flights, trial.next_offer() else panic("whatever is out comes back"))
   }
 
-  trial.turns[index]
+  trial.contenders[index]
 }
 
 // A flight that has no wait keeps its order. Otherwise it takes the quickest that's allowed, and
 // then the one with the fewest swaps.
 fn Apron.best_order(self, flights: [Flight], index: Int) -> Order {
-  (flight, own) = (flights[@turns[index].at], @turns[index].order)
+  (flight, own) = (flights[@contenders[index].at], @contenders[index].order)
   as_is = @try_order(flights, index, own)
-  if as_is.waits.until == @turns[index].waits.until { return own }
+  if as_is.availability.from == @contenders[index].availability.from { return own }
 
   var best = Order.checklist(), fewest = 0
   in_turn = if own == best { as_is } else { @try_order(flights, index, best) }
   var closed = in_turn.spans.of(:closing).end
   for (order, swaps) in worth_trying(flight, in_turn, @now) {
-    waits = @try_order(flights, index, order).waits
-    end = (Forecast.in_order(flight, @now, order, waits) else continue).spans.of(:closing).end
+    availability = @try_order(flights, index, order).availability
+    end = (Forecast.in_order(flight, @now, order, availability) else continue).spans.of(
+      :closing
+    ).end
     if (end, swaps) < (closed, fewest) { (best, closed, fewest) = (order, end, swaps) }
   }
 
@@ -187,32 +201,32 @@ fn Apron.best_order(self, flights: [Flight], index: Int) -> Order {
 
 // After a long wait, the checklist's order often has all else done by the time that boarding asks
 // for its bus. No order that asks for its equipment at the same times can then be quicker.
-fn worth_trying(flight: Flight, in_turn: Turn, now: Minute) -> List<(Order, Size)> {
-  var waits = copy in_turn.waits
-  waits.set_until(:boarding, none)
-  asked = spans_in_order(flight, now, in_turn.order, waits)
+fn worth_trying(flight: Flight, in_turn: Contender, now: Minute) -> List<(Order, Size)> {
+  var availability = copy in_turn.availability
+  availability.set_from(:boarding, none)
+  asked = spans_in_order(flight, now, in_turn.order, availability)
   is_all_done = Job.all.all(
     job => job is (:boarding | :closing) or asked.of(job).end <= asked.of(:boarding).start
   )
   if not is_all_done { return other_orders(flight) }
   other_orders(flight).filter(((order, _)) => {
-    spans = spans_in_order(flight, now, order, waits)
+    spans = spans_in_order(flight, now, order, availability)
     takers.any(job => spans.of(job) != asked.of(job))
   })
 }
 
 // Plays on to the end. Each flight that's still `choosing` settles its order when it's first
 // offered equipment, which is before its order can have affected any other flight.
-fn Apron.play_out(take self, flights: [Flight], take choosing: List<Bool>) -> List<Turn> {
+fn Apron.play_out(take self, flights: [Flight], take choosing: List<Bool>) -> List<Contender> {
   while @next_offer() is some(offer) {
-    if replace(edit choosing[offer.turn], false) {
-      @set_order(flights, offer.turn, @best_order(flights, offer.turn))
+    if replace(edit choosing[offer.contender], false) {
+      @set_order(flights, offer.contender, @best_order(flights, offer.contender))
     }
 
     @serve(flights, offer)
   }
 
-  @turns
+  @contenders
 }
 
 // Every flight's forecast, in the board's order, when they all share the stock.
@@ -220,24 +234,29 @@ pub fn share_out(shift: Shift, now: Minute) -> List<Forecast> {
   claim result.size == shift.flights.size
   claim every at in 0..result.size { result[at].starts_jobs_promptly(shift.flights[at], now) }
   claim every at in 0..result.size {
-    any waits: Waits { result[at].is_true_to(shift.flights[at], now, waits) }
+    any availability: Availability { result[at].is_true_to(shift.flights[at], now, availability) }
   }
 
   var start = Apron(shift, now), is_first_try = true
   loop {
-    turns = (copy start).play_out(shift.flights, List.filled(start.turns.size, is_first_try))
+    contenders =
+      (copy start).play_out(shift.flights, List.filled(start.contenders.size, is_first_try))
     var forecasts = List<Forecast>(), refused = List<Int>()
     for at, flight in shift.flights {
       invariant if refused.is_empty() {
         forecasts.size == at and every done in 0..at {
           forecasts[done].starts_jobs_promptly(shift.flights[done], now)
-            and any waits: Waits { forecasts[done].is_true_to(shift.flights[done], now, waits) }
+            and any availability: Availability {
+              forecasts[done].is_true_to(shift.flights[done], now, availability)
+            }
         }
       }
 
-      match turns.first_where(turn => turn.at == at) {
+      match contenders.first_where(contender => contender.at == at) {
         none => forecasts.push(Forecast(flight, now))
-        some(turn) => match Forecast.in_order(flight, now, turn.order, turn.waits) {
+        some(contender) => match Forecast.in_order(
+          flight, now, contender.order, contender.availability,
+        ) {
           some(forecast) => forecasts.push(forecast)
           none => refused.push(at)
         }
@@ -249,8 +268,8 @@ pub fn share_out(shift: Shift, now: Minute) -> List<Forecast> {
     // A later choice can take away a flight's reason for going out of turn. It then goes back to
     // the checklist's order, which is always allowed, so this ends.
     is_first_try = false
-    for index, turn in turns {
-      order = if refused.has(turn.at) { Order.checklist() } else { turn.order }
+    for index, contender in contenders {
+      order = if refused.has(contender.at) { Order.checklist() } else { contender.order }
       start.set_order(shift.flights, index, order)
     }
   }

@@ -52,10 +52,10 @@ test "a later choice that takes away a flight's reason for going out of turn sen
   morning.shift.flight(1).hold(:fueling, :no_truck, 48, -30)
   (shift, now) = (morning.shift, morning.now)
   apron = Apron(shift, now)
-  turns = apron.play_out(shift.flights, [true, true, true])
+  contenders = apron.play_out(shift.flights, [true, true, true])
 
   // It chose to board first, but would now have its truck long before it had the bus.
-  expect turns[2].at == 0 and turns[2].order != Order.checklist()
+  expect contenders[2].at == 0 and contenders[2].order != Order.checklist()
   expect morning.starts(1, [:fueling, :boarding]) == [48, 77]
 }
 
@@ -107,18 +107,18 @@ test "if no other has a choice, a flight that waits takes the quickest of all th
 
   (shift, now) = (morning.shift, morning.now)
   var apron = Apron(shift, now)
-  index = apron.turns.find_where(turn => turn.at == 0) else return
-  own = apron.try_order(shift.flights, index, apron.turns[index].order)
+  index = apron.contenders.find_where(contender => contender.at == 0) else return
+  own = apron.try_order(shift.flights, index, apron.contenders[index].order)
   planned = share_out(shift, now)[0]
-  if own.waits.until == Waits().until {
+  if own.availability.from == Availability().from {
     expect planned == Forecast(shift.flights[0], now)
     return
   }
 
   var closings = List<Minute>()
   for order in all_orders {
-    waits = apron.try_order(shift.flights, index, order).waits
-    if Forecast.in_order(shift.flights[0], now, order, waits) is some(allowed) {
+    availability = apron.try_order(shift.flights, index, order).availability
+    if Forecast.in_order(shift.flights[0], now, order, availability) is some(allowed) {
       closings.push(allowed.ready)
     }
   }

@@ -17,7 +17,7 @@ pub data Shift {
   buses: Stock = 1,
   next_id: Int = 1,
 
-  // The id of the flight that's marked "Serve first".
+  // The id of the flight that has "Serve first".
   served_first: Int? = none,
 
   // What the reports need of the past: the stock before each change, in the order that they were
@@ -216,8 +216,8 @@ pub fn Shift.precedence(self, at: Int) -> (Bool, Minute, Int) {
   (@served_first != @flights[at].id, @flights[at].due_out, at)
 }
 
-// Taking the mark off one flight leaves it alone if it has moved to another.
-pub fn Shift.mark(edit self, id: Int, is_first: Bool) {
+// Taking "Serve first" off one flight leaves it alone if it has moved to another.
+pub fn Shift.set_served_first(edit self, id: Int, is_first: Bool) {
   if is_first {
     @served_first = @flight(id).id
   } else if @served_first == id {
@@ -277,7 +277,7 @@ pub fn Shift.flights_with_waits(self) -> List<Flight> {
   @flights.map(flight => @traffic(flight).with_waits(flight))
 }
 
-pub fn Shift.explain_wait(edit self, id: Int, job: Job, reason: Reason, since: Minute) {
+pub fn Shift.say_why(edit self, id: Int, job: Job, reason: Reason, since: Minute) {
   waits = @traffic(@flight(id)).waits(@flight(id))
-  @flight(id).explain_wait(job, reason, since, waits: waits)
+  @flight(id).say_why(job, reason, since, waits: waits)
 }

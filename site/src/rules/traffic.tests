@@ -56,7 +56,7 @@ test "a hold that was entered keeps its minutes, and Say why only takes those th
   var shift = behind_boarding(40)
   shift.flight(2).add_holds([past_hold(:unloading, :breakdown, 25, 29)])
 
-  shift.explain_wait(2, :unloading, :no_crew, 30)
+  shift.say_why(2, :unloading, :no_crew, 30)
   expect shift.report(2) == [
     "10 No bus free. Unloading had to wait, and started at 10:40. MT 1 had the bus.",
     "4 Equipment fault. Unloading had to wait, and started at 10:40.",

@@ -12,7 +12,7 @@ fn description(flight: Flight) -> Text {
 
 pub view Apron(flight: Flight, forecast: Forecast) {
   live running = Job.all.filter(job => flight.progress(job) is :running(_))
-  live holdup = forecast.holdup(flight)
+  live holdup = forecast.holdup_on_stand(flight)
   live has_stairs =
     flight.progress(:stairs) is not :waiting and flight.progress(:closing) is :waiting
   live has_bus = @running.has(:unloading) or @running.has(:boarding)

@@ -73,7 +73,7 @@ view JobRow(flight: Flight, forecast: Forecast, job: Job, is_prompted: Bool) {
   live span = forecast.spans.of(job)
   live progress = flight.progress(job)
 
-  <li class="line job" data-job={job.name} class.holdup={forecast.holdup(flight) == job}>
+  <li class="line job" data-job={job.name} class.holdup={forecast.holdup_on_stand(flight) == job}>
     <div class="name">
       <Icon name={icon_of(job)}/>
       <div><b>{job.label}</b><small>{status(flight, forecast, job)}</small></div>

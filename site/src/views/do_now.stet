@@ -6,8 +6,8 @@ import ../rules/advice { Prompt, call_time, can_start, is_due_in, is_due_out, pr
 import ../rules/flight { Flight, Hold }
 import ../rules/forecast { Forecast }
 import ../rules/jobs { Job }
-import ../rules/plan { Wait }
-import ../wording { explain_wait, lower }
+import ../rules/plan { EquipmentWait }
+import ../wording { describe_wait, lower }
 import ./tick_button { TickButton }
 
 pub view DoNow(flight: Flight, forecast: Forecast) {
@@ -100,11 +100,11 @@ view PromptCard(flight: Flight, forecast: Forecast, prompt: Prompt) {
   }
 }
 
-view WaitCard(flight: Flight, wait: Wait) {
+view WaitCard(flight: Flight, wait: EquipmentWait) {
   <Card
     icon={icons.triangle_alert}
     title={wait.behind.equipment.lack.label}
-    detail={explain_wait(wait, desk.clock)}
+    detail={describe_wait(wait, desk.clock)}
     is_urgent={true}
   >
     if can_start(flight, wait.job, desk.now) {

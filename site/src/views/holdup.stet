@@ -4,12 +4,12 @@ import ../desk
 import ../rules/flight { Flight }
 import ../rules/forecast { Forecast }
 import ../rules/jobs { Job }
-import ../wording { explain_wait }
+import ../wording { describe_wait }
 import ./checklist { icon_of }
 
 pub view Holdup(flight: Flight, forecast: Forecast) {
   live in_hand = forecast.departure - forecast.ready
-  live wait = desk.plan.key_wait(flight).map(it => explain_wait(it, desk.clock))
+  live wait = desk.plan.key_wait(flight).map(it => describe_wait(it, desk.clock))
   live title = if @in_hand == 0 and forecast.ready > flight.due_out {
     "Holding up departure"
   } else {

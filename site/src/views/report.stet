@@ -47,7 +47,7 @@ pub view Report(flight: Flight, traffic: Traffic) {
               <button
                 class="link small"
                 aria-label="Say why {lower(job)} started late"
-                on.click={form.open(:wait(job))}
+                on.click={form.open(:say_why(job))}
               >
                 "Say why"
               </button>

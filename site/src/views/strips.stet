@@ -60,7 +60,7 @@ view Strip(flight: Flight) {
 fn stage(flight: Flight, forecast: Forecast) -> Text {
   if flight.departure() is some(left) { return "Left {desk.clock.show(left)}" }
   if flight.arrival() is none { return "Due in {desk.clock.show(forecast.arrival)}" }
-  forecast.holdup(flight)?.label else "Ready"
+  forecast.holdup_on_stand(flight)?.label else "Ready"
 }
 
 view Lateness(minutes: Int) {

@@ -163,7 +163,7 @@ test "what a quick crew makes up goes to the earliest cause, even if time was wo
 }
 
 test "what a second job wins by going ahead with no hold goes to the earliest cause" {
-  // The bags are planned to go on between cleaning and boarding. Going before cleaning makes up 8.
+  // The bags are planned to go on between cleaning and boarding. Going before cleaning wins 8.
   apart = meltemi.apart + [(:bags_on, :cleaning), (:bags_on, :boarding)]
   spans = [(10, 13), (13, 20), (0, 12), (27, 39), (0, 10), (12, 27), (39, 54), (54, 57)]
   expect ten_late(spans, [(:stairs, :no_stairs, 0, 10)], rules: Rules { ..meltemi, apart })
@@ -261,18 +261,18 @@ test "each cause gets what it would in the planned order, less what's won, off t
     var rules = copy airline
     rules.minutes.of(:fueling) += if airline == nordlys { longer % 3 } else { longer }
     (flight, in_turn) = holdups.flights(rules)
-    made_up = in_turn.delay() - flight.delay()
+    won = in_turn.delay() - flight.delay()
 
     // The planned order has no lost turn to compare with. There's one if going ahead cost time, or
     // if a hold that cleared the stairs was over as they ended, so that only fueling was in the
     // way.
     (stairs, fueling) = (times_of(in_turn, :stairs), times_of(flight, :fueling))
     is_just_over = flight.holds.any(it => it.since < it.until == stairs.1) and stairs.1 < fueling.1
-    if made_up < 0 or is_just_over { continue }
+    if won < 0 or is_just_over { continue }
 
     during = flight.holds.filter(hold => went_ahead_during(flight, :fueling, hold))
     var causes = plain_split(in_turn)
-    for _ in 0..made_up {
+    for _ in 0..won {
       first_held = causes.find_where(it => during.any(hold => it == :held(hold.job, hold.reason)))
       _ = causes.remove(first_held else 0)
     }
@@ -317,7 +317,7 @@ test "by any rules, going ahead during a hold never moves inherited minutes to t
       aheads = Job.all.filter(ahead => Job.all.any(job => overtook(flight, ahead, job)))
       if aheads.is_empty() { continue }
 
-      // What another job makes up at some other time can still go to the earliest causes.
+      // What another job wins at some other time can still go to the earliest causes.
       during = flight.holds.filter(hold => aheads.all(it => went_ahead_during(flight, it, hold)))
       blamed = divide_delay(flight)
       if not during.any(hold => blamed.has(:held(hold.job, hold.reason))) { continue }

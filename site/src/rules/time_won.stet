@@ -1,7 +1,7 @@
-// Finds the minutes of holds that were made up by a job that went ahead during them.
+// Finds the minutes of holds that were won back by a job that went ahead during them.
 //
 // The replay leaves sooner for a job's going ahead, which by itself lets off the earliest causes.
-// So it's told which of its minutes were made up on holds. It has those in the turn from the start,
+// So it's told which of its minutes were won on holds. It has those in the turn from the start,
 // and passes over them when it comes to the holds.
 import ./flight { Flight, Hold }
 import ./forecast { Span }
@@ -14,21 +14,21 @@ import ./replay { end_of_holds, start_of_holds, waiting_since }
 // replay from leaving. There may be none.
 data Cost { job: Job, part: Span, from: Minute, until: Minute }
 
-pub fn with_time_made_up(flight: Flight, take history: History) -> History {
+pub fn with_time_won(flight: Flight, take history: History) -> History {
   proved require history.is_true_of(flight)
   claim result.is_true_of(flight)
 
-  holds = flight.holds.filter(hold => Job.all.any(job => makes_up_on(history, job, hold)))
+  holds = flight.holds.filter(hold => Job.all.any(job => wins_time_on(history, job, hold)))
   if holds.is_empty() { return history }
-  aheads = Job.all.filter(job => holds.any(hold => makes_up_on(history, job, hold)))
+  aheads = Job.all.filter(job => holds.any(hold => wins_time_on(history, job, hold)))
   var minutes = List<(Minute, Job)>(), turn = history.fair_turn()
 
-  // The minutes that a job spent on hold behind an overtaker are time that it made up, too.
+  // The minutes that a job spent on hold behind an overtaker are time that it won, too.
   for hold in flight.holds {
     history.leave_out_of_wait(hold.job, cost_of(flight, history, hold).part)
   }
 
-  // The turn if those hadn't gone ahead. What others made up, with no hold, stays made up.
+  // The turn if those hadn't gone ahead. What others won, with no hold, stays won.
   as_done = history.fair_turn()
   in_turn =
     as_done + history.turn_as_planned() - max(as_done, history.turn_as_planned(ahead: aheads))
@@ -40,14 +40,14 @@ pub fn with_time_made_up(flight: Flight, take history: History) -> History {
     line = costs.filter(cost => first_in_line(cost.job) == first)
     held_until = line.map(cost => cost.until).max() else continue
     prove held_until <= history.end(:closing)
-    made_up = line.map(cost => made_up_after(history, aheads, cost.job)).min() else continue
+    won = line.map(cost => won_after(history, aheads, cost.job)).min() else continue
 
     // In the planned order, a hold would have cost nothing until it made the aircraft late.
     var taken = 0
-    for minute in late_from - made_up..held_until {
-      invariant taken == 0 or late_from - made_up + taken <= min(minute, held_until)
+    for minute in late_from - won..held_until {
+      invariant taken == 0 or late_from - won + taken <= min(minute, held_until)
 
-      if taken >= made_up { break }
+      if taken >= won { break }
       costly = line.filter(cost => cost.from <= minute < cost.until)
       latest = costly.max_by(cost => Int(cost.job)) else continue
       minutes.push((minute, latest.job))
@@ -55,14 +55,14 @@ pub fn with_time_made_up(flight: Flight, take history: History) -> History {
     }
 
     // The rest shortens the turn. So does a gain on another line, as far as the holds allow it.
-    turn = max(turn, min(in_turn - made_up, held_until - history.arrival) + taken)
+    turn = max(turn, min(in_turn - won, held_until - history.arrival) + taken)
   }
 
-  history.with_made_up(minutes, turn)
+  history.with_won(minutes, turn)
 }
 
 // Whether a job was running during a hold on one that it overtook, or on one which that needs.
-fn makes_up_on(history: History, ahead: Job, hold: Hold) -> Bool {
+fn wins_time_on(history: History, ahead: Job, hold: Hold) -> Bool {
   until = min(hold.until, history.start(hold.job))
   max(hold.since, history.start(ahead)) < min(until, history.end(ahead))
     and Job.all.any(
@@ -73,14 +73,14 @@ fn makes_up_on(history: History, ahead: Job, hold: Hold) -> Bool {
 fn first_in_line(job: Job) -> Job { Job.all.first_where(other => needs(job, other)) else job }
 
 // What going ahead took off the time after a job, and after each of those that held it up.
-fn made_up_after(history: History, aheads: [Job], job: Job) -> Size {
+fn won_after(history: History, aheads: [Job], job: Job) -> Size {
   left = max(history.time_after(job), history.time_after_as_planned(job, ahead: aheads))
-  made_up = history.time_after_as_planned(job) - left
-  earlier = history.need_behind_overtaker(job) else history.last_awaited(job) else return made_up
+  won = history.time_after_as_planned(job) - left
+  earlier = history.need_behind_overtaker(job) else history.last_awaited(job) else return won
 
   // It needs nothing, so all that it waited for was the job that went ahead.
   if history.was_overtaken(job, earlier) { return 0 }
-  min(made_up, made_up_after(history, aheads, earlier))
+  min(won, won_after(history, aheads, earlier))
 }
 
 fn cost_of(flight: Flight, history: History, hold: Hold) -> Cost {
