@@ -6,6 +6,7 @@ import widgets/dialog
 import widgets/toasts
 import ./rules/clock { WallClock }
 import ./rules/flight { Flight, Refusal }
+import ./rules/holdup { holdup_to_chase }
 import ./rules/jobs { Job }
 import ./rules/log { Fault, Minute }
 import ./rules/plan { Plan }
@@ -68,7 +69,11 @@ var picked: Int? = first_still_to_leave(@shift)
 pub live flight: Flight? = @shift.flights.first_where(it => it.id == @picked)
 
 // What the banner and the slot advice go by. The other views only show a holdup on the stand.
-pub live holdup: Job? = if @flight is some(flight) { @plan.holdup(@shift, flight) } else { none }
+pub live holdup: Job? = if @flight is some(flight) {
+  holdup_to_chase(@plan, @shift, flight)
+} else {
+  none
+}
 
 pub live is_unreadable = if @is_practice {
   @saved_practice.is_unreadable

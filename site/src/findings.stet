@@ -3,11 +3,11 @@ import ./rules/blame { divide_delay }
 import ./rules/clock { WallClock }
 import ./rules/equipment { equipment_for }
 import ./rules/flight { Flight, delay_of }
-import ./rules/forecast { standard_turn_of }
 import ./rules/harmless { without_harmless_overruns }
 import ./rules/history { History }
 import ./rules/jobs { Job }
 import ./rules/ledger { Cause }
+import ./rules/standard_turn { standard_turn_of }
 import ./rules/traffic { Traffic }
 
 pub data Finding { key cause: Cause, minutes: Int, detail: Text }

@@ -1,8 +1,8 @@
 import ./rules/flight { Slot }
-import ./rules/forecast { standard_turn }
 import ./rules/samples {
   Few, as_it_was, departed, planned_order, play_out, rules_from, was_held, with_slots,
 }
+import ./rules/standard_turn { standard_turn }
 
 test "each kind of cause is explained with its own times" {
   spans = [(4, 9), (9, 16), (2, 14), (16, 28), (43, 53), (14, 29), (28, 43), (53, 56)]

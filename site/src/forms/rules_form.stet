@@ -4,8 +4,8 @@ import widgets/toasts
 import ../desk
 import ../rules/airline { Rules, after_edit }
 import ../rules/flight { Flight }
-import ../rules/forecast { standard_turn }
 import ../rules/jobs { Job, needs }
+import ../rules/standard_turn { standard_turn }
 import ../wording { lower }
 import ./form { FormDialog }
 

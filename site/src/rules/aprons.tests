@@ -35,6 +35,8 @@ pub fn morning_of(
   Morning { shift }
 }
 
+pub fn two_meltemis() -> Morning { morning_of([(meltemi, 0, 40), (meltemi, 20, 60)]) }
+
 pub fn Morning.plan(self) -> Plan { Plan(@shift, @now) }
 pub fn Morning.ready(self, id: Int) -> Minute { @plan().forecast(id).ready }
 

@@ -14,12 +14,12 @@ import ./by_the_log {
   quickest_in_any_order, quickest_turn, slot_minutes_before, is_slots_minute, was_left_behind,
 }
 import ./flight { Flight, Reason, Slot }
-import ./forecast { Span, standard_turn_of }
 import ./harmless { without_harmless_overruns }
 import ./history { History }
 import ./jobs { Job, PerJob, needs }
 import ./ledger { Cause, Ledger, is_within, minutes_within }
-import ./log { Minute }
+import ./log { Minute, Span }
+import ./standard_turn { standard_turn_of }
 import ./time_won { with_time_won }
 import ./replay {
   awaited_until, charge_chain, fair_in_the_end, is_fair, is_within_slips, starts_fair,

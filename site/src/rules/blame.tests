@@ -1,5 +1,4 @@
 import ./airline { Rules, nordlys }
-import ./forecast { standard_turn }
 import ./jobs { needs }
 import ./log { Minute }
 import ./plain_split { plain_split, tally }
@@ -7,6 +6,7 @@ import ./samples {
   AnyTurn, Few, Snags, arrived, by_the_book, by_the_book_from, departed, planned_order, play_out,
   rules_from, shares,
 }
+import ./standard_turn { standard_turn }
 
 test "there's nothing to divide before departure, or after one that's on time or early" {
   expect shares(arrived(30)).is_empty()

@@ -1,7 +1,6 @@
 // How a delay is divided when a job went ahead of another.
 import ./airline { Rules, hopper, meltemi, nordlys }
 import ./blame { divide_delay }
-import ./forecast { standard_turn }
 import ./harmless { is_let_off }
 import ./jobs { Job, needs }
 import ./ledger { Cause }
@@ -9,6 +8,7 @@ import ./samples {
   Few, bags_first, departed, order_from, order_with, planned_order, play_out, rules_from, shares,
   was_held,
 }
+import ./standard_turn { standard_turn }
 
 test "a job that loses its turn is charged for the change of order, and not the one that went first" {
   spans = [(0, 3), (3, 10), (0, 12), (10, 22), (41, 51), (12, 27), (24, 41), (51, 54)]

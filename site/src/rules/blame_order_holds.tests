@@ -2,7 +2,6 @@
 import ./airline { hopper, meltemi, nordlys }
 import ./blame { divide_delay }
 import ./flight { Flight, Slot }
-import ./forecast { standard_turn }
 import ./jobs { Job, needs }
 import ./ledger { Cause }
 import ./log { Minute }
@@ -10,6 +9,7 @@ import ./plain_split { is_the_slots, tally }
 import ./samples {
   Few, bags_first, boarded_first, departed, order_with, planned_order, play_out, shares, was_held,
 }
+import ./standard_turn { standard_turn }
 
 fn Flight.had_no_truck(take self, since: Minute, until: Minute) -> Flight {
   was_held(self, :fueling, since, until, reason: :no_truck)

@@ -2,8 +2,9 @@
 // and none of it calls the code that divides a delay.
 import ./airline { Rules }
 import ./flight { Flight, Reason, minutes_held }
-import ./forecast { Span, standard_turn_of }
 import ./jobs { Job, PerJob, needs }
+import ./log { Span }
+import ./standard_turn { standard_turn_of }
 
 // A slot's minutes run from the forecast when it was given, until it or any later entry comes. The
 // wait for the latest slot, once the aircraft is `closed` up, is the slots' too.

@@ -1,43 +1,19 @@
 import ./airline { hopper, meltemi, nordlys }
 import ./advice { can_start }
-import ./samples { Few, Midway, arrived, by_the_book, inbound, rules_from }
+import ./holdup { holdup_on_stand }
+import ./samples { Few, Midway, arrived, inbound, rules_from }
 
 fn Forecast.times(self, job: Job) -> (Minute, Minute) { (@spans.of(job).start, @spans.of(job).end) }
-
-test "the standard turn follows the airline's rules" {
-  turn = standard_turn(meltemi)
-  expect Job.all.map(job => turn.times(job)) == by_the_book
-  expect standard_turn(nordlys).ready == 3 + 8 + 8 + 10 + 18 + 3
-  expect standard_turn(hopper).ready == 3 + 6 + 6 + 14 + 3
-}
 
 test "an aircraft that hasn't come moves the whole turn" {
   flight = Flight { ..inbound(), expected_in: 10 }
   expect Forecast(flight, -20).ready == 50 and Forecast(flight, 14).ready == 54
-  expect Forecast(flight, 14).holdup_on_stand(flight) is none
+  expect holdup_on_stand(Forecast(flight, 14), flight) is none
 }
 
 test "an aircraft that's ready early waits for its time" {
   forecast = Forecast(inbound(due_out: 50), 0)
   expect forecast.ready == 40 and forecast.departure == 50
-}
-
-test "an overdue job becomes the holdup only when its spare time is gone" {
-  var flight = arrived(0, jobs: [(:stairs, 0, 3), (:unloading, 3, 10), (:bags_off, 0, 12)])
-  for job in [Job.cleaning, :fueling] { flight.start(job, 10) }
-  flight.start(:bags_on, 12)
-  expect Forecast(flight, 21).holdup_on_stand(flight) == :cleaning
-  flight.finish(:cleaning, 22)
-  late = Forecast(flight, 25)
-  expect late.holdup_on_stand(flight) == :fueling and late.ready == 43
-  expect late.critical_path(flight) == [:closing, :boarding, :fueling]
-}
-
-test "a job that's on hold is the holdup before it has started" {
-  var flight = arrived(0, jobs: [(:stairs, 0, 3), (:unloading, 3, 10), (:bags_off, 0, 12)])
-  flight.hold(:boarding, :no_bus, 35, 12)
-  forecast = Forecast(flight, 12)
-  expect forecast.holdup_on_stand(flight) == :boarding and forecast.ready == 53
 }
 
 test "a running job's hold is its expected end" {
@@ -94,7 +70,7 @@ test "Nordlys fuels during a short wait for the stairs, and otherwise after clea
   forecast = Forecast(flight, 0)
   expect [Job.fueling, :unloading, :cleaning, :boarding].map(job => forecast.times(job))
     == [(0, 10), (10, 18), (18, 26), (26, 44)]
-  expect forecast.ready == 47 and forecast.holdup_on_stand(flight) == :fueling
+  expect forecast.ready == 47 and holdup_on_stand(forecast, flight) == :fueling
 }
 
 // Whether a job, or one that it needs, is waiting on a hold that's to end after `time`.

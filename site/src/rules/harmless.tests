@@ -3,8 +3,8 @@ import ../findings { pardons }
 import ./airline { Rules, hopper, meltemi, nordlys }
 import ./aprons { Morning, morning_of }
 import ./blame { divide_delay }
-import ./forecast { standard_turn }
 import ./samples { AnyTurn, Snags, departed, order_with, shares, times_of, was_held }
+import ./standard_turn { standard_turn }
 
 // Fueling is started out of turn, and the stairs run from 0 until `stairs_end`.
 fn fueling_first(fueling_start: Minute, stairs_end: Minute) -> Morning {

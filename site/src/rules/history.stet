@@ -3,9 +3,9 @@
 import ./airline { Rules }
 import ./by_the_log { planned_work_after }
 import ./flight { Flight }
-import ./forecast { Span, is_plan, standard_turn_of }
 import ./jobs { Job, PerJob, job_count, needs }
-import ./log { Minute }
+import ./log { Minute, Span }
+import ./standard_turn { is_plan, standard_turn_of }
 
 pub type History {
   pub readonly rules: Rules,

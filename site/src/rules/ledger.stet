@@ -1,8 +1,7 @@
 // The causes of delay, and a running account of the minutes that are charged to them.
 import ./flight { Reason }
-import ./forecast { Span }
 import ./jobs { Job }
-import ./log { Minute }
+import ./log { Minute, Span }
 
 pub type Cause =
   | tight_schedule

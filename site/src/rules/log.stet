@@ -5,6 +5,10 @@ import ./jobs { Job, PerJob, job_count, needs }
 // A time, in whole minutes since 1970.
 pub type Minute = Int
 
+pub data Span { start: Minute, end: Minute }
+
+pub fn Span.is_apart_from(self, other: Span) -> Bool { @end <= other.start or other.end <= @start }
+
 pub type Progress = waiting | running(start: Minute) | done(start: Minute, end: Minute) | not_needed
 
 pub fn Progress.start(self) -> Minute? {

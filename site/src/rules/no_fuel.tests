@@ -9,6 +9,7 @@ import ./clock { WallClock }
 import ./flight { Flight, Hold, Refusal }
 import ./forecast { Forecast }
 import ./history { History }
+import ./holdup { critical_path, holdup_on_stand }
 import ./jobs { Job }
 import ./log { Fault, Log, Minute, Progress }
 import ./plain_split { plain_split, tally }
@@ -161,7 +162,7 @@ test "a marked flight's fueling can't be started or put on hold" {
 test "unneeded fueling isn't the holdup, even of a job that may not overlap it" {
   var flight = arrived(0, rules: Rules { ..meltemi, apart: [(:fueling, :stairs)] })
   flight.drop_fueling(0)
-  expect Forecast(flight, 0).holdup_on_stand(flight) == :stairs
+  expect holdup_on_stand(Forecast(flight, 0), flight) == :stairs
 }
 
 test "a rule about fueling that's added while a flight is marked holds once it needs fuel" {
@@ -215,7 +216,7 @@ test "on any apron, marked flights are planned as if their fueling were in nothi
     (plain, its) = (model.shift.flights[at], expected.forecast(flight.id))
     forecast = plan.forecast(flight.id)
     expect prompts(flight, forecast) == prompts(plain, its)
-    expect forecast.critical_path(flight) == its.critical_path(plain)
+    expect critical_path(forecast, flight) == critical_path(its, plain)
     for job in Job.all {
       expect job == :fueling or forecast.spans.of(job) == its.spans.of(job)
       expect plan.wait(flight, job) == expected.wait(plain, job)

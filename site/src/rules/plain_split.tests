@@ -1,11 +1,11 @@
 // A plain model of README.md's "How a delay is divided", for a turn that's done in the planned
 // order. It asks of each minute of delay by itself whose it is, and shares no code with the replay.
 import ./flight { Flight, Hold }
-import ./forecast { standard_turn }
 import ./jobs { Job }
 import ./ledger { Cause }
 import ./log { Minute }
 import ./samples { play_out, times_of }
+import ./standard_turn { standard_turn }
 
 // A job that departure waited for.
 data Stage {

@@ -20,7 +20,7 @@ pub data Loan {
 }
 
 pub type Plan {
-  now: Minute,
+  pub readonly now: Minute,
   stairs: Int,
   buses: Int,
 
@@ -220,36 +220,6 @@ pub fn Plan.wait(self, flight: Flight, job: Job) -> EquipmentWait? {
 
   has_begun = is_ready and since == @now
   EquipmentWait { job, behind: try in_the_way(others, stock, since, @now), start, has_begun }
-}
-
-// The banner and the slot advice say what to chase, so they can also name a job before the aircraft
-// is in. That's when its hold sets the forecast, so that a later arrival would cost nothing.
-pub fn Plan.holdup(self, shift: Shift, flight: Flight) -> Job? {
-  forecast = @forecast(flight.id)
-  if flight.arrival() is not none { return forecast.holdup_on_stand(flight) }
-  held = try forecast.critical_path(flight).last_where(job => @is_held_back(shift, flight, job))
-  later = Flight { ..flight, expected_in: forecast.arrival + 1 }
-  if ready_as(later, shift, @now) <= forecast.ready { held } else { none }
-}
-
-// Whether a job is to start as its hold ends, or after a wait that the hold leads to.
-fn Plan.is_held_back(self, shift: Shift, flight: Flight, job: Job) -> Bool {
-  hold = flight.open_hold(job) else return false
-  forecast = @forecast(flight.id)
-  if hold.until == forecast.spans.of(job).start { return true }
-  unheld = Flight { ..flight, holds: flight.holds.filter(it => it != hold) }
-  ready_as(unheld, shift, @now) < forecast.ready
-}
-
-// When the plan would have one of the shift's flights ready, if it were `changed`.
-fn ready_as(changed: Flight, shift: Shift, now: Minute) -> Minute {
-  flights = shift.flights.map(it => if it.id == changed.id { changed } else { it })
-  Plan(Shift { ..shift, flights }, now).forecast(changed.id).ready
-}
-
-// The wait that departure hangs on, if there is one. It's known before the aircraft is in.
-pub fn Plan.key_wait(self, flight: Flight) -> EquipmentWait? {
-  @wait(flight, try @forecast(flight.id).critical_path(flight).last())
 }
 
 // If these loans take the whole stock in a minute, the one whose end will leave some free. That's

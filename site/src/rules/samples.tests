@@ -3,10 +3,11 @@ import ./advice { take_slot }
 import ./airline { Rules, meltemi }
 import ./blame { divide_delay }
 import ./flight { Flight, Hold, Reason, Slot }
-import ./forecast { Forecast, Span, standard_turn }
+import ./forecast { Forecast }
 import ./jobs { Job, needs }
 import ./ledger { Cause }
-import ./log { Log, Minute, Times }
+import ./log { Log, Minute, Span, Times }
+import ./standard_turn { standard_turn }
 
 // A start and an end for stairs, unloading, bags off, cleaning, fueling, bags on, boarding and
 // closing up.

@@ -1,12 +1,11 @@
 // Plays the apron forward from now, and hands out the stairs and buses as they come free.
 import ./advice { can_start }
+import ./availability { Availability, takes_equipment }
 import ./equipment { Equipment, equipment_for, is_out_for, job_that_frees }
 import ./flight { Flight }
-import ./forecast {
-  Forecast, Span, Availability, order_alone, other_orders, spans_in_order, takes_equipment,
-}
+import ./forecast { Forecast, order_alone, other_orders, spans_in_order }
 import ./jobs { Job, PerJob, needs }
-import ./log { Minute }
+import ./log { Minute, Span }
 import ./order { Order }
 import ./shift { Shift }
 

@@ -4,10 +4,9 @@
 // So it's told which of its minutes were won on holds. It has those in the turn from the start,
 // and passes over them when it comes to the holds.
 import ./flight { Flight, Hold }
-import ./forecast { Span }
 import ./history { History }
 import ./jobs { Job, needs }
-import ./log { Minute }
+import ./log { Minute, Span }
 import ./replay { end_of_holds, start_of_holds, waiting_since }
 
 // The part of a hold that the replay can charge, and the minutes through which that keeps the

@@ -3,7 +3,6 @@ import ./aprons { Morning, morning_of }
 import ./blame { divide_delay }
 import ./equipment { Stock }
 import ./flight { Flight, Hold, Reason }
-import ./forecast { standard_turn }
 import ./jobs { Job, needs }
 import ./ledger { Cause }
 import ./log { Minute }
@@ -11,6 +10,7 @@ import ./plain_split { plain_split, tally }
 import ./samples {
   AnyTurn, Few, Spans, departed, order_with, past_hold, planned_order, play_out, shares, times_of,
 }
+import ./standard_turn { standard_turn }
 
 // Minute 0 is 10:00. MT 1 has stairs until 40, and a bus 3-10 and 22-37. NL 2 has the 50 minutes
 // that its turn takes, in which it would fuel after cleaning.

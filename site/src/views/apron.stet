@@ -1,6 +1,7 @@
 // The stand, seen from above. Each vehicle drives up while its job is running.
 import ../rules/flight { Flight }
 import ../rules/forecast { Forecast }
+import ../rules/holdup { holdup_on_stand }
 import ../rules/jobs { Job }
 import ../wording { lower }
 
@@ -12,7 +13,7 @@ fn description(flight: Flight) -> Text {
 
 pub view Apron(flight: Flight, forecast: Forecast) {
   live running = Job.all.filter(job => flight.progress(job) is :running(_))
-  live holdup = forecast.holdup_on_stand(flight)
+  live holdup = holdup_on_stand(forecast, flight)
   live has_stairs =
     flight.progress(:stairs) is not :waiting and flight.progress(:closing) is :waiting
   live has_bus = @running.has(:unloading) or @running.has(:boarding)

@@ -1,11 +1,12 @@
 // The checklist, with a row for the arrival, each job and the departure.
 import icons { Icon }
 import widgets/menus
-import ../desk { Tick }
+import ../desk
 import ../forms/form
 import ../rules/advice { Prompt, call_time, can_start, prompts }
 import ../rules/flight { Flight }
 import ../rules/forecast { Forecast }
+import ../rules/holdup { holdup_on_stand }
 import ../rules/jobs { Job }
 import ../rules/log { Minute }
 import ./tick_button { TickButton }
@@ -73,7 +74,7 @@ view JobRow(flight: Flight, forecast: Forecast, job: Job, is_prompted: Bool) {
   live span = forecast.spans.of(job)
   live progress = flight.progress(job)
 
-  <li class="line job" data-job={job.name} class.holdup={forecast.holdup_on_stand(flight) == job}>
+  <li class="line job" data-job={job.name} class.holdup={holdup_on_stand(forecast, flight) == job}>
     <div class="name">
       <Icon name={icon_of(job)}/>
       <div><b>{job.label}</b><small>{status(flight, forecast, job)}</small></div>

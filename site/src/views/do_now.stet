@@ -5,6 +5,7 @@ import ../forms/form
 import ../rules/advice { Prompt, call_time, can_start, is_due_in, is_due_out, prompts, slot_advice }
 import ../rules/flight { Flight, Hold }
 import ../rules/forecast { Forecast }
+import ../rules/holdup { key_wait }
 import ../rules/jobs { Job }
 import ../rules/plan { EquipmentWait }
 import ../wording { describe_wait, lower }
@@ -156,7 +157,7 @@ fn next_call(flight: Flight, forecast: Forecast) -> Text? {
 
 // What would lose the slot, and when.
 fn last_chance(flight: Flight, forecast: Forecast, spare: Int) -> Text {
-  (what, expected) = match desk.holdup else desk.plan.key_wait(flight)?.job {
+  (what, expected) = match desk.holdup else key_wait(desk.plan, flight)?.job {
     some(job) if flight.progress(job) is :waiting =>
       ("the start of {lower(job)}", forecast.spans.of(job).start)
     some(job) => ("the end of {lower(job)}", forecast.spans.of(job).end)

@@ -3,13 +3,14 @@ import icons { Icon }
 import ../desk
 import ../rules/flight { Flight }
 import ../rules/forecast { Forecast }
+import ../rules/holdup { key_wait }
 import ../rules/jobs { Job }
 import ../wording { describe_wait }
 import ./checklist { icon_of }
 
 pub view Holdup(flight: Flight, forecast: Forecast) {
   live in_hand = forecast.departure - forecast.ready
-  live wait = desk.plan.key_wait(flight).map(it => describe_wait(it, desk.clock))
+  live wait = key_wait(desk.plan, flight).map(it => describe_wait(it, desk.clock))
   live title = if @in_hand == 0 and forecast.ready > flight.due_out {
     "Holding up departure"
   } else {

@@ -6,6 +6,7 @@ import ../forms/form
 import ../rules/advice { count_to_do }
 import ../rules/flight { Flight }
 import ../rules/forecast { Forecast }
+import ../rules/holdup { holdup_on_stand }
 
 pub view Strips() {
   live ids: List<Int?> = desk.shift.flights.map(flight => some(flight.id)) + [none]
@@ -60,7 +61,7 @@ view Strip(flight: Flight) {
 fn stage(flight: Flight, forecast: Forecast) -> Text {
   if flight.departure() is some(left) { return "Left {desk.clock.show(left)}" }
   if flight.arrival() is none { return "Due in {desk.clock.show(forecast.arrival)}" }
-  forecast.holdup_on_stand(flight)?.label else "Ready"
+  holdup_on_stand(forecast, flight)?.label else "Ready"
 }
 
 view Lateness(minutes: Int) {

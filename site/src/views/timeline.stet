@@ -5,6 +5,7 @@ import ../rules/flight { Flight }
 import ../rules/forecast { Forecast }
 import ../rules/harmless { without_harmless_overruns }
 import ../rules/history { History }
+import ../rules/holdup { critical_path }
 import ../rules/jobs { Job }
 import ../rules/log { Minute }
 
@@ -56,7 +57,7 @@ fn bars(flight: Flight, forecast: Forecast, job: Job) -> List<Bar> {
 
 // The jobs that departure is waiting for, or did wait for.
 pub fn key_jobs(flight: Flight, forecast: Forecast) -> List<Job> {
-  History.of(without_harmless_overruns(flight))?.chain() else forecast.critical_path(flight)
+  History.of(without_harmless_overruns(flight))?.chain() else critical_path(forecast, flight)
 }
 
 pub view Axis(scale: Scale) {
