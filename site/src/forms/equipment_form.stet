@@ -1,30 +1,26 @@
 import ../desk
 import ../rules/airline { after_edit }
-import ../rules/equipment { Stock }
+import ../rules/equipment { Equipment }
 import ./form { FormDialog }
 
 pub view EquipmentForm() {
-  var shown = (desk.shift.stairs, desk.shift.buses)
-  var stairs: Stock = desk.shift.stairs
-  var buses: Stock = desk.shift.buses
+  var shown = desk.shift.stock()
+  var typed = desk.shift.stock()
 
   fn save() {
-    stock = (
-      after_edit(desk.shift.stairs, @shown.0, @stairs),
-      after_edit(desk.shift.buses, @shown.1, @buses),
+    (before, after, now) = (@shown, @typed, desk.now)
+    form.save(
+      it => for kind in Equipment.all {
+        it.set_stock(kind, after_edit(it.stock().of(kind), before.of(kind), after.of(kind)), now)
+      }
     )
-    now = desk.now
-    form.save(it => {
-      it.set_stock(:stairs, stock.0, now)
-      it.set_stock(:buses, stock.1, now)
-    })
   }
 
   <FormDialog title="The airport's equipment" on.save={save()}>
-    <label>"Sets of stairs" <input inputmode="numeric" required value={edit @stairs}/></label>
+    <label>"Sets of stairs" <input inputmode="numeric" required value={edit @typed.stairs}/></label>
     <label>
       "Aircraft that the buses can serve at once"
-      <input inputmode="numeric" required value={edit @buses}/>
+      <input inputmode="numeric" required value={edit @typed.buses}/>
     </label>
   </FormDialog>
 }

@@ -11,6 +11,20 @@ pub table Equipment | lack: Reason | noun: Str {
   buses             | :no_bus      | "the bus"
 }
 
+// One value for each kind of equipment.
+pub data PerEquipment<T> { stairs: T, buses: T }
+
+pub fn PerEquipment.of(self, equipment: Equipment) -> edit T {
+  match equipment {
+    :stairs => @stairs
+    :buses => @buses
+  }
+}
+
+pub fn PerEquipment.map<T, R>(self, convert: fn(T) -> R) -> PerEquipment<R> {
+  PerEquipment { stairs: convert(@stairs), buses: convert(@buses) }
+}
+
 pub table equipment_for(job: Job) -> Equipment? {
   :stairs                 => :stairs
   :unloading or :boarding => :buses

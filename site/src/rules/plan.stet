@@ -1,6 +1,8 @@
 // The one plan for the apron: every flight's forecast, and who has the stairs and buses when.
 import ./advice { is_due_to_start, prompts, take_slot }
-import ./equipment { Equipment, equipment_for, has_now, is_out_for, job_that_frees }
+import ./equipment {
+  Equipment, PerEquipment, Stock, equipment_for, has_now, is_out_for, job_that_frees,
+}
 import ./flight { Flight, Slot }
 import ./forecast { Forecast }
 import ./jobs { Job, needs }
@@ -21,8 +23,7 @@ pub data Loan {
 
 pub type Plan {
   pub readonly now: Minute,
-  stairs: Int,
-  buses: Int,
+  stock: PerEquipment<Stock>,
 
   // By each flight's id.
   forecasts: Map<Int, Forecast>,
@@ -55,7 +56,7 @@ pub fn Plan.new(shift: Shift, now: Minute) -> Plan {
   }
 
   loans = loans_of(shift, forecasts)
-  Plan { now, stairs: shift.stairs, buses: shift.buses, forecasts: by_id, loans }
+  Plan { now, stock: shift.stock(), forecasts: by_id, loans }
 }
 
 pub fn Plan.forecast(self, id: Int) -> read Forecast {
@@ -110,12 +111,12 @@ fn served_now(shift: Shift, forecasts: [Forecast], equipment: Equipment) -> List
 
   // No more is given out than there is, counting any that was started anyway.
   spec out = shift.flights.count(flight => has_now(flight, equipment))
-  claim result.is_empty() or out + result.size <= shift.stock(equipment)
+  claim result.is_empty() or out + result.size <= shift.stock().of(equipment)
 
   // A flight that asks only goes without if it's all given out, to flights that come before it.
   claim every at in 0..forecasts.size {
     if is_asking(shift.flights[at], forecasts[at], equipment) and not result.has(at) {
-      out + result.size >= shift.stock(equipment)
+      out + result.size >= shift.stock().of(equipment)
         and every other in result { goes_before(shift, other, at) }
     }
   }
@@ -191,7 +192,7 @@ pub fn Plan.wait(self, flight: Flight, job: Job) -> EquipmentWait? {
   if flight.progress(job) is not :waiting { return none }
   forecast = @forecast(flight.id)
   others = @loans.filter(loan => loan.equipment == equipment and loan.id != flight.id)
-  stock = if equipment == :stairs { @stairs } else { @buses }
+  stock = @stock.of(equipment)
 
   needed = Job.all.filter(other => needs(job, other))
   var ready = max(max(@now, forecast.arrival), flight.open_hold(job)?.until else @now)

@@ -299,8 +299,8 @@ test "no forecast gives out what isn't there, leaves it idle, or serves a flight
         }
       }
 
-      expect served.is_empty() or out <= shift.stock(equipment)
-      expect left_waiting.is_empty() or out >= shift.stock(equipment)
+      expect served.is_empty() or out <= shift.stock().of(equipment)
+      expect left_waiting.is_empty() or out >= shift.stock().of(equipment)
       expect minute == now
         or served.all(at => left_waiting.all(other => comes_first(shift, at, other)))
     }
@@ -322,7 +322,7 @@ test "prompts give out just what's ticked free, to the first of those that could
   morning = scramble.morning()
   (shift, plan, now) = (morning.shift, morning.plan(), morning.now)
   for equipment in Equipment.all {
-    free = max(0, shift.stock(equipment) - shift.flights.count(it => had(it, equipment, now)))
+    free = max(0, shift.stock().of(equipment) - shift.flights.count(it => had(it, equipment, now)))
     var served = List<Int>(), left_waiting = List<Int>()
     for at, flight in shift.flights {
       for (job, _) in stretches(equipment) {

@@ -1,7 +1,7 @@
 // Plays the apron forward from now, and hands out the stairs and buses as they come free.
 import ./advice { can_start }
 import ./availability { Availability, takes_equipment }
-import ./equipment { Equipment, equipment_for, is_out_for, job_that_frees }
+import ./equipment { Equipment, PerEquipment, equipment_for, is_out_for, job_that_frees }
 import ./flight { Flight }
 import ./forecast { Forecast, order_alone, other_orders, spans_in_order }
 import ./jobs { Job, PerJob, needs }
@@ -12,6 +12,8 @@ import ./shift { Shift }
 // The jobs that take equipment. Each needs the one before it, so a flight asks for one at a time,
 // and a wait never moves a job that has had its own.
 const takers = [Job.stairs, :unloading, :boarding]
+
+fn taken_by(job: Job) -> Equipment { equipment_for(job) else panic("it's one of the takers") }
 
 // What's out of one kind of equipment. Stairs are `open` until their flight has its boarding bus,
 // since it isn't known until then when they'll be back.
@@ -68,15 +70,10 @@ fn Contender.refit(edit self, flight: Flight, now: Minute) {
 }
 
 // The contenders are listed in the order that they're served in.
-data Apron { now: Minute, contenders: List<Contender> = [], stairs: Pool, buses: Pool }
+data Apron { now: Minute, contenders: List<Contender> = [], pools: PerEquipment<Pool> }
 
 fn Apron.new(shift: Shift, now: Minute) -> Apron {
-  var apron = Apron {
-    now,
-    stairs: Pool { stock: shift.stairs },
-    buses: Pool { stock: shift.buses },
-  }
-
+  var apron = Apron { now, pools: shift.stock().map(stock => Pool { stock }) }
   for at, flight in shift.flights {
     (order, availability) = (order_alone(flight, now), Availability())
     var contender = Contender {
@@ -90,9 +87,9 @@ fn Apron.new(shift: Shift, now: Minute) -> Apron {
     for job in takers {
       if not is_out_for(flight, job) { continue }
       if job == :stairs and next is not none {
-        apron.stairs.open += 1
+        apron.pools.stairs.open += 1
       } else {
-        apron.pool_for(job).expect_back(contender.spans.of(job_that_frees(job)).end)
+        apron.pools.of(taken_by(job)).expect_back(contender.spans.of(job_that_frees(job)).end)
       }
     }
 
@@ -104,21 +101,17 @@ fn Apron.new(shift: Shift, now: Minute) -> Apron {
   apron
 }
 
-fn Apron.pool_for(self, job: Job) -> edit Pool {
-  if equipment_for(job) == Equipment.stairs { @stairs } else { @buses }
-}
-
 type Offer { contender: Int, job: Job, time: Minute }
   claim takes_equipment(@job)
 
 // The next time that equipment is free for a flight that's asking. In the present minute, a job
 // that's ready by the ticks goes first.
 fn Apron.next_offer(self) -> Offer? {
-  (stairs, buses) = (@stairs.free_from(@now), @buses.free_from(@now))
+  free_from = @pools.map(pool => pool.free_from(@now))
   var best: Offer? = none, is_best_ready = false
   for index, contender in @contenders {
     job = contender.next else continue
-    time = max(contender.asks_from, (if job == :stairs { stairs } else { buses }) else continue)
+    time = max(contender.asks_from, free_from.of(taken_by(job)) else continue)
     is_ready = contender.is_ready and time == @now
     if best is not some(rival) or time < rival.time or (is_ready and not is_best_ready) {
       (best, is_best_ready) = (Offer { contender: index, job, time }, is_ready)
@@ -153,10 +146,10 @@ fn Apron.serve(edit self, flights: [Flight], offer: Offer) {
     contender.get_in_line(flight, next, now)
   }
 
-  if job == :stairs { @stairs.open += 1 } else { @buses.expect_back(span.end) }
+  if job == :stairs { @pools.stairs.open += 1 } else { @pools.buses.expect_back(span.end) }
   if job == :boarding {
-    @stairs.open -= 1
-    @stairs.expect_back(closed)
+    @pools.stairs.open -= 1
+    @pools.stairs.expect_back(closed)
   }
 }
 

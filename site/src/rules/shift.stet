@@ -3,7 +3,7 @@ import json { Json }
 import ./advice { prompts }
 import ./airline { Rules, after_edit, hopper, meltemi, nordlys }
 import ./clock { minutes_a_day }
-import ./equipment { EarlierStock, Equipment, Stock, Use, has_now, uses_of }
+import ./equipment { EarlierStock, Equipment, PerEquipment, Stock, Use, has_now, uses_of }
 import ./flight { Flight, Reason, Refusal }
 import ./forecast { Forecast }
 import ./jobs { Job }
@@ -13,6 +13,8 @@ import ./traffic { Traffic }
 pub data Shift {
   flights: List<Flight> = [],
   airlines: List<Rules> = [meltemi, nordlys, hopper],
+
+  // The stock is saved as these two. Read it by `stock`, and change it by `set_stock`.
   stairs: Stock = 2,
   buses: Stock = 1,
   next_id: Int = 1,
@@ -199,16 +201,11 @@ spec fn keeps_rules(before: Rules, after: Rules, shown: Rules, typed: Rules) -> 
   }
 }
 
-pub fn Shift.stock(self, equipment: Equipment) -> Stock {
-  match equipment {
-    :stairs => @stairs
-    :buses => @buses
-  }
-}
+pub fn Shift.stock(self) -> PerEquipment<Stock> { PerEquipment { stairs: @stairs, buses: @buses } }
 
 // How much of some equipment has been ticked free.
 pub fn Shift.free(self, equipment: Equipment) -> Size {
-  max(0, @stock(equipment) - @flights.count(flight => has_now(flight, equipment)))
+  max(0, @stock().of(equipment) - @flights.count(flight => has_now(flight, equipment)))
 }
 
 // Of two flights that could take the same equipment, the one for which this is less gets it.
@@ -226,25 +223,22 @@ pub fn Shift.set_served_first(edit self, id: Int, is_first: Bool) {
 }
 
 spec fn Shift.stock_at(self, equipment: Equipment, minute: Minute) -> Int {
-  Traffic { stairs: @stairs, buses: @buses, earlier_stock: @earlier_stock }.stock_at(
-    equipment, minute,
-  )
+  Traffic { stock: @stock(), earlier_stock: @earlier_stock }.stock_at(equipment, minute)
 }
 
 pub fn Shift.set_stock(edit self, equipment: Equipment, stock: Stock, now: Minute) {
-  claim @stock(equipment) == stock and @flights == old @flights
+  claim @stock().of(equipment) == stock and @flights == old @flights
 
   // The minutes that have gone by keep the stock that they had.
   claim every kind: Equipment, minute: Minute {
     if minute < now { @stock_at(kind, minute) == (old self).stock_at(kind, minute) }
   }
 
-  if stock == @stock(equipment) { return }
-  @earlier_stock.push(EarlierStock { equipment, stock: @stock(equipment), until: now })
-  match equipment {
-    :stairs => @stairs = stock
-    :buses => @buses = stock
-  }
+  if stock == @stock().of(equipment) { return }
+  @earlier_stock.push(EarlierStock { equipment, stock: @stock().of(equipment), until: now })
+  var changed = @stock()
+  changed.of(equipment) = stock
+  (@stairs, @buses) = (changed.stairs, changed.buses)
 }
 
 // What a flight had is kept if it has left. That's forgotten once it's a day older than any flight
@@ -267,8 +261,7 @@ pub fn Shift.traffic(self, flight: Flight) -> Traffic {
   uses = @flights.filter(other => other.id != flight.id).flat_map(uses_of) + @removed_uses
   Traffic {
     uses: uses.filter(use => use.from < left and arrival < (use.until else left)),
-    stairs: @stairs,
-    buses: @buses,
+    stock: @stock(),
     earlier_stock: @earlier_stock,
   }
 }

@@ -1,5 +1,5 @@
 // What the other flights had during one flight's turn, and the holds that this counts as.
-import ./equipment { EarlierStock, Equipment, Use, equipment_for }
+import ./equipment { EarlierStock, Equipment, PerEquipment, Stock, Use, equipment_for }
 import ./flight { Flight, Hold, Reason, hold_for_minute, is_held }
 import ./history { History }
 import ./jobs { Job }
@@ -8,14 +8,13 @@ import ./log { Minute }
 
 pub data Traffic {
   uses: List<Use> = [],
-  stairs: Int = 1,
-  buses: Int = 1,
+  stock: PerEquipment<Stock> = PerEquipment { stairs: 1, buses: 1 },
   earlier_stock: List<EarlierStock> = [],
 }
 
 pub fn Traffic.stock_at(self, equipment: Equipment, minute: Minute) -> Int {
   earlier = @earlier_stock.first_where(it => it.equipment == equipment and minute < it.until)
-  earlier?.stock else (if equipment == :stairs { @stairs } else { @buses })
+  earlier?.stock else @stock.of(equipment)
 }
 
 fn Traffic.has_all(self, equipment: Equipment, minute: Minute) -> Bool {

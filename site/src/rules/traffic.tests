@@ -168,7 +168,7 @@ test "each minute before a start has the entered reason, or else the lack if oth
       var reasons = reasons_at(flight, job, minute)
       if reasons.is_empty() and equipment_for(job) is some(equipment) {
         out = shift.flights[1..].count(other => had(other, equipment, minute))
-        if out >= shift.stock(equipment) { reasons.push(equipment.lack) }
+        if out >= shift.stock().of(equipment) { reasons.push(equipment.lack) }
       }
 
       expect reasons_at(reported, job, minute) == reasons
