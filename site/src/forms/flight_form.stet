@@ -2,10 +2,10 @@
 import unicode
 import ../desk { Problem }
 import ../rules/airline { Rules, after_edit }
-import ../rules/days { date_due_in, most_early }
+import ../rules/days { date_due_in, expected_lateness, kept_due_in, length_of_stay }
 import ../rules/flight { Flight }
 import ../rules/shift { Schedule }
-import ./form { FormDialog, TimeField, not_a_time }
+import ./form { FormDialog, TimeField, read_time }
 
 const longest_stay = 12 * 60
 
@@ -45,26 +45,19 @@ fn Draft.with_edits(self, shown: Draft, typed: Draft) -> Draft {
   }
 }
 
-// A flight keeps its day unless it `is_retimed`, by a change to “Due in” or “Expected in”.
-fn Draft.schedule(self, existing: Flight?, is_retimed: Bool) -> Schedule {
+fn Draft.schedule(self, existing: Flight?, is_retyped: Bool) -> Schedule {
   number = unicode.trim(@number).upper_ascii()
   if number.is_empty() { fail Problem { text: "Give the flight's number." } }
-  typed_in = desk.clock.read_near(@due_in, desk.now) else fail not_a_time("Due in")
-  typed_out = desk.clock.read_from(@due_out, typed_in + 1) else fail not_a_time("Due out")
-  stay = typed_out - typed_in
+  typed_in = read_time(@due_in, "Due in")
+  stay = length_of_stay(typed_in, read_time(@due_out, "Due out"))
   if stay > longest_stay {
     fail Problem { text: "It has to be due out after it's due in, and within 12 hours." }
   }
 
-  expected = if @expected_in.is_blank() {
-    typed_in
-  } else {
-    desk.clock.read_from(@expected_in, typed_in - most_early) else fail not_a_time("Expected in")
-  }
-
-  late = expected - typed_in
-  kept = if is_retimed { none } else { existing?.due_in }
-  due_in = kept else date_due_in(typed_in, late, existing?.arrival(), desk.now)
+  expected = if @expected_in.is_blank() { typed_in } else { read_time(@expected_in, "Expected in") }
+  late = expected_lateness(typed_in, expected)
+  due_in = kept_due_in(existing, is_retyped)
+    else date_due_in(typed_in, late, existing?.arrival(), desk.now)
   Schedule {
     number,
     destination: unicode.trim(@destination),
@@ -80,8 +73,8 @@ pub view FlightForm(existing: Flight?) {
 
   fn save() {
     edited = draft_of(existing).with_edits(@shown, @draft)
-    is_retimed = @draft.due_in != @shown.due_in or @draft.expected_in != @shown.expected_in
-    schedule = edited.schedule(existing, is_retimed) catch problem {
+    is_retyped = @draft.due_in != @shown.due_in or @draft.expected_in != @shown.expected_in
+    schedule = edited.schedule(existing, is_retyped) catch problem {
       return form.complain(problem.text)
     }
 

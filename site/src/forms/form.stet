@@ -1,6 +1,7 @@
 // What the page's forms share: which one is open, what's wrong with it, and the dialog round it.
 import widgets/dialog
 import ../desk { Problem }
+import ../rules/days { TimeOfDay }
 import ../rules/flight { Refusal }
 import ../rules/jobs { Job }
 import ../rules/log { Fault }
@@ -22,8 +23,9 @@ pub fn open(form: Form) { (@shown, @problem) = (form, "") }
 pub fn close() { @shown = none }
 pub fn complain(text: Str) { @problem = text }
 
-pub fn not_a_time(field: Str) -> Problem {
-  Problem { text: "“{field}” needs a time, such as 14:35." }
+// It fails with a Problem that names the field.
+pub fn read_time(typed: Str, field: Str) -> TimeOfDay {
+  desk.clock.read(typed) else fail Problem { text: "“{field}” needs a time, such as 14:35." }
 }
 
 // Makes the change and closes the form, or else says why not and leaves what was typed.

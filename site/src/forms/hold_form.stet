@@ -1,5 +1,6 @@
 import ../desk
 import ../rules/airline { after_edit }
+import ../rules/days { date_hold_end, date_hold_start }
 import ../rules/flight { Flight, Reason }
 import ../rules/history { History }
 import ../rules/jobs { Job }
@@ -36,8 +37,8 @@ pub view HoldForm(flight: Flight, job: Job) {
 
   fn save() {
     (id, held, why, is_correction, now) = (flight.id, job, @chosen, @is_mistake, desk.now)
-    until =
-      desk.clock.read_near(@typed, now) else return form.complain("Give a time, such as 14:35.")
+    time = desk.clock.read(@typed) else return form.complain("Give a time, such as 14:35.")
+    until = date_hold_end(time, now)
     if until < now {
       return form.complain("That time has passed. It's now {desk.clock.show(now)}.")
     }
@@ -77,8 +78,8 @@ pub view SayWhyForm(flight: Flight, job: Job) {
   fn save() {
     (id, held, why) = (flight.id, job, @reason)
     start = flight.progress(job).start() else return form.close()
-    since =
-      desk.clock.read_near(@typed, start) else return form.complain("Give a time, such as 14:35.")
+    time = desk.clock.read(@typed) else return form.complain("Give a time, such as 14:35.")
+    since = date_hold_start(time, start)
     if since >= start {
       return form.complain("That has to be before it started, at {desk.clock.show(start)}.")
     }

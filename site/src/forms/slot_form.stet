@@ -1,5 +1,6 @@
 import ../desk
 import ../rules/advice { slot_advice, slot_tolerance }
+import ../rules/days { date_slot }
 import ../rules/flight { Flight }
 import ../rules/log { Minute }
 import ../rules/plan { enter_slot }
@@ -18,8 +19,9 @@ pub view SlotForm(flight: Flight) {
   fn save() {
     // Once it has left, there's no slot to ask for, but only one to correct.
     if flight.departure() is not none and @typed == @shown { return form.close() }
-    time = desk.clock.read_near(@typed, max(flight.due_out, flight.departure() else desk.now))
-      else return form.complain("Give the slot as a time, such as 14:35.")
+    time_of_day =
+      desk.clock.read(@typed) else return form.complain("Give the slot as a time, such as 14:35.")
+    time = date_slot(time_of_day, flight, desk.now)
     if time < flight.due_out {
       return form.complain(
         "The slot can't be before the flight is due out, at {desk.clock.show(flight.due_out)}."

@@ -1,6 +1,6 @@
 // Corrects ticks that were made late, or missed.
 import ../desk { Problem }
-import ../rules/days { date_arrival, date_tick }
+import ../rules/days { TimeOfDay, date_arrival, date_tick }
 import ../rules/flight { Flight }
 import ../rules/jobs { Job, PerJob, job_count }
 import ../rules/log { Minute, Progress, Times }
@@ -16,10 +16,10 @@ fn Entry.new(time: Minute?) -> Entry {
 }
 
 // `date` puts a typed time on its day.
-fn Entry.read(self, label: Str, logged: Minute?, date: fn(Minute) -> Minute) -> Minute? {
+fn Entry.read(self, label: Str, logged: Minute?, date: fn(TimeOfDay) -> Minute) -> Minute? {
   if @typed == @shown { return logged }
   if @typed.is_blank() { return none }
-  time = date(desk.clock.read_near(@typed, desk.now) else fail form.not_a_time(label))
+  time = date(form.read_time(@typed, label))
   if time > desk.now {
     fail Problem { text: "“{label}” can't be in the future. It's now {desk.clock.show(desk.now)}." }
   }

@@ -1,7 +1,6 @@
 // Reads and writes times as they're said on a ramp, on the 24-hour clock.
+import ./days { TimeOfDay, minutes_a_day }
 import ./log { Minute }
-
-pub const minutes_a_day = 24 * 60
 
 // `offset` is how many minutes the local time is ahead of UTC.
 pub data WallClock { offset: Int }
@@ -11,17 +10,9 @@ pub fn WallClock.show(self, time: Minute) -> Text {
   "{(of_day / 60).zero_pad(2)}:{(of_day % 60).zero_pad(2)}"
 }
 
-// The first minute from `earliest` on at which the clock shows what was typed.
-pub fn WallClock.read_from(self, typed: Str, earliest: Minute) -> Minute? {
-  claim if result is some(time) { earliest <= time < earliest + minutes_a_day }
-
-  of_day = try minute_of_day(typed)
-  earliest + (of_day - @offset - earliest).floor_mod(minutes_a_day)
-}
-
-// The nearest such minute to `near`, so that 00:05 is a little after 23:50.
-pub fn WallClock.read_near(self, typed: Str, near: Minute) -> Minute? {
-  @read_from(typed, near - minutes_a_day / 2)
+// A typed time has no day until days.stet gives it one.
+pub fn WallClock.read(self, typed: Str) -> TimeOfDay? {
+  TimeOfDay.of((try minute_of_day(typed)) - @offset)
 }
 
 // Reads 9:05, 09.05, 905 or 0905, since a phone's number pad has no colon.
@@ -37,19 +28,16 @@ fn minute_of_day(typed: Str) -> Int? {
 
 test "a time is read with or without its colon" {
   utc = WallClock { offset: 0 }
-  for typed in ["9:05", "09:05", " 905", "0905", "9.05"] { expect utc.read_from(typed, 0) == 545 }
-  for typed in ["", "9", "9:5", "12:5", "24:00", "9:60", "-905", "1:2:05", "nine", "12345"] {
-    expect utc.read_from(typed, 0) is none
+  for typed in ["9:05", "09:05", " 905", "0905", "9.05"] {
+    expect utc.read(typed) == TimeOfDay.of(545)
   }
-}
 
-test "a time just past midnight is on the next day" {
-  athens = WallClock { offset: 180 }
-  expect athens.show(1250) == "23:50"
-  expect athens.read_near("00:05", 1250) == 1265 and athens.read_near("23:40", 1265) == 1240
+  for typed in ["", "9", "9:5", "12:5", "24:00", "9:60", "-905", "1:2:05", "nine", "12345"] {
+    expect utc.read(typed) is none
+  }
 }
 
 test "what's shown reads back" (time: i32, offset: i16) {
   clock = WallClock { offset }
-  expect clock.read_near(clock.show(time), Int(time) + 300) == Int(time)
+  expect clock.read(clock.show(time)) == TimeOfDay.of(time)
 }

@@ -2,7 +2,7 @@
 import json { Json }
 import ./advice { prompts }
 import ./airline { Rules, after_edit, hopper, meltemi, nordlys }
-import ./clock { minutes_a_day }
+import ./days { minutes_a_day }
 import ./equipment { EarlierStock, Equipment, PerEquipment, Stock, Use, has_now, uses_of }
 import ./flight { Flight, Reason, Refusal }
 import ./forecast { Forecast }

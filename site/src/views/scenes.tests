@@ -70,7 +70,8 @@ pub fn open_with_plenty() -> BrowserTab {
 // Waits until the real clock next shows this time. A test begins at 09:00.
 pub fn wait_until(time: Str) {
   now = Clock.now().ms() / 60_000
-  then = WallClock { offset: 0 }.read_from(time, now) else panic("that isn't a time")
+  var then = now
+  while WallClock { offset: 0 }.show(then) != time { then += 1 }
   if then > now {
     wait(Duration.from_ms(then * 60_000 + 2_000 - Clock.now().ms()))
   }
