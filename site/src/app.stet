@@ -7,6 +7,7 @@ import ./desk
 import ./forms/form
 import ./forms/forms { OpenForm }
 import ./rules/flight { Flight }
+import ./rules/reports { Report }
 import ./views/apron { Apron }
 import ./views/checklist { Checklist }
 import ./views/do_now { DoNow }
@@ -14,7 +15,7 @@ import ./views/heading { Heading }
 import ./views/holdup { Holdup }
 import ./views/limits { Limits }
 import ./views/practice_bar { PracticeBar }
-import ./views/report { Pardons, Report }
+import ./views/report { Causes, Pardons }
 import ./views/strips { Strips }
 import ./views/summary { Summary }
 import ./views/top_bar { TopBar }
@@ -59,24 +60,23 @@ view NoFlights() {
 
 view FlightPanel(flight: Flight) {
   live forecast = desk.plan.forecast(flight.id)
-  live traffic = desk.shift.traffic(flight)
-  live reported = @traffic.with_waits(flight)
+  live report = Report.of(desk.shift, flight)
 
   <div class="turn">
     <Heading flight={flight} forecast={@forecast}/>
     <div class="work">
-      if flight.departure() is none {
-        <Holdup flight={flight} forecast={@forecast}/>
+      if @report is some(report) {
+        <Causes report={report}/>
       } else {
-        <Report flight={@reported} traffic={@traffic}/>
+        <Holdup flight={flight} forecast={@forecast}/>
       }
-      <Checklist flight={flight} forecast={@forecast}/>
+      <Checklist flight={flight} forecast={@forecast} report={@report}/>
     </div>
     <div class="aside">
-      if flight.departure() is none {
-        <DoNow flight={flight} forecast={@forecast}/>
+      if @report is some(report) {
+        <Pardons report={report}/>
       } else {
-        <Pardons flight={@reported}/>
+        <DoNow flight={flight} forecast={@forecast}/>
       }
       <Apron flight={flight} forecast={@forecast}/>
       <Limits rules={flight.rules()}/>

@@ -1,6 +1,7 @@
 import ./rules/flight { Slot }
 import ./rules/samples {
-  Few, as_it_was, departed, planned_order, play_out, rules_from, was_held, with_slots,
+  Few, as_it_was, blame_of, departed, planned_order, play_out, report_of, rules_from, was_held,
+  with_slots,
 }
 import ./rules/standard_turn { standard_turn }
 
@@ -8,7 +9,7 @@ test "each kind of cause is explained with its own times" {
   spans = [(4, 9), (9, 16), (2, 14), (16, 28), (43, 53), (14, 29), (28, 43), (53, 56)]
   var flight = was_held(departed(2, spans, 58, due_out: 37), :stairs, 5, 9, reason: :breakdown)
   flight.slot = Slot { time: 57, ready_then: 56 }
-  expect report_text(flight, WallClock { offset: 600 }).lines() == [
+  expect report_text(report_of(flight), WallClock { offset: 600 }).lines() == [
     "MT 1, due out 10:37. Left 21 min late.",
     "3 min: Schedule too tight. It allows 37 min for a turn of 40.",
     "2 min: Late arrival. It came in 2 min late.",
@@ -27,12 +28,12 @@ test "an overrun gives each reason that it had" {
   flight.hold(:cleaning, :breakdown, 25, 15)
   flight.hold(:cleaning, :no_crew, 28, 24)
   flight.correct(left.log.times)
-  expect findings(flight, WallClock { offset: 0 }).map(finding => finding.detail)
+  expect findings(report_of(flight), WallClock { offset: 0 }).map(finding => finding.detail)
     == ["It ran 6 min over. Equipment fault. Crew busy elsewhere."]
 }
 
 fn reasons(flight: Flight) -> List<(Job, Int, Text)> {
-  pardons(flight).map(pardon => (pardon.job, pardon.minutes, pardon.why))
+  pardons(report_of(flight)).map(pardon => (pardon.job, pardon.minutes, pardon.why))
 }
 
 test "an overrun that the slot cleared had no time to spare" {
@@ -44,7 +45,7 @@ test "an overrun that the slot cleared had no time to spare" {
 test "all the slots have one line, and an overrun that the first one cleared stays cleared" {
   spans = [(0, 3), (3, 10), (0, 12), (10, 42), (10, 20), (12, 27), (42, 57), (57, 60)]
   flight = with_slots(departed(0, spans, 105), [(-30, 100), (50, 105)])
-  expect report_text(flight, WallClock { offset: 600 }).lines() == [
+  expect report_text(report_of(flight), WallClock { offset: 600 }).lines() == [
     "MT 1, due out 10:40. Left 65 min late.",
     "65 min: New slot. It was given a slot of 11:40, then 11:45.",
     "No blame: Cleaning ran 20 min over. Departure was waiting for something else.",
@@ -59,7 +60,7 @@ test "an overrun during a hold had time to spare only if the schedule had room f
     (46, "There was time to spare."),
   ] {
     flight = was_held(departed(0, spans, 53, due_out: due_out), :boarding, 15, 35)
-    expect divide_delay(flight).get(:held(:boarding, :no_bus)) == 53 - due_out
+    expect blame_of(flight).get(:held(:boarding, :listed(:no_bus))) == 53 - due_out
     expect reasons(flight) == [(:cleaning, 6, why)]
   }
 }
@@ -95,10 +96,10 @@ test "there was time to spare only if that overrun alone would have left the air
   var flight = departed(0, spans, spans[7].1, rules: rules, due_out: due_out)
   flight.slot = slot.map(minutes => Slot { time: due_out + minutes * 5, ready_then: due_out })
   for job in Job.all {
-    if is_held[Int(job)] { flight.say_why(job, :no_crew, 0) }
+    if is_held[Int(job)] { flight.say_why(job, :no_crew, 0, []) }
   }
 
-  if pardons(flight).any(pardon => pardon.why == "There was time to spare.") {
+  if pardons(report_of(flight)).any(pardon => pardon.why == "There was time to spare.") {
     expect play_out(rules, 0, order, [0; 8], lengths)[7].1 <= due_out
   }
 }

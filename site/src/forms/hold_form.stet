@@ -4,6 +4,7 @@ import ../rules/days { date_hold_end, date_hold_start }
 import ../rules/flight { Flight, Reason }
 import ../rules/history { History }
 import ../rules/jobs { Job }
+import ../rules/reports { say_why }
 import ../wording { lower }
 import ./form { FormDialog, TimeField }
 
@@ -73,7 +74,7 @@ pub view HoldForm(flight: Flight, job: Job) {
 // Gives a reason for a late start once the aircraft has left, when there's time for it.
 pub view SayWhyForm(flight: Flight, job: Job) {
   var reason = likeliest_reason(job)
-  var typed = desk.clock.show(History.of(flight)?.free_at(job) else desk.now)
+  var typed = desk.clock.show(History.of(flight.log)?.free_at(job) else desk.now)
 
   fn save() {
     (id, held, why) = (flight.id, job, @reason)
@@ -84,7 +85,7 @@ pub view SayWhyForm(flight: Flight, job: Job) {
       return form.complain("That has to be before it started, at {desk.clock.show(start)}.")
     }
 
-    form.save(it => it.say_why(id, held, why, since))
+    form.save(it => say_why(edit it, id, held, why, since))
   }
 
   <FormDialog title="Why did {lower(job)} start late?" on.save={save()}>
@@ -101,7 +102,7 @@ view ReasonField(edit reason: Reason) {
   <label>
     "Why"
     <select value={edit @reason}>
-      for choice in Reason.all.filter(it => it != :late_mark) {
+      for choice in Reason.all {
         <option value={choice.name}>{choice.label}</option>
       }
     </select>

@@ -173,8 +173,9 @@ pub fn take_slot(edit flight: Flight, time: Minute, forecast: Forecast) {
 
   // Putting a slot later takes no minute away from the slots, whenever the aircraft is closed up.
   claim every closed: Minute, minute: Minute {
-    if time >= (old flight).slot_time() and is_slots_minute(old flight, closed, minute) {
-      is_slots_minute(flight, closed, minute)
+    if time >= (old flight).slot_time()
+        and is_slots_minute(old flight.slot, old flight.earlier_slots, closed, minute) {
+      is_slots_minute(flight.slot, flight.earlier_slots, closed, minute)
     }
   }
 

@@ -8,6 +8,7 @@ import ./flight { Flight }
 import ./jobs { Job }
 import ./log { Minute }
 import ./plan { Plan }
+import ./reports { Report }
 import ./samples { Few, Step, rules_from, take_step }
 import ./shift { Schedule, Shift }
 
@@ -49,14 +50,16 @@ pub fn Morning.prompted(self, id: Int) -> List<Job> {
   prompts(@shift.flight(id), @plan().forecast(id)).filter(it => it.move == :start).map(it => it.job)
 }
 
+pub fn report_in(shift: Shift, id: Int) -> Report {
+  Report.of(shift, shift.flight(id)) else panic("it has left")
+}
+
 // Each line of a flight's report, with the last sentence of one that names other flights.
 pub fn Morning.report(self, id: Int) -> List<Text> {
-  traffic = @shift.traffic(@shift.flight(id))
-  findings(traffic.with_waits(@shift.flight(id)), WallClock { offset: 600 }, traffic: traffic)
-    .map(it => {
-      names = it.detail.split_text(". ").list()[1..].join("")
-      "{title_of(it.cause)} {it.minutes} {names}".trim()
-    })
+  findings(report_in(@shift, id), WallClock { offset: 600 }).map(it => {
+    names = it.detail.split_text(". ").list()[1..].join("")
+    "{title_of(it.cause)} {it.minutes} {names}".trim()
+  })
 }
 
 pub fn Morning.departures(self) -> List<Minute?> {

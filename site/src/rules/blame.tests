@@ -2,14 +2,16 @@ import ./airline { Rules, nordlys }
 import ./jobs { needs }
 import ./log { Minute }
 import ./plain_split { plain_split, tally }
+import ./reports { Report }
 import ./samples {
-  AnyTurn, Few, Snags, arrived, by_the_book, by_the_book_from, departed, planned_order, play_out,
-  rules_from, shares,
+  AnyTurn, Few, Snags, arrived, blame_of, by_the_book, by_the_book_from, departed, planned_order,
+  play_out, rules_from, shares,
 }
+import ./shift { Shift }
 import ./standard_turn { standard_turn }
 
 test "there's nothing to divide before departure, or after one that's on time or early" {
-  expect shares(arrived(30)).is_empty()
+  expect Report.of(Shift {}, arrived(30)) is none
   expect shares(departed(0, by_the_book, 40)).is_empty()
   expect shares(departed(0, by_the_book, 41, due_out: 50)).is_empty()
 }
@@ -92,7 +94,7 @@ test "a job that could have run a minute longer and held nothing up gets no blam
   (rules, arrival, order) = (turn.rules(), turn.arrival, turn.order())
   (waits, lengths) = (turn.waits.map(it => Int(it)), turn.taken.map(it => it + 1))
   spans = play_out(rules, arrival, order, waits, lengths)
-  blamed = divide_delay(
+  blamed = blame_of(
     departed(arrival, spans, spans[7].1, rules: rules, due_out: standard_turn(rules).ready)
   )
   expect not blamed.has(:tight_schedule) and not blamed.has(:late_push)
@@ -117,7 +119,7 @@ test "a late arrival and one overrun are each charged just what they added" (
   lengths = Job.all.map(job => planned[Int(job)] + 1 + if job == slow { extra } else { 0 })
   spans = play_out(rules, arrival, order, [0; 8], lengths)
   due_out = standard.ready + spare
-  blamed = divide_delay(departed(arrival, spans, spans[7].1, rules: rules, due_out: due_out))
+  blamed = blame_of(departed(arrival, spans, spans[7].1, rules: rules, due_out: due_out))
   inherited = max(0, arrival - spare)
   expect (blamed.get(:late_arrival) else 0) == inherited
   expect (blamed.get(:overrun(slow)) else 0) == max(0, spans[7].1 - due_out) - inherited

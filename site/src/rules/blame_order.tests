@@ -1,12 +1,11 @@
 // How a delay is divided when a job went ahead of another.
 import ./airline { Rules, hopper, meltemi, nordlys }
-import ./blame { divide_delay }
 import ./harmless { is_let_off }
 import ./jobs { Job, needs }
 import ./ledger { Cause }
 import ./samples {
-  Few, bags_first, departed, order_from, order_with, planned_order, play_out, rules_from, shares,
-  was_held,
+  Few, bags_first, blame_of, departed, order_from, order_with, planned_order, play_out, rules_from,
+  shares, was_held,
 }
 import ./standard_turn { standard_turn }
 
@@ -16,7 +15,7 @@ test "a job that loses its turn is charged for the change of order, and not the 
   expect shares(departed(0, spans, 54, due_out: 45))
     == [(:lost_turn(:fueling), 7), (:overrun(:boarding), 2)]
   expect shares(was_held(departed(0, spans, 54), :fueling, 10, 30))
-    == [(:held(:fueling, :no_bus), 12), (:overrun(:boarding), 2)]
+    == [(:held(:fueling, :listed(:no_bus)), 12), (:overrun(:boarding), 2)]
 }
 
 test "late stairs are charged before the fueling that went ahead of unloading" {
@@ -24,7 +23,7 @@ test "late stairs are charged before the fueling that went ahead of unloading" {
   flight = departed(0, spans, 51)
   expect shares(flight) == [(:late_start(:stairs), 10), (:overrun(:fueling), 1)]
   expect shares(was_held(flight, :stairs, 0, 10, reason: :no_stairs))
-    == [(:held(:stairs, :no_stairs), 10), (:overrun(:fueling), 1)]
+    == [(:held(:stairs, :listed(:no_stairs)), 10), (:overrun(:fueling), 1)]
 }
 
 test "slow bags are charged when boarding goes ahead of loading them" {
@@ -66,7 +65,7 @@ test "a job that both overtook and was overtaken is charged no more than it wait
   flight = departed(0, spans, 5, rules: rules_from([0; 8], apart), due_out: 1)
   blamed = shares(was_held(flight, :cleaning, 1, 2))
   expect blamed.filter(share => share.0.job() == :cleaning)
-    == [(:lost_turn(:cleaning), 1), (:held(:cleaning, :no_bus), 1)]
+    == [(:lost_turn(:cleaning), 1), (:held(:cleaning, :listed(:no_bus)), 1)]
 }
 
 test "a job that needs no other is charged no more for its lost turn than it waited" {
@@ -90,7 +89,7 @@ test "in any order, a late arrival is inherited, and a change of order gets just
     (left, due_out) = (spans[7].1, standard_turn(rules).ready + allowed - 10)
     quicker = min(left, play_out(rules, arrival, planned_order(rules), [0; 8], lengths)[7].1)
 
-    blamed = divide_delay(departed(arrival, spans, left, rules: rules, due_out: due_out))
+    blamed = blame_of(departed(arrival, spans, left, rules: rules, due_out: due_out))
     tight = max(0, quicker - arrival - due_out)
     expect (blamed.get(:tight_schedule) else 0) == tight
     expect (blamed.get(:late_arrival) else 0) == max(0, quicker - due_out) - tight
@@ -127,7 +126,7 @@ test "one change of order gets no more than it cost, with an overrun or without 
       )
     )
     if swaps > 1 { continue }
-    blamed = divide_delay(departed(0, spans, spans[7].1, rules: rules, due_out: due_out))
+    blamed = blame_of(departed(0, spans, spans[7].1, rules: rules, due_out: due_out))
     expect lost_turns(blamed) <= max(0, max(cost_with, cost_without))
   }
 }

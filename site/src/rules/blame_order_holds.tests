@@ -1,13 +1,13 @@
 // How holds share a delay with a change of order. Those that won time are in time_won.tests.
 import ./airline { hopper, meltemi, nordlys }
-import ./blame { divide_delay }
 import ./flight { Flight, Slot }
 import ./jobs { Job, needs }
 import ./ledger { Cause }
 import ./log { Minute }
 import ./plain_split { is_the_slots, tally }
 import ./samples {
-  Few, bags_first, boarded_first, departed, order_with, planned_order, play_out, shares, was_held,
+  Few, bags_first, blame_of, boarded_first, departed, order_with, planned_order, play_out, shares,
+  was_held,
 }
 import ./standard_turn { standard_turn }
 
@@ -15,16 +15,16 @@ fn Flight.had_no_truck(take self, since: Minute, until: Minute) -> Flight {
   was_held(self, :fueling, since, until, reason: :no_truck)
 }
 
-const no_truck = Cause.held(:fueling, :no_truck)
+const no_truck = Cause.held(:fueling, :listed(:no_truck))
 
 test "a hold that cost a job its turn is charged no more than it lasted" {
   expect shares(was_held(departed(0, boarded_first, 50), :fueling, 20, 23, reason: :no_truck))
-    == [(:held(:fueling, :no_truck), 3), (:lost_turn(:fueling), 7)]
+    == [(:held(:fueling, :listed(:no_truck)), 3), (:lost_turn(:fueling), 7)]
 
   // If one hold gives way to another just as the turn is lost, it's the new one's doing.
   flight = was_held(departed(0, boarded_first, 50), :fueling, 10, 22, reason: :no_crew)
   expect shares(was_held(flight, :fueling, 22, 35, reason: :no_truck))
-    == [(:held(:fueling, :no_truck), 10)]
+    == [(:held(:fueling, :listed(:no_truck)), 10)]
 }
 
 test "a truck that comes just before boarding goes ahead is charged what it would have cost" {
@@ -39,9 +39,9 @@ test "a truck that comes just before boarding goes ahead is charged what it woul
 test "a hold that was over when its job was overtaken takes nothing from one that was still on" {
   flight = departed(0, boarded_first, 50)
   expect shares(was_held(flight.had_no_truck(10, 21), :fueling, 21, 28, reason: :breakdown))
-    == [(:held(:fueling, :breakdown), 7), (no_truck, 3)]
+    == [(:held(:fueling, :listed(:breakdown)), 7), (no_truck, 3)]
   expect shares(was_held(flight.had_no_truck(10, 22), :fueling, 22, 24, reason: :breakdown))
-    == [(:held(:fueling, :breakdown), 2), (no_truck, 8)]
+    == [(:held(:fueling, :listed(:breakdown)), 2), (no_truck, 8)]
 }
 
 test "a hold isn't charged for what an overrun, or a hold on the job that went ahead, cost anyway" {
@@ -51,13 +51,13 @@ test "a hold isn't charged for what an overrun, or a hold on the job that went a
 
   held = [(0, 3), (3, 10), (0, 12), (10, 22), (50, 60), (12, 27), (35, 50), (60, 63)]
   expect shares(was_held(departed(0, held, 63), :boarding, 22, 35).had_no_truck(10, 21))
-    == [(:lost_turn(:fueling), 10), (:held(:boarding, :no_bus), 13)]
+    == [(:lost_turn(:fueling), 10), (:held(:boarding, :listed(:no_bus)), 13)]
 }
 
 test "a hold isn't charged for the wait before it, when another job goes ahead during it" {
   spans = [(0, 3), (22, 29), (0, 12), (29, 41), (11, 21), (12, 27), (41, 56), (56, 59)]
   expect shares(was_held(departed(0, spans, 59), :unloading, 11, 22))
-    == [(:lost_turn(:unloading), 8), (:held(:unloading, :no_bus), 11)]
+    == [(:lost_turn(:unloading), 8), (:held(:unloading, :listed(:no_bus)), 11)]
 }
 
 test "a hold that was over before its job was free isn't charged because the job went ahead" {
@@ -77,30 +77,31 @@ test "a hold that lasted just until its job was free isn't charged because the j
 test "stairs that overran aren't cleared by fueling during a wait for a bus" {
   spans = [(0, 11), (22, 29), (0, 12), (29, 41), (11, 21), (12, 27), (41, 56), (56, 59)]
   expect shares(was_held(departed(0, spans, 59), :unloading, 11, 22))
-    == [(:overrun(:stairs), 8), (:held(:unloading, :no_bus), 11)]
+    == [(:overrun(:stairs), 8), (:held(:unloading, :listed(:no_bus)), 11)]
 }
 
 test "a wait for stairs isn't cleared by fueling during a wait for a bus" {
   spans = [(5, 8), (20, 27), (0, 12), (27, 39), (8, 18), (12, 27), (39, 54), (54, 57)]
   flight = was_held(departed(0, spans, 57), :stairs, 0, 5, reason: :no_stairs)
   expect shares(was_held(flight, :unloading, 8, 20))
-    == [(:held(:stairs, :no_stairs), 5), (:held(:unloading, :no_bus), 12)]
+    == [(:held(:stairs, :listed(:no_stairs)), 5), (:held(:unloading, :listed(:no_bus)), 12)]
 }
 
 test "a hold on the overtaken job clears what it needs, as if nothing had gone ahead" {
   spans = [(0, 3), (3, 21), (0, 14), (31, 39), (21, 31), (14, 30), (39, 57), (57, 60)]
   flight = departed(0, spans, 60, rules: nordlys, due_out: 50)
   expect shares(was_held(flight, :cleaning, 14, 25, reason: :no_crew))
-    == [(:overrun(:unloading), 3), (:held(:cleaning, :no_crew), 7)]
+    == [(:overrun(:unloading), 3), (:held(:cleaning, :listed(:no_crew)), 7)]
 }
 
 test "a hold clears the overrun before it, though the job on hold then goes ahead of another" {
   spans = [(0, 3), (3, 10), (0, 12), (10, 28), (50, 60), (12, 27), (35, 50), (60, 63)]
   flight = departed(0, spans, 63)
   expect shares(was_held(flight, :boarding, 15, 35))
-    == [(:lost_turn(:fueling), 10), (:held(:boarding, :no_bus), 13)]
-  expect shares(was_held(flight, :boarding, 24, 35))
-    == [(:overrun(:cleaning), 2), (:lost_turn(:fueling), 10), (:held(:boarding, :no_bus), 11)]
+    == [(:lost_turn(:fueling), 10), (:held(:boarding, :listed(:no_bus)), 13)]
+  expect shares(was_held(flight, :boarding, 24, 35)) == [
+    (:overrun(:cleaning), 2), (:lost_turn(:fueling), 10), (:held(:boarding, :listed(:no_bus)), 11),
+  ]
 }
 
 test "a hold that ended before its job was overtaken gets what it would have cost in turn" (
@@ -141,12 +142,12 @@ test "a hold that ended before its job was overtaken gets what it would have cos
     spans = play_out(rules, arrival, order, waits, lengths)
     flight = departed(arrival, spans, spans[7].1, rules: rules, due_out: due_out)
 
-    var expected = divide_delay(flight)
+    var expected = blame_of(flight)
     cost = departures[1] - departures[0]
     expected.get_or_insert(:lost_turn(overtaken), 0) -= cost
-    expected[:held(overtaken, :no_bus)] = cost
+    expected[:held(overtaken, :listed(:no_bus))] = cost
     expected.retain((_, minutes) => minutes != 0)
-    expect divide_delay(was_held(flight, overtaken, since, until)) == expected
+    expect blame_of(was_held(flight, overtaken, since, until)) == expected
   }
 }
 
@@ -179,16 +180,16 @@ test "a hold that began once its job was overtaken only counts if it was on when
     var held = was_held(flight, overtaken, since, changed)
     held = was_held(held, overtaken, changed, until, reason: :breakdown)
 
-    var expected = divide_delay(flight)
+    var expected = blame_of(flight)
     for hold in held.holds {
       if since > free_at { break }
       cost = min(hold.until - hold.since, expected.get(:lost_turn(overtaken)) else 0)
       expected.get_or_insert(:lost_turn(overtaken), 0) -= cost
-      expected[:held(overtaken, hold.reason)] = cost
+      expected[:held(overtaken, :listed(hold.reason))] = cost
     }
 
     expected.retain((_, minutes) => minutes != 0)
-    expect divide_delay(held) == expected
+    expect blame_of(held) == expected
   }
 }
 
@@ -235,14 +236,18 @@ test "when fueling goes ahead of unloading, each minute goes where README.md say
   var causes = List<Cause>()
   for minute in 3..spans[1].0 {
     cause: Cause = if minute < stairs.1 and not (is_stairs_cleared and minute >= since) {
-      if minute < stairs.0 + 3 { :held(:stairs, :no_stairs) } else { :overrun(:stairs) }
+      if minute < stairs.0 + 3 { :held(:stairs, :listed(:no_stairs)) } else { :overrun(:stairs) }
     } else if minute >= free_at or (is_held_when_free and minute >= since) {
-      if since <= minute < until { :held(:unloading, :no_bus) } else { :late_start(:unloading) }
+      if since <= minute < until {
+        :held(:unloading, :listed(:no_bus))
+      } else {
+        :late_start(:unloading)
+      }
     } else if minute >= fueling_due {
       :overrun(:fueling)
     } else {
       excused -= 1
-      if excused >= 0 { :held(:unloading, :no_bus) } else { :lost_turn(:unloading) }
+      if excused >= 0 { :held(:unloading, :listed(:no_bus)) } else { :lost_turn(:unloading) }
     }
 
     causes.push(if is_the_slots(flight, due_out + minute - 3) { :slot } else { cause })

@@ -1,14 +1,13 @@
 // Which minutes of a delay are the slots'.
 import ./advice { take_slot }
-import ./blame { divide_delay }
 import ./flight { Flight, Slot }
 import ./forecast { Forecast }
 import ./ledger { Cause }
 import ./log { Minute }
 import ./plain_split { plain_split, tally }
 import ./samples {
-  AnyTurn, Few, Snags, as_it_was, by_the_book, by_the_book_from, departed, inbound, shares,
-  with_slots,
+  AnyTurn, Few, Snags, as_it_was, blame_of, by_the_book, by_the_book_from, departed, inbound,
+  shares, with_slots,
 }
 
 // The slot is entered half an hour before the aircraft is due in.
@@ -109,7 +108,7 @@ test "a slot takes its own minutes, and each other minute keeps the cause it has
 
   // With no holds, each cause has one stretch of the delay, and they're listed in order.
   var expected = Map<Cause, Int>(), minute = flight.due_out
-  for cause, minutes in divide_delay(flight) {
+  for cause, minutes in blame_of(flight) {
     for _ in 0..minutes {
       is_slots = minute < slot.time and (minute >= slot.ready_then or minute >= closed)
       expected.get_or_insert(if is_slots { :slot } else { cause }, 0) += 1
@@ -165,8 +164,8 @@ test "putting a slot later never adds minutes to anything else, for the same tic
   flight = Snags { ..snags, slot: none }.added_to(turn.flight())
   entries = slot_entries(flight, drawn)
   (now, time) = entries.last() else (-5, flight.due_out)
-  before = divide_delay(with_slots(flight, entries))
-  after = divide_delay(with_slots(flight, entries + [(now + wait * wait, time + later)]))
+  before = blame_of(with_slots(flight, entries))
+  after = blame_of(with_slots(flight, entries + [(now + wait * wait, time + later)]))
   for cause, minutes in after {
     expect cause == :slot or minutes <= (before.get(cause) else 0)
   }
@@ -174,7 +173,7 @@ test "putting a slot later never adds minutes to anything else, for the same tic
 
 // What a cause is charged before `time`, which a slot that takes all the later minutes shows.
 fn charged_before(flight: Flight, time: Minute) -> Map<Cause, Int> {
-  divide_delay(Flight { ..flight, slot: Slot { time: time + 24 * 60, ready_then: time } })
+  blame_of(Flight { ..flight, slot: Slot { time: time + 24 * 60, ready_then: time } })
 }
 
 test "in any order and with any holds, a slot only takes its own minutes from the other causes" (
@@ -189,7 +188,7 @@ test "in any order and with any holds, a slot only takes its own minutes from th
   to = min(closed, from + length * 2)
   (before, through) = (charged_before(flight, from), charged_before(flight, to))
 
-  var expected = divide_delay(flight)
+  var expected = blame_of(flight)
   for cause, minutes in through {
     if cause == :slot { continue }
     taken = minutes - (before.get(cause) else 0)
@@ -199,5 +198,5 @@ test "in any order and with any holds, a slot only takes its own minutes from th
   }
 
   expected.retain((_, minutes) => minutes != 0)
-  expect divide_delay(Flight { ..flight, slot: Slot { time: to, ready_then: from } }) == expected
+  expect blame_of(Flight { ..flight, slot: Slot { time: to, ready_then: from } }) == expected
 }

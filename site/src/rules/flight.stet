@@ -1,9 +1,10 @@
 // One aircraft's visit: its schedule, its log, and what the coordinator has been told about it.
+import json { Json }
 import ./airline { Rules }
 import ./jobs { Job }
-import ./log { Log, Minute, Progress, Times }
+import ./log { Log, Minute, Progress, Span, Times }
 
-// The last is never entered. The report gives it to a wait for "No fuel needed".
+// Why a job is on hold, as the coordinator can say it.
 pub table Reason | label: Str {
   no_stairs      | "No stairs free"
   no_bus         | "No bus free"
@@ -12,25 +13,14 @@ pub table Reason | label: Str {
   passengers     | "Missing passengers"
   breakdown      | "Equipment fault"
   other          | "Another reason"
-  late_mark      | "Fuel cancelled late"
 }
+
+// An earlier build had this case for its reports, though it never saved one.
+Reason is Json { removed = ["late_mark"] }
 
 // A time when a job couldn't start, or couldn't finish if it was running. While the hold is open,
 // `until` is an estimate.
 pub data Hold { job: Job, reason: Reason, since: Minute, until: Minute, is_open: Bool = true }
-
-pub fn is_held(holds: [Hold], job: Job, minute: Minute) -> Bool {
-  holds.any(hold => hold.job == job and hold.since <= minute < hold.until)
-}
-
-// Adds the next minute to one job's waits for one reason.
-pub fn hold_for_minute(edit waits: List<Hold>, job: Job, reason: Reason, minute: Minute) {
-  if waits.last()?.until == minute {
-    waits[waits.size - 1].until = minute + 1
-  } else {
-    waits.push(Hold { job, reason, since: minute, until: minute + 1, is_open: false })
-  }
-}
 
 // When a flight was marked "No fuel needed", and the jobs that its rules then had behind fueling.
 // Those are kept since a rule about fueling can still reach it afterward.
@@ -66,13 +56,10 @@ pub type Refusal = already_ticked | rule_in_use(Job, Job) | name_taken
 
 pub fn Flight.rules(self) -> read Rules { @log.rules }
 pub fn Flight.progress(self, job: Job) -> Progress { @log.progress(job) }
-pub fn Flight.needs_fuel(self) -> Bool { @progress(:fueling) is not :not_needed }
+pub fn Flight.needs_fuel(self) -> Bool { @log.needs_fuel() }
 pub fn Flight.arrival(self) -> Minute? { @log.times.arrival }
 pub fn Flight.departure(self) -> Minute? { @log.times.departure }
-
-pub fn Flight.planned(self, job: Job) -> Int {
-  if @progress(job) is :not_needed { 0 } else { @log.rules.minutes.of(job) }
-}
+pub fn Flight.planned(self, job: Job) -> Int { @log.planned(job) }
 
 // How late the aircraft left. It's 0 if it was on time or early, or is still here.
 pub fn Flight.delay(self) -> Int {
@@ -90,48 +77,6 @@ pub fn Flight.slot_time(self) -> Minute { max(@due_out, @slot?.time else @due_ou
 
 pub fn Flight.open_hold(self, job: Job) -> Hold? {
   @holds.first_where(hold => hold.job == job and hold.is_open)
-}
-
-pub spec fn Flight.has_holds_in_order(self, job: Job) -> Bool {
-  every later in 0..@holds.size {
-    every earlier in 0..later {
-      if @holds[earlier].job == @holds[later].job == job {
-        @holds[earlier].since <= @holds[later].since
-      }
-    }
-  }
-}
-
-// Whether one of a job's holds had begun before `since`, and lasted at least until `until`.
-pub spec fn Flight.was_on_hold(self, job: Job, since: Int, until: Int) -> Bool {
-  any hold in @holds {
-    hold.job == job and hold.since < since and until <= hold.until
-  }
-}
-
-// How long a job was on hold for one reason, between two times.
-pub spec fn minutes_held(holds: [Hold], job: Job, reason: Reason, from: Int, to: Int) -> Int {
-  claim result >= 0
-  claim if to <= from { result == 0 }
-
-  holds.sum(hold => if hold.job == job and hold.reason == reason {
-    max(0, min(hold.until, to) - max(hold.since, from))
-  } else {
-    0
-  })
-}
-
-// How much longer than planned a finished job took.
-pub fn Flight.overrun(self, job: Job) -> Int {
-  claim if @progress(job) is :done(start, end) and result > 0 {
-    start + @planned(job) + result == end
-  }
-
-  claim result >= 0
-  claim (result > 0) == (@progress(job) is :done(start, end) and start + @planned(job) < end)
-
-  :done(start, end) = @progress(job) else return 0
-  max(0, end - start - @planned(job))
 }
 
 pub fn Flight.arrive(edit self, now: Minute) {
@@ -240,29 +185,15 @@ pub fn Flight.lift_hold(edit self, job: Job, now: Minute) {
   }
 }
 
-// The fuel company doesn't answer for a flight that it never served, whichever job was on hold.
-pub fn Flight.reported_hold(self, hold: Hold) -> Hold {
-  if hold.reason == :no_truck and not @needs_fuel() {
-    Hold { ..hold, reason: :other }
-  } else {
-    hold
-  }
-}
-
-pub fn Flight.add_holds(edit self, holds: [Hold]) {
-  @holds.extend(holds)
-  @holds.sort_by(hold => hold.since)
-}
-
 // Gives a reason, after the fact, for a job's wait from `since` until it started. Any part of that
-// which already has a hold keeps it, and so do the `waits` for equipment or for a mark.
-pub fn Flight.say_why(edit self, job: Job, reason: Reason, since: Minute, waits: [Hold] = []) {
+// which already has a hold keeps it, and so do the job's `waits` for equipment or for a mark.
+pub fn Flight.say_why(edit self, job: Job, reason: Reason, since: Minute, waits: [Span]) {
   start = @progress(job).start() else return
+  held = @holds.filter(it => it.job == job).map(it => Span { start: it.since, end: it.until })
   var from = since
-  holds = (@holds + waits).filter(it => it.job == job and it.since < start)
-  for hold in holds.sorted_by(it => it.since) {
-    @add_past_hold(job, reason, from, hold.since)
-    from = max(from, hold.until)
+  for span in (held + waits).filter(it => it.start < start).sorted_by(it => it.start) {
+    @add_past_hold(job, reason, from, span.start)
+    from = max(from, span.end)
   }
 
   @add_past_hold(job, reason, from, start)

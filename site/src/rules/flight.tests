@@ -11,7 +11,7 @@ test "a second tick doesn't move the first" {
   flight.finish(:stairs, 8)
   expect flight.finish(:stairs, 9) fails Refusal.already_ticked
   expect flight.arrival() == 2 and flight.progress(:stairs) == :done(3, 8)
-  expect flight.overrun(:stairs) == 2
+  expect flight.log.overrun(:stairs) == 2
 }
 
 test "a tick that breaks a rule changes nothing" {
@@ -59,7 +59,7 @@ test "a reason that's given afterward covers just that wait, whatever holds came
   flight.start(:stairs, 10)
   flight.hold(:stairs, :breakdown, 20, 12)
   flight.finish(:stairs, 15)
-  flight.say_why(:stairs, :no_stairs, 6)
+  flight.say_why(:stairs, :no_stairs, 6, [])
   expect flight.holds.map(hold => (hold.reason, hold.since, hold.until))
     == [(:no_crew, 0, 2), (:no_stairs, 6, 10), (:breakdown, 12, 15)]
 }
@@ -84,7 +84,7 @@ test "a job's holds stay in the order that they began" (
   for step in steps { take_step(edit flight, edit now, step) }
   for (job, minutes) in reasons {
     expect are_in_order(flight.holds)
-    flight.say_why(job, :other, now - minutes)
+    flight.say_why(job, :other, now - minutes, [])
   }
 
   expect are_in_order(flight.holds)

@@ -1,10 +1,12 @@
 // Overruns that were over while a job that had gone ahead was in the way. Minute 0 is 10:00.
 import ../findings { pardons }
 import ./airline { Rules, hopper, meltemi, nordlys }
-import ./aprons { Morning, morning_of }
-import ./blame { divide_delay }
-import ./samples { AnyTurn, Snags, departed, order_with, shares, times_of, was_held }
+import ./aprons { Morning, morning_of, report_in }
+import ./samples {
+  AnyTurn, Snags, blame_of, departed, order_with, report_of, shares, times_of, was_held,
+}
 import ./standard_turn { standard_turn }
+import ./flight
 
 // Fueling is started out of turn, and the stairs run from 0 until `stairs_end`.
 fn fueling_first(fueling_start: Minute, stairs_end: Minute) -> Morning {
@@ -18,7 +20,7 @@ test "stairs that overran while fueling had gone ahead anyway aren't to blame" {
   var morning = fueling_first(0, 9)
   morning.run_to(90)
   expect morning.departures() == [47] and morning.report(1) == ["Unloading lost its turn 7"]
-  expect pardons(morning.shift.flight(1)).map(it => (it.job.label, it.minutes, it.why[..]))
+  expect pardons(report_in(morning.shift, 1)).map(it => (it.job.label, it.minutes, it.why[..]))
     == [("Stairs", 6, "Departure was waiting for something else.")]
 }
 
@@ -58,7 +60,8 @@ test "a hold before the stairs started is no warning of their overrun, which sta
   morning.run_to(90)
   expect morning.times(1, :fueling) == (10, 20) and morning.departures() == [57]
   expect morning.report(1) == ["Late arrival 7"]
-  expect pardons(morning.shift.flight(1)).map(it => (it.job.label, it.minutes)) == [("Stairs", 3)]
+  expect pardons(report_in(morning.shift, 1)).map(it => (it.job.label, it.minutes))
+    == [("Stairs", 3)]
 }
 
 // Fueling takes 25 minutes, and may overlap unloading but not cleaning. It's planned after that.
@@ -72,27 +75,28 @@ test "a job between the overrun and the overtaken one isn't late for having wait
   spans = [(0, 9), (9, 18), (0, 12), (25, 37), (0, 25), (12, 27), (37, 52), (52, 55)]
   flight = departed(0, spans, 55, rules: long_fueling(), due_out: 50)
   expect shares(flight) == [(:tight_schedule, 5)]
-  expect without_harmless_overruns(flight).progress(:unloading) == :done(3, 10)
+  expect without_harmless_overruns(report_of(flight).turn).progress(:unloading) == :done(3, 10)
 }
 
 test "a job that waited for a harmless overrun keeps its own late start, and waits out its hold" {
   spans = [(0, 9), (11, 18), (0, 12), (25, 37), (0, 25), (12, 27), (37, 52), (52, 55)]
   flight = was_held(departed(0, spans, 55, rules: long_fueling(), due_out: 40), :unloading, 0, 6)
-  expect without_harmless_overruns(flight).progress(:unloading) == :done(8, 15)
+  expect without_harmless_overruns(report_of(flight).turn).progress(:unloading) == :done(8, 15)
 }
 
 test "an overrun that held departure up by way of another job is still charged" {
   spans = [(0, 9), (9, 16), (9, 21), (25, 37), (0, 25), (21, 66), (37, 52), (66, 69)]
   flight = departed(0, spans, 69, rules: long_fueling(apart: [(:stairs, :bags_off)]), due_out: 55)
-  expect without_harmless_overruns(flight) == flight
+  turn = report_of(flight).turn
+  expect without_harmless_overruns(turn) == turn
 }
 
 // A plain model of README.md's rule for an overrun that changed nothing.
-pub fn is_let_off(flight: Flight, slow: Job) -> Bool {
+pub fn is_let_off(flight: flight.Flight, slow: Job) -> Bool {
   (start, plan) = (times_of(flight, slow).0, standard_turn(flight.rules()).spans)
   said = flight.holds.filter(it => it.job == slow and start <= it.since < it.until)
   known = (said.map(it => it.since) + [start + flight.planned(slow)]).min() else start
-  flight.overrun(slow) > 0
+  flight.log.overrun(slow) > 0
     and Job.all.any(
       next => needs(next, slow) and Job.all.any(ahead => {
         (from, until) = times_of(flight, ahead)
@@ -136,6 +140,6 @@ test "by any rules, a turn is reported as it would be without the overruns that 
 
     (without.holds, without.slot) = (flight.holds, flight.slot)
     if Job.all.any(job => is_let_off(without, job)) { continue }
-    expect divide_delay(flight) == divide_delay(without)
+    expect blame_of(flight) == blame_of(without)
   }
 }

@@ -2,9 +2,8 @@
 // gone.
 import ./airline { Rules }
 import ./by_the_log { planned_work_after }
-import ./flight { Flight }
 import ./jobs { Job, PerJob, job_count, needs }
-import ./log { Minute, Span }
+import ./log { Log, Minute, Span }
 import ./standard_turn { is_plan, standard_turn_of }
 
 pub type History {
@@ -45,38 +44,38 @@ pub spec fn are_minutes_before(minutes: [Minute], end: Int) -> Bool {
 }
 
 // There's a history once the aircraft has left.
-pub fn History.of(flight: Flight) -> History? {
-  claim (result is none) == (flight.departure() is none)
-  claim if result is some(history) { history.is_true_of(flight) }
+pub fn History.of(log: Log) -> History? {
+  claim (result is none) == (log.times.departure is none)
+  claim if result is some(history) { history.is_true_of(log) }
 
-  departure = try flight.departure()
-  arrival = flight.arrival() else panic("a log has no departure without an arrival")
+  departure = try log.times.departure
+  arrival = log.times.arrival else panic("a log has no departure without an arrival")
   var spans = PerJob([Span { start: arrival, end: arrival }; job_count])
   for job in Job.all {
-    if flight.progress(job) is :not_needed { continue }
-    :done(start, end) = flight.progress(job) else panic("a log has no departure with a job to do")
+    if log.progress(job) is :not_needed { continue }
+    :done(start, end) = log.progress(job) else panic("a log has no departure with a job to do")
     spans.of(job) = Span { start, end }
   }
 
   History {
-    rules: flight.rules(),
-    needs_fuel: flight.needs_fuel(),
+    rules: log.rules,
+    needs_fuel: log.needs_fuel(),
     arrival,
     departure,
     spans,
-    standard: standard_turn_of(flight).spans,
+    standard: standard_turn_of(log).spans,
   }
 }
 
-pub spec fn History.is_true_of(self, flight: Flight) -> Bool {
-  @rules == flight.rules()
-    and @needs_fuel == flight.needs_fuel()
-    and standard_turn_of(flight) returns _
-    and @standard == standard_turn_of(flight).spans
-    and flight.arrival() == @arrival
-    and flight.departure() == @departure
+pub spec fn History.is_true_of(self, log: Log) -> Bool {
+  @rules == log.rules
+    and @needs_fuel == log.needs_fuel()
+    and standard_turn_of(log) returns _
+    and @standard == standard_turn_of(log).spans
+    and log.times.arrival == @arrival
+    and log.times.departure == @departure
     and every job: Job {
-      if @was_done(job) { flight.progress(job) == :done(@start(job), @end(job)) }
+      if @was_done(job) { log.progress(job) == :done(@start(job), @end(job)) }
     }
 }
 
@@ -247,14 +246,14 @@ pub fn History.leave_out_of_wait(edit self, job: Job, held: Span) {
 }
 
 // Each of the `minutes` comes with the job whose hold it was won on.
-pub fn History.with_won(take self, minutes: [(Minute, Job)], turn: Int) -> History {
-  proved require @arrival + turn <= @end(:closing)
-  claim identical(result, History { ..old self, won: result.won, turn_with_won: turn })
+pub fn History.with_won(take self, minutes: [(Minute, Job)], turn_length: Int) -> History {
+  proved require @arrival + turn_length <= @end(:closing)
+  claim identical(result, History { ..old self, won: result.won, turn_with_won: turn_length })
 
   var won = copy @won
   for job in Job.all { won.of(job) = @still_to_come(job, minutes) }
 
-  History { ..self, won, turn_with_won: turn }
+  History { ..self, won, turn_with_won: turn_length }
 }
 
 fn History.still_to_come(self, job: Job, minutes: [(Minute, Job)]) -> List<Minute> {
@@ -359,9 +358,9 @@ pub fn History.closed_in_turn(self, job: Job, start: Minute) -> Minute {
   start + @fair_length(job) + @time_after_as_planned(job)
 }
 
-pub spec fn History.has_room_for_each_job(self, turn: Int) -> Bool {
+pub spec fn History.has_room_for_each_job(self, turn_length: Int) -> Bool {
   every job: Job {
-    @time_after(job) returns _ and turn >= @fair_minutes(job) + @time_after(job)
+    @time_after(job) returns _ and turn_length >= @fair_minutes(job) + @time_after(job)
   }
 }
 

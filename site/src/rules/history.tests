@@ -1,10 +1,10 @@
 import ./samples { Spans, arrived, boarded_first, by_the_book, departed }
 
 fn history_of(spans: Spans) -> History {
-  History.of(departed(0, spans, spans[7].1)) else panic("it has left")
+  History.of(departed(0, spans, spans[7].1).log) else panic("it has left")
 }
 
-test "there's no history before departure" { expect History.of(arrived(0)) is none }
+test "there's no history before departure" { expect History.of(arrived(0).log) is none }
 
 test "by the book, the chain runs through the cabin" {
   history = history_of(by_the_book)

@@ -1,10 +1,11 @@
 // The holds that a late "No fuel needed" counts as, for the jobs that were waiting for fueling.
-import ./flight { Flight, Hold, hold_for_minute, is_held }
+import ./flight { Flight }
 import ./jobs { Job, needs }
 import ./log { Minute }
+import ./turn { ReportedHold, hold_for_minute, is_held }
 
 // `holds` has those that were entered, and the job's waits for equipment.
-pub fn waits_for_mark(flight: Flight, job: Job, holds: [Hold]) -> List<Hold> {
+pub fn waits_for_mark(flight: Flight, job: Job, holds: [ReportedHold]) -> List<ReportedHold> {
   claim every hold in result { hold.job == job and hold.reason == :late_mark }
 
   // If the mark kept it waiting, they have each minute from the arrival to the mark that has no
@@ -20,7 +21,7 @@ pub fn waits_for_mark(flight: Flight, job: Job, holds: [Hold]) -> List<Hold> {
 
   (some(mark), some(arrival)) = (flight.fuel_mark, flight.arrival()) else return []
   if not was_kept_waiting(flight, job, holds) { return [] }
-  var waits = List<Hold>()
+  var waits = List<ReportedHold>()
   for minute in arrival..mark.time {
     invariant every hold in waits {
       hold.job == job and hold.reason == :late_mark and hold.since < hold.until <= minute
@@ -37,7 +38,7 @@ pub fn waits_for_mark(flight: Flight, job: Job, holds: [Hold]) -> List<Hold> {
 }
 
 // Whether a job was still to start at the mark, and had only had fueling in its way before that.
-fn was_kept_waiting(flight: Flight, job: Job, holds: [Hold]) -> Bool {
+fn was_kept_waiting(flight: Flight, job: Job, holds: [ReportedHold]) -> Bool {
   (some(mark), some(arrival), some(start)) =
     (flight.fuel_mark, flight.arrival(), flight.progress(job).start()) else return false
   if not mark.behind.has(job) or start < mark.time { return false }

@@ -3,14 +3,13 @@ import ../day { totals }
 import ../findings { findings, pardons, title_of }
 import ./airline { Rules, hopper, meltemi, nordlys }
 import ./aprons { Morning, morning_of }
-import ./blame { divide_delay }
 import ./clock { WallClock }
 import ./flight { Flight, Hold }
 import ./jobs { Job, needs }
 import ./log { Log, Minute }
 import ./no_fuel { without_fueling }
-import ./samples { AnyTurn, Few, Snags, past_hold, rules_from }
-import ./traffic { Traffic }
+import ./reports { reports_of, say_why }
+import ./samples { AnyTurn, Few, Snags, past_hold, report_of, rules_from }
 
 // The truck doesn't come, and cleaning runs from 10 until `cleaned`.
 fn without_truck(cleaned: Minute) -> Morning {
@@ -29,9 +28,7 @@ fn Morning.final_report(take self) -> List<Text> {
   @report(1)
 }
 
-fn Morning.pardoned(self) -> List<Job> {
-  pardons(@shift.flights_with_waits()[0]).map(pardon => pardon.job)
-}
+fn Morning.pardoned(self) -> List<Job> { pardons(reports_of(@shift)[0]).map(pardon => pardon.job) }
 
 test "boarding that waited for the mark isn't charged, and nor is the cleaning before it" {
   var morning = without_truck(26)
@@ -39,7 +36,7 @@ test "boarding that waited for the mark isn't charged, and nor is the cleaning b
   morning.run_to(60)
   expect morning.departures() == [48] and morning.report(1) == ["Fuel cancelled late 8"]
   expect morning.pardoned() == [:cleaning]
-  expect totals(morning.shift.flights_with_waits()).map(total => (total.title, total.minutes))
+  expect totals(reports_of(morning.shift)).map(total => (total.title, total.minutes))
     == [("Fuel cancelled late", 8)]
 }
 
@@ -100,7 +97,7 @@ test "Say why leaves the mark its minutes" {
   morning.mark_at(30)
   morning.now = 33
   morning.run_to(60)
-  morning.shift.say_why(1, :boarding, :passengers, 26)
+  say_why(edit morning.shift, 1, :boarding, :passengers, 26)
   expect morning.report(1) == ["Fuel cancelled late 8", "Missing passengers 3"]
 }
 
@@ -120,7 +117,7 @@ test "two jobs that a late mark kept waiting share one line" {
   morning.mark_at(30)
   morning.shift.flight(1).start(:boarding, 30)
   morning.run_to(90)
-  shares = divide_delay(morning.shift.flights_with_waits()[0])
+  shares = reports_of(morning.shift)[0].shares
   expect shares.has(:held(:bags_on, :late_mark)) and shares.has(:held(:boarding, :late_mark))
   expect morning.report(1) == ["Fuel cancelled late 18"]
 }
@@ -177,15 +174,14 @@ fn with_holds_until(take flight: Flight, mark: Minute) -> Flight {
       holds.push(past_hold(job, :breakdown, since, minute + 1))
     }
 
-    if was_free { flight.add_holds(holds) }
+    if was_free { flight.holds.extend(holds) }
   }
 
   flight
 }
 
 fn lines_of(flight: Flight) -> List<(Text, Int)> {
-  findings(Traffic {}.with_waits(flight), WallClock { offset: 0 })
-    .map(it => (title_of(it.cause), it.minutes))
+  findings(report_of(flight), WallClock { offset: 0 }).map(it => (title_of(it.cause), it.minutes))
 }
 
 test "by any rules, a job that was waiting for the mark is reported as on hold, on one line" (

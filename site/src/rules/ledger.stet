@@ -1,13 +1,13 @@
 // The causes of delay, and a running account of the minutes that are charged to them.
-import ./flight { Reason }
 import ./jobs { Job }
 import ./log { Minute, Span }
+import ./turn { ReportedReason }
 
 pub type Cause =
   | tight_schedule
   | late_arrival
   | late_start(Job)
-  | held(Job, Reason)
+  | held(Job, ReportedReason)
   | lost_turn(Job)
   | overrun(Job)
   | slot

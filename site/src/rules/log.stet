@@ -131,6 +131,24 @@ fn check_pair(rules: Rules, times: Times, job: Job, other: Job) {
 }
 
 pub fn Log.progress(self, job: Job) -> Progress { @times.jobs.of(job) }
+pub fn Log.needs_fuel(self) -> Bool { @progress(:fueling) is not :not_needed }
+
+pub fn Log.planned(self, job: Job) -> Int {
+  if @progress(job) is :not_needed { 0 } else { @rules.minutes.of(job) }
+}
+
+// How much longer than planned a finished job took.
+pub fn Log.overrun(self, job: Job) -> Int {
+  claim if @progress(job) is :done(start, end) and result > 0 {
+    start + @planned(job) + result == end
+  }
+
+  claim result >= 0
+  claim (result > 0) == (@progress(job) is :done(start, end) and start + @planned(job) < end)
+
+  :done(start, end) = @progress(job) else return 0
+  max(0, end - start - @planned(job))
+}
 
 // The harm that the airline's rules are there to prevent.
 pub proof fn incompatible_jobs_never_run_together(log: Log, a: Job, b: Job) {

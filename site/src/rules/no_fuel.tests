@@ -3,8 +3,7 @@ import ../day { totals }
 import ../findings { report_text }
 import ./advice { call_time, prompts, slot_advice }
 import ./airline { Rules, hopper, meltemi, nordlys }
-import ./aprons { Morning, Scramble, morning_of }
-import ./blame { divide_delay }
+import ./aprons { Morning, Scramble, morning_of, report_in }
 import ./clock { WallClock }
 import ./flight { Flight, Hold, Refusal }
 import ./forecast { Forecast }
@@ -13,9 +12,10 @@ import ./holdup { critical_path, holdup_on_stand }
 import ./jobs { Job }
 import ./log { Fault, Log, Minute, Progress }
 import ./plain_split { plain_split, tally }
+import ./reports { reports_of }
 import ./samples {
-  AnyTurn, Few, Snags, Step, arrived, departed, inbound, past_hold, planned_order, play_out,
-  rules_from, shares, take_step,
+  AnyTurn, Few, Snags, Step, arrived, blame_of, departed, inbound, past_hold, planned_order,
+  play_out, report_of, rules_from, shares, take_step,
 }
 
 const athens = WallClock { offset: 600 }
@@ -64,7 +64,7 @@ test "a marked flight's late arrival is measured against the turn without fuelin
 test "a marked flight's tight schedule is measured against the turn without fueling" {
   var morning = marked([(nordlys, 0, 35)])
   morning.run_to(50)
-  expect report_text(morning.shift.flight(1), athens).lines() == [
+  expect report_text(report_in(morning.shift, 1), athens).lines() == [
     "NL 1, due out 10:35. Left 5 min late.",
     "5 min: Schedule too tight. It allows 35 min for a turn of 40.",
   ]
@@ -133,7 +133,7 @@ test "a wait for a truck that turned out not to be needed isn't the fuel company
   morning.shift.flight(1).drop_fueling(27)
   morning.run_to(60)
   expect morning.report(1) == ["Crew busy elsewhere 3", "Fuel cancelled late 5"]
-  expect totals(morning.shift.flights_with_waits()).map(total => total.title)
+  expect totals(reports_of(morning.shift)).map(total => total.title)
     == ["Fuel cancelled late", "Crew busy elsewhere"]
 }
 
@@ -147,7 +147,7 @@ test "another job's hold for the truck is only the fuel company's if the flight 
 
   morning.run_to(60)
   expect morning.report(1) == ["Another reason 6"]
-  expect totals(morning.shift.flights_with_waits()).map(total => total.title) == ["Another reason"]
+  expect totals(reports_of(morning.shift)).map(total => total.title) == ["Another reason"]
   fueled.run_to(60)
   expect fueled.report(1) == ["No fuel truck 6"]
 }
@@ -276,9 +276,9 @@ test "by any rules and in any order, the report is that of a turn whose fueling 
 ) {
   flight = without_fueling(turn, snags)
   model = with_token_fueling(flight)
-  expect report_text(flight, athens) == report_text(model, athens)
-  expect History.of(flight)?.chain() == History.of(model)?.chain()
-  expect divide_delay(flight).all((cause, _) => cause.job() != Job.fueling)
+  expect report_text(report_of(flight), athens) == report_text(report_of(model), athens)
+  expect History.of(flight.log)?.chain() == History.of(model.log)?.chain()
+  expect blame_of(flight).all((cause, _) => cause.job() != Job.fueling)
 }
 
 test "in the planned order, each of a marked flight's minutes goes where the plain model puts it" (

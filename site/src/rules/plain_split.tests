@@ -105,7 +105,7 @@ fn slip_that_lost(chain: [Stage], minute: Minute) -> Cause {
     if when >= stage.start { return :overrun(stage.job) }
     hold =
       stage.holds.first_where(it => it.since <= when < it.until) else return :late_start(stage.job)
-    return :held(stage.job, hold.reason)
+    return :held(stage.job, :listed(hold.reason))
   }
 
   panic("closing up ended after this minute")

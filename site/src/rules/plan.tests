@@ -4,6 +4,7 @@ import ./airline { meltemi, nordlys }
 import ./aprons { Morning, Scramble, had, morning_of, stretches, two_meltemis }
 import ./holdup { holdup_on_stand }
 import ./jobs { needs }
+import ./reports { reports_of }
 
 test "a flight that isn't in yet is forecast to wait for the bus" {
   var morning = two_meltemis()
@@ -89,7 +90,7 @@ test "the bus isn't kept for the flight that's due out first" {
   expect morning.departures() == [43, 58]
   expect morning.report(1) == ["No bus free 3 MT 2 had the bus."]
   expect morning.report(2) == ["No bus free 3 MT 1 had the bus."]
-  expect pardons(morning.shift.flights_with_waits()[0]).count(it => it.job == :cleaning)
+  expect pardons(reports_of(morning.shift)[0]).count(it => it.job == :cleaning)
     == Int(cleaned == 24)
 }
 

@@ -1,5 +1,5 @@
-import ./blame { divide_delay }
 import ./flight { Slot }
+import ./reports { reports_of }
 import ./samples { Step, shares, take_step }
 
 test "the stand-in gets every flight away without using equipment that isn't there" {
@@ -11,7 +11,7 @@ test "the stand-in gets every flight away without using equipment that isn't the
   }
 
   expect practice.is_over()
-  expect practice.shift.flights.map(flight => divide_delay(flight).values().sum())
+  expect reports_of(practice.shift).map(report => report.shares.values().sum())
     == [15, 16, 15, 15, 0]
 }
 

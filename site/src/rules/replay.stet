@@ -2,11 +2,11 @@
 import ./by_the_log {
   minutes_past_spare_time, planned_work_after, quickest_turn, waited_for, work_after,
 }
-import ./flight { Flight, Hold, Reason, minutes_held }
 import ./history { History, moving_on_stretches_nothing }
 import ./jobs { Job, needs }
 import ./ledger { Cause, Ledger }
 import ./log { Minute }
+import ./turn { ReportedHold, ReportedReason, Turn, minutes_held }
 
 part proofs/replay
 
@@ -37,11 +37,11 @@ spec fn Link.can_be_charged_for(self, cause: Cause) -> Bool {
   }
 }
 
-pub fn charge_chain(edit ledger: Ledger, flight: Flight, history: History) {
-  proved require history.is_true_of(flight) and is_fair(ledger, flight, history, [])
+pub fn charge_chain(edit ledger: Ledger, turn: Turn, history: History) {
+  proved require history.is_true_of(turn.log) and is_fair(ledger, turn, history, [])
   claim ledger.continues(old ledger) and ledger.has_reached(history.end(:closing))
   claim ledger.reached <= max(ledger.due, history.end(:closing))
-  claim is_fair(ledger, flight, history, Job.all)
+  claim is_fair(ledger, turn, history, Job.all)
   claim every cause: Cause {
     cause.is_on(history.chain()) or ledger.agrees_on(cause, old ledger)
   }
@@ -53,7 +53,7 @@ pub fn charge_chain(edit ledger: Ledger, flight: Flight, history: History) {
     ceiling: history.departure,
   }
 
-  put_back(edit ledger, edit replayed, flight, history, link)
+  put_back(edit ledger, edit replayed, turn, history, link)
 }
 
 // Puts back the slips of whatever held a job up, and then its own. If it was overtaken, those of
@@ -61,14 +61,14 @@ pub fn charge_chain(edit ledger: Ledger, flight: Flight, history: History) {
 fn put_back(
   edit ledger: Ledger,
   edit replayed: List<Job>,
-  flight: Flight,
+  turn: Turn,
   history: History,
   link: Link,
 ) {
-  proved require link.is_true_of(history) and is_fair(ledger, flight, history, replayed)
-  proved require history.is_true_of(flight) and link.is_bounded(flight, history)
+  proved require link.is_true_of(history) and is_fair(ledger, turn, history, replayed)
+  proved require history.is_true_of(turn.log) and link.is_bounded(turn, history)
   proved require history.chain().has(link.job)
-  claim ledger.continues(old ledger) and is_fair(ledger, flight, history, replayed)
+  claim ledger.continues(old ledger) and is_fair(ledger, turn, history, replayed)
   claim if history.chain().has(link.job) and history.chain().has(link.overtaken else link.job) {
     every cause: Cause {
       cause.is_on(history.chain()) or ledger.agrees_on(cause, old ledger)
@@ -83,19 +83,19 @@ fn put_back(
   spec is_first = link.overtaken is none
     and (old replayed).is_empty()
     and link.time_after == history.time_after(link.job)
-  claim if is_first { is_replayed_in_full(ledger, flight, history, link) }
+  claim if is_first { is_replayed_in_full(ledger, turn, history, link) }
   claim if link.overtaken is not none
       and not (old replayed).has(link.job)
-      and has_no_gap(old ledger, flight, history, link) {
-    is_replayed_in_full(ledger, flight, history, link)
+      and has_no_gap(old ledger, turn, history, link) {
+    is_replayed_in_full(ledger, turn, history, link)
   }
 
   job = link.job
   if history.need_behind_overtaker(job) is some(needed) {
     in_turn = Link { ..link, time_after: max(link.time_after, history.time_after_in_turn(job)) }
-    before = link_before(flight, history, in_turn, needed)
-    proof stays_bounded(flight, history, in_turn, before)
-    put_back(edit ledger, edit replayed, flight, history, before)
+    before = link_before(turn, history, in_turn, needed)
+    proof stays_bounded(turn, history, in_turn, before)
+    put_back(edit ledger, edit replayed, turn, history, before)
 
     // The overtaker ended later than all of those, so it's still to be charged.
     prove if is_first {
@@ -104,121 +104,121 @@ fn put_back(
   }
 
   if history.last_awaited(job) is some(earlier) {
-    before = link_before(flight, history, link, earlier)
-    proof stays_bounded(flight, history, link, before)
-    put_back(edit ledger, edit replayed, flight, history, before)
+    before = link_before(turn, history, link, earlier)
+    proof stays_bounded(turn, history, link, before)
+    put_back(edit ledger, edit replayed, turn, history, before)
   }
 
   prove (old replayed).has(job) or not replayed.has(job)
-  charge_once(edit ledger, edit replayed, flight, history, link)
+  charge_once(edit ledger, edit replayed, turn, history, link)
 }
 
 // A job can be on both branches of a fork, and is only charged on the first.
 fn charge_once(
   edit ledger: Ledger,
   edit replayed: List<Job>,
-  flight: Flight,
+  turn: Turn,
   history: History,
   link: Link,
 ) {
-  proved require link.is_true_of(history) and is_fair(ledger, flight, history, replayed)
-  proved require history.is_true_of(flight) and link.is_bounded(flight, history)
-  claim ledger.continues(old ledger) and is_fair(ledger, flight, history, replayed)
+  proved require link.is_true_of(history) and is_fair(ledger, turn, history, replayed)
+  proved require history.is_true_of(turn.log) and link.is_bounded(turn, history)
+  claim ledger.continues(old ledger) and is_fair(ledger, turn, history, replayed)
   claim every job in replayed { (old replayed).has(job) or job == link.job }
   claim every cause: Cause {
     link.can_be_charged_for(cause) or ledger.agrees_on(cause, old ledger)
   }
 
-  claim if not (old replayed).has(link.job) and has_no_gap(old ledger, flight, history, link) {
-    is_replayed_in_full(ledger, flight, history, link)
+  claim if not (old replayed).has(link.job) and has_no_gap(old ledger, turn, history, link) {
+    is_replayed_in_full(ledger, turn, history, link)
   }
 
   if replayed.has(link.job) { return }
   spec before = ledger
-  charge_job(edit ledger, flight, history, link)
-  proof stays_fair(before, ledger, flight, history, replayed, link)
+  charge_job(edit ledger, turn, history, link)
+  proof stays_fair(before, ledger, turn, history, replayed, link)
   replayed.push(link.job)
 }
 
-fn charge_job(edit ledger: Ledger, flight: Flight, history: History, link: Link) {
-  proved require link.is_true_of(history) and has_arrived(ledger, flight, history)
-  proved require history.is_true_of(flight) and link.is_bounded(flight, history)
+fn charge_job(edit ledger: Ledger, turn: Turn, history: History, link: Link) {
+  proved require link.is_true_of(history) and has_arrived(ledger, turn, history)
+  proved require history.is_true_of(turn.log) and link.is_bounded(turn, history)
   claim ledger.continues(old ledger)
   claim every cause: Cause {
     link.can_be_charged_for(cause) or ledger.agrees_on(cause, old ledger)
   }
 
-  claim if has_no_gap(old ledger, flight, history, link) {
-    is_replayed_in_full(ledger, flight, history, link)
+  claim if has_no_gap(old ledger, turn, history, link) {
+    is_replayed_in_full(ledger, turn, history, link)
   }
 
-  claim is_fair_step(old ledger, ledger, flight, history, link)
+  claim is_fair_step(old ledger, ledger, turn, history, link)
 
-  moved_back = without_gap(flight, history, link, ledger.reached)
-  moved = with_lead(flight, history, moved_back, ledger.reached)
+  moved_back = without_gap(turn, history, link, ledger.reached)
+  moved = with_lead(turn, history, moved_back, ledger.reached)
   spec job = link.job
   proof moving_on_stretches_nothing(history, job, moved.lead)
   prove moved.job == job and moved.overtaken == link.overtaken and link.overtaken != job
   prove if link.overtaken is none {
-    ledger.has_reached(replay_time(history, moved, waiting_since(flight, history, job)))
+    ledger.has_reached(replay_time(history, moved, waiting_since(turn, history, job)))
   }
 
-  charge_wait(edit ledger, flight, history, moved)
+  charge_wait(edit ledger, turn, history, moved)
   ledger.charge(:overrun(link.job), departure_if_ended(history, moved, history.end(link.job)))
   prove ledger.gain(:overrun(job), old ledger)
     <= max(0, history.end(job) - history.start(job) - history.rules.minutes.of(job))
   prove ledger.gain(:overrun(job), old ledger) <= max(
     0,
-    awaited_until(flight, history, job) - history.start(job) - history.rules.minutes.of(job),
+    awaited_until(turn, history, job) - history.start(job) - history.rules.minutes.of(job),
   )
   prove ledger.gain(:overrun(job), old ledger) + ledger.gain(:late_start(job), old ledger)
     <= ledger.reached - old ledger.reached
-  proof spare_time_is_not_charged(old ledger, ledger, flight, history, job)
-  prove if flight.has_holds_in_order(job) {
+  proof spare_time_is_not_charged(old ledger, ledger, turn, history, job)
+  prove if turn.has_holds_in_order(job) {
     ledger.gain(:late_start(job), old ledger) <= history.start(job) - history.free_at(job)
   }
 
   prove if link.overtaken is some(other) {
-    is_own_loss(flight, history, other, ledger.gain(:lost_turn(other), old ledger))
+    is_own_loss(turn, history, other, ledger.gain(:lost_turn(other), old ledger))
   }
 }
 
 // Past a fork, the replay may not have reached the time at which a wait began, as when a hold
 // cleared a job on the other branch. That gap isn't the waiting job's doing, so the link is moved
 // back to close it.
-fn without_gap(flight: Flight, history: History, link: Link, reached: Minute) -> Link {
+fn without_gap(turn: Turn, history: History, link: Link, reached: Minute) -> Link {
   job = link.job
   other = link.overtaken else {
     earlier = history.last_awaited(job) else return link
-    soonest_end = start_of_holds(flight, job, history.end(earlier)) + history.fair_length(job)
+    soonest_end = turn.start_of_holds(job, history.end(earlier)) + history.fair_length(job)
     gap = max(0, soonest_end + link.time_after - reached)
     return Link { ..link, time_after: link.time_after - gap, ceiling: link.ceiling - gap }
   }
 
-  time_after = min(link.time_after, reached - end_that_costs_nothing(flight, history, job, other))
-  ceiling = min(link.ceiling, start_of_holds(flight, other, history.end(job)) + time_after)
+  time_after = min(link.time_after, reached - end_that_costs_nothing(turn, history, job, other))
+  ceiling = min(link.ceiling, turn.start_of_holds(other, history.end(job)) + time_after)
   Link { ..link, time_after, ceiling }
 }
 
 // The latest that a job could end without keeping the one that it overtook waiting.
-fn end_that_costs_nothing(flight: Flight, history: History, job: Job, other: Job) -> Minute {
+fn end_that_costs_nothing(turn: Turn, history: History, job: Job, other: Job) -> Minute {
   needed = history.need_behind_overtaker(other)
-  ready = needed.map(it => start_of_holds(flight, other, history.end(it))) else history.arrival
+  ready = needed.map(it => turn.start_of_holds(other, history.end(it))) else history.arrival
   min(history.fair_end(job), ready)
 }
 
 // A job's slips are moved on no further than the replay has got, or than in the planned order.
-fn with_lead(flight: Flight, history: History, link: Link, reached: Minute) -> Link {
-  proved require history.is_true_of(flight)
+fn with_lead(turn: Turn, history: History, link: Link, reached: Minute) -> Link {
+  proved require history.is_true_of(turn.log)
   proved require if link.overtaken is some(other) { history.overtook(link.job, other) }
   claim result.lead == 0
-    or result.time_after + result.lead <= work_after(flight, history.standard, link.job)
+    or result.time_after + result.lead <= work_after(turn, history.standard, link.job)
 
   job = link.job
-  var soonest_end = waiting_since(flight, history, job) + history.fair_length(job)
+  var soonest_end = waiting_since(turn, history, job) + history.fair_length(job)
   var in_turn = history.time_after_as_planned(job)
   if link.overtaken is some(other) {
-    harmless = end_that_costs_nothing(flight, history, job, other)
+    harmless = end_that_costs_nothing(turn, history, job, other)
     soonest_end = if history.last_awaited(job) is none {
       harmless
     } else {
@@ -231,7 +231,7 @@ fn with_lead(flight: Flight, history: History, link: Link, reached: Minute) -> L
   Link { ..link, lead: max(0, min(reached - soonest_end, in_turn) - link.time_after) }
 }
 
-fn charge_wait(edit ledger: Ledger, flight: Flight, history: History, link: Link) {
+fn charge_wait(edit ledger: Ledger, turn: Turn, history: History, link: Link) {
   proved require link.overtaken != link.job
   claim ledger.continues(old ledger)
   claim ledger.reached == max(
@@ -247,23 +247,21 @@ fn charge_wait(edit ledger: Ledger, flight: Flight, history: History, link: Link
       or ledger.agrees_on(cause, old ledger)
   }
 
-  claim every reason: Reason {
+  claim every reason: ReportedReason {
     ledger.gain(:held(link.job, reason), old ledger)
-      <= held_while_waiting(flight, history, link.job, reason)
+      <= held_while_waiting(turn, history, link.job, reason)
   }
 
-  claim every reason: Reason {
+  claim every reason: ReportedReason {
     if link.overtaken is some(other) {
       ledger.gain(:held(other, reason), old ledger)
-        <= held_before_waiting(flight, history, other, reason)
+        <= held_before_waiting(turn, history, other, reason)
     }
   }
 
   spec is_caught_up = link.overtaken is none
-    and flight.has_holds_in_order(link.job)
-    and (old ledger).has_reached(
-      replay_time(history, link, waiting_since(flight, history, link.job))
-    )
+    and turn.has_holds_in_order(link.job)
+    and (old ledger).has_reached(replay_time(history, link, waiting_since(turn, history, link.job)))
   claim if is_caught_up {
     ledger.gain(:late_start(link.job), old ledger)
       <= history.start(link.job) - history.free_at(link.job)
@@ -271,13 +269,13 @@ fn charge_wait(edit ledger: Ledger, flight: Flight, history: History, link: Link
 
   proof moving_on_stretches_nothing(history, link.job, link.lead)
   job = link.job
-  var account = account_for_wait(flight, history, link, ledger.reached)
+  var account = account_for_wait(turn, history, link, ledger.reached)
   spec first = account
-  (from, start) = (holds_count_from(flight, history, link, ledger.reached), history.start(job))
-  spec since = waiting_since(flight, history, job)
+  (from, start) = (holds_count_from(turn, history, link, ledger.reached), history.start(job))
+  spec since = waiting_since(turn, history, job)
   spec started = replay_time(history, link, start)
   spec free_at = history.free_at(job)
-  for at, hold in flight.holds {
+  for at, hold in turn.holds {
     invariant ledger.continues(old ledger) and ledger.reached <= max(old ledger.reached, started)
     invariant every cause: Cause {
       ledger.gain(cause, old ledger) <= ledger.reached - old ledger.reached
@@ -290,22 +288,22 @@ fn charge_wait(edit ledger: Ledger, flight: Flight, history: History, link: Link
     }
 
     invariant account.cause == first.cause and account.only_excuses(link.overtaken)
-    invariant every reason: Reason {
+    invariant every reason: ReportedReason {
       if link.overtaken is some(other) {
         ledger.gain(:held(other, reason), old ledger)
           <= first.excused(:held(other, reason)) - account.excused(:held(other, reason))
       }
     }
 
-    invariant every reason: Reason {
+    invariant every reason: ReportedReason {
       ledger.gain(:held(job, reason), old ledger)
-        <= minutes_held(flight.holds[..at], job, reason, since, start)
+        <= minutes_held(turn.holds[..at], job, reason, since, start)
     }
 
     // The replay is past the end of each hold so far, which `holds_lead_up_to` relies on.
     invariant every done in 0..at {
-      if flight.holds[done].job == job and flight.holds[done].since < start {
-        ledger.has_reached(replay_time(history, link, min(flight.holds[done].until, start)))
+      if turn.holds[done].job == job and turn.holds[done].since < start {
+        ledger.has_reached(replay_time(history, link, min(turn.holds[done].until, start)))
       }
     }
 
@@ -318,7 +316,7 @@ fn charge_wait(edit ledger: Ledger, flight: Flight, history: History, link: Link
     prove if is_caught_up {
       ledger.has_reached(replay_time(history, link, min(hold.since, free_at)))
     } by {
-      holds_lead_up_to(ledger, flight, history, link, at, min(hold.since, free_at))
+      holds_lead_up_to(ledger, turn, history, link, at, min(hold.since, free_at))
     }
 
     account.charge(edit ledger, departure_if_started(history, link, max(hold.since, from)))
@@ -329,7 +327,7 @@ fn charge_wait(edit ledger: Ledger, flight: Flight, history: History, link: Link
   }
 
   prove if is_caught_up { ledger.has_reached(replay_time(history, link, free_at)) } by {
-    holds_lead_up_to(ledger, flight, history, link, flight.holds.size, free_at)
+    holds_lead_up_to(ledger, turn, history, link, turn.holds.size, free_at)
   }
 
   account.charge(edit ledger, departure_if_started(history, link, start))
@@ -385,26 +383,26 @@ spec fn WaitAccount.is_left_of(self, earlier: WaitAccount) -> Bool {
 // overtook. If that was on hold, the hold takes as many minutes as it lasted, less those that are
 // kept for that job's own wait. Each hold that had ended then takes what it would have cost, and so
 // does each later one that would have kept that job from starting in its turn.
-fn account_for_wait(flight: Flight, history: History, link: Link, reached: Minute) -> WaitAccount {
+fn account_for_wait(turn: Turn, history: History, link: Link, reached: Minute) -> WaitAccount {
   claim result.cause
     == if link.overtaken is some(other) { Cause.lost_turn(other) } else { :late_start(link.job) }
   claim result.only_excuses(link.overtaken)
-  claim every reason: Reason {
+  claim every reason: ReportedReason {
     if link.overtaken is some(other) {
-      result.excused(:held(other, reason)) <= held_before_waiting(flight, history, other, reason)
+      result.excused(:held(other, reason)) <= held_before_waiting(turn, history, other, reason)
     }
   }
 
   other = link.overtaken else return WaitAccount { cause: :late_start(link.job) }
-  (start, own_wait) = (history.start(link.job), waiting_since(flight, history, other))
-  still_on = flight.holds.find_last_where(it => it.job == other and it.since <= start <= it.until)
+  (start, own_wait) = (history.start(link.job), waiting_since(turn, history, other))
+  still_on = turn.holds.find_last_where(it => it.job == other and it.since <= start <= it.until)
   ready = history.free_in_turn(other)
-  released = end_of_holds(flight, other, ready)
+  released = turn.end_of_holds(other, ready)
   var account = WaitAccount { cause: :lost_turn(other) }
-  for at, hold in flight.holds {
-    invariant every reason: Reason {
+  for at, hold in turn.holds {
+    invariant every reason: ReportedReason {
       account.excused(:held(other, reason))
-        <= minutes_held(flight.holds[..at], other, reason, history.arrival, own_wait)
+        <= minutes_held(turn.holds[..at], other, reason, history.arrival, own_wait)
     }
 
     if hold.job != other { continue }
@@ -413,7 +411,7 @@ fn account_for_wait(flight: Flight, history: History, link: Link, reached: Minut
     if at == still_on {
       account.excuses.insert(0, Excuse { cause, minutes: lasted })
     } else if hold.until <= start or (ready < hold.until and hold.since < released) {
-      cost = cost_in_turn(flight, history, hold, link.job, reached)
+      cost = cost_in_turn(turn, history, hold, link.job, reached)
       account.excuses.push(Excuse { cause, minutes: min(lasted, cost) })
     }
   }
@@ -423,12 +421,18 @@ fn account_for_wait(flight: Flight, history: History, link: Link, reached: Minut
 
 // How much later the replay would leave if a job had started as its hold ended, and kept its turn.
 // Delay that a hold on the job `ahead` would have caused anyway isn't counted.
-fn cost_in_turn(flight: Flight, history: History, hold: Hold, ahead: Job, reached: Minute) -> Int {
+fn cost_in_turn(
+  turn: Turn,
+  history: History,
+  hold: ReportedHold,
+  ahead: Job,
+  reached: Minute,
+) -> Int {
   claim result >= 0
 
   end = hold.until + history.fair_length(hold.job)
   var released = history.arrival
-  for its in flight.holds {
+  for its in turn.holds {
     if its.job == ahead and its.since < history.start(ahead) and its.since <= max(end, released) {
       released = max(released, min(its.until, history.start(ahead)))
     }
@@ -440,9 +444,9 @@ fn cost_in_turn(flight: Flight, history: History, hold: Hold, ahead: Job, reache
 
 // Going ahead doesn't make a job's holds cost more. Before it was free to start, they only count
 // from where they would have in its turn.
-fn holds_count_from(flight: Flight, history: History, link: Link, reached: Minute) -> Minute {
+fn holds_count_from(turn: Turn, history: History, link: Link, reached: Minute) -> Minute {
   job = link.job
-  since = waiting_since(flight, history, job)
+  since = waiting_since(turn, history, job)
   if link.overtaken is none { return since }
 
   // If it was overtaken too, the job that did so has brought the replay into the new order already.
@@ -452,10 +456,10 @@ fn holds_count_from(flight: Flight, history: History, link: Link, reached: Minut
 }
 
 // When a job's own wait began. That's when it was free to start, or sooner if it was on hold then.
-pub fn waiting_since(flight: Flight, history: History, job: Job) -> Minute {
+pub fn waiting_since(turn: Turn, history: History, job: Job) -> Minute {
   claim history.arrival <= result <= history.free_at(job)
 
-  max(history.arrival, start_of_holds(flight, job, history.free_at(job)))
+  max(history.arrival, turn.start_of_holds(job, history.free_at(job)))
 }
 
 // When the replay leaves if a job starts at `start`, and nothing slips from then on.
@@ -470,9 +474,9 @@ fn departure_if_ended(history: History, link: Link, end: Minute) -> Minute {
   history.move_on(link.job, min(link.ceiling, end + link.time_after), link.lead)
 }
 
-fn link_before(flight: Flight, history: History, next: Link, job: Job) -> Link {
+fn link_before(turn: Turn, history: History, next: Link, job: Job) -> Link {
   claim result.job == job and result.ceiling <= next.ceiling
-  claim result.time_after >= history.time_after(job) and is_before(flight, history, next, result)
+  claim result.time_after >= history.time_after(job) and is_before(turn, history, next, result)
   claim if history.last_awaited(next.job) == job
       and history.end(next.job) + next.time_after <= history.end(:closing) {
     history.end(job) + result.time_after <= history.end(:closing)
@@ -488,7 +492,7 @@ fn link_before(flight: Flight, history: History, next: Link, job: Job) -> Link {
     result.time_after >= time_through(history, next.job)
       and result.ceiling >= min(
         next.ceiling,
-        start_of_holds(flight, next.job, history.end(job)) + time_through(history, next.job),
+        turn.start_of_holds(next.job, history.end(job)) + time_through(history, next.job),
       )
   }
 
@@ -500,7 +504,7 @@ fn link_before(flight: Flight, history: History, next: Link, job: Job) -> Link {
 
   // If the next job was on hold when this one ended, it hadn't been waiting for this one since
   // then.
-  held_since = start_of_holds(flight, next.job, history.end(job))
+  held_since = turn.start_of_holds(next.job, history.end(job))
   if held_since < history.end(job) {
     // If the next job went ahead of another, what that cost isn't this one's to bear either.
     cleared = min(departure_if_started(history, next, held_since), held_since + link.time_after)
@@ -508,33 +512,4 @@ fn link_before(flight: Flight, history: History, next: Link, job: Job) -> Link {
   }
 
   link
-}
-
-// The start of the unbroken run of holds that a job was on at `time`, or else that time itself.
-pub fn start_of_holds(flight: Flight, job: Job, time: Minute) -> Minute {
-  claim result <= time and (result == time or flight.holds.any(hold => hold.job == job))
-  claim every hold in flight.holds {
-    if hold.job == job and hold.since < time <= hold.until { result <= hold.since }
-  }
-
-  claim every minute: Minute {
-    if result < minute <= time { flight.was_on_hold(job, minute, minute) }
-  }
-
-  var since = time
-  for hold in reverse flight.holds {
-    if hold.job == job and hold.since < since <= hold.until { since = hold.since }
-  }
-
-  since
-}
-
-// The end of the unbroken run of holds that kept a job from starting at `time`, or else that time.
-pub fn end_of_holds(flight: Flight, job: Job, time: Minute) -> Minute {
-  var until = time
-  for hold in flight.holds {
-    if hold.job == job and hold.since <= until < hold.until { until = hold.until }
-  }
-
-  until
 }

@@ -1,12 +1,13 @@
 // Flights for the tests of the rules. Each is due in at minute 0.
 import ./advice { take_slot }
 import ./airline { Rules, meltemi }
-import ./blame { divide_delay }
 import ./flight { Flight, Hold, Reason, Slot }
 import ./forecast { Forecast }
 import ./jobs { Job, needs }
 import ./ledger { Cause }
 import ./log { Log, Minute, Span, Times }
+import ./reports { Report }
+import ./shift { Shift }
 import ./standard_turn { standard_turn }
 
 // A start and an end for stairs, unloading, bags off, cleaning, fueling, bags on, boarding and
@@ -145,9 +146,14 @@ pub fn was_held(
   flight
 }
 
+// The report of a flight that had the apron to itself.
+pub fn report_of(flight: Flight) -> Report { Report.of(Shift {}, flight) else panic("it has left") }
+
+pub fn blame_of(flight: Flight) -> Map<Cause, Int> { report_of(flight).shares }
+
 // Each cause of a flight's delay with its minutes, in order.
 pub fn shares(flight: Flight) -> List<(Cause, Int)> {
-  divide_delay(flight).map((cause, minutes) => (cause, minutes))
+  blame_of(flight).map((cause, minutes) => (cause, minutes))
 }
 
 // A flight that has left, with just the ticks that it had at `now`.

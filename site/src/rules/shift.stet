@@ -4,7 +4,7 @@ import ./advice { prompts }
 import ./airline { Rules, after_edit, hopper, meltemi, nordlys }
 import ./days { minutes_a_day }
 import ./equipment { EarlierStock, Equipment, PerEquipment, Stock, Use, has_now, uses_of }
-import ./flight { Flight, Reason, Refusal }
+import ./flight { Flight, Refusal }
 import ./forecast { Forecast }
 import ./jobs { Job }
 import ./log { Log, Minute }
@@ -264,13 +264,4 @@ pub fn Shift.traffic(self, flight: Flight) -> Traffic {
     stock: @stock(),
     earlier_stock: @earlier_stock,
   }
-}
-
-pub fn Shift.flights_with_waits(self) -> List<Flight> {
-  @flights.map(flight => @traffic(flight).with_waits(flight))
-}
-
-pub fn Shift.say_why(edit self, id: Int, job: Job, reason: Reason, since: Minute) {
-  waits = @traffic(@flight(id)).waits(@flight(id))
-  @flight(id).say_why(job, reason, since, waits: waits)
 }

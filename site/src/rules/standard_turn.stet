@@ -17,8 +17,8 @@ pub fn standard_turn(rules: Rules, needs_fuel: Bool = true) -> Forecast {
 }
 
 // The one that a flight's delay is measured against.
-pub fn standard_turn_of(flight: Flight) -> Forecast {
-  standard_turn(flight.rules(), needs_fuel: flight.needs_fuel())
+pub fn standard_turn_of(log: Log) -> Forecast {
+  standard_turn(log.rules, needs_fuel: log.needs_fuel())
 }
 
 // Each job takes its planned time, keeps the rules, and starts at once or as one that it waits for

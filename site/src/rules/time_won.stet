@@ -3,36 +3,36 @@
 // The replay leaves sooner for a job's going ahead, which by itself lets off the earliest causes.
 // So it's told which of its minutes were won on holds. It has those in the turn from the start,
 // and passes over them when it comes to the holds.
-import ./flight { Flight, Hold }
 import ./history { History }
 import ./jobs { Job, needs }
 import ./log { Minute, Span }
-import ./replay { end_of_holds, start_of_holds, waiting_since }
+import ./replay { waiting_since }
+import ./turn { ReportedHold, Turn }
 
 // The part of a hold that the replay can charge, and the minutes through which that keeps the
 // replay from leaving. There may be none.
 data Cost { job: Job, part: Span, from: Minute, until: Minute }
 
-pub fn with_time_won(flight: Flight, take history: History) -> History {
-  proved require history.is_true_of(flight)
-  claim result.is_true_of(flight)
+pub fn with_time_won(turn: Turn, take history: History) -> History {
+  proved require history.is_true_of(turn.log)
+  claim result.is_true_of(turn.log)
 
-  holds = flight.holds.filter(hold => Job.all.any(job => wins_time_on(history, job, hold)))
+  holds = turn.holds.filter(hold => Job.all.any(job => wins_time_on(history, job, hold)))
   if holds.is_empty() { return history }
   aheads = Job.all.filter(job => holds.any(hold => wins_time_on(history, job, hold)))
-  var minutes = List<(Minute, Job)>(), turn = history.fair_turn()
+  var minutes = List<(Minute, Job)>(), turn_length = history.fair_turn()
 
   // The minutes that a job spent on hold behind an overtaker are time that it won, too.
-  for hold in flight.holds {
-    history.leave_out_of_wait(hold.job, cost_of(flight, history, hold).part)
+  for hold in turn.holds {
+    history.leave_out_of_wait(hold.job, cost_of(turn, history, hold).part)
   }
 
   // The turn if those hadn't gone ahead. What others won, with no hold, stays won.
   as_done = history.fair_turn()
   in_turn =
     as_done + history.turn_as_planned() - max(as_done, history.turn_as_planned(ahead: aheads))
-  late_from = max(flight.due_out, history.arrival + in_turn)
-  costs = holds.map(hold => cost_of(flight, history, hold))
+  late_from = max(turn.due_out, history.arrival + in_turn)
+  costs = holds.map(hold => cost_of(turn, history, hold))
 
   // The cabin, the bags and the fuel are seen to side by side, so each line has its own account.
   for first in Job.all {
@@ -54,14 +54,14 @@ pub fn with_time_won(flight: Flight, take history: History) -> History {
     }
 
     // The rest shortens the turn. So does a gain on another line, as far as the holds allow it.
-    turn = max(turn, min(in_turn - won, held_until - history.arrival) + taken)
+    turn_length = max(turn_length, min(in_turn - won, held_until - history.arrival) + taken)
   }
 
-  history.with_won(minutes, turn)
+  history.with_won(minutes, turn_length)
 }
 
 // Whether a job was running during a hold on one that it overtook, or on one which that needs.
-fn wins_time_on(history: History, ahead: Job, hold: Hold) -> Bool {
+fn wins_time_on(history: History, ahead: Job, hold: ReportedHold) -> Bool {
   until = min(hold.until, history.start(hold.job))
   max(hold.since, history.start(ahead)) < min(until, history.end(ahead))
     and Job.all.any(
@@ -82,13 +82,13 @@ fn won_after(history: History, aheads: [Job], job: Job) -> Size {
   min(won, won_after(history, aheads, earlier))
 }
 
-fn cost_of(flight: Flight, history: History, hold: Hold) -> Cost {
+fn cost_of(turn: Turn, history: History, hold: ReportedHold) -> Cost {
   claim result.until <= history.end(:closing)
 
   (job, length) = (hold.job, history.fair_length(hold.job))
-  (own_wait, to_go) = (waiting_since(flight, history, job), length + history.time_after(job))
+  (own_wait, to_go) = (waiting_since(turn, history, job), length + history.time_after(job))
   if hold.until <= own_wait and history.overtaker(job) is some(ahead) {
-    return cost_behind(flight, history, hold, ahead, to_go)
+    return cost_behind(turn, history, hold, ahead, to_go)
   }
 
   end = min(hold.until, min(history.start(job), history.end(job) - length))
@@ -97,13 +97,13 @@ fn cost_of(flight: Flight, history: History, hold: Hold) -> Cost {
 }
 
 // The same for a hold that was over while the job that went `ahead` was still in the way.
-fn cost_behind(flight: Flight, history: History, hold: Hold, ahead: Job, to_go: Int) -> Cost {
+fn cost_behind(turn: Turn, history: History, hold: ReportedHold, ahead: Job, to_go: Int) -> Cost {
   job = hold.job
   needed = history.need_behind_overtaker(job)
   ready = needed.map(it => history.end(it)) else history.free_in_turn(job)
-  behind_until = min(history.fair_end(ahead), waiting_since(flight, history, job))
-  released = min(behind_until, end_of_holds(flight, job, max(ready, history.start(ahead))))
-  start = max(hold.since, start_of_holds(flight, job, ready))
+  behind_until = min(history.fair_end(ahead), waiting_since(turn, history, job))
+  released = min(behind_until, turn.end_of_holds(job, max(ready, history.start(ahead))))
+  start = max(hold.since, turn.start_of_holds(job, ready))
   end = min(max(hold.until, ready), released)
   still_behind = behind_until - released
   Cost {

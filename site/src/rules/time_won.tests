@@ -1,6 +1,5 @@
 import ./airline { Rules, hopper, meltemi, nordlys }
 import ./aprons { Morning, morning_of }
-import ./blame { divide_delay }
 import ./equipment { Stock }
 import ./flight { Flight, Hold, Reason }
 import ./jobs { Job, needs }
@@ -8,7 +7,8 @@ import ./ledger { Cause }
 import ./log { Minute }
 import ./plain_split { plain_split, tally }
 import ./samples {
-  AnyTurn, Few, Spans, departed, order_with, past_hold, planned_order, play_out, shares, times_of,
+  AnyTurn, Few, Spans, blame_of, departed, order_with, past_hold, planned_order, play_out, shares,
+  times_of,
 }
 import ./standard_turn { standard_turn }
 
@@ -107,35 +107,43 @@ fn ten_late(
 
 test "a hold that was over before fueling started keeps its minutes" {
   spans = [(20, 23), (23, 31), (0, 14), (31, 39), (5, 15), (14, 30), (39, 57), (57, 60)]
-  expect ten_late(spans, [(:stairs, :breakdown, 0, 5), (:stairs, :no_stairs, 5, 20)])
-    == [(:late_arrival, 10), (:held(:stairs, :breakdown), 5), (:held(:stairs, :no_stairs), 5)]
+  expect ten_late(spans, [(:stairs, :breakdown, 0, 5), (:stairs, :no_stairs, 5, 20)]) == [
+    (:late_arrival, 10), (:held(:stairs, :listed(:breakdown)), 5),
+    (:held(:stairs, :listed(:no_stairs)), 5),
+  ]
 
   later = [(0, 3), (25, 33), (0, 14), (33, 41), (5, 15), (14, 30), (41, 59), (59, 62)]
-  expect ten_late(later, [(:unloading, :breakdown, 3, 5), (:unloading, :no_bus, 5, 25)])
-    == [(:late_arrival, 10), (:held(:unloading, :breakdown), 2), (:held(:unloading, :no_bus), 10)]
+  expect ten_late(later, [(:unloading, :breakdown, 3, 5), (:unloading, :no_bus, 5, 25)]) == [
+    (:late_arrival, 10),
+    (:held(:unloading, :listed(:breakdown)), 2),
+    (:held(:unloading, :listed(:no_bus)), 10),
+  ]
 
   apart = [(0, 3), (25, 33), (0, 14), (33, 41), (6, 16), (14, 30), (41, 59), (59, 62)]
-  expect ten_late(apart, [(:unloading, :breakdown, 3, 5), (:unloading, :no_bus, 7, 25)])
-    == [(:late_arrival, 10), (:held(:unloading, :breakdown), 2), (:held(:unloading, :no_bus), 10)]
+  expect ten_late(apart, [(:unloading, :breakdown, 3, 5), (:unloading, :no_bus, 7, 25)]) == [
+    (:late_arrival, 10),
+    (:held(:unloading, :listed(:breakdown)), 2),
+    (:held(:unloading, :listed(:no_bus)), 10),
+  ]
 }
 
 test "no time is won on a hold that began once fueling had ended" {
   spans = [(0, 3), (25, 33), (0, 14), (33, 41), (0, 10), (14, 30), (41, 59), (59, 62)]
   expect ten_late(spans, [(:unloading, :no_bus, 10, 25)])
-    == [(:late_arrival, 7), (:held(:unloading, :no_bus), 15)]
+    == [(:late_arrival, 7), (:held(:unloading, :listed(:no_bus)), 15)]
 }
 
 test "a hold that began once fueling had ended doesn't lessen what an earlier one would have cost" {
   spans = [(10, 13), (30, 38), (0, 14), (38, 46), (0, 10), (14, 30), (46, 64), (64, 67)]
   since = each(11, 13)
   expect ten_late(spans, [(:stairs, :no_stairs, 0, 10), (:unloading, :no_bus, since, 30)])
-    == [(:late_arrival, 10), (:held(:unloading, :no_bus), 17)]
+    == [(:late_arrival, 10), (:held(:unloading, :listed(:no_bus)), 17)]
 }
 
 test "Nordlys's fueling overtakes cleaning too, so it wins time on a hold on that" {
   spans = [(0, 3), (10, 18), (0, 14), (30, 38), (0, 10), (14, 30), (38, 56), (56, 59)]
   expect ten_late(spans, [(:cleaning, :no_crew, 0, 30)])
-    == [(:late_arrival, 10), (:held(:cleaning, :no_crew), 9)]
+    == [(:late_arrival, 10), (:held(:cleaning, :listed(:no_crew)), 9)]
 }
 
 test "time is won on a hold that departure didn't wait for, so slow bags don't get the arrival's" {
@@ -151,15 +159,15 @@ test "fueling's own overrun is charged for what it held up, and no more" {
 
   held = [(0, 3), (25, 33), (0, 14), (33, 41), (0, 15), (14, 30), (41, 59), (59, 62)]
   expect ten_late(held, [(:unloading, :no_bus, 13, 25)])
-    == [(:late_arrival, 10), (:overrun(:fueling), 3), (:held(:unloading, :no_bus), 9)]
+    == [(:late_arrival, 10), (:overrun(:fueling), 3), (:held(:unloading, :listed(:no_bus)), 9)]
   expect ten_late(held, [(:unloading, :no_bus, 3, 25)])
-    == [(:late_arrival, 10), (:held(:unloading, :no_bus), 12)]
+    == [(:late_arrival, 10), (:held(:unloading, :listed(:no_bus)), 12)]
 }
 
 test "what a quick crew makes up goes to the earliest cause, even if time was won on a hold" {
   spans = [(20, 23), (23, 31), (0, 14), (31, 39), (0, 10), (14, 30), (39, 53), (53, 56)]
   expect ten_late(spans, [(:stairs, :no_stairs, 0, 20)])
-    == [(:late_arrival, 6), (:held(:stairs, :no_stairs), 10)]
+    == [(:late_arrival, 6), (:held(:stairs, :listed(:no_stairs)), 10)]
 }
 
 test "what a second job wins by going ahead with no hold goes to the earliest cause" {
@@ -167,7 +175,7 @@ test "what a second job wins by going ahead with no hold goes to the earliest ca
   apart = meltemi.apart + [(:bags_on, :cleaning), (:bags_on, :boarding)]
   spans = [(10, 13), (13, 20), (0, 12), (27, 39), (0, 10), (12, 27), (39, 54), (54, 57)]
   expect ten_late(spans, [(:stairs, :no_stairs, 0, 10)], rules: Rules { ..meltemi, apart })
-    == [(:late_arrival, 2), (:held(:stairs, :no_stairs), 10)]
+    == [(:late_arrival, 2), (:held(:stairs, :listed(:no_stairs)), 10)]
 }
 
 test "the late arrival keeps its minutes when the time is won beside the job that's on hold" {
@@ -175,7 +183,7 @@ test "the late arrival keeps its minutes when the time is won beside the job tha
   rules = Rules { ..nordlys, apart: nordlys.apart + [(:fueling, :bags_off)] }
   spans = [(0, 3), (10, 18), (25, 39), (18, 26), (0, 10), (39, 55), (26, 44), (55, 58)]
   expect ten_late(spans, [(:bags_off, :no_crew, 0, 25)], rules: rules)
-    == [(:late_arrival, 10), (:held(:bags_off, :no_crew), 8)]
+    == [(:late_arrival, 10), (:held(:bags_off, :listed(:no_crew)), 8)]
 }
 
 test "a hold is won back in full when more comes after the job that went ahead than after its own" {
@@ -273,11 +281,12 @@ test "each cause gets what it would in the planned order, less what's won, off t
     during = flight.holds.filter(hold => went_ahead_during(flight, :fueling, hold))
     var causes = plain_split(in_turn)
     for _ in 0..won {
-      first_held = causes.find_where(it => during.any(hold => it == :held(hold.job, hold.reason)))
+      first_held =
+        causes.find_where(it => during.any(hold => it == :held(hold.job, :listed(hold.reason))))
       _ = causes.remove(first_held else 0)
     }
 
-    expect divide_delay(flight) == Map.of(tally(causes), share => share)
+    expect blame_of(flight) == Map.of(tally(causes), share => share)
   }
 }
 
@@ -319,8 +328,8 @@ test "by any rules, going ahead during a hold never moves inherited minutes to t
 
       // What another job wins at some other time can still go to the earliest causes.
       during = flight.holds.filter(hold => aheads.all(it => went_ahead_during(flight, it, hold)))
-      blamed = divide_delay(flight)
-      if not during.any(hold => blamed.has(:held(hold.job, hold.reason))) { continue }
+      blamed = blame_of(flight)
+      if not during.any(hold => blamed.has(:held(hold.job, :listed(hold.reason)))) { continue }
       tight = max(0, standard_turn(rules).ready - flight.due_out)
       late = max(0, turn.arrival + standard_turn(rules).ready - flight.due_out) - tight
       expect (blamed.get(:tight_schedule) else 0, blamed.get(:late_arrival) else 0) == (tight, late)

@@ -1,10 +1,9 @@
-// What the other flights had during one flight's turn, and the holds that this counts as.
+// What the other flights had during one flight's turn, and the waits that this meant for it.
 import ./equipment { EarlierStock, Equipment, PerEquipment, Stock, Use, equipment_for }
-import ./flight { Flight, Hold, Reason, hold_for_minute, is_held }
 import ./history { History }
 import ./jobs { Job }
-import ./late_mark { waits_for_mark }
 import ./log { Minute }
+import ./turn { ReportedHold, ReportedReason, Turn, hold_for_minute, is_held }
 
 pub data Traffic {
   uses: List<Use> = [],
@@ -21,60 +20,44 @@ fn Traffic.has_all(self, equipment: Equipment, minute: Minute) -> Bool {
   @uses.count(use => use.covers(equipment, minute)) >= @stock_at(equipment, minute)
 }
 
-// The flight as its report sees it, with a hold for each wait for equipment or for "No fuel
-// needed". That's never saved, since it changes with the ticks.
-pub fn Traffic.with_waits(self, take flight: Flight) -> Flight {
-  claim result == Flight { ..old flight, holds: result.holds }
-  claim every hold in old flight.holds { result.holds.has((old flight).reported_hold(hold)) }
-
-  // So the report can't charge the fuel truck for a flight that needs no fuel.
-  claim result.needs_fuel() or every hold in result.holds { hold.reason != :no_truck }
-
-  if not flight.needs_fuel() {
-    flight.holds = flight.holds.map(hold => flight.reported_hold(hold))
+// A job's waits for equipment, outside the holds that were entered.
+pub fn Traffic.waits_of(self, turn: Turn, job: Job) -> List<ReportedHold> {
+  claim every hold in result {
+    hold.job == job
+      and equipment_for(job) is some(equipment)
+      and hold.reason == :listed(equipment.lack)
   }
-
-  flight.add_holds(@waits(flight))
-  flight
-}
-
-pub fn Traffic.waits(self, flight: Flight) -> List<Hold> {
-  waits = Job.all.flat_map(job => @waits_of(flight, job))
-  holds = flight.holds + waits
-  waits + Job.all.flat_map(job => waits_for_mark(flight, job, holds))
-}
-
-fn Traffic.waits_of(self, flight: Flight, job: Job) -> List<Hold> {
-  claim every hold in result { hold.job == job and equipment_for(job)?.lack == hold.reason }
 
   // They have just the minutes before its start in which others had it all, and it wasn't on hold.
   claim every minute: Minute {
     is_held(result, job, minute)
       == (equipment_for(job) is some(equipment)
-        and flight.arrival() is some(arrival)
-        and flight.progress(job).start() is some(start)
+        and turn.arrival() is some(arrival)
+        and turn.progress(job).start() is some(start)
         and arrival <= minute < start
         and @has_all(equipment, minute)
-        and not is_held(flight.holds, job, minute))
+        and not is_held(turn.holds, job, minute))
   }
 
   (some(equipment), some(arrival), some(start)) =
-    (equipment_for(job), flight.arrival(), flight.progress(job).start()) else return []
-  var waits = List<Hold>()
+    (equipment_for(job), turn.arrival(), turn.progress(job).start()) else return []
+  var waits = List<ReportedHold>()
   for minute in arrival..start {
     invariant every hold in waits {
-      hold.job == job and hold.reason == equipment.lack and hold.since < hold.until <= minute
+      hold.job == job
+        and hold.reason == :listed(equipment.lack)
+        and hold.since < hold.until <= minute
     }
 
     invariant every other: Minute {
       is_held(waits, job, other)
         == (arrival <= other < minute
           and @has_all(equipment, other)
-          and not is_held(flight.holds, job, other))
+          and not is_held(turn.holds, job, other))
     }
 
-    if not @has_all(equipment, minute) or is_held(flight.holds, job, minute) { continue }
-    hold_for_minute(edit waits, job, equipment.lack, minute)
+    if not @has_all(equipment, minute) or is_held(turn.holds, job, minute) { continue }
+    hold_for_minute(edit waits, job, :listed(equipment.lack), minute)
   }
 
   waits
@@ -84,15 +67,15 @@ fn Traffic.waits_of(self, flight: Flight, job: Job) -> List<Hold> {
 // when the job was ready for it, or from earlier if the charge covers more.
 pub fn Traffic.holders(
   self,
-  flight: Flight,
+  turn: Turn,
   history: History,
   job: Job,
-  reason: Reason,
+  reason: ReportedReason,
   minutes: Int,
 ) -> List<Text> {
   equipment = equipment_for(job) else return []
-  if reason != equipment.lack { return [] }
-  holds = flight.holds.filter(hold => hold.reason == reason)
+  if reason != :listed(equipment.lack) { return [] }
+  holds = turn.holds.filter(hold => hold.reason == reason)
   ready = history.need_behind_overtaker(job).map(it => history.end(it)) else history.free_at(job)
   var waited = List<Minute>()
   for minute in reverse history.arrival..history.start(job) {

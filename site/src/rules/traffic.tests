@@ -1,15 +1,17 @@
 import ../findings { findings, pardons, title_of }
-import ./aprons { had }
+import ./aprons { had, report_in }
 import ./clock { WallClock }
 import ./equipment { Stock }
 import ./log { Times }
+import ./reports { reports_of, say_why }
 import ./samples { AnyTurn, Few, Snags, Spans, by_the_book, departed, inbound, past_hold }
 import ./shift { Shift }
+import ./flight
 
 // Adds a flight that has left, and was due to turn in 40 minutes. Minute 0 is 10:00.
 fn Shift.add_departed(edit self, due_in: Minute, spans: Spans) {
   flight = departed(due_in, spans, spans[7].1, due_out: due_in + 40)
-  @flights.push(Flight { ..flight, id: @next_id, number: "MT {@next_id}", due_in })
+  @flights.push(flight.Flight { ..flight, id: @next_id, number: "MT {@next_id}", due_in })
   @next_id += 1
 }
 
@@ -26,8 +28,7 @@ fn behind_boarding(start: Minute) -> Shift {
 }
 
 fn Shift.report(self, id: Int) -> List<Text> {
-  traffic = @traffic(@flight(id))
-  findings(traffic.with_waits(@flight(id)), WallClock { offset: 600 }, traffic: traffic)
+  findings(report_in(self, id), WallClock { offset: 600 })
     .map(it => "{it.minutes} {title_of(it.cause)}. {it.detail}")
 }
 
@@ -54,9 +55,9 @@ test "correcting one flight's ticks changes another's report" {
 
 test "a hold that was entered keeps its minutes, and Say why only takes those that have none" {
   var shift = behind_boarding(40)
-  shift.flight(2).add_holds([past_hold(:unloading, :breakdown, 25, 29)])
+  shift.flight(2).holds.push(past_hold(:unloading, :breakdown, 25, 29))
 
-  shift.say_why(2, :unloading, :no_crew, 30)
+  say_why(edit shift, 2, :unloading, :no_crew, 30)
   expect shift.report(2) == [
     "10 No bus free. Unloading had to wait, and started at 10:40. MT 1 had the bus.",
     "4 Equipment fault. Unloading had to wait, and started at 10:40.",
@@ -105,7 +106,7 @@ test "an overrun is cleared if the bus was out anyway, even until the very minut
 
   expect shift.report(1)
     == ["3 No bus free. Boarding had to wait, and started at 10:25. MT 2 had the bus."]
-  expect pardons(shift.flights_with_waits()[0]).map(it => it.job) == [:cleaning]
+  expect pardons(reports_of(shift)[0]).map(it => it.job) == [:cleaning]
 }
 
 test "a change of stock only counts from the minute that it's made" {
@@ -124,7 +125,7 @@ test "removing flights that have left, and changing the stock afterward, changes
 ) {
   var shift = Shift {}
   for id, turn in turns {
-    shift.flights.push(Flight { ..turn.flight(), id, number: "MT {id}" })
+    shift.flights.push(flight.Flight { ..turn.flight(), id, number: "MT {id}" })
   }
 
   before = shift.report(2)
@@ -148,7 +149,7 @@ test "what removed flights had is forgotten once the board has moved on by a day
   var shift = behind_boarding(37)
   shift.remove([1, 2])
   expect shift.removed_uses.size == 6
-  shift.flights.push(Flight { ..inbound(), due_in: 2000 })
+  shift.flights.push(flight.Flight { ..inbound(), due_in: 2000 })
   shift.remove([1])
   expect shift.removed_uses.is_empty()
 }
@@ -159,16 +160,18 @@ test "each minute before a start has the entered reason, or else the lack if oth
   stock: (Few, Few),
 ) {
   var shift = Shift { stairs: 1 + stock.0 % 2, buses: 1 + stock.1 % 2 }
-  for id, turn in turns { shift.flights.push(Flight { ..turn.flight(), id }) }
+  for id, turn in turns { shift.flights.push(flight.Flight { ..turn.flight(), id }) }
   shift.flights[0] = snags.added_to(shift.flights[0])
-  (flight, reported) = (shift.flights[0], shift.flights_with_waits()[0])
+  (flight, reported) = (shift.flights[0], reports_of(shift)[0].turn)
   for job in Job.all {
     :done(start, _) = flight.progress(job) else panic("it has left")
     for minute in turns[0].arrival..start {
-      var reasons = reasons_at(flight, job, minute)
+      var reasons = flight.holds
+        .filter(it => it.job == job and it.since <= minute < it.until)
+        .map(it => ReportedReason.listed(it.reason))
       if reasons.is_empty() and equipment_for(job) is some(equipment) {
         out = shift.flights[1..].count(other => had(other, equipment, minute))
-        if out >= shift.stock().of(equipment) { reasons.push(equipment.lack) }
+        if out >= shift.stock().of(equipment) { reasons.push(:listed(equipment.lack)) }
       }
 
       expect reasons_at(reported, job, minute) == reasons
@@ -179,6 +182,6 @@ test "each minute before a start has the entered reason, or else the lack if oth
   }
 }
 
-fn reasons_at(flight: Flight, job: Job, minute: Minute) -> List<Reason> {
-  flight.holds.filter(it => it.job == job and it.since <= minute < it.until).map(it => it.reason)
+fn reasons_at(turn: Turn, job: Job, minute: Minute) -> List<ReportedReason> {
+  turn.holds.filter(it => it.job == job and it.since <= minute < it.until).map(it => it.reason)
 }

@@ -6,15 +6,19 @@ import ../forms/form
 import ../rules/advice { Prompt, call_time, can_start, prompts }
 import ../rules/flight { Flight }
 import ../rules/forecast { Forecast }
-import ../rules/holdup { holdup_on_stand }
+import ../rules/holdup { critical_path, holdup_on_stand }
 import ../rules/jobs { Job }
 import ../rules/log { Minute }
+import ../rules/reports { Report }
 import ./tick_button { TickButton }
-import ./timeline { Axis, JobTrack, Legend, MilestoneTrack, Scale, key_jobs }
+import ./timeline { Axis, JobTrack, Legend, MilestoneTrack, Scale }
 
-pub view Checklist(flight: Flight, forecast: Forecast) {
+pub view Checklist(flight: Flight, forecast: Forecast, report: Report?) {
   live shown = prompts(flight, forecast)
   live scale = Scale(flight, forecast)
+
+  // The jobs that departure did wait for, or is waiting for.
+  live key_jobs = report?.drawn_chain() else critical_path(forecast, flight)
 
   <section class="panel checklist" aria-label="Checklist">
     <div class="line titles" aria-hidden="true">
@@ -45,6 +49,7 @@ pub view Checklist(flight: Flight, forecast: Forecast) {
           forecast={forecast}
           job={job}
           is_prompted={@shown.has(Prompt { move: :start, job })}
+          is_key={@key_jobs.has(job)}
         />
       }
       <li class="line milestone">
@@ -70,7 +75,7 @@ pub view Checklist(flight: Flight, forecast: Forecast) {
 }
 
 // Start and End have a column each, so that pressing one twice never presses the other.
-view JobRow(flight: Flight, forecast: Forecast, job: Job, is_prompted: Bool) {
+view JobRow(flight: Flight, forecast: Forecast, job: Job, is_prompted: Bool, is_key: Bool) {
   live span = forecast.spans.of(job)
   live progress = flight.progress(job)
 
@@ -111,7 +116,7 @@ view JobRow(flight: Flight, forecast: Forecast, job: Job, is_prompted: Bool) {
       forecast={forecast}
       scale={Scale(flight, forecast)}
       job={job}
-      is_key={key_jobs(flight, forecast).has(job)}
+      is_key={is_key}
     />
     if @progress.is_unfinished()
         or (@progress is :not_needed and flight.progress(:closing) is :waiting) {

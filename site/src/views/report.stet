@@ -4,23 +4,22 @@ import widgets/toasts
 import ../desk
 import ../findings { family_of, findings, pardons, report_text, title_of, verdict }
 import ../forms/form
-import ../rules/flight { Flight }
-import ../rules/traffic { Traffic }
+import ../rules/reports { Report }
 import ../wording { lower }
 
-pub view Report(flight: Flight, traffic: Traffic) {
-  live found = findings(flight, desk.clock, traffic: traffic)
+pub view Causes(report: Report) {
+  live found = findings(report, desk.clock)
 
   action copy_report() {
     skip if running
 
-    is_copied = await Clipboard.write(report_text(flight, desk.clock, traffic: traffic))
+    is_copied = await Clipboard.write(report_text(report, desk.clock))
     toasts.show(if is_copied { "The report is copied." } else { "This browser wouldn't copy it." })
   }
 
   <section class="panel report">
     <header>
-      <h3>{verdict(flight)}</h3>
+      <h3>{verdict(report.flight)}</h3>
       <button class="ghost small" on.click={copy_report()}>
         <Icon name={icons.copy_icon}/>"Copy report"
       </button>
@@ -59,8 +58,8 @@ pub view Report(flight: Flight, traffic: Traffic) {
   </section>
 }
 
-pub view Pardons(flight: Flight) {
-  live cleared = pardons(flight)
+pub view Pardons(report: Report) {
+  live cleared = pardons(report)
 
   if @cleared.is_empty() { return }
   <section class="panel pardons">

@@ -4,25 +4,27 @@ import extra/data_table
 import ../day { Total, total_delay, totals }
 import ../desk
 import ../rules/flight { Flight }
+import ../rules/reports { Report, reports_of }
 
 data Departure { id: Int, number: Text, due: Text, left: Text, delay: Int, main_cause: Text }
 Departure is fields.Fields
 
-fn departure_of(flight: Flight) -> Departure? {
+fn departure_of(report: Report) -> Departure {
+  flight = report.flight
   Departure {
     id: flight.id,
     number: flight.number,
     due: desk.clock.show(flight.due_out),
-    left: desk.clock.show(try flight.departure()),
+    left: desk.clock.show(report.history.departure),
     delay: flight.delay(),
-    main_cause: totals([flight]).first()?.title else "None",
+    main_cause: totals([report]).first()?.title else "None",
   }
 }
 
 pub view Summary() {
-  live flights = desk.shift.flights_with_waits()
-  live departures = @flights.filter_map(flight => departure_of(flight))
-  live causes = totals(@flights)
+  live reports = reports_of(desk.shift)
+  live departures = @reports.map(report => departure_of(report))
+  live causes = totals(@reports)
 
   if @departures.is_empty() {
     <p class="panel empty">"Nothing has left yet. Each departure's delay will be added up here."</p>

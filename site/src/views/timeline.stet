@@ -3,9 +3,6 @@ import ../desk
 import ../rules/advice { call_time }
 import ../rules/flight { Flight }
 import ../rules/forecast { Forecast }
-import ../rules/harmless { without_harmless_overruns }
-import ../rules/history { History }
-import ../rules/holdup { critical_path }
 import ../rules/jobs { Job }
 import ../rules/log { Minute }
 
@@ -53,11 +50,6 @@ fn bars(flight: Flight, forecast: Forecast, job: Job) -> List<Bar> {
   ]
 
   all.filter(bar => bar.from < bar.to)
-}
-
-// The jobs that departure is waiting for, or did wait for.
-pub fn key_jobs(flight: Flight, forecast: Forecast) -> List<Job> {
-  History.of(without_harmless_overruns(flight))?.chain() else critical_path(forecast, flight)
 }
 
 pub view Axis(scale: Scale) {
