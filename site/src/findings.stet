@@ -4,6 +4,7 @@ import ./rules/equipment { equipment_for }
 import ./rules/flight { Flight, delay_of }
 import ./rules/jobs { Job }
 import ./rules/ledger { Cause }
+import ./rules/pace { Pace, never_held_behind }
 import ./rules/reports { Report }
 import ./rules/standard_turn { standard_turn_of }
 
@@ -147,7 +148,8 @@ pub fn pardons(report: Report) -> List<Pardon> {
   // An overrun that would be charged but for a hold or the slot had no time to spare. Nor had one
   // that ended too late, and only cost nothing because an earlier slip had cost as much.
   otherwise = report.shares_with_no_holds_or_slot()
-  soonest = max(report.turn.due_out, history.arrival + history.fair_turn())
+  pace = Pace(history, never_held_behind)
+  soonest = max(report.turn.due_out, history.arrival + pace.length)
   var cleared = List<Pardon>()
   for at, job in Job.all {
     invariant every done: Job {
@@ -157,7 +159,7 @@ pub fn pardons(report: Report) -> List<Pardon> {
     }
 
     if report.turn.overrun(job) == 0 or shares.has(:overrun(job)) { continue }
-    is_in_time = history.end(job) + history.time_after(job) <= soonest
+    is_in_time = history.end(job) + pace.time_after(job) <= soonest
     why = if chain.has(job) and is_in_time and not otherwise.has(:overrun(job)) {
       "There was time to spare."
     } else {

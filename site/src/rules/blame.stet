@@ -17,10 +17,7 @@ import ./jobs { Job, PerJob, needs }
 import ./ledger { Cause, Ledger, is_within, minutes_within }
 import ./log { Minute, Span }
 import ./standard_turn { standard_turn_of }
-import ./time_won { with_time_won }
-import ./replay {
-  awaited_until, charge_chain, fair_in_the_end, is_fair, is_within_slips, starts_fair,
-}
+import ./replay { Replay }
 import ./turn { ReportedReason, Turn }
 
 part proofs/blame
@@ -137,10 +134,11 @@ pub fn divide_turn(turn: Turn) -> Map<Cause, Int> {
     }
   }
 
-  history = with_time_won(turn, History.of(turn.log) else return Map())
+  history = History.of(turn.log) else return Map()
+  replay = Replay(turn, history)
   var ledger = Ledger(turn.due_out, history.departure, slot_spans(turn, history.end(:closing)))
-  charge_inherited(edit ledger, turn, history)
-  charge_chain(edit ledger, turn, history)
+  charge_inherited(edit ledger, replay)
+  replay.charge_chain(edit ledger)
   prove ledger.reached == max(turn.due_out, history.end(:closing))
   prove ledger.charged(:late_push) == 0
   proof counts_delay_before(ledger, turn, history, history.end(:closing))
@@ -150,42 +148,42 @@ pub fn divide_turn(turn: Turn) -> Map<Cause, Int> {
   proof the_chain_held_things_up(turn, history)
   prove ledger.reached == max(turn.due_out, history.departure)
   prove ledger.charged(:slot) == slot_minutes_before(turn, turn.departure() else turn.due_out)
-  proof waits_are_true_to_the_log(closed, turn, history)
-  proof slips_held_things_up(closed, turn, history)
-  proof turns_were_really_lost(closed, turn, history)
+  proof waits_are_true_to_the_log(closed, replay)
+  proof slips_held_things_up(closed, replay)
+  proof turns_were_really_lost(closed, replay)
   prove every cause, _ in ledger.shares { cause.job() is none or cause.is_on(history.chain()) }
   ledger.shares
 }
 
 // Replays the turn with no slips, first from an arrival on time and then from the real one.
-fn charge_inherited(edit ledger: Ledger, turn: Turn, history: History) {
-  proved require history.is_true_of(turn.log) and is_ledger_of(ledger, turn, history)
+fn charge_inherited(edit ledger: Ledger, replay: Replay) {
+  proved require is_ledger_of(ledger, replay.turn, replay.history)
   proved require ledger.shares.is_empty() and ledger.reached == ledger.due
-  claim ledger.continues(old ledger) and is_fair(ledger, turn, history, [])
+  claim ledger.continues(old ledger) and replay.is_fair(ledger, [])
   claim every cause: Cause {
     cause is (:tight_schedule | :late_arrival | :slot) or ledger.charged(cause) == 0
   }
 
-  claim ledger.charged(:late_arrival) <= max(0, history.arrival - turn.due_in)
+  claim ledger.charged(:late_arrival) <= max(0, replay.history.arrival - replay.turn.due_in)
   claim is_delay_with_no_slips(
-    turn,
-    min(history.arrival, turn.due_in),
+    replay.turn,
+    min(replay.history.arrival, replay.turn.due_in),
     ledger.charged(:tight_schedule),
   )
   claim is_delay_with_no_slips(
-    turn,
-    history.arrival,
+    replay.turn,
+    replay.history.arrival,
     ledger.charged(:tight_schedule) + ledger.charged(:late_arrival),
   )
 
-  turn_length = history.fair_turn()
-  proof fair_turn_is_no_quicker(turn, history, turn_length)
+  (turn, history, length) = (replay.turn, replay.history, replay.length())
+  proof fair_turn_is_no_quicker(replay, length)
   on_time = min(history.arrival, turn.due_in)
-  ledger.charge(:tight_schedule, on_time + turn_length)
-  proof counts_delay_with_no_slips(ledger, turn, history, on_time, turn_length)
-  ledger.charge(:late_arrival, history.arrival + turn_length)
-  proof counts_delay_with_no_slips(ledger, turn, history, history.arrival, turn_length)
-  proof starts_fair(ledger, turn, history)
+  ledger.charge(:tight_schedule, on_time + length)
+  proof counts_delay_with_no_slips(ledger, turn, history, on_time, length)
+  ledger.charge(:late_arrival, history.arrival + length)
+  proof counts_delay_with_no_slips(ledger, turn, history, history.arrival, length)
+  proof replay.starts_fair(ledger)
 }
 
 // Each slot's minutes run up to it from when the aircraft was forecast to be ready, and stop at any

@@ -1,10 +1,9 @@
-// A finished turn, seen with hindsight: which job waited for which, and how fast it could have
-// gone.
+// A finished turn, seen with hindsight: which job waited for which.
 import ./airline { Rules }
-import ./by_the_log { planned_work_after }
 import ./jobs { Job, PerJob, job_count, needs }
 import ./log { Log, Minute, Span }
 import ./standard_turn { is_plan, standard_turn_of }
+import ./turn { Turn }
 
 pub type History {
   pub readonly rules: Rules,
@@ -15,14 +14,6 @@ pub type History {
 
   // The spans of the turn by the book, which show the order that was planned.
   pub readonly standard: PerJob<Span>,
-
-  // These are filled in by time_won.stet. For each job, there's how long it was on hold behind one
-  // that overtook it, and the minutes of the replay that were won on its holds or later ones.
-  held_behind: PerJob<Size> = PerJob([0; job_count]),
-  won: PerJob<List<Minute>> = PerJob([[], [], [], [], [], [], [], []]),
-
-  // The turn with those minutes in it.
-  turn_with_won: Int = 0,
 }
   claim every job: Job {
     @arrival <= @spans.of(job).start <= @spans.of(job).end <= @departure
@@ -32,16 +23,6 @@ pub type History {
   }
   claim @needs_fuel or @spans.of(:fueling) == Span { start: @arrival, end: @arrival }
   claim is_plan(@rules, @needs_fuel, @standard)
-  claim every job: Job { are_minutes_before(@won.of(job), @spans.of(:closing).end) }
-  claim @arrival + @turn_with_won <= @spans.of(:closing).end
-
-// They're in order, and none is there twice.
-pub spec fn are_minutes_before(minutes: [Minute], end: Int) -> Bool {
-  every later in 0..minutes.size {
-    minutes[later] < end
-      and every earlier in 0..later { minutes[later] - minutes[earlier] >= later - earlier }
-  }
-}
 
 // There's a history once the aircraft has left.
 pub fn History.of(log: Log) -> History? {
@@ -94,7 +75,7 @@ pub fn History.followed(self, job: Job, earlier: Job) -> Bool {
   @rules.links(job, earlier) and @end(earlier) <= @start(job) and is_in_order
 }
 
-fn History.is_planned_before(self, job: Job, other: Job) -> Bool {
+pub fn History.is_planned_before(self, job: Job, other: Job) -> Bool {
   @standard.of(job).start < @standard.of(other).start
 }
 
@@ -177,6 +158,13 @@ pub fn History.free_at(self, job: Job) -> Minute {
   @end(@last_awaited(job) else return @arrival)
 }
 
+// When a job's own wait began. That's when it was free to start, or sooner if it was on hold then.
+pub fn History.waiting_since(self, turn: Turn, job: Job) -> Minute {
+  claim @arrival <= result <= @free_at(job)
+
+  max(@arrival, turn.start_of_holds(job, @free_at(job)))
+}
+
 // When it would have been free to start if nothing had gone ahead of it.
 pub fn History.free_in_turn(self, job: Job) -> Minute {
   in_turn = Job.all.filter(other => @followed(job, other) and not @was_overtaken(job, other))
@@ -199,198 +187,27 @@ pub fn History.fair_end(self, job: Job) -> Minute {
   min(@start(job) + @fair_length(job), @end(job))
 }
 
-// The least time from a job's end to departure, had no later job slipped. A change of order counts
-// if it won time, and not if it lost any.
-pub fn History.time_after(self, job: Job) -> Int {
-  claim result >= 0
-  claim @end(job) + result <= @end(:closing) and result <= @planned_time_left(job)
-  claim result <= planned_work_after(@rules, @standard, job)
-  claim every later: Job {
-    if @followed(later, job) and not @was_overtaken(later, job) {
-      result >= @fair_minutes(later) + @time_after(later)
-    }
-  }
-
-  min(@time_after_as_done(job), @time_after_as_planned(job))
-}
-
-// The time after a job if nothing had overtaken it, so that the one which did was still to come.
-pub fn History.time_after_in_turn(self, job: Job) -> Int {
-  claim @time_after(job) <= result <= @planned_time_left(job)
-  claim result <= planned_work_after(@rules, @standard, job)
-  claim every needed: Job {
-    if needs(job, needed) { @end(needed) + @fair_minutes(job) + result <= @end(:closing) }
-  }
-
-  least = @time_after(job)
-  max(least, min(least + @wait_for_overtaker(job), @time_after_as_planned(job)))
-}
-
 // When a job stood behind one that overtook it, once what it needs was done.
-fn History.time_behind(self, job: Job) -> Span? {
+pub fn History.time_behind(self, job: Job) -> Span? {
   Span { start: @end(try @need_behind_overtaker(job)), end: @fair_end(try @last_awaited(job)) }
 }
 
 // How long that was. What the overtaker got done before then is time won.
-fn History.wait_for_overtaker(self, job: Job) -> Int {
+pub fn History.wait_for_overtaker(self, job: Job) -> Int {
   behind = @time_behind(job) else return 0
   max(0, behind.end - behind.start)
 }
 
-// So is what it got done while that job was on hold, which the replay then counts as the hold's.
-pub fn History.leave_out_of_wait(edit self, job: Job, held: Span) {
-  claim identical(self, History { ..old self, held_behind: @held_behind })
-
-  behind = @time_behind(job) else return
-  @held_behind.of(job) += max(0, min(held.end, behind.end) - max(held.start, behind.start))
-}
-
-// Each of the `minutes` comes with the job whose hold it was won on.
-pub fn History.with_won(take self, minutes: [(Minute, Job)], turn_length: Int) -> History {
-  proved require @arrival + turn_length <= @end(:closing)
-  claim identical(result, History { ..old self, won: result.won, turn_with_won: turn_length })
-
-  var won = copy @won
-  for job in Job.all { won.of(job) = @still_to_come(job, minutes) }
-
-  History { ..self, won, turn_with_won: turn_length }
-}
-
-fn History.still_to_come(self, job: Job, minutes: [(Minute, Job)]) -> List<Minute> {
-  claim are_minutes_before(result, @end(:closing))
-
-  held = Job.all.filter(other => minutes.any(it => it.1 == other) and @leads_to(job, other))
-  its = minutes.filter(it => held.has(it.1)).map(it => it.0)
-  (some(first), some(last)) = (its.min(), its.max()) else return []
-  var later = List<Minute>()
-  for minute in first..min(last + 1, @end(:closing)) {
-    invariant are_minutes_before(later, minute)
-
-    if its.has(minute) { later.push(minute) }
-  }
-
-  later
-}
-
 // Whether a job is `later`, or held that up, if only by way of others.
-fn History.leads_to(self, job: Job, later: Job) -> Bool {
+pub fn History.leads_to(self, job: Job, later: Job) -> Bool {
   job == later
     or (@last_awaited(later) is some(last) and @leads_to(job, last))
     or (@need_behind_overtaker(later) is some(needed) and @leads_to(job, needed))
 }
 
-// Moves a job's time in the replay on by the won minutes that are past it, up to `most`.
-pub fn History.move_on(self, job: Job, time: Minute, most: Size) -> Minute {
-  claim result == @moved_on(job, time, most)
-
-  minutes = @won.of(job)
-  time + min(most, minutes.size - (minutes.find_where(it => it >= time) else minutes.size))
-}
-
-// The same for proofs, where it can't overflow.
-pub spec fn History.moved_on(self, job: Job, time: Int, most: Size) -> Int {
-  opaque
-
-  claim time <= result <= time + most and result <= max(time, @end(:closing))
-
-  minutes = @won.of(job)
-  time + min(most, minutes.size - (minutes.find_where(it => it >= time) else minutes.size))
-}
-
-// So no slip gets longer, and none changes places with another.
-pub proof fn moving_on_stretches_nothing(history: History, job: Job, most: Size) {
-  claim every earlier: Int, later: Int {
-    if earlier <= later {
-      moved = history.moved_on(job, later, most) - history.moved_on(job, earlier, most)
-      0 <= moved <= later - earlier
-    }
-  }
-}
-
-// The time after a job with no slips, in the order that the jobs were really done. In a whole
-// turn, an overtaken job is only counted from those that it needs, if it needs any.
-fn History.time_after_as_done(self, job: Job, in_whole_turn: Bool = false) -> Int {
-  claim result >= 0 and @end(job) + result <= @end(:closing)
-  claim every later: Job {
-    if @followed(later, job) and not @was_overtaken(later, job) {
-      result >= @fair_minutes(later) + @time_after_as_done(later, in_whole_turn: in_whole_turn)
-    }
-  }
-
-  var longest = 0
-  for later in Job.all {
-    is_fork = @was_overtaken(later, job) and Job.all.any(other => needs(later, other))
-    if @followed(later, job) and not (is_fork and in_whole_turn) {
-      wait = if needs(later, job) { @wait_for_overtaker(later) - @held_behind.of(later) } else { 0 }
-      after = @time_after_as_done(later, in_whole_turn: in_whole_turn)
-      longest = max(longest, max(0, wait) + @fair_length(later) + after)
-    }
-  }
-
-  longest
-}
-
-// The same if every job had been done in the planned order, but for those that went `ahead`, which
-// don't wait for what they overtook.
-pub fn History.time_after_as_planned(self, job: Job, ahead: [Job] = []) -> Int {
-  claim 0 <= result <= @planned_time_left(job)
-  claim result <= planned_work_after(@rules, @standard, job)
-  claim every later: Job {
-    if ahead.is_empty() and @rules.links(job, later) and @is_planned_before(job, later) {
-      result >= @fair_minutes(later) + @time_after_as_planned(later)
-    }
-  }
-
-  var longest = 0
-  for later in Job.all {
-    if ahead.has(later) and @overtook(later, job) { continue }
-    if @rules.links(job, later) and @is_planned_before(job, later) {
-      longest = max(longest, @fair_length(later) + @time_after_as_planned(later, ahead: ahead))
-    }
-  }
-
-  longest
-}
-
-// When the aircraft would have been closed up if a job had started at `start`, in the planned order
-// and with no later slips.
-pub fn History.closed_in_turn(self, job: Job, start: Minute) -> Minute {
-  start + @fair_length(job) + @time_after_as_planned(job)
-}
-
-pub spec fn History.has_room_for_each_job(self, turn_length: Int) -> Bool {
-  every job: Job {
-    @time_after(job) returns _ and turn_length >= @fair_minutes(job) + @time_after(job)
-  }
-}
-
 // How long before departure the plan has a job end.
 pub spec fn History.planned_time_left(self, job: Job) -> Int {
   @standard.of(:closing).end - @standard.of(job).end
-}
-
-// The least time from arrival to departure, in whichever of the two orders is quicker. What was
-// won on holds doesn't shorten it.
-pub fn History.fair_turn(self) -> Int {
-  claim @has_room_for_each_job(result)
-  claim @arrival + result <= @end(:closing) and result <= @standard.of(:closing).end
-
-  var as_done = @turn_with_won
-  for job in Job.all {
-    after = max(@time_after(job), @time_after_as_done(job, in_whole_turn: true))
-    as_done = max(as_done, @fair_length(job) + after)
-  }
-
-  min(as_done, @turn_as_planned())
-}
-
-pub fn History.turn_as_planned(self, ahead: [Job] = []) -> Int {
-  var longest = 0
-  for job in Job.all {
-    longest = max(longest, @fair_length(job) + @time_after_as_planned(job, ahead: ahead))
-  }
-
-  longest
 }
 
 // The jobs that departure really waited for, from closing up back. It forks at an overtaken job.

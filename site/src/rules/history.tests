@@ -1,3 +1,4 @@
+import ./pace { Pace, never_held_behind }
 import ./samples { Spans, arrived, boarded_first, by_the_book, departed }
 
 fn history_of(spans: Spans) -> History {
@@ -9,13 +10,15 @@ test "there's no history before departure" { expect History.of(arrived(0).log) i
 test "by the book, the chain runs through the cabin" {
   history = history_of(by_the_book)
   expect history.chain() == [:closing, :boarding, :cleaning, :unloading, :stairs]
-  expect history.fair_turn() == 40 and history.time_after(:bags_off) == 18
+  pace = Pace(history, never_held_behind)
+  expect pace.length == 40 and pace.time_after(:bags_off) == 18
 }
 
 test "the chain follows the order in which incompatible jobs were really done" {
   history = history_of(boarded_first)
   expect history.chain() == [:closing, :fueling, :boarding, :cleaning, :unloading, :stairs]
-  expect history.was_overtaken(:fueling, :boarding) and history.fair_turn() == 40
+  expect history.was_overtaken(:fueling, :boarding)
+    and Pace(history, never_held_behind).length == 40
 }
 
 test "the chain forks to what an overtaken job needs" {

@@ -1,6 +1,6 @@
 // Flights for the tests of the rules. Each is due in at minute 0.
 import ./advice { take_slot }
-import ./airline { Rules, meltemi }
+import ./airline { Rules, meltemi, nordlys }
 import ./flight { Flight, Hold, Reason, Slot }
 import ./forecast { Forecast }
 import ./jobs { Job, needs }
@@ -154,6 +154,26 @@ pub fn blame_of(flight: Flight) -> Map<Cause, Int> { report_of(flight).shares }
 // Each cause of a flight's delay with its minutes, in order.
 pub fn shares(flight: Flight) -> List<(Cause, Int)> {
   blame_of(flight).map((cause, minutes) => (cause, minutes))
+}
+
+// A Nordlys flight that comes in 10 minutes late, with the 50 minutes that its turn takes. The
+// spans and the holds count from its arrival.
+pub fn ten_late(
+  spans: Spans,
+  holds: [(Job, Reason, Minute, Minute)],
+  rules: Rules = nordlys,
+) -> List<(Cause, Int)> {
+  due_out = standard_turn(rules).ready - 10
+  var flight = Flight {
+    ..departed(0, spans, spans[7].1, rules: rules, due_out: due_out),
+    due_in: -10,
+  }
+
+  for (job, reason, since, until) in holds {
+    flight.holds.push(past_hold(job, reason, since, until))
+  }
+
+  shares(flight)
 }
 
 // A flight that has left, with just the ticks that it had at `now`.

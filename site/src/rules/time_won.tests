@@ -3,11 +3,10 @@ import ./aprons { Morning, morning_of }
 import ./equipment { Stock }
 import ./flight { Flight, Hold, Reason }
 import ./jobs { Job, needs }
-import ./ledger { Cause }
 import ./log { Minute }
 import ./plain_split { plain_split, tally }
 import ./samples {
-  AnyTurn, Few, Spans, blame_of, departed, order_with, past_hold, planned_order, play_out, shares,
+  AnyTurn, Few, blame_of, departed, order_with, past_hold, planned_order, play_out, ten_late,
   times_of,
 }
 import ./standard_turn { standard_turn }
@@ -83,26 +82,6 @@ test "time that's won with no hold goes to the earliest cause" {
   morning.run_to(90)
   expect morning.times(1, :unloading) == (20, 28) and morning.departures() == [62]
   expect morning.report(1) == ["Late arrival 7", "Boarding overran 5"]
-}
-
-// A Nordlys flight that comes in 10 minutes late, with the 50 minutes that its turn takes. The
-// spans and the holds count from its arrival.
-fn ten_late(
-  take spans: Spans,
-  holds: [(Job, Reason, Minute, Minute)],
-  rules: Rules = nordlys,
-) -> List<(Cause, Int)> {
-  due_out = standard_turn(rules).ready - 10
-  var flight = Flight {
-    ..departed(0, spans, spans[7].1, rules: rules, due_out: due_out),
-    due_in: -10,
-  }
-
-  for (job, reason, since, until) in holds {
-    flight.holds.push(past_hold(job, reason, since, until))
-  }
-
-  shares(flight)
 }
 
 test "a hold that was over before fueling started keeps its minutes" {

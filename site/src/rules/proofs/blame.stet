@@ -19,8 +19,12 @@ proof fn the_chain_held_things_up(turn: Turn, history: History) {
   prove lead_to_closing(turn, history.chain())
 }
 
-proof fn waits_are_true_to_the_log(ledger: Ledger, turn: Turn, history: History) {
-  require history.is_true_of(turn.log) and is_fair(ledger, turn, history, Job.all)
+proof fn waits_are_true_to_the_log(ledger: Ledger, replay: Replay) {
+  spec turn = replay.turn
+  spec history = replay.history
+
+  require replay.is_fair(ledger, Job.all)
+
   claim every job: Job { ledger.charged(:overrun(job)) <= turn.overrun(job) }
   claim every job: Job, needed: Job {
     if needs(job, needed)
@@ -46,8 +50,8 @@ proof fn waits_are_true_to_the_log(ledger: Ledger, turn: Turn, history: History)
     ledger.charged(:held(job, reason)) <= minutes_on_hold(turn, job, reason)
   }
 
-  prove every job: Job { is_within_slips(ledger, turn, history, job) } by {
-    fair_in_the_end(ledger, turn, history, job)
+  prove every job: Job { replay.is_within_slips(ledger, job) } by {
+    replay.fair_in_the_end(ledger, job)
   }
 }
 
@@ -89,35 +93,41 @@ proof fn counts_delay_with_no_slips(
   turn: Turn,
   history: History,
   start: Int,
-  turn_length: Int,
+  length: Int,
 ) {
   require history.is_true_of(turn.log) and is_ledger_of(ledger, turn, history)
-  require ledger.reached == max(ledger.due, min(start + turn_length, ledger.limit))
-  require quickest_turn(turn) <= turn_length <= history.standard.of(:closing).end
+  require ledger.reached == max(ledger.due, min(start + length, ledger.limit))
+  require quickest_turn(turn) <= length <= history.standard.of(:closing).end
   claim is_delay_with_no_slips(turn, start, ledger.reached - ledger.due - ledger.charged(:slot))
 
-  counts_delay_before(ledger, turn, history, start + turn_length)
-  delay_only_grows(turn, start + quickest_turn(turn), start + turn_length)
-  delay_only_grows(turn, start + turn_length, start + history.standard.of(:closing).end)
+  counts_delay_before(ledger, turn, history, start + length)
+  delay_only_grows(turn, start + quickest_turn(turn), start + length)
+  delay_only_grows(turn, start + length, start + history.standard.of(:closing).end)
 }
 
-proof fn fair_turn_is_no_quicker(turn: Turn, history: History, turn_length: Int) {
-  require history.is_true_of(turn.log)
-  require history.has_room_for_each_job(turn_length)
-  claim quickest_turn(turn) <= turn_length
+proof fn fair_turn_is_no_quicker(replay: Replay, length: Int) {
+  spec turn = replay.turn
+  spec history = replay.history
 
-  needs_take_their_time(turn, history, turn_length)
-  if kept_planned_order(turn) { plan_is_kept_up_to(turn, history, turn_length, :closing) }
+  require replay.pace.has_room_for_each_job(history, length)
+
+  claim quickest_turn(turn) <= length
+
+  needs_take_their_time(replay, length)
+  if kept_planned_order(turn) { plan_is_kept_up_to(replay, length, :closing) }
 }
 
-proof fn needs_take_their_time(turn: Turn, history: History, turn_length: Int) {
-  require history.is_true_of(turn.log)
-  require history.has_room_for_each_job(turn_length)
-  claim quickest_in_any_order(turn) <= turn_length
+proof fn needs_take_their_time(replay: Replay, length: Int) {
+  spec turn = replay.turn
+  spec history = replay.history
+
+  require replay.pace.has_room_for_each_job(history, length)
+
+  claim quickest_in_any_order(turn) <= length
 
   prove every job: Job, needed: Job {
     if needs(job, needed) and history.was_done(needed) {
-      history.time_after(needed) >= brisk(turn, job) + history.time_after(job)
+      replay.pace.time_after(needed) >= brisk(turn, job) + replay.pace.time_after(job)
     }
   }
 }
@@ -136,14 +146,18 @@ spec fn made_up_by(turn: Turn, plan: PerJob<Span>, time: Int) -> Int {
 }
 
 // The plan has no gaps, so each job is at the end of a line of jobs that goes back to the arrival.
-proof fn plan_is_kept_up_to(turn: Turn, history: History, turn_length: Int, job: Job) {
-  require history.is_true_of(turn.log) and kept_planned_order(turn) and history.was_done(job)
-  require history.has_room_for_each_job(turn_length)
+proof fn plan_is_kept_up_to(replay: Replay, length: Int, job: Job) {
+  spec turn = replay.turn
+  spec history = replay.history
+
+  require kept_planned_order(turn) and history.was_done(job)
+  require replay.pace.has_room_for_each_job(history, length)
   decreases history.standard.of(job).start
-  claim turn_length
+
+  claim length
     >= history.standard.of(job).end
       - made_up_by(turn, history.standard, history.standard.of(job).end)
-      + history.time_after(job)
+      + replay.pace.time_after(job)
 
   spec plan = history.standard
   spec span = plan.of(job)
@@ -155,13 +169,16 @@ proof fn plan_is_kept_up_to(turn: Turn, history: History, turn_length: Int, job:
       and turn.rules().links(job, other)
       and plan.of(other).end == span.start
   ) is some(earlier) {
-    plan_is_kept_up_to(turn, history, turn_length, earlier)
+    plan_is_kept_up_to(replay, length, earlier)
     prove history.followed(job, earlier) and not history.was_overtaken(job, earlier)
   }
 }
 
-proof fn slips_held_things_up(ledger: Ledger, turn: Turn, history: History) {
-  require history.is_true_of(turn.log) and is_fair(ledger, turn, history, Job.all)
+proof fn slips_held_things_up(ledger: Ledger, replay: Replay) {
+  spec turn = replay.turn
+
+  require replay.is_fair(ledger, Job.all)
+
   claim every job: Job {
     ledger.charged(:late_start(job)) + ledger.charged(:overrun(job))
       <= minutes_past_spare_time(turn, job)
@@ -178,12 +195,16 @@ proof fn slips_held_things_up(ledger: Ledger, turn: Turn, history: History) {
       overran_while_awaited(turn, job, ledger.charged(:overrun(job)))
     }
   } by {
-    overrun_was_awaited(turn, history, job, ledger.charged(:overrun(job)))
+    overrun_was_awaited(replay, job, ledger.charged(:overrun(job)))
   }
 }
 
-proof fn turns_were_really_lost(ledger: Ledger, turn: Turn, history: History) {
-  require history.is_true_of(turn.log) and is_fair(ledger, turn, history, Job.all)
+proof fn turns_were_really_lost(ledger: Ledger, replay: Replay) {
+  spec turn = replay.turn
+  spec history = replay.history
+
+  require replay.is_fair(ledger, Job.all)
+
   claim every job: Job {
     if ledger.charged(:lost_turn(job)) > 0 { was_left_behind(turn, job) }
   }
@@ -197,10 +218,13 @@ proof fn turns_were_really_lost(ledger: Ledger, turn: Turn, history: History) {
   }
 }
 
-proof fn overrun_was_awaited(turn: Turn, history: History, job: Job, minutes: Int) {
-  require history.is_true_of(turn.log) and minutes > 0
-  require history.start(job) + history.rules.minutes.of(job) + minutes
-    <= awaited_until(turn, history, job)
+proof fn overrun_was_awaited(replay: Replay, job: Job, minutes: Int) {
+  spec turn = replay.turn
+  spec history = replay.history
+
+  require minutes > 0
+  require history.start(job) + history.rules.minutes.of(job) + minutes <= replay.awaited_until(job)
+
   claim overran_while_awaited(turn, job, minutes)
 
   the_chain_held_things_up(turn, history)
