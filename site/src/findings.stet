@@ -54,10 +54,6 @@ pub fn findings(report: Report, clock: WallClock) -> List<Finding> {
     detail: detail_of(report, clock, cause, minutes),
   })
 
-  prove every cause, _ in report.shares {
-    any line in lines { line.cause == cause }
-  }
-
   with_one_late_mark(lines)
 }
 

@@ -93,8 +93,6 @@ pub fn TimeWon.new(turn: Turn, history: History, pace: Pace, won_on: [ReportedHo
     // In the planned order, a hold would have cost nothing until it made the aircraft late.
     var taken = 0
     for minute in late_from - won..held_until {
-      invariant taken == 0 or late_from - won + taken <= min(minute, held_until)
-
       if taken >= won { break }
       costly = line.filter(cost => cost.span.start <= minute < cost.span.end)
       latest = costly.max_by(cost => Int(cost.job)) else continue

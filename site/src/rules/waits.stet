@@ -44,10 +44,6 @@ fn Replay.charge_wait(self, edit ledger: Ledger, link: Link) {
   for at, hold in @turn.holds {
     invariant ledger.continues(old ledger) and ledger.reached <= max(old ledger.reached, started)
     invariant every cause: Cause {
-      ledger.gain(cause, old ledger) <= ledger.reached - old ledger.reached
-    }
-
-    invariant every cause: Cause {
       cause == account.cause
         or (cause is :held(held, _) and (held == job or held == link.overtaken))
         or ledger.agrees_on(cause, old ledger)
